@@ -1,0 +1,28 @@
+import ./source { Source }
+
+fn kinds(text: Str) -> List<Kind> {
+  var input = Source(), found = List<Kind>()
+  input.add_file("in", text)
+  var lexer = Lexer(input.text, input.files[0].span)
+  loop {
+    token = lexer.next()
+    if token.kind == :end { return found }
+    found.push(token.kind)
+  }
+}
+
+test kinds {
+  ""                => []
+  "if iffy 0x1f"    => [:if_word, :identifier, :number]
+  "a # é\n/ b // c" => [:identifier, :arithmetic, :identifier]
+  "->-===!=!"       => [:arrow, :minus, :equality, :assign, :equality, :logical_not]
+  "<<<=>>>"         => [:arithmetic, :ordering, :arithmetic, :ordering]
+  "&&&|||"          => [:logical, :arithmetic, :logical, :arithmetic]
+}
+
+test "a stray character is refused" {
+  expect kinds(each("a $", "a é", "a \0")) fails InputError {
+    span: Span { start: 2, end: 3 },
+    message: "unexpected character",
+  }
+}
