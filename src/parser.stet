@@ -1,0 +1,261 @@
+// Parses the input language, which README.md describes.
+import ./lexer { Kind, Lexer, Token }
+import ./source { InputError, Source, Span }
+import ./syntax {
+  Access, Action, Arm, Declaration, Expression, Program, Record, Routine, Statement,
+}
+
+// The parser and the passes after it recurse, so this keeps them within the stack.
+const max_nesting = 256
+
+type Parser {
+  text: Str,
+  lexer: Lexer,
+  token: Token,
+  previous: Span,
+  nesting: Int = 0,
+  returns_value: Bool = false,
+}
+
+pub fn parse(source: Source) -> Program {
+  var program = Program {}
+  for file in source.files {
+    var lexer = Lexer(source.text, file.span)
+    token = lexer.next()
+    var parser = Parser { text: source.text, lexer, token, previous: token.span }
+    while parser.token.kind != :end {
+      match parser.token.kind {
+        :record_word => program.records.push(parser.record())
+        :routine_word => program.routines.push(parser.routine())
+        :semicolon => _ = parser.advance()
+        else => fail parser.expected("`record` or `routine`")
+      }
+    }
+  }
+
+  program
+}
+
+fn Parser.record(edit self) -> Record {
+  _ = @advance()
+  name = @consume(:identifier)
+  _ = @consume(:open_brace)
+  var fields = List<Declaration>()
+  while not @eat(:close_brace) {
+    fields.push(@declaration())
+    _ = @eat(:comma) or @eat(:semicolon)
+  }
+
+  Record { name, fields }
+}
+
+fn Parser.routine(edit self) -> Routine {
+  start = @advance()
+  name = @consume(:identifier)
+  _ = @consume(:open_paren)
+  var parameters = List<Declaration>()
+  while not @eat(:close_paren) {
+    parameters.push(@declaration())
+    @end_list_item()
+  }
+
+  result_type: Span? = if @eat(:arrow) { @consume(:identifier) } else { none }
+  header = start.through(@previous)
+  @returns_value = result_type is not none
+  body: List<Statement>? = if @token.kind == :open_brace { @block() } else { none }
+  Routine { name, header, parameters, result_type, body }
+}
+
+fn Parser.declaration(edit self) -> Declaration {
+  name = @consume(:identifier)
+  _ = @consume(:colon)
+  Declaration { name, type_name: @consume(:identifier) }
+}
+
+fn Parser.block(edit self) -> List<Statement> {
+  @nest()
+  _ = @consume(:open_brace)
+  var statements = List<Statement>()
+  while not @eat(:close_brace) {
+    if @eat(:semicolon) { continue }
+    start = @token.span
+    action = @action()
+    statements.push(Statement { span: start.through(@previous), action })
+  }
+
+  @nesting -= 1
+  statements
+}
+
+fn Parser.action(edit self) -> Action {
+  match @token.kind {
+    :identifier => @action_on(@advance())
+    :if_word => @branch()
+    :while_word => :repeat(@arm())
+    :return_word => {
+      _ = @advance()
+      :leave(if @returns_value { @expression() } else { none })
+    }
+    else => fail @expected("a statement or `}`")
+  }
+}
+
+fn Parser.action_on(edit self, name: Span) -> Action {
+  if @eat(:assign) { return :assign(name, @expression()) }
+  if @eat(:open_paren) { return :call(name, @arguments()) }
+  if @eat(:colon) {
+    declaration = Declaration { name, type_name: @consume(:identifier) }
+    return :declare(declaration, if @eat(:assign) { @expression() } else { none })
+  }
+
+  if not @eat(:dot) { fail @expected("`=`, `:`, `.` or `(`") }
+  access = Access { variable: name, field: @consume(:identifier) }
+  _ = @consume(:assign)
+  :store(access, @expression())
+}
+
+fn Parser.branch(edit self) -> Action {
+  var arms = List<Arm>()
+  loop {
+    arms.push(@arm())
+    if not @eat(:else_word) { return :branch(arms, []) }
+    if @token.kind != :if_word { return :branch(arms, @block()) }
+  }
+}
+
+fn Parser.arm(edit self) -> Arm {
+  start = @advance()
+  condition = @expression()
+  header = start.through(@previous)
+  Arm { header, condition, body: @block() }
+}
+
+fn Parser.expression(edit self) -> Expression {
+  start = @token.span
+  first = @comparison()
+  if @token.kind != :logical { return first }
+  var operands: List<Expression> = [first]
+  while @eat(:logical) { operands.push(@comparison()) }
+  Expression { span: start.through(@previous), form: :logic(operands) }
+}
+
+fn Parser.comparison(edit self) -> Expression {
+  start = @token.span
+  left = @arithmetic()
+  kind = @token.kind
+  if kind is not :equality | :ordering { return left }
+  _ = @advance()
+  right = @arithmetic()
+  Expression {
+    span: start.through(@previous),
+    form: if kind == :equality { :equality(left, right) } else { :ordering(left, right) },
+  }
+}
+
+fn Parser.arithmetic(edit self) -> Expression {
+  start = @token.span
+  first = @operand()
+  if @token.kind is not :arithmetic | :minus { return first }
+  var operands: List<Expression> = [first]
+  while @eat(:arithmetic) or @eat(:minus) { operands.push(@operand()) }
+  Expression { span: start.through(@previous), form: :arithmetic(operands) }
+}
+
+fn Parser.operand(edit self) -> Expression {
+  @nest()
+  operand = if @eat(:open_paren) {
+    inner = @expression()
+    _ = @consume(:close_paren)
+    inner
+  } else {
+    start = @token.span
+    form = @operand_form()
+    Expression { span: start.through(@previous), form }
+  }
+
+  @nesting -= 1
+  operand
+}
+
+fn Parser.operand_form(edit self) -> syntax.Form {
+  if @eat(:minus) or @eat(:tilde) { return :arithmetic([@operand()]) }
+  if @eat(:logical_not) { return :logic([@operand()]) }
+  if @token.kind == :number { return :number(@number()) }
+  if @token.kind != :identifier { fail @expected("a value") }
+  name = @advance()
+  if @eat(:open_paren) { return :call(name, @arguments()) }
+  if @eat(:dot) {
+    return :load(Access { variable: name, field: @consume(:identifier) })
+  }
+
+  :variable
+}
+
+fn Parser.number(edit self) -> u64 {
+  span = @advance()
+  parse_number(@text[span.start..span.end])
+    else fail InputError { span, message: "expected a decimal or 0x number of at most 64 bits" }
+}
+
+fn parse_number(text: Str) -> u64? {
+  digits = text.strip_prefix("0x") else return text.to_u64()
+  if digits.is_empty() { return none }
+  var number = u64(0)
+  for digit in digits.bytes {
+    number = (try number.checked_mul(16)) + u64(try digit.to_digit(16))
+  }
+
+  number
+}
+
+// The opening parenthesis has already been read.
+fn Parser.arguments(edit self) -> List<Expression> {
+  var arguments = List<Expression>()
+  while not @eat(:close_paren) {
+    arguments.push(@expression())
+    @end_list_item()
+  }
+
+  arguments
+}
+
+fn Parser.end_list_item(edit self) {
+  if not @eat(:comma) and @token.kind != :close_paren { fail @expected("`,` or `)`") }
+}
+
+fn Parser.nest(edit self) {
+  if @nesting == max_nesting {
+    fail InputError { span: @token.span, message: "nested more than {max_nesting} deep" }
+  }
+
+  @nesting += 1
+}
+
+// Moves to the next token, and returns the span of the one that it leaves.
+fn Parser.advance(edit self) -> Span {
+  @previous = @token.span
+  @token = @lexer.next()
+  @previous
+}
+
+fn Parser.eat(edit self, kind: Kind) -> Bool {
+  if @token.kind != kind { return false }
+  _ = @advance()
+  true
+}
+
+fn Parser.consume(edit self, kind: Kind) -> Span {
+  if @token.kind != kind { fail @expected(kind.description) }
+  @advance()
+}
+
+fn Parser.expected(self, what: Str) -> InputError {
+  span = @token.span
+  found = if @token.kind == :end {
+    "the end of the file"
+  } else {
+    "`{@text[span.start..span.end]}`"
+  }
+
+  InputError { span, message: "expected {what}, but found {found}" }
+}
