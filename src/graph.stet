@@ -1,0 +1,104 @@
+// What a program says about byte order, as a graph.
+//
+// A node is a value, or a place such as a field. A place has one order everywhere, but a value has
+// the orders of all that flows into it. A link is a flow, or a match: two nodes that have to agree.
+import ./order { Order, Swap, Width }
+import ./source { Span }
+
+pub type NodeId = index of Graph.nodes
+pub type LinkId = index of Graph.links
+
+// Every nonzero number and every computed value.
+pub const host_node = NodeId(0)
+
+// Zero is the same in every order, so this node has no order and no links.
+pub const zero_node = NodeId(1)
+
+pub type NodeKind = value | unmarked_place | marked_place(Order)
+
+// A node's links form two linked lists, so that adding one doesn't allocate.
+pub type Node { pub readonly kind: NodeKind, last_out: LinkId? = none, last_in: LinkId? = none }
+
+pub type LinkKind = flow | must_match
+
+// The order at `to` is, or has to be, the order at `from` after `swap`.
+pub type Link {
+  pub readonly kind: LinkKind,
+  pub readonly from: NodeId,
+  pub readonly to: NodeId,
+  pub readonly swap: Order,
+  previous_out: LinkId?,
+  previous_in: LinkId?,
+}
+
+// Why a link exists.
+pub type Role =
+  | assignment
+  | swap(Swap)
+  | resize(to: Width)
+  | arithmetic
+  | ordering
+  | equality
+  | store
+  | resize_check
+
+table link_kind(role: Role) -> LinkKind {
+  :assignment or :swap(_) or :resize(_)                            => :flow
+  :arithmetic or :ordering or :equality or :store or :resize_check => :must_match
+}
+
+// The code behind a link. `from` and `to` are how it names the two ends, and `width` is `from`'s.
+pub data Site { role: Role, statement: Span, from: Span, to: Span, width: Width }
+
+// Something that the program gives a name. `record` is the record that a field belongs to.
+pub data Label { node: NodeId, name: Span, declaration: Span, width: Width, record: Span? = none }
+
+pub type Graph {
+  pub readonly nodes: List<Node>,
+  pub readonly links: List<Link> = [],
+  pub readonly sites: SideTable<LinkId, Site> = SideTable.new(),
+  pub labels: List<Label> = [],
+}
+
+pub fn Graph.new() -> Graph {
+  Graph { nodes: [Node { kind: :marked_place(:host) }, Node { kind: :value }] }
+}
+
+pub fn Graph.add_node(edit self, kind: NodeKind) -> NodeId {
+  @nodes.push(Node { kind })
+  NodeId(@nodes.size - 1)
+}
+
+// Leaves out a link that would say nothing.
+pub fn Graph.connect(edit self, from: NodeId, to: NodeId, site: Site) {
+  swap = if site.role is :swap(function) { function.effect } else { Order.host }
+  if from == zero_node or to == zero_node or (from == to and swap == :host) { return }
+
+  id = LinkId(@links.size)
+  previous_out = replace(edit @nodes[from].last_out, id)
+  previous_in = replace(edit @nodes[to].last_in, id)
+  @links.push(Link { kind: link_kind(site.role), from, to, swap, previous_out, previous_in })
+  @sites.push(site)
+}
+
+// A move along a link, with it or against it.
+pub data Step { link: LinkId, is_forward: Bool }
+
+pub fn Link.end(self, is_forward: Bool) -> NodeId {
+  if is_forward { @to } else { @from }
+}
+
+// Visits each step that leaves the node.
+pub fn Graph.each_step(self, node: NodeId, visit: fn(Step)) {
+  var next = @nodes[node].last_out
+  while next is some(link) {
+    visit(Step { link, is_forward: true })
+    next = @links[link].previous_out
+  }
+
+  next = @nodes[node].last_in
+  while next is some(link) {
+    visit(Step { link, is_forward: false })
+    next = @links[link].previous_in
+  }
+}

@@ -1,0 +1,128 @@
+// Checks a program's names and types, and turns it into a graph. Each assignment makes a new node,
+// so a variable can hold different orders at different times.
+part lower_declarations, lower_expressions
+
+import ./graph { Graph, Label, NodeId, Role, Site, host_node, zero_node }
+import ./order { Order, Width }
+import ./source { InputError, Source, Span }
+import ./syntax { Access, Declaration, Expression, Program, Routine, Statement }
+
+// What a field, a parameter or a variable stands for.
+type Slot =
+  | record(Size)
+  | place(NodeId, Width)
+  | plain(NodeId, Width)  // This has the order of whatever was last put in it.
+
+type Lowering {
+  text: Str,
+  graph: Graph = Graph(),
+  types: Map<Str, Type> = Map(),
+  fields: Map<(Size, Str), Slot> = Map(),
+  variables: Map<Str, Slot> = Map(),
+  statement: Span = Span { start: 0, end: 0 },
+}
+
+pub fn lower(source: Source, program: Program) -> Graph {
+  var lowering = Lowering { text: source.text }
+  lowering.declare_records(program.records)
+  for routine in program.routines { lowering.routine(routine) }
+  take lowering.graph
+}
+
+fn Lowering.routine(edit self, routine: Routine) {
+  body = routine.body else return
+  @variables.clear()
+  for parameter in routine.parameters {
+    @add_variable(parameter.name, @declare(parameter, is_place: true))
+  }
+
+  @block(body)
+}
+
+fn Lowering.block(edit self, statements: [Statement]) {
+  for statement in statements {
+    @statement = statement.span
+    match statement.action {
+      :declare(declaration, initial) => @declare_variable(declaration, initial)
+      :assign(name, expression) => @assign(name, @value(expression))
+      :store(access, expression) => {
+        @put(@value(expression), @field(access), access.variable.through(access.field))
+      }
+      else => fail InputError { span: statement.span, message: "this isn't supported yet" }
+    }
+  }
+}
+
+fn Lowering.declare_variable(edit self, declaration: Declaration, initial: Expression?) {
+  value: Value? = if initial is some(expression) { @value(expression) } else { none }
+  match @type_named(declaration.type_name) {
+    :number(width, none) => @add_variable(declaration.name, :plain(zero_node, width))
+    else => @add_variable(declaration.name, @declare(declaration, is_place: true))
+  }
+
+  if value is some(given) { @assign(declaration.name, given) }
+}
+
+fn Lowering.assign(edit self, name: Span, value: Value) {
+  if not @variables.has(spelling(@text, name)) { @declare_like(name, value) }
+  slot = @variable(name)
+  :plain(_, width) = slot else return @put(value, slot, name)
+
+  node = if value.node == zero_node { zero_node } else { @graph.add_node(:value) }
+  @put(value, :plain(node, width), name)
+  @variables[spelling(@text, name)] = :plain(node, width)
+  @graph.labels.push(Label { node, name, declaration: @statement, width })
+}
+
+// A variable that has no declaration is as wide as its first value.
+fn Lowering.declare_like(edit self, name: Span, value: Value) {
+  width =
+    value.width else fail @error(name, "needs a width, as in `{spelling(@text, name)}: u32 = ...`")
+
+  if width > 8 { return @add_variable(name, :plain(zero_node, width)) }
+  node = @graph.add_node(:marked_place(:host))
+  @graph.labels.push(Label { node, name, declaration: @statement, width })
+  @add_variable(name, :place(node, width))
+}
+
+// Puts a value in a slot that the code calls `name`.
+fn Lowering.put(edit self, value: Value, slot: Slot, name: Span) {
+  match slot {
+    :record(_) => fail @error(name, "is a record, so it can't hold a number")
+    :plain(node, width) => @link(@fit(value, width), node, name, :assignment)
+    :place(node, width) => {
+      // A place that needs host order already asks for all that a change of width would.
+      is_host = @graph.nodes[node].kind == :marked_place(:host)
+      fitted = if is_host and value.width is not none { value } else { @fit(value, width) }
+      if not fitted.suits_every_order() { @link(fitted, node, name, :store) }
+    }
+  }
+}
+
+fn Lowering.link(edit self, value: Value, to: NodeId, name: Span, role: Role) {
+  // Only arithmetic on plain numbers has no width, and that's in host order.
+  width = value.width else return
+  site = Site { role, statement: @statement, from: value.span, to: name, width }
+  @graph.connect(value.node, to, site)
+}
+
+fn Lowering.add_variable(edit self, name: Span, slot: Slot) {
+  if @variables.has(spelling(@text, name)) { fail @error(name, "is already declared") }
+  @variables[spelling(@text, name)] = slot
+}
+
+fn Lowering.variable(self, name: Span) -> Slot {
+  @variables.get(spelling(@text, name)) else fail @error(name, "isn't declared here")
+}
+
+fn Lowering.field(self, access: Access) -> Slot {
+  :record(record) = @variable(access.variable) else fail @error(access.variable, "isn't a record")
+  @fields.get((record, spelling(@text, access.field)))
+    else fail @error(access.field, "isn't a field of `{spelling(@text, access.variable)}`")
+}
+
+fn Lowering.error(self, name: Span, complaint: Str) -> InputError {
+  InputError { span: name, message: "`{spelling(@text, name)}` {complaint}" }
+}
+
+fn spelling(text: Str, name: Span) -> Str { text[name.start..name.end] }

@@ -1,0 +1,52 @@
+import ./parser
+
+// Lists a program's links as its code names them, or gives its error.
+fn links_of(text: Str) -> Text {
+  var input = Source()
+  input.add_file("in", text)
+  lowered = lower(input, parser.parse(input)) catch e { return e.message }
+  var lines = List<Text>()
+  for id: graph.LinkId, link in lowered.links {
+    site = lowered.sites[id]
+    to = if link.to == host_node { "host" } else { input.quote(site.to) }
+    lines.push("{input.quote(site.from)} {if link.kind == :flow { "->" } else { "~" }} {to}")
+  }
+
+  lines.join(", ")
+}
+
+fn links_in(body: Str) -> Text {
+  links_of("record H \{ a: be16, b: u32, c: u8 } routine f(h: H) \{ {body} }")
+}
+
+test links_in {
+  "x = h.a; h.a = ntohs(x)"                       => "h.a -> x, x -> ntohs(x), ntohs(x) ~ h.a"
+  "x = h.a + h.b * 2"                             => "h.a ~ host, h.b ~ host, h.a + h.b * 2 -> x"
+  "h.b = h.a"                                     => "h.a -> h.a, h.a ~ host, h.a ~ h.b"
+  "h.c = h.a"                                     => "h.a ~ h.c"
+  "h.c = h.a < 5"                                 => "h.a ~ host, h.a < 5 ~ h.c"
+  "_ = 5 == h.a"                                  => "5 ~ h.a, 5 == h.a ~ _"
+  "z: u16; h.a = z; h.a = htons(0); h.a = 0xabab" => ""
+}
+
+test "mistakes in a routine are refused" {
+  expect links_in("x = y") == "`y` isn't declared here"
+  expect links_in("x: u16 = x") == "`x` isn't declared here"
+  expect links_in("x = 1") == "`x` needs a width, as in `x: u32 = ...`"
+  expect links_in("x: u16; x: u32") == "`x` is already declared"
+  expect links_in("x: int") == "`int` isn't a type"
+  expect links_in("x = h.d") == "`d` isn't a field of `h`"
+  expect links_in("x = h.a; x.a = 1") == "`x` isn't a record"
+  expect links_in("x = h") == "`h` is a record, but a number is needed here"
+  expect links_in("h = 1") == "`h` is a record, so it can't hold a number"
+  expect links_in("h.a = 65536") == "`65536` doesn't fit in 16 bits"
+  expect links_in("h.c = 256") == "`256` doesn't fit in 8 bits"
+  expect links_in("x = ntohs(1, 2)") == "`ntohs` takes 1 argument"
+}
+
+test "mistakes in a record are refused" {
+  expect links_of("record A \{} record A \{}") == "`A` is already declared"
+  expect links_of("record be16 \{}") == "`be16` is already declared"
+  expect links_of("record A \{ x: u8, x: u8 }") == "`x` is already declared"
+  expect links_of("record A \{ x: A }") == "`A` is a record, but a field is a number"
+}

@@ -1,0 +1,73 @@
+// Types, records and declarations.
+part of lower
+
+type Type = record(Size) | number(Width, mark: Order?)
+
+// A single byte has no order to get wrong, so it counts as being in host order.
+table number_type(name: Str) -> Type? {
+  "u8"     => :number(8, :host)
+  "u16"    => :number(16, none)
+  "u32"    => :number(32, none)
+  "u64"    => :number(64, none)
+  "be16"   => :number(16, :big)
+  "be32"   => :number(32, :big)
+  "be64"   => :number(64, :big)
+  "le16"   => :number(16, :little)
+  "le32"   => :number(32, :little)
+  "le64"   => :number(64, :little)
+  "host16" => :number(16, :host)
+  "host32" => :number(32, :host)
+  "host64" => :number(64, :host)
+  else     => none
+}
+
+fn Lowering.find_type(self, name: Span) -> Type? {
+  number_type(spelling(@text, name)) else @types.get(spelling(@text, name))
+}
+
+fn Lowering.type_named(self, name: Span) -> Type {
+  @find_type(name) else fail @error(name, "isn't a type")
+}
+
+fn Lowering.declare_records(edit self, records: [syntax.Record]) {
+  for index, record in records {
+    if @find_type(record.name) is not none { fail @error(record.name, "is already declared") }
+    @types[spelling(@text, record.name)] = :record(index)
+  }
+
+  for index, record in records {
+    for field in record.fields {
+      key = (index, spelling(@text, field.name))
+      if @fields.has(key) { fail @error(field.name, "is already declared") }
+      slot = @declare(field, is_place: true, record: record.name)
+      if slot is :record(_) {
+        fail @error(field.type_name, "is a record, but a field is a number")
+      }
+
+      @fields[key] = slot
+    }
+  }
+}
+
+// A marked number is always a place. `is_place` says whether an unmarked one is too.
+fn Lowering.declare(
+  edit self,
+  declaration: Declaration,
+  is_place: Bool,
+  record: Span? = none,
+) -> Slot {
+  match @type_named(declaration.type_name) {
+    :record(index) => :record(index)
+    :number(width, mark) => {
+      kind: graph.NodeKind = match mark {
+        some(order) => :marked_place(order)
+        none => if is_place { :unmarked_place } else { :value }
+      }
+
+      node = @graph.add_node(kind)
+      name = declaration.name
+      @graph.labels.push(Label { node, name, declaration: declaration.span(), width, record })
+      if kind == :value { :plain(node, width) } else { :place(node, width) }
+    }
+  }
+}

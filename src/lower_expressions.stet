@@ -1,0 +1,108 @@
+// What each kind of expression asks of its operands.
+part of lower
+
+// An expression's result. A plain number has no width until it's put somewhere.
+data Value { node: NodeId, span: Span, width: Width?, literal: u64? = none }
+
+// Whether this is a number such as 0 or 0xffff, whose bytes read the same both ways.
+fn Value.suits_every_order(self) -> Bool {
+  (some(number), some(width)) = (@literal, @width) else return false
+  number.swap_bytes() >> (64 - width) == number
+}
+
+fn Lowering.value(edit self, expression: Expression) -> Value {
+  span = expression.span
+  match expression.form {
+    :number(number) => {
+      Value {
+        node: if number == 0 { zero_node } else { host_node },
+        span,
+        width: none,
+        literal: number,
+      }
+    }
+    :variable => @read(@variable(span), span)
+    :load(access) => @read(@field(access), span)
+    :call(name, arguments) => @swap(name, arguments, span)
+    :arithmetic(operands) => @arithmetic(operands, span)
+    :equality(left, right) => {
+      @equality(@value(left), @value(right))
+      truth_value(span)
+    }
+    :ordering(left, right) => {
+      @ordering(@value(left), @value(right), span)
+      truth_value(span)
+    }
+    :logic(operands) => {
+      // Each operand is only compared with zero.
+      for operand in operands { _ = @value(operand) }
+      truth_value(span)
+    }
+  }
+}
+
+fn truth_value(span: Span) -> Value { Value { node: host_node, span, width: 8 } }
+
+fn Lowering.read(self, slot: Slot, span: Span) -> Value {
+  match slot {
+    :record(_) => fail @error(span, "is a record, but a number is needed here")
+    :place(node, width) | :plain(node, width) => Value { node, span, width }
+  }
+}
+
+fn Lowering.swap(edit self, name: Span, arguments: [Expression], span: Span) -> Value {
+  swap = order.swaps.get(spelling(@text, name)) else fail @error(name, "isn't a swap")
+  [argument] = arguments else fail @error(name, "takes 1 argument")
+  operand = @fit(@value(argument), swap.width)
+  node = if operand.node == zero_node { zero_node } else { @graph.add_node(:value) }
+  @link(operand, node, span, :swap(swap))
+  Value { node, span, width: swap.width }
+}
+
+fn Lowering.arithmetic(edit self, operands: [Expression], span: Span) -> Value {
+  var width: Width? = none
+  for operand in operands {
+    value = @value(operand)
+    @link(value, host_node, span, :arithmetic)
+    width = wider(width, value.width)
+  }
+
+  Value { node: host_node, span, width }
+}
+
+fn Lowering.equality(edit self, left: Value, right: Value) {
+  if left.node == zero_node or right.node == zero_node { return }
+  width = wider(left.width, right.width) else return
+  (first, second) = (@fit(left, width), @fit(right, width))
+  if first.suits_every_order() or second.suits_every_order() { return }
+  @link(first, second.node, second.span, :equality)
+}
+
+// Numbers are unsigned, so even `<` with zero only asks whether the other side is zero.
+fn Lowering.ordering(edit self, left: Value, right: Value, span: Span) {
+  if left.node == zero_node or right.node == zero_node { return }
+  @link(left, host_node, span, :ordering)
+  @link(right, host_node, span, :ordering)
+}
+
+// Widening or narrowing a value keeps its low bytes, so it's only right in host order. The result
+// keeps the order that the value really has, so that a wrongly sized swap is reported just once.
+fn Lowering.fit(edit self, value: Value, width: Width) -> Value {
+  if value.literal is some(number) and number.bit_width() > width {
+    fail @error(value.span, "doesn't fit in {width} bits")
+  }
+
+  if value.width == width or value.node == host_node or value.node == zero_node {
+    return Value { ..value, width }
+  }
+
+  resized = Value { node: @graph.add_node(:value), span: value.span, width }
+  @link(value, resized.node, value.span, :resize(width))
+  @link(resized, host_node, value.span, :resize_check)
+  resized
+}
+
+fn wider(a: Width?, b: Width?) -> Width? {
+  (some(first), some(second)) = (a, b) else return a else b
+  max(first, second)
+}
