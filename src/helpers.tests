@@ -1,0 +1,21 @@
+// What the tests of several modules share.
+import ./graph { Graph }
+import ./lower
+import ./parser
+import ./solver { Solution }
+import ./source { Source }
+
+pub data Analysis { source: Source, graph: Graph, solution: Solution }
+
+pub fn analyze(text: Str) -> Analysis {
+  var input = Source()
+  input.add_file("in", text)
+  lowered = lower.lower(input, parser.parse(input))
+  Analysis { source: input, solution: solver.solve(lowered), graph: lowered }
+}
+
+// Puts statements on line 2, in a routine that has a record with every kind of field.
+pub fn in_routine(statements: Str) -> Text {
+  fields = "be: be16, be2: be16, le: le16, n: host16, wide: be32, n32: host32, byte: u8"
+  "record H \{ {fields}, u: u16, v: u16, w: u32 } routine f(h: H) \{\n{statements}\n}\n"
+}

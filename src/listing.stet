@@ -1,0 +1,32 @@
+// Lists the byte order of every field, parameter and assignment.
+import ./graph { Graph, Label }
+import ./order { Order }
+import ./solver { Solution }
+import ./source { Source }
+
+pub fn write_orders<E>(source: Source, graph: Graph, solution: Solution, add: fn([u8]) fails E) {
+  for label in graph.labels.sorted_by(label => label.name.start) {
+    record = if label.record is some(name) { "{source.at(name)}." } else { "" }
+    name = "{record}{source.at(label.name)}"
+    add("{source.position_label(label.name)}: {name} is {describe(graph, solution, label)}\n")
+  }
+}
+
+fn describe(graph: Graph, solution: Solution, label: Label) -> Text {
+  if label.width == 8 { return "a single byte" }
+  held = solution.held(label.node)
+  if held.is_empty() { return "zero, which suits every order" }
+
+  var orders: List<Str> = []
+  for order in Order.all {
+    if held.has_known(order) { orders.push(order.description) }
+  }
+
+  if held.has_supposed() { orders.push("in an unknown order") }
+  described = orders.join(" or ")
+  match graph.nodes[label.node].kind {
+    :marked_place(_) => "{described} (declared)"
+    :unmarked_place if not held.has_supposed() => "{described} (inferred)"
+    :unmarked_place | :value => described
+  }
+}

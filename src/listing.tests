@@ -1,0 +1,33 @@
+import ./helpers { analyze, in_routine }
+
+// The orders that are listed for a name, from first to last.
+fn orders_of(name: Str, statements: Str) -> Text {
+  analysis = analyze(in_routine(statements))
+  var listed = List<u8>()
+  write_orders(analysis.source, analysis.graph, analysis.solution, line => listed.extend(line))
+  listed.utf8_lossy().lines().filter_map(line => line.cut_text(": {name} is ").1).join("; ")
+}
+
+test "orders follow copies and swaps" {
+  expect orders_of("x", "x = h.be; x = ntohs(x); x = htole16(x); x = ntohs(x)")
+    == "big-endian; in host order; little-endian; byte-reversed"
+  expect orders_of("x", "x = h.u + 1; x = 0") == "in host order; zero, which suits every order"
+  expect orders_of("x", "x = h.byte") == "a single byte"
+  expect orders_of("x", "x: le16 = 0") == "little-endian (declared)"
+}
+
+test "an unmarked field gets its order from how it's used" {
+  expect orders_of("H.u", "x = h.u; y = ntohs(x) + 1") == "big-endian (inferred)"
+  expect orders_of("H.u", "h.u = 7") == "in host order (inferred)"
+  expect orders_of("H.u", "x = h.u == h.v; h.le = h.v") == "little-endian (inferred)"
+  expect orders_of("x", "x = h.v; h.v = h.u; h.u = h.be") == "big-endian"
+}
+
+test "a field that nothing ties to a mark has an unknown order" {
+  expect orders_of("H.u", "h.v = ntohs(h.u); x = h.u == 0") == "in an unknown order"
+}
+
+test "a swap counts for more than a use without one" {
+  statements = each("x = h.u + 1; y = ntohs(h.u) + 1", "y = ntohs(h.u) + 1; x = h.u + 1")
+  expect orders_of("H.u", statements) == "big-endian (inferred)"
+}

@@ -1,0 +1,132 @@
+// Spreads byte orders through the graph with a work list.
+//
+// There are two kinds of fact. "Holds" starts at the places and follows flows forward. At a match
+// it tells the other side what it "needs", which follows flows backward, and gives an unmarked
+// place its order. A node has room for only a few facts, so the work is linear in the graph's size.
+// The list is taken in order, so each fact is reached by as few steps as possible.
+import ./graph { Graph, Link, NodeId, Step }
+import ./order { Order }
+
+pub type FactId = index of Solution.facts
+
+pub data Belief {
+  order: Order,
+  is_need: Bool = false,
+  // It follows from a guess about a place that nothing ties to a known order.
+  is_supposed: Bool = false,
+}
+
+fn Belief.bit(self) -> u32 {
+  u32(1) << (Int(@order) + 4 * Int(@is_supposed) + 8 * Int(@is_need))
+}
+
+pub data Cause { fact: FactId, step: Step }
+
+// `previous` is the node's previous fact.
+pub data Fact { node: NodeId, belief: Belief, cause: Cause?, previous: FactId? = none }
+
+data NodeFacts { bits: u32 = 0, last: FactId? = none }
+
+pub type Solution { pub readonly facts: List<Fact> = [], by_node: SideTable<NodeId, NodeFacts> }
+
+// Returns what a belief about one end of a link implies about the other end.
+fn carry(belief: Belief, link: Link, is_forward: Bool) -> Belief? {
+  moved = Belief { ..belief, order: belief.order.swapped(link.swap) }
+  match link.kind {
+    :must_match => if belief.is_need { none } else { Belief { ..moved, is_need: true } }
+    :flow => if belief.is_need != is_forward { moved } else { none }
+  }
+}
+
+type Solver {
+  solution: Solution,
+  next: Size = 0,  // The facts from here on are the work list.
+  // Needs that have reached an unmarked place.
+  foreign_needs: Deque<FactId> = Deque(),
+  host_needs: Deque<FactId> = Deque(),
+}
+
+pub fn solve(graph: Graph) -> Solution {
+  var solver = Solver {
+    solution: Solution { by_node: SideTable.filled(graph.nodes, NodeFacts {}) },
+  }
+
+  for id: NodeId, node in graph.nodes {
+    if node.kind is :marked_place(order) { solver.solution.add(id, Belief { order }, none) }
+  }
+
+  solver.infer(graph)
+
+  // A place that's still open could have any order, but may yet contradict itself, as it does in
+  // `h.a = ntohs(h.a)`. Every order would fail in the same way, so it's enough to try one.
+  for id: NodeId, node in graph.nodes {
+    if node.kind == :unmarked_place and not solver.solution.holds_any(id) {
+      solver.solution.add(id, Belief { order: :host, is_supposed: true }, none)
+      solver.infer(graph)
+    }
+  }
+
+  take solver.solution
+}
+
+// If a place is needed both in a foreign order and in host order, the foreign one wins, since it's
+// easier to forget a swap than to write one by mistake.
+fn Solver.infer(edit self, graph: Graph) {
+  loop {
+    @spread(graph)
+    id = @foreign_needs.pop_front() else @host_needs.pop_front() else return
+    need = @solution.facts[id]
+    if not @solution.holds_any(need.node) {
+      @solution.add(need.node, Belief { ..need.belief, is_need: false }, need.cause)
+    }
+  }
+}
+
+fn Solver.spread(edit self, graph: Graph) {
+  while @next < @solution.facts.size {
+    id = FactId(@next)
+    @next += 1
+    Fact { node, belief, .. } = @solution.facts[id]
+    if belief.is_need and graph.nodes[node].kind != :value {
+      if belief.order == :host { @host_needs.push_back(id) } else { @foreign_needs.push_back(id) }
+      continue
+    }
+
+    graph.each_step(node, step => {
+      link = graph.links[step.link]
+      if carry(belief, link, step.is_forward) is some(carried) {
+        @solution.add(link.end(step.is_forward), carried, Cause { fact: id, step })
+      }
+    })
+  }
+}
+
+fn Solution.add(edit self, node: NodeId, belief: Belief, cause: Cause?) {
+  edit known = @by_node[node]
+  if (known.bits & belief.bit()) != 0 { return }
+  known.bits |= belief.bit()
+  previous = replace(edit known.last, FactId(@facts.size))
+  @facts.push(Fact { node, belief, cause, previous })
+}
+
+// Visits a node's facts, the newest first.
+pub fn Solution.each_fact(self, node: NodeId, visit: fn(FactId, Belief)) {
+  var next = @by_node[node].last
+  while next is some(id) {
+    visit(id, @facts[id].belief)
+    next = @facts[id].previous
+  }
+}
+
+fn Solution.holds_any(self, node: NodeId) -> Bool { not @held(node).is_empty() }
+
+// A set of orders. A supposed order counts as different from the same order when it's known.
+pub type Orders { bits: u8 }
+
+pub fn Orders.is_empty(self) -> Bool { @bits == 0 }
+
+pub fn Orders.has_known(self, order: Order) -> Bool { ((@bits >> Int(order)) & 1) == 1 }
+
+pub fn Orders.has_supposed(self) -> Bool { @bits >= 16 }
+
+pub fn Solution.held(self, node: NodeId) -> Orders { Orders { bits: u8.wrap(@by_node[node].bits) } }
