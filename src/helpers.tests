@@ -2,6 +2,7 @@
 import ./graph { Graph }
 import ./lower
 import ./parser
+import ./report
 import ./solver { Solution }
 import ./source { Source }
 
@@ -18,4 +19,24 @@ pub fn analyze(text: Str) -> Analysis {
 pub fn in_routine(statements: Str) -> Text {
   fields = "be: be16, be2: be16, le: le16, n: host16, wide: be32, n32: host32, byte: u8"
   "record H \{ {fields}, u: u16, v: u16, w: u32 } routine f(h: H) \{\n{statements}\n}\n"
+}
+
+pub fn report_of(text: Str) -> Text {
+  analysis = analyze(text)
+  var written = List<u8>()
+  _ = report.write_findings(
+    analysis.source,
+    analysis.graph,
+    analysis.solution,
+    piece => written.extend(piece),
+  )
+  written.utf8_lossy()
+}
+
+// What the first line of each finding says of the orders.
+pub fn complaints(text: Str) -> List<Text> {
+  report_of(text)
+    .lines()
+    .filter(line => line.starts_with("in:"))
+    .map(line => "`{line.cut('`').1 else ""}")
 }

@@ -1,10 +1,13 @@
 // swapfind [--orders] [FILE...]
+//
+// Exits with 1 if it finds a contradiction, 2 if the input is bad and 3 if output was lost.
 import cli
 import io
 import printf
 import ./listing
 import ./lower
 import ./parser
+import ./report
 import ./solver
 import ./source { Source }
 
@@ -43,11 +46,20 @@ fn main() -> u8 {
   }
 
   solution = solver.solve(graph)
+  var count = 0
   io.with_stdout(add => {
     if options.orders { listing.write_orders(input, graph, solution, add) }
+    count = report.write_findings(input, graph, solution, add)
+    add(
+      if count == 0 {
+        "no contradictions\n"
+      } else {
+        "{count.with_noun("contradiction", "contradictions")}\n"
+      }
+    )
   }) catch e {
     return io.report(3, "swapfind: the output is incomplete: {e}")
   }
 
-  0
+  if count == 0 { 0 } else { 1 }
 }

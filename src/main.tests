@@ -15,6 +15,25 @@ test "--orders lists every value in every file" with scenarios {
         records:2:3: Header.length is big-endian (declared)
         records:3:3: Header.id is big-endian (inferred)
         clean:2:3: id is in host order
+        no contradictions
+
+        """,
+    }
+  })
+}
+
+test "a contradiction is reported with its chain, and exits with 1" with scenarios {
+  input = "routine end(h: Header) \{\n  length = h.length\n  end = length + 4\n}"
+  with_tool(() => {
+    expect run_command("records -", input: input) == CommandResult {
+      exit_code: 1,
+      stdout: """
+        stdin:3:9: `length` is big-endian, but arithmetic needs it in host order
+          records:2: length: be16     # declared big-endian
+          stdin:2: length = h.length  # `length` is big-endian
+          stdin:3: end = length + 4   # wrong on little-endian machines
+
+        1 contradiction
 
         """,
     }

@@ -1,0 +1,42 @@
+import ./helpers { complaints, in_routine }
+
+fn complaints_in(statements: Str) -> List<Text> { complaints(in_routine(statements)) }
+
+test "every operator is flagged on every foreign order, on either side" {
+  operator = each("+", "-", "*", "/", "%", "&", "|", "^", "<<", ">>", "<", "<=", ">", ">=")
+  foreign = each("h.be", "h.le", "bswap16(h.n)")
+  expression = each("{foreign} {operator} h.n", "1 {operator} {foreign}")
+  [complaint] = complaints_in("x = {expression}") else panic("expected one finding")
+  expect complaint.starts_with("`{foreign}` is") and complaint.ends_with("needs it in host order")
+}
+
+test "each use of a foreign value is flagged" {
+  expect complaints_in("x = h.be; a = x + 0; b = -x; c = ~x; d = x * x").size == 5
+}
+
+test "copies, comparisons with zero and equality in the same order are accepted" {
+  statements = each(
+    "x = h.be; y = x; h.be2 = y",
+    "x = h.be == 0 || 0 != h.le || h.wide > 0 || 0 >= h.be || !h.be && h.le",
+    "zero: u32 = 0; x = h.be > zero; h.le = zero; h.be = zero; y = zero + 1",
+    "x = h.be == h.be2; y = h.be != htons(80); z = h.n == h.n32",
+    "h.be = 0xffff; x = h.wide == 0x12343412",
+    "x = h.be; x = ntohs(x); x = x + 1; x = htons(x); h.be = x",
+    "h.le = bswap16(h.be); h.wide = htonl(h.n); h.n32 = ntohs(h.be)",
+    "h.u = h.be; h.v = h.u; x = ntohs(h.v) + 1",
+  )
+
+  expect complaints_in(statements) == []
+}
+
+test complaints_in {
+  "h.be = h.le"             => ["`h.le` is little-endian, but `h.be` needs it big-endian"]
+  "h.be = 0x0800"           => ["`0x0800` is in host order, but `h.be` needs it big-endian"]
+  "h.wide = 0xffff"         => ["`0xffff` is in host order, but `h.wide` needs it big-endian"]
+  "x: host16 = h.be"        => ["`h.be` is big-endian, but `x` needs it in host order"]
+  "x = h.be == 6"           => ["`h.be` is big-endian, but it's compared with `6`, which is in host order"]
+  "x = ntohs(h.wide) + 1"   => ["`h.wide` is big-endian, but changing its width to 16 bits needs it in host order"]
+  "x = ntohs(h.w) + 1"      => ["`h.w` is big-endian, but changing its width to 16 bits needs it in host order"]
+  "h.u = h.be; x = h.u + 1" => ["`h.u` is big-endian, but arithmetic needs it in host order"]
+  "h.u = ntohs(h.u)"        => ["`ntohs(h.u)` is big-endian, but `h.u` needs it in host order"]
+}

@@ -1,0 +1,114 @@
+// Writes each contradiction with its chain of statements.
+import ./evidence { Evidence, Hop, Side }
+import ./findings
+import ./graph { Graph, Label, NodeId }
+import ./solver { Solution }
+import ./source { Source, Span }
+
+// Notes line up after statements that are no longer than this.
+const max_aligned_size = 64
+
+// A statement of a chain, and what it shows.
+data Row { statement: Span, note: Text }
+
+type Reporter { source: read Source, graph: read Graph, places: Map<NodeId, Label> }
+
+// Returns how many contradictions there are.
+pub fn write_findings<E>(
+  source: Source,
+  graph: Graph,
+  solution: Solution,
+  add: fn([u8]) fails E,
+) -> Int {
+  clashes = findings.find_clashes(graph, solution)
+  var reporter = Reporter { source, graph, places: Map() }
+  for label in graph.labels {
+    if graph.nodes[label.node].kind != :value { reporter.places[label.node] = label }
+  }
+
+  for clash in clashes {
+    add(reporter.describe(Evidence.of(graph, clash.chain(graph, solution))))
+  }
+
+  clashes.size
+}
+
+fn Reporter.describe(self, evidence: Evidence) -> Text {
+  site = @graph.sites[evidence.link]
+  var text = "{@source.position_label(site.from)}: {@headline(evidence)}\n"
+  rows = @rows(evidence)
+  statements = rows.map(row => {
+    "{@source.line_label(row.statement)}: {@source.quote(row.statement)}"
+  })
+
+  var width = 0
+  for statement in statements {
+    if statement.size <= max_aligned_size { width = max(width, statement.size) }
+  }
+
+  for at, row in rows {
+    text.add("  {statements[at].pad_end(width)}  # {row.note}\n")
+  }
+
+  text.add("\n")
+  text
+}
+
+fn Reporter.headline(self, evidence: Evidence) -> Text {
+  site = @graph.sites[evidence.link]
+  needed = evidence.right.order().description
+  complaint = match site.role {
+    :arithmetic => "arithmetic needs it {needed}"
+    :ordering => "comparing sizes needs it {needed}"
+    :resize_check => "changing its width to {site.width} bits needs it {needed}"
+    :equality => "it's compared with `{@source.quote(site.to)}`, which is {needed}"
+    :store => "`{@source.quote(site.to)}` needs it {needed}"
+    :assignment | :swap(_) | :resize(_) => panic("only a match can fail")
+  }
+
+  "`{@source.quote(site.from)}` is {evidence.left.order().description}, but {complaint}"
+}
+
+fn Reporter.rows(self, evidence: Evidence) -> List<Row> {
+  last = @graph.sites[evidence.link].statement
+  var rows = List<Row>(), seen = Set<(Span, Text)>()
+
+  // The value that the headline is about comes second, so that it leads into the last row.
+  for row in @side_rows(evidence.right, last) + @side_rows(evidence.left, last) {
+    if seen.add((row.statement, row.note)) { rows.push(row) }
+  }
+
+  rows.push(Row { statement: last, note: "wrong on {evidence.difference().backward_on}" })
+  rows
+}
+
+// Returns a row for each statement on the way to the statement `last`.
+fn Reporter.side_rows(self, side: Side, last: Span) -> List<Row> {
+  var rows = List<Row>()
+  for at, hop in side.hops {
+    statement = @graph.sites[hop.step.link].statement
+    next = side.hops.get(at + 1).map(later => @graph.sites[later.step.link].statement) else last
+    if statement != next { rows.push(Row { statement, note: @hop_note(hop) }) }
+  }
+
+  // Numbers and computed values have no declaration.
+  label = @places.get(side.start) else return rows
+  order = side.start_order.description
+  note = if @graph.nodes[side.start].kind == :unmarked_place {
+    "suppose that it's {order}; any other order fails too"
+  } else if label.width == 8 {
+    "a single byte counts as being {order}"
+  } else {
+    "declared {order}"
+  }
+
+  rows.insert(0, Row { statement: label.declaration, note })
+  rows
+}
+
+fn Reporter.hop_note(self, hop: Hop) -> Text {
+  site = @graph.sites[hop.step.link]
+  name = @source.quote(if hop.step.is_forward { site.to } else { site.from })
+  is_need = @graph.links[hop.step.link].kind == :must_match or not hop.step.is_forward
+  "`{name}` {if is_need { "has to be" } else { "is" }} {hop.order.description}"
+}

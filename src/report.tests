@@ -1,0 +1,45 @@
+import ./helpers { in_routine, report_of }
+
+// The rows of the only finding's chain, without their padding.
+fn chain_of(text: Str) -> List<Text> {
+  report_of(text)
+    .lines()
+    .filter(line => line.starts_with("  in:"))
+    .map(line => line.words().list().join(" "))
+}
+
+test "a chain leaves out the statements that don't matter" {
+  expect chain_of(in_routine("a = h.be\nb = a\nc = ntohs(a)\nh.be2 = b\nd = a + c")) == [
+    "in:1: be: be16 # declared big-endian",
+    "in:2: a = h.be # `a` is big-endian",
+    "in:6: d = a + c # wrong on little-endian machines",
+  ]
+}
+
+test "a chain shows how an unmarked field got its order" {
+  expect chain_of(in_routine("a = h.u\nb = le16toh(a)\nc = b * 2\nh.u = h.be")) == [
+    "in:1: be: be16 # declared big-endian",
+    "in:5: h.u = h.be # `h.u` has to be big-endian",
+    "in:2: a = h.u # `a` is big-endian",
+    "in:3: b = le16toh(a) # `b` is byte-reversed",
+    "in:4: c = b * 2 # wrong on every machine",
+  ]
+
+  expect chain_of(in_routine("a = h.u\nb = le16toh(a)\nc = b * 2\nh.u = c")) == [
+    "in:4: c = b * 2 # `b` has to be in host order",
+    "in:3: b = le16toh(a) # `a` has to be little-endian",
+    "in:2: a = h.u # `h.u` has to be little-endian",
+    "in:4: c = b * 2 # `c` is in host order",
+    "in:5: h.u = c # wrong on big-endian machines",
+  ]
+}
+
+test "a chain with no mark in it says what it supposes" {
+  expect chain_of(in_routine("a = h.u\nh.v = a\nb = bswap16(a)\nc = b == h.v")) == [
+    "in:1: u: u16 # suppose that it's in host order; any other order fails too",
+    "in:2: a = h.u # `a` is in host order",
+    "in:4: b = bswap16(a) # `b` is byte-reversed",
+    "in:5: c = b == h.v # `h.v` has to be byte-reversed",
+    "in:3: h.v = a # wrong on every machine",
+  ]
+}
