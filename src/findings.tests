@@ -40,3 +40,32 @@ test complaints_in {
   "h.u = h.be; x = h.u + 1" => ["`h.u` is big-endian, but arithmetic needs it in host order"]
   "h.u = ntohs(h.u)"        => ["`ntohs(h.u)` is big-endian, but `h.u` needs it in host order"]
 }
+
+test "a foreign value is followed along every path" {
+  statements = each(
+    "x = h.be; if h.n \{ x = ntohs(x) } y = x + 1",
+    "x = h.n; if h.n \{} else if h.le \{ if h.u \{ x = h.be } } else \{ x = 1 } y = x + 1",
+    "x = h.be; if h.n \{ x = 1 } else \{ y = x + 1 }",
+    "x = h.be; while h.n \{ x = 1 } y = x + 1",
+    "x = h.n; a = h.n; while h.n \{ y = x + 1; x = a; a = h.be }",
+    "x = h.n; while x + 1 \{ while h.n \{ x = h.be } }",
+    "x: u16; while h.n \{ if h.n \{ y = x + 1 } else \{ x = h.be } }",
+  )
+
+  expect complaints_in(statements) == ["`x` is big-endian, but arithmetic needs it in host order"]
+}
+
+test "an order that can't reach a use isn't held against it" {
+  statements = each(
+    "x = h.be; if h.n \{ x = 1 } else \{ x = ntohs(x) } y = x + 1",
+    "x = h.n; if h.n \{ x = h.be; return } y = x + 1",
+    "x = h.n; if h.n \{ x = h.be; if x \{ return } else \{ return } } y = x + 1",
+    "x = h.n; while h.n \{ y = x + 1; x = h.be; return }",
+    "x: u16; if h.n \{ x = h.be } h.be2 = x",
+    "x = h.n; if h.n \{ x = h.be } if x == 0 \{ y = x }",
+    "x = h.be; while x \{ x = htons(ntohs(x) - 1) } h.be = x",
+    "if h.n \{ x = h.be } x = h.n32; y = x + 1",
+  )
+
+  expect complaints_in(statements) == []
+}

@@ -36,6 +36,7 @@ pub type Role =
   | assignment
   | swap(Swap)
   | resize(to: Width)
+  | join  // This is where two paths meet, so it isn't any one statement.
   | arithmetic
   | ordering
   | equality
@@ -43,7 +44,7 @@ pub type Role =
   | resize_check
 
 table link_kind(role: Role) -> LinkKind {
-  :assignment or :swap(_) or :resize(_)                            => :flow
+  :assignment or :swap(_) or :resize(_) or :join                   => :flow
   :arithmetic or :ordering or :equality or :store or :resize_check => :must_match
 }
 

@@ -31,3 +31,8 @@ test "a swap counts for more than a use without one" {
   statements = each("x = h.u + 1; y = ntohs(h.u) + 1", "y = ntohs(h.u) + 1; x = h.u + 1")
   expect orders_of("H.u", statements) == "big-endian (inferred)"
 }
+
+test "a value can have a different order on each path" {
+  expect orders_of("y", "x = h.be; if h.n \{ x = 1 } else if h.le \{ x = h.u } y = x")
+    == "in host order or big-endian or in an unknown order"
+}

@@ -1,11 +1,11 @@
 // Checks a program's names and types, and turns it into a graph. Each assignment makes a new node,
 // so a variable can hold different orders at different times.
-part lower_declarations, lower_expressions
+part lower_branches, lower_declarations, lower_expressions
 
 import ./graph { Graph, Label, NodeId, Role, Site, host_node, zero_node }
 import ./order { Order, Width }
 import ./source { InputError, Source, Span }
-import ./syntax { Access, Declaration, Expression, Program, Routine, Statement }
+import ./syntax { Access, Arm, Declaration, Expression, Program, Routine, Statement }
 
 // What a field, a parameter or a variable stands for.
 type Slot =
@@ -36,10 +36,14 @@ fn Lowering.routine(edit self, routine: Routine) {
     @add_variable(parameter.name, @declare(parameter, is_place: true))
   }
 
-  @block(body)
+  _ = @block(body)
 }
 
-fn Lowering.block(edit self, statements: [Statement]) {
+// Whether any path reaches the end of a block.
+type Ending = continues | returns
+
+fn Lowering.block(edit self, statements: [Statement]) -> Ending {
+  var ending = Ending.continues
   for statement in statements {
     @statement = statement.span
     match statement.action {
@@ -48,9 +52,14 @@ fn Lowering.block(edit self, statements: [Statement]) {
       :store(access, expression) => {
         @put(@value(expression), @field(access), access.variable.through(access.field))
       }
+      :branch(arms, otherwise) => if @branch(arms, otherwise) == :returns { ending = :returns }
+      :repeat(arm) => @repeat(arm)
+      :leave(none) => ending = :returns
       else => fail InputError { span: statement.span, message: "this isn't supported yet" }
     }
   }
+
+  ending
 }
 
 fn Lowering.declare_variable(edit self, declaration: Declaration, initial: Expression?) {

@@ -33,6 +33,7 @@ test "mistakes in a routine are refused" {
   expect links_in("x = y") == "`y` isn't declared here"
   expect links_in("x: u16 = x") == "`x` isn't declared here"
   expect links_in("x = 1") == "`x` needs a width, as in `x: u32 = ...`"
+  expect links_in("if h.a \{ x = h.a } h.a = x") == "`x` isn't declared here"
   expect links_in("x: u16; x: u32") == "`x` is already declared"
   expect links_in("x: int") == "`int` isn't a type"
   expect links_in("x = h.d") == "`d` isn't a field of `h`"

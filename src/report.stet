@@ -63,7 +63,7 @@ fn Reporter.headline(self, evidence: Evidence) -> Text {
     :resize_check => "changing its width to {site.width} bits needs it {needed}"
     :equality => "it's compared with `{@source.quote(site.to)}`, which is {needed}"
     :store => "`{@source.quote(site.to)}` needs it {needed}"
-    :assignment | :swap(_) | :resize(_) => panic("only a match can fail")
+    :assignment | :swap(_) | :resize(_) | :join => panic("only a match can fail")
   }
 
   "`{@source.quote(site.from)}` is {evidence.left.order().description}, but {complaint}"
@@ -85,9 +85,10 @@ fn Reporter.rows(self, evidence: Evidence) -> List<Row> {
 // Returns a row for each statement on the way to the statement `last`.
 fn Reporter.side_rows(self, side: Side, last: Span) -> List<Row> {
   var rows = List<Row>()
-  for at, hop in side.hops {
+  hops = side.hops.filter(hop => @graph.sites[hop.step.link].role != :join)
+  for at, hop in hops {
     statement = @graph.sites[hop.step.link].statement
-    next = side.hops.get(at + 1).map(later => @graph.sites[later.step.link].statement) else last
+    next = hops.get(at + 1).map(later => @graph.sites[later.step.link].statement) else last
     if statement != next { rows.push(Row { statement, note: @hop_note(hop) }) }
   }
 

@@ -43,3 +43,12 @@ test "a chain with no mark in it says what it supposes" {
     "in:3: h.v = a # wrong on every machine",
   ]
 }
+
+test "a chain can go around a loop" {
+  expect chain_of(in_routine("x = h.n\nwhile x < 9 \{\nx = htons(x)\n}")) == [
+    "in:1: n: host16 # declared in host order",
+    "in:2: x = h.n # `x` is in host order",
+    "in:4: x = htons(x) # `x` is big-endian",
+    "in:3: while x < 9 # wrong on little-endian machines",
+  ]
+}

@@ -1,0 +1,104 @@
+// Branches and loops. Conditions are never evaluated, so every path counts as possible. Where paths
+// join, a variable gets a new node that its value on each path flows into.
+part of lower
+
+// The node that the variable at this position in `variables` has at some point.
+data Binding { position: Size, node: NodeId }
+
+fn Lowering.branch(edit self, arms: [Arm], otherwise: [Statement]) -> Ending {
+  // For each variable, its nodes at the ends of the paths that assign it.
+  var arrivals = Map<Size, List<NodeId>>(), path_count = 0
+  for index in 0..=arms.size {
+    if index < arms.size { @condition(arms[index]) }
+    bindings =
+      @try_path(if index < arms.size { arms[index].body[..] } else { otherwise }) else continue
+    path_count += 1
+    for binding in bindings {
+      arrivals.get_or_insert(binding.position, []).push(binding.node)
+    }
+  }
+
+  for position, nodes in arrivals {
+    joined = @graph.add_node(:value)
+    for node in nodes { @join(node, joined, position) }
+    if nodes.size < path_count { @join(@node_at(position), joined, position) }
+    @bind(Binding { position, node: joined })
+  }
+
+  if path_count == 0 { :returns } else { :continues }
+}
+
+fn Lowering.repeat(edit self, arm: Arm) {
+  for before in @bindings_changed_by(arm.body) {
+    joined = @graph.add_node(:value)
+    @join(before.node, joined, before.position)
+    @bind(Binding { ..before, node: joined })
+  }
+
+  @condition(arm)
+  bindings = @try_path(arm.body) else return
+  for after in bindings { @join(after.node, @node_at(after.position), after.position) }
+}
+
+// A condition is only compared with zero.
+fn Lowering.condition(edit self, arm: Arm) {
+  @statement = arm.header
+  _ = @value(arm.condition)
+}
+
+// Lowers a block, and then puts the variables back as they were. Returns what the block left in
+// those that it assigns, or none if it always returns.
+fn Lowering.try_path(edit self, block: [Statement]) -> List<Binding>? {
+  before = @bindings_changed_by(block)
+  outer_count = @variables.size
+  ending = @block(block)
+  after = before.map(binding => Binding { ..binding, node: @node_at(binding.position) })
+  for binding in before { @bind(binding) }
+  while @variables.size > outer_count {
+    @variables.swap_remove(@variables.key_at(@variables.size - 1))
+  }
+
+  if ending == :continues { after } else { none }
+}
+
+// Returns the current bindings of the unmarked variables that a block assigns.
+fn Lowering.bindings_changed_by(self, block: [Statement]) -> List<Binding> {
+  var positions = List<Size>()
+  @find_assigned(block, edit positions)
+  positions.sort()
+  positions.dedup()
+  positions.map(position => Binding { position, node: @node_at(position) })
+}
+
+fn Lowering.find_assigned(self, block: [Statement], edit positions: List<Size>) {
+  for statement in block {
+    match statement.action {
+      :assign(name, _) => {
+        position = @variables.position(spelling(@text, name)) else continue
+        if @variables.value_at(position) is :plain(_, _) { positions.push(position) }
+      }
+      :branch(arms, otherwise) => {
+        for arm in arms { @find_assigned(arm.body, edit positions) }
+        @find_assigned(otherwise, edit positions)
+      }
+      :repeat(arm) => @find_assigned(arm.body, edit positions)
+      :declare(_, _) | :store(_, _) | :call(_, _) | :leave(_) => {}
+    }
+  }
+}
+
+fn Lowering.plain_at(self, position: Size) -> (NodeId, Width) {
+  :plain(node, width) = @variables.value_at(position) else panic("only a plain variable is rebound")
+  (node, width)
+}
+
+fn Lowering.node_at(self, position: Size) -> NodeId { @plain_at(position).0 }
+
+fn Lowering.bind(edit self, binding: Binding) {
+  @variables.value_at(binding.position) = :plain(binding.node, @plain_at(binding.position).1)
+}
+
+fn Lowering.join(edit self, from: NodeId, to: NodeId, position: Size) {
+  value = Value { node: from, span: @statement, width: @plain_at(position).1 }
+  @link(value, to, @statement, :join)
+}
