@@ -15,7 +15,7 @@ type World = Set<(NodeId, Order)>
 // What a statement means: a flow passes on every order, and a match allows only one.
 spec fn obeys(world: World, link: Link) -> Bool {
   match link.kind {
-    :flow => every order: Order {
+    :flow | :enter | :leave => every order: Order {
       if world.has((link.from, order)) { world.has((link.to, order.swapped(link.swap))) }
     }
     :must_match => every first: Order, second: Order {
@@ -64,6 +64,7 @@ pub fn forces_contradiction(graph: Graph, chain: Chain) -> Bool {
 
   (are_marked or share_start)
     and link.kind == :must_match
+    and not (left.is_in_call and right.is_in_call)
     and (left.node, right.node) == (link.from, link.to)
     and left.order.swapped(link.swap) != right.order
 }
@@ -72,8 +73,9 @@ fn starts_at_mark(graph: Graph, trail: Trail) -> Bool {
   graph.nodes[trail.start].kind == :marked_place(trail.order)
 }
 
-// A point on a trail, where the node either holds the order, or may hold no other.
-data Position { node: NodeId, order: Order, is_need: Bool }
+// A point on a trail, where the node either holds the order, or may hold no other. A trail that has
+// gone into a call can't come out again, since it might come out in another call.
+data Position { node: NodeId, order: Order, is_need: Bool, is_in_call: Bool = false }
 
 // `shift` is how far the order of the trail's start is from what the trail took it to be.
 spec fn is_true(world: World, position: Position, shift: Order) -> Bool {
@@ -123,14 +125,23 @@ fn advance(graph: Graph, position: Position, step: Step) -> Position? {
 
   link = graph.links[step.link]
   follows = match link.kind {
-    :flow => position.is_need != step.is_forward
+    :flow | :enter | :leave => position.is_need != step.is_forward
     :must_match => not position.is_need
   }
 
   if not follows or link.end(not step.is_forward) != position.node { return none }
 
-  // A place has to have some order, so it holds the one that's needed of it.
+  goes_in = link.kind == if step.is_forward { :enter } else { :leave }
+  comes_out = link.kind == if step.is_forward { :leave } else { :enter }
+  if comes_out and position.is_in_call { return none }
+
+  // A place has to have some order, so it holds the one that's needed of it, in every call.
   node = link.end(step.is_forward)
-  is_need = (position.is_need or link.kind == :must_match) and graph.nodes[node].kind == :value
-  Position { node, order: position.order.swapped(link.swap), is_need }
+  order = position.order.swapped(link.swap)
+  is_need = position.is_need or link.kind == :must_match
+  if is_need and graph.nodes[node].kind != :value {
+    return Position { node, order, is_need: false }
+  }
+
+  Position { node, order, is_need, is_in_call: position.is_in_call or goes_in }
 }

@@ -26,7 +26,10 @@ pub fn find_clashes(graph: Graph, solution: Solution) -> List<Clash> {
 }
 
 fn disagree(left: Belief, link: Link, right: Belief) -> Bool {
-  not left.is_need and not right.is_need and left.order.swapped(link.swap) != right.order
+  not left.is_need
+    and not right.is_need
+    and not (left.is_in_call and right.is_in_call)
+    and left.order.swapped(link.swap) != right.order
 }
 
 // This is the only way from a clash to a report.

@@ -69,3 +69,39 @@ test "an order that can't reach a use isn't held against it" {
 
   expect complaints_in(statements) == []
 }
+
+// Puts these routines after a routine with the statements.
+fn complaints_with(routines: Str, statements: Str) -> List<Text> {
+  complaints(in_routine(statements) + routines)
+}
+
+test "orders go into calls and come out of them" {
+  big_x: List<Text> = ["`x` is big-endian, but arithmetic needs it in host order"]
+  expect complaints_with("routine g(x: u16) \{ y = x + 1 }", "g(h.be)") == big_x
+  expect complaints_with("routine g(x: u16) \{ y = x + 1 }", "g(ntohs(h.be)); g(0)") == []
+  expect complaints_with("routine g(h: H) -> u16 \{ return h.be }", "x = g(h); y = x + 1") == big_x
+  expect complaints_with("routine g(x: u16) \{ y = ntohs(x) + 1 }", "x = h.u; g(x); y = x + 1")
+    == big_x
+}
+
+test "marks on parameters and results bind both sides" {
+  expect complaints_with("routine g(port: be16)", "g(80); g(htons(80))")
+    == ["`80` is in host order, but `port` needs it big-endian"]
+  expect complaints_with("routine g(n: u16) -> le16 \{ return n + 1 }", "h.le = g(1)")
+    == ["`n + 1` is in host order, but `g` needs it little-endian"]
+}
+
+test "a routine with no body takes one order" {
+  expect complaints_with("routine g(x: u16)", "g(h.be); g(h.n)")
+    == ["`h.n` is in host order, but `x` needs it big-endian"]
+}
+
+test "a routine that nothing calls has to make sense for some order" {
+  routines = each(
+    "routine g(h: H, x: u16) \{ h.be = x; y = x + 1 }",
+    "routine g(h: H, x: u16) \{ h.be = x; k(h, x) } routine k(h: H, x: u16) \{ g(h, 0); y = x + 1 }",
+  )
+
+  expect complaints_with(routines, "")
+    == ["`x` is big-endian, but arithmetic needs it in host order"]
+}

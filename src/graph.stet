@@ -8,6 +8,9 @@ import ./source { Span }
 pub type NodeId = index of Graph.nodes
 pub type LinkId = index of Graph.links
 
+// Tells one call in the source from another.
+pub type CallId = distinct u32
+
 // Every nonzero number and every computed value.
 pub const host_node = NodeId(0)
 
@@ -19,7 +22,8 @@ pub type NodeKind = value | unmarked_place | marked_place(Order)
 // A node's links form two linked lists, so that adding one doesn't allocate.
 pub type Node { pub readonly kind: NodeKind, last_out: LinkId? = none, last_in: LinkId? = none }
 
-pub type LinkKind = flow | must_match
+// `enter` flows from an argument to a parameter, and `leave` from a routine's result to a call.
+pub type LinkKind = flow | enter | leave | must_match
 
 // The order at `to` is, or has to be, the order at `from` after `swap`.
 pub type Link {
@@ -37,6 +41,10 @@ pub type Role =
   | swap(Swap)
   | resize(to: Width)
   | join  // This is where two paths meet, so it isn't any one statement.
+  | returned
+  | argument(CallId)
+  | outside_argument(CallId)  // This comes from a caller that isn't in the input.
+  | result(CallId)
   | arithmetic
   | ordering
   | equality
@@ -44,20 +52,26 @@ pub type Role =
   | resize_check
 
 table link_kind(role: Role) -> LinkKind {
-  :assignment or :swap(_) or :resize(_) or :join                   => :flow
+  :assignment or :swap(_) or :resize(_) or :join or :returned => :flow
+  :argument(_) or :outside_argument(_) => :enter
+  :result(_)                           => :leave
   :arithmetic or :ordering or :equality or :store or :resize_check => :must_match
 }
 
 // The code behind a link. `from` and `to` are how it names the two ends, and `width` is `from`'s.
 pub data Site { role: Role, statement: Span, from: Span, to: Span, width: Width }
 
-// Something that the program gives a name. `record` is the record that a field belongs to.
-pub data Label { node: NodeId, name: Span, declaration: Span, width: Width, record: Span? = none }
+pub data Place { declaration: Span, width: Width }
+
+// Something that the program gives a name.
+pub data Label { node: NodeId, name: Span, width: Width, kind: LabelKind = :variable }
+pub type LabelKind = variable | field(record: Span) | result
 
 pub type Graph {
   pub readonly nodes: List<Node>,
   pub readonly links: List<Link> = [],
   pub readonly sites: SideTable<LinkId, Site> = SideTable.new(),
+  pub readonly places: Map<NodeId, Place> = Map(),
   pub labels: List<Label> = [],
 }
 
@@ -65,9 +79,19 @@ pub fn Graph.new() -> Graph {
   Graph { nodes: [Node { kind: :marked_place(:host) }, Node { kind: :value }] }
 }
 
-pub fn Graph.add_node(edit self, kind: NodeKind) -> NodeId {
-  @nodes.push(Node { kind })
+pub fn Graph.add_value(edit self) -> NodeId {
+  @nodes.push(Node { kind: :value })
   NodeId(@nodes.size - 1)
+}
+
+pub fn Graph.add_place(edit self, mark: Order?, declaration: Span, width: Width) -> NodeId {
+  id = NodeId(@nodes.size)
+  @nodes.push(Node {
+    kind: if mark is some(order) { :marked_place(order) } else { :unmarked_place },
+  })
+
+  @places[id] = Place { declaration, width }
+  id
 }
 
 // Leaves out a link that would say nothing.

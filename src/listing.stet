@@ -6,8 +6,13 @@ import ./source { Source }
 
 pub fn write_orders<E>(source: Source, graph: Graph, solution: Solution, add: fn([u8]) fails E) {
   for label in graph.labels.sorted_by(label => label.name.start) {
-    record = if label.record is some(name) { "{source.at(name)}." } else { "" }
-    name = "{record}{source.at(label.name)}"
+    spelled = source.at(label.name)
+    name = match label.kind {
+      :variable => "{spelled}"
+      :field(record) => "{source.at(record)}.{spelled}"
+      :result => "the result of {spelled}"
+    }
+
     add("{source.position_label(label.name)}: {name} is {describe(graph, solution, label)}\n")
   }
 }

@@ -1,9 +1,9 @@
 // Checks a program's names and types, and turns it into a graph. Each assignment makes a new node,
 // so a variable can hold different orders at different times.
-part lower_branches, lower_declarations, lower_expressions
+part lower_branches, lower_calls, lower_declarations, lower_expressions
 
-import ./graph { Graph, Label, NodeId, Role, Site, host_node, zero_node }
-import ./order { Order, Width }
+import ./graph { CallId, Graph, Label, LabelKind, NodeId, Role, Site, host_node, zero_node }
+import ./order { Order, Swap, Width }
 import ./source { InputError, Source, Span }
 import ./syntax { Access, Arm, Declaration, Expression, Program, Routine, Statement }
 
@@ -18,6 +18,10 @@ type Lowering {
   graph: Graph = Graph(),
   types: Map<Str, Type> = Map(),
   fields: Map<(Size, Str), Slot> = Map(),
+  routines: Map<Str, Signature> = Map(),
+  call_count: u32 = 0,
+  // The routine that's being lowered, the variables that are in scope and the statement.
+  current: Size = 0,
   variables: Map<Str, Slot> = Map(),
   statement: Span = Span { start: 0, end: 0 },
 }
@@ -25,18 +29,20 @@ type Lowering {
 pub fn lower(source: Source, program: Program) -> Graph {
   var lowering = Lowering { text: source.text }
   lowering.declare_records(program.records)
-  for routine in program.routines { lowering.routine(routine) }
+  for routine in program.routines { lowering.declare_routine(routine) }
+  for index, routine in program.routines { lowering.routine(index, routine) }
+  lowering.add_outside_calls()
   take lowering.graph
 }
 
-fn Lowering.routine(edit self, routine: Routine) {
-  body = routine.body else return
-  @variables.clear()
-  for parameter in routine.parameters {
-    @add_variable(parameter.name, @declare(parameter, is_place: true))
+fn Lowering.routine(edit self, index: Size, routine: Routine) {
+  @current = index
+  @variables = Map()
+  for at, parameter in routine.parameters {
+    @add_variable(parameter.name, @routines.value_at(index).parameters[at].slot)
   }
 
-  _ = @block(body)
+  if routine.body is some(body) { _ = @block(body) }
 }
 
 // Whether any path reaches the end of a block.
@@ -54,8 +60,11 @@ fn Lowering.block(edit self, statements: [Statement]) -> Ending {
       }
       :branch(arms, otherwise) => if @branch(arms, otherwise) == :returns { ending = :returns }
       :repeat(arm) => @repeat(arm)
-      :leave(none) => ending = :returns
-      else => fail InputError { span: statement.span, message: "this isn't supported yet" }
+      :call(name, arguments) => _ = @call(name, arguments, statement.span)
+      :leave(result) => {
+        if result is some(expression) { @leave(expression) }
+        ending = :returns
+      }
     }
   }
 
@@ -77,10 +86,10 @@ fn Lowering.assign(edit self, name: Span, value: Value) {
   slot = @variable(name)
   :plain(_, width) = slot else return @put(value, slot, name)
 
-  node = if value.node == zero_node { zero_node } else { @graph.add_node(:value) }
+  node = if value.node == zero_node { zero_node } else { @graph.add_value() }
   @put(value, :plain(node, width), name)
   @variables[spelling(@text, name)] = :plain(node, width)
-  @graph.labels.push(Label { node, name, declaration: @statement, width })
+  @graph.labels.push(Label { node, name, width })
 }
 
 // A variable that has no declaration is as wide as its first value.
@@ -89,16 +98,16 @@ fn Lowering.declare_like(edit self, name: Span, value: Value) {
     value.width else fail @error(name, "needs a width, as in `{spelling(@text, name)}: u32 = ...`")
 
   if width > 8 { return @add_variable(name, :plain(zero_node, width)) }
-  node = @graph.add_node(:marked_place(:host))
-  @graph.labels.push(Label { node, name, declaration: @statement, width })
+  node = @graph.add_place(:host, @statement, width)
+  @graph.labels.push(Label { node, name, width })
   @add_variable(name, :place(node, width))
 }
 
-// Puts a value in a slot that the code calls `name`.
-fn Lowering.put(edit self, value: Value, slot: Slot, name: Span) {
+// Puts a value in a slot that the code calls `name`. `role` is that of the flow into a plain slot.
+fn Lowering.put(edit self, value: Value, slot: Slot, name: Span, role: Role = :assignment) {
   match slot {
     :record(_) => fail @error(name, "is a record, so it can't hold a number")
-    :plain(node, width) => @link(@fit(value, width), node, name, :assignment)
+    :plain(node, width) => @link(@fit(value, width), node, name, role)
     :place(node, width) => {
       // A place that needs host order already asks for all that a change of width would.
       is_host = @graph.nodes[node].kind == :marked_place(:host)

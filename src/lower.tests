@@ -51,3 +51,16 @@ test "mistakes in a record are refused" {
   expect links_of("record A \{ x: u8, x: u8 }") == "`x` is already declared"
   expect links_of("record A \{ x: A }") == "`A` is a record, but a field is a number"
 }
+
+test "mistakes in a call are refused" {
+  expect links_in("g(1)") == "`g` isn't a routine or a swap"
+  expect links_in("f()") == "`f` takes 1 argument"
+  expect links_in("x = f(h)") == "`f` has no result"
+  expect links_in(each("f(1)", "x: u8; f(x)")) == "expected a variable of type `H`"
+  expect links_of("record A \{} record B \{} routine f(a: A, b: B) \{ f(b, b) }")
+    == "expected a variable of type `A`"
+  expect links_of("routine f() routine f()") == "`f` is already declared"
+  expect links_of("routine htons()") == "`htons` is already declared"
+  expect links_of("routine f(a: u8, a: u8)") == "`a` is already declared"
+  expect links_of("record A \{} routine f() -> A") == "`A` is a record, but a result is a number"
+}

@@ -19,7 +19,7 @@ fn Lowering.branch(edit self, arms: [Arm], otherwise: [Statement]) -> Ending {
   }
 
   for position, nodes in arrivals {
-    joined = @graph.add_node(:value)
+    joined = @graph.add_value()
     for node in nodes { @join(node, joined, position) }
     if nodes.size < path_count { @join(@node_at(position), joined, position) }
     @bind(Binding { position, node: joined })
@@ -30,7 +30,7 @@ fn Lowering.branch(edit self, arms: [Arm], otherwise: [Statement]) -> Ending {
 
 fn Lowering.repeat(edit self, arm: Arm) {
   for before in @bindings_changed_by(arm.body) {
-    joined = @graph.add_node(:value)
+    joined = @graph.add_value()
     @join(before.node, joined, before.position)
     @bind(Binding { ..before, node: joined })
   }

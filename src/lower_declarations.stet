@@ -39,7 +39,7 @@ fn Lowering.declare_records(edit self, records: [syntax.Record]) {
     for field in record.fields {
       key = (index, spelling(@text, field.name))
       if @fields.has(key) { fail @error(field.name, "is already declared") }
-      slot = @declare(field, is_place: true, record: record.name)
+      slot = @declare(field, is_place: true, kind: :field(record.name))
       if slot is :record(_) {
         fail @error(field.type_name, "is a record, but a field is a number")
       }
@@ -54,20 +54,20 @@ fn Lowering.declare(
   edit self,
   declaration: Declaration,
   is_place: Bool,
-  record: Span? = none,
+  kind: LabelKind = :variable,
 ) -> Slot {
   match @type_named(declaration.type_name) {
     :record(index) => :record(index)
     :number(width, mark) => {
-      kind: graph.NodeKind = match mark {
-        some(order) => :marked_place(order)
-        none => if is_place { :unmarked_place } else { :value }
+      is_plain = mark is none and not is_place
+      node = if is_plain {
+        @graph.add_value()
+      } else {
+        @graph.add_place(mark, declaration.span(), width)
       }
 
-      node = @graph.add_node(kind)
-      name = declaration.name
-      @graph.labels.push(Label { node, name, declaration: declaration.span(), width, record })
-      if kind == :value { :plain(node, width) } else { :place(node, width) }
+      @graph.labels.push(Label { node, name: declaration.name, width, kind })
+      if is_plain { :plain(node, width) } else { :place(node, width) }
     }
   }
 }

@@ -23,7 +23,7 @@ fn Lowering.value(edit self, expression: Expression) -> Value {
     }
     :variable => @read(@variable(span), span)
     :load(access) => @read(@field(access), span)
-    :call(name, arguments) => @swap(name, arguments, span)
+    :call(name, arguments) => @call(name, arguments, span) else fail @error(name, "has no result")
     :arithmetic(operands) => @arithmetic(operands, span)
     :equality(left, right) => {
       @equality(@value(left), @value(right))
@@ -50,11 +50,9 @@ fn Lowering.read(self, slot: Slot, span: Span) -> Value {
   }
 }
 
-fn Lowering.swap(edit self, name: Span, arguments: [Expression], span: Span) -> Value {
-  swap = order.swaps.get(spelling(@text, name)) else fail @error(name, "isn't a swap")
-  [argument] = arguments else fail @error(name, "takes 1 argument")
+fn Lowering.swap(edit self, swap: Swap, argument: Expression, span: Span) -> Value {
   operand = @fit(@value(argument), swap.width)
-  node = if operand.node == zero_node { zero_node } else { @graph.add_node(:value) }
+  node = if operand.node == zero_node { zero_node } else { @graph.add_value() }
   @link(operand, node, span, :swap(swap))
   Value { node, span, width: swap.width }
 }
@@ -96,7 +94,7 @@ fn Lowering.fit(edit self, value: Value, width: Width) -> Value {
     return Value { ..value, width }
   }
 
-  resized = Value { node: @graph.add_node(:value), span: value.span, width }
+  resized = Value { node: @graph.add_value(), span: value.span, width }
   @link(value, resized.node, value.span, :resize(width))
   @link(resized, host_node, value.span, :resize_check)
   resized

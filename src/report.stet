@@ -1,7 +1,7 @@
 // Writes each contradiction with its chain of statements.
 import ./evidence { Evidence, Hop, Side }
 import ./findings
-import ./graph { Graph, Label, NodeId }
+import ./graph { Graph }
 import ./solver { Solution }
 import ./source { Source, Span }
 
@@ -11,7 +11,7 @@ const max_aligned_size = 64
 // A statement of a chain, and what it shows.
 data Row { statement: Span, note: Text }
 
-type Reporter { source: read Source, graph: read Graph, places: Map<NodeId, Label> }
+type Reporter { source: read Source, graph: read Graph }
 
 // Returns how many contradictions there are.
 pub fn write_findings<E>(
@@ -21,11 +21,7 @@ pub fn write_findings<E>(
   add: fn([u8]) fails E,
 ) -> Int {
   clashes = findings.find_clashes(graph, solution)
-  var reporter = Reporter { source, graph, places: Map() }
-  for label in graph.labels {
-    if graph.nodes[label.node].kind != :value { reporter.places[label.node] = label }
-  }
-
+  reporter = Reporter { source, graph }
   for clash in clashes {
     add(reporter.describe(Evidence.of(graph, clash.chain(graph, solution))))
   }
@@ -63,7 +59,7 @@ fn Reporter.headline(self, evidence: Evidence) -> Text {
     :resize_check => "changing its width to {site.width} bits needs it {needed}"
     :equality => "it's compared with `{@source.quote(site.to)}`, which is {needed}"
     :store => "`{@source.quote(site.to)}` needs it {needed}"
-    :assignment | :swap(_) | :resize(_) | :join => panic("only a match can fail")
+    else => panic("only a match can fail")
   }
 
   "`{@source.quote(site.from)}` is {evidence.left.order().description}, but {complaint}"
@@ -85,7 +81,8 @@ fn Reporter.rows(self, evidence: Evidence) -> List<Row> {
 // Returns a row for each statement on the way to the statement `last`.
 fn Reporter.side_rows(self, side: Side, last: Span) -> List<Row> {
   var rows = List<Row>()
-  hops = side.hops.filter(hop => @graph.sites[hop.step.link].role != :join)
+  hops =
+    side.hops.filter(hop => @graph.sites[hop.step.link].role is not :join | :outside_argument(_))
   for at, hop in hops {
     statement = @graph.sites[hop.step.link].statement
     next = hops.get(at + 1).map(later => @graph.sites[later.step.link].statement) else last
@@ -93,22 +90,26 @@ fn Reporter.side_rows(self, side: Side, last: Span) -> List<Row> {
   }
 
   // Numbers and computed values have no declaration.
-  label = @places.get(side.start) else return rows
+  place = @graph.places.get(side.start) else return rows
   order = side.start_order.description
   note = if @graph.nodes[side.start].kind == :unmarked_place {
     "suppose that it's {order}; any other order fails too"
-  } else if label.width == 8 {
+  } else if place.width == 8 {
     "a single byte counts as being {order}"
   } else {
     "declared {order}"
   }
 
-  rows.insert(0, Row { statement: label.declaration, note })
+  rows.insert(0, Row { statement: place.declaration, note })
   rows
 }
 
 fn Reporter.hop_note(self, hop: Hop) -> Text {
   site = @graph.sites[hop.step.link]
+  if site.role == :returned and hop.step.is_forward {
+    return "the result is {hop.order.description}"
+  }
+
   name = @source.quote(if hop.step.is_forward { site.to } else { site.from })
   is_need = @graph.links[hop.step.link].kind == :must_match or not hop.step.is_forward
   "`{name}` {if is_need { "has to be" } else { "is" }} {hop.order.description}"

@@ -12,12 +12,15 @@ pub type FactId = index of Solution.facts
 pub data Belief {
   order: Order,
   is_need: Bool = false,
+  // It came into this routine from one call, so it mustn't get out to another, or be compared with
+  // what came from another.
+  is_in_call: Bool = false,
   // It follows from a guess about a place that nothing ties to a known order.
   is_supposed: Bool = false,
 }
 
 fn Belief.bit(self) -> u32 {
-  u32(1) << (Int(@order) + 4 * Int(@is_supposed) + 8 * Int(@is_need))
+  u32(1) << (Int(@order) + 4 * Int(@is_supposed) + 8 * Int(@is_in_call) + 16 * Int(@is_need))
 }
 
 pub data Cause { fact: FactId, step: Step }
@@ -32,10 +35,14 @@ pub type Solution { pub readonly facts: List<Fact> = [], by_node: SideTable<Node
 // Returns what a belief about one end of a link implies about the other end.
 fn carry(belief: Belief, link: Link, is_forward: Bool) -> Belief? {
   moved = Belief { ..belief, order: belief.order.swapped(link.swap) }
-  match link.kind {
-    :must_match => if belief.is_need { none } else { Belief { ..moved, is_need: true } }
-    :flow => if belief.is_need != is_forward { moved } else { none }
+  if link.kind == :must_match {
+    return if belief.is_need { none } else { Belief { ..moved, is_need: true } }
   }
+
+  if belief.is_need == is_forward { return none }
+  if link.kind == :flow { return moved }
+  goes_in = (link.kind == :enter) == is_forward
+  if goes_in or not belief.is_in_call { Belief { ..moved, is_in_call: goes_in } } else { none }
 }
 
 type Solver {
@@ -77,7 +84,11 @@ fn Solver.infer(edit self, graph: Graph) {
     id = @foreign_needs.pop_front() else @host_needs.pop_front() else return
     need = @solution.facts[id]
     if not @solution.holds_any(need.node) {
-      @solution.add(need.node, Belief { ..need.belief, is_need: false }, need.cause)
+      @solution.add(
+        need.node,
+        Belief { ..need.belief, is_need: false, is_in_call: false },
+        need.cause,
+      )
     }
   }
 }
@@ -129,4 +140,7 @@ pub fn Orders.has_known(self, order: Order) -> Bool { ((@bits >> Int(order)) & 1
 
 pub fn Orders.has_supposed(self) -> Bool { @bits >= 16 }
 
-pub fn Solution.held(self, node: NodeId) -> Orders { Orders { bits: u8.wrap(@by_node[node].bits) } }
+// Takes the part of a node's bits that's about what it holds, or about what it needs.
+fn Orders.of(bits: u16) -> Orders { Orders { bits: u8.wrap(bits) | u8(bits >> 8) } }
+
+pub fn Solution.held(self, node: NodeId) -> Orders { Orders.of(u16.wrap(@by_node[node].bits)) }
