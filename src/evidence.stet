@@ -1,6 +1,7 @@
-// A chain as its reader needs it, with the order at each step spelled out.
+// A chain as its reader needs it, with the steps inside calls and the order at each step spelled
+// out.
 import ./chain { Chain, Trail }
-import ./graph { Graph, LinkId, NodeId, Step }
+import ./graph { BodyId, Graph, LinkId, NodeId, Step, backward }
 import ./order { Order }
 
 // A step, and the order at the node that it reaches.
@@ -13,7 +14,17 @@ pub fn Side.order(self) -> Order { @hops.last()?.order else @start_order }
 // The two sides reach the ends of `link` in different orders.
 pub data Evidence { left: Side, link: LinkId, right: Side }
 
-pub fn Evidence.of(graph: Graph, chain: Chain) -> Evidence {
+pub fn Evidence.of(graph: Graph, take chain: Chain) -> Evidence {
+  // If two arguments disagree, follow them both to the comparison in the routine.
+  while graph.sites[chain.link].role is :summary(summary) {
+    steps = graph.steps_in(summary)
+    at = steps.find_where(step => graph.links[step.link].kind == :must_match)
+      else panic("a match's summary has a match in it")
+    chain.left.steps.extend(steps[..at])
+    chain.link = steps[at].link
+    chain.right.steps.append(backward(steps[at + 1..]))
+  }
+
   Evidence {
     left: side_of(graph, chain.left),
     link: chain.link,
@@ -31,10 +42,18 @@ pub fn Evidence.shared_hops(self) -> Int {
   count
 }
 
+// Opens each way through a routine only once, or nested calls could double the steps at each level.
 fn side_of(graph: Graph, trail: Trail) -> Side {
   var side = Side { start: trail.start, start_order: trail.order, hops: [] }
-  for step in trail.steps {
-    side.hops.push(Hop { step, order: side.order().swapped(graph.links[step.link].swap) })
+  var pending = trail.steps.reversed(), opened = Set<BodyId>()
+  while pending.pop() is some(step) {
+    if graph.sites[step.link].role is :summary(summary) and opened.add(summary.body) {
+      inner = graph.steps_in(summary)
+      taken = if step.is_forward { inner } else { backward(inner) }
+      pending.append(taken.reversed())
+    } else {
+      side.hops.push(Hop { step, order: side.order().swapped(graph.links[step.link].swap) })
+    }
   }
 
   side

@@ -7,6 +7,7 @@ import ./source { Span }
 
 pub type NodeId = index of Graph.nodes
 pub type LinkId = index of Graph.links
+pub type BodyId = index of Graph.bodies
 
 // Tells one call in the source from another.
 pub type CallId = distinct u32
@@ -45,17 +46,25 @@ pub type Role =
   | argument(CallId)
   | outside_argument(CallId)  // This comes from a caller that isn't in the input.
   | result(CallId)
+  | summary(Summary)
   | arithmetic
   | ordering
   | equality
   | store
   | resize_check
 
-table link_kind(role: Role) -> LinkKind {
-  :assignment or :swap(_) or :resize(_) or :join or :returned => :flow
-  :argument(_) or :outside_argument(_) => :enter
-  :result(_)                           => :leave
-  :arithmetic or :ordering or :equality or :store or :resize_check => :must_match
+// A link that stands for a way through one call: in by `entry`, along steps that every call of the
+// routine shares, and out to the call's result or back to another argument.
+pub data Summary { entry: LinkId, body: BodyId, exit: Step }
+
+fn link_kind(role: Role) -> LinkKind {
+  match role {
+    :assignment | :swap(_) | :resize(_) | :join | :returned => :flow
+    :argument(_) | :outside_argument(_) => :enter
+    :result(_) => :leave
+    :summary(summary) => if summary.exit.is_forward { :flow } else { :must_match }
+    :arithmetic | :ordering | :equality | :store | :resize_check => :must_match
+  }
 }
 
 // The code behind a link. `from` and `to` are how it names the two ends, and `width` is `from`'s.
@@ -72,6 +81,7 @@ pub type Graph {
   pub readonly links: List<Link> = [],
   pub readonly sites: SideTable<LinkId, Site> = SideTable.new(),
   pub readonly places: Map<NodeId, Place> = Map(),
+  bodies: List<List<Step>> = [],
   pub labels: List<Label> = [],
 }
 
@@ -94,20 +104,56 @@ pub fn Graph.add_place(edit self, mark: Order?, declaration: Span, width: Width)
   id
 }
 
-// Leaves out a link that would say nothing.
 pub fn Graph.connect(edit self, from: NodeId, to: NodeId, site: Site) {
-  swap = if site.role is :swap(function) { function.effect } else { Order.host }
-  if from == zero_node or to == zero_node or (from == to and swap == :host) { return }
+  _ = @add_link(from, to, if site.role is :swap(swap) { swap.effect } else { :host }, site)
+}
+
+// Leaves out a link that would say nothing.
+fn Graph.add_link(edit self, from: NodeId, to: NodeId, swap: Order, site: Site) -> LinkId? {
+  if from == zero_node or to == zero_node or (from == to and swap == :host) { return none }
 
   id = LinkId(@links.size)
   previous_out = replace(edit @nodes[from].last_out, id)
   previous_in = replace(edit @nodes[to].last_in, id)
   @links.push(Link { kind: link_kind(site.role), from, to, swap, previous_out, previous_in })
   @sites.push(site)
+  id
+}
+
+pub fn Graph.add_body(edit self, take steps: List<Step>) -> BodyId {
+  @bodies.push(steps)
+  BodyId(@bodies.size - 1)
+}
+
+pub fn Graph.add_summary(edit self, summary: Summary, swap: Order) -> LinkId? {
+  exit = summary.exit
+  name = if exit.is_forward { @sites[exit.link].to } else { @sites[exit.link].from }
+  site = Site { ..@sites[summary.entry], role: :summary(summary), to: name }
+  @add_link(@links[summary.entry].from, @links[exit.link].end(exit.is_forward), swap, site)
+}
+
+// The steps that a summary stands for.
+pub fn Graph.steps_in(self, summary: Summary) -> List<Step> {
+  var steps: List<Step> = [Step { link: summary.entry, is_forward: true }]
+  steps.extend(@bodies[summary.body])
+  steps.push(summary.exit)
+  steps
+}
+
+pub fn Graph.call_of(self, link: LinkId) -> CallId {
+  match @sites[link].role {
+    :argument(call) | :outside_argument(call) | :result(call) => call
+    else => panic("only a link that enters or leaves a routine has a call")
+  }
 }
 
 // A move along a link, with it or against it.
 pub data Step { link: LinkId, is_forward: Bool }
+
+// Returns the steps that retrace these.
+pub fn backward(steps: [Step]) -> List<Step> {
+  steps.reversed().map(step => Step { ..step, is_forward: not step.is_forward })
+}
 
 pub fn Link.end(self, is_forward: Bool) -> NodeId {
   if is_forward { @to } else { @from }

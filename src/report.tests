@@ -52,3 +52,17 @@ test "a chain can go around a loop" {
     "in:3: while x < 9 # wrong on little-endian machines",
   ]
 }
+
+test "a chain shows the statements inside a call" {
+  expect chain_of(
+    in_routine("a = g(h.n)\nb = a + 1") + "routine g(x: u16) -> u16 \{\ny = htons(x)\nreturn y }"
+  )
+    == [
+      "in:1: n: host16 # declared in host order",
+      "in:2: a = g(h.n) # `x` is in host order",
+      "in:6: y = htons(x) # `y` is big-endian",
+      "in:7: return y # the result is big-endian",
+      "in:2: a = g(h.n) # `a` is big-endian",
+      "in:3: b = a + 1 # wrong on little-endian machines",
+    ]
+}

@@ -1,0 +1,129 @@
+// Gives each call its own shortcuts through the routine that it calls, so that one helper can serve
+// callers with different orders.
+//
+// If a parameter reaches the result, each call gets a flow from that argument to its result. If two
+// parameters meet at a match, each call gets a match between those arguments. The new links can
+// complete routes in the callers, so a work list runs until there are no more.
+import ./graph { BodyId, CallId, Graph, LinkId, NodeId, Step, Summary, backward }
+import ./order { Order }
+
+type RouteId = index of Search.routes
+
+// A way from a parameter to a node of the same routine. `previous` is the node's previous route.
+data Route {
+  parameter: NodeId,
+  node: NodeId,
+  swap: Order,
+  cause: (RouteId, LinkId)?,
+  previous: RouteId?,
+}
+
+type Search {
+  routes: List<Route> = [],
+  last_route: SideTable<NodeId, RouteId?>,
+  known_routes: Set<(NodeId, NodeId, Order)> = Set(),
+  known_matches: Set<(NodeId, NodeId, Order)> = Set(),
+  // The link between each call and each parameter of its routine.
+  crossings: Map<(CallId, NodeId), LinkId> = Map(),
+  flow_bodies: Map<RouteId, BodyId> = Map(),
+  work: Deque<(RouteId, Step)> = Deque(),
+}
+
+pub fn summarize_calls(edit graph: Graph) {
+  var search = Search { last_route: SideTable.filled(graph.nodes, none) }
+  for id: LinkId, link in graph.links {
+    if link.kind == :enter {
+      search.crossings[(graph.call_of(id), link.to)] = id
+      search.add_route(graph, link.to, link.to, :host, none)
+    }
+  }
+
+  while search.work.pop_front() is some((id, step)) { search.advance(edit graph, id, step) }
+}
+
+fn Search.add_route(
+  edit self,
+  graph: Graph,
+  parameter: NodeId,
+  node: NodeId,
+  swap: Order,
+  cause: (RouteId, LinkId)?,
+) {
+  if not @known_routes.add((parameter, node, swap)) { return }
+  id = RouteId(@routes.size)
+  previous = replace(edit @last_route[node], id)
+  @routes.push(Route { parameter, node, swap, cause, previous })
+  graph.each_step(node, step => {
+    if step.is_forward or graph.links[step.link].kind == :must_match { @work.push_back((id, step)) }
+  })
+}
+
+fn Search.advance(edit self, edit graph: Graph, id: RouteId, step: Step) {
+  route = @routes[id]
+  link = graph.links[step.link]
+  match link.kind {
+    :enter => {}
+    :flow =>
+      @add_route(graph, route.parameter, link.to, route.swap.swapped(link.swap), (id, step.link))
+    :leave => {
+      // A call that passes zero has no link to the parameter.
+      entry = @crossings.get((graph.call_of(step.link), route.parameter)) else return
+      body = @flow_bodies.get_or_insert_by(id, () => graph.add_body(steps_of(@routes, id)))
+      @add_summary(edit graph, Summary { entry, body, exit: step }, route.swap)
+    }
+    :must_match => {
+      var next = @last_route[link.end(step.is_forward)]
+      while next is some(other) {
+        (left, right) = if step.is_forward { (id, other) } else { (other, id) }
+        @summarize_match(edit graph, left, step.link, right)
+        next = @routes[other].previous
+      }
+    }
+  }
+}
+
+fn Search.summarize_match(
+  edit self,
+  edit graph: Graph,
+  left: RouteId,
+  link: LinkId,
+  right: RouteId,
+) {
+  (first, second) = (@routes[left].parameter, @routes[right].parameter)
+  swap = @routes[left].swap.swapped(graph.links[link].swap).swapped(@routes[right].swap)
+  if not @known_matches.add((first, second, swap)) { return }
+
+  steps =
+    steps_of(@routes, left) + [Step { link, is_forward: true }] + backward(steps_of(@routes, right))
+  body = graph.add_body(steps)
+  var entries = List<LinkId>()
+  graph.each_step(first, step => if not step.is_forward { entries.push(step.link) })
+  for entry in entries {
+    other = @crossings.get((graph.call_of(entry), second)) else continue
+    @add_summary(
+      edit graph,
+      Summary { entry, body, exit: Step { link: other, is_forward: false } },
+      swap,
+    )
+  }
+}
+
+fn Search.add_summary(edit self, edit graph: Graph, summary: Summary, swap: Order) {
+  link = graph.add_summary(summary, swap) else return
+  var next = @last_route[graph.links[link].from]
+  while next is some(id) {
+    @work.push_back((id, Step { link, is_forward: true }))
+    next = @routes[id].previous
+  }
+}
+
+fn steps_of(routes: [Route], last: RouteId) -> List<Step> {
+  var steps = List<Step>(), id = last
+  while routes[Int(id)].cause is some((earlier, link)) {
+    steps.push(Step { link, is_forward: true })
+    id = earlier
+  }
+
+  steps.reverse()
+  steps
+}

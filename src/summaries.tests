@@ -1,0 +1,48 @@
+import ./helpers { complaints, in_routine, report_of }
+
+const routines = """
+  routine same(x: u16) -> u16 \{ y = x; return y }
+  routine flip(x: u16) -> u16 \{ return same(ntohs(same(x))) }
+  routine equal(a: u16, b: u16) -> u8 \{ return a == b }
+  routine matches(wire: u16, n: u16) -> u8 \{ return equal(flip(wire), n) }
+  routine last(n: u16, x: u16) -> u16 \{ if n \{ return last(n - 1, x) } return x }
+  routine turn(n: u16, x: u16) -> u16 \{ if n \{ return turn(n - 1, ntohs(x)) } return x }
+  """
+
+fn complaints_in(statements: Str) -> List<Text> { complaints(in_routine(statements) + routines) }
+
+test "one helper can serve callers with different orders" {
+  statements = each(
+    "h.be2 = same(h.be); x = same(h.n) + 1; h.le = same(0)",
+    "h.be = flip(h.n); x = flip(h.be) + 1",
+    "x = equal(h.be, h.be2) + equal(h.n, 5) + equal(h.le, 0)",
+    "x = matches(h.be, h.n) + matches(h.n, h.be)",
+    "h.be = last(3, h.be); h.le = last(3, h.le)",
+    "x = same(h.u) + 1; h.be = same(h.v); h.n = h.u; h.be2 = h.v",
+  )
+
+  expect complaints_in(statements) == []
+}
+
+test complaints_in {
+  "x = same(h.be) + same(h.n)"                => ["`same(h.be)` is big-endian, but arithmetic needs it in host order"]
+  "x = flip(h.n) + flip(h.be)"                => ["`flip(h.n)` is big-endian, but arithmetic needs it in host order"]
+  "x = equal(h.be, h.be); y = equal(h.be, 5)" => ["`a` is big-endian, but it's compared with `b`, which is in host order"]
+  "x = matches(h.le, h.n)"                    => ["`a` is byte-reversed, but it's compared with `b`, which is in host order"]
+  "x = equal(h.u, h.be); y = h.u + 1"         => ["`h.u` is big-endian, but arithmetic needs it in host order"]
+  "h.n = turn(3, h.n)"                        => ["`turn(3, h.n)` is big-endian, but `h.n` needs it in host order"]
+}
+
+test "a routine can contradict itself whatever it's given" {
+  expect complaints("routine g(x: u16) -> u8 \{ return x == ntohs(x) }")
+    == ["`x` is in host order, but it's compared with `ntohs(x)`, which is big-endian"]
+}
+
+test "a chain stays short when each routine calls the next one twice" {
+  var text = in_routine("x = g0(h.be) + 1") + "routine g60(x: u16) -> u16 \{ return x }\n"
+  for level in 0..60 {
+    text.add("routine g{level}(x: u16) -> u16 \{ return g{level + 1}(g{level + 1}(x)) }\n")
+  }
+
+  expect report_of(text).lines().size < 130
+}
