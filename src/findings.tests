@@ -105,3 +105,8 @@ test "a routine that nothing calls has to make sense for some order" {
   expect complaints_with(routines, "")
     == ["`x` is big-endian, but arithmetic needs it in host order"]
 }
+
+test "a zero that's passed to a routine is just another argument" {
+  expect complaints_with("routine g(a: u16, b: u32) -> u8 \{ return a == b }", "g(h.le, 0)")
+    == ["`a` is little-endian, but changing its width to 32 bits needs it in host order"]
+}

@@ -110,12 +110,14 @@ pub fn Graph.connect(edit self, from: NodeId, to: NodeId, site: Site) {
 
 // Leaves out a link that would say nothing.
 fn Graph.add_link(edit self, from: NodeId, to: NodeId, swap: Order, site: Site) -> LinkId? {
-  if from == zero_node or to == zero_node or (from == to and swap == :host) { return none }
+  kind = link_kind(site.role)
+  if from == zero_node or to == zero_node { return none }
+  if kind == :must_match and from == to and swap == :host { return none }
 
   id = LinkId(@links.size)
   previous_out = replace(edit @nodes[from].last_out, id)
   previous_in = replace(edit @nodes[to].last_in, id)
-  @links.push(Link { kind: link_kind(site.role), from, to, swap, previous_out, previous_in })
+  @links.push(Link { kind, from, to, swap, previous_out, previous_in })
   @sites.push(site)
   id
 }

@@ -97,7 +97,10 @@ fn Search.summarize_match(
     steps_of(@routes, left) + [Step { link, is_forward: true }] + backward(steps_of(@routes, right))
   body = graph.add_body(steps)
   var entries = List<LinkId>()
-  graph.each_step(first, step => if not step.is_forward { entries.push(step.link) })
+  graph.each_step(first, step => {
+    if not step.is_forward and graph.links[step.link].kind == :enter { entries.push(step.link) }
+  })
+
   for entry in entries {
     other = @crossings.get((graph.call_of(entry), second)) else continue
     @add_summary(

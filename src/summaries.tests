@@ -46,3 +46,13 @@ test "a chain stays short when each routine calls the next one twice" {
 
   expect report_of(text).lines().size < 130
 }
+
+test "a parameter can be on both sides of comparisons" {
+  expect complaints("routine g(a: u16, b: u16) -> u8 \{ return a == b || b == a }") == []
+}
+
+test "a recursive call can pass a parameter on unchanged" {
+  routine = "routine g(n: u16, x: u16) -> u16 \{ if n \{ y = g(n - 1, x) + 1 } return x }"
+  expect complaints(in_routine("g(1, h.be)") + routine)
+    == ["`g(n - 1, x)` is big-endian, but arithmetic needs it in host order"]
+}
