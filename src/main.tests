@@ -28,10 +28,11 @@ test "a contradiction is reported with its chain, and exits with 1" with scenari
     expect run_command("records -", input: input) == CommandResult {
       exit_code: 1,
       stdout: """
-        stdin:3:9: `length` is big-endian, but arithmetic needs it in host order
+        stdin:3:9: missing swap: `length` is big-endian, but arithmetic needs it in host order
           records:2: length: be16     # declared big-endian
           stdin:2: length = h.length  # `length` is big-endian
           stdin:3: end = length + 4   # wrong on little-endian machines
+          fix: at stdin:2:12, replace `h.length` with `be16toh(h.length)`
 
         1 contradiction
 

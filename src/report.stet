@@ -1,4 +1,5 @@
-// Writes each contradiction with its chain of statements.
+// Writes each contradiction with its chain of statements and a suggested fix.
+import ./advice { Advice, Advisor }
 import ./evidence { Evidence, Hop, Side }
 import ./findings
 import ./graph { Graph }
@@ -22,16 +23,18 @@ pub fn write_findings<E>(
 ) -> Int {
   clashes = findings.find_clashes(graph, solution)
   reporter = Reporter { source, graph }
+  advisor = Advisor { source, graph, solution }
   for clash in clashes {
-    add(reporter.describe(Evidence.of(graph, clash.chain(graph, solution))))
+    evidence = Evidence.of(graph, clash.chain(graph, solution))
+    add(reporter.describe(evidence, advisor.advise(evidence)))
   }
 
   clashes.size
 }
 
-fn Reporter.describe(self, evidence: Evidence) -> Text {
+fn Reporter.describe(self, evidence: Evidence, advice: Advice) -> Text {
   site = @graph.sites[evidence.link]
-  var text = "{@source.position_label(site.from)}: {@headline(evidence)}\n"
+  var text = "{@source.position_label(site.from)}: {advice.mistake.title}: {@headline(evidence)}\n"
   rows = @rows(evidence)
   statements = rows.map(row => {
     "{@source.line_label(row.statement)}: {@source.quote(row.statement)}"
@@ -46,8 +49,15 @@ fn Reporter.describe(self, evidence: Evidence) -> Text {
     text.add("  {statements[at].pad_end(width)}  # {row.note}\n")
   }
 
-  text.add("\n")
+  text.add("  fix: {@suggestion(advice)}\n\n")
   text
+}
+
+fn Reporter.suggestion(self, advice: Advice) -> Text {
+  fix = advice.fix else return "no one swap will do, so give the value the same order on every path"
+  warning = if fix.is_shared { ", and check the variable's other uses" } else { "" }
+  position = @source.position_label(fix.span)
+  "at {position}, replace `{@source.quote(fix.span)}` with `{fix.replacement}`{warning}"
 }
 
 fn Reporter.headline(self, evidence: Evidence) -> Text {

@@ -136,6 +136,10 @@ pub type Orders { bits: u8 }
 
 pub fn Orders.is_empty(self) -> Bool { @bits == 0 }
 
+pub fn Orders.is_single(self) -> Bool { @bits.count_ones() == 1 }
+
+pub fn Orders.has(self, order: Order) -> Bool { ((@bits >> Int(order)) & 0x11) != 0 }
+
 pub fn Orders.has_known(self, order: Order) -> Bool { ((@bits >> Int(order)) & 1) == 1 }
 
 pub fn Orders.has_supposed(self) -> Bool { @bits >= 16 }
@@ -144,3 +148,5 @@ pub fn Orders.has_supposed(self) -> Bool { @bits >= 16 }
 fn Orders.of(bits: u16) -> Orders { Orders { bits: u8.wrap(bits) | u8(bits >> 8) } }
 
 pub fn Solution.held(self, node: NodeId) -> Orders { Orders.of(u16.wrap(@by_node[node].bits)) }
+
+pub fn Solution.needed(self, node: NodeId) -> Orders { Orders.of(u16(@by_node[node].bits >> 16)) }

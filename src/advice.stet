@@ -1,0 +1,241 @@
+// Names the mistake behind a contradiction, and suggests an edit that mends it.
+//
+// Any swap along a chain would mend that chain. To choose one, this looks at what else each value
+// holds and needs: an edit is safe where only the wrong order arrives, and only one is needed.
+import ./evidence { Evidence, Side }
+import ./graph { Graph, Link, LinkId, NodeId, Site }
+import ./order { Order, Width, swap_name }
+import ./solver { Solution }
+import ./source { Source, Span }
+
+pub table Mistake | title: Str {
+  missing         | "missing swap"
+  doubled         | "doubled swap"
+  needless        | "needless swap"
+  wrong_kind      | "wrong kind of swap"
+  wrong_size      | "wrongly sized swap"
+}
+
+// `is_shared` says that the edit changes a variable that's also needed in its present order.
+pub data Fix { span: Span, replacement: Text, is_shared: Bool = false }
+
+pub data Advice { mistake: Mistake, fix: Fix? }
+
+pub data Advisor { source: read Source, graph: read Graph, solution: read Solution }
+
+// A flow that brings a value to the failed match, with its order on the way in and out.
+data Leg { link: Link, site: Site, before: Order, after: Order }
+
+pub fn Advisor.advise(self, evidence: Evidence) -> Advice {
+  (link, site) = (@graph.links[evidence.link], @graph.sites[evidence.link])
+  difference = evidence.difference()
+  left = @legs(evidence.left, evidence.shared_hops())
+  right = @legs(evidence.right, evidence.shared_hops())
+  if site.role == :resize_check and @mend_resize(left) is some(advice) { return advice }
+  if (@mend_swap(left, difference) else @mend_swap(right, difference)) is some(advice) {
+    return advice
+  }
+
+  // In an equality test, change the side that has several orders, or else a foreign one.
+  is_right_at_fault = site.role == :equality
+    and @holds_one(link.from)
+    and (not @holds_one(link.to) or evidence.left.order() == :host)
+
+  (legs, node, span, order) = if is_right_at_fault {
+    (right, link.to, site.to, evidence.right.order())
+  } else {
+    (left, link.from, site.from, evidence.left.order())
+  }
+
+  at_use: Fix? = if site.role != :resize_check and @holds_one(node) {
+    Fix {
+      span,
+      replacement: converted(@source.quote(span), order, order.swapped(difference), site.width),
+    }
+  } else {
+    none
+  }
+
+  fix = @swap_at_load(legs, difference) else at_use else @swap_before_join(legs, difference)
+  Advice { mistake: if swaps_twice(legs, difference) { :doubled } else { :missing }, fix }
+}
+
+// Returns the flows since the side last left a place. An edit to a hop that both sides share would
+// change them both, so those are left out.
+fn Advisor.legs(self, side: Side, shared_hops: Int) -> List<Leg> {
+  var legs = List<Leg>()
+  for hop in side.hops[shared_hops..] {
+    link = @graph.links[hop.step.link]
+    if link.kind == :must_match or not hop.step.is_forward {
+      legs.clear()
+    } else {
+      site = @graph.sites[hop.step.link]
+      legs.push(Leg { link, site, before: hop.order.swapped(link.swap), after: hop.order })
+    }
+  }
+
+  legs
+}
+
+// The last leg changes the width of a foreign value.
+fn Advisor.mend_resize(self, legs: [Leg]) -> Advice? {
+  resize = try legs.last()
+  :resize(width) = resize.site.role else return none
+  if not @holds_one(resize.link.from) { return none }
+
+  // It's on its way into a swap of another width.
+  if @swap_that_takes(resize.link.to) is some(id) {
+    wanted = resize.before.swapped(@graph.links[id].swap)
+    return Advice {
+      mistake: :wrong_size,
+      fix: @rewrite(@graph.sites[id], resize.before, wanted, resize.site.width),
+    }
+  }
+
+  // It has just come out of one.
+  wanted = if @solution.needed(resize.link.to).has(resize.before) {
+    resize.before
+  } else {
+    Order.host
+  }
+
+  if legs is [.., swap, _]
+      and swap.site.role is :swap(_)
+      and swap.site.to == resize.site.from
+      and swap.before == :host {
+    return Advice { mistake: :wrong_size, fix: @rewrite(swap.site, :host, wanted, width) }
+  }
+
+  has_swap = legs.any(leg => leg.site.role is :swap(_))
+  Advice { mistake: if has_swap { :wrong_size } else { :missing }, fix: @insert(resize, wanted) }
+}
+
+fn Advisor.swap_that_takes(self, node: NodeId) -> LinkId? {
+  var found: LinkId? = none
+  @graph.each_step(node, step => {
+    if step.is_forward and @graph.sites[step.link].role is :swap(_) { found = step.link }
+  })
+
+  found
+}
+
+// Looks for a swap that should be removed or replaced.
+fn Advisor.mend_swap(self, legs: [Leg], difference: Order) -> Advice? {
+  if swap_in_loop(legs, difference) is some(leg) {
+    return Advice { mistake: :doubled, fix: @remove(leg.site) }
+  }
+
+  is_doubled = swaps_twice(legs, difference)
+  for at, leg in reverse legs {
+    :swap(swap) = leg.site.role else continue
+    if not @holds_one(leg.link.from) or not @needs_one(leg.link.to) { continue }
+
+    // A swap that turns its own kind of order into host order is seldom the mistake.
+    is_suspect = leg.before == :host or swap.input != leg.before
+    if swap.effect == difference and (is_suspect or is_doubled or at == legs.size - 1) {
+      return Advice {
+        mistake: if is_doubled { :doubled } else { :needless },
+        fix: @remove(leg.site),
+      }
+    }
+
+    if is_suspect {
+      fix = @rewrite(leg.site, leg.before, leg.after.swapped(difference), swap.width)
+      return Advice { mistake: :wrong_kind, fix }
+    }
+  }
+
+  none
+}
+
+fn is_swap_by(leg: Leg, effect: Order) -> Bool {
+  leg.site.role is :swap(swap) and swap.effect == effect
+}
+
+fn swaps_twice(legs: [Leg], difference: Order) -> Bool {
+  legs.count(leg => is_swap_by(leg, difference)) >= 2
+}
+
+// Finds a swap that a variable goes through again each time around a loop.
+fn swap_in_loop(legs: [Leg], difference: Order) -> Leg? {
+  var joins = Map<NodeId, Int>()
+  for at, leg in legs {
+    if leg.site.role != :join { continue }
+    if joins.put(leg.link.to, at) is some(first) {
+      return legs[first..at].last_where(inner => is_swap_by(inner, difference))
+    }
+  }
+
+  none
+}
+
+// If a value is only ever needed in host order, one swap where it's loaded serves every use.
+fn Advisor.swap_at_load(self, legs: [Leg], difference: Order) -> Fix? {
+  load = try legs.first()
+  is_load = @graph.nodes[load.link.from].kind != :value and load.site.role is not :summary(_)
+  if not is_load or load.before != difference or not @needs_one(load.link.to) { return none }
+  @insert(load, :host)
+}
+
+// Finds the last point at which the wrong order hasn't yet met the right one.
+fn Advisor.swap_before_join(self, legs: [Leg], difference: Order) -> Fix? {
+  for leg in reverse legs {
+    if @holds_one(leg.link.from) and @insert(leg, leg.before.swapped(difference)) is some(fix) {
+      return fix
+    }
+  }
+
+  none
+}
+
+// Gives the value that enters a flow another order. Returns none if no expression stands for it.
+fn Advisor.insert(self, leg: Leg, wanted: Order) -> Fix? {
+  site = leg.site
+  operand = @source.quote(site.from)
+  replacement = match site.role {
+    :join | :outside_argument(_) | :result(_) => return none
+    :resize(width) =>
+      converted(converted(operand, leg.before, :host, site.width), :host, wanted, width)
+    else => converted(operand, leg.before, wanted, site.width)
+  }
+
+  Fix {
+    span: site.from,
+    replacement,
+    is_shared: site.role == :assignment and not @needs_one(leg.link.to),
+  }
+}
+
+// Replaces a swap with the one that leads between these orders.
+fn Advisor.rewrite(self, swap: Site, from: Order, to: Order, width: Width) -> Fix {
+  if from == to { return @remove(swap) }
+  Fix { span: swap.to, replacement: converted(@source.quote(swap.from), from, to, width) }
+}
+
+fn Advisor.remove(self, swap: Site) -> Fix {
+  operand = @source.quote(swap.from)
+  Fix {
+    span: swap.to,
+    replacement: if needs_parentheses(operand) { "({operand})" } else { operand },
+  }
+}
+
+const operator_bytes = ascii_set("+-*/%&|^<>=")
+
+fn needs_parentheses(code: Str) -> Bool {
+  var depth = 0
+  for byte in code.bytes {
+    depth += Int(byte == '(') - Int(byte == ')')
+    if depth == 0 and operator_bytes.has(byte) { return true }
+  }
+
+  false
+}
+
+fn converted(operand: Str, from: Order, to: Order, width: Width) -> Text {
+  if from == to { operand } else { "{swap_name(from, to, width)}({operand})" }
+}
+
+fn Advisor.holds_one(self, node: NodeId) -> Bool { @solution.held(node).is_single() }
+
+fn Advisor.needs_one(self, node: NodeId) -> Bool { @solution.needed(node).is_single() }

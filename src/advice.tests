@@ -1,0 +1,75 @@
+import ./findings
+import ./helpers { analyze, complaints, in_routine, report_of }
+import ./samples
+
+fn first_advice(text: Str) -> Advice? {
+  helpers.Analysis { source, graph, solution } = analyze(text)
+  clashes = findings.find_clashes(graph, solution)
+  evidence = Evidence.of(graph, (try clashes.first()).chain(graph, solution))
+  Advisor { source, graph, solution }.advise(evidence)
+}
+
+fn with_fix(text: Str, fix: Fix) -> Text {
+  "{text[..fix.span.start]}{fix.replacement}{text[fix.span.end..]}"
+}
+
+const routines = """
+  routine next(x: u16) -> u16 \{ return x + 1 }
+  routine decode(x: u16) -> u16 \{ return ntohs(x) }
+  routine equal(a: u16, b: u16) -> u8 \{ return a == b }
+  """
+
+// Applies the first suggestion, which has to leave nothing to report. Returns the mistake, and the
+// statements as they are then.
+fn mended(statements: Str) -> Text {
+  text = in_routine(statements) + routines
+  some(Advice { mistake, fix: some(fix) }) = first_advice(text) else return "no fix"
+  fixed = with_fix(text, fix)
+  if complaints(fixed) is [first, ..] { return "still wrong: {first}" }
+  "{mistake.name}: {fixed.lines()[1]}"
+}
+
+test mended {
+  "x = h.be + 1"                                  => "missing: x = be16toh(h.be) + 1"
+  "x = h.le; y = x; z = y + x"                    => "missing: x = le16toh(h.le); y = x; z = y + x"
+  "x = h.be; h.be2 = x; y = x + 1"                => "missing: x = h.be; h.be2 = x; y = be16toh(x) + 1"
+  "x = h.n; h.wide = x"                           => "missing: x = h.n; h.wide = htobe32(x)"
+  "x = ntohs(h.be); h.le = x"                     => "missing: x = ntohs(h.be); h.le = htole16(x)"
+  "x = 6 == h.be"                                 => "missing: x = 6 == be16toh(h.be)"
+  "h.wide = h.be"                                 => "missing: h.wide = htobe32(be16toh(h.be))"
+  "x: u32 = h.be; y = x + 1"                      => "missing: x: u32 = be16toh(h.be); y = x + 1"
+  "x = h.n; if x \{ x = h.be } y = x == h.n"      => "missing: x = h.n; if x \{ x = be16toh(h.be) } y = x == h.n"
+  "x = h.be; if x \{ x = 1 } h.be2 = x"           => "missing: x = h.be; if x \{ x = htobe16(1) } h.be2 = x"
+  "next(h.n); x = h.be; h.be2 = x; next(x)"       => "missing: next(h.n); x = h.be; h.be2 = x; next(be16toh(x))"
+  "equal(h.be, h.be2); equal(h.be, 5)"            => "missing: equal(h.be, h.be2); equal(h.be, htobe16(5))"
+  "x = ntohs(h.be); y = ntohs(x) + x"             => "doubled: x = ntohs(h.be); y = x + x"
+  "h.be = htons(htons(h.n + 1))"                  => "doubled: h.be = htons(h.n + 1)"
+  "h.n = decode(h.be); h.n = decode(ntohs(h.be))" => "doubled: h.n = decode(h.be); h.n = decode(h.be)"
+  "x = h.n; while x < 9 \{ x = htons(x) }"        => "doubled: x = h.n; while x < 9 \{ x = x }"
+  "x = ntohs(h.byte) + 1"                         => "needless: x = h.byte + 1"
+  "x = ntohs(h.n + 1) * 2"                        => "needless: x = (h.n + 1) * 2"
+  "h.be2 = ntohs(h.be)"                           => "needless: h.be2 = h.be"
+  "x = bswap16(h.be) + 1"                         => "wrong_kind: x = be16toh(h.be) + 1"
+  "x = ntohs(h.le); y = x + 1"                    => "wrong_kind: x = le16toh(h.le); y = x + 1"
+  "x = h.be == htole16(5)"                        => "wrong_kind: x = h.be == htobe16(5)"
+  "x = ntohs(h.wide) + 1"                         => "wrong_size: x = be32toh(h.wide) + 1"
+  "x = h.be; y = ntohl(x) + 1"                    => "wrong_size: x = h.be; y = be16toh(x) + 1"
+  "x = ntohs(h.w) + 1"                            => "wrong_size: x = be32toh(h.w) + 1"
+  "h.wide = htons(h.n)"                           => "wrong_size: h.wide = htobe32(h.n)"
+  "h.be = htonl(5)"                               => "wrong_size: h.be = htobe16(5)"
+  "x = htons(5); h.wide = x"                      => "wrong_size: x = htons(5); h.wide = htobe32(be16toh(x))"
+}
+
+test "a fix that other code would notice says so" {
+  expect report_of(in_routine("x = h.be; h.be2 = x; if x \{ x = 1 } y = x + 1"))
+    .contains("replace `h.be` with `be16toh(h.be)`, and check the variable's other uses\n")
+}
+
+test "every suggestion is valid code" (seed: u64) {
+  var text = samples.generate(seed).text()
+  for _ in 0..20 {
+    some(Advice { fix: some(fix), .. }) = first_advice(text) else break
+    expect fix.replacement != text[fix.span.start..fix.span.end]
+    text = with_fix(text, fix)
+  }
+}
