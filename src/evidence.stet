@@ -17,12 +17,10 @@ pub data Evidence { left: Side, link: LinkId, right: Side }
 pub fn Evidence.of(graph: Graph, take chain: Chain) -> Evidence {
   // If two arguments disagree, follow them both to the comparison in the routine.
   while graph.sites[chain.link].role is :summary(summary) {
-    steps = graph.steps_in(summary)
-    at = steps.find_where(step => graph.links[step.link].kind == :must_match)
-      else panic("a match's summary has a match in it")
-    chain.left.steps.extend(steps[..at])
-    chain.link = steps[at].link
-    chain.right.steps.append(backward(steps[at + 1..]))
+    (left, link, right) = graph.split_at_match(summary)
+    chain.left.steps.append(left)
+    chain.link = link
+    chain.right.steps.append(right)
   }
 
   Evidence {

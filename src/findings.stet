@@ -1,35 +1,87 @@
 // Finds the matches whose two sides disagree, and traces each back to its causes.
 import ./chain { Chain, Trail }
 import ./graph { Graph, Link, LinkId, Step }
-import ./solver { Belief, FactId, Solution }
+import ./order { Order }
+import ./solver { Belief, Cause, FactId, Solution }
 
-// Facts about the two ends of a match, which contradict each other.
-pub data Clash { left: FactId, link: LinkId, right: FactId }
+// How one end of a match gets its order. `onward` takes the fact along one more flow, and then back
+// along the way by which a need came from the match.
+data Origin { fact: FactId, onward: (LinkId, FactId)? = none }
 
-// Returns one clash for each match that fails, in the order of the source.
+// Facts that reach the two ends of a match, and contradict each other.
+pub type Clash { left: Origin, link: LinkId, right: Origin }
+
+// Returns a clash for each match that fails, and for each caller or branch that brings a wrong
+// order to where there are several. They're in the order of the source.
 pub fn find_clashes(graph: Graph, solution: Solution) -> List<Clash> {
-  var clashes = List<Clash>()
+  var clashes = List<Clash>(), at_joins = List<Clash>()
   for id: LinkId, link in graph.links {
-    if link.kind != :must_match { continue }
-
-    // The oldest facts come last, and have the shortest trails.
-    var found: Clash? = none
-    solution.each_fact(link.from, (left, first) => solution.each_fact(link.to, (right, second) => {
-      if disagree(first, link, second) { found = Clash { left, link: id, right } }
-    }))
-
-    if found is some(clash) { clashes.push(clash) }
+    if link.kind == :must_match {
+      if clash_at_match(solution, id, link) is some(clash) { clashes.push(clash) }
+    } else if solution.held(link.from).is_single() and not solution.held(link.to).is_single() {
+      if clash_at_join(graph, solution, id) is some(clash) { at_joins.push(clash) }
+    }
   }
 
-  clashes.sort_by_int(clash => graph.sites[clash.link].from.start)
+  clashes.append(at_joins)
+  clashes.sort_by_int(clash => position_of(graph, clash.link))
   clashes
 }
 
-fn disagree(left: Belief, link: Link, right: Belief) -> Bool {
-  not left.is_need
-    and not right.is_need
-    and not (left.is_in_call and right.is_in_call)
-    and left.order.swapped(link.swap) != right.order
+// The oldest facts come last, and have the shortest trails.
+fn clash_at_match(solution: Solution, id: LinkId, link: Link) -> Clash? {
+  var found: Clash? = none
+  solution.each_fact(link.from, (left, first) => solution.each_fact(link.to, (right, second) => {
+    if not first.is_need and not second.is_need and conflict(first, link.swap, second) {
+      found = Clash { left: Origin { fact: left }, link: id, right: Origin { fact: right } }
+    }
+  }))
+
+  found
+}
+
+fn clash_at_join(graph: Graph, solution: Solution, id: LinkId) -> Clash? {
+  link = graph.links[id]
+  var found: (FactId, FactId)? = none
+  solution.each_fact(link.from, (fact, held) => {
+    arriving = solver.carry(held, link, is_forward: true) else return
+    solution.each_fact(link.to, (need, needed) => {
+      if needed.is_need and conflict(arriving, :host, needed) { found = (fact, need) }
+    })
+  })
+
+  (fact, need) = try found
+  (start, _) = start_of_need(solution, need)
+  (here, there) = (Origin { fact, onward: (id, need) }, Origin { fact: start.fact })
+  (left, right) = if start.step.is_forward { (there, here) } else { (here, there) }
+  Clash { left, link: start.step.link, right }
+}
+
+// Returns the step across a match that a need began with, and the flows from the need to that
+// match.
+fn start_of_need(solution: Solution, need: FactId) -> (Cause, List<Step>) {
+  var steps = List<Step>(), id = need
+  loop {
+    cause = solution.facts[id].cause else panic("a need begins at a match")
+    if not solution.facts[cause.fact].belief.is_need { return (cause, steps) }
+    steps.push(Step { link: cause.step.link, is_forward: true })
+    id = cause.fact
+  }
+}
+
+// A match between two arguments is reported at the comparison that it stands for.
+fn position_of(graph: Graph, link: LinkId) -> Int {
+  var inner = link
+  while graph.sites[inner].role is :summary(summary) {
+    (_, inner, _) = graph.split_at_match(summary)
+  }
+
+  graph.sites[inner].from.start
+}
+
+// Two beliefs that each hold in only some calls may never hold together.
+fn conflict(first: Belief, swap: Order, second: Belief) -> Bool {
+  first.order.swapped(swap) != second.order and not (first.is_in_call and second.is_in_call)
 }
 
 // This is the only way from a clash to a report.
@@ -44,13 +96,18 @@ pub fn Clash.chain(self, graph: Graph, solution: Solution) -> Chain {
   found
 }
 
-fn trail_to(solution: Solution, last: FactId) -> Trail {
-  var steps = List<Step>(), id = last
+fn trail_to(solution: Solution, origin: Origin) -> Trail {
+  var steps = List<Step>(), id = origin.fact
   while solution.facts[id].cause is some(cause) {
     steps.push(cause.step)
     id = cause.fact
   }
 
   steps.reverse()
+  if origin.onward is some((link, need)) {
+    steps.push(Step { link, is_forward: true })
+    steps.append(start_of_need(solution, need).1)
+  }
+
   Trail { start: solution.facts[id].node, order: solution.facts[id].belief.order, steps }
 }

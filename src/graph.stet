@@ -142,6 +142,14 @@ pub fn Graph.steps_in(self, summary: Summary) -> List<Step> {
   steps
 }
 
+// Returns the match inside a summary of two arguments, and the steps from each of them to it.
+pub fn Graph.split_at_match(self, summary: Summary) -> (List<Step>, LinkId, List<Step>) {
+  steps = @steps_in(summary)
+  at = steps.find_where(step => @links[step.link].kind == :must_match)
+    else panic("two arguments only meet at a match")
+  (steps[..at], steps[at].link, backward(steps[at + 1..]))
+}
+
 pub fn Graph.call_of(self, link: LinkId) -> CallId {
   match @sites[link].role {
     :argument(call) | :outside_argument(call) | :result(call) => call

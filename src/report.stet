@@ -2,7 +2,7 @@
 import ./advice { Advice, Advisor }
 import ./evidence { Evidence, Hop, Side }
 import ./findings
-import ./graph { Graph }
+import ./graph { Graph, LinkId }
 import ./solver { Solution }
 import ./source { Source, Span }
 
@@ -21,15 +21,18 @@ pub fn write_findings<E>(
   solution: Solution,
   add: fn([u8]) fails E,
 ) -> Int {
-  clashes = findings.find_clashes(graph, solution)
   reporter = Reporter { source, graph }
   advisor = Advisor { source, graph, solution }
-  for clash in clashes {
+
+  // Two chains to one match are the same mistake if they have the same fix.
+  var reported = Set<(LinkId, Span?)>()
+  for clash in findings.find_clashes(graph, solution) {
     evidence = Evidence.of(graph, clash.chain(graph, solution))
-    add(reporter.describe(evidence, advisor.advise(evidence)))
+    advice = advisor.advise(evidence)
+    if reported.add((evidence.link, advice.fix?.span)) { add(reporter.describe(evidence, advice)) }
   }
 
-  clashes.size
+  reported.size
 }
 
 fn Reporter.describe(self, evidence: Evidence, advice: Advice) -> Text {

@@ -66,3 +66,22 @@ test "a chain shows the statements inside a call" {
       "in:3: b = a + 1 # wrong on little-endian machines",
     ]
 }
+
+fn fixes_for(statements: Str) -> List<Text> {
+  report_of(in_routine(statements) + "routine next(x: u16) -> u16 \{ return x + 1 }")
+    .lines()
+    .filter_map(line => line.strip_prefix("  fix: at ").map(fix => "{fix}"))
+}
+
+test "each caller or branch that brings a wrong order is reported" {
+  expect fixes_for("next(h.be)\nnext(h.n)\nnext(h.be2)\nnext(h.le)").sorted() == [
+    "in:2:6, replace `h.be` with `be16toh(h.be)`",
+    "in:4:6, replace `h.be2` with `be16toh(h.be2)`",
+    "in:5:6, replace `h.le` with `le16toh(h.le)`",
+  ]
+
+  expect fixes_for("x = h.n\nif x \{ x = h.be }\nif x \{ x = h.be2 }\ny = h.n == x").sorted() == [
+    "in:3:12, replace `h.be` with `be16toh(h.be)`",
+    "in:4:12, replace `h.be2` with `be16toh(h.be2)`",
+  ]
+}

@@ -33,7 +33,7 @@ data NodeFacts { bits: u32 = 0, last: FactId? = none }
 pub type Solution { pub readonly facts: List<Fact> = [], by_node: SideTable<NodeId, NodeFacts> }
 
 // Returns what a belief about one end of a link implies about the other end.
-fn carry(belief: Belief, link: Link, is_forward: Bool) -> Belief? {
+pub fn carry(belief: Belief, link: Link, is_forward: Bool) -> Belief? {
   moved = Belief { ..belief, order: belief.order.swapped(link.swap) }
   if link.kind == :must_match {
     return if belief.is_need { none } else { Belief { ..moved, is_need: true } }
