@@ -1,4 +1,5 @@
 // Finds the matches whose two sides disagree, and traces each back to its causes.
+import ./audit
 import ./chain { Chain, Trail }
 import ./graph { Graph, Link, LinkId, Step }
 import ./order { Order }
@@ -21,6 +22,12 @@ pub fn find_clashes(graph: Graph, solution: Solution) -> List<Clash> {
     } else if solution.held(link.from).is_single() and not solution.held(link.to).is_single() {
       if clash_at_join(graph, solution, id) is some(clash) { at_joins.push(clash) }
     }
+  }
+
+  var is_flagged = List.filled(graph.links.size, false)
+  for clash in clashes { is_flagged[Int(clash.link)] = true }
+  if not audit.flags_all_arithmetic(graph, solution, is_flagged) {
+    panic("the work list missed something")
   }
 
   clashes.append(at_joins)

@@ -129,6 +129,11 @@ pub fn Solution.each_fact(self, node: NodeId, visit: fn(FactId, Belief)) {
   }
 }
 
+// Whether the node is known to hold the order. A node that the solver never saw holds nothing.
+pub fn Solution.holds(self, node: NodeId, order: Order, is_in_call: Bool) -> Bool {
+  @by_node.get(node) is some(known) and (known.bits & Belief { order, is_in_call }.bit()) != 0
+}
+
 fn Solution.holds_any(self, node: NodeId) -> Bool { not @held(node).is_empty() }
 
 // A set of orders. A supposed order counts as different from the same order when it's known.
