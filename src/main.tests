@@ -1,6 +1,7 @@
 // These tests run the real main on a simulated machine.
 import server/scenarios { CommandResult, run_command }
 
+const example: [u8] = embed "../examples/packet.swap"
 const records = "record Header \{\n  length: be16\n  id: u16\n}\n"
 const clean = "routine next(h: Header) \{\n  id = ntohs(h.id) + 1\n}\n"
 
@@ -38,6 +39,19 @@ test "a contradiction is reported with its chain, and exits with 1" with scenari
 
         """,
     }
+  })
+}
+
+test "the example has its three mistakes" with scenarios {
+  with_tool(() => {
+    result = run_command("--orders", input: example.utf8_lossy())
+    expect result.exit_code == 1
+    expect result.stdout.contains("Packet.port is big-endian (inferred)")
+    expect result.stdout.contains("the result of from_wire is in host order")
+    expect result.stdout.contains("stdin:14:10: missing swap")
+    expect result.stdout.contains("stdin:23:35: wrongly sized swap")
+    expect result.stdout.contains("stdin:25:6: doubled swap")
+    expect result.stdout.ends_with("\n3 contradictions\n")
   })
 }
 

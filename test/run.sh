@@ -22,6 +22,14 @@ echo 'record H { id: u16 } routine f(h: H) { x = ntohs(h.id) + 1 }' > in
 expect_exit 0 "$PROGRAM" --orders in
 expect_text out 'H.id is big-endian (inferred)'
 
+echo 'routine g(h: H) { y = h.id + 1 }' > more
+expect_exit 1 "$PROGRAM" in more
+expect_text out 'more:1:23: missing swap'
+
+if [ -w /dev/full ]; then
+  expect_exit 3 sh -c '"$PROGRAM" in > /dev/full'
+fi
+
 expect_exit 2 "$PROGRAM" missing
 expect_text err 'no such file or folder'
 

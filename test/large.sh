@@ -1,0 +1,56 @@
+#!/bin/sh
+# Runs the built program, $PROGRAM, on inputs that would expose quadratic work or deep recursion.
+set -eu
+
+# Checks the last line of the report on the file `in`.
+expect_verdict() {
+  verdict=$(timeout 60 "$PROGRAM" in | tail -n 1)
+  [ "$verdict" = "$2" ] || { echo "$1: expected '$2', but got '$verdict'"; exit 1; }
+}
+
+# Writes the file `in`: a record, and then whatever the awk code prints.
+generate() {
+  awk "BEGIN { print \"record H { be: be16, n: host16 }\"; $1 }" > in
+}
+
+generate 'for (i = 0; i < 60000; i++) {
+  print "record R" i " {\n length: be16\n id: u32\n total: le32\n}"
+  print "routine step" i "(r: R" i ", x: u16) -> u16 {\n length = ntohs(r.length)\n count: u32 = 0"
+  print " while count < length {\n  if r.id == 0 { return x }"
+  print "  count = count + " (i % 1000 ? "ntohl(r.id)" : "r.id") "\n }"
+  print " r.id = htonl(count)\n r.total = htole32(count)\n next: R" (i + 1) % 60000
+  print " return step" (i + 1) % 60000 "(next, x)\n}"
+}'
+expect_verdict 'a million lines' '60 contradictions'
+
+generate 'print "routine f(h: H) { x0 = h.be"
+for (i = 0; i < 200000; i++) print "x" i + 1 " = x" i
+print "y = x200000 + 1 }"'
+expect_verdict 'a long run of copies' '1 contradiction'
+
+generate 'print "routine f(h: H) { y = g0(h.be, h.n) + 1 }"
+for (i = 0; i < 100000; i++) print "routine g" i "(a: u16, b: u16) -> u16 { return g" i + 1 "(a, b) }"
+print "routine g100000(a: u16, b: u16) -> u16 { if a == b {} return a }"'
+expect_verdict 'deep calls' '2 contradictions'
+
+generate 'print "routine g(x: u16) { y = x + 1 } routine f(h: H) { g(h.n)"
+for (i = 0; i < 100000; i++) print "g(h.be)"
+print "}"'
+expect_verdict 'many wrong callers' '100,000 contradictions'
+
+generate 'print "routine f(h: H) {"
+for (i = 0; i < 100000; i++) print "x" i " = h.be"
+for (i = 0; i < 100000; i++) print "if h.n { x" i " = h.be } else"
+print "{} }"'
+expect_verdict 'many branches' 'no contradictions'
+
+generate 'print "routine f(h: H) { x = h.n"
+for (i = 0; i < 254; i++) print "if x {"
+print "x = h.be"
+for (i = 0; i < 254; i++) print "}"
+print "y ="
+for (i = 0; i < 254; i++) print "ntohs("
+print "x"
+for (i = 0; i < 254; i++) print ")"
+print "+ 1 }"'
+expect_verdict 'the deepest nesting' '1 contradiction'
