@@ -10,5 +10,17 @@
 2. Copies, comparisons with zero and equality tests between values of the same order are never flagged.
 3. Every reported chain consists of real statements that together force the contradiction.
 4. Code that passes does the same on a little-endian machine as on a big-endian one.
-5. A suggested swap gives the value the order that it needs, and doesn't break code that was right.
+5. A suggested swap gives the value the order that it needs. It goes where the wrong order hasn't yet met a right one, so that callers and branches that were right stay right.
 6. Input that can't be understood is refused with its position. It never passes, and never crashes the command.
+
+## Other rules
+- A comparison with zero is one with `0`, or with an unmarked variable that holds 0 with no call, and no branch or loop that assigns it, in between. Any zero may be stored, passed or tested for equality at the same width.
+- Any other number is in host order. One whose bytes read the same both ways, such as `0xffff`, suits every order when it's written directly in a store or an equality test.
+- A single byte counts as being in host order.
+- If an unmarked field is used both in a foreign order and in host order, it's taken to be foreign, and the uses in host order are reported.
+- If both sides of an equality test can have several orders, depending on the path, it's flagged even where the two always go together, unless they're the same variable or come from the same parameter.
+- A routine that the input never calls is checked as if it were called from outside, with one unknown order for each unmarked parameter. A routine with no body has one order for each parameter and for its result.
+- Findings are in the order of the source. There's one for each failing operand, and one more for each further caller or branch that needs a fix of its own.
+- A chain is never cut short, so a value that's copied a thousand times has a thousand rows.
+- Code after a `return` is still checked.
+- The first error in the input ends the run. Nesting is limited to 256 levels, and the input to 4 GiB.
