@@ -56,7 +56,10 @@ pub fn Advisor.advise(self, evidence: Evidence) -> Advice {
     none
   }
 
-  fix = @swap_at_load(legs, difference) else at_use else @swap_before_join(legs, difference)
+  fix = @swap_at_load(legs, difference)
+    else at_use
+    else @swap_before_join(legs, difference)
+    else @swap_before_branch(legs, difference)
   Advice { mistake: if swaps_twice(legs, difference) { :doubled } else { :missing }, fix }
 }
 
@@ -186,6 +189,18 @@ fn Advisor.swap_before_join(self, legs: [Leg], difference: Order) -> Fix? {
   }
 
   none
+}
+
+// A parameter from outside can reach a join with no expression on the way, so it takes a statement.
+fn Advisor.swap_before_branch(self, legs: [Leg], difference: Order) -> Fix? {
+  [argument, join, ..] = legs else return none
+  if argument.site.role is not :outside_argument(_) or join.site.role != :join { return none }
+  if not @holds_one(join.link.from) { return none }
+
+  name = @source.at(argument.site.from)
+  swapped = converted(name, join.before, join.before.swapped(difference), join.site.width)
+  header = join.site.statement
+  Fix { span: header, replacement: "{name} = {swapped}; {@source.quote(header)}", is_shared: true }
 }
 
 // Gives the value that enters a flow another order. Returns none if no expression stands for it.

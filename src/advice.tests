@@ -65,6 +65,17 @@ test "a fix that other code would notice says so" {
     .contains("replace `h.be` with `be16toh(h.be)`, and check the variable's other uses\n")
 }
 
+test "a parameter from outside is swapped before the branch" {
+  text = in_routine("") + "routine g(h: H, x: u16) \{ h.be = x; if h.n \{ x = 1 } y = x + 1 }"
+  fixed = with_fix(text, try (try first_advice(text)).fix)
+  expect fixed.contains("h.be = x; x = be16toh(x); if h.n \{") and complaints(fixed) == []
+}
+
+test "it says so when no one swap will do" {
+  expect report_of(in_routine("") + "routine g(h: H, x: u16) \{ h.be = x; g(h, 1); y = x + 1 }")
+    .contains("fix: no one swap will do")
+}
+
 test "every suggestion is valid code" (seed: u64) {
   var text = samples.generate(seed).text()
   for _ in 0..20 {

@@ -41,7 +41,7 @@ pub type Role =
   | assignment
   | swap(Swap)
   | resize(to: Width)
-  | join  // This is where two paths meet, so it isn't any one statement.
+  | join  // This is where the paths of an `if` or a `while` meet.
   | returned
   | argument(CallId)
   | outside_argument(CallId)  // This comes from a caller that isn't in the input.

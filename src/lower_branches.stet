@@ -18,6 +18,7 @@ fn Lowering.branch(edit self, arms: [Arm], otherwise: [Statement]) -> Ending {
     }
   }
 
+  @statement = arms[0].header
   for position, nodes in arrivals {
     joined = @graph.add_value()
     for node in nodes { @join(node, joined, position) }
@@ -29,6 +30,7 @@ fn Lowering.branch(edit self, arms: [Arm], otherwise: [Statement]) -> Ending {
 }
 
 fn Lowering.repeat(edit self, arm: Arm) {
+  @statement = arm.header
   for before in @bindings_changed_by(arm.body) {
     joined = @graph.add_value()
     @join(before.node, joined, before.position)
@@ -37,6 +39,7 @@ fn Lowering.repeat(edit self, arm: Arm) {
 
   @condition(arm)
   bindings = @try_path(arm.body) else return
+  @statement = arm.header
   for after in bindings { @join(after.node, @node_at(after.position), after.position) }
 }
 
