@@ -22,5 +22,5 @@
 - A routine that the input never calls is checked as if it were called from outside, with one unknown order for each unmarked parameter. A routine with no body has one order for each parameter and for its result.
 - Findings are in the order of the source. There's one for each failing operand, and one more for each further caller or branch that needs a fix of its own.
 - A chain is never cut short, so a value that's copied a thousand times has a thousand rows.
-- Code after a `return` is still checked.
+- A routine with a result has to return it on every path. Code after a `return` is still checked.
 - The first error in the input ends the run. Nesting is limited to 256 levels, and the input to 4 GiB.

@@ -44,7 +44,10 @@ fn Lowering.routine(edit self, index: Size, routine: Routine) {
     @add_variable(parameter.name, @routines.value_at(index).parameters[at].slot)
   }
 
-  if routine.body is some(body) { _ = @block(body) }
+  body = routine.body else return
+  if @block(body) == :continues and routine.result_type is not none {
+    fail InputError { span: routine.header, message: "this routine can end without a result" }
+  }
 }
 
 // Whether any path reaches the end of a block.

@@ -60,6 +60,8 @@ test "mistakes in a call are refused" {
   expect links_of("record A \{} record B \{} routine f(a: A, b: B) \{ f(b, b) }")
     == "expected a variable of type `A`"
   expect links_of("routine f() routine f()") == "`f` is already declared"
+  expect links_of("routine f(a: u8) -> u8 \{ if a \{ return a } }")
+    == "this routine can end without a result"
   expect links_of("routine htons()") == "`htons` is already declared"
   expect links_of("routine f(a: u8, a: u8)") == "`a` is already declared"
   expect links_of("record A \{} routine f() -> A") == "`A` is a record, but a result is a number"
