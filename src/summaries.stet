@@ -10,13 +10,7 @@ import ./order { Order }
 type RouteId = index of Search.routes
 
 // A way from a parameter to a node of the same routine. `previous` is the node's previous route.
-data Route {
-  parameter: NodeId,
-  node: NodeId,
-  swap: Order,
-  cause: (RouteId, LinkId)?,
-  previous: RouteId?,
-}
+data Route { parameter: NodeId, swap: Order, cause: (RouteId, LinkId)?, previous: RouteId? }
 
 type Search {
   routes: List<Route> = [],
@@ -52,7 +46,7 @@ fn Search.add_route(
   if not @known_routes.add((parameter, node, swap)) { return }
   id = RouteId(@routes.size)
   previous = replace(edit @last_route[node], id)
-  @routes.push(Route { parameter, node, swap, cause, previous })
+  @routes.push(Route { parameter, swap, cause, previous })
   graph.each_step(node, step => {
     if step.is_forward or graph.links[step.link].kind == :must_match { @work.push_back((id, step)) }
   })
