@@ -39,3 +39,15 @@ test "a chain can pass through an unmarked field" {
   program = analyze(in_routine("x = h.u; h.be = x; z = h.u + 1")).graph
   expect reaches_arithmetic(program, trail(program, :big, [(1, false), (0, false)]), 2)
 }
+
+test "a chain can't go into one call and come out of another" {
+  // Links 0 and 1 go in and out of the first call, 2 and 3 of the second, and 6 is the `return`.
+  text = in_routine("g(h.be); z = g(h.n) < 1") + "routine g(x: u16) -> u16 \{ return x }"
+  program = analyze(text).graph
+  for (link, next) in [(0, 6), (6, 3), (3, 4)] {
+    expect program.links[link].to == program.links[next].from
+  }
+
+  crossed = trail(program, :big, [(0, true), (6, true), (3, true)])
+  expect not reaches_arithmetic(program, crossed, 4)
+}
