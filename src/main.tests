@@ -65,3 +65,141 @@ test "bad input exits with 2" with scenarios {
       == CommandResult { exit_code: 2, stderr: "stdin:1:8: error: unexpected character\n" }
   })
 }
+
+// Runs the command on a program, and expects exactly this report of its contradictions.
+fn expect_report(arguments: Str, input: Str, report: Str) {
+  with_tool(() => {
+    expect run_command(arguments, input: input) == CommandResult { exit_code: 1, stdout: report }
+  })
+}
+
+test "a swap that's too wide for an unmarked parameter is one finding" with scenarios {
+  input = """
+    record Addr \{ port: be16 }
+    routine set_port(a: Addr, port: u16) \{
+      a.port = htonl(port)
+    }
+    """
+  report = """
+    stdin:3:12: wrongly sized swap: `htonl(port)` is big-endian, but changing its width to 16 bits needs it in host order
+      stdin:3: a.port = htonl(port)  # wrong on little-endian machines
+      fix: at stdin:3:12, replace `htonl(port)` with `htobe16(port)`
+
+    1 contradiction
+
+    """
+  expect_report("", input, report)
+}
+
+test "a field that goes through too narrow a swap is listed in host order" with scenarios {
+  input = """
+    record Inode \{ size: le64 }
+    record File \{ size: u64 }
+    routine save(i: Inode, f: File) \{
+      i.size = htole32(f.size)
+    }
+    """
+  report = """
+    stdin:1:16: Inode.size is little-endian (declared)
+    stdin:2:15: File.size is in host order (inferred)
+    stdin:4:12: wrongly sized swap: `htole32(f.size)` is little-endian, but changing its width to 64 bits needs it in host order
+      stdin:4: i.size = htole32(f.size)  # wrong on big-endian machines
+      fix: at stdin:4:12, replace `htole32(f.size)` with `htole64(f.size)`
+
+    1 contradiction
+
+    """
+  expect_report("--orders", input, report)
+}
+
+test "a swap that fits its operand can be too wide for the field" with scenarios {
+  input = """
+    record Packet \{ length: be16 }
+    routine set_length(p: Packet, n: u32) \{
+      p.length = htonl(n)
+    }
+    """
+  report = """
+    stdin:3:14: wrongly sized swap: `htonl(n)` is big-endian, but changing its width to 16 bits needs it in host order
+      stdin:1: length: be16         # declared big-endian
+      stdin:3: p.length = htonl(n)  # wrong on little-endian machines
+      fix: at stdin:3:14, replace `htonl(n)` with `htobe16(n)`
+
+    1 contradiction
+
+    """
+  expect_report("", input, report)
+}
+
+test "a swap that's too narrow for an equality test is one finding" with scenarios {
+  input = """
+    record Route \{ ip: be32 }
+    routine matches(r: Route, ip: u32) -> u8 \{
+      return r.ip == htons(ip)
+    }
+    """
+  report = """
+    stdin:3:18: wrongly sized swap: `htons(ip)` is big-endian, but changing its width to 32 bits needs it in host order
+      stdin:3: return r.ip == htons(ip)  # wrong on little-endian machines
+      fix: at stdin:3:18, replace `htons(ip)` with `htobe32(ip)`
+
+    1 contradiction
+
+    """
+  expect_report("", input, report)
+}
+
+test "the right uses of a field aren't blamed for one wrongly sized swap" with scenarios {
+  input = """
+    record Addr \{ port: be16 }
+    record Config \{ port: u16 }
+    routine reset(c: Config) \{ c.port = 8080 }
+    routine next(c: Config) \{ c.port = c.port + 1 }
+    routine right(a: Addr, c: Config) \{ a.port = htons(c.port) }
+    routine wrong(a: Addr, c: Config) \{ a.port = htonl(c.port) }
+    """
+  report = """
+    stdin:6:46: wrongly sized swap: `htonl(c.port)` is big-endian, but changing its width to 16 bits needs it in host order
+      stdin:4: c.port = c.port + 1     # `c.port` has to be in host order
+      stdin:6: a.port = htonl(c.port)  # wrong on little-endian machines
+      fix: at stdin:6:46, replace `htonl(c.port)` with `htobe16(c.port)`
+
+    1 contradiction
+
+    """
+  expect_report("", input, report)
+}
+
+test "a wrongly sized swap to host order makes its operand foreign" with scenarios {
+  input = """
+    record Packet \{ length: u32 }
+    routine payload(p: Packet) -> u32 \{
+      return ntohs(p.length) - 8
+    }
+    """
+  report = """
+    stdin:1:17: Packet.length is big-endian (inferred)
+    stdin:2:9: the result of payload is in host order
+    stdin:3:16: wrongly sized swap: `p.length` is big-endian, but changing its width to 16 bits needs it in host order
+      stdin:3: return ntohs(p.length) - 8  # wrong on little-endian machines
+      fix: at stdin:3:10, replace `ntohs(p.length)` with `be32toh(p.length)`
+
+    1 contradiction
+
+    """
+  expect_report("--orders", input, report)
+}
+
+test "a value can change its width on the way into a swap from host order" with scenarios {
+  input = """
+    record Addr \{ port: be16  wide: be32 }
+    record Config \{ port: u16  count: u32 }
+    routine fill(a: Addr, c: Config) \{
+      a.wide = htonl(c.port)
+      a.port = htons(c.count)
+    }
+    """
+  with_tool(() => {
+    expect run_command("", input: input) == CommandResult { stdout: "no contradictions\n" }
+  })
+}
