@@ -20,6 +20,7 @@ pub table Function | width: Int | reverses: Layout {
   le16toh          | 16         | 2
   bswap16          | 16         | 3
   ntohl            | 32         | 1
+  htonl            | 32         | 1
 }
 
 pub type Variable = a | b | c

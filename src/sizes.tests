@@ -1,0 +1,149 @@
+// Programs that are right except for the size of one swap from host order. However the value gets
+// to the swap, and wherever it goes from there, the report has to be about just that.
+import random
+import ./helpers { analyze, report_of }
+import ./listing
+
+// How the swap gets its operand, and the name under which that's listed.
+table Operand | code: Str   | label: Str {
+  field       | "h.n"       | "H.n"
+  parameter   | "n"         | "n"
+  copied      | "copied"    | "H.n"
+  from_helper | "same(h.n)" | "H.n"
+  external    | "fetch()"   | "the result of fetch"
+}
+
+// How the swap's result is kept, and what stands for it after that.
+table Route | code: Str                        | result: Str {
+  direct    | ""                               | "SWAP"
+  kept      | "x = SWAP; y = x"                | "y"
+  branched  | "x = SWAP; if h.flag \{ x = 0 }" | "x"
+}
+
+table Use      | code: Str {
+  stored       | "h.wire = RESULT"
+  declared     | "z: WIRE = RESULT"
+  passed       | "send(RESULT)"
+  passed_on    | "put(h, RESULT)"
+  returned     | "return RESULT"
+  on_the_left  | "if RESULT == h.wire \{}"
+  on_the_right | "if h.wire != RESULT \{}"
+  in_helper    | "equal(h.wire, RESULT)"
+}
+
+// What else the program does with the operand, all of it right.
+table Others | code: Str {
+  nothing    | ""
+  counts     | "h.n = 80; h.n = h.n + 1; count = OPERAND + 1"
+  swaps      | "h.other = RIGHT(OPERAND)"
+}
+
+data Slip {
+  operand: Operand,
+  route: Route,
+  use: Use,
+  others: Others,
+  are_others_first: Bool,
+  endian: Str,
+  operand_bits: Int,
+  swap_bits: Int,
+  wire_bits: Int,
+  is_wire_marked: Bool,
+}
+
+fn pick<T: Copy>(edit rng: random.Rng, choices: [T]) -> T { choices[rng.below(choices.size)] }
+
+fn draw(edit rng: random.Rng) -> Slip {
+  widths = [16, 32, 64]
+  wire_bits = pick(edit rng, widths)
+  Slip {
+    operand: pick(edit rng, Operand.all),
+    route: pick(edit rng, Route.all),
+    use: pick(edit rng, Use.all),
+    others: pick(edit rng, Others.all),
+    are_others_first: rng.chance(0.5),
+    endian: if rng.chance(0.5) { "be" } else { "le" },
+    operand_bits: pick(edit rng, widths),
+    swap_bits: pick(edit rng, widths.filter(bits => bits != wire_bits)),
+    wire_bits,
+    is_wire_marked: rng.chance(0.5),
+  }
+}
+
+// `operand_type` is "u" or "host". The statements are all on the last line.
+fn Slip.text(self, operand_type: Str) -> Text {
+  slip = "{@route.code}; {@use.code}"
+  body = if @are_others_first { "{@others.code}; {slip}" } else { "{slip}; {@others.code}" }
+  template = """
+    record H \{ n: HOST, wire: WIRE, other: OTHER, flag: u8 }
+    routine fetch() -> HOST
+    routine send(w: WIRE)
+    routine same(v: PLAIN) -> PLAIN \{ return v }
+    routine put(h: H, w: WIDE) \{ h.wire = w }
+    routine equal(a: WIDE, b: WIDE) -> u8 \{ return a == b }
+    routine f(h: H, n: HOST) -> WIRE \{
+    copied = h.n; {body}; return 0 }
+    """
+
+  template
+    .replace("RESULT", @route.result)
+    .replace("SWAP", "hto{@endian}{@swap_bits}(OPERAND)")
+    .replace("RIGHT", "hto{@endian}{@wire_bits}")
+    .replace("OPERAND", @operand.code)
+    .replace("HOST", "{operand_type}{@operand_bits}")
+    .replace("PLAIN", "u{@operand_bits}")
+    .replace("WIRE", if @is_wire_marked { "OTHER" } else { "WIDE" })
+    .replace("OTHER", "{@endian}{@wire_bits}")
+    .replace("WIDE", "u{@wire_bits}")
+}
+
+// If nothing gives either end an order, the swap could be one to host order, and then it's right.
+fn Slip.can_be_right(self) -> Bool {
+  @operand_bits == @swap_bits and @others == :nothing and not @is_wire_marked
+}
+
+// Here it's the other side of an equality test that changes its width.
+fn Slip.widens_the_wire(self) -> Bool {
+  @use is :on_the_left | :on_the_right and @swap_bits > @wire_bits
+}
+
+fn lines_with(report: Str, prefix: Str) -> List<Text> {
+  report.lines().filter_map(line => line.strip_prefix(prefix).map(rest => "{rest}"))
+}
+
+// Makes an edit as the report words it: "1:2, replace `old` with `new`".
+fn edited(text: Str, suggestion: Str) -> Text? {
+  [position, old_code, _, new_code, _] = suggestion.split('`').list() else return none
+  (line, some(column)) = position.cut(',').0.cut(':') else return none
+  at = text.lines()[..(try line.to_int()) - 1].sum(earlier => earlier.size + 1)
+    + (try column.to_int())
+    - 1
+  "{text[..at]}{new_code}{try text[at..].strip_prefix(old_code)}"
+}
+
+fn orders_in(text: Str) -> Text {
+  analysis = analyze(text)
+  var listed = List<u8>()
+  listing.write_orders(analysis.source, analysis.graph, analysis.solution, line => {
+    listed.extend(line)
+  })
+
+  listed.utf8_lossy()
+}
+
+test "one wrongly sized swap is one finding, with the edit that marking would give" (seed: u64) {
+  var rng = random.new(seed)
+  for _ in 0..20 {
+    slip = draw(edit rng)
+    text = slip.text("u")
+    report = report_of(text)
+    expect report.is_empty() == slip.can_be_right()
+    if slip.can_be_right() or slip.widens_the_wire() { continue }
+
+    expect lines_with(report, "in:").map(line => line.contains(": wrongly sized swap: ")) == [true]
+    expect orders_in(text).contains(": {slip.operand.label} is in host order")
+    fixes = lines_with(report, "  fix: at in:")
+    expect fixes == lines_with(report_of(slip.text("host")), "  fix: at in:")
+    expect report_of(try edited(text, fixes[0])) == ""
+  }
+}
