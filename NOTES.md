@@ -1,9 +1,7 @@
 # Notes
 
 ## Open questions
-- SPEC.md gives no input format. The command reads a small C-like language of its own, which README.md describes.
-- Do `&`, `|`, `^` and `~` count as arithmetic? Here they do, which is the cautious reading. So `flags & htons(0x4000)` is flagged, although it works on every machine.
-- Is putting a value in a wider or narrower place a copy? Here it isn't: it needs host order, because that's how a wrongly sized swap shows.
+- A wrongly sized swap should be one finding, with the edit that marking its operand would give. But if its result is kept in a variable and used at another width twice, marking gives a finding and an edit for each use. Here an unmarked operand does the same. Should both become one finding, with an edit at the swap?
 
 ## Rules that must always hold
 1. Arithmetic on a value in a foreign byte order is always flagged, whichever variables, branches, loops and calls brought it there.
@@ -12,12 +10,15 @@
 4. Code that passes does the same on a little-endian machine as on a big-endian one.
 5. A suggested swap gives the value the order that it needs. It goes where the wrong order hasn't yet met a right one, so that callers and branches that were right stay right.
 6. Input that can't be understood is refused with its position. It never passes, and never crashes the command.
+7. A program that's right except for the size of one swap from host order gets one finding. It's called a wrongly sized swap, and its edit leaves nothing to report. The open questions have the exceptions.
 
 ## Other rules
 - A comparison with zero is one with `0`, or with an unmarked variable that holds 0 with no call, and no branch or loop that assigns it, in between. Any zero may be stored, passed or tested for equality at the same width.
 - Any other number is in host order. One whose bytes read the same both ways, such as `0xffff`, suits every order when it's written directly in a store or an equality test.
 - A single byte counts as being in host order.
 - If an unmarked field is used both in a foreign order and in host order, it's taken to be foreign, and the uses in host order are reported.
+- An unmarked field or parameter that goes through a wrongly sized swap from host order is in host order, unless something other than that change of width makes it foreign, as the arithmetic in `htonl(port) + 1` does.
+- A program passes if any choice of orders makes it right. So returning `htonl(n)` as a `u16` passes, with `n` big-endian, if `n` is a `u32` and nothing else gives either of them an order.
 - If both sides of an equality test can have several orders, depending on the path, it's flagged even where the two always go together, unless they're the same variable or come from the same parameter.
 - A routine that the input never calls is checked as if it were called from outside, with one unknown order for each unmarked parameter. A routine with no body has one order for each parameter and for its result.
 - Findings are in the order of the source. There's one for each failing operand, and one more for each further caller or branch that needs a fix of its own.

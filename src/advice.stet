@@ -3,7 +3,7 @@
 // Any swap along a chain would mend that chain. To choose one, this looks at what else each value
 // holds and needs: an edit is safe where only the wrong order arrives, and only one is needed.
 import ./evidence { Evidence, Side }
-import ./graph { Graph, Link, LinkId, NodeId, Site }
+import ./graph { Graph, Link, NodeId, Site }
 import ./order { Order, Width, swap_name }
 import ./solver { Solution }
 import ./source { Source, Span }
@@ -87,7 +87,7 @@ fn Advisor.mend_resize(self, legs: [Leg]) -> Advice? {
   if not @holds_one(resize.link.from) { return none }
 
   // It's on its way into a swap of another width.
-  if @swap_that_takes(resize.link.to) is some(id) {
+  if @graph.swap_that_takes(resize.link.to) is some(id) {
     wanted = resize.before.swapped(@graph.links[id].swap)
     return Advice {
       mistake: :wrong_size,
@@ -111,15 +111,6 @@ fn Advisor.mend_resize(self, legs: [Leg]) -> Advice? {
 
   has_swap = legs.any(leg => leg.site.role is :swap(_))
   Advice { mistake: if has_swap { :wrong_size } else { :missing }, fix: @insert(resize, wanted) }
-}
-
-fn Advisor.swap_that_takes(self, node: NodeId) -> LinkId? {
-  var found: LinkId? = none
-  @graph.each_step(node, step => {
-    if step.is_forward and @graph.sites[step.link].role is :swap(_) { found = step.link }
-  })
-
-  found
 }
 
 // Looks for a swap that should be removed or replaced.

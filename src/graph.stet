@@ -53,6 +53,8 @@ pub type Role =
   | store
   | resize_check
 
+pub fn Role.is_swap_from_host(self) -> Bool { self is :swap(swap) and swap.input == :host }
+
 // A link that stands for a way through one call: in by `entry`, along steps that every call of the
 // routine shares, and out to the call's result or back to another argument.
 pub data Summary { entry: LinkId, body: BodyId, exit: Step }
@@ -182,4 +184,23 @@ pub fn Graph.each_step(self, node: NodeId, visit: fn(Step)) {
     visit(Step { link, is_forward: false })
     next = @links[link].previous_in
   }
+}
+
+fn Graph.find_step(self, node: NodeId, is_wanted: fn(Step, Role) -> Bool) -> Step? {
+  var found: Step? = none
+  @each_step(node, step => {
+    if is_wanted(step, @sites[step.link].role) { found = step }
+  })
+
+  found
+}
+
+pub fn Graph.swap_that_takes(self, node: NodeId) -> LinkId? {
+  @find_step(node, (step, role) => step.is_forward and role is :swap(_))?.link
+}
+
+// Returns the other side of an equality test that the node is in.
+pub fn Graph.compared_with(self, node: NodeId) -> NodeId? {
+  step = try @find_step(node, (_, role) => role == :equality)
+  @links[step.link].end(step.is_forward)
 }

@@ -36,3 +36,32 @@ test "a value can have a different order on each path" {
   expect orders_of("y", "x = h.be; if h.n \{ x = 1 } else if h.le \{ x = h.u } y = x")
     == "in host order or big-endian or in an unknown order"
 }
+
+test "a value that goes through a wrongly sized swap from host order is in host order" {
+  statements = each(
+    "h.be = htonl(h.u)",
+    "h.v = htonl(h.u)",
+    "x = h.v == htonl(h.u)",
+    "x: u32 = htons(h.u); y = h.u + 1",
+    "x: u16 = htonl(h.u); h.wide = x",
+    "h.be = encode(h.u) } routine encode(n: u16) -> u32 \{ return htonl(n)",
+    "put(h, htonl(h.u)) } routine put(h: H, n: u32) \{ h.be = n",
+  )
+
+  expect orders_of("H.u", statements) == "in host order (inferred)"
+}
+
+test "it's foreign if something else says so, or if that makes the program right" {
+  statements = each(
+    "h.u = h.be2; h.be = htonl(h.u)",
+    "h.be = htonl(h.u); x = ntohs(h.u) + 1",
+    "x = htonl(h.u) + 1",
+    "h.v = htonl(h.u); x = h.v + 1",
+    "x = h.v + 1; h.v = htonl(h.u)",
+    "x = h.v + 1; y = h.v == htonl(h.u)",
+    "h.be = htonl(h.n); x: u32 = ntohs(h.u); y = h.u + 1",
+    "x: u32 = htons(h.u)",
+  )
+
+  expect orders_of("H.u", statements) == "big-endian (inferred)"
+}

@@ -4,8 +4,9 @@
 // it tells the other side what it "needs", which follows flows backward, and gives an unmarked
 // place its order. A node has room for only a few facts, so the work is linear in the graph's size.
 // The list is taken in order, so each fact is reached by as few steps as possible.
-import ./graph { Graph, Link, NodeId, Step }
+import ./graph { Graph, Link, LinkId, NodeId, Step, host_node }
 import ./order { Order }
+import ./suspects
 
 pub type FactId = index of Solution.facts
 
@@ -51,9 +52,13 @@ type Solver {
   // Needs that have reached an unmarked place.
   foreign_needs: Deque<FactId> = Deque(),
   host_needs: Deque<FactId> = Deque(),
+  // Checks of a change of width that the work list passes over.
+  skipped: Set<LinkId> = Set(),
+  // The places whose orders are already decided. Each waits for a need that agrees.
+  chosen: Map<NodeId, Orders> = Map(),
 }
 
-pub fn solve(graph: Graph) -> Solution {
+fn Solver.new(graph: Graph) -> Solver {
   var solver = Solver {
     solution: Solution { by_node: SideTable.filled(graph.nodes, NodeFacts {}) },
   }
@@ -62,6 +67,13 @@ pub fn solve(graph: Graph) -> Solution {
     if node.kind is :marked_place(order) { solver.solution.add(id, Belief { order }, none) }
   }
 
+  solver
+}
+
+pub fn solve(graph: Graph) -> Solution {
+  chosen = choose_orders(graph, suspects.suspect_checks(graph))
+  var solver = Solver(graph)
+  solver.chosen = chosen
   solver.infer(graph)
 
   // A place that's still open could have any order, but may yet contradict itself, as it does in
@@ -76,6 +88,28 @@ pub fn solve(graph: Graph) -> Solution {
   take solver.solution
 }
 
+// Infers the places' orders from the rest of the program, and lets the suspect checks decide only
+// what that leaves open. This is a run of its own so that the real one still finds the shortest
+// trails, which may begin at those checks.
+fn choose_orders(graph: Graph, checks: [LinkId]) -> Map<NodeId, Orders> {
+  var chosen = Map<NodeId, Orders>()
+  if checks.is_empty() { return chosen }
+
+  var solver = Solver(graph)
+  solver.skipped = Set.of(checks)
+  solver.infer(graph)
+  for check in checks {
+    solver.solution.add(graph.links[check].from, Belief { order: :host, is_need: true }, none)
+    solver.infer(graph)
+  }
+
+  for place, _ in graph.places {
+    if solver.solution.holds_any(place) { chosen[place] = solver.solution.held(place) }
+  }
+
+  chosen
+}
+
 // If a place is needed both in a foreign order and in host order, the foreign one wins, since it's
 // easier to forget a swap than to write one by mistake.
 fn Solver.infer(edit self, graph: Graph) {
@@ -83,6 +117,7 @@ fn Solver.infer(edit self, graph: Graph) {
     @spread(graph)
     id = @foreign_needs.pop_front() else @host_needs.pop_front() else return
     need = @solution.facts[id]
+    if @chosen.get(need.node) is some(orders) and not orders.has(need.belief.order) { continue }
     if not @solution.holds_any(need.node) {
       @solution.add(
         need.node,
@@ -104,6 +139,7 @@ fn Solver.spread(edit self, graph: Graph) {
     }
 
     graph.each_step(node, step => {
+      if node == host_node and @skipped.has(step.link) { return }
       link = graph.links[step.link]
       if carry(belief, link, step.is_forward) is some(carried) {
         @solution.add(link.end(step.is_forward), carried, Cause { fact: id, step })
