@@ -203,3 +203,41 @@ test "a value can change its width on the way into a swap from host order" with 
     expect run_command("", input: input) == CommandResult { stdout: "no contradictions\n" }
   })
 }
+
+test "a swap that's too wide for an equality test is narrowed" with scenarios {
+  input = """
+    record Frame \{ type: be16 }
+    routine is_ip(f: Frame) -> u8 \{
+      return f.type == htonl(0x0800)
+    }
+    """
+  report = """
+    stdin:3:10: wrongly sized swap: `f.type` is big-endian, but changing its width to 32 bits needs it in host order
+      stdin:1: type: be16                      # declared big-endian
+      stdin:3: return f.type == htonl(0x0800)  # wrong on little-endian machines
+      fix: at stdin:3:20, replace `htonl(0x0800)` with `htobe16(0x0800)`
+
+    1 contradiction
+
+    """
+  expect_report("", input, report)
+}
+
+test "a swap in an equality test isn't narrowed if its operand is wider" with scenarios {
+  input = """
+    record Frame \{ type: be16 }
+    routine is_type(f: Frame, n: host32) -> u8 \{
+      return f.type == htonl(n)
+    }
+    """
+  report = """
+    stdin:3:10: missing swap: `f.type` is big-endian, but changing its width to 32 bits needs it in host order
+      stdin:1: type: be16                 # declared big-endian
+      stdin:3: return f.type == htonl(n)  # wrong on little-endian machines
+      fix: at stdin:3:10, replace `f.type` with `htobe32(be16toh(f.type))`
+
+    1 contradiction
+
+    """
+  expect_report("", input, report)
+}
