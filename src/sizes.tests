@@ -102,9 +102,9 @@ fn Slip.can_be_right(self) -> Bool {
   @operand_bits == @swap_bits and @others == :nothing and not @is_wire_marked
 }
 
-// Here it's the other side of an equality test that changes its width.
-fn Slip.widens_the_wire(self) -> Bool {
-  @use is :on_the_left | :on_the_right and @swap_bits > @wire_bits
+// A narrower swap would change what this equality test compares, so the swap's size isn't at fault.
+fn Slip.needs_its_width(self) -> Bool {
+  @use is :on_the_left | :on_the_right and min(@swap_bits, @operand_bits) > @wire_bits
 }
 
 fn lines_with(report: Str, prefix: Str) -> List<Text> {
@@ -138,12 +138,44 @@ test "one wrongly sized swap is one finding, with the edit that marking would gi
     text = slip.text("u")
     report = report_of(text)
     expect report.is_empty() == slip.can_be_right()
-    if slip.can_be_right() or slip.widens_the_wire() { continue }
+    if slip.can_be_right() { continue }
 
-    expect lines_with(report, "in:").map(line => line.contains(": wrongly sized swap: ")) == [true]
+    mistake = if slip.needs_its_width() { "missing swap" } else { "wrongly sized swap" }
+    expect lines_with(report, "in:").map(line => line.contains(": {mistake}: ")) == [true]
     expect orders_in(text).contains(": {slip.operand.label} is in host order")
     fixes = lines_with(report, "  fix: at in:")
     expect fixes == lines_with(report_of(slip.text("host")), "  fix: at in:")
     expect report_of(try edited(text, fixes[0])) == ""
   }
+}
+
+test "a swap that's too wide for an equality test is narrowed if its operand fits" {
+  (wire_bits, swap_bits) = each((16, 32), (16, 64), (32, 64))
+  endian = each("be", "le")
+  wire_type = each("{endian}{wire_bits}", "u{wire_bits}")
+  (operand, fits) = each(
+    ("1", true),
+    ("{(1 << wire_bits) - 1}", true),
+    ("{1 << wire_bits}", false),
+    ("1 << {wire_bits}", false),
+    ("byte", true),
+    ("narrow", true),
+    ("narrow + 1", true),
+    ("wide", false),
+    ("narrow + wide", false),
+  )
+
+  comparison = each("wire == SWAP", "(SWAP) != wire")
+  template = """
+    routine f(wire: {wire_type}, byte: u8, narrow: u{wire_bits}, wide: host{swap_bits}) \{
+    if {comparison} \{} }
+    """
+  text = template.replace("SWAP", "hto{endian}{swap_bits}({operand})")
+  report = report_of(text)
+  mistake = if fits { "wrongly sized swap" } else { "missing swap" }
+  expect lines_with(report, "in:").map(line => line.contains(": {mistake}: `wire` is ")) == [true]
+
+  mended = try edited(text, lines_with(report, "  fix: at in:")[0])
+  expect (mended == template.replace("SWAP", "hto{endian}{wire_bits}({operand})")) == fits
+  expect report_of(mended) == ""
 }
