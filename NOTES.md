@@ -2,6 +2,9 @@
 
 ## Open questions
 - A wrongly sized swap should be one finding, with the edit that marking its operand would give. But if its result is kept in a variable and used at another width twice, marking gives a finding and an edit for each use. Here an unmarked operand does the same. Should both become one finding, with an edit at the swap?
+- Should `x = htonl(port)` and then `a.port == x` be a wrongly sized swap when `port` is marked, or is a number? The ticket covers that only for an unmarked `port`, or a swap that's written in the test, so it's still called a missing swap. The edit is the same either way: it widens `a.port`.
+- Should `f.type == ntohl(0x0800)` be narrowed as `htonl` and `bswap32` are? Here it isn't, since the answer for a swap to host order was to stay.
+- If the result of a wrongly sized swap goes straight into another swap, as in `ntohs(htonl(n))`, the edit changes the outer one, marked or not, and may uncover another finding. Should it change the inner one?
 
 ## Rules that must always hold
 1. Arithmetic on a value in a foreign byte order is always flagged, whichever variables, branches, loops and calls brought it there.
@@ -10,7 +13,7 @@
 4. Code that passes does the same on a little-endian machine as on a big-endian one.
 5. A suggested swap gives the value the order that it needs. It goes where the wrong order hasn't yet met a right one, so that callers and branches that were right stay right.
 6. Input that can't be understood is refused with its position. It never passes, and never crashes the command.
-7. A program that's right except for the size of one swap from host order gets one finding. It's called a wrongly sized swap, and its edit leaves nothing to report. The open questions have the exceptions.
+7. A program that's right except for the size of one swap from host order, on a value in host order, gets one finding. It's called a wrongly sized swap, and its edit leaves nothing to report. The open questions have the exceptions.
 
 ## Other rules
 - A comparison with zero is one with `0`, or with an unmarked variable that holds 0 with no call, and no branch or loop that assigns it, in between. Any zero may be stored, passed or tested for equality at the same width.
@@ -18,10 +21,11 @@
 - A single byte counts as being in host order.
 - If an unmarked field is used both in a foreign order and in host order, it's taken to be foreign, and the uses in host order are reported.
 - An unmarked field or parameter that goes through a wrongly sized swap from host order is in host order, unless something other than that change of width makes it foreign, as the arithmetic in `htonl(port) + 1` does.
+- A swap that's written in an equality test and is wider than the other side is wrongly sized, and the edit narrows it, if its operand is no wider than that side or is a number that fits. Arithmetic on plain numbers isn't worked out, so it never counts as fitting. If the other side is a swap that's too narrow for its own operand, that one is blamed instead.
 - A program passes if any choice of orders makes it right. So returning `htonl(n)` as a `u16` passes, with `n` big-endian, if `n` is a `u32` and nothing else gives either of them an order.
 - If both sides of an equality test can have several orders, depending on the path, it's flagged even where the two always go together, unless they're the same variable or come from the same parameter.
 - A routine that the input never calls is checked as if it were called from outside, with one unknown order for each unmarked parameter. A routine with no body has one order for each parameter and for its result.
-- Findings are in the order of the source. There's one for each failing operand, and one more for each further caller or branch that needs a fix of its own.
+- Findings are in the order of the source. There's one for each failing operand, and one more for each further caller or branch that needs a fix of its own. Two changes of width that one edit to a swap would mend are one finding.
 - A chain is never cut short, so a value that's copied a thousand times has a thousand rows.
 - A routine with a result has to return it on every path. Code after a `return` is still checked.
 - The first error in the input ends the run. Nesting is limited to 256 levels, and the input to 4 GiB.

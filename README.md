@@ -67,4 +67,4 @@ Only tested:
 - Parsing, building the graph and its summaries, and printing a finding.
 - That right code is accepted. Verdicts on random programs are compared with a slow model, which also confirms that a chain's printed statements are a contradiction by themselves.
 - That code which passes does the same on both kinds of machine. Random programs are run with real bytes on each.
-- The names of mistakes, and the suggested edits. An edit mends one contradiction, and may uncover another.
+- The names of mistakes, and the suggested edits. An edit mends one contradiction, and may uncover another. Programs that are right except for the size of one swap from host order are drawn at random, to test that each gets one finding, and that its edit leaves nothing to report.

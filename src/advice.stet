@@ -84,6 +84,7 @@ fn Advisor.legs(self, side: Side, shared_hops: Int) -> List<Leg> {
 fn Advisor.mend_resize(self, legs: [Leg]) -> Advice? {
   resize = try legs.last()
   :resize(width) = resize.site.role else return none
+  if @narrow_other_side(resize) is some(fix) { return Advice { mistake: :wrong_size, fix } }
   if not @holds_one(resize.link.from) { return none }
 
   // It's on its way into a swap of another width.
@@ -110,7 +111,56 @@ fn Advisor.mend_resize(self, legs: [Leg]) -> Advice? {
   }
 
   has_swap = legs.any(leg => leg.site.role is :swap(_))
-  Advice { mistake: if has_swap { :wrong_size } else { :missing }, fix: @insert(resize, wanted) }
+  is_wrong_size = has_swap or @meets_kept_swap(resize)
+  Advice {
+    mistake: if is_wrong_size { :wrong_size } else { :missing },
+    fix: @insert(resize, wanted),
+  }
+}
+
+// Whether a value is widened to be tested against a variable that an unmarked field or parameter
+// reached through too wide a swap from host order.
+fn Advisor.meets_kept_swap(self, resize: Leg) -> Bool {
+  variable = @graph.compared_with(resize.link.to) else return false
+  var is_past_swap = false, next = @solution.first_held(variable)
+  while next is some(id) {
+    fact = @solution.facts[id]
+    kind = @graph.nodes[fact.node].kind
+    if kind != :value { return is_past_swap and kind == :unmarked_place }
+    cause = fact.cause else panic("a value gets its order from a flow")
+    role = @graph.sites[cause.step.link].role
+    if is_past_swap {
+      if role is :argument(_) { return true }
+    } else if role.is_swap_from_host() {
+      swap = @graph.uneven_swaps.get(fact.node) else return false
+      if swap.operand_width > resize.site.width { return false }
+      is_past_swap = true
+    } else if role is not :assignment | :join {
+      return false
+    }
+
+    next = cause.fact
+  }
+
+  false
+}
+
+// If a value is only widened to be tested against too wide a swap, narrows that swap.
+fn Advisor.narrow_other_side(self, resize: Leg) -> Fix? {
+  width = resize.site.width
+  other = try @graph.uneven_swaps.get(try @graph.compared_with(resize.link.to))
+  site = @graph.sites[other.link]
+  if other.operand_width > width or (site.role is :swap(swap) and swap.is_to_host()) { return none }
+
+  // If this side is a swap that cuts its own operand short, that's the one with the wrong size.
+  if @graph.uneven_swaps.get(resize.link.from) is some(own) and own.operand_width > width {
+    return none
+  }
+
+  link = @graph.links[other.link]
+  from = Order.all.first_where(order => @solution.held(link.from).has(order)) else Order.host
+  to = if @holds_one(resize.link.from) { resize.before } else { from.swapped(link.swap) }
+  @rewrite(site, from, to, width)
 }
 
 // Looks for a swap that should be removed or replaced.

@@ -58,6 +58,24 @@ test mended {
   "h.wide = htons(h.n)"                           => "wrong_size: h.wide = htobe32(h.n)"
   "h.be = htonl(5)"                               => "wrong_size: h.be = htobe16(5)"
   "x = htons(5); h.wide = x"                      => "wrong_size: x = htons(5); h.wide = htobe32(be16toh(x))"
+  "x = h.be == htole32(5)"                        => "wrong_size: x = h.be == htobe16(5)"
+  "x = h.le == bswap32(h.be)"                     => "wrong_size: x = h.le == bswap16(h.be)"
+  "x = htons(h.n) == htonl(5)"                    => "wrong_size: x = htons(h.n) == htobe16(5)"
+  "x = htons(h.n32) == htonl(5)"                  => "wrong_size: x = htobe32(h.n32) == htonl(5)"
+  "x = h.be == ntohl(5)"                          => "missing: x = htobe32(be16toh(h.be)) == ntohl(5)"
+  "x = htonl(h.u); y = h.be == x"                 => "wrong_size: x = htonl(h.u); y = htobe32(be16toh(h.be)) == x"
+  "x = htonl(h.n); y = h.be == x"                 => "missing: x = htonl(h.n); y = htobe32(be16toh(h.be)) == x"
+}
+
+test "a swap that changes the width of both sides of an equality test is one finding" {
+  statement = each("x = h.le == bswap32(h.be)", "x = bswap32(h.be) == h.le")
+  expect complaints(in_routine(statement)).size == 1
+}
+
+test "narrowing a swap leaves the callers that were right as they are" {
+  text = in_routine("is_ip(h.le); is_ip(h.be)") + "routine is_ip(t: u16) \{ x = t == htonl(8) }"
+  expect report_of(text).contains("replace `htonl(8)` with `htobe16(8)`")
+  expect not report_of(text).contains("htole")
 }
 
 test "a fix that other code would notice says so" {

@@ -74,6 +74,9 @@ pub data Site { role: Role, statement: Span, from: Span, to: Span, width: Width 
 
 pub data Place { declaration: Span, width: Width }
 
+// A swap whose operand is narrower or wider than it is.
+pub data UnevenSwap { link: LinkId, operand_width: Width }
+
 // Something that the program gives a name.
 pub data Label { node: NodeId, name: Span, width: Width, kind: LabelKind = :variable }
 pub type LabelKind = variable | field(record: Span) | result
@@ -83,6 +86,7 @@ pub type Graph {
   pub readonly links: List<Link> = [],
   pub readonly sites: SideTable<LinkId, Site> = SideTable.new(),
   pub readonly places: Map<NodeId, Place> = Map(),
+  pub readonly uneven_swaps: Map<NodeId, UnevenSwap> = Map(),  // The key is the swap's result.
   bodies: List<List<Step>> = [],
   pub labels: List<Label> = [],
 }
@@ -107,7 +111,18 @@ pub fn Graph.add_place(edit self, mark: Order?, declaration: Span, width: Width)
 }
 
 pub fn Graph.connect(edit self, from: NodeId, to: NodeId, site: Site) {
-  _ = @add_link(from, to, if site.role is :swap(swap) { swap.effect } else { :host }, site)
+  _ = @add_link(from, to, :host, site)
+}
+
+// Returns the node of the swap's result.
+pub fn Graph.add_swap(edit self, operand: NodeId, operand_width: Width, site: Site) -> NodeId {
+  :swap(swap) = site.role else panic("a swap's site says which swap it is")
+  node = if operand == zero_node { zero_node } else { @add_value() }
+  if @add_link(operand, node, swap.effect, site) is some(link) and operand_width != swap.width {
+    @uneven_swaps[node] = UnevenSwap { link, operand_width }
+  }
+
+  node
 }
 
 // Leaves out a link that would say nothing.

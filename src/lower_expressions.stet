@@ -10,6 +10,13 @@ fn Value.suits_every_order(self) -> Bool {
   number.swap_bytes() >> (64 - width) == number
 }
 
+// The narrowest width that's sure to hold the value. Arithmetic on plain numbers isn't worked out.
+fn Value.least_width(self) -> Width? {
+  number = @literal else return @width
+  widths: [Width; 4] = [8, 16, 32, 64]
+  widths.first_where(width => number.bit_width() <= width)
+}
+
 fn Lowering.value(edit self, expression: Expression) -> Value {
   span = expression.span
   match expression.form {
@@ -51,9 +58,17 @@ fn Lowering.read(self, slot: Slot, span: Span) -> Value {
 }
 
 fn Lowering.swap(edit self, swap: Swap, argument: Expression, span: Span) -> Value {
-  operand = @fit(@value(argument), swap.width)
-  node = if operand.node == zero_node { zero_node } else { @graph.add_value() }
-  @link(operand, node, span, :swap(swap))
+  operand = @value(argument)
+  fitted = @fit(operand, swap.width)
+  site = Site {
+    role: :swap(swap),
+    statement: @statement,
+    from: operand.span,
+    to: span,
+    width: swap.width,
+  }
+
+  node = @graph.add_swap(fitted.node, operand.least_width() else swap.width, site)
   Value { node, span, width: swap.width }
 }
 

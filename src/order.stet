@@ -58,6 +58,8 @@ pub type Width = u8 where it == 8 or it == 16 or it == 32 or it == 64
 // A swap function of the input language. `input` is the order that its name says it takes.
 pub data Swap { effect: Order, width: Width, input: Order? }
 
+pub fn Swap.is_to_host(self) -> Bool { @input == @effect }
+
 // Returns the usual name of the function that turns one order into another.
 pub fn swap_name(from: Order, to: Order, width: Width) -> Text {
   require from != to

@@ -1,5 +1,5 @@
 // Writes each contradiction with its chain of statements and a suggested fix.
-import ./advice { Advice, Advisor }
+import ./advice { Advice, Advisor, Fix }
 import ./evidence { Evidence, Hop, Side }
 import ./findings
 import ./graph { Graph, LinkId }
@@ -24,15 +24,22 @@ pub fn write_findings<E>(
   reporter = Reporter { source, graph }
   advisor = Advisor { source, graph, solution }
 
-  // Two chains to one match are the same mistake if they have the same fix.
-  var reported = Set<(LinkId, Span?)>()
+  // Two chains to one match are the same mistake if they have the same fix. So are the changes of
+  // width that one wrongly sized swap causes.
+  var reported = Set<(LinkId, Span?)>(), size_fixes = Set<Fix>(), count = 0
   for clash in findings.find_clashes(graph, solution) {
     evidence = Evidence.of(graph, clash.chain(graph, solution))
     advice = advisor.advise(evidence)
-    if reported.add((evidence.link, advice.fix?.span)) { add(reporter.describe(evidence, advice)) }
+    if not reported.add((evidence.link, advice.fix?.span)) { continue }
+    if advice is Advice { mistake: :wrong_size, fix: some(fix) } and not size_fixes.add(fix) {
+      continue
+    }
+
+    add(reporter.describe(evidence, advice))
+    count += 1
   }
 
-  reported.size
+  count
 }
 
 fn Reporter.describe(self, evidence: Evidence, advice: Advice) -> Text {

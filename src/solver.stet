@@ -165,6 +165,13 @@ pub fn Solution.each_fact(self, node: NodeId, visit: fn(FactId, Belief)) {
   }
 }
 
+// The oldest fact about what the node holds, which has the shortest trail.
+pub fn Solution.first_held(self, node: NodeId) -> FactId? {
+  var found: FactId? = none
+  @each_fact(node, (id, belief) => if not belief.is_need { found = id })
+  found
+}
+
 // Whether the node is known to hold the order. A node that the solver never saw holds nothing.
 pub fn Solution.holds(self, node: NodeId, order: Order, is_in_call: Bool) -> Bool {
   @by_node.get(node) is some(known) and (known.bits & Belief { order, is_in_call }.bit()) != 0
