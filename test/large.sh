@@ -38,6 +38,11 @@ for (i = 0; i < 100000; i++) print "g(h.be)"
 print "}"'
 expect_verdict 'many wrong callers' '100,000 contradictions'
 
+generate 'for (i = 0; i < 100000; i++) {
+  print "routine f" i "(h: H, a: u16, b: u16) -> u8 {\n h.be = htonl(a)\n return h.be == htonl(b)\n}"
+}'
+expect_verdict 'many wrongly sized swaps' '200,000 contradictions'
+
 generate 'print "routine f(h: H) {"
 for (i = 0; i < 100000; i++) print "x" i " = h.be"
 for (i = 0; i < 100000; i++) print "if h.n { x" i " = h.be } else"
