@@ -57,7 +57,7 @@ A field has one order everywhere. An unmarked variable can change its order, and
 The statements are first turned into a graph of flows and matches, with a summary for each way through a call. The proofs are about that graph.
 
 Proved:
-- The rules for combining orders agree with what swaps do to real 32-bit numbers on both kinds of machine.
+- The rules for combining orders agree with what swaps do to real 16-, 32- and 64-bit numbers on both kinds of machine. At each of those widths, the test for a number such as `0xffff` accepts exactly the numbers that every order leaves unchanged.
 
 Checked on every run, by a check that's proved to be enough. If either check failed, the command would stop with a panic.
 - A reported chain forces its contradiction: there's no way to give its values orders that satisfy all of its links and marks. The check also rejects a chain that goes into one call and could come out of another, but the proof doesn't cover that.

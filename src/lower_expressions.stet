@@ -7,7 +7,7 @@ data Value { node: NodeId, span: Span, width: Width?, literal: u64? = none }
 // Whether this is a number such as 0 or 0xffff, whose bytes read the same both ways.
 fn Value.suits_every_order(self) -> Bool {
   (some(number), some(width)) = (@literal, @width) else return false
-  number.swap_bytes() >> (64 - width) == number
+  order.reads_the_same_both_ways(number, width)
 }
 
 // The narrowest width that's sure to hold the value. Arithmetic on plain numbers isn't worked out.

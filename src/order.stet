@@ -35,21 +35,49 @@ pub proof fn a_swap_leads_between_any_two_orders(from: Order, to: Order) {
   claim from.swapped(from.swapped(to)) == to
 }
 
+// A real number of each width that has a swap.
+pub spec type Number = bits16(u16) | bits32(u32) | bits64(u64)
+
+spec fn is_zero(number: Number) -> Bool { number is :bits16(0) | :bits32(0) | :bits64(0) }
+
 // The bits that a machine sees when it loads a number that's stored in this order.
-spec fn as_loaded(number: u32, order: Order, machine: Machine) -> u32 {
-  if is_backward(order, machine) { number.swap_bytes() } else { number }
+spec fn as_loaded(number: Number, order: Order, machine: Machine) -> Number {
+  if not is_backward(order, machine) { return number }
+  match number {
+    :bits16(bits) => :bits16(bits.swap_bytes())
+    :bits32(bits) => :bits32(bits.swap_bytes())
+    :bits64(bits) => :bits64(bits.swap_bytes())
+  }
 }
 
-// Ties the four orders to real bytes.
-pub proof fn orders_follow_the_bytes(number: u32, order: Order, swap: Order, machine: Machine) {
+// Ties the four orders to real bytes, at 16, 32 and 64 bits.
+pub proof fn orders_follow_the_bytes(number: Number, order: Order, swap: Order, machine: Machine) {
   claim as_loaded(as_loaded(number, order, machine), swap, machine)
     == as_loaded(number, order.swapped(swap), machine)
 
   // Zero is the same in every order, and equality survives a change of order.
-  claim (as_loaded(number, order, machine) == 0) == (number == 0)
-  claim every other: u32 {
+  claim is_zero(as_loaded(number, order, machine)) == is_zero(number)
+  claim every other: Number {
     (as_loaded(number, order, machine) == as_loaded(other, order, machine)) == (number == other)
   }
+}
+
+// Whether the number's bytes read the same both ways, as those of 0xffff do.
+pub fn reads_the_same_both_ways(number: u64, width: Width) -> Bool {
+  require number.bit_width() <= width
+
+  claim result == match width {
+    16 => suits_every_order(:bits16(u16(number)))
+    32 => suits_every_order(:bits32(u32(number)))
+    64 => suits_every_order(:bits64(number))
+    else => true
+  }
+
+  number.swap_bytes() >> (64 - width) == number
+}
+
+spec fn suits_every_order(number: Number) -> Bool {
+  every order: Order, machine: Machine { as_loaded(number, order, machine) == number }
 }
 
 // A width in bits.
