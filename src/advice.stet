@@ -5,7 +5,7 @@
 import ./evidence { Evidence, Side }
 import ./graph { Graph, Link, NodeId, Site }
 import ./order { Order, Width, swap_name }
-import ./solver { Solution }
+import ./solver { FactId, Solution }
 import ./source { Source, Span }
 
 pub table Mistake | title: Str {
@@ -21,7 +21,16 @@ pub data Fix { span: Span, replacement: Text, is_shared: Bool = false }
 
 pub data Advice { mistake: Mistake, fix: Fix? }
 
-pub data Advisor { source: read Source, graph: read Graph, solution: read Solution }
+pub type Advisor {
+  source: read Source,
+  graph: read Graph,
+  solution: read Solution,
+  kept_swaps: Map<FactId, Width>,
+}
+
+pub fn Advisor.new(source: Source, graph: Graph, solution: Solution) -> Advisor {
+  Advisor { source, graph, solution, kept_swaps: find_kept_swaps(graph, solution) }
+}
 
 // A flow that brings a value to the failed match, with its order on the way in and out.
 data Leg { link: Link, site: Site, before: Order, after: Order }
@@ -118,31 +127,40 @@ fn Advisor.mend_resize(self, legs: [Leg]) -> Advice? {
   }
 }
 
-// Whether a value is widened to be tested against a variable that an unmarked field or parameter
-// reached through too wide a swap from host order.
+// Whether a value is widened to be tested against a variable that holds too wide a swap's result.
 fn Advisor.meets_kept_swap(self, resize: Leg) -> Bool {
   variable = @graph.compared_with(resize.link.to) else return false
-  var is_past_swap = false, next = @solution.first_held(variable)
-  while next is some(id) {
-    fact = @solution.facts[id]
-    kind = @graph.nodes[fact.node].kind
-    if kind != :value { return is_past_swap and kind == :unmarked_place }
-    cause = fact.cause else panic("a value gets its order from a flow")
-    role = @graph.sites[cause.step.link].role
-    if is_past_swap {
-      if role is :argument(_) { return true }
-    } else if role.is_swap_from_host() {
-      swap = @graph.uneven_swaps.get(fact.node) else return false
-      if swap.operand_width > resize.site.width { return false }
-      is_past_swap = true
-    } else if role is not :assignment | :join {
-      return false
+  fact = @solution.first_held(variable) else return false
+  @kept_swaps.get(fact) is some(operand_width) and operand_width <= resize.site.width
+}
+
+// Finds the facts that come, by copies alone, from an uneven swap from host order of an unmarked
+// field or parameter. Gives the width of that swap's operand for each. A fact comes after its
+// cause, so one pass does for all the findings, however long the runs of copies are.
+fn find_kept_swaps(graph: Graph, solution: Solution) -> Map<FactId, Width> {
+  var kept = Map<FactId, Width>()
+  if graph.uneven_swaps.is_empty() { return kept }
+
+  var is_unmarked: SideTable<FactId, Bool> = SideTable.filled(solution.facts, false)
+  for id: FactId, fact in solution.facts {
+    if fact.belief.is_need { continue }
+    kind = graph.nodes[fact.node].kind
+    if kind != :value {
+      is_unmarked[id] = kind == :unmarked_place
+      continue
     }
 
-    next = cause.fact
+    cause = fact.cause else panic("a value gets its order from a flow")
+    role = graph.sites[cause.step.link].role
+    is_unmarked[id] = role is :argument(_) or is_unmarked[cause.fact]
+    if role.is_swap_from_host() and is_unmarked[cause.fact] {
+      if graph.uneven_swaps.get(fact.node) is some(swap) { kept[id] = swap.operand_width }
+    } else if role is :assignment | :join and kept.get(cause.fact) is some(width) {
+      kept[id] = width
+    }
   }
 
-  false
+  kept
 }
 
 // If a value is only widened to be tested against too wide a swap, narrows that swap.

@@ -6,7 +6,7 @@ fn first_advice(text: Str) -> Advice? {
   helpers.Analysis { source, graph, solution } = analyze(text)
   clashes = findings.find_clashes(graph, solution)
   evidence = Evidence.of(graph, (try clashes.first()).chain(graph, solution))
-  Advisor { source, graph, solution }.advise(evidence)
+  Advisor(source, graph, solution).advise(evidence)
 }
 
 fn with_fix(text: Str, fix: Fix) -> Text {

@@ -22,7 +22,7 @@ pub fn write_findings<E>(
   add: fn([u8]) fails E,
 ) -> Int {
   reporter = Reporter { source, graph }
-  advisor = Advisor { source, graph, solution }
+  advisor = Advisor(source, graph, solution)
 
   // Two chains to one match are the same mistake if they have the same fix. So are the changes of
   // width that one wrongly sized swap causes.

@@ -43,6 +43,19 @@ generate 'for (i = 0; i < 100000; i++) {
 }'
 expect_verdict 'many wrongly sized swaps' '200,000 contradictions'
 
+generate 'print "routine f(h: H, p: u32) { x0 = htonl(p)"
+for (i = 0; i < 400000; i++) print "x" i + 1 " = x" i
+for (i = 0; i < 400000; i++) print "if h.be == x400000 {}"
+print "}"'
+expect_verdict 'many tests of a swap that is kept in a long run of copies' '400,000 contradictions'
+
+generate 'print "routine f(h: H, x0: u16) {"
+for (i = 0; i < 400000; i++) print "x" i + 1 " = x" i
+print "y = htonl(x400000)"
+for (i = 0; i < 400000; i++) print "if h.be == y {}"
+print "}"'
+expect_verdict 'many tests of a swap of a long run of copies' '400,000 contradictions'
+
 generate 'print "routine f(h: H) {"
 for (i = 0; i < 100000; i++) print "x" i " = h.be"
 for (i = 0; i < 100000; i++) print "if h.n { x" i " = h.be } else"
