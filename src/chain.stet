@@ -1,6 +1,7 @@
 // A chain is the evidence for a contradiction. This module checks one without trusting the solver,
 // and proves that a chain which passes leaves no way to give the values their orders.
 import ./graph { Graph, Link, LinkId, NodeId, Step }
+import ./meaning { Calls, State, World, is_met, is_place, moved, occurs, order_of }
 import ./order { Order }
 
 // Steps that lead from a place, which is taken to have `order`, to a node that then holds an order.
@@ -9,48 +10,32 @@ pub data Trail { start: NodeId, order: Order, steps: List<Step> }
 // Two trails that reach the two ends of a match with orders that disagree.
 pub data Chain { left: Trail, link: LinkId, right: Trail }
 
-// Which orders each node can hold when the program runs.
-type World = Set<(NodeId, Order)>
-
-// What a statement means: a flow passes on every order, and a match allows only one.
-spec fn obeys(world: World, link: Link) -> Bool {
-  match link.kind {
-    :flow | :enter | :leave => every order: Order {
-      if world.has((link.from, order)) { world.has((link.to, order.swapped(link.swap))) }
-    }
-    :must_match => every first: Order, second: Order {
-      if world.has((link.from, first)) and world.has((link.to, second)) {
-        first.swapped(link.swap) == second
-      }
+// What a link says, even if it's a summary: a flow passes values on, and a match is met.
+spec fn obeys(graph: Graph, world: World, id: LinkId) -> Bool {
+  link = graph.links.get(Int(id)) else return false
+  if link.kind == :must_match { return is_met(graph, world, id) }
+  every state: State {
+    if occurs(graph, world, state) and moved(graph, state, id) is some(next) {
+      occurs(graph, world, next)
     }
   }
 }
 
-// Whether the world agrees with the trail's own links and its first mark. All that it asks of the
-// rest of the program is that each place has some order.
-spec fn obeys_trail(world: World, graph: Graph, trail: Trail) -> Bool {
-  places_have_orders(world, graph)
-    and Int(trail.start) < graph.nodes.size
-    and (if graph.nodes[trail.start].kind is :marked_place(mark) { world.has((trail.start, mark)) })
-    and every step in trail.steps {
-      Int(step.link) < graph.links.size and obeys(world, graph.links[step.link])
-    }
-}
-
-spec fn places_have_orders(world: World, graph: Graph) -> Bool {
-  every id: NodeId {
-    if Int(id) < graph.nodes.size and graph.nodes[id].kind != :value {
-      any order: Order { world.has((id, order)) }
-    }
-  }
+// Whether the world agrees with the trail's own links and its first mark.
+spec fn obeys_trail(graph: Graph, world: World, trail: Trail) -> Bool {
+  is_place(graph, trail.start)
+    and (if graph.nodes[trail.start].kind is :marked_place(mark) {
+      order_of(graph, world, trail.start) == mark
+    })
+    and every step in trail.steps { obeys(graph, world, step.link) }
 }
 
 pub fn forces_contradiction(graph: Graph, chain: Chain) -> Bool {
   claim every world: World {
     if result {
-      not (obeys_trail(world, graph, chain.left)
-        and obeys_trail(world, graph, chain.right)
-        and obeys(world, graph.links[chain.link]))
+      not (obeys_trail(graph, world, chain.left)
+        and obeys_trail(graph, world, chain.right)
+        and obeys(graph, world, chain.link))
     }
   }
 
@@ -78,32 +63,55 @@ fn starts_at_mark(graph: Graph, trail: Trail) -> Bool {
 data Position { node: NodeId, order: Order, is_need: Bool, is_in_call: Bool = false }
 
 // `shift` is how far the order of the trail's start is from what the trail took it to be.
-spec fn is_true(world: World, position: Position, shift: Order) -> Bool {
-  order = position.order.swapped(shift)
-  if position.is_need {
-    every other: Order {
-      if world.has((position.node, other)) { other == order }
-    }
-  } else {
-    world.has((position.node, order))
+spec fn is_true_in(
+  graph: Graph,
+  world: World,
+  position: Position,
+  shift: Order,
+  calls: Calls,
+) -> Bool {
+  state = State { node: position.node, order: position.order.swapped(shift), calls }
+  if not position.is_need { return occurs(graph, world, state) }
+  every order: Order {
+    if occurs(graph, world, State { ..state, order }) { order == state.order }
   }
+}
+
+// What's true outside a call is true whoever the callers are. Inside, it's only true of some.
+spec fn is_true(graph: Graph, world: World, position: Position, shift: Order) -> Bool {
+  if position.is_in_call {
+    any calls: Calls { is_true_in(graph, world, position, shift, calls) }
+  } else {
+    every calls: Calls { is_true_in(graph, world, position, shift, calls) }
+  }
+}
+
+spec fn shift_of(graph: Graph, world: World, trail: Trail) -> Order {
+  trail.order.swapped(order_of(graph, world, trail.start))
 }
 
 // Returns where the trail ends, or none if one of its steps doesn't follow from the one before.
 fn follow(graph: Graph, trail: Trail) -> Position? {
-  claim every world: World, shift: Order {
-    if result is some(end)
-        and obeys_trail(world, graph, trail)
-        and world.has((trail.start, trail.order.swapped(shift))) {
-      world.has((end.node, end.order.swapped(shift)))
+  claim if result is some(end) { not end.is_need }
+  claim every world: World {
+    if result is some(end) and obeys_trail(graph, world, trail) {
+      is_true(graph, world, end, shift_of(graph, world, trail))
     }
   }
 
   var position = Position { node: trail.start, order: trail.order, is_need: false }
+  prove every world: World, calls: Calls {
+    if is_place(graph, trail.start) {
+      is_true_in(graph, world, position, shift_of(graph, world, trail), calls)
+    }
+  } by {
+    meaning.a_place_holds_its_order(graph, world, trail.start, calls)
+  }
+
   for step in trail.steps {
-    invariant every world: World, shift: Order {
-      if obeys_trail(world, graph, trail) and world.has((trail.start, trail.order.swapped(shift))) {
-        is_true(world, position, shift)
+    invariant every world: World {
+      if obeys_trail(graph, world, trail) {
+        is_true(graph, world, position, shift_of(graph, world, trail))
       }
     }
 
@@ -116,32 +124,89 @@ fn follow(graph: Graph, trail: Trail) -> Position? {
 fn advance(graph: Graph, position: Position, step: Step) -> Position? {
   claim every world: World, shift: Order {
     if result is some(next)
-        and is_true(world, position, shift)
-        and obeys(world, graph.links[step.link])
-        and places_have_orders(world, graph) {
-      is_true(world, next, shift)
+        and is_true(graph, world, position, shift)
+        and obeys(graph, world, step.link) {
+      is_true(graph, world, next, shift)
     }
   }
 
   link = graph.links[step.link]
-  follows = match link.kind {
-    :flow | :enter | :leave => position.is_need != step.is_forward
-    :must_match => not position.is_need
-  }
-
-  if not follows or link.end(not step.is_forward) != position.node { return none }
-
+  next = try cross(link, position, step.is_forward)
   goes_in = link.kind == if step.is_forward { :enter } else { :leave }
   comes_out = link.kind == if step.is_forward { :leave } else { :enter }
   if comes_out and position.is_in_call { return none }
 
-  // A place has to have some order, so it holds the one that's needed of it, in every call.
-  node = link.end(step.is_forward)
-  order = position.order.swapped(link.swap)
-  is_need = position.is_need or link.kind == :must_match
-  if is_need and graph.nodes[node].kind != :value {
-    return Position { node, order, is_need: false }
+  prove every world: World, shift: Order, calls: Calls {
+    if obeys(graph, world, step.link) {
+      if is_true_in(
+        graph,
+        world,
+        position,
+        shift,
+        calls_at(graph, step.link, not step.is_forward, calls),
+      ) {
+        is_true_in(graph, world, next, shift, calls_at(graph, step.link, step.is_forward, calls))
+      }
+    }
+  } by {
+    crossing_keeps_truth(graph, world, position, step, shift, calls)
   }
 
-  Position { node, order, is_need, is_in_call: position.is_in_call or goes_in }
+  // A place has just one order, so it holds the one that's needed of it, in every call.
+  if next.is_need and graph.nodes[next.node].kind != :value {
+    prove every world: World, calls: Calls {
+      occurs(graph, world, State {
+        node: next.node,
+        order: order_of(graph, world, next.node),
+        calls,
+      })
+    } by {
+      meaning.a_place_holds_its_order(graph, world, next.node, calls)
+    }
+
+    return Position { node: next.node, order: next.order, is_need: false }
+  }
+
+  Position { ..next, is_in_call: position.is_in_call or goes_in }
+}
+
+// What's held goes forward along a flow, and what's needed goes back. A match turns one into the
+// other.
+fn cross(link: Link, position: Position, is_forward: Bool) -> Position? {
+  follows = match link.kind {
+    :flow | :enter | :leave => position.is_need != is_forward
+    :must_match => not position.is_need
+  }
+
+  if not follows or link.end(not is_forward) != position.node { return none }
+  Position {
+    node: link.end(is_forward),
+    order: position.order.swapped(link.swap),
+    is_need: position.is_need or link.kind == :must_match,
+  }
+}
+
+// The calls at one end of a link, if these are the ones around its statement.
+spec fn calls_at(graph: Graph, id: LinkId, is_to: Bool, calls: Calls) -> Calls {
+  is_inner = graph.links.get(Int(id)) is some(link)
+    and link.kind == if is_to { :enter } else { :leave }
+  if is_inner { :inside(calls, meaning.call_of(graph, id)) } else { calls }
+}
+
+proof fn crossing_keeps_truth(
+  graph: Graph,
+  world: World,
+  position: Position,
+  step: Step,
+  shift: Order,
+  calls: Calls,
+) {
+  require obeys(graph, world, step.link)
+
+  spec before = calls_at(graph, step.link, not step.is_forward, calls)
+  spec after = calls_at(graph, step.link, step.is_forward, calls)
+  claim if cross(graph.links[step.link], position, step.is_forward) is some(next)
+      and is_true_in(graph, world, position, shift, before) {
+    is_true_in(graph, world, next, shift, after)
+  }
 }
