@@ -1,6 +1,8 @@
 // A chain is the evidence for a contradiction. This module checks one without trusting the solver,
 // and proves that a chain which passes leaves no way to give the values their orders.
-import ./graph { Graph, Link, LinkId, NodeId, Step }
+part chain_summaries
+
+import ./graph { Graph, Link, LinkId, NodeId, Step, Summary }
 import ./meaning { Calls, State, World, is_met, is_place, moved, occurs, order_of }
 import ./order { Order }
 
@@ -109,6 +111,7 @@ fn follow(graph: Graph, trail: Trail) -> Position? {
   }
 
   for step in trail.steps {
+    // Whatever order the start really has, every later order is off by the same amount.
     invariant every world: World {
       if obeys_trail(graph, world, trail) {
         is_true(graph, world, position, shift_of(graph, world, trail))

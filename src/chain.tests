@@ -1,12 +1,10 @@
 import ./helpers { analyze, in_routine }
 
+fn step_of(step: (Int, Bool)) -> Step { Step { link: LinkId(step.0), is_forward: step.1 } }
+
 fn trail(graph: Graph, order: Order, steps: [(Int, Bool)]) -> Trail {
   start = graph.links[steps[0].0].end(not steps[0].1)
-  Trail {
-    start,
-    order,
-    steps: steps.map(((link, is_forward)) => Step { link: LinkId(link), is_forward }),
-  }
+  Trail { start, order, steps: steps.map(step_of) }
 }
 
 fn from_host() -> Trail { Trail { start: graph.host_node, order: :host, steps: [] } }
@@ -50,4 +48,32 @@ test "a chain can't go into one call and come out of another" {
 
   crossed = trail(program, :big, [(0, true), (6, true), (3, true)])
   expect not reaches_arithmetic(program, crossed, 4)
+}
+
+// Adds a summary to a program with two calls, and checks it. The arguments of the first call are
+// links 0 and 1, and its result is link 2. Those of the second are 3, 4 and 5. In the routine, link
+// 6 is the swap, 7 is the comparison and 8 is the `return`.
+fn accepts_summary(entry: Int, body: [(Int, Bool)], exit: (Int, Bool), swap: Order) -> Bool {
+  routine = "routine g(a: u16, b: u16) -> u16 \{ if ntohs(a) == b \{} return a }"
+  var program = analyze(in_routine("g(h.be, h.n); g(h.u, h.v)") + routine).graph
+  summary = Summary {
+    entry: LinkId(entry),
+    body: program.add_body(body.map(step_of)),
+    exit: step_of(exit),
+  }
+
+  _ = program.add_summary(summary, swap)
+  check_summaries(program)
+}
+
+test "a summary has to follow its steps, in and out of one call" {
+  expect accepts_summary(0, [(8, true)], (2, true), :host)
+  expect not accepts_summary(0, [(8, true)], (2, true), :big)
+  expect not accepts_summary(0, [(8, true)], (5, true), :host)
+  expect not accepts_summary(1, [(8, true)], (2, true), :host)
+
+  expect accepts_summary(0, [(6, true), (7, true)], (1, false), :big)
+  expect not accepts_summary(0, [(6, true), (7, true)], (1, false), :host)
+  expect not accepts_summary(0, [(6, true), (7, true)], (4, false), :big)
+  expect not accepts_summary(0, [(7, true)], (1, false), :host)
 }

@@ -15,6 +15,8 @@ pub type Clash { left: Origin, link: LinkId, right: Origin }
 // Returns a clash for each match that fails, and for each caller or branch that brings a wrong
 // order to where there are several. They're in the order of the source.
 pub fn find_clashes(graph: Graph, solution: Solution) -> List<Clash> {
+  claim if result.size > 0 { chain.has_sound_summaries(graph) }
+
   var clashes = List<Clash>(), at_joins = List<Clash>()
   for id: LinkId, link in graph.links {
     if link.kind == :must_match {
@@ -31,6 +33,7 @@ pub fn find_clashes(graph: Graph, solution: Solution) -> List<Clash> {
   }
 
   clashes.append(at_joins)
+  if clashes.size > 0 and not chain.check_summaries(graph) { panic("a summary says too much") }
   clashes.sort_by_int(clash => position_of(graph, clash.link))
   clashes
 }

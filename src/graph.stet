@@ -87,7 +87,7 @@ pub type Graph {
   pub readonly sites: SideTable<LinkId, Site> = SideTable.new(),
   pub readonly places: Map<NodeId, Place> = Map(),
   pub readonly uneven_swaps: Map<NodeId, UnevenSwap> = Map(),  // The key is the swap's result.
-  bodies: List<List<Step>> = [],
+  pub readonly bodies: List<List<Step>> = [],
   pub labels: List<Label> = [],
 }
 
