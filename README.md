@@ -60,7 +60,7 @@ Proved:
 - The rules for combining orders agree with what swaps do to real 16-, 32- and 64-bit numbers on both kinds of machine. At each of those widths, the test for a number such as `0xffff` accepts exactly the numbers that every order leaves unchanged.
 
 Checked on every run, by a check that's proved to be enough. If either check failed, the command would stop with a panic.
-- A reported chain forces its contradiction: there's no way to give its values orders that satisfy all of its links and marks, even though each call is free to have orders of its own.
+- The statements and declarations that a chain shows force its contradiction by themselves, whatever orders the other fields have, and even though each call is free to have orders of its own.
 - If a foreign order can flow from a mark, a number or a computed value to arithmetic, then that arithmetic is flagged. For a value that comes from an unmarked field or an outside caller, this is only tested.
 
 Only tested:

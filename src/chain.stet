@@ -1,10 +1,11 @@
 // A chain is the evidence for a contradiction. This module checks one without trusting the solver,
 // and proves that a chain which passes leaves no way to give the values their orders.
-part chain_summaries
+part chain_statements, chain_summaries
 
-import ./graph { Graph, Link, LinkId, NodeId, Step, Summary }
-import ./meaning { Calls, State, World, is_met, is_place, moved, occurs, order_of }
+import ./graph { BodyId, Graph, Link, LinkId, NodeId, Step, Summary }
+import ./meaning { Calls, State, World, is_met, is_place, is_right, moved, occurs, order_of }
 import ./order { Order }
+import ./source { Span }
 
 // Steps that lead from a place, which is taken to have `order`, to a node that then holds an order.
 pub data Trail { start: NodeId, order: Order, steps: List<Step> }
@@ -32,14 +33,17 @@ spec fn obeys_trail(graph: Graph, world: World, trail: Trail) -> Bool {
     and every step in trail.steps { obeys(graph, world, step.link) }
 }
 
-pub fn forces_contradiction(graph: Graph, chain: Chain) -> Bool {
-  claim every world: World {
-    if result {
-      not (obeys_trail(graph, world, chain.left)
-        and obeys_trail(graph, world, chain.right)
-        and obeys(graph, world, chain.link))
-    }
+// Whether the chain leads from places, and no world obeys all of it.
+pub spec fn is_forced(graph: Graph, chain: Chain) -> Bool {
+  is_place(graph, chain.left.start) and is_place(graph, chain.right.start) and every world: World {
+    not (obeys_trail(graph, world, chain.left)
+      and obeys_trail(graph, world, chain.right)
+      and obeys(graph, world, chain.link))
   }
+}
+
+pub fn forces_contradiction(graph: Graph, chain: Chain) -> Bool {
+  claim if result { is_forced(graph, chain) }
 
   link = graph.links[chain.link]
   left = follow(graph, chain.left) else return false

@@ -1,3 +1,4 @@
+import ./findings
 import ./helpers { analyze, in_routine }
 
 fn step_of(step: (Int, Bool)) -> Step { Step { link: LinkId(step.0), is_forward: step.1 } }
@@ -76,4 +77,25 @@ test "a summary has to follow its steps, in and out of one call" {
   expect not accepts_summary(0, [(6, true), (7, true)], (1, false), :host)
   expect not accepts_summary(0, [(6, true), (7, true)], (4, false), :big)
   expect not accepts_summary(0, [(7, true)], (1, false), :host)
+}
+
+test "the statements that are shown have to include those inside calls, and the mark" {
+  text = """
+    record H \{ be: be16 }
+    routine f(h: H) \{ x = g(h.be); y = x + 1 }
+    routine g(a: u16) -> u16 \{ return k(k(a)) }
+    routine k(b: u16) -> u16 \{ c = b; return c }
+    """
+  helpers.Analysis { graph: program, solution, .. } = analyze(text)
+  found = findings.find_clashes(program, solution)[0].chain(program, solution)
+  needed = ["be: be16", "x = g(h.be)", "y = x + 1", "return k(k(a))", "c = b", "return c"]
+  spans = needed.map(code => {
+    start = text.find_bytes(code) else panic("it's in the text")
+    Span { start: u32(start), end: u32(start + code.size) }
+  })
+
+  expect is_shown_in_full(program, found, spans)
+  for left_out in spans {
+    expect not is_shown_in_full(program, found, spans.filter(span => span != left_out))
+  }
 }

@@ -14,19 +14,20 @@ pub fn Side.order(self) -> Order { @hops.last()?.order else @start_order }
 // The two sides reach the ends of `link` in different orders.
 pub data Evidence { left: Side, link: LinkId, right: Side }
 
-pub fn Evidence.of(graph: Graph, take chain: Chain) -> Evidence {
+pub fn Evidence.of(graph: Graph, chain: Chain) -> Evidence {
   // If two arguments disagree, follow them both to the comparison in the routine.
-  while graph.sites[chain.link].role is :summary(summary) {
-    (left, link, right) = graph.split_at_match(summary)
-    chain.left.steps.append(left)
-    chain.link = link
-    chain.right.steps.append(right)
+  var left = List<Step>(), link = chain.link, right = List<Step>()
+  while graph.sites[link].role is :summary(summary) {
+    (to_left, inner, to_right) = graph.split_at_match(summary)
+    left.append(to_left)
+    link = inner
+    right.append(to_right)
   }
 
   Evidence {
-    left: side_of(graph, chain.left),
-    link: chain.link,
-    right: side_of(graph, chain.right),
+    left: side_of(graph, chain.left, left),
+    link,
+    right: side_of(graph, chain.right, right),
   }
 }
 
@@ -41,9 +42,10 @@ pub fn Evidence.shared_hops(self) -> Int {
 }
 
 // Opens each way through a routine only once, or nested calls could double the steps at each level.
-fn side_of(graph: Graph, trail: Trail) -> Side {
+fn side_of(graph: Graph, trail: Trail, onward: [Step]) -> Side {
   var side = Side { start: trail.start, start_order: trail.order, hops: [] }
-  var pending = trail.steps.reversed(), opened = Set<BodyId>()
+  var pending = trail.steps + onward, opened = Set<BodyId>()
+  pending.reverse()
   while pending.pop() is some(step) {
     if graph.sites[step.link].role is :summary(summary) and opened.add(summary.body) {
       inner = graph.steps_in(summary)

@@ -96,7 +96,7 @@ fn conflict(first: Belief, swap: Order, second: Belief) -> Bool {
 
 // This is the only way from a clash to a report.
 pub fn Clash.chain(self, graph: Graph, solution: Solution) -> Chain {
-  claim chain.forces_contradiction(graph, result)
+  claim chain.is_forced(graph, result)
 
   found = Chain { left: trail_to(solution, @left), link: @link, right: trail_to(solution, @right) }
   if not chain.forces_contradiction(graph, found) {

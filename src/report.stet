@@ -1,8 +1,10 @@
 // Writes each contradiction with its chain of statements and a suggested fix.
 import ./advice { Advice, Advisor, Fix }
+import ./chain { are_contradictory }
 import ./evidence { Evidence, Hop, Side }
 import ./findings
 import ./graph { Graph, LinkId }
+import ./meaning { World, is_right }
 import ./solver { Solution }
 import ./source { Source, Span }
 
@@ -21,6 +23,11 @@ pub fn write_findings<E>(
   solution: Solution,
   add: fn([u8]) fails E,
 ) -> Int {
+  // A program that's right for some choice of orders gets no finding.
+  claim every world: World {
+    if succeeds and world.dropped.is_empty() and is_right(graph, world) { result == 0 }
+  }
+
   reporter = Reporter { source, graph }
   advisor = Advisor(source, graph, solution)
 
@@ -28,24 +35,32 @@ pub fn write_findings<E>(
   // width that one wrongly sized swap causes.
   var reported = Set<(LinkId, Span?)>(), size_fixes = Set<Fix>(), count = 0
   for clash in findings.find_clashes(graph, solution) {
-    evidence = Evidence.of(graph, clash.chain(graph, solution))
+    found = clash.chain(graph, solution)
+    evidence = Evidence.of(graph, found)
     advice = advisor.advise(evidence)
     if not reported.add((evidence.link, advice.fix?.span)) { continue }
     if advice is Advice { mistake: :wrong_size, fix: some(fix) } and not size_fixes.add(fix) {
       continue
     }
 
-    add(reporter.describe(evidence, advice))
+    rows = reporter.rows(evidence)
+    if not chain.is_shown_in_full(graph, found, rows.map(row => row.statement)) {
+      panic("a chain's rows leave something out")
+    }
+
+    add(reporter.describe(evidence, rows, advice))
     count += 1
   }
 
   count
 }
 
-fn Reporter.describe(self, evidence: Evidence, advice: Advice) -> Text {
+fn Reporter.describe(self, evidence: Evidence, rows: [Row], advice: Advice) -> Text {
+  // The rows that are printed are wrong by themselves, with every other statement left out.
+  proved require are_contradictory(@graph, rows.map(row => row.statement))
+
   site = @graph.sites[evidence.link]
   var text = "{@source.position_label(site.from)}: {advice.mistake.title}: {@headline(evidence)}\n"
-  rows = @rows(evidence)
   statements = rows.map(row => {
     "{@source.line_label(row.statement)}: {@source.quote(row.statement)}"
   })
