@@ -61,7 +61,7 @@ Proved:
 
 Checked on every run, by a check that's proved to be enough. If either check failed, the command would stop with a panic.
 - The statements and declarations that a chain shows force its contradiction by themselves, whatever orders the other fields have, and even though each call is free to have orders of its own.
-- If a foreign order can flow from a mark, a number or a computed value to arithmetic, then that arithmetic is flagged. For a value that comes from an unmarked field or an outside caller, this is only tested.
+- If a wrong order can reach arithmetic, a comparison of sizes, a change of width or a store, then that's flagged. Unmarked fields and outside callers count as having the orders that were inferred for them.
 
 Only tested:
 - Parsing, building the graph and its summaries, and printing a finding.

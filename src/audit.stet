@@ -1,89 +1,173 @@
-// Checks that the work list left nothing out, and proves what follows from that: a foreign order
-// that can reach arithmetic from a marked place is flagged there, however far it has to go.
-import ./graph { Graph, Link, LinkId, NodeId, host_node }
+// Checks that the summaries and the work list left nothing out, and proves what follows from that:
+// a wrong order that can reach arithmetic or a store is flagged there, however far it has to go.
+part audit_proofs
+
+import ./graph { CallId, Graph, Link, LinkId, LinkKind, NodeId }
+import ./meaning { Calls, Route, State, World, arrival, call_of, is_kept, is_met, is_place, occurs }
 import ./order { Order }
 import ./solver { Solution }
+import ./ties { Tie }
 
-spec data Arrival { node: NodeId, order: Order, is_in_call: Bool }
-
-// Where a marked place's value is after these flows, or none if it can't take them. Once it has
-// gone into a call it doesn't come out, since a summary stands for that.
-spec fn arrival(graph: Graph, start: NodeId, route: [LinkId]) -> Arrival? {
-  last = route.last() else {
-    if Int(start) >= graph.nodes.size { return none }
-    :marked_place(order) = graph.nodes[start].kind else return none
-    return Arrival { node: start, order, is_in_call: false }
-  }
-
-  before = try arrival(graph, start, route[..route.size - 1])
-  link = try graph.links.get(Int(last))
-  if link.from != before.node or link.kind == :must_match { return none }
-  if link.kind == :leave and before.is_in_call { return none }
-  Arrival {
-    node: link.to,
-    order: before.order.swapped(link.swap),
-    is_in_call: before.is_in_call or link.kind == :enter,
+// The whole program, with the orders that were inferred for its unmarked places.
+pub spec fn inferred_world(graph: Graph, solution: Solution) -> World {
+  World {
+    orders: range_list(0, graph.nodes.size).map(at => inferred_order(solution, at)),
+    dropped: Set(),
   }
 }
 
+spec fn inferred_order(solution: Solution, at: Int) -> Order {
+  if not (0 <= at < 1 << 32) { return :host }
+  Order.all.first_where(order => solution.holds(NodeId(at), order, false)) else :host
+}
+
+// Whether a wrong order can reach arithmetic, a comparison of sizes, a change of width or a store.
+// Each of those is a match with a place, since `host_node` is one.
+pub spec fn is_misused(graph: Graph, solution: Solution, id: LinkId) -> Bool {
+  world = inferred_world(graph, solution)
+  is_kept(graph, world, id)
+    and graph.links[id].kind == :must_match
+    and is_place(graph, graph.links[id].to)
+    and not is_met(graph, world, id)
+}
+
 // `is_flagged` says which links have a finding.
-pub fn flags_all_arithmetic(graph: Graph, solution: Solution, is_flagged: [Bool]) -> Bool {
+pub fn flags_every_misuse(graph: Graph, solution: Solution, is_flagged: [Bool]) -> Bool {
   require is_flagged.size == graph.links.size
 
-  claim every start: NodeId, route: [LinkId], use: LinkId {
-    if result
-        and arrival(graph, start, route) is some(value)
-        and graph.links.get(Int(use)) is some(link)
-        and link.kind == :must_match
-        and (link.from, link.to) == (value.node, host_node)
-        and value.order.swapped(link.swap) != :host {
-      is_flagged[Int(use)]
-    }
+  claim every id: LinkId {
+    if result and is_misused(graph, solution, id) { is_flagged[Int(id)] }
   } by {
-    if result { every_arrival_is_held(graph, solution, start, route) }
+    if result and is_misused(graph, solution, id) and not is_flagged[Int(id)] {
+      agreement_meets_a_place(graph, solution, id)
+    }
   }
 
-  if not is_closed(graph, solution) { return false }
+  if not check_closed(graph, solution) { return false }
   for at, link in graph.links {
-    if not is_flagged[at] and misses_host_order(solution, link) { return false }
+    if link.kind != :must_match or is_flagged[at] { continue }
+    if not agree(solution, link.from, link.to, link.swap) { return false }
   }
 
   true
 }
 
-fn misses_host_order(solution: Solution, link: Link) -> Bool {
-  link.kind == :must_match and link.to == host_node and Order.all.any(order => {
-    order != link.swap
-      and (solution.holds(link.from, order, false) or solution.holds(link.from, order, true))
-  })
-}
-
-fn is_closed(graph: Graph, solution: Solution) -> Bool {
-  for id: NodeId, node in graph.nodes {
-    if node.kind is :marked_place(order) and not solution.holds(id, order, false) { return false }
-  }
-
-  graph.links.all(link => link.kind == :must_match or passes_on(solution, link))
-}
-
-fn passes_on(solution: Solution, link: Link) -> Bool {
+// What came in by one call isn't compared with what may have come in by another.
+fn agree(solution: Solution, left: NodeId, right: NodeId, swap: Order) -> Bool {
   Order.all.all(order => {
-    after = order.swapped(link.swap)
-    (not solution.holds(link.from, order, false)
-        or solution.holds(link.to, after, link.kind == :enter))
-      and (not solution.holds(link.from, order, true)
-        or link.kind == :leave
-        or solution.holds(link.to, after, true))
+    (is_own, is_passed) = (solution.holds(left, order, false), solution.holds(left, order, true))
+    not (is_own or is_passed) or Order.all.all(other => {
+      other == order.swapped(swap)
+        or not (solution.holds(right, other, false)
+          or (is_own and solution.holds(right, other, true)))
+    })
   })
 }
 
-proof fn every_arrival_is_held(graph: Graph, solution: Solution, start: NodeId, route: [LinkId]) {
-  require is_closed(graph, solution)
-  claim if arrival(graph, start, route) is some(value) {
-    solution.holds(value.node, value.order, value.is_in_call)
+// Whether every order has gone as far as it can, with no help from the summaries.
+spec fn is_closed(graph: Graph, solution: Solution) -> Bool {
+  (every id: NodeId {
+    if is_place(graph, id) { has_its_order(graph, solution, id) }
+  })
+    and (every link in graph.links { follows_link(graph, solution, link) })
+    and every entry: LinkId, exit: LinkId {
+      if is_crossing(graph, entry, :enter, call_of(graph, exit))
+          and is_crossing(graph, exit, :leave, call_of(graph, exit)) {
+        follows_call(graph, solution, graph.links[entry], graph.links[exit])
+      }
+    }
+}
+
+spec fn is_crossing(graph: Graph, id: LinkId, kind: LinkKind, call: CallId?) -> Bool {
+  Int(id) < graph.links.size and graph.links[id].kind == kind and call_of(graph, id) == call
+}
+
+fn check_closed(graph: Graph, solution: Solution) -> Bool {
+  claim if result { is_closed(graph, solution) }
+
+  for id: NodeId, node in graph.nodes {
+    if node.kind != :value and not has_its_order(graph, solution, id) { return false }
   }
 
-  if route.size > 0 {
-    every_arrival_is_held(graph, solution, start, route[..route.size - 1])
+  if not graph.links.all(link => follows_link(graph, solution, link)) { return false }
+  exits = exits_of_calls(graph) else return false
+  for at, entry in graph.links {
+    if entry.kind != :enter { continue }
+    exit = exits.get(graph.call_of(LinkId(at))) else continue
+    if not follows_call(graph, solution, entry, graph.links[exit]) { return false }
   }
+
+  true
+}
+
+// Returns none if a call has two results.
+fn exits_of_calls(graph: Graph) -> Map<CallId, LinkId>? {
+  claim every id: LinkId {
+    if result is some(exits) and Int(id) < graph.links.size and graph.links[id].kind == :leave {
+      call_of(graph, id) is some(call) and exits.get(call) == id
+    }
+  }
+
+  var exits = Map<CallId, LinkId>()
+  for at, link in graph.links {
+    if link.kind != :leave { continue }
+    if exits.put(graph.call_of(LinkId(at)), LinkId(at)) is not none { return none }
+  }
+
+  exits
+}
+
+// A place is the same in every call, so no parameter reaches it.
+fn has_its_order(graph: Graph, solution: Solution, place: NodeId) -> Bool {
+  graph.parameter_sources.of_node(place).is_empty() and match graph.nodes.get(Int(place))?.kind {
+    some(:marked_place(mark)) => solution.holds(place, mark, false)
+    else => Order.all.any(order => solution.holds(place, order, false))
+  }
+}
+
+fn follows_link(graph: Graph, solution: Solution, link: Link) -> Bool {
+  match link.kind {
+    :flow => follows_flow(graph, solution, link.from, link.to, link.swap)
+    :enter => graph.parameter_sources.has(link.to, Tie { node: link.to, swap: :host })
+      and passes_on(solution, link.from, link.to, link.swap, false, true)
+      and passes_on(solution, link.from, link.to, link.swap, true, true)
+    :leave => passes_on(solution, link.from, link.to, link.swap, false, false)
+    :must_match => true
+  }
+}
+
+// Each way from a parameter to the result has to act as a flow in the caller.
+fn follows_call(graph: Graph, solution: Solution, entry: Link, exit: Link) -> Bool {
+  Order.all.all(swap => {
+    not graph.parameter_sources.has(exit.from, Tie { node: entry.to, swap })
+      or follows_flow(
+        graph,
+        solution,
+        entry.from,
+        exit.to,
+        entry.swap.swapped(swap).swapped(exit.swap),
+      )
+  })
+}
+
+fn follows_flow(graph: Graph, solution: Solution, from: NodeId, to: NodeId, swap: Order) -> Bool {
+  passes_on(solution, from, to, swap, false, false)
+    and passes_on(solution, from, to, swap, true, true)
+    and graph.parameter_sources.of_node(from).all(tie => {
+      graph.parameter_sources.has(to, Tie { ..tie, swap: tie.swap.swapped(swap) })
+    })
+}
+
+fn passes_on(
+  solution: Solution,
+  from: NodeId,
+  to: NodeId,
+  swap: Order,
+  was_in_call: Bool,
+  is_in_call: Bool,
+) -> Bool {
+  Order.all.all(order => {
+    not solution.holds(from, order, was_in_call)
+      or solution.holds(to, order.swapped(swap), is_in_call)
+  })
 }

@@ -3,10 +3,35 @@ import ./helpers { analyze, in_routine }
 test "the audit notices a missing finding, and an order that didn't spread" {
   // Link 1 is the arithmetic.
   big = analyze(in_routine("x = h.be; x = x + 1"))
-  expect flags_all_arithmetic(big.graph, big.solution, [false, true, false])
-  expect not flags_all_arithmetic(big.graph, big.solution, [false, false, false])
+  expect flags_every_misuse(big.graph, big.solution, [false, true, false])
+  expect not flags_every_misuse(big.graph, big.solution, [false, false, false])
 
   host = analyze(in_routine("x = h.n; x = x + 1"))
-  expect flags_all_arithmetic(host.graph, host.solution, [false, false, false])
-  expect not flags_all_arithmetic(big.graph, host.solution, [false, false, false])
+  expect flags_every_misuse(host.graph, host.solution, [false, false, false])
+  expect not flags_every_misuse(big.graph, host.solution, [false, false, false])
+}
+
+test "the audit covers an unmarked field and an outside caller" {
+  // Link 2 is the arithmetic, and both have to be big-endian because of link 0.
+  field = analyze(in_routine("h.be = h.u; x = h.u; y = x < 1"))
+  outside = analyze(in_routine("") + "routine g(h: H, a: u16) \{ h.be = a; x = a; y = x < 1 }")
+  for helpers.Analysis { graph, solution, .. } in [field, outside] {
+    is_flagged = List.filled_by(graph.links.size, at => at == 2)
+    expect flags_every_misuse(graph, solution, is_flagged)
+    expect not flags_every_misuse(graph, solution, List.filled(graph.links.size, false))
+  }
+}
+
+test "the audit notices a way through a call that has no summary" {
+  template = in_routine("x = g(h.be, h.n); y = x < 1")
+    + "routine g(a: u16, b: u16) -> u16 \{ return RESULT }"
+  var first = analyze(template.replace("RESULT", "a"))
+  is_flagged = List.filled(first.graph.links.size, true)
+  expect flags_every_misuse(first.graph, first.solution, is_flagged)
+
+  // The nodes are the same, and it's as if `a` had never been followed through the routine.
+  second = analyze(template.replace("RESULT", "b"))
+  expect not flags_every_misuse(first.graph, second.solution, is_flagged)
+  first.graph.parameter_sources = second.graph.parameter_sources
+  expect not flags_every_misuse(first.graph, first.solution, is_flagged)
 }

@@ -28,7 +28,7 @@ pub fn find_clashes(graph: Graph, solution: Solution) -> List<Clash> {
 
   var is_flagged = List.filled(graph.links.size, false)
   for clash in clashes { is_flagged[Int(clash.link)] = true }
-  if not audit.flags_all_arithmetic(graph, solution, is_flagged) {
+  if not audit.flags_every_misuse(graph, solution, is_flagged) {
     panic("the work list missed something")
   }
 

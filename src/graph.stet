@@ -4,6 +4,7 @@
 // the orders of all that flows into it. A link is a flow, or a match: two nodes that have to agree.
 import ./order { Order, Swap, Width }
 import ./source { Span }
+import ./ties { Ties }
 
 pub type NodeId = index of Graph.nodes
 pub type LinkId = index of Graph.links
@@ -89,6 +90,8 @@ pub type Graph {
   pub readonly uneven_swaps: Map<NodeId, UnevenSwap> = Map(),  // The key is the swap's result.
   pub readonly bodies: List<List<Step>> = [],
   pub labels: List<Label> = [],
+  // The parameters of its own routine that flow to each node. The audit checks these.
+  pub parameter_sources: Ties = Ties.empty(),
 }
 
 pub fn Graph.new() -> Graph {

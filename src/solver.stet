@@ -172,9 +172,11 @@ pub fn Solution.first_held(self, node: NodeId) -> FactId? {
   found
 }
 
-// Whether the node is known to hold the order. A node that the solver never saw holds nothing.
+// Whether the node is known or supposed to hold the order. A node that the solver never saw holds
+// nothing.
 pub fn Solution.holds(self, node: NodeId, order: Order, is_in_call: Bool) -> Bool {
-  @by_node.get(node) is some(known) and (known.bits & Belief { order, is_in_call }.bit()) != 0
+  bits = Belief { order, is_in_call }.bit() | Belief { order, is_in_call, is_supposed: true }.bit()
+  @by_node.get(node) is some(known) and (known.bits & bits) != 0
 }
 
 fn Solution.holds_any(self, node: NodeId) -> Bool { not @held(node).is_empty() }

@@ -6,6 +6,7 @@
 // complete routes in the callers, so a work list runs until there are no more.
 import ./graph { BodyId, CallId, Graph, LinkId, NodeId, Step, Summary, backward }
 import ./order { Order }
+import ./ties { Tie, Ties }
 
 type RouteId = index of Search.routes
 
@@ -33,6 +34,9 @@ pub fn summarize_calls(edit graph: Graph) {
   }
 
   while search.work.pop_front() is some((id, step)) { search.advance(edit graph, id, step) }
+  graph.parameter_sources = Ties(
+    search.known_routes.map(((parameter, node, swap)) => (node, Tie { node: parameter, swap }))
+  )
 }
 
 fn Search.add_route(
