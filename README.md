@@ -62,6 +62,7 @@ Proved:
 Checked on every run, by a check that's proved to be enough. If either check failed, the command would stop with a panic.
 - The statements and declarations that a chain shows force its contradiction by themselves, whatever orders the other fields have, and even though each call is free to have orders of its own.
 - If a wrong order can reach arithmetic, a comparison of sizes, a change of width or a store, then that's flagged. Unmarked fields and outside callers count as having the orders that were inferred for them.
+- If a program passes, those orders satisfy its equality tests too, in every call whose arguments each have one order.
 
 Only tested:
 - Parsing, building the graph and its summaries, and printing a finding.

@@ -1,9 +1,11 @@
 // Checks that the summaries and the work list left nothing out, and proves what follows from that:
 // a wrong order that can reach arithmetic or a store is flagged there, however far it has to go.
-part audit_proofs
+part audit_equality, audit_proofs
 
 import ./graph { CallId, Graph, Link, LinkId, LinkKind, NodeId }
-import ./meaning { Calls, Route, State, World, arrival, call_of, is_kept, is_met, is_place, occurs }
+import ./meaning {
+  Calls, Route, State, World, arrival, call_of, disagree, is_kept, is_met, is_place, occurs,
+}
 import ./order { Order }
 import ./solver { Solution }
 import ./ties { Tie }
@@ -35,6 +37,7 @@ pub spec fn is_misused(graph: Graph, solution: Solution, id: LinkId) -> Bool {
 pub fn flags_every_misuse(graph: Graph, solution: Solution, is_flagged: [Bool]) -> Bool {
   require is_flagged.size == graph.links.size
 
+  claim if result { is_closed(graph, solution) }
   claim every id: LinkId {
     if result and is_misused(graph, solution, id) { is_flagged[Int(id)] }
   } by {
@@ -65,7 +68,7 @@ fn agree(solution: Solution, left: NodeId, right: NodeId, swap: Order) -> Bool {
 }
 
 // Whether every order has gone as far as it can, with no help from the summaries.
-spec fn is_closed(graph: Graph, solution: Solution) -> Bool {
+pub spec fn is_closed(graph: Graph, solution: Solution) -> Bool {
   (every id: NodeId {
     if is_place(graph, id) { has_its_order(graph, solution, id) }
   })

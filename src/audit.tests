@@ -35,3 +35,15 @@ test "the audit notices a way through a call that has no summary" {
   first.graph.parameter_sources = second.graph.parameter_sources
   expect not flags_every_misuse(first.graph, first.solution, is_flagged)
 }
+
+test "a program doesn't pass if two arguments disagree, with or without a summary for them" {
+  template =
+    in_routine("g(h.be, h.be2, h.n)") + "routine g(a: u16, b: u16, c: u16) \{ if a == OTHER \{} }"
+  right = analyze(template.replace("OTHER", "b"))
+  expect confirms_pass(right.graph, right.solution)
+
+  var wrong = analyze(template.replace("OTHER", "c"))
+  expect not confirms_pass(wrong.graph, wrong.solution)
+  wrong.graph.parameter_matches = right.graph.parameter_matches
+  expect not confirms_pass(wrong.graph, wrong.solution)
+}

@@ -16,6 +16,9 @@ pub type Clash { left: Origin, link: LinkId, right: Origin }
 // order to where there are several. They're in the order of the source.
 pub fn find_clashes(graph: Graph, solution: Solution) -> List<Clash> {
   claim if result.size > 0 { chain.has_sound_summaries(graph) }
+  claim if result.is_empty() {
+    audit.deserves_to_pass(graph, audit.inferred_world(graph, solution))
+  }
 
   var clashes = List<Clash>(), at_joins = List<Clash>()
   for id: LinkId, link in graph.links {
@@ -33,7 +36,12 @@ pub fn find_clashes(graph: Graph, solution: Solution) -> List<Clash> {
   }
 
   clashes.append(at_joins)
-  if clashes.size > 0 and not chain.check_summaries(graph) { panic("a summary says too much") }
+  if clashes.is_empty() {
+    if not audit.confirms_pass(graph, solution) { panic("an equality test was missed") }
+  } else if not chain.check_summaries(graph) {
+    panic("a summary says too much")
+  }
+
   clashes.sort_by_int(clash => position_of(graph, clash.link))
   clashes
 }

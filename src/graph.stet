@@ -90,8 +90,10 @@ pub type Graph {
   pub readonly uneven_swaps: Map<NodeId, UnevenSwap> = Map(),  // The key is the swap's result.
   pub readonly bodies: List<List<Step>> = [],
   pub labels: List<Label> = [],
-  // The parameters of its own routine that flow to each node. The audit checks these.
+  // What the search for summaries found, for the audit to check: the parameters of its own routine
+  // that flow to each node, and those that each parameter meets at a match.
   pub parameter_sources: Ties = Ties.empty(),
+  pub parameter_matches: Ties = Ties.empty(),
 }
 
 pub fn Graph.new() -> Graph {

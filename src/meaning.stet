@@ -83,17 +83,18 @@ pub spec fn occurs(graph: Graph, world: World, state: State) -> Bool {
   any route: Route { arrival(graph, world, route) == state }
 }
 
-// Whether all the values that meet at the ends of a match agree.
+// Whether these two values meet at the ends of a match, in orders that it doesn't allow.
+pub spec fn disagree(graph: Graph, world: World, id: LinkId, left: State, right: State) -> Bool {
+  link = graph.links.get(Int(id)) else return false
+  occurs(graph, world, left)
+    and occurs(graph, world, right)
+    and (left.node, right.node) == (link.from, link.to)
+    and left.calls == right.calls
+    and left.order.swapped(link.swap) != right.order
+}
+
 pub spec fn is_met(graph: Graph, world: World, id: LinkId) -> Bool {
-  link = graph.links.get(Int(id)) else return true
-  every left: State, right: State {
-    if occurs(graph, world, left)
-        and occurs(graph, world, right)
-        and (left.node, right.node) == (link.from, link.to)
-        and left.calls == right.calls {
-      left.order.swapped(link.swap) == right.order
-    }
-  }
+  every left: State, right: State { not disagree(graph, world, id, left, right) }
 }
 
 pub spec fn is_right(graph: Graph, world: World) -> Bool {

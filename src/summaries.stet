@@ -37,6 +37,9 @@ pub fn summarize_calls(edit graph: Graph) {
   graph.parameter_sources = Ties(
     search.known_routes.map(((parameter, node, swap)) => (node, Tie { node: parameter, swap }))
   )
+
+  graph.parameter_matches =
+    Ties(search.known_matches.map(((first, second, swap)) => (first, Tie { node: second, swap })))
 }
 
 fn Search.add_route(

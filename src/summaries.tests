@@ -56,3 +56,7 @@ test "a recursive call can pass a parameter on unchanged" {
   expect complaints(in_routine("g(1, h.be)") + routine)
     == ["`g(n - 1, x)` is big-endian, but arithmetic needs it in host order"]
 }
+
+test "an argument with several orders can be compared with itself" {
+  expect complaints_in("x = h.n; if x \{ x = h.be } y = equal(x, x)") == []
+}
