@@ -36,6 +36,8 @@ pub fn Advisor.new(source: Source, graph: Graph, solution: Solution) -> Advisor 
 data Leg { link: Link, site: Site, before: Order, after: Order }
 
 pub fn Advisor.advise(self, evidence: Evidence) -> Advice {
+  claim if result.mistake == :wrong_size { @graph.sites.get(evidence.link)?.role == :resize_check }
+
   (link, site) = (@graph.links[evidence.link], @graph.sites[evidence.link])
   difference = evidence.difference()
   left = @legs(evidence.left, evidence.shared_hops())

@@ -15,6 +15,8 @@ pub fn Side.order(self) -> Order { @hops.last()?.order else @start_order }
 pub data Evidence { left: Side, link: LinkId, right: Side }
 
 pub fn Evidence.of(graph: Graph, chain: Chain) -> Evidence {
+  claim graph.sites.get(chain.link)?.role is some(:summary(_)) or result.link == chain.link
+
   // If two arguments disagree, follow them both to the comparison in the routine.
   var left = List<Step>(), link = chain.link, right = List<Step>()
   while graph.sites[link].role is :summary(summary) {

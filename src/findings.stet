@@ -10,12 +10,16 @@ import ./solver { Belief, Cause, FactId, Solution }
 data Origin { fact: FactId, onward: (LinkId, FactId)? = none }
 
 // Facts that reach the two ends of a match, and contradict each other.
-pub type Clash { left: Origin, link: LinkId, right: Origin }
+pub type Clash { left: Origin, pub readonly link: LinkId, right: Origin }
 
 // Returns a clash for each match that fails, and for each caller or branch that brings a wrong
 // order to where there are several. They're in the order of the source.
 pub fn find_clashes(graph: Graph, solution: Solution) -> List<Clash> {
   claim if result.size > 0 { chain.has_sound_summaries(graph) }
+  claim every id: LinkId {
+    if audit.is_misused(graph, solution, id) { result.any(clash => clash.link == id) }
+  }
+
   claim if result.is_empty() {
     audit.deserves_to_pass(graph, audit.inferred_world(graph, solution))
   }
@@ -29,19 +33,35 @@ pub fn find_clashes(graph: Graph, solution: Solution) -> List<Clash> {
     }
   }
 
-  var is_flagged = List.filled(graph.links.size, false)
-  for clash in clashes { is_flagged[Int(clash.link)] = true }
-  if not audit.flags_every_misuse(graph, solution, is_flagged) {
+  if not audit.flags_every_misuse(graph, solution, flagged_links(graph, clashes)) {
     panic("the work list missed something")
   }
 
-  clashes.append(at_joins)
-  if clashes.is_empty() {
+  all = in_source_order(graph, clashes, at_joins)
+  if all.is_empty() {
     if not audit.confirms_pass(graph, solution) { panic("an equality test was missed") }
   } else if not chain.check_summaries(graph) {
     panic("a summary says too much")
   }
 
+  all
+}
+
+fn flagged_links(graph: Graph, clashes: [Clash]) -> List<Bool> {
+  claim result.size == graph.links.size
+  claim every at, is_set in result {
+    if is_set { clashes.any(clash => Int(clash.link) == at) }
+  }
+
+  var is_flagged = List.filled(graph.links.size, false)
+  for clash in clashes { is_flagged[Int(clash.link)] = true }
+  is_flagged
+}
+
+fn in_source_order(graph: Graph, take clashes: List<Clash>, take more: List<Clash>) -> List<Clash> {
+  claim every clash in old clashes { result.has(clash) }
+
+  clashes.append(more)
   clashes.sort_by_int(clash => position_of(graph, clash.link))
   clashes
 }
@@ -104,7 +124,7 @@ fn conflict(first: Belief, swap: Order, second: Belief) -> Bool {
 
 // This is the only way from a clash to a report.
 pub fn Clash.chain(self, graph: Graph, solution: Solution) -> Chain {
-  claim chain.is_forced(graph, result)
+  claim chain.is_forced(graph, result), result.link == @link
 
   found = Chain { left: trail_to(solution, @left), link: @link, right: trail_to(solution, @right) }
   if not chain.forces_contradiction(graph, found) {

@@ -1,5 +1,6 @@
 // Writes each contradiction with its chain of statements and a suggested fix.
 import ./advice { Advice, Advisor, Fix }
+import ./audit { deserves_to_pass, inferred_world, is_misused }
 import ./chain { are_contradictory }
 import ./evidence { Evidence, Hop, Side }
 import ./findings
@@ -28,16 +29,34 @@ pub fn write_findings<E>(
     if succeeds and world.dropped.is_empty() and is_right(graph, world) { result == 0 }
   }
 
+  claim if succeeds and result == 0 { deserves_to_pass(graph, inferred_world(graph, solution)) }
+
+  // Each misuse gets a finding of its own, though changes of width may share one.
+  claim every id: LinkId {
+    if succeeds and is_misused(graph, solution, id) {
+      result > 0
+        and (graph.sites[id].role == :resize_check
+          or any Reporter.describe(_, evidence, _, _) returned _ { evidence.link == id })
+    }
+  }
+
   reporter = Reporter { source, graph }
   advisor = Advisor(source, graph, solution)
 
   // Two chains to one match are the same mistake if they have the same fix. So are the changes of
   // width that one wrongly sized swap causes.
   var reported = Set<(LinkId, Span?)>(), size_fixes = Set<Fix>(), count = 0
-  for clash in findings.find_clashes(graph, solution) {
+  clashes = findings.find_clashes(graph, solution)
+  for at, clash in clashes {
+    invariant count >= 0 and (count == 0) == (at == 0)
+    invariant if count == 0 { reported.is_empty() and size_fixes.is_empty() }
+    invariant every (id, _) in reported { is_dealt_with(graph, id) }
+    invariant every i in 0..at { is_dealt_with(graph, clashes[i].link) }
+
     found = clash.chain(graph, solution)
     evidence = Evidence.of(graph, found)
     advice = advisor.advise(evidence)
+    prove evidence.link == clash.link or is_dealt_with(graph, clash.link)
     if not reported.add((evidence.link, advice.fix?.span)) { continue }
     if advice is Advice { mistake: :wrong_size, fix: some(fix) } and not size_fixes.add(fix) {
       continue
@@ -53,6 +72,12 @@ pub fn write_findings<E>(
   }
 
   count
+}
+
+// A finding for a summary is about the comparison inside it.
+spec fn is_dealt_with(graph: Graph, id: LinkId) -> Bool {
+  graph.sites.get(id)?.role is some(:resize_check | :summary(_))
+    or any Reporter.describe(_, evidence, _, _) returned _ { evidence.link == id }
 }
 
 fn Reporter.describe(self, evidence: Evidence, rows: [Row], advice: Advice) -> Text {
