@@ -19,7 +19,8 @@ pub table Mistake | title: Str {
 // `is_shared` says that the edit changes a variable that's also needed in its present order.
 pub data Fix { span: Span, replacement: Text, is_shared: Bool = false }
 
-pub data Advice { mistake: Mistake, fix: Fix? }
+// `misfit` is a number that stands in the way of a fix, and the width that it doesn't fit in.
+pub data Advice { mistake: Mistake, fix: Fix?, misfit: (Span, Width)? = none }
 
 pub type Advisor {
   source: read Source,
@@ -95,16 +96,13 @@ fn Advisor.legs(self, side: Side, shared_hops: Int) -> List<Leg> {
 fn Advisor.mend_resize(self, legs: [Leg]) -> Advice? {
   resize = try legs.last()
   :resize(width) = resize.site.role else return none
-  if @narrow_other_side(resize) is some(fix) { return Advice { mistake: :wrong_size, fix } }
+  if @narrow_other_side(resize) is some(advice) { return advice }
   if not @holds_one(resize.link.from) { return none }
 
   // It's on its way into a swap of another width.
   if @graph.swap_that_takes(resize.link.to) is some(id) {
     wanted = resize.before.swapped(@graph.links[id].swap)
-    return Advice {
-      mistake: :wrong_size,
-      fix: @rewrite(@graph.sites[id], resize.before, wanted, resize.site.width),
-    }
+    return @rewrite(:wrong_size, @graph.sites[id], resize.before, wanted, resize.site.width)
   }
 
   // It has just come out of one.
@@ -118,7 +116,7 @@ fn Advisor.mend_resize(self, legs: [Leg]) -> Advice? {
       and swap.site.role is :swap(_)
       and swap.site.to == resize.site.from
       and swap.before == :host {
-    return Advice { mistake: :wrong_size, fix: @rewrite(swap.site, :host, wanted, width) }
+    return @rewrite(:wrong_size, swap.site, :host, wanted, width)
   }
 
   has_swap = legs.any(leg => leg.site.role is :swap(_))
@@ -166,7 +164,7 @@ fn find_kept_swaps(graph: Graph, solution: Solution) -> Map<FactId, Width> {
 }
 
 // If a value is only widened to be tested against too wide a swap, narrows that swap.
-fn Advisor.narrow_other_side(self, resize: Leg) -> Fix? {
+fn Advisor.narrow_other_side(self, resize: Leg) -> Advice? {
   width = resize.site.width
   other = try @graph.uneven_swaps.get(try @graph.compared_with(resize.link.to))
   site = @graph.sites[other.link]
@@ -180,14 +178,12 @@ fn Advisor.narrow_other_side(self, resize: Leg) -> Fix? {
   link = @graph.links[other.link]
   from = Order.all.first_where(order => @solution.held(link.from).has(order)) else Order.host
   to = if @holds_one(resize.link.from) { resize.before } else { from.swapped(link.swap) }
-  @rewrite(site, from, to, width)
+  @rewrite(:wrong_size, site, from, to, width)
 }
 
 // Looks for a swap that should be removed or replaced.
 fn Advisor.mend_swap(self, legs: [Leg], difference: Order) -> Advice? {
-  if swap_in_loop(legs, difference) is some(leg) {
-    return Advice { mistake: :doubled, fix: @remove(leg.site) }
-  }
+  if swap_in_loop(legs, difference) is some(leg) { return @remove(:doubled, leg.site) }
 
   is_doubled = swaps_twice(legs, difference)
   for at, leg in reverse legs {
@@ -197,15 +193,11 @@ fn Advisor.mend_swap(self, legs: [Leg], difference: Order) -> Advice? {
     // A swap that turns its own kind of order into host order is seldom the mistake.
     is_suspect = leg.before == :host or swap.input != leg.before
     if swap.effect == difference and (is_suspect or is_doubled or at == legs.size - 1) {
-      return Advice {
-        mistake: if is_doubled { :doubled } else { :needless },
-        fix: @remove(leg.site),
-      }
+      return @remove(if is_doubled { :doubled } else { :needless }, leg.site)
     }
 
     if is_suspect {
-      fix = @rewrite(leg.site, leg.before, leg.after.swapped(difference), swap.width)
-      return Advice { mistake: :wrong_kind, fix }
+      return @rewrite(:wrong_kind, leg.site, leg.before, leg.after.swapped(difference), swap.width)
     }
   }
 
@@ -282,18 +274,42 @@ fn Advisor.insert(self, leg: Leg, wanted: Order) -> Fix? {
   }
 }
 
-// Replaces a swap with the one that leads between these orders.
-fn Advisor.rewrite(self, swap: Site, from: Order, to: Order, width: Width) -> Fix {
-  if from == to { return @remove(swap) }
-  Fix { span: swap.to, replacement: converted(@source.quote(swap.from), from, to, width) }
+// Replaces a swap with the one that leads between these orders, or removes it if they're the same.
+fn Advisor.rewrite(
+  self,
+  mistake: Mistake,
+  swap: Site,
+  from: Order,
+  to: Order,
+  width: Width,
+) -> Advice {
+  operand = @source.quote(swap.from)
+  replacement = if from == to and needs_parentheses(operand) {
+    "({operand})"
+  } else {
+    converted(operand, from, to, width)
+  }
+
+  fix = Fix { span: swap.to, replacement }
+  if from != to and width == swap.width { return Advice { mistake, fix } }
+  match @graph.width_uses.get(swap.to) {
+    none => Advice { mistake, fix }
+    some(:variable) => Advice { mistake, fix: @with_declaration(swap, fix) }
+    some(:misfit(number, room)) => Advice { mistake, fix: none, misfit: (number, room) }
+  }
 }
 
-fn Advisor.remove(self, swap: Site) -> Fix {
-  operand = @source.quote(swap.from)
-  Fix {
-    span: swap.to,
-    replacement: if needs_parentheses(operand) { "({operand})" } else { operand },
-  }
+fn Advisor.remove(self, mistake: Mistake, swap: Site) -> Advice {
+  @rewrite(mistake, swap, :host, :host, swap.width)
+}
+
+// The swap's statement is a variable's first assignment. This has it declare the swap's width.
+fn Advisor.with_declaration(self, swap: Site, fix: Fix) -> Fix {
+  span = Span { ..swap.statement, end: fix.span.end }
+  code = @source.quote(span)
+  (name, some(rest)) = code.trim_suffix(@source.quote(fix.span)).cut('=')
+    else panic("only an assignment gives a variable its width")
+  Fix { span, replacement: "{name.trim()}: u{swap.width} ={rest}{fix.replacement}" }
 }
 
 const operator_bytes = ascii_set("+-*/%&|^<>=")

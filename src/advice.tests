@@ -1,5 +1,5 @@
 import ./findings
-import ./helpers { analyze, complaints, in_routine, report_of }
+import ./helpers { analyze, complaints, in_routine, lines_with, report_of }
 import ./samples
 
 fn first_advice(text: Str) -> Advice? {
@@ -23,7 +23,7 @@ const routines = """
 // statements as they are then.
 fn mended(statements: Str) -> Text {
   text = in_routine(statements) + routines
-  some(Advice { mistake, fix: some(fix) }) = first_advice(text) else return "no fix"
+  some(Advice { mistake, fix: some(fix), .. }) = first_advice(text) else return "no fix"
   fixed = with_fix(text, fix)
   if complaints(fixed) is [first, ..] { return "still wrong: {first}" }
   "{mistake.name}: {fixed.lines()[1]}"
@@ -47,6 +47,13 @@ test mended {
   "h.n = decode(h.be); h.n = decode(ntohs(h.be))" => "doubled: h.n = decode(h.be); h.n = decode(h.be)"
   "x = h.n; while x < 9 \{ x = htons(x) }"        => "doubled: x = h.n; while x < 9 \{ x = x }"
   "x = ntohs(h.byte) + 1"                         => "needless: x = h.byte + 1"
+  "x = htons(80); y = x + 1"                      => "needless: x: u16 = 80; y = x + 1"
+  "x = 2 * (htons(80) + 1)"                       => "needless: x: u16 = 2 * (80 + 1)"
+  "x = htons(80) + h.n"                           => "needless: x = 80 + h.n"
+  "x = htonl(h.n); if x \{ x = h.n32 } y = x + 1" => "needless: x: u32 = h.n; if x \{ x = h.n32 } y = x + 1"
+  "x = ntohl(h.be); y = x; z = y == 0x12345"      => "wrong_size: x: u32 = be16toh(h.be); y = x; z = y == 0x12345"
+  "x = ntohl(h.be) + h.n32 == 0x12345"            => "wrong_size: x = be16toh(h.be) + h.n32 == 0x12345"
+  "h.be = htonl(0xffff)"                          => "wrong_size: h.be = htobe16(0xffff)"
   "x = ntohs(h.n + 1) * 2"                        => "needless: x = (h.n + 1) * 2"
   "h.be2 = ntohs(h.be)"                           => "needless: h.be2 = h.be"
   "x = bswap16(h.be) + 1"                         => "wrong_kind: x = be16toh(h.be) + 1"
@@ -92,6 +99,19 @@ test "a parameter from outside is swapped before the branch" {
 test "it says so when no one swap will do" {
   expect report_of(in_routine("") + "routine g(h: H, x: u16) \{ h.be = x; g(h, 1); y = x + 1 }")
     .contains("fix: no one swap will do")
+}
+
+test "it says so when a number wouldn't fit" {
+  statement = each(
+    "h.be = htonl(0x12345)",
+    "h.n = htonl(0x12345)",
+    "x = h.n == htonl(0x12345)",
+    "x = htonl(h.n) == 0x12345",
+    "x = 0x12345 == ntohl(h.be) + 1",
+  )
+
+  expect lines_with(report_of(in_routine(statement)), "  fix: ")
+    == ["no one swap will do, since `0x12345` doesn't fit in 16 bits"]
 }
 
 test "every suggestion is valid code" (seed: u64) {

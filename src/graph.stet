@@ -78,6 +78,10 @@ pub data Place { declaration: Span, width: Width }
 // A swap whose operand is narrower or wider than it is.
 pub data UnevenSwap { link: LinkId, operand_width: Width }
 
+// Why a swap's width can't simply be dropped: a variable gets its width from it, or a number
+// wouldn't fit in the width that's left.
+pub type WidthUse = variable | misfit(number: Span, Width)
+
 // Something that the program gives a name.
 pub data Label { node: NodeId, name: Span, width: Width, kind: LabelKind = :variable }
 pub type LabelKind = variable | field(record: Span) | result
@@ -89,6 +93,7 @@ pub type Graph {
   pub readonly places: Map<NodeId, Place> = Map(),
   pub readonly uneven_swaps: Map<NodeId, UnevenSwap> = Map(),  // The key is the swap's result.
   pub readonly bodies: List<List<Step>> = [],
+  pub width_uses: Map<Span, WidthUse> = Map(),  // The key is the swap's code.
   pub labels: List<Label> = [],
   // What the search for summaries found, for the audit to check: the parameters of its own routine
   // that flow to each node, and those that each parameter meets at a match.

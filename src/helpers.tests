@@ -40,3 +40,17 @@ pub fn complaints(text: Str) -> List<Text> {
     .filter(line => line.starts_with("in:"))
     .map(line => "`{line.cut('`').1 else ""}")
 }
+
+pub fn lines_with(report: Str, prefix: Str) -> List<Text> {
+  report.lines().filter_map(line => line.strip_prefix(prefix).map(rest => "{rest}"))
+}
+
+// Makes an edit as the report words it: "1:2, replace `old` with `new`".
+pub fn edited(text: Str, suggestion: Str) -> Text? {
+  [position, old_code, _, new_code, _] = suggestion.split('`').list() else return none
+  (line, some(column)) = position.cut(',').0.cut(':') else return none
+  at = text.lines()[..(try line.to_int()) - 1].sum(earlier => earlier.size + 1)
+    + (try column.to_int())
+    - 1
+  "{text[..at]}{new_code}{try text[at..].strip_prefix(old_code)}"
+}

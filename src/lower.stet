@@ -1,6 +1,6 @@
 // Checks a program's names and types, and turns it into a graph. Each assignment makes a new node,
 // so a variable can hold different orders at different times.
-part lower_branches, lower_calls, lower_declarations, lower_expressions
+part lower_branches, lower_calls, lower_declarations, lower_expressions, lower_widths
 
 import ./graph { CallId, Graph, Label, LabelKind, NodeId, Role, Site, host_node, zero_node }
 import ./order { Order, Swap, Width }
@@ -25,6 +25,7 @@ type Lowering {
   current: Size = 0,
   variables: Map<Str, Slot> = Map(),
   statement: Span = Span { start: 0, end: 0 },
+  sizers: Map<Str, Sizer> = Map(),  // These are for the variables that get a width from a swap.
 }
 
 pub fn lower(source: Source, program: Program) -> Graph {
@@ -87,7 +88,13 @@ fn Lowering.declare_variable(edit self, declaration: Declaration, initial: Expre
 }
 
 fn Lowering.assign(edit self, name: Span, value: Value) {
-  if not @variables.has(spelling(@text, name)) { @declare_like(name, value) }
+  if not @variables.has(spelling(@text, name)) {
+    @declare_like(name, value)
+    @note_first_value(name, value)
+  } else {
+    @note_room_for(@sizers.get(spelling(@text, name)), value)
+  }
+
   slot = @variable(name)
   :plain(_, width) = slot else return @put(value, slot, name)
 
@@ -116,6 +123,7 @@ fn Lowering.put(edit self, value: Value, slot: Slot, name: Span, role: Role = :a
     :place(node, width) => {
       // A place that needs host order already asks for all that a change of width would.
       is_host = @graph.nodes[node].kind == :marked_place(:host)
+      if is_host { @note_destination(value, width) }
       fitted = if is_host and value.width is not none { value } else { @fit(value, width) }
       if not fitted.suits_every_order() { @link(fitted, node, name, :store) }
     }
@@ -132,6 +140,7 @@ fn Lowering.link(edit self, value: Value, to: NodeId, name: Span, role: Role) {
 fn Lowering.add_variable(edit self, name: Span, slot: Slot) {
   if @variables.has(spelling(@text, name)) { fail @error(name, "is already declared") }
   @variables[spelling(@text, name)] = slot
+  @sizers.swap_remove(spelling(@text, name))
 }
 
 fn Lowering.variable(self, name: Span) -> Slot {

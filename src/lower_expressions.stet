@@ -2,7 +2,7 @@
 part of lower
 
 // An expression's result. A plain number has no width until it's put somewhere.
-data Value { node: NodeId, span: Span, width: Width?, literal: u64? = none }
+data Value { node: NodeId, span: Span, width: Width?, literal: u64? = none, sizer: Sizer? = none }
 
 // Whether this is a number such as 0 or 0xffff, whose bytes read the same both ways.
 fn Value.suits_every_order(self) -> Bool {
@@ -28,7 +28,7 @@ fn Lowering.value(edit self, expression: Expression) -> Value {
         literal: number,
       }
     }
-    :variable => @read(@variable(span), span)
+    :variable => Value { ..@read(@variable(span), span), sizer: @sizers.get(spelling(@text, span)) }
     :load(access) => @read(@field(access), span)
     :call(name, arguments) => @call(name, arguments, span) else fail @error(name, "has no result")
     :arithmetic(operands) => @arithmetic(operands, span)
@@ -69,23 +69,29 @@ fn Lowering.swap(edit self, swap: Swap, argument: Expression, span: Span) -> Val
   }
 
   node = @graph.add_swap(fitted.node, operand.least_width() else swap.width, site)
-  Value { node, span, width: swap.width }
+  Value { node, span, width: swap.width, sizer: Sizer.of_swap(span, swap.width, operand) }
 }
 
 fn Lowering.arithmetic(edit self, operands: [Expression], span: Span) -> Value {
-  var width: Width? = none
+  var total = Value { node: host_node, span, width: none }
   for operand in operands {
     value = @value(operand)
     @link(value, host_node, span, :arithmetic)
-    width = wider(width, value.width)
+    total.sizer = sizer_of_arithmetic(total, value)
+    total.width = wider(total.width, value.width)
   }
 
-  Value { node: host_node, span, width }
+  total
 }
 
 fn Lowering.equality(edit self, left: Value, right: Value) {
   if left.node == zero_node or right.node == zero_node { return }
   width = wider(left.width, right.width) else return
+  for (side, other) in [(left, right), (right, left)] {
+    if other.literal is not none { @note_room_for(side.sizer, other) }
+    @note_destination(side, other.width)
+  }
+
   (first, second) = (@fit(left, width), @fit(right, width))
   if first.suits_every_order() or second.suits_every_order() { return }
   @link(first, second.node, second.span, :equality)
@@ -105,6 +111,7 @@ fn Lowering.fit(edit self, value: Value, width: Width) -> Value {
     fail @error(value.span, "doesn't fit in {width} bits")
   }
 
+  @note_destination(value, width)
   if value.width == width or value.node == host_node or value.node == zero_node {
     return Value { ..value, width }
   }

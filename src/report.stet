@@ -58,7 +58,7 @@ pub fn write_findings<E>(
     advice = advisor.advise(evidence)
     prove evidence.link == clash.link or is_dealt_with(graph, clash.link)
     if not reported.add((evidence.link, advice.fix?.span)) { continue }
-    if advice is Advice { mistake: :wrong_size, fix: some(fix) } and not size_fixes.add(fix) {
+    if advice is Advice { mistake: :wrong_size, fix: some(fix), .. } and not size_fixes.add(fix) {
       continue
     }
 
@@ -104,6 +104,10 @@ fn Reporter.describe(self, evidence: Evidence, rows: [Row], advice: Advice) -> T
 }
 
 fn Reporter.suggestion(self, advice: Advice) -> Text {
+  if advice.misfit is some((number, width)) {
+    return "no one swap will do, since `{@source.quote(number)}` doesn't fit in {width} bits"
+  }
+
   fix = advice.fix else return "no one swap will do, so give the value the same order on every path"
   warning = if fix.is_shared { ", and check the variable's other uses" } else { "" }
   position = @source.position_label(fix.span)

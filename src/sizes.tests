@@ -1,7 +1,7 @@
 // Programs that are right except for the size of one swap from host order. However the value gets
 // to the swap, and wherever it goes from there, the report has to be about just that.
 import random
-import ./helpers { analyze, report_of }
+import ./helpers { analyze, edited, lines_with, report_of }
 import ./listing
 
 // How the swap gets its operand, and the name under which that's listed.
@@ -105,20 +105,6 @@ fn Slip.can_be_right(self) -> Bool {
 // A narrower swap would change what this equality test compares, so the swap's size isn't at fault.
 fn Slip.needs_its_width(self) -> Bool {
   @use is :on_the_left | :on_the_right and min(@swap_bits, @operand_bits) > @wire_bits
-}
-
-fn lines_with(report: Str, prefix: Str) -> List<Text> {
-  report.lines().filter_map(line => line.strip_prefix(prefix).map(rest => "{rest}"))
-}
-
-// Makes an edit as the report words it: "1:2, replace `old` with `new`".
-fn edited(text: Str, suggestion: Str) -> Text? {
-  [position, old_code, _, new_code, _] = suggestion.split('`').list() else return none
-  (line, some(column)) = position.cut(',').0.cut(':') else return none
-  at = text.lines()[..(try line.to_int()) - 1].sum(earlier => earlier.size + 1)
-    + (try column.to_int())
-    - 1
-  "{text[..at]}{new_code}{try text[at..].strip_prefix(old_code)}"
 }
 
 fn orders_in(text: Str) -> Text {

@@ -1,0 +1,58 @@
+// Notes where a program relies on the width that a swap gives its operand. Dropping or narrowing
+// such a swap could cut a value short, or leave input that's refused.
+part of lower
+
+// The swap that gives a value its width, and what the value would be without it.
+data Sizer {
+  swap: Span,
+  width_without: Width?,
+  number: (u64, Span)? = none,  // This is set if only a plain number would be left.
+  is_in_variable: Bool = false,
+}
+
+fn Sizer.of_swap(swap: Span, width: Width, operand: Value) -> Sizer? {
+  if operand.width is some(own) and own >= width { return none }
+  Sizer {
+    swap,
+    width_without: operand.width,
+    number: operand.literal.map(number => (number, operand.span)),
+  }
+}
+
+// Arithmetic is as wide as its widest operand.
+fn sizer_of_arithmetic(first: Value, second: Value) -> Sizer? {
+  (widest, other) = if wider(first.width, second.width) == first.width {
+    (first, second)
+  } else {
+    (second, first)
+  }
+
+  sizer = try widest.sizer
+  Sizer { ..sizer, width_without: wider(sizer.width_without, other.width), number: none }
+}
+
+// A variable with no declaration takes its width from `value`.
+fn Lowering.note_first_value(edit self, name: Span, value: Value) {
+  sizer = value.sizer else return
+  if sizer.width_without is none { @graph.width_uses[sizer.swap] = :variable }
+  @sizers[spelling(@text, name)] = Sizer { ..sizer, number: none, is_in_variable: true }
+}
+
+// Something that gets its width from `sizer` has to have room for `value`.
+fn Lowering.note_room_for(edit self, sizer: Sizer?, value: Value) {
+  some(Sizer { swap, width_without: some(width), is_in_variable, .. }) = sizer else return
+  if (value.least_width() else width) <= width { return }
+  if is_in_variable {
+    @graph.width_uses[swap] = :variable
+  } else {
+    @graph.width_uses[swap] = :misfit(value.span, width)
+  }
+}
+
+// `value` is put in, or tested against, something of this width.
+fn Lowering.note_destination(edit self, value: Value, width: Width?) {
+  some(Sizer { swap, number: some((number, span)), .. }) = value.sizer else return
+  if width is some(bits) and number.bit_width() > bits {
+    @graph.width_uses[swap] = :misfit(span, bits)
+  }
+}
