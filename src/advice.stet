@@ -2,8 +2,8 @@
 //
 // Any swap along a chain would mend that chain. To choose one, this looks at what else each value
 // holds and needs: an edit is safe where only the wrong order arrives, and only one is needed.
-import ./evidence { Evidence, Side }
-import ./graph { Graph, Link, NodeId, Site }
+import ./evidence { Evidence, Hop, Side }
+import ./graph { BodyId, Graph, Link, LinkId, NodeId, Site }
 import ./order { Order, Width, swap_name }
 import ./solver { FactId, Solution }
 import ./source { Source, Span }
@@ -19,8 +19,11 @@ pub table Mistake | title: Str {
 // `is_shared` says that the edit changes a variable that's also needed in its present order.
 pub data Fix { span: Span, replacement: Text, is_shared: Bool = false }
 
-// `misfit` is a number that stands in the way of a fix, and the width that it doesn't fit in.
-pub data Advice { mistake: Mistake, fix: Fix?, misfit: (Span, Width)? = none }
+// Why no one edit would mend a contradiction.
+pub type Obstacle = several_orders | misfit(number: Span, Width) | in_loop(swap: Span)
+
+// `obstacle` only matters if there's no fix.
+pub data Advice { mistake: Mistake, fix: Fix?, obstacle: Obstacle = :several_orders }
 
 pub type Advisor {
   source: read Source,
@@ -33,16 +36,19 @@ pub fn Advisor.new(source: Source, graph: Graph, solution: Solution) -> Advisor 
   Advisor { source, graph, solution, kept_swaps: find_kept_swaps(graph, solution) }
 }
 
-// A flow that brings a value to the failed match, with its order on the way in and out.
-data Leg { link: Link, site: Site, before: Order, after: Order }
+// A flow that brings a value to the failed match, with its order on the way in and out. If the
+// chain runs its code again, an edit there could undo itself.
+data Leg { link: Link, site: Site, before: Order, after: Order, is_repeated: Bool }
 
 pub fn Advisor.advise(self, evidence: Evidence) -> Advice {
   claim if result.mistake == :wrong_size { @graph.sites.get(evidence.link)?.role == :resize_check }
 
   (link, site) = (@graph.links[evidence.link], @graph.sites[evidence.link])
   difference = evidence.difference()
-  left = @legs(evidence.left, evidence.shared_hops())
-  right = @legs(evidence.right, evidence.shared_hops())
+  left_flows = @last_flows(evidence.left, evidence.shared_hops())
+  right_flows = @last_flows(evidence.right, evidence.shared_hops())
+  repeated = @repeated_links(left_flows, right_flows)
+  (left, right) = (@legs(left_flows, repeated), @legs(right_flows, repeated))
   if site.role == :resize_check and @mend_resize(left) is some(advice) { return advice }
   if (@mend_swap(left, difference) else @mend_swap(right, difference)) is some(advice) {
     return advice
@@ -77,19 +83,56 @@ pub fn Advisor.advise(self, evidence: Evidence) -> Advice {
 
 // Returns the flows since the side last left a place. An edit to a hop that both sides share would
 // change them both, so those are left out.
-fn Advisor.legs(self, side: Side, shared_hops: Int) -> List<Leg> {
-  var legs = List<Leg>()
-  for hop in side.hops[shared_hops..] {
-    link = @graph.links[hop.step.link]
-    if link.kind == :must_match or not hop.step.is_forward {
-      legs.clear()
-    } else {
-      site = @graph.sites[hop.step.link]
-      legs.push(Leg { link, site, before: hop.order.swapped(link.swap), after: hop.order })
+fn Advisor.last_flows(self, side: Side, shared_hops: Int) -> [Hop] {
+  from side
+
+  hops = side.hops[shared_hops..]
+  into_place = hops.find_last_where(hop => {
+    @graph.links[hop.step.link].kind == :must_match or not hop.step.is_forward
+  })
+
+  hops[(into_place else -1) + 1..]
+}
+
+fn Advisor.legs(self, flows: [Hop], repeated: Set<LinkId>) -> List<Leg> {
+  flows.map(hop => {
+    (link, site) = (@graph.links[hop.step.link], @graph.sites[hop.step.link])
+    is_repeated =
+      repeated.has(if site.role is :summary(summary) { summary.entry } else { hop.step.link })
+    Leg { link, site, before: hop.order.swapped(link.swap), after: hop.order, is_repeated }
+  })
+}
+
+// Returns the links that these flows take more than once, in a loop or in two calls of a routine. A
+// summary that's left among them has been opened earlier, so all that's inside it counts.
+fn Advisor.repeated_links(self, left: [Hop], right: [Hop]) -> Set<LinkId> {
+  var seen = Set<LinkId>(), repeated = Set<LinkId>(), bodies = Set<BodyId>(), done = 0
+  if left.size + right.size < 2 { return repeated }
+
+  for hop in left + right {
+    match @graph.sites[hop.step.link].role {
+      :join => {}
+      :summary(summary) => {
+        bodies.add(summary.body)
+        if not seen.add(summary.entry) { repeated.add(summary.entry) }
+      }
+      else => if not seen.add(hop.step.link) { repeated.add(hop.step.link) }
     }
   }
 
-  legs
+  while done < bodies.size {
+    for step in @graph.bodies[bodies.key_at(done)] {
+      repeated.add(step.link)
+      if @graph.sites[step.link].role is :summary(summary) {
+        bodies.add(summary.body)
+        repeated.add(summary.entry)
+      }
+    }
+
+    done += 1
+  }
+
+  repeated
 }
 
 // The last leg changes the width of a foreign value.
@@ -183,12 +226,15 @@ fn Advisor.narrow_other_side(self, resize: Leg) -> Advice? {
 
 // Looks for a swap that should be removed or replaced.
 fn Advisor.mend_swap(self, legs: [Leg], difference: Order) -> Advice? {
-  if swap_in_loop(legs, difference) is some(leg) { return @remove(:doubled, leg.site) }
+  if swap_in_loop(legs, difference) is some(leg) {
+    if not leg.is_repeated { return @remove(:doubled, leg.site) }
+    return Advice { mistake: :doubled, fix: none, obstacle: :in_loop(leg.site.to) }
+  }
 
   is_doubled = swaps_twice(legs, difference)
   for at, leg in reverse legs {
     :swap(swap) = leg.site.role else continue
-    if not @holds_one(leg.link.from) or not @needs_one(leg.link.to) { continue }
+    if leg.is_repeated or not @holds_one(leg.link.from) or not @needs_one(leg.link.to) { continue }
 
     // A swap that turns its own kind of order into host order is seldom the mistake.
     is_suspect = leg.before == :host or swap.input != leg.before
@@ -256,8 +302,9 @@ fn Advisor.swap_before_branch(self, legs: [Leg], difference: Order) -> Fix? {
   Fix { span: header, replacement: "{name} = {swapped}; {@source.quote(header)}", is_shared: true }
 }
 
-// Gives the value that enters a flow another order. Returns none if no expression stands for it.
+// Gives the value that enters a flow another order. Returns none if no edit there would do that.
 fn Advisor.insert(self, leg: Leg, wanted: Order) -> Fix? {
+  if leg.is_repeated { return none }
   site = leg.site
   operand = @source.quote(site.from)
   replacement = match site.role {
@@ -295,7 +342,7 @@ fn Advisor.rewrite(
   match @graph.width_uses.get(swap.to) {
     none => Advice { mistake, fix }
     some(:variable) => Advice { mistake, fix: @with_declaration(swap, fix) }
-    some(:misfit(number, room)) => Advice { mistake, fix: none, misfit: (number, room) }
+    some(:misfit(number, room)) => Advice { mistake, fix: none, obstacle: :misfit(number, room) }
   }
 }
 

@@ -101,6 +101,18 @@ test "it says so when no one swap will do" {
     .contains("fix: no one swap will do")
 }
 
+test "a swap that has to leave a loop isn't just dropped" {
+  expect lines_with(
+    report_of(in_routine("x = h.be; while x \{ x = ntohs(x); h.n = x }")),
+    "  fix: ",
+  ) == ["no one swap will do, so move `ntohs(x)` out of the loop"]
+}
+
+test "an edit isn't made in a routine that both sides of a test go through" {
+  expect mended("x = decode(h.n) == le16toh(decode(h.n))")
+    == "needless: x = decode(h.n) == decode(h.n)"
+}
+
 test "it says so when a number wouldn't fit" {
   statement = each(
     "h.be = htonl(0x12345)",

@@ -45,12 +45,17 @@ pub fn lines_with(report: Str, prefix: Str) -> List<Text> {
   report.lines().filter_map(line => line.strip_prefix(prefix).map(rest => "{rest}"))
 }
 
+// Returns where "line:column" is in the text.
+pub fn offset_of(text: Str, position: Str) -> Int? {
+  (line, some(column)) = position.cut(':') else return none
+  text.lines()[..(try line.to_int()) - 1].sum(earlier => earlier.size + 1)
+    + (try column.to_int())
+    - 1
+}
+
 // Makes an edit as the report words it: "1:2, replace `old` with `new`".
 pub fn edited(text: Str, suggestion: Str) -> Text? {
   [position, old_code, _, new_code, _] = suggestion.split('`').list() else return none
-  (line, some(column)) = position.cut(',').0.cut(':') else return none
-  at = text.lines()[..(try line.to_int()) - 1].sum(earlier => earlier.size + 1)
-    + (try column.to_int())
-    - 1
+  at = try offset_of(text, position.cut(',').0)
   "{text[..at]}{new_code}{try text[at..].strip_prefix(old_code)}"
 }

@@ -1,5 +1,5 @@
 // Writes each contradiction with its chain of statements and a suggested fix.
-import ./advice { Advice, Advisor, Fix }
+import ./advice { Advice, Advisor, Fix, Obstacle }
 import ./audit { deserves_to_pass, inferred_world, is_misused }
 import ./chain { are_contradictory }
 import ./evidence { Evidence, Hop, Side }
@@ -104,14 +104,18 @@ fn Reporter.describe(self, evidence: Evidence, rows: [Row], advice: Advice) -> T
 }
 
 fn Reporter.suggestion(self, advice: Advice) -> Text {
-  if advice.misfit is some((number, width)) {
-    return "no one swap will do, since `{@source.quote(number)}` doesn't fit in {width} bits"
-  }
-
-  fix = advice.fix else return "no one swap will do, so give the value the same order on every path"
+  fix = advice.fix else return "no one swap will do, {@explanation(advice.obstacle)}"
   warning = if fix.is_shared { ", and check the variable's other uses" } else { "" }
   position = @source.position_label(fix.span)
   "at {position}, replace `{@source.quote(fix.span)}` with `{fix.replacement}`{warning}"
+}
+
+fn Reporter.explanation(self, obstacle: Obstacle) -> Text {
+  match obstacle {
+    :several_orders => "so give the value the same order on every path"
+    :misfit(number, width) => "since `{@source.quote(number)}` doesn't fit in {width} bits"
+    :in_loop(swap) => "so move `{@source.quote(swap)}` out of the loop"
+  }
 }
 
 fn Reporter.headline(self, evidence: Evidence) -> Text {
