@@ -25,6 +25,8 @@
 - If dropping or narrowing a swap would leave a number that doesn't fit, as in `a.port = htonl(0x12345)`, no edit is suggested, and the finding names the number.
 - If a variable gets its width from such a swap and needs that width, the edit declares it, so `x = htons(80)` becomes `x: u16 = 80`.
 - No edit is suggested in code that its chain runs twice, since it could undo itself. If that's a swap in a loop, as in `while x { x = ntohs(x); h.n = x }`, the finding says to move it out.
+- A routine that a wrong value comes out of is only edited where the value is needed in just one order. Otherwise the edit goes in the caller, or there's none. If a loop repeats a swap by calling a routine, the finding says to move that call out.
+- If both sides of an equality test can have several orders, the edit goes no further in than the outermost caller that supplies one of them.
 - A program passes if any choice of orders makes it right. So returning `htonl(n)` as a `u16` passes, with `n` big-endian, if `n` is a `u32` and nothing else gives either of them an order.
 - If both sides of an equality test can have several orders, depending on the path, it's flagged even where the two always go together, unless they're the same variable or come from the same parameter.
 - A routine that the input never calls is checked as if it were called from outside, with one unknown order for each unmarked parameter. A routine with no body has one order for each parameter and for its result.

@@ -20,7 +20,7 @@ pub table Mistake | title: Str {
 pub data Fix { span: Span, replacement: Text, is_shared: Bool = false }
 
 // Why no one edit would mend a contradiction.
-pub type Obstacle = several_orders | misfit(number: Span, Width) | in_loop(swap: Span)
+pub type Obstacle = several_orders | misfit(number: Span, Width) | in_loop(code: Span)
 
 // `obstacle` only matters if there's no fix.
 pub data Advice { mistake: Mistake, fix: Fix?, obstacle: Obstacle = :several_orders }
@@ -54,15 +54,22 @@ pub fn Advisor.advise(self, evidence: Evidence) -> Advice {
     return advice
   }
 
-  // In an equality test, change the side that has several orders, or else a foreign one.
+  // In an equality test, change the side that has several orders, or else a foreign one. If both
+  // have several, the routines on the way may be right for other callers, so stay out of those.
+  is_mixed = site.role == :equality and not @holds_one(link.from) and not @holds_one(link.to)
+  left_size = if is_mixed { @count_unshared(left_flows, evidence.right) } else { left.size }
+  right_size = if is_mixed { @count_unshared(right_flows, evidence.left) } else { right.size }
   is_right_at_fault = site.role == :equality
-    and @holds_one(link.from)
-    and (not @holds_one(link.to) or evidence.left.order() == :host)
+    and if is_mixed {
+      left_size == 0
+    } else {
+      @holds_one(link.from) and (not @holds_one(link.to) or evidence.left.order() == :host)
+    }
 
-  (legs, node, span, order) = if is_right_at_fault {
-    (right, link.to, site.to, evidence.right.order())
+  (legs, size, node, span, order) = if is_right_at_fault {
+    (right, right_size, link.to, site.to, evidence.right.order())
   } else {
-    (left, link.from, site.from, evidence.left.order())
+    (left, left_size, link.from, site.from, evidence.left.order())
   }
 
   at_use: Fix? = if site.role != :resize_check and @holds_one(node) {
@@ -76,7 +83,7 @@ pub fn Advisor.advise(self, evidence: Evidence) -> Advice {
 
   fix = @swap_at_load(legs, difference)
     else at_use
-    else @swap_before_join(legs, difference)
+    else @swap_before_join(legs[..size], difference)
     else @swap_before_branch(legs, difference)
   Advice { mistake: if swaps_twice(legs, difference) { :doubled } else { :missing }, fix }
 }
@@ -226,10 +233,7 @@ fn Advisor.narrow_other_side(self, resize: Leg) -> Advice? {
 
 // Looks for a swap that should be removed or replaced.
 fn Advisor.mend_swap(self, legs: [Leg], difference: Order) -> Advice? {
-  if swap_in_loop(legs, difference) is some(leg) {
-    if not leg.is_repeated { return @remove(:doubled, leg.site) }
-    return Advice { mistake: :doubled, fix: none, obstacle: :in_loop(leg.site.to) }
-  }
+  if @mend_loop(legs, difference) is some(advice) { return advice }
 
   is_doubled = swaps_twice(legs, difference)
   for at, leg in reverse legs {
@@ -250,6 +254,26 @@ fn Advisor.mend_swap(self, legs: [Leg], difference: Order) -> Advice? {
   none
 }
 
+// Returns the positions of the flows that go into a call and don't come out of it.
+fn Advisor.open_calls(self, flows: [Hop]) -> List<Int> {
+  var open = List<Int>()
+  for at, hop in flows {
+    role = @graph.sites[hop.step.link].role
+    if role is :argument(_) { open.push(at) } else if role is :result(_) { _ = open.pop() }
+  }
+
+  open
+}
+
+// Returns how many of these flows come before the calls that the other side came in by, counting
+// the argument of the first such call.
+fn Advisor.count_unshared(self, flows: [Hop], other: Side) -> Int {
+  depth = @open_calls(@last_flows(other, 0)).size
+  if depth == 0 { return flows.size }
+  open = @open_calls(flows)
+  if open.size < depth { 0 } else { open[open.size - depth] + 1 }
+}
+
 fn is_swap_by(leg: Leg, effect: Order) -> Bool {
   leg.site.role is :swap(swap) and swap.effect == effect
 }
@@ -258,17 +282,43 @@ fn swaps_twice(legs: [Leg], difference: Order) -> Bool {
   legs.count(leg => is_swap_by(leg, difference)) >= 2
 }
 
-// Finds a swap that a variable goes through again each time around a loop.
-fn swap_in_loop(legs: [Leg], difference: Order) -> Leg? {
-  var joins = Map<NodeId, Int>()
+// Looks for a swap that a variable goes through again each time around a loop.
+fn Advisor.mend_loop(self, legs: [Leg], difference: Order) -> Advice? {
+  (start, end) = try first_lap(legs)
+  lap = legs[start..end]
+  at = try lap.find_last_where(leg => is_swap_by(leg, difference))
+  call = calls_around(lap)[at]
+  if call is none and not lap[at].is_repeated { return @remove(:doubled, lap[at].site) }
+  Advice { mistake: :doubled, fix: none, obstacle: :in_loop(call else lap[at].site.to) }
+}
+
+// Finds the first legs that lead from a join back to the same one, in the same call.
+fn first_lap(legs: [Leg]) -> (Int, Int)? {
+  // A call is known by the position of the leg at which it was first seen.
+  var joins = Map<(NodeId, Int), Int>(), call = -1, callers = List<Int>()
   for at, leg in legs {
-    if leg.site.role != :join { continue }
-    if joins.put(leg.link.to, at) is some(first) {
-      return legs[first..at].last_where(inner => is_swap_by(inner, difference))
+    match leg.site.role {
+      :argument(_) => callers.push(replace(edit call, at))
+      :result(_) => call = callers.pop() else at
+      :join => if joins.put((leg.link.to, call), at) is some(first) { return (first, at) }
+      else => {}
     }
   }
 
   none
+}
+
+// For each leg, gives the outermost call that it's in and that a later leg comes out of. That
+// routine may have other callers, which are right.
+fn calls_around(legs: [Leg]) -> List<Span?> {
+  var calls: List<Span?> = List.filled(legs.size, none), open = List<Span>()
+  for at, leg in reverse legs {
+    if leg.site.role is :result(_) { open.push(leg.site.to) }
+    if leg.site.role is :argument(_) { _ = open.pop() }
+    calls[at] = open.first()
+  }
+
+  calls
 }
 
 // If a value is only ever needed in host order, one swap where it's loaded serves every use.
@@ -281,7 +331,9 @@ fn Advisor.swap_at_load(self, legs: [Leg], difference: Order) -> Fix? {
 
 // Finds the last point at which the wrong order hasn't yet met the right one.
 fn Advisor.swap_before_join(self, legs: [Leg], difference: Order) -> Fix? {
-  for leg in reverse legs {
+  calls = calls_around(legs)
+  for at, leg in reverse legs {
+    if calls[at] is not none and not @needs_one(leg.link.to) { continue }
     if @holds_one(leg.link.from) and @insert(leg, leg.before.swapped(difference)) is some(fix) {
       return fix
     }

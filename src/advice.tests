@@ -113,6 +113,37 @@ test "an edit isn't made in a routine that both sides of a test go through" {
     == "needless: x = decode(h.n) == decode(h.n)"
 }
 
+fn fixes_with(callees: Str, statements: Str) -> List<Text> {
+  lines_with(report_of(in_routine(statements) + callees), "  fix: ")
+}
+
+test "a routine isn't edited for one caller if another needs its result as it is" {
+  routine = "routine g(h: H, x: u16) -> u16 \{ if x \{ x = h.n } return x }"
+  expect fixes_with(routine, "h.n = g(h, 1); h.be = g(h, h.be)")
+    == ["no one swap will do, so give the value the same order on every path"]
+}
+
+test "a routine isn't edited because a loop calls it" {
+  expect fixes_with(routines, "h.n = decode(h.be); x = h.n; while x < 9 \{ x = decode(x) }")
+    == ["no one swap will do, so move `decode(x)` out of the loop"]
+}
+
+test "two calls of a routine aren't taken for a loop" {
+  routine = "routine g(x: u16, y: u16) -> u16 \{ if x \{ x = htons(y) } return x }"
+  expect fixes_with(routine, "h.n = g(h.n, h.be); h.n = g(0, g(h.n, 0))")
+    == ["at in:2:27, replace `g(0, g(h.n, 0))` with `be16toh(g(0, g(h.n, 0)))`"]
+}
+
+test "a test whose sides both have several orders is mended in the caller that's wrong" {
+  routine = "routine g(a: u16, b: u16) \{ if b \{ a = 5 } if a == b \{} }"
+  expect fixes_with(routine, "g(h.n, h.n); g(h.be, h.be)")
+    == ["at in:2:22, replace `h.be` with `be16toh(h.be)`"]
+
+  relay = "{routines} routine relay(a: u16, b: u16) \{ equal(a, b) }"
+  expect fixes_with(relay, "equal(h.le, h.le); relay(h.n, h.n); relay(h.n, h.be)")
+    == ["at in:2:43, replace `h.n` with `htobe16(h.n)`"]
+}
+
 test "it says so when a number wouldn't fit" {
   statement = each(
     "h.be = htonl(0x12345)",

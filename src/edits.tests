@@ -1,9 +1,9 @@
 // Makes each edit that a report suggests, as the report words it, and looks at the outcome.
 import random
-import ./helpers { analyze, edited, lines_with, offset_of, report_of }
+import ./helpers { analyze, edited, in_routine, lines_with, offset_of, report_of }
 import ./lockstep
 import ./scribbles { scribble }
-import ./source
+import ./source { InputError }
 
 test "every edit is accepted as input" (seed: u64) {
   var rng = random.new(seed)
@@ -12,23 +12,25 @@ test "every edit is accepted as input" (seed: u64) {
     for suggestion in lines_with(report_of(text), "  fix: at in:") {
       mended = try edited(text, suggestion)
       expect mended != text
-      _ = analyze(mended) catch source.InputError(e) {
+      _ = analyze(mended) catch InputError(e) {
         panic("{e.message}, after {suggestion} in:\n{text}")
       }
     }
   }
 }
 
-// `at` is where the finding points, and `uses` are all those of the program.
-data Outcome { finding: Text, at: Int, uses: Set<lockstep.Use> }
+// `at` is where the finding points, and `routine_start` is that of the routine that's edited.
+data Outcome { finding: Text, at: Int, routine_start: Int, uses: Set<lockstep.Use> }
 
 fn outcomes_of_edits(text: Str) -> List<Outcome>? {
   var outcomes = List<Outcome>()
   for finding in report_of(text).split_text("\n\n") {
     [suggestion] = lines_with(finding, "  fix: at in:") else continue
+    edit_start = try offset_of(text, suggestion.cut(',').0)
     outcomes.push(Outcome {
       finding,
       at: try offset_of(text, finding["in:".size..].cut_text(": ").0),
+      routine_start: try text[..edit_start].find_last('>'),  // Only a header has an arrow.
       uses: lockstep.uses_across_edit(text, try edited(text, suggestion)),
     })
   }
@@ -40,12 +42,65 @@ fn Outcome.is_mended(self) -> Bool {
   @uses.any(use => use.at == @at and not use.was_right and use.is_right)
 }
 
-test "every edit gives a value that was wrong the order that it needs there" (seed: u64) {
+// An edit may change a value that was wrong somewhere, and so uncover another finding. One that
+// warns of a variable's other uses may also break those, but never a use in a caller.
+fn Outcome.is_harmless(self) -> Bool {
+  wrong = Set.of(@uses.filter(use => not use.was_right).map(use => use.origin))
+  is_warned = @finding.ends_with("check the variable's other uses")
+  @uses.all(use => {
+    use.is_right
+      or not use.is_changed
+      or wrong.has(use.origin)
+      or (is_warned and use.at >= @routine_start and use.at != @at)
+  })
+}
+
+test "every edit mends a wrong value, and leaves right callers and branches right" (seed: u64) {
   var rng = random.new(seed)
   for _ in 0..20 {
     text = scribble(edit rng)
     for outcome in try outcomes_of_edits(text) {
       if not outcome.is_mended() { panic("{outcome.finding}\nmends nothing in:\n{text}") }
+      if not outcome.is_harmless() {
+        panic("{outcome.finding}\nbreaks what was right in:\n{text}")
+      }
     }
+  }
+}
+
+// How a value gets from one of several lines to the routine that uses it.
+table Way | source: Str                         | ending: Str {
+  caller  | "use(h, VALUE)"                     | ""
+  relayed | "relay(h, VALUE)"                   | ""
+  branch  | "if h.byte \{ x = VALUE }"          | "use(h, x)"
+  lap     | "while h.byte \{ x = same(VALUE) }" | "use(h, same(x))"
+}
+
+type Field = be | le | n
+type Fields = List<Field> where it.size <= 5
+
+test "each wrong caller or branch gets an edit, and the right ones are left alone" (
+  way: Way,
+  needed: Field,
+  sources: Fields,
+  is_stored: Bool,
+) {
+  lines = sources.map(source => way.source.replace("VALUE", "h.{source.name}"))
+  var text = in_routine(
+    "x = h.{needed.name}; use(h, x); relay(h, x)\n{lines.join("\n")}\n{way.ending}"
+  ) + """
+    routine same(v: u16) -> u16 \{ return v }
+    routine relay(h: H, v: u16) \{ use(h, v) }
+    routine use(h: H, v: u16) \{ {if is_stored { "h.{needed.name} = v" } else { "if h.{needed.name} == v \{}" }} }
+    """
+
+  before = text.lines().map(line => "{line}")
+  suggestions = lines_with(report_of(text), "  fix: at in:")
+  expect suggestions.size == sources.count(source => source != needed)
+  for suggestion in suggestions { text = try edited(text, suggestion) }
+  expect report_of(text) == ""
+  for at, line in text.lines() {
+    is_wrong = sources.get(at - 2) is some(source) and source != needed
+    expect (line != before[at]) == is_wrong
   }
 }

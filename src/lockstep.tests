@@ -259,7 +259,10 @@ fn Lockstep.evaluate(
         max(left.width(0) else 0, right.width(0) else 0),
         max(left.width(1) else 0, right.width(1) else 0),
       ]
-      @compare(old_left, @fit(left, widths), @fit(right, widths))
+      (first, second) = (@fit(left, widths), @fit(right, widths))
+      are_linked = @code(0, left.layers[0][0].span) == @code(0, right.layers[0][0].span)
+      for track in first.tracks { @meet(old_left, second, track, are_linked) }
+      for track in second.tracks { @meet(old_left, first, track, are_linked) }
       fresh(origin, 0, [8, 8])
     }
     (:call(name, [_, old_a, old_b]), :call(_, [_, new_a, new_b])) => {
@@ -275,22 +278,19 @@ fn Lockstep.evaluate(
 }
 
 fn Lockstep.need(edit self, code: Expression, value: Value, layout: Layout) {
-  @meet(code, value, [layout, layout])
+  @meet(code, value, Track { origin: [], layouts: [layout, layout] }, are_linked: false)
 }
 
-fn Lockstep.compare(edit self, code: Expression, left: Value, right: Value) {
-  for track in left.tracks { @meet(code, right, track.layouts) }
-  for track in right.tracks { @meet(code, left, track.layouts) }
-}
-
-fn Lockstep.meet(edit self, code: Expression, value: Value, needed: [Layout; 2]) {
+// `are_linked` says that the two come from the same variable. Then a value only really meets
+// itself, so no other pair counts as changed.
+fn Lockstep.meet(edit self, code: Expression, value: Value, other: Track, are_linked: Bool) {
   for Track { origin, layouts } in value.tracks {
     @uses.add(Use {
       at: code.span.start,
       origin,
-      was_right: layouts[0] == needed[0],
-      is_right: layouts[1] == needed[1],
-      is_changed: layouts[0] != layouts[1],
+      was_right: layouts[0] == other.layouts[0],
+      is_right: layouts[1] == other.layouts[1],
+      is_changed: layouts[0] != layouts[1] and not (are_linked and origin != other.origin),
     })
   }
 }

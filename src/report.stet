@@ -114,7 +114,7 @@ fn Reporter.explanation(self, obstacle: Obstacle) -> Text {
   match obstacle {
     :several_orders => "so give the value the same order on every path"
     :misfit(number, width) => "since `{@source.quote(number)}` doesn't fit in {width} bits"
-    :in_loop(swap) => "so move `{@source.quote(swap)}` out of the loop"
+    :in_loop(code) => "so move `{@source.quote(code)}` out of the loop"
   }
 }
 
