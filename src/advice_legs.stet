@@ -1,0 +1,109 @@
+// The flows that bring a value to a failed match, and how they pass through calls and loops.
+part of advice
+
+// A flow that brings a value to the failed match, with its order on the way in and out. If the
+// chain runs its code again, an edit there could undo itself.
+data Leg { link: Link, site: Site, before: Order, after: Order, is_repeated: Bool }
+
+// Returns the flows since the side last left a place. An edit to a hop that both sides share would
+// change them both, so those are left out.
+fn Advisor.last_flows(self, side: Side, shared_hops: Int) -> [Hop] {
+  from side
+
+  hops = side.hops[shared_hops..]
+  into_place = hops.find_last_where(hop => {
+    @graph.links[hop.step.link].kind == :must_match or not hop.step.is_forward
+  })
+
+  hops[(into_place else -1) + 1..]
+}
+
+fn Advisor.legs(self, flows: [Hop], repeated: Set<LinkId>) -> List<Leg> {
+  flows.map(hop => {
+    (link, site) = (@graph.links[hop.step.link], @graph.sites[hop.step.link])
+    is_repeated =
+      repeated.has(if site.role is :summary(summary) { summary.entry } else { hop.step.link })
+    Leg { link, site, before: hop.order.swapped(link.swap), after: hop.order, is_repeated }
+  })
+}
+
+// Returns the links that these flows take more than once, in a loop or in two calls of a routine. A
+// summary that's left among them has been opened earlier, so all that's inside it counts.
+fn Advisor.repeated_links(self, left: [Hop], right: [Hop]) -> Set<LinkId> {
+  var seen = Set<LinkId>(), repeated = Set<LinkId>(), bodies = Set<BodyId>(), done = 0
+  if left.size + right.size < 2 { return repeated }
+
+  for hop in left + right {
+    match @graph.sites[hop.step.link].role {
+      :join => {}
+      :summary(summary) => {
+        bodies.add(summary.body)
+        if not seen.add(summary.entry) { repeated.add(summary.entry) }
+      }
+      else => if not seen.add(hop.step.link) { repeated.add(hop.step.link) }
+    }
+  }
+
+  while done < bodies.size {
+    for step in @graph.bodies[bodies.key_at(done)] {
+      repeated.add(step.link)
+      if @graph.sites[step.link].role is :summary(summary) {
+        bodies.add(summary.body)
+        repeated.add(summary.entry)
+      }
+    }
+
+    done += 1
+  }
+
+  repeated
+}
+
+// Returns the positions of the flows that go into a call and don't come out of it.
+fn Advisor.open_calls(self, flows: [Hop]) -> List<Int> {
+  var open = List<Int>()
+  for at, hop in flows {
+    role = @graph.sites[hop.step.link].role
+    if role is :argument(_) { open.push(at) } else if role is :result(_) { _ = open.pop() }
+  }
+
+  open
+}
+
+// Returns how many of these flows come before the calls that the other side came in by, counting
+// the argument of the first such call.
+fn Advisor.count_unshared(self, flows: [Hop], other: Side) -> Int {
+  depth = @open_calls(@last_flows(other, 0)).size
+  if depth == 0 { return flows.size }
+  open = @open_calls(flows)
+  if open.size < depth { 0 } else { open[open.size - depth] + 1 }
+}
+
+// Finds the first legs that lead from a join back to the same one, in the same call.
+fn first_lap(legs: [Leg]) -> (Int, Int)? {
+  // A call is known by the position of the leg at which it was first seen.
+  var joins = Map<(NodeId, Int), Int>(), call = -1, callers = List<Int>()
+  for at, leg in legs {
+    match leg.site.role {
+      :argument(_) => callers.push(replace(edit call, at))
+      :result(_) => call = callers.pop() else at
+      :join => if joins.put((leg.link.to, call), at) is some(first) { return (first, at) }
+      else => {}
+    }
+  }
+
+  none
+}
+
+// For each leg, gives the outermost call that it's in and that a later leg comes out of. That
+// routine may have other callers, which are right.
+fn calls_around(legs: [Leg]) -> List<Span?> {
+  var calls: List<Span?> = List.filled(legs.size, none), open = List<Span>()
+  for at, leg in reverse legs {
+    if leg.site.role is :result(_) { open.push(leg.site.to) }
+    if leg.site.role is :argument(_) { _ = open.pop() }
+    calls[at] = open.first()
+  }
+
+  calls
+}
