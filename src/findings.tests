@@ -1,4 +1,7 @@
-import ./helpers { complaints, in_routine }
+import random
+import ./helpers { complaints, in_routine, lines_with, offset_of, report_of }
+import ./lockstep
+import ./scribbles { scribble }
 
 fn complaints_in(statements: Str) -> List<Text> { complaints(in_routine(statements)) }
 
@@ -109,4 +112,20 @@ test "a routine that nothing calls has to make sense for some order" {
 test "a zero that's passed to a routine is just another argument" {
   expect complaints_with("routine g(a: u16, b: u32) -> u8 \{ return a == b }", "g(h.le, 0)")
     == ["`a` is little-endian, but changing its width to 32 bits needs it in host order"]
+}
+
+test "each wrong operand of arithmetic or a store is reported, and nothing that's right is" (
+  seed: u64,
+) {
+  var rng = random.new(seed)
+  for _ in 0..20 {
+    text = scribble(edit rng)
+    reported = lines_with(report_of(text), "in:").map(
+      line => offset_of(text, line.cut_text(": ").0)
+        else panic("a finding starts with its position")
+    )
+    wrong = lockstep.uses_across_edit(text, text).filter(use => not use.was_right)
+    expect wrong.all(use => not use.is_strict or reported.has(use.at))
+    expect reported.all(at => wrong.any(use => use.at == at))
+  }
 }

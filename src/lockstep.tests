@@ -15,7 +15,15 @@ data Track { origin: Origin, layouts: [Layout; 2] }
 data Value { tracks: Set<Track>, widths: [Int?; 2] }
 
 // A value's arrival at something that needs an order. `at` is where the old program has the value.
-pub data Use { at: u32, origin: Origin, was_right: Bool, is_right: Bool, is_changed: Bool }
+// `is_strict` says that it's arithmetic or a store, rather than a test or a change of width.
+pub data Use {
+  at: u32,
+  origin: Origin,
+  was_right: Bool,
+  is_right: Bool,
+  is_changed: Bool,
+  is_strict: Bool = false,
+}
 
 type Variables = Map<Text, Value>
 
@@ -277,6 +285,7 @@ fn Lockstep.evaluate(
   }
 }
 
+// What's needed here comes from no other value, so it has no origin.
 fn Lockstep.need(edit self, code: Expression, value: Value, layout: Layout) {
   @meet(code, value, Track { origin: [], layouts: [layout, layout] }, are_linked: false)
 }
@@ -291,6 +300,7 @@ fn Lockstep.meet(edit self, code: Expression, value: Value, other: Track, are_li
       was_right: layouts[0] == other.layouts[0],
       is_right: layouts[1] == other.layouts[1],
       is_changed: layouts[0] != layouts[1] and not (are_linked and origin != other.origin),
+      is_strict: other.origin.is_empty(),
     })
   }
 }

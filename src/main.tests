@@ -1,5 +1,7 @@
 // These tests run the real main on a simulated machine.
+import random
 import server/scenarios { CommandResult, run_command }
+import ./scribbles { scribble }
 
 const example: [u8] = embed "../examples/packet.swap"
 const records = "record Header \{\n  length: be16\n  id: u16\n}\n"
@@ -64,6 +66,28 @@ test "bad input exits with 2" with scenarios {
     expect run_command("records -", input: "record $")
       == CommandResult { exit_code: 2, stderr: "stdin:1:8: error: unexpected character\n" }
   })
+}
+
+test "a program with a word out of place is checked, or refused with a position" (seed: u64)
+    with scenarios {
+  var rng = random.new(seed)
+  words = scribble(edit rng).words().map(word => "{word}")
+  with_tool(
+    () => for _ in 0..5 {
+      var damaged = copy words
+      damaged[rng.below(words.size)] = words[rng.below(words.size)]
+      result = run_command("--orders", input: damaged.join("\n"))
+      if result.exit_code == 2 {
+        ["stdin", line, _, " error", _, ..] =
+          result.stderr.split(':').list() else panic("no position")
+        expect result.stdout == "" and line.to_int() is some(number) and 1 <= number <= words.size
+      } else {
+        expect result.stderr == ""
+        expect result.exit_code
+          == if result.stdout.ends_with("no contradictions\n") { 0 } else { 1 }
+      }
+    }
+  )
 }
 
 // Runs the command on a program, and expects exactly this report of its contradictions.
