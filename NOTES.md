@@ -5,13 +5,14 @@
 - Should `x = htonl(port)` and then `a.port == x` be a wrongly sized swap when `port` is marked, or is a number? The ticket covers that only for an unmarked `port`, or a swap that's written in the test, so it's still called a missing swap. The edit is the same either way: it widens `a.port`.
 - Should `f.type == ntohl(0x0800)` be narrowed as `htonl` and `bswap32` are? Here it isn't, since the answer for a swap to host order was to stay.
 - If the result of a wrongly sized swap goes straight into another swap, as in `ntohs(htonl(n))`, the edit changes the outer one, marked or not, and may uncover another finding. Should it change the inner one?
+- Should `a.port = htonl(0x12345)` get an edit that cuts the number to 16 bits, as `htonl(n)` does for a 32-bit `n`? Here it gets none, since the number or the field is then the likelier mistake.
 
 ## Rules that must always hold
 1. Arithmetic on a value in a foreign byte order is always flagged, whichever variables, branches, loops and calls brought it there.
 2. Copies, comparisons with zero and equality tests between values of the same order are never flagged.
 3. Every reported chain consists of real statements that together force the contradiction.
 4. Code that passes does the same on a little-endian machine as on a big-endian one.
-5. A suggested edit is accepted as input. A suggested swap gives the value the order that it needs. It goes where the wrong order hasn't yet met a right one, so that callers and branches that were right stay right.
+5. A suggested edit is accepted as input, unless it passes the limit on nesting. A suggested swap gives the value the order that it needs. It goes where the wrong order hasn't yet met a right one, so that callers and branches that were right stay right.
 6. Input that can't be understood is refused with its position. It never passes, and never crashes the command.
 7. A program that's right except for the size of one swap from host order, on a value in host order, gets one finding. It's called a wrongly sized swap, and its edit leaves nothing to report. The open questions have the exceptions.
 
