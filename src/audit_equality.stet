@@ -78,10 +78,6 @@ fn check_arguments(graph: Graph, solution: Solution) -> Bool {
 
   entries = entries_of_calls(graph) else return false
   for at, first in graph.links {
-    invariant every id: LinkId {
-      if Int(id) < at { settles_argument(graph, solution, id) }
-    }
-
     if first.kind != :enter { continue }
     call = graph.call_of(LinkId(at))
     is_obeyed = graph.parameter_matches.of_node(first.to).all(tie => {

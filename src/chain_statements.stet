@@ -92,12 +92,16 @@ proof fn a_covered_link_is_obeyed(graph: Graph, world: World, exhibit: Exhibit, 
   claim obeys(graph, world, id)
 
   if graph.sites[id].role is :summary(summary) {
+    // A summary is obeyed if its way in, its way out and its body are.
     a_kept_link_is_obeyed(graph, world, summary.entry)
+
+    // `covers` asks for the way out just as it does for the way in.
     a_kept_link_is_obeyed(graph, world, summary.exit.link)
     prove every step in graph.bodies[summary.body] { obeys(graph, world, step.link) } by {
       a_covered_link_is_obeyed(graph, world, exhibit, step.link)
     }
   } else {
+    // Any other link belongs to a statement that's shown.
     a_kept_link_is_obeyed(graph, world, id)
   }
 }

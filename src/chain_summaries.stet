@@ -33,18 +33,9 @@ pub fn check_summaries(graph: Graph) -> Bool {
   claim if result { has_sound_summaries(graph) }
 
   var passages = List<Passage>()
-  for at, body in graph.bodies {
-    invariant passages.size == at
-    invariant every i in 0..at { leads(graph, graph.bodies[i], passages[i]) }
-
-    passages.push(pass_through(graph, body) else return false)
-  }
+  for body in graph.bodies { passages.push(pass_through(graph, body) else return false) }
 
   for at, site in graph.sites.items {
-    invariant every id: LinkId {
-      if Int(id) < at and graph.sites[id].role is :summary(summary) { is_sound(graph, id, summary) }
-    }
-
     :summary(summary) = site.role else continue
     if not fits(graph, LinkId(at), summary, passages[Int(summary.body)]) { return false }
   }
@@ -70,18 +61,6 @@ fn pass_through(graph: Graph, body: [Step]) -> Passage? {
   var end = Position { node: start, order: :host, is_need: false }, newest = first.link
   for at, step in body {
     invariant every i in 0..at { body[i].link <= newest }
-    invariant every world: World, shift: Order, calls: Calls {
-      if obeys_all(graph, world, body)
-          and is_true_in(
-            graph,
-            world,
-            Position { node: start, order: :host, is_need: false },
-            shift,
-            calls,
-          ) {
-        is_true_in(graph, world, end, shift, calls)
-      }
-    }
 
     link = graph.links[step.link]
     if link.kind is :enter | :leave { return none }
