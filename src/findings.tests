@@ -129,3 +129,8 @@ test "each wrong operand of arithmetic or a store is reported, and nothing that'
     expect reported.all(at => wrong.any(use => use.at == at))
   }
 }
+
+test "a comment ends at a carriage return" {
+  expect complaints_in("# a note\rx = h.be + 1")
+    == ["`h.be` is big-endian, but arithmetic needs it in host order"]
+}
