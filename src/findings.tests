@@ -134,3 +134,14 @@ test "a comment ends at a carriage return" {
   expect complaints_in("# a note\rx = h.be + 1")
     == ["`h.be` is big-endian, but arithmetic needs it in host order"]
 }
+
+test "comments and the kind of line break make no difference to a report" (seed: u64) {
+  var rng = random.new(seed), annotated = ""
+  text = scribble(edit rng)
+  for line in text.lines() {
+    comment = ["", " # x = y", "// }"][rng.below(3)]
+    annotated.add("{line}{comment}{["\n", "\r\n", "\r"][rng.below(3)]}")
+  }
+
+  expect report_of(annotated) == report_of(text)
+}
