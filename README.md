@@ -37,7 +37,7 @@ Several files form one program, and with none it reads standard input. It exits 
 - **Types.** `u8`, `u16`, `u32` and `u64` are unmarked. `be16`, `le16` and `host16`, and the same with 32 or 64, are marked. Fields, parameters, results and variables can all be marked. A parameter or a variable can also be a record.
 - **Swaps** mean what they do in C: `ntohs`, `ntohl`, `htons`, `htonl`, and `be16toh`, `htobe16`, `le16toh`, `htole16` and `bswap16`, or the same with 32 or 64.
 - **Operators,** loosest first, are `&& ||`, then `== != < <= > >=`, then `+ - * / % & | ^ << >>`, then unary `- ~ !`. Numbers are unsigned, in decimal or `0x` hex.
-- A variable lasts until the end of its block, and `x: u16` alone starts at zero. Comments start with `#` or `//`. Line breaks and `;` between statements are optional.
+- A variable lasts until the end of its block, and `x: u16` alone starts at zero. Comments start with `#` or `//`, and end with the line, at LF, CR LF or CR. Line breaks and `;` between statements are optional.
 
 ## What's checked
 

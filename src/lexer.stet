@@ -36,7 +36,7 @@ pub data Token { kind: Kind, span: Span }
 // `text` ends where the file does, with a line break.
 pub type Lexer { text: [u8], at: Size }
 
-const blanks = ascii_set(" \t\r\n")
+const blanks = ascii_set(" \t\n")
 const word_bytes = ascii_set_where(c => c is 'a'..='z' | 'A'..='Z' | '0'..='9' | '_')
 
 pub fn Lexer.new(text: Str, file: Span) -> Lexer {

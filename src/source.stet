@@ -21,9 +21,10 @@ pub type Source {
 pub fn Source.new() -> Source { Source {} }
 
 // Bytes that aren't UTF-8 are replaced. They're only allowed in comments, which are never shown.
+// Each kind of line break becomes a line feed, so no other code has to know of the rest.
 pub fn Source.add_file(edit self, name: Str, contents: [u8]) {
   start = @text.size
-  @text.add(contents.utf8_lossy().trim_prefix("\u{feff}"))
+  @text.add(contents.utf8_lossy().trim_prefix("\u{feff}").replace("\r\n", "\n").replace("\r", "\n"))
   @text.push('\n')
   end = u32.of(@text.size) else fail TooLarge {}
   @files.push(File { name, span: Span { start: u32(start), end }, first_line: @line_starts.size })
@@ -72,7 +73,7 @@ test "lines and columns start again in each file" {
   source.add_file("b", "\u{feff}x\r\n  y\r\n")
   expect source.position_label(Span { start: 5, end: 6 }) == "a:2:2"
   expect source.position_label(Span { start: 9, end: 10 }) == "b:1:1"
-  expect source.position_label(Span { start: 14, end: 15 }) == "b:2:3"
+  expect source.position_label(Span { start: 13, end: 14 }) == "b:2:3"
 }
 
 test "a quotation is one line with no comments" {
