@@ -109,6 +109,19 @@ test "a routine that nothing calls has to make sense for some order" {
     == ["`x` is big-endian, but arithmetic needs it in host order"]
 }
 
+test "a helper isn't called from outside because it comes before its recursive caller" {
+  clear = "routine clear(h: H, x: u16) \{ h.be = x; h.n = x }"
+  walk = "routine walk(h: H) \{ clear(h, 0); if h.n \{ walk(h) } }"
+  expect complaints_with(each(clear + walk, walk + clear), "") == []
+}
+
+test "a mistake in routines that only call each other is found whichever comes first" {
+  ping = "routine ping(h: H, x: u16) \{ h.be = x; y = x + 1; pong(h) }"
+  pong = "routine pong(h: H) \{ ping(h, 0) }"
+  expect complaints_with(each(ping + pong, pong + ping), "")
+    == ["`x` is big-endian, but arithmetic needs it in host order"]
+}
+
 test "a zero that's passed to a routine is just another argument" {
   expect complaints_with("routine g(a: u16, b: u32) -> u8 \{ return a == b }", "g(h.le, 0)")
     == ["`a` is little-endian, but changing its width to 32 bits needs it in host order"]
