@@ -122,6 +122,37 @@ test "a mistake in routines that only call each other is found whichever comes f
     == ["`x` is big-endian, but arithmetic needs it in host order"]
 }
 
+type Routine = u8 where it < 4
+
+fn leads_to(calls: [(Routine, Routine)], from: Int, to: Int) -> Bool {
+  var reached = Set.of([from])
+  for _ in calls {
+    for (caller, callee) in calls {
+      if reached.has(caller) { reached.add(callee) }
+    }
+  }
+
+  reached.has(to)
+}
+
+// Each routine is only right for a zero, which is all that the others pass it.
+test "a routine is called from outside if it leads back to all its callers" (
+  calls: List<(Routine, Routine)>,
+) {
+  routines = [0, 1, 2, 3]
+  lines = routines.map(routine => {
+    made = calls.filter(call => call.0 == routine).map(call => "r{call.1}(h, 0)")
+    "routine r{routine}(h: H, x{routine}: u16) \{ {made.join("; ")} h.be = x{routine}; h.n = x{routine} }"
+  })
+
+  from_outside = routines.filter(routine => {
+    routines.all(other => not leads_to(calls, other, routine) or leads_to(calls, routine, other))
+  })
+
+  expect complaints_with(lines.join("\n"), "")
+    == from_outside.map(routine => "`x{routine}` is big-endian, but `h.n` needs it in host order")
+}
+
 test "a zero that's passed to a routine is just another argument" {
   expect complaints_with("routine g(a: u16, b: u32) -> u8 \{ return a == b }", "g(h.le, 0)")
     == ["`a` is little-endian, but changing its width to 32 bits needs it in host order"]
