@@ -2,6 +2,7 @@
 // so a variable can hold different orders at different times.
 part lower_branches, lower_calls, lower_declarations, lower_expressions, lower_widths
 
+import graph as graphs
 import ./graph { CallId, Graph, Label, LabelKind, NodeId, Role, Site, host_node, zero_node }
 import ./order { Order, Swap, Width }
 import ./source { InputError, Source, Span }

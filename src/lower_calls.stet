@@ -80,24 +80,23 @@ fn Lowering.new_call(edit self) -> CallId {
   CallId(@call_count)
 }
 
-// Code outside the input calls the routines that the input never does. After those, it calls enough
-// of the rest to reach any that only call each other.
+// Code outside the input calls the routines that the input never does. Routines that lead to each
+// other count as one group, and if nothing else calls the group, any of them may be the way in.
 fn Lowering.add_outside_calls(edit self) {
-  var is_called = List.filled(@routines.size, false)
-  for _, signature in @routines {
-    for callee in signature.callees { is_called[callee] = true }
+  calls = graphs.Graph.filled_by(@routines.size, (edges, caller) => {
+    for callee in @routines.value_at(caller).callees { edges.add(callee) }
+  })
+
+  groups = calls.strongly_connected_components()
+  var is_called = List.filled(groups.count, false)
+  for caller, group in groups.labels {
+    for callee in calls.successors(caller) {
+      if groups.labels[callee] != group { is_called[groups.labels[callee]] = true }
+    }
   }
 
-  var is_reached = List.filled(@routines.size, false)
-  for root in List.filled_by(@routines.size, at => at).sorted_by(at => is_called[at]) {
-    if is_reached[root] { continue }
-    @call_from_outside(root)
-    var pending: List<Size> = [root]
-    while pending.pop() is some(routine) {
-      if not replace(edit is_reached[routine], true) {
-        pending.extend(@routines.value_at(routine).callees)
-      }
-    }
+  for routine, group in groups.labels {
+    if not is_called[group] { @call_from_outside(routine) }
   }
 }
 
