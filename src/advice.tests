@@ -157,6 +157,12 @@ test "it says so when a number wouldn't fit" {
     == ["no one swap will do, since `0x12345` doesn't fit in 16 bits"]
 }
 
+test "an edit doesn't run into the word next to it" {
+  expect mended("h.n = ntohs(h.n)x = h.n") == "needless: h.n = h.n x = h.n"
+  expect mended("} routine g(h: H) -> be16 \{ return(h.n + 1) * 2")
+    == "missing: } routine g(h: H) -> be16 \{ return htobe16((h.n + 1) * 2)"
+}
+
 test "every suggestion is valid code" (seed: u64) {
   var text = samples.generate(seed).text()
   for _ in 0..20 {
