@@ -19,6 +19,35 @@ test "every edit is accepted as input" (seed: u64) {
   }
 }
 
+fn is_in_word(byte: u8) -> Bool { byte.is_letter() or byte.is_digit() }
+
+// Drops every blank but those that keep two words apart.
+fn squeezed(text: Str) -> Text {
+  var tight = ""
+  for word in text.words() {
+    if tight.bytes.last() is some(last) and is_in_word(last) and is_in_word(word[0]) {
+      tight.push(' ')
+    }
+
+    tight.add(word)
+  }
+
+  tight
+}
+
+fn squeezed_after_each_edit(text: Str) -> List<Text?> {
+  lines_with(report_of(text), "  fix: at in:")
+    .map(suggestion => { edited(text, suggestion).map(mended => squeezed(mended)) })
+}
+
+test "an edit has the same effect however tightly the code is written" (seed: u64) {
+  var rng = random.new(seed)
+  for _ in 0..10 {
+    text = scribble(edit rng)
+    expect squeezed_after_each_edit(squeezed(text)) == squeezed_after_each_edit(text)
+  }
+}
+
 // `at` is where the finding points, and `routine_start` is that of the routine that's edited.
 data Outcome { finding: Text, at: Int, routine_start: Int, uses: Set<lockstep.Use> }
 
