@@ -6,6 +6,7 @@ part advice_legs
 
 import ./evidence { Evidence, Hop, Side }
 import ./graph { BodyId, Graph, Link, LinkId, NodeId, Site }
+import ./lexer { word_bytes }
 import ./order { Order, Width, swap_name }
 import ./solver { FactId, Solution }
 import ./source { Source, Span }
@@ -39,6 +40,24 @@ pub fn Advisor.new(source: Source, graph: Graph, solution: Solution) -> Advisor 
 }
 
 pub fn Advisor.advise(self, evidence: Evidence) -> Advice {
+  claim if result.mistake == :wrong_size { @graph.sites.get(evidence.link)?.role == :resize_check }
+
+  advice = @choose(evidence)
+  Advice { ..advice, fix: advice.fix.map(fix => @kept_apart(fix)) }
+}
+
+// Adds a blank where the edit would run into the word next to it, as in `return(n + 1) * 2`.
+fn Advisor.kept_apart(self, fix: Fix) -> Fix {
+  (before, after) = (@source.text[..fix.span.start], @source.text[fix.span.end..])
+  code = fix.replacement
+  Fix { ..fix, replacement: "{blank_between(before, code)}{code}{blank_between(code, after)}" }
+}
+
+fn blank_between(first: Str, second: Str) -> Str {
+  if word_bytes.has(first[first.size - 1]) and word_bytes.has(second[0]) { " " } else { "" }
+}
+
+fn Advisor.choose(self, evidence: Evidence) -> Advice {
   claim if result.mistake == :wrong_size { @graph.sites.get(evidence.link)?.role == :resize_check }
 
   (link, site) = (@graph.links[evidence.link], @graph.sites[evidence.link])

@@ -37,7 +37,7 @@ pub data Token { kind: Kind, span: Span }
 pub type Lexer { text: [u8], at: Size }
 
 const blanks = ascii_set(" \t\n")
-const word_bytes = ascii_set_where(c => c is 'a'..='z' | 'A'..='Z' | '0'..='9' | '_')
+pub const word_bytes = ascii_set_where(c => c is 'a'..='z' | 'A'..='Z' | '0'..='9' | '_')
 
 pub fn Lexer.new(text: Str, file: Span) -> Lexer {
   from text
