@@ -53,6 +53,7 @@ test mended {
   "x = htonl(h.n); if x \{ x = h.n32 } y = x + 1" => "needless: x: u32 = h.n; if x \{ x = h.n32 } y = x + 1"
   "x = ntohl(h.be); y = x; z = y == 0x12345"      => "wrong_size: x: u32 = be16toh(h.be); y = x; z = y == 0x12345"
   "x = ntohl(h.be) + h.n32 == 0x12345"            => "wrong_size: x = be16toh(h.be) + h.n32 == 0x12345"
+  "x = ntohl(h.be); y = x * x == 100000"          => "wrong_size: x: u32 = be16toh(h.be); y = x * x == 100000"
   "h.be = htonl(0xffff)"                          => "wrong_size: h.be = htobe16(0xffff)"
   "x = ntohs(h.n + 1) * 2"                        => "needless: x = (h.n + 1) * 2"
   "h.be2 = ntohs(h.be)"                           => "needless: h.be2 = h.be"
