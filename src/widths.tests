@@ -1,0 +1,67 @@
+// An edit to a swap can change the width of each variable that has no declaration and gets its
+// width from that swap, by any run of copies and arithmetic. These programs are made of such runs.
+import random
+import ./helpers { analyze, edited, in_routine, lines_with, report_of }
+import ./source { InputError }
+
+// Each of these is too wide, too narrow or needless.
+const slips: List<Text> = [
+  "ntohl(h.be)", "le64toh(h.le)", "be64toh(h.wide)", "ntohs(h.wide)", "htonl(h.n)", "htons(h.byte)",
+  "htons(h.n32)", "htonl(5)",
+]
+
+const operands: List<Text> = ["h.byte", "h.n", "h.n32", "5", "0x300", "0x12345", "0x123456789"]
+const foreign_fields: List<Text> = ["h.be", "h.le", "h.wide"]
+
+// The variables so far are x0 up to the one before `count`.
+type Writer { rng: random.Rng, count: Int = 1 }
+
+fn Writer.pick(edit self, choices: [Text]) -> Text { choices[@rng.below(choices.size)] }
+
+fn Writer.variable(edit self) -> Text { "x{@rng.below(@count)}" }
+
+fn Writer.operand(edit self) -> Text {
+  if @rng.chance(0.6) { @variable() } else { @pick(operands) }
+}
+
+fn Writer.term(edit self) -> Text {
+  if @rng.chance(0.5) { @operand() } else { "{@operand()} * {@term()}" }
+}
+
+fn Writer.statement(edit self) -> Text {
+  match @rng.below(6) {
+    0 | 1 => {
+      value = @term()
+      @count += 1
+      "x{@count - 1} = {value}"
+    }
+    2 => "{@variable()} = {@term()}"
+    3 => "{@variable()} = {@pick(foreign_fields)}"
+    else => "if {@term()} == {@term()} \{}"
+  }
+}
+
+// Returns a program that's accepted as input.
+fn draw(edit rng: random.Rng) -> Text {
+  loop {
+    var writer = Writer { rng: random.new(u64(rng.below(1 << 48))) }
+    var statements = "x0 = {writer.pick(slips)}"
+    if rng.chance(0.3) { statements.add(" + {writer.pick(operands)}") }
+    for _ in 0..=rng.below(4) { statements.add("\n{writer.statement()}") }
+    text = in_routine(statements)
+    _ = analyze(text) catch _ { continue }
+    return text
+  }
+}
+
+test "an edit leaves room for every number, however a variable gets its width" (seed: u64) {
+  var rng = random.new(seed)
+  for _ in 0..50 {
+    text = draw(edit rng)
+    for suggestion in lines_with(report_of(text), "  fix: at in:") {
+      _ = analyze(try edited(text, suggestion)) catch InputError(e) {
+        panic("{e.message}, after {suggestion} in:\n{text}")
+      }
+    }
+  }
+}
