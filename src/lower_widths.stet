@@ -19,7 +19,7 @@ fn Sizer.of_swap(swap: Span, width: Width, operand: Value) -> Sizer? {
   }
 }
 
-// Arithmetic is as wide as its widest operand.
+// Arithmetic is as wide as its widest operand. Both may get their widths from the same swap.
 fn sizer_of_arithmetic(first: Value, second: Value) -> Sizer? {
   (widest, other) = if wider(first.width, second.width) == first.width {
     (first, second)
@@ -28,7 +28,13 @@ fn sizer_of_arithmetic(first: Value, second: Value) -> Sizer? {
   }
 
   sizer = try widest.sizer
-  Sizer { ..sizer, width_without: wider(sizer.width_without, other.width), number: none }
+  other_width = if other.sizer is some(own) and own.swap == sizer.swap {
+    own.width_without
+  } else {
+    other.width
+  }
+
+  Sizer { ..sizer, width_without: wider(sizer.width_without, other_width), number: none }
 }
 
 // A variable with no declaration takes its width from `value`.
