@@ -91,6 +91,14 @@ test "a fix that other code would notice says so" {
     .contains("replace `h.be` with `be16toh(h.be)`, and check the variable's other uses\n")
 }
 
+test "an edit that widens a variable says so if it's later given a foreign value" {
+  expect fixes_with("", "x = ntohs(h.wide); x = htons(x + 1); h.be = x") == [
+    "at in:2:5, replace `ntohs(h.wide)` with `be32toh(h.wide)`, and check the variable's other uses",
+  ]
+  expect fixes_with("", "x = ntohs(h.wide); x = ntohs(h.be); h.n = x")
+    == ["at in:2:5, replace `ntohs(h.wide)` with `be32toh(h.wide)`"]
+}
+
 test "a parameter from outside is swapped before the branch" {
   text = in_routine("") + "routine g(h: H, x: u16) \{ h.be = x; if h.n \{ x = 1 } y = x + 1 }"
   fixed = with_fix(text, try (try first_advice(text)).fix)
