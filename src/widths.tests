@@ -65,3 +65,22 @@ test "an edit leaves room for every number, however a variable gets its width" (
     }
   }
 }
+
+// The lines that have a finding.
+fn wrong_lines(text: Str) -> List<Text> {
+  lines_with(report_of(text), "in:").map(line => "{line.cut(':').0}")
+}
+
+test "an edit that changes a width leaves the right lines right, or gives a warning" (seed: u64) {
+  var rng = random.new(seed)
+  for _ in 0..50 {
+    text = draw(edit rng)
+    were_wrong = wrong_lines(text)
+    for suggestion in lines_with(report_of(text), "  fix: at in:2:") {
+      if suggestion.ends_with("check the variable's other uses") { continue }
+      if not wrong_lines(try edited(text, "2:{suggestion}")).all(line => were_wrong.has(line)) {
+        panic("{suggestion}\nbreaks what was right in:\n{text}")
+      }
+    }
+  }
+}
