@@ -25,6 +25,7 @@
 - A swap that's written in an equality test and is wider than the other side is wrongly sized, and the edit narrows it, if its operand is no wider than that side or is a number that fits. Arithmetic on plain numbers isn't worked out, so it never counts as fitting. If the other side is a swap that's too narrow for its own operand, that one is blamed instead.
 - If dropping or narrowing a swap would leave a number that doesn't fit, as in `a.port = htonl(0x12345)`, no edit is suggested, and the finding names the number.
 - If a variable gets its width from such a swap and needs that width, the edit declares it, so `x = htons(80)` becomes `x: u16 = 80`.
+- If an edit widens a variable that's later given a foreign value, it warns of the variable's other uses. Where several swaps would each widen it, the one with the widest operand gets the warning.
 - No edit is suggested in code that its chain runs twice, since it could undo itself. If that's a swap in a loop, as in `while x { x = ntohs(x); h.n = x }`, the finding says to move it out.
 - A routine that a wrong value comes out of is only edited where the value is needed in just one order. Otherwise the edit goes in the caller, or there's none. If a loop repeats a swap by calling a routine, the finding says to move that call out.
 - If both sides of an equality test can have several orders, the edit goes no further in than the outermost caller that supplies one of them.

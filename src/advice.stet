@@ -19,7 +19,8 @@ pub table Mistake | title: Str {
   wrong_size      | "wrongly sized swap"
 }
 
-// `is_shared` says that the edit changes a variable that's also needed in its present order.
+// `is_shared` says that the edit changes a variable that's also needed in its present order, or
+// at its present width.
 pub data Fix { span: Span, replacement: Text, is_shared: Bool = false }
 
 // Why no one edit would mend a contradiction.
@@ -33,10 +34,19 @@ pub type Advisor {
   graph: read Graph,
   solution: read Solution,
   kept_swaps: Map<FactId, Width>,
+  // The swaps that give a variable the width that a foreign value in it relies on.
+  shared_swaps: Set<Span>,
 }
 
 pub fn Advisor.new(source: Source, graph: Graph, solution: Solution) -> Advisor {
-  Advisor { source, graph, solution, kept_swaps: find_kept_swaps(graph, solution) }
+  var shared_swaps = Set<Span>()
+  for (swap, value) in graph.later_values {
+    if Order.all.any(order => order != :host and solution.held(value).has(order)) {
+      shared_swaps.add(swap)
+    }
+  }
+
+  Advisor { source, graph, solution, kept_swaps: find_kept_swaps(graph, solution), shared_swaps }
 }
 
 pub fn Advisor.advise(self, evidence: Evidence) -> Advice {
@@ -306,7 +316,7 @@ fn Advisor.rewrite(
   fix = Fix { span: swap.to, replacement }
   if from != to and width == swap.width { return Advice { mistake, fix } }
   match @graph.width_uses.get(swap.to) {
-    none => Advice { mistake, fix }
+    none => Advice { mistake, fix: Fix { ..fix, is_shared: @shared_swaps.has(swap.to) } }
     some(:variable) => Advice { mistake, fix: @with_declaration(swap, fix) }
     some(:misfit(number, room)) => Advice { mistake, fix: none, obstacle: :misfit(number, room) }
   }

@@ -94,6 +94,9 @@ pub type Graph {
   pub readonly uneven_swaps: Map<NodeId, UnevenSwap> = Map(),  // The key is the swap's result.
   pub readonly bodies: List<List<Step>> = [],
   pub width_uses: Map<Span, WidthUse> = Map(),  // The key is the swap's code.
+  // Swaps that are narrower than their operands, each with a value that's later put in a variable
+  // which gets its width from it.
+  pub later_values: List<(Span, NodeId)> = [],
   pub labels: List<Label> = [],
   // What the search for summaries found, for the audit to check: the parameters of its own routine
   // that flow to each node, and those that each parameter meets at a match.

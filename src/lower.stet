@@ -26,7 +26,9 @@ type Lowering {
   current: Size = 0,
   variables: Map<Str, Slot> = Map(),
   statement: Span = Span { start: 0, end: 0 },
-  sizers: Map<Str, Sizer> = Map(),  // These are for the variables that get a width from a swap.
+  // These are for the variables that get a width from a swap.
+  sizers: Map<Str, Sizer> = Map(),
+  cuts: Map<Str, Cut> = Map(),
 }
 
 pub fn lower(source: Source, program: Program) -> Graph {
@@ -93,7 +95,7 @@ fn Lowering.assign(edit self, name: Span, value: Value) {
     @declare_like(name, value)
     @note_first_value(name, value)
   } else {
-    @note_room_for(@sizers.get(spelling(@text, name)), value)
+    @note_later_value(name, value)
   }
 
   slot = @variable(name)
@@ -142,6 +144,7 @@ fn Lowering.add_variable(edit self, name: Span, slot: Slot) {
   if @variables.has(spelling(@text, name)) { fail @error(name, "is already declared") }
   @variables[spelling(@text, name)] = slot
   @sizers.swap_remove(spelling(@text, name))
+  @cuts.swap_remove(spelling(@text, name))
 }
 
 fn Lowering.variable(self, name: Span) -> Slot {

@@ -2,7 +2,14 @@
 part of lower
 
 // An expression's result. A plain number has no width until it's put somewhere.
-data Value { node: NodeId, span: Span, width: Width?, literal: u64? = none, sizer: Sizer? = none }
+data Value {
+  node: NodeId,
+  span: Span,
+  width: Width?,
+  literal: u64? = none,
+  sizer: Sizer? = none,
+  cut: Cut? = none,
+}
 
 // Whether this is a number such as 0 or 0xffff, whose bytes read the same both ways.
 fn Value.suits_every_order(self) -> Bool {
@@ -28,7 +35,10 @@ fn Lowering.value(edit self, expression: Expression) -> Value {
         literal: number,
       }
     }
-    :variable => Value { ..@read(@variable(span), span), sizer: @sizers.get(spelling(@text, span)) }
+    :variable => {
+      name = spelling(@text, span)
+      Value { ..@read(@variable(span), span), sizer: @sizers.get(name), cut: @cuts.get(name) }
+    }
     :load(access) => @read(@field(access), span)
     :call(name, arguments) => @call(name, arguments, span) else fail @error(name, "has no result")
     :arithmetic(operands) => @arithmetic(operands, span)
@@ -69,7 +79,13 @@ fn Lowering.swap(edit self, swap: Swap, argument: Expression, span: Span) -> Val
   }
 
   node = @graph.add_swap(fitted.node, operand.least_width() else swap.width, site)
-  Value { node, span, width: swap.width, sizer: Sizer.of_swap(span, swap.width, operand) }
+  Value {
+    node,
+    span,
+    width: swap.width,
+    sizer: Sizer.of_swap(span, swap.width, operand),
+    cut: Cut.of_swap(span, swap.width, operand),
+  }
 }
 
 fn Lowering.arithmetic(edit self, operands: [Expression], span: Span) -> Value {
@@ -78,6 +94,7 @@ fn Lowering.arithmetic(edit self, operands: [Expression], span: Span) -> Value {
     value = @value(operand)
     @link(value, host_node, span, :arithmetic)
     total.sizer = sizer_of_arithmetic(total, value)
+    total.cut = deeper_cut(total.cut, value.cut)
     total.width = wider(total.width, value.width)
   }
 

@@ -1,5 +1,6 @@
 // Notes where a program relies on the width that a swap gives its operand. Dropping or narrowing
-// such a swap could cut a value short, or leave input that's refused.
+// such a swap could cut a value short, or leave input that's refused. Widening one could change the
+// width of a foreign value.
 part of lower
 
 // The swap that gives a value its width, and what the value would be without it.
@@ -39,9 +40,21 @@ fn sizer_of_arithmetic(first: Value, second: Value) -> Sizer? {
 
 // A variable with no declaration takes its width from `value`.
 fn Lowering.note_first_value(edit self, name: Span, value: Value) {
+  if value.cut is some(cut) and value.width is some(width) and width < cut.operand_width {
+    @cuts[spelling(@text, name)] = cut
+  }
+
   sizer = value.sizer else return
   if sizer.width_without is none { @graph.width_uses[sizer.swap] = :variable }
   @sizers[spelling(@text, name)] = Sizer { ..sizer, number: none, is_in_variable: true }
+}
+
+// A variable that already has its width is given `value`.
+fn Lowering.note_later_value(edit self, name: Span, value: Value) {
+  @note_room_for(@sizers.get(spelling(@text, name)), value)
+  if @cuts.get(spelling(@text, name)) is some(cut) {
+    @graph.later_values.push((cut.swap, value.node))
+  }
 }
 
 // Something that gets its width from `sizer` has to have room for `value`.
@@ -61,4 +74,17 @@ fn Lowering.note_destination(edit self, value: Value, width: Width?) {
   if width is some(bits) and number.bit_width() > bits {
     @graph.width_uses[swap] = :misfit(span, bits)
   }
+}
+
+// A swap that's narrower than its operand. Without it, a value would be as wide as that operand.
+data Cut { swap: Span, operand_width: Width }
+
+fn Cut.of_swap(swap: Span, width: Width, operand: Value) -> Cut? {
+  operand_width = try operand.width
+  if operand_width > width { Cut { swap, operand_width } } else { none }
+}
+
+fn deeper_cut(first: Cut?, second: Cut?) -> Cut? {
+  (some(a), some(b)) = (first, second) else return first else second
+  if b.operand_width > a.operand_width { b } else { a }
 }

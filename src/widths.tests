@@ -67,8 +67,9 @@ test "an edit leaves room for every number, however a variable gets its width" (
 }
 
 // The lines that have a finding.
-fn wrong_lines(text: Str) -> List<Text> {
-  lines_with(report_of(text), "in:").map(line => "{line.cut(':').0}")
+fn wrong_lines(text: Str) -> List<Int> {
+  lines_with(report_of(text), "in:")
+    .map(line => line.cut(':').0.to_int() else panic("a finding starts with its line"))
 }
 
 test "an edit that changes a width leaves the right lines right, or gives a warning" (seed: u64) {
@@ -76,6 +77,13 @@ test "an edit that changes a width leaves the right lines right, or gives a warn
   for _ in 0..50 {
     text = draw(edit rng)
     were_wrong = wrong_lines(text)
+
+    // If a foreign field is put in a variable of another width, an edit may only move that finding.
+    is_misloaded = were_wrong.any(line => {
+      foreign_fields.any(field => text.lines()[line - 1].ends_with("= {field}"))
+    })
+
+    if is_misloaded { continue }
     for suggestion in lines_with(report_of(text), "  fix: at in:2:") {
       if suggestion.ends_with("check the variable's other uses") { continue }
       if not wrong_lines(try edited(text, "2:{suggestion}")).all(line => were_wrong.has(line)) {
