@@ -132,6 +132,18 @@ test "a routine isn't edited for one caller if another needs its result as it is
     == ["no one swap will do, so give the value the same order on every path"]
 }
 
+const sometimes_swaps = "routine g(h: H, x: u16) -> u16 \{ if h.byte \{ x = ntohs(x) } return x }"
+
+test "an edit to an argument says so if another path needs it as it is" {
+  expect fixes_with(sometimes_swaps, "h.n = g(h, h.be)")
+    == ["at in:2:12, replace `h.be` with `be16toh(h.be)`, and check the variable's other uses"]
+}
+
+test "an edit doesn't pile a swap on a swap to move a finding to another path" {
+  no_edit = "no one swap will do, so give the value the same order on every path"
+  expect fixes_with(sometimes_swaps, "h.wide = g(h, be16toh(h.be))") == [no_edit, no_edit]
+}
+
 test "a routine isn't edited because a loop calls it" {
   expect fixes_with(routines, "h.n = decode(h.be); x = h.n; while x < 9 \{ x = decode(x) }")
     == ["no one swap will do, so move `decode(x)` out of the loop"]
