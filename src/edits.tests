@@ -1,6 +1,6 @@
 // Makes each edit that a report suggests, as the report words it, and looks at the outcome.
 import random
-import ./helpers { analyze, edited, in_routine, lines_with, offset_of, report_of }
+import ./helpers { analyze, complaints, edited, in_routine, lines_with, offset_of, report_of }
 import ./lockstep
 import ./scribbles { scribble }
 import ./source { InputError }
@@ -132,4 +132,53 @@ test "each wrong caller or branch gets an edit, and the right ones are left alon
     is_wrong = sources.get(at - 2) is some(source) and source != needed
     expect (line != before[at]) == is_wrong
   }
+}
+
+// How a value is swapped on only some of its ways to a store.
+table Fork  | code: Str {
+  branch    | "x = VALUE; if h.byte \{ x = SWAP(x) } PLACE = x"
+  lap       | "x = VALUE; while h.byte \{ x = SWAP(x) } PLACE = x"
+  callee    | "PLACE = g(h, VALUE) } routine g(h: H, x: TYPE) -> TYPE \{ if h.byte \{ x = SWAP(x) } return x"
+  relayed   | "k(h, VALUE) } routine k(h: H, x: TYPE) \{ g(h, x) } routine g(h: H, x: TYPE) \{ if h.byte \{ x = SWAP(x) } PLACE = x"
+  recursion | "g(h, VALUE) } routine g(h: H, x: TYPE) \{ PLACE = x; if h.byte \{ g(h, SWAP(x)) }"
+}
+
+fn Fork.text(self, type_name: Str, value: Str, swap: Str, place: Str) -> Text {
+  in_routine(
+    @code
+      .replace("TYPE", type_name)
+      .replace("VALUE", value)
+      .replace("SWAP", swap)
+      .replace("PLACE", place)
+  )
+}
+
+test "an edit that only moves a finding to another path gives a warning" {
+  (value, place) = (each("h.be", "h.le", "h.n", "h.u"), each("h.be2", "h.le", "h.n"))
+  text = each(Fork.all).text("u16", value, each("ntohs", "htole16", "bswap16"), place)
+  count = complaints(text).size
+  for suggestion in lines_with(report_of(text), "  fix: at in:") {
+    expect suggestion.ends_with("check the variable's other uses")
+      or complaints(try edited(text, suggestion)).size < count
+  }
+}
+
+test "making one edit after another comes to an end" {
+  (type_name, value) = each(
+    ("u16", "h.be"),
+    ("u16", "h.n"),
+    ("u16", "h.u"),
+    ("u32", "h.wide"),
+    ("u32", "h.n32"),
+    ("u32", "h.w"),
+  )
+  swap = each("ntohs", "bswap16", "htonl", "htole64")
+  var text = each(Fork.all).text(type_name, value, swap, each("h.be2", "h.n", "h.wide"))
+  for _ in 0..10 {
+    if lines_with(report_of(text), "  fix: at in:") is [first, ..] {
+      text = try edited(text, first)
+    }
+  }
+
+  expect lines_with(report_of(text), "  fix: at in:") == []
 }
