@@ -26,6 +26,7 @@
 - If dropping or narrowing a swap would leave a number that doesn't fit, as in `a.port = htonl(0x12345)`, no edit is suggested, and the finding names the number.
 - If a variable gets its width from such a swap and needs that width, the edit declares it, so `x = htons(80)` becomes `x: u16 = 80`.
 - If an edit widens a variable that's later given a foreign value, it warns of the variable's other uses. Where several swaps would each widen it, the one with the widest operand gets the warning.
+- An edit to an assignment or an argument warns of the variable's other uses if the value is needed in several orders. If that statement already swaps the value, there's no edit, since the next one would only undo it.
 - No edit is suggested in code that its chain runs twice, since it could undo itself. If that's a swap in a loop, as in `while x { x = ntohs(x); h.n = x }`, the finding says to move it out.
 - A routine that a wrong value comes out of is only edited where the value is needed in just one order. Otherwise the edit goes in the caller, or there's none. If a loop repeats a swap by calling a routine, the finding says to move that call out.
 - If both sides of an equality test can have several orders, the edit goes no further in than the outermost caller that supplies one of them.

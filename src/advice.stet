@@ -36,6 +36,7 @@ pub type Advisor {
   kept_swaps: Map<FactId, Width>,
   // The swaps that give a variable the width that a foreign value in it relies on.
   shared_swaps: Set<Span>,
+  shared_arguments: Set<LinkId>,
 }
 
 pub fn Advisor.new(source: Source, graph: Graph, solution: Solution) -> Advisor {
@@ -46,7 +47,14 @@ pub fn Advisor.new(source: Source, graph: Graph, solution: Solution) -> Advisor 
     }
   }
 
-  Advisor { source, graph, solution, kept_swaps: find_kept_swaps(graph, solution), shared_swaps }
+  Advisor {
+    source,
+    graph,
+    solution,
+    kept_swaps: find_kept_swaps(graph, solution),
+    shared_swaps,
+    shared_arguments: find_shared_arguments(graph, solution),
+  }
 }
 
 pub fn Advisor.advise(self, evidence: Evidence) -> Advice {
@@ -253,17 +261,25 @@ fn Advisor.swap_at_load(self, legs: [Leg], difference: Order) -> Fix? {
   @insert(load, :host)
 }
 
-// Finds the last point at which the wrong order hasn't yet met the right one.
+// Finds the last point at which the wrong order hasn't yet met the right one. If the value is
+// needed there in several orders, a swap moves the finding to another use, and a second would move
+// it back.
 fn Advisor.swap_before_join(self, legs: [Leg], difference: Order) -> Fix? {
   calls = calls_around(legs)
   for at, leg in reverse legs {
     if calls[at] is not none and not @needs_one(leg.link.to) { continue }
-    if @holds_one(leg.link.from) and @insert(leg, leg.before.swapped(difference)) is some(fix) {
-      return fix
-    }
+    if not @holds_one(leg.link.from) { continue }
+    fix = @insert(leg, leg.before.swapped(difference)) else continue
+    if leg.is_shared and is_swapped_in_last_statement(legs[..=at]) { return none }
+    return Fix { ..fix, is_shared: leg.is_shared }
   }
 
   none
+}
+
+fn is_swapped_in_last_statement(legs: [Leg]) -> Bool {
+  statement = legs[legs.size - 1].site.statement
+  legs.any(leg => leg.site.role is :swap(_) and leg.site.statement == statement)
 }
 
 // A parameter from outside can reach a join with no expression on the way, so it takes a statement.
@@ -290,11 +306,7 @@ fn Advisor.insert(self, leg: Leg, wanted: Order) -> Fix? {
     else => converted(operand, leg.before, wanted, site.width)
   }
 
-  Fix {
-    span: site.from,
-    replacement,
-    is_shared: site.role == :assignment and not @needs_one(leg.link.to),
-  }
+  Fix { span: site.from, replacement }
 }
 
 // Replaces a swap with the one that leads between these orders, or removes it if they're the same.

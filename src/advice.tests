@@ -139,6 +139,12 @@ test "an edit to an argument says so if another path needs it as it is" {
     == ["at in:2:12, replace `h.be` with `be16toh(h.be)`, and check the variable's other uses"]
 }
 
+test "an edit to an argument gives no warning for what other calls need" {
+  routine = "routine g(a: u16, b: u16) -> u16 \{ if a \{ return a } return b }"
+  expect fixes_with(routine, "h.be = g(h.be, h.be); h.n = g(h.n, h.le)")
+    == ["at in:2:36, replace `h.le` with `le16toh(h.le)`"]
+}
+
 test "an edit doesn't pile a swap on a swap to move a finding to another path" {
   no_edit = "no one swap will do, so give the value the same order on every path"
   expect fixes_with(sometimes_swaps, "h.wide = g(h, be16toh(h.be))") == [no_edit, no_edit]

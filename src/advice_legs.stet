@@ -2,8 +2,9 @@
 part of advice
 
 // A flow that brings a value to the failed match, with its order on the way in and out. If the
-// chain runs its code again, an edit there could undo itself.
-data Leg { link: Link, site: Site, before: Order, after: Order, is_repeated: Bool }
+// chain runs its code again, an edit there could undo itself. If it's shared, the value is needed
+// in several orders from there on.
+data Leg { link: Link, site: Site, before: Order, after: Order, is_repeated: Bool, is_shared: Bool }
 
 // Returns the flows since the side last left a place. An edit to a hop that both sides share would
 // change them both, so those are left out.
@@ -21,10 +22,43 @@ fn Advisor.last_flows(self, side: Side, shared_hops: Int) -> [Hop] {
 fn Advisor.legs(self, flows: [Hop], repeated: Set<LinkId>) -> List<Leg> {
   flows.map(hop => {
     (link, site) = (@graph.links[hop.step.link], @graph.sites[hop.step.link])
-    is_repeated =
-      repeated.has(if site.role is :summary(summary) { summary.entry } else { hop.step.link })
-    Leg { link, site, before: hop.order.swapped(link.swap), after: hop.order, is_repeated }
+    id = if site.role is :summary(summary) { summary.entry } else { hop.step.link }
+    is_argument = site.role is :argument(_) | :summary(_)
+    Leg {
+      link,
+      site,
+      before: hop.order.swapped(link.swap),
+      after: hop.order,
+      is_repeated: repeated.has(id),
+      is_shared: if is_argument { @shared_arguments.has(id) } else { not @needs_one(link.to) },
+    }
   })
+}
+
+// Finds the arguments that their own call needs in several orders. A parameter's needs won't tell,
+// since they include those of every other call.
+fn find_shared_arguments(graph: Graph, solution: Solution) -> Set<LinkId> {
+  var last_needs = Map<LinkId, Order>(), shared = Set<LinkId>()
+  for id: LinkId, link in graph.links {
+    // Each argument at an end of this link, and whether the link leads to it.
+    ends: List<(LinkId, Bool)> = match graph.sites[id].role {
+      :argument(_) => [(id, false)]
+      :summary(summary) if link.kind == :flow => [(summary.entry, false)]
+      :summary(summary) => [(summary.entry, false), (summary.exit.link, true)]
+      else => continue
+    }
+
+    for (argument, is_forward) in ends {
+      solution.each_fact(link.end(not is_forward), (_, belief) => {
+        need = solver.carry(belief, link, is_forward) else return
+        if last_needs.put(argument, need.order) is some(other) and other != need.order {
+          shared.add(argument)
+        }
+      })
+    }
+  }
+
+  shared
 }
 
 // Returns the links that these flows take more than once, in a loop or in two calls of a routine. A
