@@ -33,5 +33,11 @@ fi
 expect_exit 2 "$PROGRAM" missing
 expect_text err 'no such file or folder'
 
+# This file is sparse, and has to be refused without being read.
+dd if=/dev/null of=huge bs=1048576 seek=4200 2> /dev/null
+expect_exit 2 timeout 5 "$PROGRAM" in huge
+expect_text err 'the input is over 4 GiB'
+rm huge
+
 expect_exit 0 "$PROGRAM" --help
 expect_text out usage
