@@ -20,12 +20,21 @@ data Options {
 
 Options is cli.Cli { orders as "--orders", files as "FILE" }
 
+// A file's size is known at once, but a pipe has to be read as far as the limit.
+fn read_within(take reader: io.Reader, max_bytes: Size) -> List<u8> {
+  if reader.size() is some(size) and size > max_bytes { fail source.TooLarge {} }
+  reader.read_all(max_bytes) catch io.Error { reason: :too_large, .. } { fail source.TooLarge {} }
+}
+
 fn read_source(files: [cli.FileOrDash]) -> Source {
   var input = Source()
-  if files.is_empty() { input.add_file("stdin", io.read_stdin()) }
+  if files.is_empty() {
+    input.add_file("stdin", read_within(io.stdin(), input.room()))
+  }
+
   for file in files {
     name = if file.path() is none { "stdin" } else { printf.replace_control_chars(file.text()) }
-    input.add_file(name, io.reader_or_stdin(file.path()).read_all())
+    input.add_file(name, read_within(io.reader_or_stdin(file.path()), input.room()))
   }
 
   input

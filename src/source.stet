@@ -20,6 +20,9 @@ pub type Source {
 
 pub fn Source.new() -> Source { Source {} }
 
+// How many more bytes a span could point to.
+pub fn Source.room(self) -> Size { u32.max_value() - u32(@text.size) }
+
 // Bytes that aren't UTF-8 are replaced. They're only allowed in comments, which are never shown.
 // Each kind of line break becomes a line feed, so no other code has to know of the rest.
 pub fn Source.add_file(edit self, name: Str, contents: [u8]) {
