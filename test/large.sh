@@ -62,6 +62,18 @@ for (i = 0; i < 100000; i++) print "if h.n { x" i " = h.be } else"
 print "{} }"'
 expect_verdict 'many branches' 'no contradictions'
 
+# Writes a routine with this line for each parameter but the first.
+many_parameters() {
+  generate 'print "routine g("
+  for (i = 0; i < 300000; i++) print "p" i ": u16,"
+  print ") {"
+  for (i = 1; i < 300000; i++) print '"$1"'
+  print "}"'
+}
+
+many_parameters '"if p0 == p" i " {}"'
+expect_verdict 'one parameter that is tested against many' 'no contradictions'
+
 generate 'print "routine f(h: H) { x = h.n"
 for (i = 0; i < 254; i++) print "if x {"
 print "x = h.be"
