@@ -74,6 +74,17 @@ many_parameters() {
 many_parameters '"if p0 == p" i " {}"'
 expect_verdict 'one parameter that is tested against many' 'no contradictions'
 
+for line in \
+  '"if p" i " == p0 {}"' \
+  '"if p0 == p" i " || p" i " == p0 {}"' \
+  '"if p" i - 1 " == p" i " {}"' \
+  '"x" i " = p" i " if ntohs(p0) == x" i " {}"' \
+  '"x" i " = p0 + p" i'
+do
+  many_parameters "$line"
+  expect_verdict "many parameters, with $line" 'no contradictions'
+done
+
 generate 'print "routine f(h: H) { x = h.n"
 for (i = 0; i < 254; i++) print "if x {"
 print "x = h.be"
