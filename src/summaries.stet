@@ -20,6 +20,7 @@ type Search {
   known_matches: Set<(NodeId, NodeId, Order)> = Set(),
   // The link between each call and each parameter of its routine.
   crossings: Map<(CallId, NodeId), LinkId> = Map(),
+  entries: Map<NodeId, List<LinkId>> = Map(),  // These are the same links, for each parameter.
   flow_bodies: Map<RouteId, BodyId> = Map(),
   work: Deque<(RouteId, Step)> = Deque(),
 }
@@ -29,6 +30,7 @@ pub fn summarize_calls(edit graph: Graph) {
   for id: LinkId, link in graph.links {
     if link.kind == :enter {
       search.crossings[(graph.call_of(id), link.to)] = id
+      search.entries.get_or_insert(link.to, []).push(id)
       search.add_route(graph, link.to, link.to, :host, none)
     }
   }
@@ -97,12 +99,7 @@ fn Search.summarize_match(
   steps =
     steps_of(@routes, left) + [Step { link, is_forward: true }] + backward(steps_of(@routes, right))
   body = graph.add_body(steps)
-  var entries = List<LinkId>()
-  graph.each_step(first, step => {
-    if not step.is_forward and graph.links[step.link].kind == :enter { entries.push(step.link) }
-  })
-
-  for entry in entries {
+  for entry in @entries[first].reversed() {
     other = @crossings.get((graph.call_of(entry), second)) else continue
     @add_summary(
       edit graph,
