@@ -60,3 +60,11 @@ test "a recursive call can pass a parameter on unchanged" {
 test "an argument with several orders can be compared with itself" {
   expect complaints_in("x = h.n; if x \{ x = h.be } y = equal(x, x)") == []
 }
+
+test "each wrong test of the same two parameters is reported" {
+  routine = "routine g(a: u16, b: u16) \{ if a == b \{} c = b; if a != c \{} }"
+  expect complaints(in_routine("g(h.be, h.n)") + routine) == [
+    "`a` is big-endian, but it's compared with `b`, which is in host order",
+    "`a` is big-endian, but it's compared with `c`, which is in host order",
+  ]
+}
