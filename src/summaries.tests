@@ -1,4 +1,4 @@
-import ./helpers { complaints, in_routine, report_of }
+import ./helpers { complaints, in_routine, lines_with, report_of }
 
 const routines = """
   routine same(x: u16) -> u16 \{ y = x; return y }
@@ -67,4 +67,34 @@ test "each wrong test of the same two parameters is reported" {
     "`a` is big-endian, but it's compared with `b`, which is in host order",
     "`a` is big-endian, but it's compared with `c`, which is in host order",
   ]
+}
+
+type Parameter = a | b | c
+type Level = u8 where it < 3
+
+// A test in the routine at this level. If `is_swapped`, its right side goes through `ntohs`.
+data Comparison { level: Level, left: Parameter, right: Parameter, is_swapped: Bool }
+
+// Each routine passes its parameters on to the next, twice. `are_big` gives their orders.
+test "every equality test that's wrong gets a finding, however deep it is in calls" (
+  comparisons: List<Comparison>,
+  are_big: [Bool; 3],
+  is_recursive: Bool,
+) {
+  arguments = are_big.map(is_big => if is_big { "h.be" } else { "h.n" })
+  var text = in_routine("g0({arguments.join(", ")})"), wrong_lines = List<Text>()
+  for level in 0..3 {
+    text.add("routine g{level}(a: u16, b: u16, c: u16) \{\n")
+    for Comparison { left, right, is_swapped, .. } in comparisons.filter(it => it.level == level) {
+      text.add("if {left.name} == {if is_swapped { "ntohs" } else { "" }}({right.name}) \{}\n")
+      if (are_big[Int(left)] != are_big[Int(right)]) != is_swapped {
+        wrong_lines.push("{text.lines().size}")
+      }
+    }
+
+    if level < 2 or is_recursive { text.add("g{(level + 1) % 3}(a, b, c)\n".repeat(2)) }
+    text.add("}\n")
+  }
+
+  expect lines_with(report_of(text), "in:").map(line => "{line.cut(':').0}") == wrong_lines
 }
