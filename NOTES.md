@@ -33,7 +33,7 @@
 - A program passes if any choice of orders makes it right. So returning `htonl(n)` as a `u16` passes, with `n` big-endian, if `n` is a `u32` and nothing else gives either of them an order.
 - If both sides of an equality test can have several orders, depending on the path, it's flagged even where the two always go together, unless they're the same variable or come from the same parameter.
 - A routine that the input never calls is checked as if it were called from outside, with one unknown order for each unmarked parameter. So is each routine of a recursive group that nothing else calls. A routine with no body has one order for each parameter and for its result.
-- Findings are in the order of the source. There's one for each failing operand, and one more for each further caller or branch that needs a fix of its own. Two changes of width that one edit to a swap would mend are one finding.
+- Findings are in the order of the source. There's one for each failing operand, and one more for each further caller or branch that needs a fix of its own. If several tests compare the same two parameters, only one of them lists the further callers. Two changes of width that one edit to a swap would mend are one finding.
 - A chain is never cut short, so a value that's copied a thousand times has a thousand rows.
 - A routine with a result has to return it on every path. Code after a `return` is still checked.
 - The first error in the input ends the run. Nesting is limited to 256 levels, and the input to 4 GiB.

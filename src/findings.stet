@@ -47,6 +47,17 @@ pub fn find_clashes(graph: Graph, solution: Solution) -> List<Clash> {
   all
 }
 
+// Returns the summaries whose two arguments disagree.
+pub fn failed_summaries(graph: Graph, solution: Solution) -> List<LinkId> {
+  var failed = List<LinkId>()
+  for id: LinkId, link in graph.links {
+    if link.kind != :must_match or graph.sites[id].role is not :summary(_) { continue }
+    if clash_at_match(solution, id, link) is not none { failed.push(id) }
+  }
+
+  failed
+}
+
 fn flagged_links(graph: Graph, clashes: [Clash]) -> List<Bool> {
   claim result.size == graph.links.size
   claim every at, is_set in result {
@@ -109,12 +120,7 @@ fn start_of_need(solution: Solution, need: FactId) -> (Cause, List<Step>) {
 
 // A match between two arguments is reported at the comparison that it stands for.
 fn position_of(graph: Graph, link: LinkId) -> Int {
-  var inner = link
-  while graph.sites[inner].role is :summary(summary) {
-    (_, inner, _) = graph.split_at_match(summary)
-  }
-
-  graph.sites[inner].from.start
+  graph.sites[graph.innermost_match(link)].from.start
 }
 
 // Two beliefs that each hold in only some calls may never hold together.

@@ -180,6 +180,13 @@ pub fn Graph.split_at_match(self, summary: Summary) -> (List<Step>, LinkId, List
   (steps[..at], steps[at].link, backward(steps[at + 1..]))
 }
 
+// Returns the test that a summary of two arguments leads to. Any other match is its own.
+pub fn Graph.innermost_match(self, link: LinkId) -> LinkId {
+  var inner = link
+  while @sites[inner].role is :summary(summary) { (_, inner, _) = @split_at_match(summary) }
+  inner
+}
+
 pub fn Graph.call_of(self, link: LinkId) -> CallId {
   match @sites[link].role {
     :argument(call) | :outside_argument(call) | :result(call) => call

@@ -1,5 +1,6 @@
 // What the tests of several modules share.
 import ./graph { Graph }
+import ./inference
 import ./lower
 import ./parser
 import ./report
@@ -11,8 +12,9 @@ pub data Analysis { source: Source, graph: Graph, solution: Solution }
 pub fn analyze(text: Str) -> Analysis {
   var input = Source()
   input.add_file("in", text)
-  lowered = lower.lower(input, parser.parse(input))
-  Analysis { source: input, solution: solver.solve(lowered), graph: lowered }
+  var lowered = lower.lower(input, parser.parse(input))
+  solution = inference.infer_orders(edit lowered)
+  Analysis { source: input, solution, graph: lowered }
 }
 
 // Puts statements on line 2, in a routine that has a record with every kind of field.

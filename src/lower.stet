@@ -6,7 +6,6 @@ import graph as graphs
 import ./graph { CallId, Graph, Label, LabelKind, NodeId, Role, Site, host_node, zero_node }
 import ./order { Order, Swap, Width }
 import ./source { InputError, Source, Span }
-import ./summaries
 import ./syntax { Access, Arm, Declaration, Expression, Program, Routine, Statement }
 
 // What a field, a parameter or a variable stands for.
@@ -37,7 +36,6 @@ pub fn lower(source: Source, program: Program) -> Graph {
   for routine in program.routines { lowering.declare_routine(routine) }
   for index, routine in program.routines { lowering.routine(index, routine) }
   lowering.add_outside_calls()
-  summaries.summarize_calls(edit lowering.graph)
   take lowering.graph
 }
 

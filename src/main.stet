@@ -4,11 +4,11 @@
 import cli
 import io
 import printf
+import ./inference
 import ./listing
 import ./lower
 import ./parser
 import ./report
-import ./solver
 import ./source { Source }
 
 // Finds missing, doubled and wrongly sized byte swaps. The files form one program. With no file, it
@@ -49,12 +49,12 @@ fn main() -> u8 {
     }
   }
 
-  graph = lower.lower(input, parser.parse(input)) catch e {
+  var graph = lower.lower(input, parser.parse(input)) catch e {
     io.print_error("{input.position_label(e.span)}: error: {e.message}")
     return 2
   }
 
-  solution = solver.solve(graph)
+  solution = inference.infer_orders(edit graph)
   var count = 0
   io.with_stdout(add => {
     if options.orders { listing.write_orders(input, graph, solution, add) }

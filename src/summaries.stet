@@ -4,6 +4,8 @@
 // If a parameter reaches the result, each call gets a flow from that argument to its result. If two
 // parameters meet at a match, each call gets a match between those arguments. The new links can
 // complete routes in the callers, so a work list runs until there are no more.
+part summaries_hidden
+
 import ./graph { BodyId, CallId, Graph, LinkId, NodeId, Step, Summary, backward }
 import ./order { Order }
 import ./ties { Tie, Ties }
@@ -13,11 +15,17 @@ type RouteId = index of Search.routes
 // A way from a parameter to a node of the same routine. `previous` is the node's previous route.
 data Route { parameter: NodeId, swap: Order, cause: (RouteId, LinkId)?, previous: RouteId? }
 
-type Search {
+// Two parameters, and the swap that has to lead from the first to the second.
+type Pairing = (NodeId, NodeId, Order)
+
+// Routes from two parameters to the ends of a match.
+data Meeting { left: RouteId, link: LinkId, right: RouteId }
+
+pub type Search {
   routes: List<Route> = [],
   last_route: SideTable<NodeId, RouteId?>,
   known_routes: Set<(NodeId, NodeId, Order)> = Set(),
-  known_matches: Set<(NodeId, NodeId, Order)> = Set(),
+  meetings: Map<Pairing, List<Meeting>> = Map(),
   // The link between each call and each parameter of its routine.
   crossings: Map<(CallId, NodeId), LinkId> = Map(),
   entries: Map<NodeId, List<LinkId>> = Map(),  // These are the same links, for each parameter.
@@ -25,7 +33,7 @@ type Search {
   work: Deque<(RouteId, Step)> = Deque(),
 }
 
-pub fn summarize_calls(edit graph: Graph) {
+pub fn summarize_calls(edit graph: Graph) -> Search {
   var search = Search { last_route: SideTable.filled(graph.nodes, none) }
   for id: LinkId, link in graph.links {
     if link.kind == :enter {
@@ -41,7 +49,8 @@ pub fn summarize_calls(edit graph: Graph) {
   )
 
   graph.parameter_matches =
-    Ties(search.known_matches.map(((first, second, swap)) => (first, Tie { node: second, swap })))
+    Ties(search.meetings.map(((first, second, swap), _) => (first, Tie { node: second, swap })))
+  search
 }
 
 fn Search.add_route(
@@ -78,27 +87,22 @@ fn Search.advance(edit self, edit graph: Graph, id: RouteId, step: Step) {
       var next = @last_route[link.end(step.is_forward)]
       while next is some(other) {
         (left, right) = if step.is_forward { (id, other) } else { (other, id) }
-        @summarize_match(edit graph, left, step.link, right)
+        @summarize_match(edit graph, Meeting { left, link: step.link, right })
         next = @routes[other].previous
       }
     }
   }
 }
 
-fn Search.summarize_match(
-  edit self,
-  edit graph: Graph,
-  left: RouteId,
-  link: LinkId,
-  right: RouteId,
-) {
-  (first, second) = (@routes[left].parameter, @routes[right].parameter)
-  swap = @routes[left].swap.swapped(graph.links[link].swap).swapped(@routes[right].swap)
-  if not @known_matches.add((first, second, swap)) { return }
+fn Search.summarize_match(edit self, edit graph: Graph, meeting: Meeting) {
+  (left, right) = (@routes[meeting.left], @routes[meeting.right])
+  (first, second) = (left.parameter, right.parameter)
+  swap = left.swap.swapped(graph.links[meeting.link].swap).swapped(right.swap)
+  edit alike = @meetings.get_or_insert((first, second, swap), [])
+  alike.push(meeting)
+  if alike.size > 1 { return }
 
-  steps =
-    steps_of(@routes, left) + [Step { link, is_forward: true }] + backward(steps_of(@routes, right))
-  body = graph.add_body(steps)
+  body = graph.add_body(@steps_through(meeting))
   for entry in @entries[first].reversed() {
     other = @crossings.get((graph.call_of(entry), second)) else continue
     @add_summary(
@@ -116,6 +120,11 @@ fn Search.add_summary(edit self, edit graph: Graph, summary: Summary, swap: Orde
     @work.push_back((id, Step { link, is_forward: true }))
     next = @routes[id].previous
   }
+}
+
+fn Search.steps_through(self, meeting: Meeting) -> List<Step> {
+  across = Step { link: meeting.link, is_forward: true }
+  steps_of(@routes, meeting.left) + [across] + backward(steps_of(@routes, meeting.right))
 }
 
 fn steps_of(routes: [Route], last: RouteId) -> List<Step> {

@@ -38,6 +38,14 @@ for (i = 0; i < 100000; i++) print "g(h.be)"
 print "}"'
 expect_verdict 'many wrong callers' '100,000 contradictions'
 
+# One test gets a finding for each caller, and every other test gets one.
+generate 'print "routine g(a: u16, b: u16) {"
+for (i = 0; i < 100000; i++) print "if a == b {}"
+print "} routine f(h: H) {"
+for (i = 0; i < 100000; i++) print "g(h.be, h.n)"
+print "}"'
+expect_verdict 'many wrong tests with many callers' '199,999 contradictions'
+
 generate 'for (i = 0; i < 100000; i++) {
   print "routine f" i "(h: H, a: u16, b: u16) -> u8 {\n h.be = htonl(a)\n return h.be == htonl(b)\n}"
 }'

@@ -1,0 +1,14 @@
+// The passes that come between a program's graph and its report.
+import ./findings
+import ./graph { Graph }
+import ./solver { Solution }
+import ./summaries
+
+// Adds the summaries of the calls to the graph, and finds the orders of its nodes.
+pub fn infer_orders(edit graph: Graph) -> Solution {
+  search = summaries.summarize_calls(edit graph)
+  solution = solver.solve(graph)
+  failed = findings.failed_summaries(graph, solution)
+  search.add_hidden_tests(edit graph, failed)
+  solution
+}
