@@ -1,20 +1,27 @@
 # Notes
 
 ## Open questions
+- Should an equality test pass if its two sides have several orders, but always the same one? The spec accepts tests between values of the same order. Yet `x = h.n; if c { x = h.be }; y = x; x == y` is flagged, and so is a test of two variables that one branch makes both big-endian. The chain then takes each side from a different path. Passing them means following values in pairs, and restating the proofs.
+- Should a routine that the input never calls have to return one order? `if c { return 64 } return h.be` passes, since a return is only a copy, though an outside caller can do nothing with that result but test it for zero.
+- Should a zero still count as one after a call or a branch? `above(h.be, 0)` is flagged if `above` returns `a > b`, though the spec accepts comparisons with zero.
+- Should a `return` that can't be reached count toward its routine's result? It does, so a caller of `return 1; return h.be` gets a finding for a value that never arrives.
+- Does arithmetic wrap at the width of its widest operand, or is it widened as in C? The edit for `x = ntohl(h.be); h.n32 = x << 16` leaves `x` 16 bits wide, which loses the value if it wraps. The edit could declare `x: u32` instead.
 - A wrongly sized swap should be one finding, with the edit that marking its operand would give. But if its result is kept in a variable and used at another width twice, marking gives a finding and an edit for each use. Here an unmarked operand does the same. Should both become one finding, with an edit at the swap?
 - Should `x = htonl(port)` and then `a.port == x` be a wrongly sized swap when `port` is marked, or is a number? The ticket covers that only for an unmarked `port`, or a swap that's written in the test, so it's still called a missing swap. The edit is the same either way: it widens `a.port`.
 - Should `f.type == ntohl(0x0800)` be narrowed as `htonl` and `bswap32` are? Here it isn't, since the answer for a swap to host order was to stay.
 - If the result of a wrongly sized swap goes straight into another swap, as in `ntohs(htonl(n))`, the edit changes the outer one, marked or not, and may uncover another finding. Should it change the inner one?
 - Should `a.port = htonl(0x12345)` get an edit that cuts the number to 16 bits, as `htonl(n)` does for a 32-bit `n`? Here it gets none, since the number or the field is then the likelier mistake.
+- Does real input come near the slow cases in README.md? Mending the first two means changing how chains and summaries are stored, and their proofs.
 
 ## Rules that must always hold
 1. Arithmetic on a value in a foreign byte order is always flagged, whichever variables, branches, loops and calls brought it there.
-2. Copies, comparisons with zero and equality tests between values of the same order are never flagged.
-3. Every reported chain consists of real statements that together force the contradiction.
-4. Code that passes does the same on a little-endian machine as on a big-endian one.
-5. A suggested edit is accepted as input, unless it passes the limit on nesting. A suggested swap gives the value the order that it needs. It goes where the wrong order hasn't yet met a right one, so that callers and branches that were right stay right.
+2. Copies, comparisons with zero and equality tests between values of the same order are never flagged. The open questions have the exceptions.
+3. Every reported chain consists of real statements that together force the contradiction. The open questions have the exceptions.
+4. Code that passes takes the same branches and stores the same numbers on a little-endian machine as on a big-endian one.
+5. A suggested edit is accepted as input, unless it passes the limit on nesting. A suggested swap gives the value the order that it needs. It goes where the wrong order hasn't yet met a right one, so that callers and branches that were right stay right, unless it warns of a variable's other uses.
 6. Input that can't be understood is refused with its position. It never passes, and never crashes the command.
 7. A program that's right except for the size of one swap from host order, on a value in host order, gets one finding. It's called a wrongly sized swap, and its edit leaves nothing to report. The open questions have the exceptions.
+8. The verdict doesn't depend on the order of the routines, on comments or on the kind of line break.
 
 ## Other rules
 - A comparison with zero is one with `0`, or with an unmarked variable that holds 0 with no call, and no branch or loop that assigns it, in between. Any zero may be stored, passed or tested for equality at the same width.

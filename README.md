@@ -57,19 +57,23 @@ A field has one order everywhere. An unmarked variable can change its order, and
 The statements are first turned into a graph of flows and matches, and the proofs start from that graph. [src/meaning.stet](src/meaning.stet) says what it means: a value can take any path, and leaves a routine only by the call that it came in by. The summaries that stand for calls aren't trusted.
 
 Proved:
-- The rules for combining orders agree with what swaps do to real 16-, 32- and 64-bit numbers on both kinds of machine. At each of those widths, the test for a number such as `0xffff` accepts exactly the numbers that every order leaves unchanged.
+- The rules for combining orders agree with what swaps do to real 16-, 32- and 64-bit numbers on both kinds of machine. Which swap or order each name stands for is only tested. At each of those widths, the test for a number such as `0xffff` accepts exactly the numbers that every order leaves unchanged.
 
 Checked on every run, by checks that are proved to be enough. If one failed, the command would stop with a panic, and it's only tested that none does.
 - If a wrong order can reach arithmetic, a comparison of sizes or a store, there's a finding for that operand. If it can reach a change of width, the program doesn't pass. Unmarked fields and outside callers count as having the orders that were inferred for them.
 - If a program passes, those orders satisfy its equality tests too. This leaves out a call that's given an argument with several possible orders, and the calls inside it.
-- The statements and declarations in a finding's rows force a contradiction by themselves, given the branches and loops that they're in. That holds whatever orders the other fields have, and though each call is free to have orders of its own.
+- The statements and declarations in a finding's rows force a contradiction by themselves, given the branches and loops that they're in and the calls from outside. That holds whatever orders the other fields have, and though each call is free to have orders of its own. It's a contradiction in the strict sense below, so the two sides of an equality test may have come by different paths.
 - So a program that's right for some choice of orders gets no finding. "Right" is strict here: at an equality test, every order that one side can have in a call has to match every order that the other can have in it.
 
 Only tested:
-- Parsing, and building the graph. That includes which code asks nothing of an order, as a comparison with zero does. Verdicts on random programs are compared with one slow model, and the positions of findings with another.
+- Parsing, and building the graph. That includes which code asks nothing of an order, as a comparison with zero does. Verdicts on random programs are compared with one slow model, and the positions of findings with another. Which routines are called from outside is tested on random graphs of calls.
+- That each wrong equality test gets a finding of its own, and so does each wrong caller or branch.
 - Turning rows into text, the orders that their notes and `--orders` name, and the exit code. The first model confirms that a chain's printed statements are real, and a contradiction by themselves.
-- That code which passes does the same on both kinds of machine. Random programs of 16- and 32-bit values are run with real bytes on each.
+- That code which passes does the same on both kinds of machine. Random programs of 16- and 32-bit values are run with real bytes on each, and have to take the same branches and store the same numbers. What they return to an outside caller isn't compared.
 - That bad input is refused with its position, and never crashes the command.
-- The suggested edits. On random programs with no recursion, each edit has to be accepted as input, and to make a wrong value right where its finding points. It mustn't break a value that was right everywhere, apart from the other uses of a variable that it warns of. An edit may still uncover another contradiction, most often if it changes a width.
+- The suggested edits. On random programs with no recursion, each edit has to be accepted as input, and to make a wrong value right where its finding points. It mustn't break a value that was right everywhere, apart from the other uses of a variable that it warns of. Smaller families of programs test edits that change a variable's width, and edits to a value that's swapped on only some paths, recursion included. An edit may still uncover another contradiction, most often if it changes a width, and on rare programs two edits undo each other.
 - The names of mistakes. Programs that are right except for the size of one swap from host order are drawn at random, to test that each gets one finding, and that its edit leaves nothing to report.
-- Speed, on the large inputs of test/large.sh. Two kinds of input still take quadratic time. A finding costs a step for each branch on its value's way, though those aren't printed, so 20,000 findings that each pass 20,000 branches take 10 seconds. And a routine is followed once for each of its unmarked parameters, so one with 20,000 of them takes a second or more.
+- Speed, on the large inputs of test/large.sh. These kinds of input still take more than linear time:
+  - A finding costs a step for each branch on its value's way, though those aren't printed, so 20,000 findings that each pass 20,000 branches take 10 seconds.
+  - A routine is followed once for each of its unmarked parameters, and once for each pair of them that can meet at an equality test. If both sides of a test can be any of 800 parameters, that takes 20 seconds and 3 GB.
+  - Each finding quotes its statements whole, so a very long one is read again, comments included, for every finding that it's in.
