@@ -265,3 +265,26 @@ test "a swap in an equality test isn't narrowed if its operand is wider" with sc
     """
   expect_report("", input, report)
 }
+
+test "`~0` and `-1` suit every order, but `-2` doesn't" with scenarios {
+  input = """
+    record Route \{ ip: be32  port: le16 }
+    routine clear(r: Route) \{
+      if r.ip == ~0 || -1 != r.port \{ r.ip = -1 }
+      r.port = ~0
+    }
+    routine odd(r: Route) -> u8 \{
+      return r.ip == -2
+    }
+    """
+  report = """
+    stdin:7:10: missing swap: `r.ip` is big-endian, but it's compared with `-2`, which is in host order
+      stdin:1: ip: be32           # declared big-endian
+      stdin:7: return r.ip == -2  # wrong on little-endian machines
+      fix: at stdin:7:10, replace `r.ip` with `be32toh(r.ip)`
+
+    1 contradiction
+
+    """
+  expect_report("", input, report)
+}
