@@ -44,6 +44,35 @@ test complaints_in {
   "h.u = ntohs(h.u)"        => ["`ntohs(h.u)` is big-endian, but `h.u` needs it in host order"]
 }
 
+test "all ones is checked alike however it's spelled, and other arithmetic is like any number" {
+  (bits, ones) = each((16, "0xffff"), (32, "0xffffffff"), (64, "0xffffffffffffffff"))
+  type_name = "{each("be", "le", "host", "u")}{bits}"
+  use = each(
+    "r.x = NUMBER",
+    "y: TYPE = NUMBER; r.x = y",
+    "y = r.x == NUMBER || NUMBER != r.x",
+    "y = r.x < NUMBER || r.x & NUMBER",
+    "r.x = bswap{bits}(NUMBER)",
+    "send(NUMBER); send(r.x)",
+    "equal(r.x, NUMBER)",
+    "return NUMBER",
+  )
+
+  template = """
+    record R \{ x: TYPE }
+    routine send(a: TYPE)
+    routine equal(a: u{bits}, b: u{bits}) \{ if a == b \{} }
+    routine f(r: R) -> TYPE \{ {use}; return r.x }
+    """.replace("TYPE", type_name)
+
+  for (plain, spellings) in [(ones, ["~0", "-1", "~(0x0)"]), ("5", ["-2", "~1", "-1 + 0"])] {
+    count = complaints(template.replace("NUMBER", plain)).size
+    for spelling in spellings {
+      expect complaints(template.replace("NUMBER", "({spelling})")).size == count
+    }
+  }
+}
+
 test "a foreign value is followed along every path" {
   statements = each(
     "x = h.be; if h.n \{ x = ntohs(x) } y = x + 1",

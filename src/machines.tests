@@ -69,6 +69,7 @@ fn Computer.evaluate(edit self, term: Term, variables: [Number; 3]) -> Number {
   match term {
     :zero => Number { bits: 0, width: 16 }
     :five => Number { bits: 5, width: 16 }
+    :ones => Number { bits: u32.max_value(), width: 8 }  // It's cut to the width where it's used.
     :variable(variable) => variables[Int(variable)]
     :field(field) =>
       @turn(Number { bits: @fields[Int(field)], width: field.width }, @layouts[Int(field)])
@@ -80,8 +81,11 @@ fn Computer.evaluate(edit self, term: Term, variables: [Number; 3]) -> Number {
     }
     :below_five(operand) => truth(@evaluate(operand, variables).bits < 5)
     :above_zero(operand) => truth(@evaluate(operand, variables).bits > 0)
-    :equal(left, right) =>
-      truth(@evaluate(left, variables).bits == @evaluate(right, variables).bits)
+    :equal(left, right) => {
+      (first, second) = (@evaluate(left, variables), @evaluate(right, variables))
+      width = max(first.width, second.width)
+      truth(resized(first, width) == resized(second, width))
+    }
     :call(routine, a, b) => @call(routine, @evaluate(a, variables), @evaluate(b, variables))
   }
 }
@@ -121,7 +125,8 @@ test "a program that passes does the same on both kinds of machine" (seed: u64) 
 
   for _ in 0..8 {
     // Few numbers, so that some are equal, and each is another one back to front.
-    numbers = List.filled_by(layouts.size, _ => [u32(0), 4, 5, 0x0400, 0x0500][rng.below(5)])
+    numbers =
+      List.filled_by(layouts.size, _ => [u32(0), 4, 5, 0x0400, 0x0500, 0xffff][rng.below(6)])
     outcomes = [false, true].map(is_big_endian => {
       var computer = Computer { sample, is_big_endian, layouts, fields: numbers }
       argument = computer.turn(Number { bits: numbers[6], width: 16 }, layouts[6])

@@ -47,7 +47,9 @@ fn Model.run(edit self, lines: [Line], edit variables: [Layouts; 3], edit result
     value = @evaluate(@sample.term(line), variables)
     match line.kind {
       :assign(variable) => variables[Int(variable)] = @resize(value, 16)
-      :store(field) => @require_only(@resize(value, field.width), @layouts_of(field))
+      :store(field) => if @sample.term(line) != :ones {
+        @require_only(@resize(value, field.width), @layouts_of(field))
+      }
       :leave => {
         result |= @resize(value, 16)
         return false
@@ -78,7 +80,7 @@ fn Model.evaluate(edit self, term: Term, variables: [Layouts; 3]) -> Value {
   truth = Value { layouts: only_host, width: 8 }
   match term {
     :zero => Value { layouts: 0, width: 8 }
-    :five => Value { layouts: only_host, width: 8 }
+    :five | :ones => Value { layouts: only_host, width: 8 }
     :variable(variable) => Value { layouts: variables[Int(variable)], width: 16 }
     :field(field) => Value { layouts: @layouts_of(field), width: field.width }
     :swap(function, operand) => {
@@ -104,7 +106,8 @@ fn Model.evaluate(edit self, term: Term, variables: [Layouts; 3]) -> Value {
       truth
     }
     :equal(left, right) => {
-      @compare(@evaluate(left, variables), @evaluate(right, variables))
+      (first, second) = (@evaluate(left, variables), @evaluate(right, variables))
+      if left != :ones and right != :ones { @compare(first, second) }
       truth
     }
     :call(routine, a, b) => {

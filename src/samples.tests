@@ -28,6 +28,7 @@ pub type Variable = a | b | c
 pub type Term =
   | zero
   | five
+  | ones
   | variable(Variable)
   | field(Field)
   | swap(Function, Term)
@@ -99,7 +100,7 @@ fn Generator.line(edit self, take kind: Kind) -> Line {
 
 fn Generator.term(edit self, depth: Int) -> Term {
   match @rng.below(if depth > 0 { 24 } else { 12 }) {
-    0 => if @rng.chance(0.5) { :zero } else { :five }
+    0 => @pick([Term.zero, :five, :ones])
     1..=7 => :variable(@pick(Variable.all))
     8..=11 => :field(@pick(Field.all))
     12..=15 => :swap(@pick(Function.all), @term(depth - 1))
@@ -165,6 +166,7 @@ fn spell(term: Term) -> Text {
   match term {
     :zero => "0"
     :five => "5"
+    :ones => "~0"
     :variable(variable) => variable.name
     :field(field) => "h.{field.name}"
     :swap(function, operand) => "{function.name}({spell(operand)})"
