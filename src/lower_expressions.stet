@@ -7,12 +7,14 @@ data Value {
   span: Span,
   width: Width?,
   literal: u64? = none,
+  is_all_ones: Bool = false,
   sizer: Sizer? = none,
   cut: Cut? = none,
 }
 
 // Whether this is a number such as 0 or 0xffff, whose bytes read the same both ways.
 fn Value.suits_every_order(self) -> Bool {
+  if @is_all_ones { return true }
   (some(number), some(width)) = (@literal, @width) else return false
   order.reads_the_same_both_ways(number, width)
 }
@@ -35,6 +37,7 @@ fn Lowering.value(edit self, expression: Expression) -> Value {
         literal: number,
       }
     }
+    :all_ones => Value { node: host_node, span, width: none, is_all_ones: true }
     :variable => {
       name = spelling(@text, span)
       Value { ..@read(@variable(span), span), sizer: @sizers.get(name), cut: @cuts.get(name) }

@@ -178,7 +178,13 @@ fn Parser.operand(edit self) -> Expression {
 }
 
 fn Parser.operand_form(edit self) -> syntax.Form {
-  if @eat(:minus) or @eat(:tilde) { return :arithmetic([@operand()]) }
+  operator = @token.kind
+  if @eat(:minus) or @eat(:tilde) {
+    operand = @operand()
+    is_all_ones = (operator, operand.form) is (:minus, :number(1)) | (:tilde, :number(0))
+    return if is_all_ones { :all_ones } else { :arithmetic([operand]) }
+  }
+
   if @eat(:logical_not) { return :logic([@operand()]) }
   if @token.kind == :number { return :number(@number()) }
   if @token.kind != :identifier { fail @expected("a value") }

@@ -14,6 +14,7 @@ fn error_in(text: Str) -> Text {
 fn outline(input: Source, expression: Expression) -> Text {
   match expression.form {
     :number(value) => "{value}"
+    :all_ones => "ones"
     :variable | :load(_) => input.quote(expression.span)
     :call(name, operands) => outline_of(input, input.at(name), operands)
     :arithmetic(operands) => outline_of(input, "sum", operands)
@@ -37,6 +38,7 @@ fn parsed(expression: Str) -> Text {
 test parsed {
   "a + h.b * 0x1F - -c"         => "sum(a h.b 31 sum(c))"
   "a & 1 == b && !c || (d < 2)" => "logic(equal(sum(a 1) b) logic(c) less(d 2))"
+  "g(~0, -1, -0, ~1, a -1)"     => "g(ones ones sum(0) sum(1) sum(a 1))"
   "g(a, (b), k(),)"             => "g(a b k())"
   "0xffffffffffffffff"          => "18446744073709551615"
 }

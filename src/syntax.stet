@@ -41,6 +41,7 @@ pub data Expression { span: Span, form: Form }
 // arithmetic or of logic is just the list of its operands.
 pub type Form =
   | number(u64)
+  | all_ones  // This is `~0` or `-1`, at whatever width it's used.
   | variable
   | load(Access)
   | call(name: Span, arguments: List<Expression>)
