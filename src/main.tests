@@ -288,3 +288,43 @@ test "`~0` and `-1` suit every order, but `-2` doesn't" with scenarios {
     """
   expect_report("", input, report)
 }
+
+test "a swap that's kept in a variable is wrongly sized, though its operand is marked"
+    with scenarios {
+  input = """
+    record Addr \{ port: be16 }
+    routine is_port(a: Addr, port: host16) -> u8 \{
+      x = htonl(port)
+      return a.port == x
+    }
+    """
+  report = """
+    stdin:4:10: wrongly sized swap: `a.port` is big-endian, but changing its width to 32 bits needs it in host order
+      stdin:1: port: be16          # declared big-endian
+      stdin:4: return a.port == x  # wrong on little-endian machines
+      fix: at stdin:4:10, replace `a.port` with `htobe32(be16toh(a.port))`
+
+    1 contradiction
+
+    """
+  expect_report("", input, report)
+}
+
+test "a swap to host order of a number is narrowed in an equality test" with scenarios {
+  input = """
+    record Frame \{ type: be16 }
+    routine is_ip(f: Frame) -> u8 \{
+      return f.type == ntohl(0x0800)
+    }
+    """
+  report = """
+    stdin:3:10: wrongly sized swap: `f.type` is big-endian, but changing its width to 32 bits needs it in host order
+      stdin:1: type: be16                      # declared big-endian
+      stdin:3: return f.type == ntohl(0x0800)  # wrong on little-endian machines
+      fix: at stdin:3:20, replace `ntohl(0x0800)` with `htobe16(0x0800)`
+
+    1 contradiction
+
+    """
+  expect_report("", input, report)
+}
