@@ -117,7 +117,9 @@ fn orders_in(text: Str) -> Text {
   listed.utf8_lossy()
 }
 
-test "one wrongly sized swap is one finding, with the edit that marking would give" (seed: u64) {
+test "one wrongly sized swap is one finding, with the same name and edit if it's marked" (
+  seed: u64,
+) {
   var rng = random.new(seed)
   for _ in 0..20 {
     slip = draw(edit rng)
@@ -127,10 +129,14 @@ test "one wrongly sized swap is one finding, with the edit that marking would gi
     if slip.can_be_right() { continue }
 
     mistake = if slip.needs_its_width() { "missing swap" } else { "wrongly sized swap" }
-    expect lines_with(report, "in:").map(line => line.contains(": {mistake}: ")) == [true]
+    marked_report = report_of(slip.text("host"))
+    for either in [report, marked_report] {
+      expect lines_with(either, "in:").map(line => line.contains(": {mistake}: ")) == [true]
+    }
+
     expect orders_in(text).contains(": {slip.operand.label} is in host order")
     fixes = lines_with(report, "  fix: at in:")
-    expect fixes == lines_with(report_of(slip.text("host")), "  fix: at in:")
+    expect fixes == lines_with(marked_report, "  fix: at in:")
     expect report_of(try edited(text, fixes[0])) == ""
   }
 }
@@ -164,4 +170,24 @@ test "a swap that's too wide for an equality test is narrowed if its operand fit
   mended = try edited(text, lines_with(report, "  fix: at in:")[0])
   expect (mended == template.replace("SWAP", "hto{endian}{wire_bits}({operand})")) == fits
   expect report_of(mended) == ""
+}
+
+test "too wide a swap of a number is wrongly sized in a test if it is in a store" {
+  (wire_bits, swap_bits) = each((16, 32), (16, 64), (32, 64))
+  endian = each("be", "le")
+  (from_host, to_host) = ("hto{endian}{swap_bits}", "{endian}{swap_bits}toh")
+  number = each(1, 0x0800, (1 << wire_bits) - 1)
+  template = "routine f(wire: {endian}{wire_bits}) \{\nUSE }"
+
+  use = each("wire = SWAP", "if wire == SWAP \{}", "if SWAP != wire \{}")
+  text = template.replace("USE", use.replace("SWAP", "{each(from_host, to_host)}({number})"))
+  kept = template.replace("USE", "x = {from_host}({number}); {use.replace("SWAP", "x")}")
+  for program in [text, kept] {
+    [headline] = lines_with(report_of(program), "in:") else panic("expected one finding")
+    expect headline.contains(": wrongly sized swap: ")
+  }
+
+  [suggestion] = lines_with(report_of(text), "  fix: at in:") else panic("expected one edit")
+  expect suggestion.ends_with("with `hto{endian}{wire_bits}({number})`")
+  expect report_of(try edited(text, suggestion)) == ""
 }
