@@ -7,8 +7,6 @@
 - Should a `return` that can't be reached count toward its routine's result? It does, so a caller of `return 1; return h.be` gets a finding for a value that never arrives.
 - Does arithmetic wrap at the width of its widest operand, or is it widened as in C? The edit for `x = ntohl(h.be); h.n32 = x << 16` leaves `x` 16 bits wide, which loses the value if it wraps. The edit could declare `x: u32` instead.
 - A wrongly sized swap should be one finding, with the edit that marking its operand would give. But if its result is kept in a variable and used at another width twice, marking gives a finding and an edit for each use. Here an unmarked operand does the same. Should both become one finding, with an edit at the swap?
-- Should `x = htonl(port)` and then `a.port == x` be a wrongly sized swap when `port` is marked, or is a number? The ticket covers that only for an unmarked `port`, or a swap that's written in the test, so it's still called a missing swap. The edit is the same either way: it widens `a.port`.
-- Should `f.type == ntohl(0x0800)` be narrowed as `htonl` and `bswap32` are? Here it isn't, since the answer for a swap to host order was to stay.
 - If the result of a wrongly sized swap goes straight into another swap, as in `ntohs(htonl(n))`, the edit changes the outer one, marked or not, and may uncover another finding. Should it change the inner one?
 - Should `a.port = htonl(0x12345)` get an edit that cuts the number to 16 bits, as `htonl(n)` does for a 32-bit `n`? Here it gets none, since the number or the field is then the likelier mistake.
 - Does real input come near the slow cases in README.md? Mending the first two means changing how chains and summaries are stored, and their proofs.
@@ -29,7 +27,8 @@
 - A single byte counts as being in host order.
 - If an unmarked field is used both in a foreign order and in host order, it's taken to be foreign, and the uses in host order are reported.
 - An unmarked field or parameter that goes through a wrongly sized swap from host order is in host order, unless something other than that change of width makes it foreign, as the arithmetic in `htonl(port) + 1` does.
-- A swap that's written in an equality test and is wider than the other side is wrongly sized, and the edit narrows it, if its operand is no wider than that side or is a number that fits. Arithmetic on plain numbers isn't worked out, so it never counts as fitting. If the other side is a swap that's too narrow for its own operand, that one is blamed instead.
+- A swap that's written in an equality test and is wider than the other side is wrongly sized, and the edit narrows it, if its operand is no wider than that side or is a number that fits. For a swap to host order, only a number counts. Arithmetic on plain numbers isn't worked out, so it never counts as fitting. If the other side is a swap that's too narrow for its own operand, that one is blamed instead.
+- If such a swap from host order is kept in a variable first, as in `x = htonl(port); a.port == x`, it's wrongly sized too, whatever `port` is, but the edit widens the other side. A swap to host order that's kept in this way gives a missing swap.
 - If dropping or narrowing a swap would leave a number that doesn't fit, as in `a.port = htonl(0x12345)`, no edit is suggested, and the finding names the number.
 - If a variable gets its width from such a swap and needs that width, the edit declares it, so `x = htons(80)` becomes `x: u16 = 80`.
 - If an edit widens a variable that's later given a foreign value, it warns of the variable's other uses. Where several swaps would each widen it, the one with the widest operand gets the warning.

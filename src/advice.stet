@@ -165,27 +165,19 @@ fn Advisor.meets_kept_swap(self, resize: Leg) -> Bool {
   @kept_swaps.get(fact) is some(operand_width) and operand_width <= resize.site.width
 }
 
-// Finds the facts that come, by copies alone, from an uneven swap from host order of an unmarked
-// field or parameter. Gives the width of that swap's operand for each. A fact comes after its
-// cause, so one pass does for all the findings, however long the runs of copies are.
+// Finds the facts that come, by copies alone, from an uneven swap from host order. Gives the width
+// of that swap's operand for each. A fact comes after its cause, so one pass does for all the
+// findings, however long the runs of copies are.
 fn find_kept_swaps(graph: Graph, solution: Solution) -> Map<FactId, Width> {
   var kept = Map<FactId, Width>()
   if graph.uneven_swaps.is_empty() { return kept }
 
-  var is_unmarked: SideTable<FactId, Bool> = SideTable.filled(solution.facts, false)
   for id: FactId, fact in solution.facts {
-    if fact.belief.is_need { continue }
-    kind = graph.nodes[fact.node].kind
-    if kind != :value {
-      is_unmarked[id] = kind == :unmarked_place
-      continue
-    }
-
+    if fact.belief.is_need or graph.nodes[fact.node].kind != :value { continue }
     cause = fact.cause else panic("a value gets its order from a flow")
     role = graph.sites[cause.step.link].role
-    is_unmarked[id] = role is :argument(_) or is_unmarked[cause.fact]
-    if role.is_swap_from_host() and is_unmarked[cause.fact] {
-      if graph.uneven_swaps.get(fact.node) is some(swap) { kept[id] = swap.operand_width }
+    if role.is_swap_from_host() {
+      if graph.uneven_swaps.get(fact.node) is some(swap) { kept[id] = swap.operand.width }
     } else if role is :assignment | :join and kept.get(cause.fact) is some(width) {
       kept[id] = width
     }
@@ -199,10 +191,13 @@ fn Advisor.narrow_other_side(self, resize: Leg) -> Advice? {
   width = resize.site.width
   other = try @graph.uneven_swaps.get(try @graph.compared_with(resize.link.to))
   site = @graph.sites[other.link]
-  if other.operand_width > width or (site.role is :swap(swap) and swap.is_to_host()) { return none }
+  if other.operand.width > width { return none }
+
+  // A swap to host order says that its operand is foreign, which a number can't be.
+  if site.role is :swap(swap) and swap.is_to_host() and not other.operand.is_number { return none }
 
   // If this side is a swap that cuts its own operand short, that's the one with the wrong size.
-  if @graph.uneven_swaps.get(resize.link.from) is some(own) and own.operand_width > width {
+  if @graph.uneven_swaps.get(resize.link.from) is some(own) and own.operand.width > width {
     return none
   }
 

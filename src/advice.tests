@@ -71,9 +71,9 @@ test mended {
   "x = htons(h.n) == htonl(5)"                    => "wrong_size: x = htons(h.n) == htobe16(5)"
   "x = htons(h.n32) == htonl(5)"                  => "wrong_size: x = htobe32(h.n32) == htonl(5)"
   "x = h.be == ntohl(5)"                          => "wrong_size: x = h.be == htobe16(5)"
-  "x = h.le == be64toh(5)" => "wrong_size: x = h.le == htole16(5)"
-  "x = h.be == ntohl(0x12345)" => "missing: x = htobe32(be16toh(h.be)) == ntohl(0x12345)"
-  "x = h.be == ntohl(h.n + 1)" => "missing: x = htobe32(be16toh(h.be)) == ntohl(h.n + 1)"
+  "x = h.le == be64toh(5)"                        => "wrong_size: x = h.le == htole16(5)"
+  "x = h.be == ntohl(0x12345)"                    => "missing: x = htobe32(be16toh(h.be)) == ntohl(0x12345)"
+  "x = h.be == ntohl(h.n + 1)"                    => "missing: x = htobe32(be16toh(h.be)) == ntohl(h.n + 1)"
   "x = htonl(h.u); y = h.be == x"                 => "wrong_size: x = htonl(h.u); y = htobe32(be16toh(h.be)) == x"
   "x = htonl(h.n); y = h.be == x"                 => "wrong_size: x = htonl(h.n); y = htobe32(be16toh(h.be)) == x"
 }

@@ -76,7 +76,10 @@ pub data Site { role: Role, statement: Span, from: Span, to: Span, width: Width 
 pub data Place { declaration: Span, width: Width }
 
 // A swap whose operand is narrower or wider than it is.
-pub data UnevenSwap { link: LinkId, operand_width: Width }
+pub data UnevenSwap { link: LinkId, operand: Operand }
+
+// A number's width is the least that holds it.
+pub data Operand { width: Width, is_number: Bool }
 
 // Why a swap's width can't simply be dropped: a variable gets its width from it, or a number
 // wouldn't fit in the width that's left.
@@ -128,11 +131,11 @@ pub fn Graph.connect(edit self, from: NodeId, to: NodeId, site: Site) {
 }
 
 // Returns the node of the swap's result.
-pub fn Graph.add_swap(edit self, operand: NodeId, operand_width: Width, site: Site) -> NodeId {
+pub fn Graph.add_swap(edit self, from: NodeId, operand: Operand, site: Site) -> NodeId {
   :swap(swap) = site.role else panic("a swap's site says which swap it is")
-  node = if operand == zero_node { zero_node } else { @add_value() }
-  if @add_link(operand, node, swap.effect, site) is some(link) and operand_width != swap.width {
-    @uneven_swaps[node] = UnevenSwap { link, operand_width }
+  node = if from == zero_node { zero_node } else { @add_value() }
+  if @add_link(from, node, swap.effect, site) is some(link) and operand.width != swap.width {
+    @uneven_swaps[node] = UnevenSwap { link, operand }
   }
 
   node

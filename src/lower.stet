@@ -3,7 +3,9 @@
 part lower_branches, lower_calls, lower_declarations, lower_expressions, lower_widths
 
 import graph as graphs
-import ./graph { CallId, Graph, Label, LabelKind, NodeId, Role, Site, host_node, zero_node }
+import ./graph {
+  CallId, Graph, Label, LabelKind, NodeId, Operand, Role, Site, host_node, zero_node,
+}
 import ./order { Order, Swap, Width }
 import ./source { InputError, Source, Span }
 import ./syntax { Access, Arm, Declaration, Expression, Program, Routine, Statement }

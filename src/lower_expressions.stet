@@ -81,7 +81,12 @@ fn Lowering.swap(edit self, swap: Swap, argument: Expression, span: Span) -> Val
     width: swap.width,
   }
 
-  node = @graph.add_swap(fitted.node, operand.least_width() else swap.width, site)
+  shape = Operand {
+    width: operand.least_width() else swap.width,
+    is_number: operand.literal is not none,
+  }
+
+  node = @graph.add_swap(fitted.node, shape, site)
   Value {
     node,
     span,
