@@ -97,6 +97,12 @@ fn expect_report(arguments: Str, input: Str, report: Str) {
   })
 }
 
+fn expect_pass(input: Str) {
+  with_tool(() => {
+    expect run_command("", input: input) == CommandResult { stdout: "no contradictions\n" }
+  })
+}
+
 test "a swap that's too wide for an unmarked parameter is one finding" with scenarios {
   input = """
     record Addr \{ port: be16 }
@@ -223,9 +229,7 @@ test "a value can change its width on the way into a swap from host order" with 
       a.port = htons(c.count)
     }
     """
-  with_tool(() => {
-    expect run_command("", input: input) == CommandResult { stdout: "no contradictions\n" }
-  })
+  expect_pass(input)
 }
 
 test "a swap that's too wide for an equality test is narrowed" with scenarios {
@@ -327,4 +331,48 @@ test "a swap to host order of a number is narrowed in an equality test" with sce
 
     """
   expect_report("", input, report)
+}
+
+test "a swap that's forgotten on one return to an outside caller is reported" with scenarios {
+  input = """
+    record Packet \{ length: be16  jumbo: be16 }
+    routine size(p: Packet, big: u8) -> u16 \{
+      if big \{ return ntohs(p.jumbo) }
+      return p.length
+    }
+    """
+  report = """
+    stdin:4:10: missing swap: `p.length` is big-endian, but `size` needs it in host order
+      stdin:1: jumbo: be16            # declared big-endian
+      stdin:3: return ntohs(p.jumbo)  # `size` has to be in host order
+      stdin:1: length: be16           # declared big-endian
+      stdin:4: return p.length        # wrong on little-endian machines
+      fix: at stdin:4:10, replace `p.length` with `be16toh(p.length)`
+
+    1 contradiction
+
+    """
+  expect_report("", input, report)
+}
+
+test "a result for outside callers can be 0, all ones or a parameter, and others can vary"
+    with scenarios {
+  input = """
+    record Route \{ ip: be32  hops: host32 }
+    routine gateway(r: Route, kind: u8, fallback: u32) -> u32 \{
+      if kind == 1 \{ return 0 }
+      if kind == 2 \{ return 0xffffffff }
+      if kind == 3 \{ return ~0 }
+      if kind == 4 \{ return fallback }
+      return r.ip
+    }
+    routine either(r: Route, c: u8) -> u32 \{
+      if c \{ return r.hops }
+      return r.ip
+    }
+    routine is_set(r: Route, c: u8) -> u8 \{
+      return either(r, c) != 0
+    }
+    """
+  expect_pass(input)
 }
