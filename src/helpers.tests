@@ -1,6 +1,7 @@
 // What the tests of several modules share.
 import ./graph { Graph }
 import ./inference
+import ./listing
 import ./lower
 import ./parser
 import ./report
@@ -33,6 +34,17 @@ pub fn report_of(text: Str) -> Text {
     piece => written.extend(piece),
   )
   written.utf8_lossy()
+}
+
+// What `--orders` lists.
+pub fn orders_in(text: Str) -> Text {
+  analysis = analyze(text)
+  var listed = List<u8>()
+  listing.write_orders(analysis.source, analysis.graph, analysis.solution, line => {
+    listed.extend(line)
+  })
+
+  listed.utf8_lossy()
 }
 
 // What the first line of each finding says of the orders.

@@ -10,7 +10,7 @@ data Number { bits: u32, width: Int }
 type Computer {
   sample: read Sample,
   is_big_endian: Bool,
-  layouts: List<Layout>,  // These are for the fields, and then for the outside argument.
+  layouts: List<Layout>,  // These are for the fields, the outside argument and the result.
   fields: List<u32>,      // These are the numbers that the fields mean, whatever their layout.
   decisions: List<Bool> = [],
   fuel: Int = 40,
@@ -104,24 +104,22 @@ table layout_of(order: Order) -> Layout {
   :reversed => 3
 }
 
-// The places are the fields, and then the outside argument.
+// Returns the layouts of the fields, the outside argument and the result that goes outside.
 fn inferred_layouts(sample: Sample) -> List<Layout> {
-  analysis = analyze(sample.text())
-  var layouts = List<Layout>()
-  for place, _ in analysis.graph.places {
-    analysis.solution.each_fact(place, (_, belief) => {
-      if not belief.is_need { layouts.push(layout_of(belief.order)) }
-    })
-  }
-
-  layouts
+  helpers.Analysis { graph, solution, .. } = analyze(sample.text())
+  result = graph.labels.first_where(label => label.kind == :result)?.node
+    else panic("the first routine has a result")
+  (graph.places.keys().filter(place => place != result) + [result]).map(node => {
+    fact = solution.first_held(node) else return 0  // It's always zero.
+    layout_of(solution.facts[fact].belief.order)
+  })
 }
 
 test "a program that passes does the same on both kinds of machine" (seed: u64) {
   var sample = generate(seed), rng = random.new(seed)
   while reported_chains(sample) is [first, ..] { sample.kept.swap_remove(first[first.size - 1]) }
   layouts = inferred_layouts(sample)
-  expect layouts.size == Field.all.size + 1
+  expect layouts.size == Field.all.size + 2
 
   for _ in 0..8 {
     // Few numbers, so that some are equal, and each is another one back to front.
@@ -130,8 +128,8 @@ test "a program that passes does the same on both kinds of machine" (seed: u64) 
     outcomes = [false, true].map(is_big_endian => {
       var computer = Computer { sample, is_big_endian, layouts, fields: numbers }
       argument = computer.turn(Number { bits: numbers[6], width: 16 }, layouts[6])
-      _ = computer.call(0, argument, Number { bits: 0, width: 16 })
-      (computer.fields, computer.decisions)
+      result = computer.call(0, argument, Number { bits: 0, width: 16 })
+      (computer.fields, computer.decisions, computer.turn(result, layouts[7]))
     })
 
     expect outcomes[0] == outcomes[1]

@@ -18,6 +18,7 @@ type Model {
   // other, the wider side is always zero, which the command doesn't see after a join or a call.
   is_lenient: Bool,
   results: Map<(Size, Layouts, Layouts), Layouts> = Map(),
+  is_outermost: Bool = false,  // The routine that's running was called from outside.
   is_wrong: Bool = false,
 }
 
@@ -30,7 +31,9 @@ fn can_be_right(sample: Sample, is_lenient: Bool) -> Bool {
       before = copy model.results
       for (routine, a, b), _ in before {
         var variables = [a, b, 0], result = 0
+        model.is_outermost = routine == 0
         _ = model.run(sample.routines[routine], edit variables, edit result)
+        if model.is_outermost and result.count_ones() > 1 { model.is_wrong = true }
         model.results[(routine, a, b)] = result
       }
 
@@ -51,7 +54,7 @@ fn Model.run(edit self, lines: [Line], edit variables: [Layouts; 3], edit result
         @require_only(@resize(value, field.width), @layouts_of(field))
       }
       :leave => {
-        result |= @resize(value, 16)
+        if not (@is_outermost and @sample.term(line) == :ones) { result |= @resize(value, 16) }
         return false
       }
       :branch(taken, otherwise) => {

@@ -1,8 +1,7 @@
 // Programs that are right except for the size of one swap from host order. However the value gets
 // to the swap, and wherever it goes from there, the report has to be about just that.
 import random
-import ./helpers { analyze, edited, lines_with, report_of }
-import ./listing
+import ./helpers { edited, lines_with, orders_in, report_of }
 
 // How the swap gets its operand, and the name under which that's listed.
 table Operand | code: Str   | label: Str {
@@ -105,16 +104,6 @@ fn Slip.can_be_right(self) -> Bool {
 // A narrower swap would change what this equality test compares, so the swap's size isn't at fault.
 fn Slip.needs_its_width(self) -> Bool {
   @use is :on_the_left | :on_the_right and min(@swap_bits, @operand_bits) > @wire_bits
-}
-
-fn orders_in(text: Str) -> Text {
-  analysis = analyze(text)
-  var listed = List<u8>()
-  listing.write_orders(analysis.source, analysis.graph, analysis.solution, line => {
-    listed.extend(line)
-  })
-
-  listed.utf8_lossy()
 }
 
 test "one wrongly sized swap is one finding, with the same name and edit if it's marked" (
