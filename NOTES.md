@@ -2,7 +2,6 @@
 
 ## Open questions
 - Should an equality test pass if its two sides have several orders, but always the same one? The spec accepts tests between values of the same order. Yet `x = h.n; if c { x = h.be }; y = x; x == y` is flagged, and so is a test of two variables that one branch makes both big-endian. The chain then takes each side from a different path. Passing them means following values in pairs, and restating the proofs.
-- Should a routine that the input never calls have to return one order? `if c { return 64 } return h.be` passes, since a return is only a copy, though an outside caller can do nothing with that result but test it for zero.
 - Should a zero still count as one after a call or a branch? `above(h.be, 0)` is flagged if `above` returns `a > b`, though the spec accepts comparisons with zero.
 - Should a `return` that can't be reached count toward its routine's result? It does, so a caller of `return 1; return h.be` gets a finding for a value that never arrives.
 - Does arithmetic wrap at the width of its widest operand, or is it widened as in C? The edit for `x = ntohl(h.be); h.n32 = x << 16` leaves `x` 16 bits wide, which loses the value if it wraps. The edit could declare `x: u32` instead.
@@ -15,7 +14,7 @@
 1. Arithmetic on a value in a foreign byte order is always flagged, whichever variables, branches, loops and calls brought it there.
 2. Copies, comparisons with zero and equality tests between values of the same order are never flagged. The open questions have the exceptions.
 3. Every reported chain consists of real statements that together force the contradiction. The open questions have the exceptions.
-4. Code that passes takes the same branches and stores the same numbers on a little-endian machine as on a big-endian one.
+4. Code that passes takes the same branches, stores the same numbers and returns the same numbers to outside callers on a little-endian machine as on a big-endian one.
 5. A suggested edit is accepted as input, unless it passes the limit on nesting. A suggested swap gives the value the order that it needs. It goes where the wrong order hasn't yet met a right one, so that callers and branches that were right stay right, unless it warns of a variable's other uses.
 6. Input that can't be understood is refused with its position. It never passes, and never crashes the command.
 7. A program that's right except for the size of one swap from host order, on a value in host order, gets one finding. It's called a wrongly sized swap, and its edit leaves nothing to report. The open questions have the exceptions.
@@ -39,6 +38,8 @@
 - A program passes if any choice of orders makes it right. So returning `htonl(n)` as a `u16` passes, with `n` big-endian, if `n` is a `u32` and nothing else gives either of them an order.
 - If both sides of an equality test can have several orders, depending on the path, it's flagged even where the two always go together, unless they're the same variable or come from the same parameter.
 - A routine that the input never calls is checked as if it were called from outside, with one unknown order for each unmarked parameter. So is each routine of a recursive group that nothing else calls. A routine with no body has one order for each parameter and for its result.
+- A return to an outside caller is in host order if the rest of the program makes it so, as `n < 5` does for `return n`. If nothing gives the returns an order, the result takes it from them and not the other way round.
+- An edit leaves the order of a result for outside callers as it is, unless the routine isn't recursive and returns just one value, which no branch or call has a part in. `0` and numbers such as `0xffff` don't count as further values.
 - Findings are in the order of the source. There's one for each failing operand, and one more for each further caller or branch that needs a fix of its own. If several tests compare the same two parameters, only one of them lists the further callers. Two changes of width that one edit to a swap would mend are one finding.
 - A chain is never cut short, so a value that's copied a thousand times has a thousand rows.
 - A routine with a result has to return it on every path. Code after a `return` is still checked.

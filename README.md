@@ -52,6 +52,8 @@ Code has to be right on both kinds of machine, so host order is neither big-endi
 
 A field has one order everywhere. An unmarked variable can change its order, and a routine that only copies, swaps or tests its unmarked parameters for equality can be called with any orders that fit together. Conditions aren't evaluated, so every path counts as possible.
 
+A routine that the input never calls counts as called from outside, and so does each routine of a recursive group that nothing else calls. Its unmarked result must have one order, and is checked as if it were marked with it. If any return is in host order, that wins. Otherwise the order is chosen as for an unmarked field. To overrule this, mark the result, as in `-> be16`. `0`, `0xffff`, `~0` and `-1` suit any order there. Other routines may return several orders.
+
 ## What's proved, and what's only tested
 
 The statements are first turned into a graph of flows and matches, and the proofs start from that graph. [src/meaning.stet](src/meaning.stet) says what it means: a value can take any path, and leaves a routine only by the call that it came in by. The summaries that stand for calls aren't trusted.
@@ -66,10 +68,10 @@ Checked on every run, by checks that are proved to be enough. If one failed, the
 - So a program that's right for some choice of orders gets no finding. "Right" is strict here: at an equality test, every order that one side can have in a call has to match every order that the other can have in it.
 
 Only tested:
-- Parsing, and building the graph. That includes which code asks nothing of an order, as a comparison with zero does. Verdicts on random programs are compared with one slow model, and the positions of findings with another. Which routines are called from outside is tested on random graphs of calls.
+- Parsing, and building the graph. That includes which code asks nothing of an order, as a comparison with zero does. Verdicts on random programs are compared with one slow model, and the positions of findings with another. Which routines are called from outside is tested on random graphs of calls, and the order of their results on random mixes of returns.
 - That each wrong equality test gets a finding of its own, and so does each wrong caller or branch.
 - Turning rows into text, the orders that their notes and `--orders` name, and the exit code. The first model confirms that a chain's printed statements are real, and a contradiction by themselves.
-- That code which passes does the same on both kinds of machine. Random programs of 16- and 32-bit values are run with real bytes on each, and have to take the same branches and store the same numbers. What they return to an outside caller isn't compared.
+- That code which passes does the same on both kinds of machine. Random programs of 16- and 32-bit values are run with real bytes on each, and have to take the same branches, store the same numbers and return the same number to their outside caller.
 - That bad input is refused with its position, and never crashes the command.
 - The suggested edits. On random programs with no recursion, each edit has to be accepted as input, and to make a wrong value right where its finding points. It mustn't break a value that was right everywhere, apart from the other uses of a variable that it warns of. Smaller families of programs test edits that change a variable's width, and edits to a value that's swapped on only some paths, recursion included. An edit may still uncover another contradiction, most often if it changes a width, and on rare programs two edits undo each other.
 - The names of mistakes. Programs that are right except for the size of one swap from host order are drawn at random, to test that each gets one finding, and that its edit leaves nothing to report.

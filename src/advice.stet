@@ -78,10 +78,23 @@ fn blank_between(first: Str, second: Str) -> Str {
 fn Advisor.choose(self, evidence: Evidence) -> Advice {
   claim if result.mistake == :wrong_size { @graph.sites.get(evidence.link)?.role == :resize_check }
 
-  (link, site) = (@graph.links[evidence.link], @graph.sites[evidence.link])
+  link = @graph.links[evidence.link]
   difference = evidence.difference()
-  left_flows = @last_flows(evidence.left, evidence.shared_hops())
-  right_flows = @last_flows(evidence.right, evidence.shared_hops())
+
+  // A result for outside callers is mended as if it were marked, so no edit can change its order.
+  // If that's host order, a value is mended at its own width.
+  is_return = @graph.is_outside_return(evidence.link)
+  shared_hops = if is_return { 0 } else { evidence.shared_hops() }
+  var site = @graph.sites[evidence.link], left_flows = @last_flows(evidence.left, shared_hops)
+  if is_return
+      and evidence.right.order() == :host
+      and left_flows is [.., last]
+      and @graph.sites[last.step.link].role is :resize(_) {
+    site.width = @graph.sites[last.step.link].width
+    left_flows = left_flows[..left_flows.size - 1]
+  }
+
+  right_flows = @last_flows(evidence.right, shared_hops)
   repeated = @repeated_links(left_flows, right_flows)
   (left, right) = (@legs(left_flows, repeated), @legs(right_flows, repeated))
   if site.role == :resize_check and @mend_resize(left) is some(advice) { return advice }

@@ -128,6 +128,18 @@ fn conflict(first: Belief, swap: Order, second: Belief) -> Bool {
   first.order.swapped(swap) != second.order and not (first.is_in_call and second.is_in_call)
 }
 
+// A place in host order already asks for all that a change of width would. A result for outside
+// callers is only known to be one now, so such a clash becomes the one that its mark would give.
+pub fn Clash.as_if_marked(self, graph: Graph, solution: Solution) -> Clash {
+  claim result.link == @link or graph.sites.get(@link)?.role == :resize_check
+
+  if graph.sites[@link].role != :resize_check { return self }
+  link = graph.outside_return_of(graph.links[@link].from) else return self
+  fact = solution.first_held(graph.links[link].to) else panic("every place has an order")
+  if solution.facts[fact].belief.order != :host { return self }
+  Clash { left: @left, link, right: Origin { fact } }
+}
+
 // This is the only way from a clash to a report.
 pub fn Clash.chain(self, graph: Graph, solution: Solution) -> Chain {
   claim chain.is_forced(graph, result), result.link == @link

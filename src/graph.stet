@@ -22,7 +22,15 @@ pub const zero_node = NodeId(1)
 pub type NodeKind = value | unmarked_place | marked_place(Order)
 
 // A node's links form two linked lists, so that adding one doesn't allocate.
-pub type Node { pub readonly kind: NodeKind, last_out: LinkId? = none, last_in: LinkId? = none }
+pub type Node {
+  pub readonly kind: NodeKind,
+  // It's where paths join or a call's result, or it comes from one of those by copies and swaps.
+  pub readonly has_many_sources: Bool = false,
+  // It's the unmarked place that a routine's results are stored in for its outside callers.
+  pub readonly is_outside_result: Bool = false,
+  last_out: LinkId? = none,
+  last_in: LinkId? = none,
+}
 
 // `enter` flows from an argument to a parameter, and `leave` from a routine's result to a call.
 pub type LinkKind = flow | enter | leave | must_match
@@ -111,8 +119,8 @@ pub fn Graph.new() -> Graph {
   Graph { nodes: [Node { kind: :marked_place(:host) }, Node { kind: :value }] }
 }
 
-pub fn Graph.add_value(edit self) -> NodeId {
-  @nodes.push(Node { kind: :value })
+pub fn Graph.add_value(edit self, has_many_sources: Bool = false) -> NodeId {
+  @nodes.push(Node { kind: :value, has_many_sources })
   NodeId(@nodes.size - 1)
 }
 
@@ -124,6 +132,16 @@ pub fn Graph.add_place(edit self, mark: Order?, declaration: Span, width: Width)
 
   @places[id] = Place { declaration, width }
   id
+}
+
+// Turns a routine's result, which has no links yet, into a place.
+pub fn Graph.make_outside_result(edit self, node: NodeId, place: Place) {
+  @nodes[node] = Node { kind: :unmarked_place, is_outside_result: true }
+  @places[node] = place
+}
+
+pub fn Graph.is_outside_return(self, link: LinkId) -> Bool {
+  @nodes[@links[link].to].is_outside_result and @sites[link].role == :store
 }
 
 pub fn Graph.connect(edit self, from: NodeId, to: NodeId, site: Site) {
@@ -146,6 +164,8 @@ fn Graph.add_link(edit self, from: NodeId, to: NodeId, swap: Order, site: Site) 
   kind = link_kind(site.role)
   if from == zero_node or to == zero_node { return none }
   if kind == :must_match and from == to and swap == :host { return none }
+
+  if kind == :flow and @nodes[from].has_many_sources { @nodes[to].has_many_sources = true }
 
   id = LinkId(@links.size)
   previous_out = replace(edit @nodes[from].last_out, id)
@@ -235,6 +255,10 @@ fn Graph.find_step(self, node: NodeId, is_wanted: fn(Step, Role) -> Bool) -> Ste
 
 pub fn Graph.swap_that_takes(self, node: NodeId) -> LinkId? {
   @find_step(node, (step, role) => step.is_forward and role is :swap(_))?.link
+}
+
+pub fn Graph.outside_return_of(self, node: NodeId) -> LinkId? {
+  @find_step(node, (step, _) => step.is_forward and @is_outside_return(step.link))?.link
 }
 
 // Returns the other side of an equality test that the node is in.

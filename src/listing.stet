@@ -20,7 +20,11 @@ pub fn write_orders<E>(source: Source, graph: Graph, solution: Solution, add: fn
 fn describe(graph: Graph, solution: Solution, label: Label) -> Text {
   if label.width == 8 { return "a single byte" }
   held = solution.held(label.node)
-  if held.is_empty() { return "zero, which suits every order" }
+  node = graph.nodes[label.node]
+  is_unset = node.is_outside_result
+    and solution.first_held(label.node) is some(fact)
+    and solution.facts[fact].cause is none
+  if held.is_empty() or is_unset { return "zero, which suits every order" }
 
   var orders: List<Str> = []
   for order in Order.all {
@@ -29,9 +33,10 @@ fn describe(graph: Graph, solution: Solution, label: Label) -> Text {
 
   if held.has_supposed() { orders.push("in an unknown order") }
   described = orders.join(" or ")
-  match graph.nodes[label.node].kind {
+  match node.kind {
     :marked_place(_) => "{described} (declared)"
-    :unmarked_place if not held.has_supposed() => "{described} (inferred)"
+    :unmarked_place if not (held.has_supposed() or node.is_outside_result) =>
+      "{described} (inferred)"
     :unmarked_place | :value => described
   }
 }

@@ -31,6 +31,7 @@ type Lockstep {
   sources: [Source; 2],
   programs: [Program; 2],
   places: Map<Text, Value>,
+  result: Layout? = none,  // This is what the outside caller needs, if the result is a place.
   calls: Origin = [],
   uses: Set<Use> = Set(),
 }
@@ -52,6 +53,7 @@ pub fn uses_across_edit(text: Str, edited: Str) -> Set<Use> {
   // The parameters of a routine that's called from outside are among the places.
   for routine in 0..programs[0].routines.size {
     if (places.get("a{routine}"), places.get("b{routine}")) is (some(a), some(b)) {
+      model.result = places.get("r{routine}(h").map(place => place.tracks.keys()[0].layouts[0])
       _ = model.call(routine, a, b)
     }
   }
@@ -113,8 +115,11 @@ fn Lockstep.statement(
       value = @fit(@operand(old_code, new_code, variables), field.widths)
       @need(old_code, value, field.tracks.keys()[0].layouts[0])
     }
-    (:leave(some(old_code)), :leave(some(new_code))) =>
-      variables["result"] = @fit(@operand(old_code, new_code, variables), [16, 16])
+    (:leave(some(old_code)), :leave(some(new_code))) => {
+      value = @fit(@operand(old_code, new_code, variables), [16, 16])
+      if @calls.is_empty() and @result is some(layout) { @need(old_code, value, layout) }
+      variables["result"] = value
+    }
     (:branch([old_arm], _), :branch([new_arm], _)) =>
       _ = @maybe(old_arm.body, new_arm.body, edit variables)
     (:repeat(old_arm), :repeat(new_arm)) => while @maybe(

@@ -1,10 +1,10 @@
 // Checks a program's names and types, and turns it into a graph. Each assignment makes a new node,
 // so a variable can hold different orders at different times.
-part lower_branches, lower_calls, lower_declarations, lower_expressions, lower_widths
+part lower_branches, lower_calls, lower_declarations, lower_expressions, lower_outside, lower_widths
 
 import graph as graphs
 import ./graph {
-  CallId, Graph, Label, LabelKind, NodeId, Operand, Role, Site, host_node, zero_node,
+  CallId, Graph, Label, LabelKind, NodeId, Operand, Place, Role, Site, host_node, zero_node,
 }
 import ./order { Order, Swap, Width }
 import ./source { InputError, Source, Span }
@@ -27,6 +27,7 @@ type Lowering {
   current: Size = 0,
   variables: Map<Str, Slot> = Map(),
   statement: Span = Span { start: 0, end: 0 },
+  returns: List<Return> = [],
   // These are for the variables that get a width from a swap.
   sizers: Map<Str, Sizer> = Map(),
   cuts: Map<Str, Cut> = Map(),
@@ -36,8 +37,14 @@ pub fn lower(source: Source, program: Program) -> Graph {
   var lowering = Lowering { text: source.text }
   lowering.declare_records(program.records)
   for routine in program.routines { lowering.declare_routine(routine) }
+  lowering.find_outside_calls(program.routines)
   for index, routine in program.routines { lowering.routine(index, routine) }
-  lowering.add_outside_calls()
+  for index in 0..program.routines.size {
+    if lowering.routines.value_at(index).is_called_from_outside {
+      lowering.call_from_outside(index)
+    }
+  }
+
   take lowering.graph
 }
 
@@ -52,6 +59,8 @@ fn Lowering.routine(edit self, index: Size, routine: Routine) {
   if @block(body) == :continues and routine.result_type is not none {
     fail InputError { span: routine.header, message: "this routine can end without a result" }
   }
+
+  @link_returns(routine)
 }
 
 // Whether any path reaches the end of a block.

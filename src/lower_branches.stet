@@ -20,7 +20,7 @@ fn Lowering.branch(edit self, arms: [Arm], otherwise: [Statement]) -> Ending {
 
   @statement = arms[0].header
   for position, nodes in arrivals {
-    joined = @graph.add_value()
+    joined = @graph.add_value(has_many_sources: true)
     for node in nodes { @join(node, joined, position) }
     if nodes.size < path_count { @join(@node_at(position), joined, position) }
     @bind(Binding { position, node: joined })
@@ -32,7 +32,7 @@ fn Lowering.branch(edit self, arms: [Arm], otherwise: [Statement]) -> Ending {
 fn Lowering.repeat(edit self, arm: Arm) {
   @statement = arm.header
   for before in @bindings_changed_by(arm.body) {
-    joined = @graph.add_value()
+    joined = @graph.add_value(has_many_sources: true)
     @join(before.node, joined, before.position)
     @bind(Binding { ..before, node: joined })
   }

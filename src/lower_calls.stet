@@ -3,7 +3,12 @@ part of lower
 
 data Parameter { declaration: Declaration, slot: Slot }
 
-data Signature { name: Span, parameters: List<Parameter>, result: Slot?, callees: List<Size> = [] }
+data Signature {
+  name: Span,
+  parameters: List<Parameter>,
+  result: Slot?,
+  is_called_from_outside: Bool = false,
+}
 
 // A routine with no body can't pass an order on, so its unmarked numbers are places, like fields.
 fn Lowering.declare_routine(edit self, routine: Routine) {
@@ -34,7 +39,11 @@ fn Lowering.leave(edit self, expression: Expression) {
   value = @value(expression)
   slot =
     @routines.value_at(@current).result else panic("the parser only reads a result that's declared")
-  @put(value, slot, @routines.value_at(@current).name, :returned)
+  if @routines.value_at(@current).is_called_from_outside and slot is :plain(_, width) {
+    @returns.push(Return { statement: @statement, value: @fit(value, width) })
+  } else {
+    @put(value, slot, @routines.value_at(@current).name, :returned)
+  }
 }
 
 // Returns none if the routine has no result.
@@ -51,7 +60,6 @@ fn Lowering.call(edit self, name: Span, arguments: [Expression], span: Span) -> 
     fail @error(name, "takes {count.with_noun("argument", "arguments")}")
   }
 
-  @routines.value_at(@current).callees.push(callee)
   call = @new_call()
   for at, argument in arguments {
     @pass(argument, @routines.value_at(callee).parameters[at], call)
@@ -60,7 +68,7 @@ fn Lowering.call(edit self, name: Span, arguments: [Expression], span: Span) -> 
   slot = try @routines.value_at(callee).result
   result = @read(slot, span)
   if slot is :place(_, _) { return result }
-  received = Value { ..result, node: @graph.add_value() }
+  received = Value { ..result, node: @graph.add_value(has_many_sources: true) }
   @link(result, received.node, span, :result(call))
   received
 }
@@ -78,36 +86,4 @@ fn Lowering.pass(edit self, argument: Expression, parameter: Parameter, call: Ca
 fn Lowering.new_call(edit self) -> CallId {
   @call_count += 1
   CallId(@call_count)
-}
-
-// Code outside the input calls the routines that the input never does. Routines that lead to each
-// other count as one group, and if nothing else calls the group, any of them may be the way in.
-fn Lowering.add_outside_calls(edit self) {
-  calls = graphs.Graph.filled_by(@routines.size, (edges, caller) => {
-    for callee in @routines.value_at(caller).callees { edges.add(callee) }
-  })
-
-  groups = calls.strongly_connected_components()
-  var is_called = List.filled(groups.count, false)
-  for caller, group in groups.labels {
-    for callee in calls.successors(caller) {
-      if groups.labels[callee] != group { is_called[groups.labels[callee]] = true }
-    }
-  }
-
-  for routine, group in groups.labels {
-    if not is_called[group] { @call_from_outside(routine) }
-  }
-}
-
-// Each argument is an unmarked place, whose order is inferred from what the routine does with it.
-fn Lowering.call_from_outside(edit self, routine: Size) {
-  call = @new_call()
-  for parameter in copy @routines.value_at(routine).parameters {
-    :plain(node, width) = parameter.slot else continue
-    @statement = parameter.declaration.span()
-    name = parameter.declaration.name
-    argument = Value { node: @graph.add_place(none, @statement, width), span: name, width }
-    @link(argument, node, name, :outside_argument(call))
-  }
 }

@@ -53,7 +53,7 @@ pub fn write_findings<E>(
     invariant every (id, _) in reported { is_dealt_with(graph, id) }
     invariant every i in 0..at { is_dealt_with(graph, clashes[i].link) }
 
-    found = clash.chain(graph, solution)
+    found = clash.as_if_marked(graph, solution).chain(graph, solution)
     evidence = Evidence.of(graph, found)
     advice = advisor.advise(evidence)
     prove evidence.link == clash.link or is_dealt_with(graph, clash.link)

@@ -1,5 +1,5 @@
 // The unmarked result of a routine that's called from outside is checked as if it were marked.
-import ./helpers { in_routine, lines_with, orders_in, report_of }
+import ./helpers { complaints, in_routine, lines_with, orders_in, report_of }
 
 // Statements that end in a return, and whether they can return a value in host order.
 table Exit       | code: Str                                     | is_host: Bool {
@@ -46,4 +46,57 @@ test "a result gets the findings that its mark would, and host order wins" (exit
   }
 
   expect findings_in(routine_with(exits, "u16")) == findings_in(routine_with(exits, mark))
+}
+
+fn complaints_of(routine: Str) -> List<Text> { complaints(in_routine("") + routine) }
+
+test "a return in host order wins, wherever it is and whatever gives it that order" {
+  host = each("5", "n", "h.u", "g(h, 1) + 1")
+  (first, last) = each((host, "h.be"), ("h.be", host))
+  expect complaints_of(
+    "routine g(h: H, n: u16) -> u16 \{ if n < h.u \{ return {first} } return {last} }"
+  ) == ["`h.be` is big-endian, but `g` needs it in host order"]
+}
+
+test "a use in host order doesn't overrule a foreign return" {
+  expect complaints_of("routine g(h: H) -> u16 \{ if h.n \{ h.n = g(h) } return h.be }")
+    == ["`g(h)` is big-endian, but `h.n` needs it in host order"]
+}
+
+test "a mark overrules the returns" {
+  expect complaints_of("routine g(h: H) -> be16 \{ if h.n \{ return 5 } return h.be }")
+    == ["`5` is in host order, but `g` needs it big-endian"]
+}
+
+test "returns can disagree whatever order a parameter has" {
+  routine = each(
+    "routine g(x: u16) -> u16 \{ if x \{ return x } return ntohs(x) }",
+    "routine g(x: u16) -> u16 \{ if x \{ return g(ntohs(x)) } return x }",
+  )
+
+  expect complaints_of(routine).size == 1
+}
+
+test "an edit can change the order of the only value that's returned" {
+  routine = "routine g(h: H) -> u16 \{ x = h.be; if x < 8 \{ return OTHER } return x }"
+  for (other, edit_text) in [
+    ("0", "`h.be` with `be16toh(h.be)`"),
+    ("h.be2", "`x` with `be16toh(x)`"),
+  ] {
+    expect report_of(in_routine("") + routine.replace("OTHER", other)).contains(edit_text)
+  }
+}
+
+fn listed_result(body: Str) -> Text {
+  text = in_routine("") + "routine g(h: H) -> u16 \{ {body} } routine zero() -> u16 \{ return 0 }"
+  orders_in(text).lines().filter_map(line => line.cut_text("the result of g is ").1).join("; ")
+}
+
+test listed_result {
+  "if h.n \{ return h.be } return h.be2"  => "big-endian"
+  "if h.n \{ return h.be } return 0xffff" => "big-endian"
+  "if h.n \{ return h.be } return 5"      => "in host order"
+  "if h.n \{ return h.u } return h.v"     => "in an unknown order"
+  "return 0xffff"                         => "in host order"
+  "return zero()"                         => "zero, which suits every order"
 }

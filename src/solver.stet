@@ -46,12 +46,24 @@ pub fn carry(belief: Belief, link: Link, is_forward: Bool) -> Belief? {
   if goes_in or not belief.is_in_call { Belief { ..moved, is_in_call: goes_in } } else { none }
 }
 
+// Which need gives an unmarked place its order, from the strongest down. A foreign order beats host
+// order, since it's easier to forget a swap than to write one by mistake. But a return in host
+// order decides a result for outside callers, so the result's other needs wait until none can turn
+// up.
+type Rank = host_return | foreign | host | foreign_result | host_result
+
+table rank_of(is_outside_result: Bool, order: Order) -> Rank {
+  false | :host => :host
+  false | _     => :foreign
+  true  | :host => :host_result
+  true  | _     => :foreign_result
+}
+
 type Solver {
   solution: Solution,
   next: Size = 0,  // The facts from here on are the work list.
-  // Needs that have reached an unmarked place.
-  foreign_needs: Deque<FactId> = Deque(),
-  host_needs: Deque<FactId> = Deque(),
+  // Needs that have reached an unmarked place, in a queue for each rank.
+  needs: List<Deque<Fact>> = Rank.all.map(_ => Deque<Fact>()),
   // Checks of a change of width that the work list passes over.
   skipped: Set<LinkId> = Set(),
   // The places whose orders are already decided. Each waits for a need that agrees.
@@ -78,8 +90,11 @@ pub fn solve(graph: Graph) -> Solution {
 
   // A place that's still open could have any order, but may yet contradict itself, as it does in
   // `h.a = ntohs(h.a)`. Every order would fail in the same way, so it's enough to try one.
-  for id: NodeId, node in graph.nodes {
-    if node.kind == :unmarked_place and not solver.solution.holds_any(id) {
+  // Results come last, so that they get their orders from their returns.
+  for are_results in [false, true] {
+    for id: NodeId, node in graph.nodes {
+      if node.kind != :unmarked_place or node.is_outside_result != are_results { continue }
+      if solver.solution.holds_any(id) { continue }
       solver.solution.add(id, Belief { order: :host, is_supposed: true }, none)
       solver.infer(graph)
     }
@@ -110,13 +125,10 @@ fn choose_orders(graph: Graph, checks: [LinkId]) -> Map<NodeId, Orders> {
   chosen
 }
 
-// If a place is needed both in a foreign order and in host order, the foreign one wins, since it's
-// easier to forget a swap than to write one by mistake.
 fn Solver.infer(edit self, graph: Graph) {
   loop {
     @spread(graph)
-    id = @foreign_needs.pop_front() else @host_needs.pop_front() else return
-    need = @solution.facts[id]
+    need = @strongest_need() else return
     if @chosen.get(need.node) is some(orders) and not orders.has(need.belief.order) { continue }
     if not @solution.holds_any(need.node) {
       @solution.add(
@@ -128,21 +140,33 @@ fn Solver.infer(edit self, graph: Graph) {
   }
 }
 
+fn Solver.strongest_need(edit self) -> Fact? {
+  for edit queue in @needs {
+    if queue.pop_front() is some(need) { return need }
+  }
+
+  none
+}
+
 fn Solver.spread(edit self, graph: Graph) {
   while @next < @solution.facts.size {
     id = FactId(@next)
     @next += 1
     Fact { node, belief, .. } = @solution.facts[id]
     if belief.is_need and graph.nodes[node].kind != :value {
-      if belief.order == :host { @host_needs.push_back(id) } else { @foreign_needs.push_back(id) }
+      rank = rank_of(graph.nodes[node].is_outside_result, belief.order)
+      @needs[Int(rank)].push_back(@solution.facts[id])
       continue
     }
 
     graph.each_step(node, step => {
       if node == host_node and @skipped.has(step.link) { return }
       link = graph.links[step.link]
-      if carry(belief, link, step.is_forward) is some(carried) {
-        @solution.add(link.end(step.is_forward), carried, Cause { fact: id, step })
+      carried = carry(belief, link, step.is_forward) else return
+      cause = Cause { fact: id, step }
+      @solution.add(link.end(step.is_forward), carried, cause)
+      if step.is_forward and carried.order == :host and graph.is_outside_return(step.link) {
+        @needs[Int(Rank.host_return)].push_back(Fact { node: link.to, belief: carried, cause })
       }
     })
   }

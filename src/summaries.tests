@@ -7,6 +7,7 @@ const routines = """
   routine matches(wire: u16, n: u16) -> u8 \{ return equal(flip(wire), n) }
   routine last(n: u16, x: u16) -> u16 \{ if n \{ return last(n - 1, x) } return x }
   routine turn(n: u16, x: u16) -> u16 \{ if n \{ return turn(n - 1, ntohs(x)) } return x }
+  routine inside() \{ last(0, 0); turn(0, 0) }  # These two aren't for outside callers.
   """
 
 fn complaints_in(statements: Str) -> List<Text> { complaints(in_routine(statements) + routines) }
