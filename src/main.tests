@@ -376,3 +376,58 @@ test "a result for outside callers can be 0, all ones or a parameter, and others
     """
   expect_pass(input)
 }
+
+test "values that change order together can be tested for equality" with scenarios {
+  input = """
+    record Pair \{ n: host16  be: be16 }
+    routine equal(x: u16, y: u16) -> u8 \{
+      return x == y
+    }
+    routine same(a: Pair, b: Pair, c: u8) -> u8 \{
+      x = a.n
+      y = b.n
+      if c \{
+        x = a.be
+        y = b.be
+      }
+      z = x
+      if z != x \{ return 0 }
+      while c \{
+        x = bswap16(x)
+        y = bswap16(y)
+        c = c - 1
+      }
+      if x != y \{ return 0 }
+      return equal(x, y)
+    }
+    """
+  expect_pass(input)
+}
+
+test "where one path makes two sides differ, the chain takes both from that path" with scenarios {
+  input = """
+    record Pair \{ n: host16  be: be16  le: le16 }
+    routine same(a: Pair, b: Pair, c: u8) -> u8 \{
+      x = a.le
+      y = b.le
+      if c \{
+        x = a.be
+        y = b.n
+      }
+      return x == y
+    }
+    """
+  report = """
+    stdin:9:10: missing swap: `x` is big-endian, but it's compared with `y`, which is in host order
+      stdin:1: n: host16      # declared in host order
+      stdin:7: y = b.n        # `y` is in host order
+      stdin:1: be: be16       # declared big-endian
+      stdin:6: x = a.be       # `x` is big-endian
+      stdin:9: return x == y  # wrong on little-endian machines
+      fix: at stdin:6:9, replace `a.be` with `be16toh(a.be)`
+
+    1 contradiction
+
+    """
+  expect_report("", input, report)
+}
