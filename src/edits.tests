@@ -182,3 +182,34 @@ test "making one edit after another comes to an end" {
 
   expect lines_with(report_of(text), "  fix: at in:") == []
 }
+
+// The fields that one branch gives to the two sides of a test.
+type Branches = List<(Field, Field)> where it.size <= 4
+
+// The sides can be in either of two orders, so that no one edit at the test would do.
+test "each branch that makes two sides differ gets an edit, and the right ones are left alone" (
+  branches: Branches,
+  are_exclusive: Bool,
+  is_in_helper: Bool,
+) {
+  lines = ([(Field.be, Field.be)] + branches).map(
+    ((x, y)) => "if h.byte \{ x = h.{x.name}; y = h.{y.name} }"
+  )
+  var text = in_routine(
+    "x = h.n; y = h.n {lines.join(if are_exclusive { " else\n" } else { "\n" })}\n"
+      + if is_in_helper { "equal(x, y)" } else { "if x == y \{}" }
+  ) + "routine equal(a: u16, b: u16) \{ if a == b \{} }"
+
+  before = text.lines().map(line => "{line}")
+  suggestions = lines_with(report_of(text), "  fix: at in:")
+  expect suggestions.size == branches.count(((x, y)) => x != y)
+  for suggestion in suggestions {
+    expect not suggestion.ends_with("other uses")
+    text = try edited(text, suggestion)
+  }
+
+  expect report_of(text) == ""
+  for at, line in text.lines() {
+    expect (line != before[at]) == (branches.get(at - 2) is some((x, y)) and x != y)
+  }
+}

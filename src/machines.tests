@@ -3,7 +3,7 @@ import random
 import ./helpers { analyze }
 import ./model { reported_chains }
 import ./order { Order }
-import ./samples { Field, Layout, Line, Sample, Term, generate }
+import ./samples { Field, Layout, Line, Sample, Term, generate, generate_twins }
 
 data Number { bits: u32, width: Int }
 
@@ -115,8 +115,8 @@ fn inferred_layouts(sample: Sample) -> List<Layout> {
   })
 }
 
-test "a program that passes does the same on both kinds of machine" (seed: u64) {
-  var sample = generate(seed), rng = random.new(seed)
+fn compare_machines(take original: Sample, seed: u64) {
+  var sample = original, rng = random.new(seed)
   while reported_chains(sample) is [first, ..] { sample.kept.swap_remove(first[first.size - 1]) }
   layouts = inferred_layouts(sample)
   expect layouts.size == Field.all.size + 2
@@ -134,4 +134,12 @@ test "a program that passes does the same on both kinds of machine" (seed: u64) 
 
     expect outcomes[0] == outcomes[1]
   }
+}
+
+test "a program that passes does the same on both kinds of machine" (seed: u64) {
+  compare_machines(generate(seed), seed)
+}
+
+test "so does one whose values change order together" (seed: u64) {
+  compare_machines(generate_twins(seed), seed)
 }

@@ -1,7 +1,8 @@
 // Compares the command with a slow model that shares no code with it. The model tries every order
-// for the unmarked fields and the outside argument, and runs each call again for its own arguments.
+// for the unmarked fields and the outside argument. It follows each path by itself, and runs each
+// call again for its own arguments.
 import ./helpers { report_of }
-import ./samples { Field, Layout, Line, Sample, Term, generate, routine_count }
+import ./samples { Field, Layout, Line, Sample, Term, generate, generate_twins, routine_count }
 
 // Bit n is set if the value can have layout n. Zero has no bits.
 type Layouts = Int
@@ -10,15 +11,26 @@ const only_host: Layouts = 1
 
 data Value { layouts: Layouts, width: Int }
 
+// The variables on one path, so each has at most one layout.
+type Variables = [Layouts; 3]
+
+// A routine and its arguments.
+type Call = (Size, Layouts, Layouts)
+
 type Model {
   sample: read Sample,
   unmarked: [Layout; 2],
   // Two kinds of equality test are left open, so the command has to fall between the answers with
-  // and without this. In one, both sides can have several orders, which may go together. In the
-  // other, the wider side is always zero, which the command doesn't see after a join or a call.
+  // and without this. In one, a side has come back from a call, and may count as independent of the
+  // other. In the other, the wider side is zero, which the command doesn't see after a join or a
+  // call.
   is_lenient: Bool,
-  results: Map<(Size, Layouts, Layouts), Layouts> = Map(),
-  is_outermost: Bool = false,  // The routine that's running was called from outside.
+  results: Map<Call, Layouts> = Map(),
+  // What each call in the code gives on any path. It's known by its line and its place there.
+  results_on_any_path: Map<(Call, Size, Int), Layouts> = Map(),
+  running: Call = (0, 0, 0),
+  line: Size = 0,
+  calls_in_line: Int = 0,
   is_wrong: Bool = false,
 }
 
@@ -28,58 +40,82 @@ fn can_be_right(sample: Sample, is_lenient: Bool) -> Bool {
     model.results[(0, 1 << (choice / 16), 0)] = 0
     for routine in 1..routine_count { model.results[(routine, 0, 0)] = 0 }
     while not model.is_wrong {
-      before = copy model.results
-      for (routine, a, b), _ in before {
-        var variables = [a, b, 0], result = 0
-        model.is_outermost = routine == 0
-        _ = model.run(sample.routines[routine], edit variables, edit result)
-        if model.is_outermost and result.count_ones() > 1 { model.is_wrong = true }
-        model.results[(routine, a, b)] = result
+      before = (copy model.results, copy model.results_on_any_path)
+      for (routine, a, b), _ in before.0 {
+        model.running = (routine, a, b)
+        _ = model.run(sample.routines[routine], Set.of([[a, b, 0]]))
+
+        // An outside caller needs one order.
+        if routine == 0 and model.results[model.running].count_ones() > 1 { model.is_wrong = true }
       }
 
-      if model.results == before and not model.is_wrong { return true }
+      if (model.results, model.results_on_any_path) == before and not model.is_wrong { return true }
     }
   }
 
   false
 }
 
-// Returns whether the block's end is reached.
-fn Model.run(edit self, lines: [Line], edit variables: [Layouts; 3], edit result: Layouts) -> Bool {
+// Each layout that a value can have, by itself.
+fn each_layout(layouts: Layouts) -> List<Layouts> {
+  if layouts == 0 { [0] } else { [1, 2, 4, 8].filter(bit => (layouts & bit) != 0) }
+}
+
+// Takes the paths that reach the block, and returns those that reach its end.
+fn Model.run(edit self, lines: [Line], start: Set<Variables>) -> Set<Variables> {
+  var paths = copy start
   for line in lines {
-    value = @evaluate(@sample.term(line), variables)
+    if @is_wrong { break }
+    values = @evaluate_line(line, paths)
     match line.kind {
-      :assign(variable) => variables[Int(variable)] = @resize(value, 16)
-      :store(field) => if @sample.term(line) != :ones {
+      :assign(variable) => {
+        paths = Set()
+        for (variables, value) in values {
+          for layout in each_layout(@resize(value, 16)) {
+            var after = copy variables
+            after[Int(variable)] = layout
+            paths.add(after)
+          }
+        }
+      }
+      :store(field) => for (_, value) in values {
+        if @sample.term(line) == :ones { continue }
         @require_only(@resize(value, field.width), @layouts_of(field))
       }
       :leave => {
-        if not (@is_outermost and @sample.term(line) == :ones) { result |= @resize(value, 16) }
-        return false
-      }
-      :branch(taken, otherwise) => {
-        var first = copy variables
-        goes_on = @run(taken, edit first, edit result)
-        _ = @run(otherwise, edit variables, edit result)
-        if goes_on {
-          for at in 0..3 { variables[at] |= first[at] }
+        if @running.0 == 0 and @sample.term(line) == :ones { return Set() }
+        for (_, value) in values {
+          layouts = @resize(value, 16)
+          @results[@running] |= layouts
         }
+
+        return Set()
       }
+      :branch(taken, otherwise) => paths = @run(taken, paths).union(@run(otherwise, paths))
       :repeat(body) => loop {
-        var after = copy variables
-        _ = @run(body, edit after, edit result)
-        for at in 0..3 { after[at] |= variables[at] }
-        if after == variables { break }
-        variables = after
-        _ = @evaluate(@sample.term(line), variables)
+        after = @run(body, paths).union(paths)
+        if after.size == paths.size { break }
+        paths = after
+        _ = @evaluate_line(line, paths)
       }
     }
   }
 
-  true
+  paths
 }
 
-fn Model.evaluate(edit self, term: Term, variables: [Layouts; 3]) -> Value {
+fn Model.evaluate_line(edit self, line: Line, paths: Set<Variables>) -> List<(Variables, Value)> {
+  var values = List<(Variables, Value)>()
+  for variables in paths {
+    @line = line.id
+    @calls_in_line = 0
+    values.push((variables, @evaluate(@sample.term(line), variables)))
+  }
+
+  values
+}
+
+fn Model.evaluate(edit self, term: Term, variables: Variables) -> Value {
   truth = Value { layouts: only_host, width: 8 }
   match term {
     :zero => Value { layouts: 0, width: 8 }
@@ -114,10 +150,23 @@ fn Model.evaluate(edit self, term: Term, variables: [Layouts; 3]) -> Value {
       truth
     }
     :call(routine, a, b) => {
-      key = (routine, @resize(@evaluate(a, variables), 16), @resize(@evaluate(b, variables), 16))
-      Value { layouts: @results.get_or_insert(key, 0), width: 16 }
+      (first, second) = (@evaluate(a, variables), @evaluate(b, variables))
+      Value { layouts: @call(routine, @resize(first, 16), @resize(second, 16)), width: 16 }
     }
   }
+}
+
+fn Model.call(edit self, routine: Size, first: Layouts, second: Layouts) -> Layouts {
+  var layouts = 0
+  for a in each_layout(first) {
+    for b in each_layout(second) { layouts |= @results.get_or_insert((routine, a, b), 0) }
+  }
+
+  if @is_lenient { return layouts }
+  @calls_in_line += 1
+  edit on_any_path = @results_on_any_path.get_or_insert((@running, @line, @calls_in_line), 0)
+  on_any_path |= layouts
+  on_any_path
 }
 
 fn Model.compare(edit self, left: Value, right: Value) {
@@ -126,7 +175,7 @@ fn Model.compare(edit self, left: Value, right: Value) {
   if has_zero and @is_lenient { return }
   (first, second) = (@resize(left, width), @resize(right, width))
   if has_zero { return }
-  if first != second or not (@is_lenient or first.is_power_of_two()) { @is_wrong = true }
+  if first != second or not first.is_power_of_two() { @is_wrong = true }
 }
 
 fn Model.resize(edit self, value: Value, width: Int) -> Layouts {
@@ -158,8 +207,8 @@ pub fn reported_chains(sample: Sample) -> List<List<Size>> {
 }
 
 // Most random programs are wrong, so this drops one faulty line at a time until the rest passes.
-test "the verdict is the model's, and each chain is a contradiction by itself" (seed: u64) {
-  var sample = generate(seed)
+fn compare_with_model(take original: Sample) {
+  var sample = original
   loop {
     chains = reported_chains(sample)
     if chains.is_empty() { break }
@@ -172,4 +221,12 @@ test "the verdict is the model's, and each chain is a contradiction by itself" (
   }
 
   expect can_be_right(sample, is_lenient: true)
+}
+
+test "the verdict is the model's, and each chain is a contradiction by itself" (seed: u64) {
+  compare_with_model(generate(seed))
+}
+
+test "so they are for values that change order together, with each chain on one path" (seed: u64) {
+  compare_with_model(generate_twins(seed))
 }

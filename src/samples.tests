@@ -93,9 +93,11 @@ fn Generator.block(edit self, depth: Int) -> List<Line> {
   lines
 }
 
-fn Generator.line(edit self, take kind: Kind) -> Line {
+fn Generator.line(edit self, take kind: Kind) -> Line { @line_with(kind, @term(2)) }
+
+fn Generator.line_with(edit self, take kind: Kind, take term: Term) -> Line {
   @line_count += 1
-  Line { id: @line_count - 1, kind, term: @term(2) }
+  Line { id: @line_count - 1, kind, term }
 }
 
 fn Generator.term(edit self, depth: Int) -> Term {
@@ -113,6 +115,82 @@ fn Generator.term(edit self, depth: Int) -> Term {
     18 | 19 => :equal(@term(depth - 1), @term(depth - 1))
     else => :call(1 + @rng.below(routine_count - 1), @term(depth - 1), @term(depth - 1))
   }
+}
+
+// In these programs `a` and `b` are mostly treated alike, and are often tested against each other.
+pub fn generate_twins(seed: u64) -> Sample {
+  var generator = Generator { rng: random.new(seed) }, routines = List<List<Line>>()
+  for routine in 0..routine_count {
+    var lines = if routine == 0 { generator.twins() } else { [] }
+    lines.append(generator.twin_block(routine, 2))
+    lines.push(generator.line_with(:assign(:c), generator.twin_test(routine)))
+    lines.push(generator.line_with(:leave, if routine == 0 { :zero } else { generator.source() }))
+    routines.push(lines)
+  }
+
+  Sample { routines, kept: Set.of(List.filled_by(generator.line_count, id => Size(id))) }
+}
+
+fn Generator.twin_block(edit self, routine: Size, depth: Int) -> List<Line> {
+  var lines = List<Line>()
+  for _ in 0..=@rng.below(depth + 1) {
+    lines.append(match @rng.below(if depth > 0 { 16 } else { 9 }) {
+      0..=5 => @twins()
+      6 => [@line_with(:assign(@pick(Variable.all)), @source())]
+      7 => [@line_with(:assign(@pick(Variable.all)), @twin_test(routine))]
+      8 => [@line_with(:store(@pick([Field.u, :v])), :field(@pick([Field.be, :n])))]
+      9 | 10 => [@line_with(:repeat(@twin_block(routine, depth - 1)), :zero)]
+      else => [@twin_branch(routine, depth)]
+    })
+  }
+
+  lines
+}
+
+fn Generator.twin_branch(edit self, routine: Size, depth: Int) -> Line {
+  var taken = @twin_block(routine, depth - 1)
+  if @rng.chance(0.1) { taken.push(@line_with(:leave, :zero)) }
+  otherwise: List<Line> = match @rng.below(3) {
+    0 => []
+    1 => @twin_block(routine, depth - 1)
+    else => [@twin_branch(routine, depth)]
+  }
+
+  @line_with(:branch(taken, otherwise), :zero)
+}
+
+fn Generator.twins(edit self) -> List<Line> {
+  term = @source()
+  [@line_with(:assign(:a), term), @line_with(:assign(:b), twin_of(term))]
+}
+
+fn twin_of(term: Term) -> Term {
+  match term {
+    :variable(:a) => :variable(:b)
+    :field(:u) => :field(:v)
+    :swap(function, operand) => :swap(function, twin_of(operand))
+    else => term
+  }
+}
+
+fn Generator.source(edit self) -> Term {
+  match @rng.below(10) {
+    0 => :zero
+    1..=4 => :field(@pick([Field.be, :le, :n, :u]))
+    5 | 6 => :variable(@pick(Variable.all))
+    else => :swap(@pick([Function.ntohs, :le16toh, :bswap16]), :variable(:a))
+  }
+}
+
+fn Generator.twin_test(edit self, routine: Size) -> Term {
+  (left, right): (Term, Term) = match @rng.below(6) {
+    0 => (@source(), @source())
+    1 => (:variable(:b), :variable(:a))
+    else => (:variable(:a), :variable(:b))
+  }
+
+  if routine == routine_count - 1 or @rng.chance(0.5) { return :equal(left, right) }
+  :call(1 + @rng.below(routine_count - 1), left, right)
 }
 
 // A program's lines of text, each with the id of its Line, if it has one.
@@ -154,9 +232,10 @@ fn Sample.write(self, lines: [Line], edit listing: Listing) {
       :branch(taken, otherwise) => {
         listing.push(("if {term} \{", line.id))
         @write(taken, edit listing)
-        listing.push(("} else \{", none))
+        is_else_if = otherwise is [Line { kind: :branch(_, _), .. }]
+        listing.push((if is_else_if { "} else" } else { "} else \{" }, none))
         @write(otherwise, edit listing)
-        listing.push(("}", none))
+        if not is_else_if { listing.push(("}", none)) }
       }
     }
   }
