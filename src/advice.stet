@@ -191,7 +191,7 @@ fn find_kept_swaps(graph: Graph, solution: Solution) -> Map<FactId, Width> {
     role = graph.sites[cause.step.link].role
     if role.is_swap_from_host() {
       if graph.uneven_swaps.get(fact.node) is some(swap) { kept[id] = swap.operand.width }
-    } else if role is :assignment | :join and kept.get(cause.fact) is some(width) {
+    } else if role is :assignment | :join(_) and kept.get(cause.fact) is some(width) {
       kept[id] = width
     }
   }
@@ -293,7 +293,10 @@ fn is_swapped_in_last_statement(legs: [Leg]) -> Bool {
 // A parameter from outside can reach a join with no expression on the way, so it takes a statement.
 fn Advisor.swap_before_branch(self, legs: [Leg], difference: Order) -> Fix? {
   [argument, join, ..] = legs else return none
-  if argument.site.role is not :outside_argument(_) or join.site.role != :join { return none }
+  if argument.site.role is not :outside_argument(_) or join.site.role is not :join(_) {
+    return none
+  }
+
   if not @holds_one(join.link.from) { return none }
 
   name = @source.at(argument.site.from)
@@ -308,7 +311,7 @@ fn Advisor.insert(self, leg: Leg, wanted: Order) -> Fix? {
   site = leg.site
   operand = @source.quote(site.from)
   replacement = match site.role {
-    :join | :outside_argument(_) | :result(_) => return none
+    :join(_) | :outside_argument(_) | :result(_) => return none
     :resize(width) =>
       converted(converted(operand, leg.before, :host, site.width), :host, wanted, width)
     else => converted(operand, leg.before, wanted, site.width)

@@ -69,7 +69,7 @@ fn Advisor.repeated_links(self, left: [Hop], right: [Hop]) -> Set<LinkId> {
 
   for hop in left + right {
     match @graph.sites[hop.step.link].role {
-      :join => {}
+      :join(_) => {}
       :summary(summary) => {
         bodies.add(summary.body)
         if not seen.add(summary.entry) { repeated.add(summary.entry) }
@@ -121,7 +121,7 @@ fn first_lap(legs: [Leg]) -> (Int, Int)? {
     match leg.site.role {
       :argument(_) => callers.push(replace(edit call, at))
       :result(_) => call = callers.pop() else at
-      :join => if joins.put((leg.link.to, call), at) is some(first) { return (first, at) }
+      :join(_) => if joins.put((leg.link.to, call), at) is some(first) { return (first, at) }
       else => {}
     }
   }

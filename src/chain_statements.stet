@@ -63,7 +63,7 @@ fn Exhibit.has(self, graph: Graph, id: LinkId) -> Bool {
   site = graph.sites.get(id) else return false
   Int(id) < graph.links.size and match site.role {
     :summary(_) => false
-    :join | :outside_argument(_) => true
+    :join(_) | :outside_argument(_) => true
     else => @statements.has(site.statement)
   }
 }

@@ -19,11 +19,16 @@ pub const host_node = NodeId(0)
 // Zero is the same in every order, so this node has no order and no links.
 pub const zero_node = NodeId(1)
 
+// This is the number of the first node that's made at some point in the code.
+pub type Point = distinct u32
+
 pub type NodeKind = value | unmarked_place | marked_place(Order)
 
 // A node's links form two linked lists, so that adding one doesn't allocate.
 pub type Node {
   pub readonly kind: NodeKind,
+  // A value's place in the order of the code. The nodes where one statement's paths join share one.
+  pub readonly point: Point = Point(0),
   // It's where paths join or a call's result, or it comes from one of those by copies and swaps.
   pub readonly has_many_sources: Bool = false,
   // It's the unmarked place that a routine's results are stored in for its outside callers.
@@ -45,12 +50,16 @@ pub type Link {
   previous_in: LinkId?,
 }
 
+// Some of the paths that meet at a join, by their numbers. A loop's are its way in and its way
+// back.
+pub data Arms { first: u32, last: u32 } where first <= last
+
 // Why a link exists.
 pub type Role =
   | assignment
   | swap(Swap)
   | resize(to: Width)
-  | join  // This is where the paths of an `if` or a `while` meet.
+  | join(Arms)  // This is where the paths of an `if` or a `while` meet.
   | returned
   | argument(CallId)
   | outside_argument(CallId)  // This comes from a caller that isn't in the input.
@@ -70,7 +79,7 @@ pub data Summary { entry: LinkId, body: BodyId, exit: Step }
 
 fn link_kind(role: Role) -> LinkKind {
   match role {
-    :assignment | :swap(_) | :resize(_) | :join | :returned => :flow
+    :assignment | :swap(_) | :resize(_) | :join(_) | :returned => :flow
     :argument(_) | :outside_argument(_) => :enter
     :result(_) => :leave
     :summary(summary) => if summary.exit.is_forward { :flow } else { :must_match }
@@ -120,7 +129,14 @@ pub fn Graph.new() -> Graph {
 }
 
 pub fn Graph.add_value(edit self, has_many_sources: Bool = false) -> NodeId {
-  @nodes.push(Node { kind: :value, has_many_sources })
+  @nodes.push(Node { kind: :value, point: @now(), has_many_sources })
+  NodeId(@nodes.size - 1)
+}
+
+pub fn Graph.now(self) -> Point { Point(@nodes.size) }
+
+pub fn Graph.add_join(edit self, point: Point) -> NodeId {
+  @nodes.push(Node { kind: :value, point, has_many_sources: true })
   NodeId(@nodes.size - 1)
 }
 

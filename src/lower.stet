@@ -4,7 +4,7 @@ part lower_branches, lower_calls, lower_declarations, lower_expressions, lower_o
 
 import graph as graphs
 import ./graph {
-  CallId, Graph, Label, LabelKind, NodeId, Operand, Place, Role, Site, host_node, zero_node,
+  Arms, CallId, Graph, Label, LabelKind, NodeId, Operand, Place, Role, Site, host_node, zero_node,
 }
 import ./order { Order, Swap, Width }
 import ./source { InputError, Source, Span }

@@ -1,3 +1,4 @@
+import ./helpers { analyze, in_routine }
 import ./parser
 
 // Lists a program's links as its code names them, or gives its error.
@@ -27,6 +28,24 @@ test links_in {
   "h.c = h.a < 5"                                 => "h.a ~ host, h.a < 5 ~ h.c"
   "_ = 5 == h.a"                                  => "5 ~ h.a, 5 == h.a ~ _"
   "z: u16; h.a = z; h.a = htons(0); h.a = 0xabab" => ""
+}
+
+// The paths that each link of a join stands for.
+fn arms_in(body: Str) -> Text {
+  lowered = analyze(in_routine("x = h.n; {body}")).graph
+  lowered.sites.items
+    .filter_map(site => {
+      if site.role is :join(arms) { "{arms.first}-{arms.last}" } else { none }
+    })
+    .join(" ")
+}
+
+test arms_in {
+  "if x \{ x = 1 }"                                       => "0-0 1-1"
+  "if x \{ x = 0 }"                                       => "1-1"
+  "if x \{} else if x \{} else if x \{ x = 1 } else if x \{}" => "2-2 0-1 3-4"
+  "if x \{ return } else if x \{ x = 1 } else \{ x = 2 }" => "0-0 1-1"
+  "while x \{ x = 1 }"                                    => "0-0 1-1"
 }
 
 test "mistakes in a routine are refused" {

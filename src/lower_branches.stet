@@ -5,42 +5,71 @@ part of lower
 // The node that the variable at this position in `variables` has at some point.
 data Binding { position: Size, node: NodeId }
 
+// What a variable holds at the end of a path that assigns it.
+data Arrival { path: u32, node: NodeId }
+
 fn Lowering.branch(edit self, arms: [Arm], otherwise: [Statement]) -> Ending {
-  // For each variable, its nodes at the ends of the paths that assign it.
-  var arrivals = Map<Size, List<NodeId>>(), path_count = 0
+  var arrivals = Map<Size, List<Arrival>>(), path_count: u32 = 0
   for index in 0..=arms.size {
     if index < arms.size { @condition(arms[index]) }
     bindings =
       @try_path(if index < arms.size { arms[index].body[..] } else { otherwise }) else continue
-    path_count += 1
     for binding in bindings {
-      arrivals.get_or_insert(binding.position, []).push(binding.node)
+      arrivals.get_or_insert(binding.position, [])
+        .push(Arrival { path: path_count, node: binding.node })
     }
+
+    path_count += 1
   }
 
   @statement = arms[0].header
-  for position, nodes in arrivals {
-    joined = @graph.add_value(has_many_sources: true)
-    for node in nodes { @join(node, joined, position) }
-    if nodes.size < path_count { @join(@node_at(position), joined, position) }
+  point = @graph.now()
+  for position, assigned in arrivals {
+    joined = @graph.add_join(point)
+    for Arrival { path, node } in assigned {
+      @join(node, joined, position, Arms { first: path, last: path })
+    }
+
+    for others in other_paths(assigned, path_count) {
+      @join(@node_at(position), joined, position, others)
+    }
+
     @bind(Binding { position, node: joined })
   }
 
   if path_count == 0 { :returns } else { :continues }
 }
 
+// Returns each run of paths that leave the variable as it was.
+fn other_paths(assigned: [Arrival], path_count: u32) -> List<Arms> {
+  var runs = List<Arms>(), first: u32 = 0
+  for Arrival { path, .. } in assigned {
+    if first < path { runs.push(Arms { first, last: path - 1 }) }
+    first = path + 1
+  }
+
+  if first < path_count { runs.push(Arms { first, last: path_count - 1 }) }
+  runs
+}
+
+const way_in = Arms { first: 0, last: 0 }
+const way_back = Arms { first: 1, last: 1 }
+
 fn Lowering.repeat(edit self, arm: Arm) {
   @statement = arm.header
+  point = @graph.now()
   for before in @bindings_changed_by(arm.body) {
-    joined = @graph.add_value(has_many_sources: true)
-    @join(before.node, joined, before.position)
+    joined = @graph.add_join(point)
+    @join(before.node, joined, before.position, way_in)
     @bind(Binding { ..before, node: joined })
   }
 
   @condition(arm)
   bindings = @try_path(arm.body) else return
   @statement = arm.header
-  for after in bindings { @join(after.node, @node_at(after.position), after.position) }
+  for after in bindings {
+    @join(after.node, @node_at(after.position), after.position, way_back)
+  }
 }
 
 // A condition is only compared with zero.
@@ -101,7 +130,7 @@ fn Lowering.bind(edit self, binding: Binding) {
   @variables.value_at(binding.position) = :plain(binding.node, @plain_at(binding.position).1)
 }
 
-fn Lowering.join(edit self, from: NodeId, to: NodeId, position: Size) {
+fn Lowering.join(edit self, from: NodeId, to: NodeId, position: Size, arms: Arms) {
   value = Value { node: from, span: @statement, width: @plain_at(position).1 }
-  @link(value, to, @statement, :join)
+  @link(value, to, @statement, :join(arms))
 }

@@ -44,7 +44,7 @@ pub spec fn is_kept(graph: Graph, world: World, id: LinkId) -> Bool {
   site = graph.sites.get(id) else return false
   Int(id) < graph.links.size and match site.role {
     :summary(_) => false
-    :join | :outside_argument(_) => true
+    :join(_) | :outside_argument(_) => true
     else => not world.dropped.has(site.statement)
   }
 }

@@ -150,7 +150,7 @@ fn Reporter.rows(self, evidence: Evidence) -> List<Row> {
 fn Reporter.side_rows(self, side: Side, last: Span) -> List<Row> {
   var rows = List<Row>()
   hops =
-    side.hops.filter(hop => @graph.sites[hop.step.link].role is not :join | :outside_argument(_))
+    side.hops.filter(hop => @graph.sites[hop.step.link].role is not :join(_) | :outside_argument(_))
   for at, hop in hops {
     statement = @graph.sites[hop.step.link].statement
     next = hops.get(at + 1).map(later => @graph.sites[later.step.link].statement) else last
