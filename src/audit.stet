@@ -7,6 +7,7 @@ import ./meaning {
   Calls, Route, State, World, arrival, call_of, disagree, is_kept, is_met, is_place, occurs,
 }
 import ./order { Order }
+import ./pairs
 import ./solver { Solution }
 import ./ties { Tie }
 
@@ -49,6 +50,8 @@ pub fn flags_every_misuse(graph: Graph, solution: Solution, is_flagged: [Bool]) 
   if not check_closed(graph, solution) { return false }
   for at, link in graph.links {
     if link.kind != :must_match or is_flagged[at] { continue }
+    if graph.sites[LinkId(at)].role is :path(_) { continue }
+    if link.is_split and graph.nodes[link.to].kind == :value { continue }
     if not agree(solution, link.from, link.to, link.swap) { return false }
   }
 

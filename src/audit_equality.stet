@@ -29,7 +29,9 @@ pub fn confirms_pass(graph: Graph, solution: Solution) -> Bool {
   claim if result { deserves_to_pass(graph, inferred_world(graph, solution)) }
 
   is_confirmed = graph.links.all(link => {
-    link.kind != :must_match or is_settled(graph, solution, link.from, link.to, link.swap)
+    link.kind != :must_match
+      or link.is_split
+      or is_settled(graph, solution, link.from, link.to, link.swap)
   }) and check_arguments(graph, solution)
 
   spec world = inferred_world(graph, solution)
@@ -112,6 +114,7 @@ fn entries_of_calls(graph: Graph) -> Map<(CallId, NodeId), LinkId>? {
 fn settles_pair(graph: Graph, solution: Solution, first: Link, second: Link, swap: Order) -> Bool {
   between = first.swap.swapped(swap).swapped(second.swap)
   (first.from == second.from and between == :host)
+    or graph.split_pairs.has(pairs.Pair { left: first.from, right: second.from, swap: between })
     or is_settled(graph, solution, first.from, second.from, between)
 }
 

@@ -55,22 +55,26 @@ fn bodies_under(graph: Graph, chain: Chain) -> Set<BodyId> {
 
 fn add_bodies(graph: Graph, steps: [Step], edit bodies: Set<BodyId>) {
   for step in steps {
-    if graph.sites[step.link].role is :summary(summary) { bodies.add(summary.body) }
+    if graph.sites[step.link].role.body() is some(body) { bodies.add(body) }
   }
 }
 
 fn Exhibit.has(self, graph: Graph, id: LinkId) -> Bool {
   site = graph.sites.get(id) else return false
   Int(id) < graph.links.size and match site.role {
-    :summary(_) => false
+    :summary(_) | :path(_) => false
     :join(_) | :outside_argument(_) => true
     else => @statements.has(site.statement)
   }
 }
 
 fn Exhibit.covers(self, graph: Graph, id: LinkId) -> Bool {
-  some(:summary(summary)) = graph.sites.get(id)?.role else return @has(graph, id)
-  @has(graph, summary.entry) and @bodies.has(summary.body) and @has(graph, summary.exit.link)
+  match graph.sites.get(id)?.role {
+    some(:summary(summary)) =>
+      @has(graph, summary.entry) and @bodies.has(summary.body) and @has(graph, summary.exit.link)
+    some(:path(path)) => @bodies.has(path.body)
+    else => @has(graph, id)
+  }
 }
 
 // Numbers and computed values have no declaration.

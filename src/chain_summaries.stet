@@ -36,6 +36,10 @@ pub fn check_summaries(graph: Graph) -> Bool {
   for body in graph.bodies { passages.push(pass_through(graph, body) else return false) }
 
   for at, site in graph.sites.items {
+    if site.role is :path(path) and not path_fits(graph, LinkId(at), passages[Int(path.body)]) {
+      return false
+    }
+
     :summary(summary) = site.role else continue
     if not fits(graph, LinkId(at), summary, passages[Int(summary.body)]) { return false }
   }
@@ -95,4 +99,13 @@ fn fits(graph: Graph, id: LinkId, summary: Summary, passage: Passage) -> Bool {
     and (entry.from, entry.to, end.node) == (link.from, passage.start, link.to)
     and link.kind == (if end.is_need { :must_match } else { :flow })
     and link.swap == entry.swap.swapped(end.order)
+}
+
+// Whether a path's match is between the two ends of its passage.
+fn path_fits(graph: Graph, id: LinkId, passage: Passage) -> Bool {
+  link = graph.links[id]
+  passage.newest < id
+    and link.kind == :must_match
+    and passage.end.is_need
+    and (passage.start, passage.end.node, passage.end.order) == (link.from, link.to, link.swap)
 }

@@ -15,12 +15,13 @@ pub fn Side.order(self) -> Order { @hops.last()?.order else @start_order }
 pub data Evidence { left: Side, link: LinkId, right: Side }
 
 pub fn Evidence.of(graph: Graph, chain: Chain) -> Evidence {
-  claim graph.sites.get(chain.link)?.role is some(:summary(_)) or result.link == chain.link
+  claim graph.sites.get(chain.link)?.role is some(:summary(_) | :path(_))
+    or result.link == chain.link
 
-  // If two arguments disagree, follow them both to the comparison in the routine.
+  // If two arguments or earlier values disagree, follow them both to the comparison.
   var left = List<Step>(), link = chain.link, right = List<Step>()
-  while graph.sites[link].role is :summary(summary) {
-    (to_left, inner, to_right) = graph.split_at_match(summary)
+  while graph.sites[link].role is :summary(_) | :path(_) {
+    (to_left, inner, to_right) = graph.open_match(link)
     left.append(to_left)
     link = inner
     right.append(to_right)
@@ -49,8 +50,9 @@ fn side_of(graph: Graph, trail: Trail, onward: [Step]) -> Side {
   var pending = trail.steps + onward, opened = Set<BodyId>()
   pending.reverse()
   while pending.pop() is some(step) {
-    if graph.sites[step.link].role is :summary(summary) and opened.add(summary.body) {
-      inner = graph.steps_in(summary)
+    role = graph.sites[step.link].role
+    if role is :path(_) or (role is :summary(summary) and opened.add(summary.body)) {
+      inner = graph.steps_in(step.link)
       taken = if step.is_forward { inner } else { backward(inner) }
       pending.append(taken.reversed())
     } else {

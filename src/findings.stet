@@ -3,6 +3,7 @@ import ./audit
 import ./chain { Chain, Trail }
 import ./graph { Graph, Link, LinkId, Step }
 import ./order { Order }
+import ./pairs
 import ./solver { Belief, Cause, FactId, Solution }
 
 // How one end of a match gets its order. `onward` takes the fact along one more flow, and then back
@@ -27,7 +28,12 @@ pub fn find_clashes(graph: Graph, solution: Solution) -> List<Clash> {
   var clashes = List<Clash>(), at_joins = List<Clash>()
   for id: LinkId, link in graph.links {
     if link.kind == :must_match {
-      if clash_at_match(solution, id, link) is some(clash) { clashes.push(clash) }
+      clash = clash_at_match(graph, solution, id) else continue
+      if graph.sites[id].role is not :path(_) {
+        clashes.push(clash)
+      } else if is_further_path(graph, solution, id) {
+        at_joins.push(clash)
+      }
     } else if solution.held(link.from).is_single() and not solution.held(link.to).is_single() {
       if clash_at_join(graph, solution, id) is some(clash) { at_joins.push(clash) }
     }
@@ -52,10 +58,33 @@ pub fn failed_summaries(graph: Graph, solution: Solution) -> List<LinkId> {
   var failed = List<LinkId>()
   for id: LinkId, link in graph.links {
     if link.kind != :must_match or graph.sites[id].role is not :summary(_) { continue }
-    if clash_at_match(solution, id, link) is not none { failed.push(id) }
+    if clash_at_match(graph, solution, id) is not none { failed.push(id) }
   }
 
   failed
+}
+
+// Returns the paths whose two sides disagree, those with the shortest trails first.
+pub fn failed_paths(graph: Graph, solution: Solution) -> List<LinkId> {
+  var failed = List<Clash>()
+  for id: LinkId, link in graph.links {
+    if link.kind != :must_match or link.is_split or graph.sites[id].role is not :path(_) {
+      continue
+    }
+
+    if clash_between(solution, id, link) is some(clash) { failed.push(clash) }
+  }
+
+  failed.sort_by(clash => (clash.left.fact, clash.right.fact))
+  failed.map(clash => clash.link)
+}
+
+// A split match has a clash for one wrong path. The others only count if it has several orders.
+fn is_further_path(graph: Graph, solution: Solution, id: LinkId) -> Bool {
+  :path(path) = graph.sites[id].role else return false
+  origin = graph.links[path.origin]
+  not graph.links[id].is_split
+    and not (solution.held(origin.from).is_single() and solution.held(origin.to).is_single())
 }
 
 fn flagged_links(graph: Graph, clashes: [Clash]) -> List<Bool> {
@@ -77,8 +106,15 @@ fn in_source_order(graph: Graph, take clashes: List<Clash>, take more: List<Clas
   clashes
 }
 
+// For a split match, the facts are those at the start of a path on which it fails.
+fn clash_at_match(graph: Graph, solution: Solution, id: LinkId) -> Clash? {
+  link = graph.links[id]
+  checked = if link.is_split { graph.links[try graph.wrong_paths.end_of(link)] } else { link }
+  clash_between(solution, id, checked)
+}
+
 // The oldest facts come last, and have the shortest trails.
-fn clash_at_match(solution: Solution, id: LinkId, link: Link) -> Clash? {
+fn clash_between(solution: Solution, id: LinkId, link: Link) -> Clash? {
   var found: Clash? = none
   solution.each_fact(link.from, (left, first) => solution.each_fact(link.to, (right, second) => {
     if not first.is_need and not second.is_need and conflict(first, link.swap, second) {
@@ -144,7 +180,13 @@ pub fn Clash.as_if_marked(self, graph: Graph, solution: Solution) -> Clash {
 pub fn Clash.chain(self, graph: Graph, solution: Solution) -> Chain {
   claim chain.is_forced(graph, result), result.link == @link
 
-  found = Chain { left: trail_to(solution, @left), link: @link, right: trail_to(solution, @right) }
+  (left, right) = pairs.sides_of(graph.wrong_paths.moves_to(graph, @link))
+  found = Chain {
+    left: trail_to(solution, @left, left),
+    link: @link,
+    right: trail_to(solution, @right, right),
+  }
+
   if not chain.forces_contradiction(graph, found) {
     panic("a chain doesn't force its contradiction")
   }
@@ -152,7 +194,7 @@ pub fn Clash.chain(self, graph: Graph, solution: Solution) -> Chain {
   found
 }
 
-fn trail_to(solution: Solution, origin: Origin) -> Trail {
+fn trail_to(solution: Solution, origin: Origin, last_steps: [Step]) -> Trail {
   var steps = List<Step>(), id = origin.fact
   while solution.facts[id].cause is some(cause) {
     steps.push(cause.step)
@@ -165,5 +207,6 @@ fn trail_to(solution: Solution, origin: Origin) -> Trail {
     steps.append(start_of_need(solution, need).1)
   }
 
+  steps.extend(last_steps)
   Trail { start: solution.facts[id].node, order: solution.facts[id].belief.order, steps }
 }

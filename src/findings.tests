@@ -102,6 +102,28 @@ test "an order that can't reach a use isn't held against it" {
   expect complaints_in(statements) == []
 }
 
+test "sides that have the same order on every path are accepted" {
+  statements = each(
+    "x = h.n; if h.n \{ x = h.be } y = x; z = x == y",
+    "x = h.n; y = x; if h.n \{ x = h.be; y = x } else if h.le \{ y = h.le; x = y } z = x == y",
+    "x = h.n; y = h.be; while h.n \{ z = x; x = y; y = z } w = x == ntohs(y)",
+    "x: u16; y = h.n; if h.n \{ x = h.be; y = 0 } z = x == y",
+    "x = h.n; y = h.u; if h.n \{ x = h.be; y = h.v } z = x == y; z = h.u < ntohs(h.v)",
+  )
+
+  expect complaints_in(statements) == []
+}
+
+test "two branches count as independent, even if their conditions are the same" {
+  expect complaints_in(
+    "x = h.n; y = h.n; if h.n \{ x = h.be } if h.n \{ y = h.be } z = x == y"
+  ).size == 2
+}
+
+test "two sides that each have one order get one finding, however many paths they take" {
+  expect complaints_in("x = h.be; y = h.n; if h.n \{ x = h.be2; y = 5 } z = x == y").size == 1
+}
+
 // Puts these routines after a routine with the statements.
 fn complaints_with(routines: Str, statements: Str) -> List<Text> {
   complaints(in_routine(statements) + routines)

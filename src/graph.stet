@@ -3,6 +3,7 @@
 // A node is a value, or a place such as a field. A place has one order everywhere, but a value has
 // the orders of all that flows into it. A link is a flow, or a match: two nodes that have to agree.
 import ./order { Order, Swap, Width }
+import ./pairs { Pair, Ways }
 import ./source { Span }
 import ./ties { Ties }
 
@@ -46,6 +47,8 @@ pub type Link {
   pub readonly from: NodeId,
   pub readonly to: NodeId,
   pub readonly swap: Order,
+  // The sides of this match go together, so those of its paths are checked in its place.
+  pub readonly is_split: Bool = false,
   previous_out: LinkId?,
   previous_in: LinkId?,
 }
@@ -53,6 +56,8 @@ pub type Link {
 // Some of the paths that meet at a join, by their numbers. A loop's are its way in and its way
 // back.
 pub data Arms { first: u32, last: u32 } where first <= last
+
+pub fn Arms.overlap(self, other: Arms) -> Bool { @first <= other.last and other.first <= @last }
 
 // Why a link exists.
 pub type Role =
@@ -65,6 +70,7 @@ pub type Role =
   | outside_argument(CallId)  // This comes from a caller that isn't in the input.
   | result(CallId)
   | summary(Summary)
+  | path(Path)
   | arithmetic
   | ordering
   | equality
@@ -72,6 +78,24 @@ pub type Role =
   | resize_check
 
 pub fn Role.is_swap_from_host(self) -> Bool { self is :swap(swap) and swap.input == :host }
+
+// Any flow but a join's is the only way to its node.
+pub fn Role.arms(self) -> Arms {
+  if self is :join(arms) { arms } else { Arms { first: 0, last: 0 } }
+}
+
+// The steps behind a link that isn't in the code.
+pub fn Role.body(self) -> BodyId? {
+  match self {
+    :summary(summary) => summary.body
+    :path(path) => path.body
+    else => none
+  }
+}
+
+// A match between the values that the sides of `origin` had earlier on some path. Its body leads
+// from the left one across a later match, and back to the right one.
+pub data Path { origin: LinkId, body: BodyId }
 
 // A link that stands for a way through one call: in by `entry`, along steps that every call of the
 // routine shares, and out to the call's result or back to another argument.
@@ -83,7 +107,7 @@ fn link_kind(role: Role) -> LinkKind {
     :argument(_) | :outside_argument(_) => :enter
     :result(_) => :leave
     :summary(summary) => if summary.exit.is_forward { :flow } else { :must_match }
-    :arithmetic | :ordering | :equality | :store | :resize_check => :must_match
+    :arithmetic | :ordering | :equality | :store | :resize_check | :path(_) => :must_match
   }
 }
 
@@ -122,6 +146,9 @@ pub type Graph {
   // that flow to each node, and those that each parameter meets at a match.
   pub parameter_sources: Ties = Ties.empty(),
   pub parameter_matches: Ties = Ties.empty(),
+  pub readonly split_pairs: Set<Pair> = Set(),
+  // The way from each split match that fails to a path on which it does.
+  pub wrong_paths: Ways = Ways(),
 }
 
 pub fn Graph.new() -> Graph {
@@ -203,27 +230,49 @@ pub fn Graph.add_summary(edit self, summary: Summary, swap: Order) -> LinkId? {
   @add_link(@links[summary.entry].from, @links[exit.link].end(exit.is_forward), swap, site)
 }
 
-// The steps that a summary stands for.
-pub fn Graph.steps_in(self, summary: Summary) -> List<Step> {
-  var steps: List<Step> = [Step { link: summary.entry, is_forward: true }]
-  steps.extend(@bodies[summary.body])
-  steps.push(summary.exit)
-  steps
+pub fn Graph.add_path(edit self, pair: Pair, path: Path) -> LinkId {
+  @add_link(pair.left, pair.right, pair.swap, Site { ..@sites[path.origin], role: :path(path) })
+    else panic("a pair that always agrees gets no match")
 }
 
-// Returns the match inside a summary of two arguments, and the steps from each of them to it.
-pub fn Graph.split_at_match(self, summary: Summary) -> (List<Step>, LinkId, List<Step>) {
-  steps = @steps_in(summary)
+pub fn Graph.split(edit self, link: LinkId) {
+  @links[link].is_split = true
+  @split_pairs.add(Pair.of(@links[link]))
+}
+
+// The steps that a summary or a path stands for.
+pub fn Graph.steps_in(self, link: LinkId) -> List<Step> {
+  match @sites[link].role {
+    :summary(Summary { entry, body, exit }) => {
+      var steps: List<Step> = [Step { link: entry, is_forward: true }]
+      steps.extend(@bodies[body])
+      steps.push(exit)
+      steps
+    }
+    :path(path) => @bodies[path.body]
+    else => panic("any other link is just one step")
+  }
+}
+
+// Returns the match inside a path or a summary of two arguments, and the steps from each side to
+// it.
+pub fn Graph.open_match(self, link: LinkId) -> (List<Step>, LinkId, List<Step>) {
+  steps = @steps_in(link)
   at = steps.find_where(step => @links[step.link].kind == :must_match)
-    else panic("two arguments only meet at a match")
+    else panic("two sides only meet at a match")
   (steps[..at], steps[at].link, backward(steps[at + 1..]))
 }
 
-// Returns the test that a summary of two arguments leads to. Any other match is its own.
+// Returns the test that a path or a summary of two arguments leads to. Any other match is its own.
 pub fn Graph.innermost_match(self, link: LinkId) -> LinkId {
   var inner = link
-  while @sites[inner].role is :summary(summary) { (_, inner, _) = @split_at_match(summary) }
-  inner
+  loop {
+    match @sites[inner].role {
+      :summary(_) => (_, inner, _) = @open_match(inner)
+      :path(path) => inner = path.origin
+      else => return inner
+    }
+  }
 }
 
 pub fn Graph.call_of(self, link: LinkId) -> CallId {

@@ -1,6 +1,7 @@
 // The passes that come between a program's graph and its report.
 import ./findings
 import ./graph { Graph }
+import ./pairs { Ways }
 import ./solver { Solution }
 import ./summaries
 
@@ -8,6 +9,9 @@ import ./summaries
 pub fn infer_orders(edit graph: Graph) -> Solution {
   search = summaries.summarize_calls(edit graph)
   solution = solver.solve(graph)
+  var wrong_paths = Ways()
+  _ = search.splitter.trace(graph, findings.failed_paths(graph, solution), edit wrong_paths)
+  graph.wrong_paths = wrong_paths
   failed = findings.failed_summaries(graph, solution)
   search.add_hidden_tests(edit graph, failed)
   solution

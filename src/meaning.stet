@@ -43,7 +43,7 @@ pub spec fn call_of(graph: Graph, id: LinkId) -> CallId? {
 pub spec fn is_kept(graph: Graph, world: World, id: LinkId) -> Bool {
   site = graph.sites.get(id) else return false
   Int(id) < graph.links.size and match site.role {
-    :summary(_) => false
+    :summary(_) | :path(_) => false
     :join(_) | :outside_argument(_) => true
     else => not world.dropped.has(site.statement)
   }

@@ -74,9 +74,9 @@ pub fn write_findings<E>(
   count
 }
 
-// A finding for a summary is about the comparison inside it.
+// A finding for a summary or a path is about the comparison inside it.
 spec fn is_dealt_with(graph: Graph, id: LinkId) -> Bool {
-  graph.sites.get(id)?.role is some(:resize_check | :summary(_))
+  graph.sites.get(id)?.role is some(:resize_check | :summary(_) | :path(_))
     or any Reporter.describe(_, evidence, _, _) returned _ { evidence.link == id }
 }
 

@@ -44,6 +44,19 @@ test "a chain with no mark in it says what it supposes" {
   ]
 }
 
+test "a field gets its order from what it's tested against on the same path" {
+  expect chain_of(
+    in_routine("x = h.be\ny = h.u\nif x \{\nx = h.be2\ny = h.v\n}\nz = x == y\nw = h.v + 1")
+  )
+    == [
+      "in:1: be2: be16 # declared big-endian",
+      "in:5: x = h.be2 # `x` is big-endian",
+      "in:8: z = x == y # `y` has to be big-endian",
+      "in:6: y = h.v # `h.v` has to be big-endian",
+      "in:9: w = h.v + 1 # wrong on little-endian machines",
+    ]
+}
+
 test "a chain can go around a loop" {
   expect chain_of(in_routine("x = h.n\nwhile x < 9 \{\nx = htons(x)\n}")) == [
     "in:1: n: host16 # declared in host order",

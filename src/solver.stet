@@ -100,6 +100,7 @@ pub fn solve(graph: Graph) -> Solution {
     }
   }
 
+  solver.solution.note_split_needs(graph)
   take solver.solution
 }
 
@@ -162,6 +163,7 @@ fn Solver.spread(edit self, graph: Graph) {
     graph.each_step(node, step => {
       if node == host_node and @skipped.has(step.link) { return }
       link = graph.links[step.link]
+      if link.is_split { return }
       carried = carry(belief, link, step.is_forward) else return
       cause = Cause { fact: id, step }
       @solution.add(link.end(step.is_forward), carried, cause)
@@ -178,6 +180,21 @@ fn Solution.add(edit self, node: NodeId, belief: Belief, cause: Cause?) {
   known.bits |= belief.bit()
   previous = replace(edit known.last, FactId(@facts.size))
   @facts.push(Fact { node, belief, cause, previous })
+}
+
+// Each side of a split match is needed in the orders of the other, which matters to an edit. These
+// needs aren't facts, since following them back would mix one path with another.
+fn Solution.note_split_needs(edit self, graph: Graph) {
+  for pair in graph.split_pairs {
+    for (node, other) in [(pair.left, pair.right), (pair.right, pair.left)] {
+      var needs = u32(0)
+      @each_fact(other, (_, held) => if not held.is_need {
+        needs |= Belief { ..held, order: held.order.swapped(pair.swap), is_need: true }.bit()
+      })
+
+      @by_node[node].bits |= needs
+    }
+  }
 }
 
 // Visits a node's facts, the newest first.

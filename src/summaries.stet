@@ -3,11 +3,13 @@
 //
 // If a parameter reaches the result, each call gets a flow from that argument to its result. If two
 // parameters meet at a match, each call gets a match between those arguments. The new links can
-// complete routes in the callers, so a work list runs until there are no more.
+// complete routes in the callers, so a work list runs until there are no more. Each match is split
+// first if its sides go together, so that only what's on the same path meets there.
 part summaries_hidden
 
 import ./graph { BodyId, CallId, Graph, LinkId, NodeId, Step, Summary, backward }
 import ./order { Order }
+import ./pairs { Move, Splitter, Ways }
 import ./ties { Tie, Ties }
 
 type RouteId = index of Search.routes
@@ -31,10 +33,17 @@ pub type Search {
   entries: Map<NodeId, List<LinkId>> = Map(),  // These are the same links, for each parameter.
   flow_bodies: Map<RouteId, BodyId> = Map(),
   work: Deque<(RouteId, Step)> = Deque(),
+  pub readonly splitter: Splitter = Splitter(),
 }
 
 pub fn summarize_calls(edit graph: Graph) -> Search {
   var search = Search { last_route: SideTable.filled(graph.nodes, none) }
+  for at in 0..graph.links.size {
+    if graph.sites[LinkId(at)].role == :equality {
+      _ = search.splitter.split(edit graph, LinkId(at))
+    }
+  }
+
   for id: LinkId, link in graph.links {
     if link.kind == :enter {
       search.crossings[(graph.call_of(id), link.to)] = id
@@ -83,6 +92,7 @@ fn Search.advance(edit self, edit graph: Graph, id: RouteId, step: Step) {
       body = @flow_bodies.get_or_insert_by(id, () => graph.add_body(steps_of(@routes, id)))
       @add_summary(edit graph, Summary { entry, body, exit: step }, route.swap)
     }
+    :must_match if link.is_split => {}
     :must_match => {
       var next = @last_route[link.end(step.is_forward)]
       while next is some(other) {
@@ -102,7 +112,7 @@ fn Search.summarize_match(edit self, edit graph: Graph, meeting: Meeting) {
   alike.push(meeting)
   if alike.size > 1 { return }
 
-  body = graph.add_body(@steps_through(meeting))
+  body = graph.add_body(@steps_through(meeting, []))
   for entry in @entries[first].reversed() {
     other = @crossings.get((graph.call_of(entry), second)) else continue
     @add_summary(
@@ -115,6 +125,13 @@ fn Search.summarize_match(edit self, edit graph: Graph, meeting: Meeting) {
 
 fn Search.add_summary(edit self, edit graph: Graph, summary: Summary, swap: Order) {
   link = graph.add_summary(summary, swap) else return
+  @queue_routes_to(graph, link)
+  if graph.links[link].kind == :must_match {
+    for path in @splitter.split(edit graph, link) { @queue_routes_to(graph, path) }
+  }
+}
+
+fn Search.queue_routes_to(edit self, graph: Graph, link: LinkId) {
   var next = @last_route[graph.links[link].from]
   while next is some(id) {
     @work.push_back((id, Step { link, is_forward: true }))
@@ -122,9 +139,10 @@ fn Search.add_summary(edit self, edit graph: Graph, summary: Summary, swap: Orde
   }
 }
 
-fn Search.steps_through(self, meeting: Meeting) -> List<Step> {
-  across = Step { link: meeting.link, is_forward: true }
-  steps_of(@routes, meeting.left) + [across] + backward(steps_of(@routes, meeting.right))
+// `moves` lead from the ends of the routes to the match.
+fn Search.steps_through(self, meeting: Meeting, moves: [Move]) -> List<Step> {
+  across = pairs.steps_across(moves, meeting.link)
+  steps_of(@routes, meeting.left) + across + backward(steps_of(@routes, meeting.right))
 }
 
 fn steps_of(routes: [Route], last: RouteId) -> List<Step> {

@@ -99,3 +99,40 @@ test "every equality test that's wrong gets a finding, however deep it is in cal
 
   expect lines_with(report_of(text), "in:").map(line => "{line.cut(':').0}") == wrong_lines
 }
+
+// What a branch does to two variables.
+table Turn | code: Str                    | makes_differ: Bool {
+  alike    | "x = ntohs(x); y = ntohs(y)" | false
+  reloaded | "x = h.le; y = h.le"         | false
+  apart    | "x = ntohs(x); y = y"        | true
+}
+
+type Turns = List<Turn> where it.size <= 4
+
+test "tests that share a wrong path each get a finding, and those before it get none" (
+  turns: Turns,
+  is_passed_on: Bool,
+  are_arguments_alike: Bool,
+) {
+  var text = in_routine(
+    "x = h.n; y = h.n; if x \{ x = h.be; y = h.{if are_arguments_alike { "be" } else { "n" }} } g(h, x, y)"
+  )
+  var helpers = "", is_wrong = not are_arguments_alike, wrong = Set<Text>()
+  text.add("routine g(h: H, x: u16, y: u16) \{\n")
+  for at, turn in turns {
+    if turn.makes_differ { is_wrong = true }
+    text.add("if h.byte \{ {turn.code} }\n")
+    for name in ["first{at}", "second{at}"] {
+      if is_wrong { wrong.add(name) }
+      if is_passed_on {
+        text.add("test_{name}(x, y)\n")
+        helpers.add("routine test_{name}({name}: u16, b: u16) \{ if {name} == b \{} }\n")
+      } else {
+        text.add("{name} = x; if {name} == y \{}\n")
+      }
+    }
+  }
+
+  names = complaints("{text}}\n{helpers}").map(complaint => "{complaint[1..].cut('`').0}")
+  expect Set.of(names) == wrong
+}

@@ -9,6 +9,7 @@ data Descent { summary: LinkId, outer: (Size, Meeting)? }
 // The new links repeat what others say, so they change no order.
 pub fn Search.add_hidden_tests(self, edit graph: Graph, failed: [LinkId]) {
   var descents = List<Descent>(), seen = Set<Pairing>(), shown = Set<LinkId>(), at: Size = 0
+  var ways = Ways()
   for summary in failed {
     if not seen.add(pairing_of(graph, summary)) { continue }
     descents.push(Descent { summary, outer: none })
@@ -16,9 +17,9 @@ pub fn Search.add_hidden_tests(self, edit graph: Graph, failed: [LinkId]) {
   }
 
   while at < descents.size {
-    for meeting in @meetings[pairing_of(graph, descents[at].summary)] {
+    for meeting in @meetings_of(graph, descents[at].summary, edit ways) {
       if graph.sites[meeting.link].role is not :summary(_) {
-        if shown.add(meeting.link) { @add_way_out(edit graph, descents, at, meeting) }
+        if shown.add(meeting.link) { @add_way_out(edit graph, ways, descents, at, meeting) }
       } else if seen.add(pairing_of(graph, meeting.link)) {
         descents.push(Descent { summary: meeting.link, outer: (at, meeting) })
       }
@@ -28,16 +29,40 @@ pub fn Search.add_hidden_tests(self, edit graph: Graph, failed: [LinkId]) {
   }
 }
 
+// Routes that meet at a path's match count as meeting at each split match that it leads to.
+fn Search.meetings_of(self, graph: Graph, summary: LinkId, edit ways: Ways) -> List<Meeting> {
+  var meetings = List<Meeting>()
+  for meeting in @meetings[pairing_of(graph, summary)] {
+    if graph.sites[meeting.link].role is :path(_) {
+      for link in @splitter.trace(graph, [meeting.link], edit ways) {
+        meetings.push(Meeting { ..meeting, link })
+      }
+    } else {
+      meetings.push(meeting)
+    }
+  }
+
+  meetings
+}
+
 // Copies each summary from this descent out to the one that failed, so that they lead to `test`.
-fn Search.add_way_out(self, edit graph: Graph, descents: [Descent], start: Size, test: Meeting) {
+fn Search.add_way_out(
+  self,
+  edit graph: Graph,
+  ways: Ways,
+  descents: [Descent],
+  start: Size,
+  test: Meeting,
+) {
   var at = start, meeting = test
   loop {
     original = descents[at].summary
-    body = graph.add_body(@steps_through(meeting))
+    body = graph.add_body(@steps_through(meeting, ways.moves_to(graph, meeting.link)))
     link = graph.add_summary(
       Summary { ..summary_of(graph, original), body },
       graph.links[original].swap,
     ) else panic("a copy says as much as its original")
+    if graph.links[original].is_split { graph.split(link) }
     (outer, around) = descents[at].outer else return
     at = outer
     meeting = Meeting { ..around, link }

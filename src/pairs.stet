@@ -1,0 +1,267 @@
+// Follows the two sides of a match back together, so that each is only compared with what the other
+// holds on the same path.
+//
+// The side that was made later goes back first, and two that one branch or loop joined go back by
+// the same arm. If the sides come to such a join, or to the same value, the match is split: each
+// pair on the way gets a match of its own, and only those where the way ends are checked. Any other
+// match is left as it is, since its sides are independent. Tests share the pairs that they have in
+// common, so the work doesn't grow with the number of paths.
+import ./graph { Arms, Graph, Link, LinkId, NodeId, Path, Step, backward }
+import ./order { Order }
+
+// The order at `right` has to be the order at `left` after `swap`.
+pub data Pair { left: NodeId, right: NodeId, swap: Order }
+
+pub fn Pair.of(link: Link) -> Pair { Pair { left: link.from, right: link.to, swap: link.swap } }
+
+pub fn Pair.always_agrees(self) -> Bool { @left == @right and @swap == :host }
+
+// The flows that lead to a pair from an earlier one. A side that stays where it is has none.
+pub data Move { left: LinkId? = none, right: LinkId? = none }
+
+pub fn Pair.before(self, graph: Graph, move: Move) -> Pair {
+  var pair = self
+  if move.left is some(id) {
+    pair.left = graph.links[id].from
+    pair.swap = pair.swap.swapped(graph.links[id].swap)
+  }
+
+  if move.right is some(id) {
+    pair.right = graph.links[id].from
+    pair.swap = pair.swap.swapped(graph.links[id].swap)
+  }
+
+  pair
+}
+
+// A link that brings a value to a node, and the arms on which it does.
+pub data Inflow { link: LinkId, arms: Arms }
+
+pub fn Inflow.of(graph: Graph, link: LinkId) -> Inflow? {
+  role = graph.sites[link].role
+  if graph.links[link].kind == :must_match or role is :summary(_) { return none }
+  Inflow { link, arms: role.arms() }
+}
+
+// Returns the ways to a pair from the ones just before it, or none if its later side comes from a
+// call. Each side's inflows have to be in the order of their arms.
+pub fn moves_to(graph: Graph, pair: Pair, lefts: [Inflow], rights: [Inflow]) -> List<Move>? {
+  (left, right) = (graph.nodes[pair.left].point, graph.nodes[pair.right].point)
+  if left >= right and not are_flows(graph, lefts) { return none }
+  if right >= left and not are_flows(graph, rights) { return none }
+  if left > right { return lefts.map(inflow => Move { left: inflow.link }) }
+  if right > left { return rights.map(inflow => Move { right: inflow.link }) }
+  moves_on_shared_arms(lefts, rights)
+}
+
+fn are_flows(graph: Graph, inflows: [Inflow]) -> Bool {
+  inflows.all(inflow => graph.links[inflow.link].kind == :flow)
+}
+
+fn moves_on_shared_arms(lefts: [Inflow], rights: [Inflow]) -> List<Move> {
+  var moves = List<Move>(), i = 0, j = 0
+  while i < lefts.size and j < rights.size {
+    (left, right) = (lefts[i], rights[j])
+    if left.arms.overlap(right.arms) { moves.push(Move { left: left.link, right: right.link }) }
+    if left.arms.last < right.arms.last { i += 1 } else { j += 1 }
+  }
+
+  moves
+}
+
+// What's known of a pair.
+data Stage {
+  is_split: Bool = false,
+  link: LinkId? = none,            // This is the first match between its nodes.
+  later: List<(Size, Move)> = [],  // These are the pairs that it leads to, by position.
+  origins: List<LinkId> = [],      // These are the tests and summaries that were split here.
+}
+
+pub type Splitter {
+  stages: Map<Pair, Stage> = Map(),
+  inflows: Map<NodeId, List<Inflow>> = Map(),
+  possible_orders: List<u8> = [],  // This is only worked out if it's needed.
+}
+
+pub fn Splitter.new() -> Splitter { Splitter {} }
+
+// Splits a test, or a summary of one, if its sides go together. Returns the matches that this adds.
+pub fn Splitter.split(edit self, edit graph: Graph, origin: LinkId) -> List<LinkId> {
+  var added = List<LinkId>()
+  start = Pair.of(graph.links[origin])
+  if not @may_go_together(graph, start) { return added }
+
+  @explore(graph, start)
+  edit stage = @stages[start]
+  if not stage.is_split { return added }
+  graph.split(origin)
+  stage.origins.push(origin)
+  if stage.link is not none { return added }
+  stage.link = origin
+
+  var pending = Deque<LinkId>()
+  pending.push_back(origin)
+  while pending.pop_front() is some(later) {
+    pair = Pair.of(graph.links[later])
+    for move in @moves(graph, pair) else panic("a pair is only split if it has moves") {
+      earlier = pair.before(graph, move)
+      if earlier.always_agrees() or @stages[earlier].link is not none { continue }
+      path = Path { origin, body: graph.add_body(steps_across([move], later)) }
+      link = graph.add_path(earlier, path)
+      @stages[earlier].link = link
+      added.push(link)
+      if @stages[earlier].is_split {
+        graph.split(link)
+        pending.push_back(link)
+      }
+    }
+  }
+
+  added
+}
+
+// Finds the pairs before this one, and decides which of them to split.
+fn Splitter.explore(edit self, graph: Graph, start: Pair) {
+  var done = @stages.size, to_split = List<Size>()
+  _ = @stages.get_or_insert(start, Stage {})
+  while done < @stages.size {
+    (at, pair) = (done, @stages.key_at(done))
+    done += 1
+    if not @may_go_together(graph, pair) { continue }
+    moves = @moves(graph, pair) else continue
+    if graph.nodes[pair.left].point == graph.nodes[pair.right].point { to_split.push(at) }
+    for move in moves {
+      earlier = pair.before(graph, move)
+      edit stage = @stages.get_or_insert(earlier, Stage {})
+      stage.later.push((at, move))
+      if stage.is_split or earlier.left == earlier.right { to_split.push(at) }
+    }
+  }
+
+  while to_split.pop() is some(at) {
+    edit stage = @stages.value_at(at)
+    if replace(edit stage.is_split, true) { continue }
+    for (later, _) in stage.later { to_split.push(later) }
+  }
+}
+
+// There's no need to follow a side that has one source, or sides that are sure to agree.
+fn Splitter.may_go_together(edit self, graph: Graph, pair: Pair) -> Bool {
+  are_varied = graph.nodes[pair.left].has_many_sources and graph.nodes[pair.right].has_many_sources
+  if not are_varied or pair.always_agrees() { return false }
+  if @possible_orders.is_empty() { @possible_orders = find_possible_orders(graph) }
+  left = swap_all(@possible_orders[Int(pair.left)], pair.swap)
+  right = @possible_orders[Int(pair.right)]
+  left != 0 and right != 0 and (left | right).count_ones() > 1
+}
+
+fn Splitter.moves(edit self, graph: Graph, pair: Pair) -> List<Move>? {
+  for node in [pair.left, pair.right] {
+    _ = @inflows.get_or_insert_by(node, () => inflows_of(graph, node))
+  }
+
+  moves_to(graph, pair, @inflows[pair.left], @inflows[pair.right])
+}
+
+fn inflows_of(graph: Graph, node: NodeId) -> List<Inflow> {
+  var inflows = List<Inflow>()
+  graph.each_step(node, step => {
+    if not step.is_forward and Inflow.of(graph, step.link) is some(inflow) { inflows.push(inflow) }
+  })
+
+  inflows.sort_by_int(inflow => inflow.arms.first)
+  inflows
+}
+
+const any_order: u8 = 0b1111
+
+// Gives each node a bit for each order that it could have, going by the marks in its own routine.
+fn find_possible_orders(graph: Graph) -> List<u8> {
+  var orders = graph.nodes.map(node => match node.kind {
+    :marked_place(mark) => u8(1) << Int(mark)
+    :unmarked_place => any_order
+    :value => u8(0)
+  })
+
+  for link in graph.links {
+    if link.kind is :enter | :leave { orders[Int(link.to)] = any_order }
+  }
+
+  var pending = List<NodeId>()
+  for id: NodeId, _ in graph.nodes {
+    if orders[Int(id)] != 0 { pending.push(id) }
+  }
+
+  while pending.pop() is some(node) {
+    graph.each_step(node, step => {
+      link = graph.links[step.link]
+      if not step.is_forward or link.kind != :flow { return }
+      merged = orders[Int(link.to)] | swap_all(orders[Int(node)], link.swap)
+      if replace(edit orders[Int(link.to)], merged) != merged { pending.push(link.to) }
+    })
+  }
+
+  orders
+}
+
+fn swap_all(orders: u8, swap: Order) -> u8 {
+  var swapped = u8(0)
+  for order in Order.all {
+    swapped |= ((orders >> Int(order)) & 1) << Int(order.swapped(swap))
+  }
+
+  swapped
+}
+
+// The first move on the way back from a split pair to `end`, a match that isn't split.
+data Way { move: Move, end: LinkId }
+
+pub type Ways { by_pair: Map<Pair, Way> = Map() }
+
+pub fn Ways.new() -> Ways { Ways {} }
+
+// Gives each split pair that these matches lead to a way back to the nearest of them, unless it has
+// one. Returns the tests and summaries that this gives a way.
+pub fn Splitter.trace(self, graph: Graph, ends: [LinkId], edit ways: Ways) -> List<LinkId> {
+  var origins = List<LinkId>(), pending = Deque<(Pair, LinkId)>()
+  for end in ends { pending.push_back((Pair.of(graph.links[end]), end)) }
+  while pending.pop_front() is some((earlier, end)) {
+    for (at, move) in @stages[earlier].later {
+      pair = @stages.key_at(at)
+      if not @stages.value_at(at).is_split or ways.by_pair.has(pair) { continue }
+      ways.by_pair[pair] = Way { move, end }
+      origins.extend(@stages.value_at(at).origins)
+      pending.push_back((pair, end))
+    }
+  }
+
+  origins
+}
+
+pub fn Ways.end_of(self, link: Link) -> LinkId? { @by_pair.get(Pair.of(link))?.end }
+
+// Returns the moves that lead to a match from the end of its way, if it has one.
+pub fn Ways.moves_to(self, graph: Graph, link: LinkId) -> List<Move> {
+  var moves = List<Move>(), pair = Pair.of(graph.links[link])
+  while @by_pair.get(pair) is some(way) {
+    moves.push(way.move)
+    pair = pair.before(graph, way.move)
+  }
+
+  moves.reverse()
+  moves
+}
+
+// Returns the steps that each side takes in these moves.
+pub fn sides_of(moves: [Move]) -> (List<Step>, List<Step>) {
+  (
+    moves.filter_map(move => move.left.map(link => Step { link, is_forward: true })),
+    moves.filter_map(move => move.right.map(link => Step { link, is_forward: true })),
+  )
+}
+
+// Returns the steps along the left side to a match, across it, and back along the right side.
+pub fn steps_across(moves: [Move], link: LinkId) -> List<Step> {
+  (left, right) = sides_of(moves)
+  left + [Step { link, is_forward: true }] + backward(right)
+}
