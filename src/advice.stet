@@ -114,12 +114,39 @@ fn Advisor.choose(self, evidence: Evidence) -> Advice {
       @holds_one(link.from) and (not @holds_one(link.to) or evidence.left.order() == :host)
     }
 
-  (legs, size, node, span, order) = if is_right_at_fault {
-    (right, right_size, link.to, site.to, evidence.right.order())
-  } else {
-    (left, left_size, link.from, site.from, evidence.left.order())
+  left_side = Suspect {
+    node: link.from,
+    span: site.from,
+    order: evidence.left.order(),
+    size: left_size,
   }
 
+  right_side = Suspect {
+    node: link.to,
+    span: site.to,
+    order: evidence.right.order(),
+    size: right_size,
+  }
+
+  if is_right_at_fault { return @add_swap(site, right_side, right, difference) }
+  advice = @add_swap(site, left_side, left, difference)
+
+  // If the sides go together, this one's value may be right on another path, and the other's not.
+  if is_mixed and evidence.is_one_of_many and not advice.is_safe() {
+    other = @add_swap(site, right_side, right, difference)
+    if other.is_safe() { return other }
+  }
+
+  advice
+}
+
+fn Advice.is_safe(self) -> Bool { @fix is some(fix) and not fix.is_shared }
+
+// One side of a failed match. An edit before a join has to be in its first `size` legs.
+data Suspect { node: NodeId, span: Span, order: Order, size: Int }
+
+fn Advisor.add_swap(self, site: Site, side: Suspect, legs: [Leg], difference: Order) -> Advice {
+  Suspect { node, span, order, size } = side
   at_use: Fix? = if site.role != :resize_check and @holds_one(node) {
     Fix {
       span,

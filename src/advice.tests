@@ -174,6 +174,14 @@ test "a test whose sides both have several orders is mended in the caller that's
     == ["at in:2:43, replace `h.n` with `htobe16(h.n)`"]
 }
 
+test "if two sides go together, the edit is to the one that no right path shares" {
+  test_code = each("x == y", "y == x", "equal(x, y)", "equal(y, x)")
+  branches = "if h.n \{ x = h.le; y = h.le } else if h.be \{ y = h.n }"
+  [fix] = fixes_with(routines, "x = h.be; y = h.be; {branches} z = {test_code}")
+    else panic("expected one finding")
+  expect fix.ends_with("replace `h.n` with `htobe16(h.n)`")
+}
+
 test "it says so when a number wouldn't fit" {
   statement = each(
     "h.be = htonl(0x12345)",

@@ -11,8 +11,9 @@ pub data Side { start: NodeId, start_order: Order, hops: List<Hop> }
 
 pub fn Side.order(self) -> Order { @hops.last()?.order else @start_order }
 
-// The two sides reach the ends of `link` in different orders.
-pub data Evidence { left: Side, link: LinkId, right: Side }
+// The two sides reach the ends of `link` in different orders. If `is_one_of_many`, they go
+// together, and may agree on other paths.
+pub data Evidence { left: Side, link: LinkId, right: Side, is_one_of_many: Bool }
 
 pub fn Evidence.of(graph: Graph, chain: Chain) -> Evidence {
   claim graph.sites.get(chain.link)?.role is some(:summary(_) | :path(_))
@@ -20,8 +21,10 @@ pub fn Evidence.of(graph: Graph, chain: Chain) -> Evidence {
 
   // If two arguments or earlier values disagree, follow them both to the comparison.
   var left = List<Step>(), link = chain.link, right = List<Step>()
+  var is_one_of_many = graph.links[link].is_split
   while graph.sites[link].role is :summary(_) | :path(_) {
     (to_left, inner, to_right) = graph.open_match(link)
+    if graph.links[inner].is_split { is_one_of_many = true }
     left.append(to_left)
     link = inner
     right.append(to_right)
@@ -31,6 +34,7 @@ pub fn Evidence.of(graph: Graph, chain: Chain) -> Evidence {
     left: side_of(graph, chain.left, left),
     link,
     right: side_of(graph, chain.right, right),
+    is_one_of_many,
   }
 }
 
