@@ -37,6 +37,7 @@ pub type Advisor {
   // The swaps that give a variable the width that a foreign value in it relies on.
   shared_swaps: Set<Span>,
   shared_arguments: Set<LinkId>,
+  twin_swaps: Set<Span>,
 }
 
 pub fn Advisor.new(source: Source, graph: Graph, solution: Solution) -> Advisor {
@@ -54,7 +55,25 @@ pub fn Advisor.new(source: Source, graph: Graph, solution: Solution) -> Advisor 
     kept_swaps: find_kept_swaps(graph, solution),
     shared_swaps,
     shared_arguments: find_shared_arguments(graph, solution),
+    twin_swaps: find_twin_swaps(graph, solution),
   }
+}
+
+// Finds the swaps whose results have several orders, which go together with another value's.
+fn find_twin_swaps(graph: Graph, solution: Solution) -> Set<Span> {
+  var twins = Set<NodeId>(), swaps = Set<Span>()
+  if graph.split_pairs.is_empty() { return swaps }
+
+  for pair in graph.split_pairs { twins.extend([pair.left, pair.right]) }
+  for id: LinkId, link in graph.links {
+    if graph.sites[id].role is :swap(_)
+        and twins.has(link.to)
+        and not solution.held(link.to).is_single() {
+      swaps.add(graph.sites[id].to)
+    }
+  }
+
+  swaps
 }
 
 pub fn Advisor.advise(self, evidence: Evidence) -> Advice {
@@ -99,7 +118,7 @@ fn Advisor.choose(self, evidence: Evidence) -> Advice {
   (left, right) = (@legs(left_flows, repeated), @legs(right_flows, repeated))
   if site.role == :resize_check and @mend_resize(left) is some(advice) { return advice }
   if (@mend_swap(left, difference) else @mend_swap(right, difference)) is some(advice) {
-    return advice
+    return if evidence.is_one_of_many { advice } else { @warn_of_twin(advice) }
   }
 
   // In an equality test, change the side that has several orders, or else a foreign one. If both
@@ -138,6 +157,12 @@ fn Advisor.choose(self, evidence: Evidence) -> Advice {
   }
 
   advice
+}
+
+// A swap in a loop can be wrong for one use, and yet keep a value in step with another for a test.
+fn Advisor.warn_of_twin(self, advice: Advice) -> Advice {
+  fix = advice.fix else return advice
+  Advice { ..advice, fix: Fix { ..fix, is_shared: fix.is_shared or @twin_swaps.has(fix.span) } }
 }
 
 fn Advice.is_safe(self) -> Bool { @fix is some(fix) and not fix.is_shared }

@@ -182,6 +182,14 @@ test "if two sides go together, the edit is to the one that no right path shares
   expect fix.ends_with("replace `h.n` with `htobe16(h.n)`")
 }
 
+test "dropping a swap from a loop gives a warning if a right test relies on it" {
+  program = "x = h.n; y = h.n; while h.n \{ x = bswap16(x); y = NEXT } z = x == y; USE"
+  expect fixes_with("", program.replace("NEXT", "bswap16(y)").replace("USE", "h.n = x"))
+    == ["at in:2:35, replace `bswap16(x)` with `x`, and check the variable's other uses"]
+  expect fixes_with("", program.replace("NEXT", "y + 1").replace("USE", ""))
+    == ["at in:2:35, replace `bswap16(x)` with `x`"]
+}
+
 test "it says so when a number wouldn't fit" {
   statement = each(
     "h.be = htonl(0x12345)",
