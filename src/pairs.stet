@@ -8,6 +8,7 @@
 // common, so the work doesn't grow with the number of paths.
 import ./graph { Arms, Graph, Link, LinkId, NodeId, Path, Step, backward }
 import ./order { Order }
+import ./screen { Screen }
 
 // The order at `right` has to be the order at `left` after `swap`.
 pub data Pair { left: NodeId, right: NodeId, swap: Order }
@@ -80,7 +81,7 @@ data Stage {
 pub type Splitter {
   stages: Map<Pair, Stage> = Map(),
   inflows: Map<NodeId, List<Inflow>> = Map(),
-  possible_orders: List<u8> = [],  // This is only worked out if it's needed.
+  screen: Screen? = none,  // This is only made if it's needed.
 }
 
 pub fn Splitter.new() -> Splitter { Splitter {} }
@@ -145,14 +146,11 @@ fn Splitter.explore(edit self, graph: Graph, start: Pair) {
   }
 }
 
-// There's no need to follow a side that has one source, or sides that are sure to agree.
 fn Splitter.may_go_together(edit self, graph: Graph, pair: Pair) -> Bool {
   are_varied = graph.nodes[pair.left].has_many_sources and graph.nodes[pair.right].has_many_sources
   if not are_varied or pair.always_agrees() { return false }
-  if @possible_orders.is_empty() { @possible_orders = find_possible_orders(graph) }
-  left = swap_all(@possible_orders[Int(pair.left)], pair.swap)
-  right = @possible_orders[Int(pair.right)]
-  left != 0 and right != 0 and (left | right).count_ones() > 1
+  if @screen is none { @screen = Screen(graph) }
+  @screen is some(screen) and screen.lets_through(pair)
 }
 
 fn Splitter.moves(edit self, graph: Graph, pair: Pair) -> List<Move>? {
@@ -171,46 +169,6 @@ fn inflows_of(graph: Graph, node: NodeId) -> List<Inflow> {
 
   inflows.sort_by_int(inflow => inflow.arms.first)
   inflows
-}
-
-const any_order: u8 = 0b1111
-
-// Gives each node a bit for each order that it could have, going by the marks in its own routine.
-fn find_possible_orders(graph: Graph) -> List<u8> {
-  var orders = graph.nodes.map(node => match node.kind {
-    :marked_place(mark) => u8(1) << Int(mark)
-    :unmarked_place => any_order
-    :value => u8(0)
-  })
-
-  for link in graph.links {
-    if link.kind is :enter | :leave { orders[Int(link.to)] = any_order }
-  }
-
-  var pending = List<NodeId>()
-  for id: NodeId, _ in graph.nodes {
-    if orders[Int(id)] != 0 { pending.push(id) }
-  }
-
-  while pending.pop() is some(node) {
-    graph.each_step(node, step => {
-      link = graph.links[step.link]
-      if not step.is_forward or link.kind != :flow { return }
-      merged = orders[Int(link.to)] | swap_all(orders[Int(node)], link.swap)
-      if replace(edit orders[Int(link.to)], merged) != merged { pending.push(link.to) }
-    })
-  }
-
-  orders
-}
-
-fn swap_all(orders: u8, swap: Order) -> u8 {
-  var swapped = u8(0)
-  for order in Order.all {
-    swapped |= ((orders >> Int(order)) & 1) << Int(order.swapped(swap))
-  }
-
-  swapped
 }
 
 // The first move on the way back from a split pair to `end`, a match that isn't split.

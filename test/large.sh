@@ -70,6 +70,37 @@ for (i = 0; i < 100000; i++) print "if h.n { x" i " = h.be } else"
 print "{} }"'
 expect_verdict 'many branches' 'no contradictions'
 
+# A routine has 2^100000 paths, and tests that share most of them.
+generate 'print "routine equal(a: u16, b: u16) { if a == b {} } routine f(h: H, x: u16, y: u16) {"
+for (i = 0; i < 100000; i++) {
+  print (i % 2 ? "if h.n { x = h.be; y = h.be }" : "while h.n { x = ntohs(x); y = ntohs(y) }")
+  print (i % 3 ? "if x == y {}" : "equal(y, x)")
+}
+print "if h.n { x = h.be; y = h.n } if x == y {} }"'
+expect_verdict 'many branches and loops that change two values together' '1 contradiction'
+
+generate 'print "routine f(h: H) { x = h.n; y = h.n"
+for (i = 0; i < 100000; i++) print "if h.n { x = h.be; y = h." (i % 1000 ? "be" : "n") " } else"
+print "{} if x == y {} }"'
+expect_verdict 'one branch with many arms that change two values together' '100 contradictions'
+
+generate 'print "routine f(h: H) { x = h.be"
+for (i = 0; i < 100000; i++) print "y" i " = h.be if h.n { x = h.be; y" i " = h.be }"
+for (i = 0; i < 100000; i++) print "if x == y" i " {}"
+print "}"'
+expect_verdict 'one variable that is tested against many in the same order' 'no contradictions'
+
+generate 'print "routine g() -> u16 routine k() -> u16 { return g() } routine f(h: H) { x = k()"
+for (i = 0; i < 100000; i++) print "y" i " = k() if h.n { x = k() } if h.n { y" i " = k() }"
+for (i = 0; i < 100000; i++) print "if x == y" i " {}"
+print "}"'
+expect_verdict 'one variable that is tested against many independent ones' 'no contradictions'
+
+generate 'print "routine f(h: H) -> u16 {"
+for (i = 0; i < 100000; i++) print "if h.n { return h.be }"
+print "return h.n }"'
+expect_verdict 'many wrong returns to an outside caller' '100,000 contradictions'
+
 # Writes a routine with this line for each parameter but the first.
 many_parameters() {
   generate 'print "routine g("
