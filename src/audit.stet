@@ -1,13 +1,14 @@
 // Checks that the summaries and the work list left nothing out, and proves what follows from that:
 // a wrong order that can reach arithmetic or a store is flagged there, however far it has to go.
-part audit_equality, audit_proofs
+part audit_equality, audit_proofs, audit_splits
 
 import ./graph { CallId, Graph, Link, LinkId, LinkKind, NodeId }
 import ./meaning {
-  Calls, Route, State, World, arrival, call_of, disagree, is_kept, is_met, is_place, occurs,
+  Route, State, World, arrival, brings, call_of, differ_on_a_path, entry_of, is_kept, is_met,
+  is_place, is_right, last_move, length, occurs,
 }
 import ./order { Order }
-import ./pairs
+import ./pairs { Pair }
 import ./solver { Solution }
 import ./ties { Tie }
 

@@ -47,3 +47,21 @@ test "a program doesn't pass if two arguments disagree, with or without a summar
   wrong.graph.parameter_matches = right.graph.parameter_matches
   expect not confirms_pass(wrong.graph, wrong.solution)
 }
+
+test "a program doesn't pass if a split match leaves out a wrong path" {
+  template = in_routine("x = h.n; y = h.n; if x \{ x = h.be; y = h.be } z = x == y; g(x, OTHER)")
+    + "routine g(a: u16, b: u16) \{ if a == b \{} }"
+  right = analyze(template.replace("OTHER", "y"))
+  expect confirms_pass(right.graph, right.solution)
+
+  // Each match that fails is passed off as split, with no paths in its place.
+  var wrong = analyze(template.replace("OTHER", each("h.n", "ntohs(y)")))
+  for at in 0..wrong.graph.links.size {
+    link = wrong.graph.links[at]
+    if link.kind == :must_match and not is_settled(wrong.graph, wrong.solution, Pair.of(link)) {
+      wrong.graph.split(LinkId(at))
+    }
+  }
+
+  expect not confirms_pass(wrong.graph, wrong.solution)
+}

@@ -2,61 +2,42 @@
 // matter to arithmetic, since `equal(h.id, h.length)` may be all that makes `h.id` foreign.
 part of audit
 
-// Whether the program is right, except in a call that has an argument with several orders. There
-// the two sides of a test may go together, as in `equal(x, x)`, which `is_met` can't see.
-pub spec fn deserves_to_pass(graph: Graph, world: World) -> Bool {
-  every id: LinkId, left: State, right: State {
-    if is_kept(graph, world, id)
-        and graph.links[id].kind == :must_match
-        and disagree(graph, world, id, left, right) {
-      has_mixed_argument(graph, world, left.calls)
-    }
-  }
-}
-
-spec fn has_mixed_argument(graph: Graph, world: World, calls: Calls) -> Bool {
-  :inside(outer, call) = calls else return false
-  has_mixed_argument(graph, world, outer) or any entry: LinkId, first: Order, second: Order {
-    is_crossing(graph, entry, :enter, call)
-      and first != second
-      and occurs(graph, world, State { node: graph.links[entry].from, order: first, calls: outer })
-      and occurs(graph, world, State { node: graph.links[entry].from, order: second, calls: outer })
-  }
-}
-
 pub fn confirms_pass(graph: Graph, solution: Solution) -> Bool {
   proved require is_closed(graph, solution)
-  claim if result { deserves_to_pass(graph, inferred_world(graph, solution)) }
+  claim if result { is_right(graph, inferred_world(graph, solution)) }
 
-  is_confirmed = graph.links.all(link => {
-    link.kind != :must_match
-      or link.is_split
-      or is_settled(graph, solution, link.from, link.to, link.swap)
-  }) and check_arguments(graph, solution)
+  is_confirmed = graph.links.all(
+    link => link.kind != :must_match or is_settled(graph, solution, Pair.of(link))
+  )
+    and check_arguments(graph, solution)
+    and check_splits(graph, solution)
 
   spec world = inferred_world(graph, solution)
-  prove every id: LinkId, left: State, right: State {
-    if is_confirmed
-        and is_kept(graph, world, id)
-        and graph.links[id].kind == :must_match
-        and disagree(graph, world, id, left, right) {
-      has_mixed_argument(graph, world, left.calls)
+  prove every id: LinkId, left: Route, right: Route {
+    if is_confirmed and is_kept(graph, world, id) and graph.links[id].kind == :must_match {
+      not differ_on_a_path(graph, world, Pair.of(graph.links[id]), left, right)
     }
   } by {
-    settled_nodes_agree(graph, solution, left, right, graph.links[id].swap, left.calls)
+    settled_pairs_agree(graph, solution, Pair.of(graph.links[id]), left, right)
   }
 
   is_confirmed
 }
 
-// Whether two nodes agree, provided that each call's arguments obey `parameter_matches`.
-fn is_settled(graph: Graph, solution: Solution, left: NodeId, right: NodeId, swap: Order) -> Bool {
-  agree(solution, left, right, swap) and graph.parameter_sources.of_node(left).all(first => {
-    graph.parameter_sources.of_node(right).all(second => {
-      between = first.swap.swapped(swap).swapped(second.swap)
-      graph.parameter_matches.has(first.node, Tie { node: second.node, swap: between })
+// Whether a pair agrees, provided that each call's arguments obey `parameter_matches`, and that the
+// pairs before each split one agree.
+fn is_settled(graph: Graph, solution: Solution, pair: Pair) -> Bool {
+  pair.always_agrees() or graph.split_pairs.has(pair) or is_settled_whole(graph, solution, pair)
+}
+
+fn is_settled_whole(graph: Graph, solution: Solution, pair: Pair) -> Bool {
+  agree(solution, pair.left, pair.right, pair.swap)
+    and graph.parameter_sources.of_node(pair.left).all(first => {
+      graph.parameter_sources.of_node(pair.right).all(second => {
+        between = first.swap.swapped(pair.swap).swapped(second.swap)
+        graph.parameter_matches.has(first.node, Tie { node: second.node, swap: between })
+      })
     })
-  })
 }
 
 spec fn arguments_are_settled(graph: Graph, solution: Solution) -> Bool {
@@ -70,7 +51,7 @@ spec fn settles_argument(graph: Graph, solution: Solution, first: LinkId) -> Boo
         and is_crossing(graph, second, :enter, call)
         and graph.parameter_matches.of_node(graph.links[first].to)
           .has(Tie { node: graph.links[second].to, swap }) {
-      settles_pair(graph, solution, graph.links[first], graph.links[second], swap)
+      is_settled(graph, solution, pair_of_arguments(graph.links[first], graph.links[second], swap))
     }
   }
 }
@@ -85,7 +66,7 @@ fn check_arguments(graph: Graph, solution: Solution) -> Bool {
     is_obeyed = graph.parameter_matches.of_node(first.to).all(tie => {
       second = entries.get((call, tie.node)) else return true
       graph.links.get(Int(second)) is some(link)
-        and settles_pair(graph, solution, first, link, tie.swap)
+        and is_settled(graph, solution, pair_of_arguments(first, link, tie.swap))
     })
 
     if not is_obeyed { return false }
@@ -111,61 +92,91 @@ fn entries_of_calls(graph: Graph) -> Map<(CallId, NodeId), LinkId>? {
   found
 }
 
-fn settles_pair(graph: Graph, solution: Solution, first: Link, second: Link, swap: Order) -> Bool {
-  between = first.swap.swapped(swap).swapped(second.swap)
-  (first.from == second.from and between == :host)
-    or graph.split_pairs.has(pairs.Pair { left: first.from, right: second.from, swap: between })
-    or is_settled(graph, solution, first.from, second.from, between)
+fn pair_of_arguments(first: Link, second: Link, swap: Order) -> Pair {
+  Pair { left: first.from, right: second.from, swap: first.swap.swapped(swap).swapped(second.swap) }
 }
 
-proof fn settled_nodes_agree(
+proof fn settled_pairs_agree(
   graph: Graph,
   solution: Solution,
-  left: State,
-  right: State,
-  swap: Order,
-  calls: Calls,
+  pair: Pair,
+  left: Route,
+  right: Route,
+) {
+  require is_closed(graph, solution),
+    arguments_are_settled(graph, solution),
+    splits_are_settled(graph, solution)
+  require is_settled(graph, solution, pair)
+  decreases length(left) + length(right)
+  claim not differ_on_a_path(graph, inferred_world(graph, solution), pair, left, right)
+
+  spec world = inferred_world(graph, solution)
+  if not differ_on_a_path(graph, world, pair, left, right) { return }
+  meaning.a_node_has_one_value(graph, world, pair, left, right)
+  if graph.split_pairs.has(pair) {
+    // The two sides differed before their last move too.
+    meaning.a_difference_goes_back(graph, world, pair, left, right)
+    (:onward(left_before, left_link), :onward(right_before, right_link)) = (left, right) else return
+    prove settles_links(graph, solution, pair, left_link, right_link)
+    :by(move) = last_move(graph, pair.left, pair.right, left_link, right_link) else return
+    settled_pairs_agree(
+      graph,
+      solution,
+      pair.before(graph, move),
+      if move.left is none { left } else { left_before },
+      if move.right is none { right } else { right_before },
+    )
+  } else {
+    // They both came in by the innermost call, and its arguments differed.
+    a_difference_comes_from_the_caller(graph, solution, pair, left, right)
+    (some(first), some(second)) = (entry_of(graph, left), entry_of(graph, right)) else return
+    arguments = pair_in_caller(graph, world, pair, left, right) else return
+    settled_pairs_agree(graph, solution, arguments, first.argument, second.argument)
+  }
+}
+
+// What a pair asks of the two arguments that these routes began with.
+spec fn pair_in_caller(graph: Graph, world: World, pair: Pair, left: Route, right: Route) -> Pair? {
+  first = try arrival(graph, world, (try entry_of(graph, left)).argument)
+  second = try arrival(graph, world, (try entry_of(graph, right)).argument)
+  left_swap = first.order.swapped((try arrival(graph, world, left)).order)
+  right_swap = second.order.swapped((try arrival(graph, world, right)).order)
+  Pair {
+    left: first.node,
+    right: second.node,
+    swap: left_swap.swapped(pair.swap).swapped(right_swap),
+  }
+}
+
+proof fn a_difference_comes_from_the_caller(
+  graph: Graph,
+  solution: Solution,
+  pair: Pair,
+  left: Route,
+  right: Route,
 ) {
   require is_closed(graph, solution), arguments_are_settled(graph, solution)
-  require occurs(graph, inferred_world(graph, solution), left), left.calls == calls
-  require occurs(graph, inferred_world(graph, solution), right), right.calls == calls
-  require is_settled(graph, solution, left.node, right.node, swap)
-  claim left.order.swapped(swap) == right.order
-    or has_mixed_argument(graph, inferred_world(graph, solution), calls)
+  require is_settled_whole(graph, solution, pair)
+  require differ_on_a_path(graph, inferred_world(graph, solution), pair, left, right)
 
-  every_state_is_known(graph, solution, left)
-  every_state_is_known(graph, solution, right)
-  :inside(outer, _) = calls else return
+  spec world = inferred_world(graph, solution)
+  claim entry_of(graph, left) is some(first)
+    and entry_of(graph, right) is some(second)
+    and pair_in_caller(graph, world, pair, left, right) is some(arguments)
+    and is_settled(graph, solution, arguments)
+    and differ_on_a_path(graph, world, arguments, first.argument, second.argument)
 
-  // If both came in by the innermost call, the question is the same as one about its arguments.
-  prove every first: LinkId, first_order: Order, second: LinkId, second_order: Order {
-    if came_in_by(graph, solution, left, first, first_order)
-        and came_in_by(graph, solution, right, second, second_order) {
-      left.order.swapped(swap) == right.order
-        or has_mixed_argument(graph, inferred_world(graph, solution), calls)
-    }
-  } by {
-    spec (one, other) = (graph.links[first], graph.links[second])
-    spec inner = first_order
-      .swapped(one.swap)
-      .swapped(left.order)
-      .swapped(swap)
-      .swapped(second_order.swapped(other.swap).swapped(right.order))
+  every_route_is_known(graph, solution, left)
+  every_route_is_known(graph, solution, right)
+  prove entry_of(graph, left) is not none and entry_of(graph, right) is not none
+  if entry_of(graph, left) is some(first)
+      and entry_of(graph, right) is some(second)
+      and pair_in_caller(graph, world, pair, left, right) is some(arguments) {
+    spec (one, other) = (graph.links[first.link], graph.links[second.link])
+    spec inner = one.swap.swapped(arguments.swap).swapped(other.swap)
     prove graph.parameter_matches.has(one.to, Tie { node: other.to, swap: inner })
-    prove settles_argument(graph, solution, first)
-    prove settles_pair(graph, solution, one, other, inner)
-    spec between = one.swap.swapped(inner).swapped(other.swap)
-    prove (first_order.swapped(between) == second_order)
-      == (left.order.swapped(swap) == right.order)
-    if one.from != other.from or between != :host {
-      settled_nodes_agree(
-        graph,
-        solution,
-        State { node: one.from, order: first_order, calls: outer },
-        State { node: other.from, order: second_order, calls: outer },
-        between,
-        outer,
-      )
-    }
+    prove settles_argument(graph, solution, first.link)
+    prove is_settled(graph, solution, pair_of_arguments(one, other, inner))
+    prove pair_of_arguments(one, other, inner) == arguments
   }
 }

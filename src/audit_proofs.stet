@@ -2,140 +2,87 @@
 part of audit
 
 // Either the node holds the order whoever the callers are, or it came in by the innermost call.
-spec fn is_known(
-  graph: Graph,
-  solution: Solution,
-  node: NodeId,
-  order: Order,
-  calls: Calls,
-) -> Bool {
-  if solution.holds(node, order, false) { return true }
-  :inside(outer, _) = calls else return false
-  solution.holds(node, order, true) and any entry: LinkId, given: Order {
-    came_in_by(graph, solution, State { node, order, calls }, entry, given)
-      and is_known(graph, solution, graph.links[entry].from, given, outer)
-  }
+spec fn is_known(graph: Graph, solution: Solution, route: Route) -> Bool {
+  world = inferred_world(graph, solution)
+  state = arrival(graph, world, route) else return true
+  entry = entry_of(graph, route) else return solution.holds(state.node, state.order, false)
+  given = arrival(graph, world, entry.argument) else return false
+  link = graph.links.get(Int(entry.link)) else return false
+  tie = Tie { node: link.to, swap: given.order.swapped(link.swap).swapped(state.order) }
+  solution.holds(state.node, state.order, true)
+    and (link.kind, link.from) == (:enter, given.node)
+    and state.calls == :inside(given.calls, call_of(graph, entry.link))
+    and graph.parameter_sources.has(state.node, tie)
 }
 
-// Whether an argument in the order `given` leads to this state, by way of the link `entry`.
-spec fn came_in_by(
-  graph: Graph,
-  solution: Solution,
-  state: State,
-  entry: LinkId,
-  given: Order,
-) -> Bool {
-  :inside(outer, call) = state.calls else return false
-  if not is_crossing(graph, entry, :enter, call) { return false }
-  link = graph.links[entry]
-  tie = Tie { node: link.to, swap: given.swapped(link.swap).swapped(state.order) }
-  graph.parameter_sources.has(state.node, tie)
-    and occurs(graph, inferred_world(graph, solution), State {
-      node: link.from,
-      order: given,
-      calls: outer,
-    })
+proof fn a_flow_stays_known(graph: Graph, solution: Solution, earlier: Route, id: LinkId) {
+  require Int(id) < graph.links.size
+    and graph.links[id].kind == :flow
+    and follows_link(graph, solution, graph.links[id])
+  require is_known(graph, solution, earlier)
+  claim is_known(graph, solution, :onward(earlier, id))
 }
 
-proof fn a_flow_stays_known(
-  graph: Graph,
-  solution: Solution,
-  state: State,
-  to: NodeId,
-  swap: Order,
-) {
-  require follows_flow(graph, solution, state.node, to, swap)
-  require is_known(graph, solution, state.node, state.order, state.calls)
-  claim is_known(graph, solution, to, state.order.swapped(swap), state.calls)
-
-  prove every entry: LinkId, given: Order {
-    if came_in_by(graph, solution, state, entry, given) {
-      came_in_by(
-        graph,
-        solution,
-        State { node: to, order: state.order.swapped(swap), calls: state.calls },
-        entry,
-        given,
-      )
-    }
-  }
-}
-
-proof fn an_entry_stays_known(graph: Graph, solution: Solution, state: State, id: LinkId) {
+proof fn an_entry_stays_known(graph: Graph, solution: Solution, earlier: Route, id: LinkId) {
   require Int(id) < graph.links.size
     and graph.links[id].kind == :enter
     and follows_link(graph, solution, graph.links[id])
-  require occurs(graph, inferred_world(graph, solution), state)
-  require is_known(graph, solution, state.node, state.order, state.calls)
-  claim if meaning.moved(graph, state, id) is some(next) {
-    is_known(graph, solution, next.node, next.order, next.calls)
-  }
-
-  if meaning.moved(graph, state, id) is some(next) {
-    prove came_in_by(graph, solution, next, id, state.order)
-  }
+  require is_known(graph, solution, earlier)
+  claim is_known(graph, solution, :onward(earlier, id))
 }
 
-proof fn an_exit_stays_known(graph: Graph, solution: Solution, state: State, id: LinkId) {
+proof fn an_exit_stays_known(graph: Graph, solution: Solution, earlier: Route, id: LinkId) {
   require is_closed(graph, solution), Int(id) < graph.links.size and graph.links[id].kind == :leave
-  require is_known(graph, solution, state.node, state.order, state.calls)
-  claim if meaning.moved(graph, state, id) is some(next) {
-    is_known(graph, solution, next.node, next.order, next.calls)
-  }
-
-  if meaning.moved(graph, state, id) is some(next) {
-    prove every entry: LinkId, given: Order {
-      if came_in_by(graph, solution, state, entry, given)
-          and is_known(graph, solution, graph.links[entry].from, given, next.calls) {
-        is_known(graph, solution, next.node, next.order, next.calls)
-      }
-    } by {
-      prove follows_call(graph, solution, graph.links[entry], graph.links[id])
-      a_flow_stays_known(
-        graph,
-        solution,
-        State { node: graph.links[entry].from, order: given, calls: next.calls },
-        next.node,
-        given.swapped(next.order),
-      )
-    }
-  }
-}
-
-proof fn every_arrival_is_known(graph: Graph, solution: Solution, route: Route) {
-  require is_closed(graph, solution)
-  claim if arrival(graph, inferred_world(graph, solution), route) is some(state) {
-    is_known(graph, solution, state.node, state.order, state.calls)
-  }
+  require is_known(graph, solution, earlier)
+  require if entry_of(graph, earlier) is some(entry) { is_known(graph, solution, entry.argument) }
+  claim is_known(graph, solution, :onward(earlier, id))
 
   spec world = inferred_world(graph, solution)
-  if route is :onward(earlier, id)
-      and is_kept(graph, world, id)
-      and arrival(graph, world, earlier) is some(state) {
-    every_arrival_is_known(graph, solution, earlier)
-    spec link = graph.links[id]
-    if link.from == state.node {
-      if link.kind == :flow {
-        a_flow_stays_known(graph, solution, state, link.to, link.swap)
+  if arrival(graph, world, :onward(earlier, id)) is some(next)
+      and entry_of(graph, earlier) is some(entry)
+      and arrival(graph, world, entry.argument) is some(given) {
+    prove follows_call(graph, solution, graph.links[entry.link], graph.links[id])
+    prove follows_flow(graph, solution, given.node, next.node, given.order.swapped(next.order))
+    prove entry_of(graph, :onward(earlier, id)) == entry_of(graph, entry.argument)
+  }
+}
+
+proof fn every_route_is_known(graph: Graph, solution: Solution, route: Route) {
+  require is_closed(graph, solution)
+  decreases length(route)
+  claim is_known(graph, solution, route)
+
+  if route is :onward(earlier, id) and graph.links.get(Int(id)) is some(link) {
+    every_route_is_known(graph, solution, earlier)
+    if link.kind == :flow { a_flow_stays_known(graph, solution, earlier, id) }
+    if link.kind == :enter { an_entry_stays_known(graph, solution, earlier, id) }
+    if link.kind == :leave {
+      if entry_of(graph, earlier) is some(entry) {
+        every_route_is_known(graph, solution, entry.argument)
       }
 
-      if link.kind == :enter { an_entry_stays_known(graph, solution, state, id) }
-      if link.kind == :leave { an_exit_stays_known(graph, solution, state, id) }
+      an_exit_stays_known(graph, solution, earlier, id)
     }
   }
 }
 
-proof fn every_state_is_known(graph: Graph, solution: Solution, state: State) {
+proof fn every_state_is_held(graph: Graph, solution: Solution, state: State) {
   require is_closed(graph, solution), occurs(graph, inferred_world(graph, solution), state)
-  claim is_known(graph, solution, state.node, state.order, state.calls)
+  claim is_held(graph, solution, state)
 
   prove every route: Route {
     if arrival(graph, inferred_world(graph, solution), route) == state {
-      is_known(graph, solution, state.node, state.order, state.calls)
+      is_held(graph, solution, state)
     }
   } by {
-    every_arrival_is_known(graph, solution, route)
+    every_route_is_known(graph, solution, route)
   }
+}
+
+// No argument reaches a place.
+spec fn is_held(graph: Graph, solution: Solution, state: State) -> Bool {
+  solution.holds(state.node, state.order, false)
+    or (solution.holds(state.node, state.order, true) and not is_place(graph, state.node))
 }
 
 proof fn agreement_meets_a_place(graph: Graph, solution: Solution, id: LinkId) {
@@ -146,10 +93,8 @@ proof fn agreement_meets_a_place(graph: Graph, solution: Solution, id: LinkId) {
   claim is_met(graph, inferred_world(graph, solution), id)
 
   prove every state: State {
-    if occurs(graph, inferred_world(graph, solution), state) {
-      is_known(graph, solution, state.node, state.order, state.calls)
-    }
+    if occurs(graph, inferred_world(graph, solution), state) { is_held(graph, solution, state) }
   } by {
-    every_state_is_known(graph, solution, state)
+    every_state_is_held(graph, solution, state)
   }
 }

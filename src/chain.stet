@@ -2,8 +2,10 @@
 // and proves that a chain which passes leaves no way to give the values their orders.
 part chain_statements, chain_summaries
 
-import ./graph { BodyId, Graph, Link, LinkId, NodeId, Step, Summary }
-import ./meaning { Calls, State, World, is_met, is_place, is_right, moved, occurs, order_of }
+import ./graph { BodyId, Graph, Link, LinkId, NodeId, Path, Step, Summary }
+import ./meaning {
+  Calls, State, World, is_met, is_place, is_strictly_right, moved, occurs, order_of,
+}
 import ./order { Order }
 import ./source { Span }
 

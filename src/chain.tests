@@ -1,5 +1,6 @@
 import ./findings
 import ./helpers { analyze, in_routine }
+import ./pairs { Pair }
 
 fn step_of(step: (Int, Bool)) -> Step { Step { link: LinkId(step.0), is_forward: step.1 } }
 
@@ -98,4 +99,18 @@ test "the statements that are shown have to include those inside calls, and the 
   for left_out in spans {
     expect not is_shown_in_full(program, found, spans.filter(span => span != left_out))
   }
+}
+
+test "a path's match has to be between the ends of its steps" {
+  // Links 0 and 1 are the loads, and 2 is the test.
+  var program = analyze(in_routine("x = h.be; y = h.be2; z = x == y")).graph
+  body = program.add_body([(0, true), (2, true), (1, false)].map(step_of))
+  (left, right) = (program.links[0].from, program.links[1].from)
+  pair = each(
+    Pair { left, right, swap: :host },
+    Pair { left, right, swap: :big },
+    Pair { left, right: program.links[1].to, swap: :host },
+  )
+  _ = program.add_path(pair, Path { origin: LinkId(2), body })
+  expect check_summaries(program) == (pair == Pair { left, right, swap: :host })
 }

@@ -4,7 +4,9 @@ part of chain
 // Whether these statements are wrong by themselves, whatever orders the rest of the places have.
 pub spec fn are_contradictory(graph: Graph, statements: [Span]) -> Bool {
   every world: World {
-    if statements.all(statement => not world.dropped.has(statement)) { not is_right(graph, world) }
+    if statements.all(statement => not world.dropped.has(statement)) {
+      not is_strictly_right(graph, world)
+    }
   }
 }
 
@@ -21,7 +23,7 @@ pub fn is_shown_in_full(graph: Graph, chain: Chain, statements: [Span]) -> Bool 
   prove every world: World, id: LinkId {
     if is_full
         and exhibit.is_kept_in(world)
-        and is_right(graph, world)
+        and is_strictly_right(graph, world)
         and exhibit.covers(graph, id) {
       obeys(graph, world, id)
     }
@@ -90,7 +92,7 @@ fn Exhibit.is_closed(self, graph: Graph) -> Bool {
 }
 
 proof fn a_covered_link_is_obeyed(graph: Graph, world: World, exhibit: Exhibit, id: LinkId) {
-  require has_sound_summaries(graph), is_right(graph, world)
+  require has_sound_summaries(graph), is_strictly_right(graph, world)
   require exhibit.is_closed(graph), exhibit.is_kept_in(world), exhibit.covers(graph, id)
   decreases Int(id)
   claim obeys(graph, world, id)
@@ -104,6 +106,10 @@ proof fn a_covered_link_is_obeyed(graph: Graph, world: World, exhibit: Exhibit, 
     prove every step in graph.bodies[summary.body] { obeys(graph, world, step.link) } by {
       a_covered_link_is_obeyed(graph, world, exhibit, step.link)
     }
+  } else if graph.sites[id].role is :path(path) {
+    prove every step in graph.bodies[path.body] { obeys(graph, world, step.link) } by {
+      a_covered_link_is_obeyed(graph, world, exhibit, step.link)
+    }
   } else {
     // Any other link belongs to a statement that's shown.
     a_kept_link_is_obeyed(graph, world, id)
@@ -111,7 +117,7 @@ proof fn a_covered_link_is_obeyed(graph: Graph, world: World, exhibit: Exhibit, 
 }
 
 proof fn a_kept_link_is_obeyed(graph: Graph, world: World, id: LinkId) {
-  require is_right(graph, world), meaning.is_kept(graph, world, id)
+  require is_strictly_right(graph, world), meaning.is_kept(graph, world, id)
   claim obeys(graph, world, id)
 
   prove every state: State {

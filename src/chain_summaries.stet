@@ -1,4 +1,4 @@
-// Checks that each summary says no more than the steps that it stands for.
+// Checks that each summary or path says no more than the steps that it stands for.
 part of chain
 
 // Where a body's steps lead from `start`, if that's in host order. `newest` is its highest link.
@@ -20,10 +20,19 @@ spec fn is_sound(graph: Graph, id: LinkId, summary: Summary) -> Bool {
   }
 }
 
+spec fn is_sound_path(graph: Graph, id: LinkId, path: Path) -> Bool {
+  body = graph.bodies.get(Int(path.body)) else return false
+  body.all(step => step.link < id) and every world: World {
+    if obeys_all(graph, world, body) { obeys(graph, world, id) }
+  }
+}
+
 pub spec fn has_sound_summaries(graph: Graph) -> Bool {
   every id: LinkId {
-    if graph.sites.get(id) is some(site) and site.role is :summary(summary) {
-      is_sound(graph, id, summary)
+    match graph.sites.get(id)?.role {
+      some(:summary(summary)) => is_sound(graph, id, summary)
+      some(:path(path)) => is_sound_path(graph, id, path)
+      else => true
     }
   }
 }
@@ -36,12 +45,13 @@ pub fn check_summaries(graph: Graph) -> Bool {
   for body in graph.bodies { passages.push(pass_through(graph, body) else return false) }
 
   for at, site in graph.sites.items {
-    if site.role is :path(path) and not path_fits(graph, LinkId(at), passages[Int(path.body)]) {
-      return false
+    does_fit = match site.role {
+      :summary(summary) => fits(graph, LinkId(at), summary, passages[Int(summary.body)])
+      :path(path) => path_fits(graph, LinkId(at), path, passages[Int(path.body)])
+      else => true
     }
 
-    :summary(summary) = site.role else continue
-    if not fits(graph, LinkId(at), summary, passages[Int(summary.body)]) { return false }
+    if not does_fit { return false }
   }
 
   true
@@ -102,7 +112,10 @@ fn fits(graph: Graph, id: LinkId, summary: Summary, passage: Passage) -> Bool {
 }
 
 // Whether a path's match is between the two ends of its passage.
-fn path_fits(graph: Graph, id: LinkId, passage: Passage) -> Bool {
+fn path_fits(graph: Graph, id: LinkId, path: Path, passage: Passage) -> Bool {
+  proved require graph.bodies.get(Int(path.body)) is some(body) and leads(graph, body, passage)
+  claim if result { is_sound_path(graph, id, path) }
+
   link = graph.links[id]
   passage.newest < id
     and link.kind == :must_match

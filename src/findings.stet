@@ -2,6 +2,7 @@
 import ./audit
 import ./chain { Chain, Trail }
 import ./graph { Graph, Link, LinkId, Step }
+import ./meaning
 import ./order { Order }
 import ./pairs
 import ./solver { Belief, Cause, FactId, Solution }
@@ -22,7 +23,7 @@ pub fn find_clashes(graph: Graph, solution: Solution) -> List<Clash> {
   }
 
   claim if result.is_empty() {
-    audit.deserves_to_pass(graph, audit.inferred_world(graph, solution))
+    meaning.is_right(graph, audit.inferred_world(graph, solution))
   }
 
   var clashes = List<Clash>(), at_joins = List<Clash>()

@@ -57,8 +57,6 @@ pub type Link {
 // back.
 pub data Arms { first: u32, last: u32 } where first <= last
 
-pub fn Arms.overlap(self, other: Arms) -> Bool { @first <= other.last and other.first <= @last }
-
 // Why a link exists.
 pub type Role =
   | assignment
@@ -78,11 +76,6 @@ pub type Role =
   | resize_check
 
 pub fn Role.is_swap_from_host(self) -> Bool { self is :swap(swap) and swap.input == :host }
-
-// Any flow but a join's is the only way to its node.
-pub fn Role.arms(self) -> Arms {
-  if self is :join(arms) { arms } else { Arms { first: 0, last: 0 } }
-}
 
 // The steps behind a link that isn't in the code.
 pub fn Role.body(self) -> BodyId? {
@@ -273,6 +266,11 @@ pub fn Graph.innermost_match(self, link: LinkId) -> LinkId {
       else => return inner
     }
   }
+}
+
+// Any flow but a join's is the only way to its node.
+pub fn Graph.arms_of(self, link: LinkId) -> Arms {
+  if @sites.get(link)?.role is some(:join(arms)) { arms } else { Arms { first: 0, last: 0 } }
 }
 
 pub fn Graph.call_of(self, link: LinkId) -> CallId {

@@ -1,10 +1,14 @@
 // What a graph means. The proofs about findings are all stated in these terms.
 //
 // A value starts at a place and moves along flows. It leaves a routine only by the call that it
-// came in by. The program is right if the values that meet at a match, in the same call, agree.
-// Summaries are shortcuts that the program doesn't have, so no value takes one.
-import ./graph { CallId, Graph, LinkId, NodeId }
+// came in by. The program is right if the values that meet at a match, in the same call and on one
+// path, agree. It's strictly right if they agree whatever paths they came by. Summaries and paths
+// are links that the program doesn't have, so no value takes one.
+part meaning_paths
+
+import ./graph { CallId, Graph, LinkId, LinkKind, NodeId }
 import ./order { Order }
+import ./pairs { Move, Pair }
 import ./source { Span }
 
 // An order for each unmarked place, and some statements and declarations to leave out.
@@ -97,7 +101,7 @@ pub spec fn is_met(graph: Graph, world: World, id: LinkId) -> Bool {
   every left: State, right: State { not disagree(graph, world, id, left, right) }
 }
 
-pub spec fn is_right(graph: Graph, world: World) -> Bool {
+pub spec fn is_strictly_right(graph: Graph, world: World) -> Bool {
   opaque
   every id: LinkId {
     if is_kept(graph, world, id) and graph.links[id].kind == :must_match {

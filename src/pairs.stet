@@ -6,7 +6,8 @@
 // pair on the way gets a match of its own, and only those where the way ends are checked. Any other
 // match is left as it is, since its sides are independent. Tests share the pairs that they have in
 // common, so the work doesn't grow with the number of paths.
-import ./graph { Arms, Graph, Link, LinkId, NodeId, Path, Step, backward }
+import ./graph { Graph, Link, LinkId, NodeId, Path, Step, backward }
+import ./meaning
 import ./order { Order }
 import ./screen { Screen }
 
@@ -21,50 +22,100 @@ pub fn Pair.always_agrees(self) -> Bool { @left == @right and @swap == :host }
 pub data Move { left: LinkId? = none, right: LinkId? = none }
 
 pub fn Pair.before(self, graph: Graph, move: Move) -> Pair {
-  var pair = self
-  if move.left is some(id) {
-    pair.left = graph.links[id].from
-    pair.swap = pair.swap.swapped(graph.links[id].swap)
-  }
-
-  if move.right is some(id) {
-    pair.right = graph.links[id].from
-    pair.swap = pair.swap.swapped(graph.links[id].swap)
-  }
-
-  pair
+  (left, left_swap) = source_of(graph, @left, move.left)
+  (right, right_swap) = source_of(graph, @right, move.right)
+  Pair { left, right, swap: left_swap.swapped(@swap).swapped(right_swap) }
 }
 
-// A link that brings a value to a node, and the arms on which it does.
-pub data Inflow { link: LinkId, arms: Arms }
-
-pub fn Inflow.of(graph: Graph, link: LinkId) -> Inflow? {
-  role = graph.sites[link].role
-  if graph.links[link].kind == :must_match or role is :summary(_) { return none }
-  Inflow { link, arms: role.arms() }
+// Where a side was before a flow, and the swap since then.
+fn source_of(graph: Graph, node: NodeId, flow: LinkId?) -> (NodeId, Order) {
+  id = flow else return (node, :host)
+  (graph.links[id].from, graph.links[id].swap)
 }
 
-// Returns the ways to a pair from the ones just before it, or none if its later side comes from a
-// call. Each side's inflows have to be in the order of their arms.
-pub fn moves_to(graph: Graph, pair: Pair, lefts: [Inflow], rights: [Inflow]) -> List<Move>? {
+// Whether a link of the code brings values to its node.
+pub fn is_inflow(graph: Graph, link: LinkId) -> Bool {
+  graph.links[link].kind != :must_match and graph.sites[link].role is not :summary(_)
+}
+
+// Whether `moves` has the last move of any path on which these links bring the two sides.
+pub spec fn has_move(graph: Graph, pair: Pair, left: LinkId, right: LinkId, moves: [Move]) -> Bool {
+  match meaning.last_move(graph, pair.left, pair.right, left, right) {
+    :by(move) => moves.has(move)
+    :other_arms => true
+    :through_call => false
+  }
+}
+
+// Returns the moves that lead to a pair, given the inflows of its sides. Returns none if the later
+// side comes from a call.
+pub fn moves_to(graph: Graph, pair: Pair, lefts: [LinkId], rights: [LinkId]) -> List<Move>? {
+  claim every left in lefts {
+    every right in rights {
+      if result is some(moves) { has_move(graph, pair, left, right, moves) }
+    }
+  }
+
   (left, right) = (graph.nodes[pair.left].point, graph.nodes[pair.right].point)
   if left >= right and not are_flows(graph, lefts) { return none }
   if right >= left and not are_flows(graph, rights) { return none }
-  if left > right { return lefts.map(inflow => Move { left: inflow.link }) }
-  if right > left { return rights.map(inflow => Move { right: inflow.link }) }
-  moves_on_shared_arms(lefts, rights)
+  if left > right { return lefts.map(link => Move { left: link }) }
+  if right > left { return rights.map(link => Move { right: link }) }
+  moves_on_shared_arms(graph, try in_arm_order(graph, lefts), try in_arm_order(graph, rights))
 }
 
-fn are_flows(graph: Graph, inflows: [Inflow]) -> Bool {
-  inflows.all(inflow => graph.links[inflow.link].kind == :flow)
+fn are_flows(graph: Graph, links: [LinkId]) -> Bool {
+  links.all(link => graph.links.get(Int(link))?.kind == :flow)
 }
 
-fn moves_on_shared_arms(lefts: [Inflow], rights: [Inflow]) -> List<Move> {
-  var moves = List<Move>(), i = 0, j = 0
+spec fn are_in_arm_order(graph: Graph, links: [LinkId]) -> Bool {
+  every j in 0..links.size {
+    every i in 0..j { graph.arms_of(links[i]).last < graph.arms_of(links[j]).first }
+  }
+}
+
+// Returns none if two of the links share an arm.
+fn in_arm_order(graph: Graph, links: [LinkId]) -> List<LinkId>? {
+  claim if result is some(sorted) {
+    are_in_arm_order(graph, sorted) and every link in links { sorted.has(link) }
+  }
+
+  sorted = links.sorted_by(link => graph.arms_of(link).first)
+  var next_arm = 0
+  for at, link in sorted {
+    invariant every i in 0..at { graph.arms_of(sorted[i]).last < next_arm }
+    invariant are_in_arm_order(graph, sorted[..at])
+
+    arms = graph.arms_of(link)
+    if arms.first < next_arm { return none }
+    next_arm = Int(arms.last) + 1
+  }
+
+  sorted
+}
+
+fn moves_on_shared_arms(graph: Graph, lefts: [LinkId], rights: [LinkId]) -> List<Move> {
+  proved require are_in_arm_order(graph, lefts), are_in_arm_order(graph, rights)
+  claim every left in lefts {
+    every right in rights {
+      if meaning.share_an_arm(graph, left, right) { result.has(Move { left, right }) }
+    }
+  }
+
+  var moves = List<Move>(), i: Size = 0, j: Size = 0
   while i < lefts.size and j < rights.size {
-    (left, right) = (lefts[i], rights[j])
-    if left.arms.overlap(right.arms) { moves.push(Move { left: left.link, right: right.link }) }
-    if left.arms.last < right.arms.last { i += 1 } else { j += 1 }
+    invariant every a in 0..lefts.size, b in 0..rights.size {
+      if (a < i or b < j) and meaning.share_an_arm(graph, lefts[a], rights[b]) {
+        moves.has(Move { left: lefts[a], right: rights[b] })
+      }
+    }
+
+    (left, right) = (graph.arms_of(lefts[i]), graph.arms_of(rights[j]))
+    if left.first <= right.last and right.first <= left.last {
+      moves.push(Move { left: lefts[i], right: rights[j] })
+    }
+
+    if left.last < right.last { i += 1 } else { j += 1 }
   }
 
   moves
@@ -80,7 +131,7 @@ data Stage {
 
 pub type Splitter {
   stages: Map<Pair, Stage> = Map(),
-  inflows: Map<NodeId, List<Inflow>> = Map(),
+  inflows: Map<NodeId, List<LinkId>> = Map(),
   screen: Screen? = none,  // This is only made if it's needed.
 }
 
@@ -161,13 +212,13 @@ fn Splitter.moves(edit self, graph: Graph, pair: Pair) -> List<Move>? {
   moves_to(graph, pair, @inflows[pair.left], @inflows[pair.right])
 }
 
-fn inflows_of(graph: Graph, node: NodeId) -> List<Inflow> {
-  var inflows = List<Inflow>()
+fn inflows_of(graph: Graph, node: NodeId) -> List<LinkId> {
+  var inflows = List<LinkId>()
   graph.each_step(node, step => {
-    if not step.is_forward and Inflow.of(graph, step.link) is some(inflow) { inflows.push(inflow) }
+    if not step.is_forward and is_inflow(graph, step.link) { inflows.push(step.link) }
   })
 
-  inflows.sort_by_int(inflow => inflow.arms.first)
+  inflows.reverse()
   inflows
 }
 

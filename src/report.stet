@@ -1,11 +1,11 @@
 // Writes each contradiction with its chain of statements and a suggested fix.
 import ./advice { Advice, Advisor, Fix, Obstacle }
-import ./audit { deserves_to_pass, inferred_world, is_misused }
+import ./audit { inferred_world, is_misused }
 import ./chain { are_contradictory }
 import ./evidence { Evidence, Hop, Side }
 import ./findings
 import ./graph { Graph, LinkId }
-import ./meaning { World, is_right }
+import ./meaning { World, is_right, is_strictly_right }
 import ./solver { Solution }
 import ./source { Source, Span }
 
@@ -24,12 +24,12 @@ pub fn write_findings<E>(
   solution: Solution,
   add: fn([u8]) fails E,
 ) -> Int {
-  // A program that's right for some choice of orders gets no finding.
+  // A program that's strictly right for some choice of orders gets no finding.
   claim every world: World {
-    if succeeds and world.dropped.is_empty() and is_right(graph, world) { result == 0 }
+    if succeeds and world.dropped.is_empty() and is_strictly_right(graph, world) { result == 0 }
   }
 
-  claim if succeeds and result == 0 { deserves_to_pass(graph, inferred_world(graph, solution)) }
+  claim if succeeds and result == 0 { is_right(graph, inferred_world(graph, solution)) }
 
   // Each misuse gets a finding of its own, though changes of width may share one.
   claim every id: LinkId {
