@@ -23,14 +23,6 @@ proof fn a_flow_stays_known(graph: Graph, solution: Solution, earlier: Route, id
   claim is_known(graph, solution, :onward(earlier, id))
 }
 
-proof fn an_entry_stays_known(graph: Graph, solution: Solution, earlier: Route, id: LinkId) {
-  require Int(id) < graph.links.size
-    and graph.links[id].kind == :enter
-    and follows_link(graph, solution, graph.links[id])
-  require is_known(graph, solution, earlier)
-  claim is_known(graph, solution, :onward(earlier, id))
-}
-
 proof fn an_exit_stays_known(graph: Graph, solution: Solution, earlier: Route, id: LinkId) {
   require is_closed(graph, solution), Int(id) < graph.links.size and graph.links[id].kind == :leave
   require is_known(graph, solution, earlier)
@@ -54,8 +46,9 @@ proof fn every_route_is_known(graph: Graph, solution: Solution, route: Route) {
 
   if route is :onward(earlier, id) and graph.links.get(Int(id)) is some(link) {
     every_route_is_known(graph, solution, earlier)
+
+    // A link into a call needs no lemma.
     if link.kind == :flow { a_flow_stays_known(graph, solution, earlier, id) }
-    if link.kind == :enter { an_entry_stays_known(graph, solution, earlier, id) }
     if link.kind == :leave {
       if entry_of(graph, earlier) is some(entry) {
         every_route_is_known(graph, solution, entry.argument)

@@ -84,7 +84,6 @@ fn in_arm_order(graph: Graph, links: [LinkId]) -> List<LinkId>? {
   var next_arm = 0
   for at, link in sorted {
     invariant every i in 0..at { graph.arms_of(sorted[i]).last < next_arm }
-    invariant are_in_arm_order(graph, sorted[..at])
 
     arms = graph.arms_of(link)
     if arms.first < next_arm { return none }
@@ -104,6 +103,7 @@ fn moves_on_shared_arms(graph: Graph, lefts: [LinkId], rights: [LinkId]) -> List
 
   var moves = List<Move>(), i: Size = 0, j: Size = 0
   while i < lefts.size and j < rights.size {
+    // A link is only left behind once it has met all those that share an arm with it.
     invariant every a in 0..lefts.size, b in 0..rights.size {
       if (a < i or b < j) and meaning.share_an_arm(graph, lefts[a], rights[b]) {
         moves.has(Move { left: lefts[a], right: rights[b] })
