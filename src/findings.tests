@@ -225,6 +225,17 @@ test "each wrong operand of arithmetic or a store is reported, and nothing that'
   }
 }
 
+test "a zero that has passed a call or a branch makes no comparison with zero" {
+  routine = "routine above(a: u16, b: u16) -> u8 \{ return a > b }"
+  statements = each("above(h.be, 0)", "z: u16; if h.n \{ z = 0 } y = h.be > z")
+  expect complaints_with(routine, statements).size == 1
+}
+
+test "code after a return counts as able to run" {
+  expect complaints_with("routine g(h: H) -> u16 \{ return 1; return h.be }", "h.n = g(h)")
+    == ["`g(h)` is big-endian, but `h.n` needs it in host order"]
+}
+
 test "a comment ends at a carriage return" {
   expect complaints_in("# a note\rx = h.be + 1")
     == ["`h.be` is big-endian, but arithmetic needs it in host order"]

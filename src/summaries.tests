@@ -62,6 +62,13 @@ test "an argument with several orders can be compared with itself" {
   expect complaints_in("x = h.n; if x \{ x = h.be } y = equal(x, x)") == []
 }
 
+test "a value that comes back from a call counts as independent of all but its own copies" {
+  together = "x = h.n; y = h.n; if x \{ x = h.be; y = h.be }"
+  expect complaints_in("{together} z = same(x) == y") != []
+  expect complaints_in("{together} z = same(x); w = z; v = z == w") == []
+  expect complaints_in("{together} z = matches(x, ntohs(y))") == []
+}
+
 test "each wrong test of the same two parameters is reported" {
   routine = "routine g(a: u16, b: u16) \{ if a == b \{} c = b; if a != c \{} }"
   expect complaints(in_routine("g(h.be, h.n)") + routine) == [
