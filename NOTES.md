@@ -1,17 +1,17 @@
 # Notes
 
 ## Open questions
-None.
+- A field that's never converted back after `ip.len = ntohl(ip.len)` gets two findings. Is the second one wrongly sized too, since its chain shows that swap? Narrowing the swap wouldn't mend it, so for now it's a missing swap.
 
 ## Rules that must always hold
 1. Arithmetic on a value in a foreign byte order is always flagged, whichever variables, branches, loops and calls brought it there.
 2. Copies, comparisons with zero and equality tests between values of the same order are never flagged. A test's sides only need the same order on each path, in its routine or in a caller that passes them both. The exceptions:
-   - A change of width needs host order. A field, anything marked and a result for outside callers each need their one order.
+   - A change of width needs host order. A field that isn't `inplace`, anything else that's marked and a result for outside callers each need their one order. An `inplace` field needs its declared order when it goes to outside code.
    - A zero that has passed a call or a branch makes no comparison with zero, so `above(h.be, 0)` is flagged if `above` returns `a > b`.
    - Conditions aren't evaluated, and code after a `return` counts as able to run.
-   - A value that comes back from a call may count as independent of the other side.
+   - A value that comes back from a call may count as independent of the other side. So may a field that a call stores to.
 3. Every reported chain consists of real statements that together force the contradiction, and takes both sides of each equality test from one path that the code has. The exceptions: conditions aren't evaluated, code after a `return` counts as able to run, and a value that comes back from a call may have come by another path than the other side.
-4. Code that passes takes the same branches, stores the same numbers and returns the same numbers to outside callers on a little-endian machine as on a big-endian one. That's provided that unmarked fields, outside callers and routines with no body keep to the orders that were inferred for them.
+4. Code that passes takes the same branches, stores the same numbers and returns the same numbers to outside callers on a little-endian machine as on a big-endian one. That's provided that unmarked fields, outside callers and routines with no body keep to the orders that were inferred or declared for them, that outside callers pass separate records, and that outside code doesn't look at the `inplace` fields that it gets as `any`.
 5. A suggested edit is accepted as input, unless it passes the limit on nesting. A suggested swap gives the value the order that it needs. It goes where the wrong order hasn't yet met a right one, so that callers and branches that were right stay right, unless it warns of a variable's other uses. It may still uncover another finding.
 6. Input that can't be understood is refused with its position. It never passes, and never crashes the command.
 7. A program that's right except for the size of one swap from host order, on a value in host order, gets one finding. It's called a wrongly sized swap, and its edit leaves nothing to report. The exceptions:
@@ -21,6 +21,7 @@ None.
    - In an equality test, it's called a missing swap if narrowing it could cut its operand short.
    - The program passes if some choice of orders for what's unmarked makes it right.
 8. The verdict doesn't depend on the order of the routines, on comments or on the kind of line break.
+9. If a record can reach outside code with an `inplace` field in a wrong order, by any path or calls, there's a finding, unless the parameter is `any`.
 
 ## Other rules
 - A comparison with zero is one with `0`, or with an unmarked variable that holds 0 with no call, and no branch or loop that assigns it, in between. Any zero may be stored, passed or tested for equality at the same width.
@@ -46,4 +47,11 @@ None.
 - Findings are in the order of the source. There's one for each failing operand, and one more for each further caller or branch that needs a fix of its own. If several tests compare the same two values, only one of them lists the further callers and branches. Two changes of width that one edit to a swap would mend are one finding.
 - A chain is never cut short, so a value that's copied a thousand times has a thousand rows.
 - A routine with a result has to return it on every path. Code after a `return` is still checked, and a `return` there counts toward the result.
+- A value that's wrong because two calls to one routine each swapped it, with no other conversion between them, is a doubled swap. There's no edit, and the advice points to the second call. If a loop makes both calls, it may say to move the call out instead.
+- If a marked field that isn't `inplace` is given its own value through one swap of its width, directly or by way of copies and calls, the edit adds `inplace` to its declaration. The exception is a type of record that some call passes twice, since that input would then be refused.
+- A stored `0xffff` or `~0` suits every order wherever it's copied or swapped to, until its width changes. Then it's in host order. It makes no comparison with zero, and `--orders` calls it a number that suits every order.
+- A routine sees a record as it is after all the call's arguments have been evaluated. Each operand of `&&` or `||` but the first may or may not run, whichever of the others did.
+- A call stores to a field if the routine has a store to it anywhere, or passes the record to a routine that stores to it or has no body. A recursive routine only needs the declared orders when it returns to its outside caller.
+- Each field that goes to outside code in a wrong order gets a finding, at the argument, the `return` or the brace. It's a doubled swap if the field is converted the same way twice running, or in a loop. It's wrongly sized if its last swap has both the wrong width and the wrong orders. Otherwise it's a missing swap.
+- The edit for a missing one inserts the conversion before that statement or brace, and warns of other uses if the statement needs the old order. There's no edit if the field has several orders there, if the statement has already changed it, if the call is in an `else if`, or if recursion would bring the converted value back. No edit goes at a record that's an argument.
 - The first error in the input ends the run. Nesting is limited to 256 levels, and the input to 4 GiB.
