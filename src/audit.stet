@@ -97,31 +97,55 @@ fn check_closed(graph: Graph, solution: Solution) -> Bool {
   }
 
   if not graph.links.all(link => follows_link(graph, solution, link)) { return false }
-  exits = exits_of_calls(graph) else return false
-  for at, entry in graph.links {
-    if entry.kind != :enter { continue }
-    exit = exits.get(graph.call_of(LinkId(at))) else continue
-    if not follows_call(graph, solution, entry, graph.links[exit]) { return false }
+  entries = entries_of_calls(graph) else return false
+  for at, exit in graph.links {
+    if exit.kind != :leave { continue }
+    if not check_exit(graph, solution, entries, LinkId(at)) { return false }
   }
 
   true
 }
 
-// Returns none if a call has two results.
-fn exits_of_calls(graph: Graph) -> Map<CallId, LinkId>? {
-  claim every id: LinkId {
-    if result is some(exits) and Int(id) < graph.links.size and graph.links[id].kind == :leave {
-      call_of(graph, id) is some(call) and exits.get(call) == id
+// A call may have many ways in and many ways out, so this only looks at those that are tied.
+fn check_exit(graph: Graph, solution: Solution, entries: Entries, id: LinkId) -> Bool {
+  require Int(id) < graph.links.size
+  proved require has_every_entry(graph, entries)
+  claim every entry: LinkId {
+    if result and is_crossing(graph, entry, :enter, call_of(graph, id)) {
+      follows_call(graph, solution, graph.links[entry], graph.links[id])
     }
   }
 
-  var exits = Map<CallId, LinkId>()
+  (exit, call) = (graph.links[id], graph.call_of(id))
+  graph.parameter_sources.of_node(exit.from).all(tie => {
+    found = entries.get((call, tie.node)) else return true
+    graph.links.get(Int(found)) is some(entry)
+      and follows_way(graph, solution, entry, tie.swap, exit)
+  })
+}
+
+// The link between each call and each parameter of its routine.
+type Entries = Map<(CallId, NodeId), LinkId>
+
+spec fn has_every_entry(graph: Graph, entries: Entries) -> Bool {
+  every id: LinkId {
+    if Int(id) < graph.links.size and graph.links[id].kind == :enter {
+      call_of(graph, id) is some(call) and entries.get((call, graph.links[id].to)) == id
+    }
+  }
+}
+
+// Returns none if a call has two arguments for one parameter.
+fn entries_of_calls(graph: Graph) -> Entries? {
+  claim if result is some(found) { has_every_entry(graph, found) }
+
+  var found = Map<(CallId, NodeId), LinkId>()
   for at, link in graph.links {
-    if link.kind != :leave { continue }
-    if exits.put(graph.call_of(LinkId(at)), LinkId(at)) is not none { return none }
+    if link.kind != :enter { continue }
+    if found.put((graph.call_of(LinkId(at)), link.to), LinkId(at)) is not none { return none }
   }
 
-  exits
+  found
 }
 
 // A place is the same in every call, so no parameter reaches it.
@@ -143,18 +167,17 @@ fn follows_link(graph: Graph, solution: Solution, link: Link) -> Bool {
   }
 }
 
-// Each way from a parameter to the result has to act as a flow in the caller.
-fn follows_call(graph: Graph, solution: Solution, entry: Link, exit: Link) -> Bool {
-  Order.all.all(swap => {
-    not graph.parameter_sources.has(exit.from, Tie { node: entry.to, swap })
-      or follows_flow(
-        graph,
-        solution,
-        entry.from,
-        exit.to,
-        entry.swap.swapped(swap).swapped(exit.swap),
-      )
-  })
+// Each way from a parameter to a result has to act as a flow in the caller.
+spec fn follows_call(graph: Graph, solution: Solution, entry: Link, exit: Link) -> Bool {
+  every swap: Order {
+    if graph.parameter_sources.has(exit.from, Tie { node: entry.to, swap }) {
+      follows_way(graph, solution, entry, swap, exit)
+    }
+  }
+}
+
+fn follows_way(graph: Graph, solution: Solution, entry: Link, swap: Order, exit: Link) -> Bool {
+  follows_flow(graph, solution, entry.from, exit.to, entry.swap.swapped(swap).swapped(exit.swap))
 }
 
 fn follows_flow(graph: Graph, solution: Solution, from: NodeId, to: NodeId, swap: Order) -> Bool {

@@ -75,23 +75,6 @@ fn check_arguments(graph: Graph, solution: Solution) -> Bool {
   true
 }
 
-// Returns none if a call has two arguments for one parameter.
-fn entries_of_calls(graph: Graph) -> Map<(CallId, NodeId), LinkId>? {
-  claim every id: LinkId {
-    if result is some(found) and Int(id) < graph.links.size and graph.links[id].kind == :enter {
-      call_of(graph, id) is some(call) and found.get((call, graph.links[id].to)) == id
-    }
-  }
-
-  var found = Map<(CallId, NodeId), LinkId>()
-  for at, link in graph.links {
-    if link.kind != :enter { continue }
-    if found.put((graph.call_of(LinkId(at)), link.to), LinkId(at)) is not none { return none }
-  }
-
-  found
-}
-
 fn pair_of_arguments(first: Link, second: Link, swap: Order) -> Pair {
   Pair { left: first.from, right: second.from, swap: first.swap.swapped(swap).swapped(second.swap) }
 }
