@@ -85,3 +85,34 @@ test "mistakes in a call are refused" {
   expect links_of("routine f(a: u8, a: u8)") == "`a` is already declared"
   expect links_of("record A \{} routine f() -> A") == "`A` is a record, but a result is a number"
 }
+
+test "`inplace` is only for a marked field" {
+  expect links_of("record A \{ x: inplace {each("be16", "le32", "host64")} y: u8 }") == ""
+  text = each(
+    "record A \{ x: inplace {each("u8", "u16", "A")} }",
+    "record A \{} routine f(x: inplace {each("be16", "A")})",
+    "routine f() \{ x: inplace be16 }",
+  )
+
+  expect links_of(text) == "`inplace` is only for a field with a marked type"
+}
+
+test "`any` is only for a record parameter" {
+  expect links_of("record A \{} routine f(a: any A, b: any A) {each("", "\{}")}") == ""
+  text = each(
+    "record A \{ x: any {each("be16", "A")} }",
+    "routine f(x: any {each("be16", "u16")})",
+    "record A \{} routine f() \{ a: any A }",
+  )
+
+  expect links_of(text) == "`any` is only for a parameter that's a record"
+}
+
+test "both words can still be names" {
+  template = """
+    record WORD \{ WORD: inplace be16 }
+    routine WORD(WORD: WORD, b: any WORD)
+    routine f(n: u16) \{ a: WORD n = 0  b: WORD c: WORD c.WORD = 0  d: WORD WORD(a, b) WORD: WORD }
+    """
+  _ = analyze(template.replace("WORD", each("any", "inplace")))
+}

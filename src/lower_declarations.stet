@@ -56,7 +56,12 @@ fn Lowering.declare(
   is_place: Bool,
   kind: LabelKind = :variable,
 ) -> Slot {
-  match @type_named(declaration.type_name) {
+  declared = @type_named(declaration.type_name)
+  if declaration.modifier is some(modifier) and not suits(modifier, declared) {
+    fail modifier.misplaced(declaration.type_name)
+  }
+
+  match declared {
     :record(index) => :record(index)
     :number(width, mark) => {
       is_plain = mark is none and not is_place
@@ -69,5 +74,12 @@ fn Lowering.declare(
       @graph.labels.push(Label { node, name: declaration.name, width, kind })
       if is_plain { :plain(node, width) } else { :place(node, width) }
     }
+  }
+}
+
+fn suits(modifier: syntax.Modifier, declared: Type) -> Bool {
+  match modifier {
+    :inplace => declared is :number(width, some(_)) and width > 8
+    :any => declared is :record(_)
   }
 }

@@ -2,7 +2,7 @@
 import ./lexer { Kind, Lexer, Token }
 import ./source { InputError, Source, Span }
 import ./syntax {
-  Access, Action, Arm, Declaration, Expression, Program, Record, Routine, Statement,
+  Access, Action, Arm, Declaration, Expression, Modifier, Program, Record, Routine, Statement,
 }
 
 // The parser and the passes after it recurse, so this keeps them within the stack.
@@ -42,7 +42,7 @@ fn Parser.record(edit self) -> Record {
   _ = @consume(:open_brace)
   var fields = List<Declaration>()
   while not @eat(:close_brace) {
-    fields.push(@declaration())
+    fields.push(@declaration(:inplace))
     _ = @eat(:comma) or @eat(:semicolon)
   }
 
@@ -55,7 +55,7 @@ fn Parser.routine(edit self) -> Routine {
   _ = @consume(:open_paren)
   var parameters = List<Declaration>()
   while not @eat(:close_paren) {
-    parameters.push(@declaration())
+    parameters.push(@declaration(:any))
     @end_list_item()
   }
 
@@ -66,10 +66,27 @@ fn Parser.routine(edit self) -> Routine {
   Routine { name, header, parameters, result_type, body }
 }
 
-fn Parser.declaration(edit self) -> Declaration {
+fn Parser.declaration(edit self, allowed: Modifier) -> Declaration {
   name = @consume(:identifier)
   _ = @consume(:colon)
-  Declaration { name, type_name: @consume(:identifier) }
+  @type_of(name, allowed)
+}
+
+// Reads what follows a declaration's colon.
+fn Parser.type_of(edit self, name: Span, allowed: Modifier?) -> Declaration {
+  word = @consume(:identifier)
+  modifier = @modifier(word) else return Declaration { name, type_name: word }
+  if modifier != allowed { fail modifier.misplaced(word) }
+  Declaration { name, type_name: @advance(), modifier }
+}
+
+// A modifier's word can also name a record, so it only counts if a type comes next. In
+// `x: any y = 1`, what comes next is a statement.
+fn Parser.modifier(self, word: Span) -> Modifier? {
+  if @token.kind != :identifier { return none }
+  modifier = try Modifier.from_name(@text[word.start..word.end])
+  var ahead = copy @lexer
+  if ahead.next().kind is :assign | :colon | :dot | :open_paren { none } else { modifier }
 }
 
 fn Parser.block(edit self) -> List<Statement> {
@@ -104,7 +121,7 @@ fn Parser.action_on(edit self, name: Span) -> Action {
   if @eat(:assign) { return :assign(name, @expression()) }
   if @eat(:open_paren) { return :call(name, @arguments()) }
   if @eat(:colon) {
-    declaration = Declaration { name, type_name: @consume(:identifier) }
+    declaration = @type_of(name, allowed: none)
     return :declare(declaration, if @eat(:assign) { @expression() } else { none })
   }
 

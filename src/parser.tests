@@ -67,6 +67,8 @@ test "declarations and statements are read" {
 test error_in {
   "x = 1"                          => "in:1:1: expected `record` or `routine`, but found `x`"
   "record H \{ a be16 }"           => "in:1:14: expected `:`, but found `be16`"
+  "routine f(a: inplace be16)"     => "in:1:14: `inplace` is only for a field with a marked type"
+  "routine f() -> any A"           => "in:1:20: expected `record` or `routine`, but found `A`"
   "routine f(a: u8 b: u8)"         => "in:1:17: expected `,` or `)`, but found `b`"
   "routine f() \{\n"               => "in:2:1: expected a statement or `}`, but found the end of the file"
   "routine f() \{ x += 1 }"        => "in:1:17: expected `=`, `:`, `.` or `(`, but found `+`"

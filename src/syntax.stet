@@ -1,10 +1,19 @@
 // The syntax tree. Names are spans of the source.
-import ./source { Span }
+import ./source { InputError, Span }
 
 pub data Program { records: List<Record> = [], routines: List<Routine> = [] }
 
-// `name: type`
-pub data Declaration { name: Span, type_name: Span }
+// `name: type`, or `name: modifier type`
+pub data Declaration { name: Span, type_name: Span, modifier: Modifier? = none }
+
+pub table Modifier | subject: Str {
+  inplace          | "a field with a marked type"
+  any              | "a parameter that's a record"
+}
+
+pub fn Modifier.misplaced(self, span: Span) -> InputError {
+  InputError { span, message: "`{@name}` is only for {@subject}" }
+}
 
 pub fn Declaration.span(self) -> Span { @name.through(@type_name) }
 
