@@ -99,6 +99,9 @@ fn Advisor.choose(self, evidence: Evidence) -> Advice {
 
   link = @graph.links[evidence.link]
   difference = evidence.difference()
+  if @graph.sites[evidence.link].role is :handover(_) {
+    return Advice { mistake: :missing, fix: none }
+  }
 
   // A result for outside callers is mended as if it were marked, so no edit can change its order.
   // If that's host order, a value is mended at its own width.
@@ -351,7 +354,7 @@ fn Advisor.swap_before_branch(self, legs: [Leg], difference: Order) -> Fix? {
 
   if not @holds_one(join.link.from) { return none }
 
-  name = @source.at(argument.site.from)
+  name = @graph.name_of(@source, argument.id, is_to: false)
   swapped = converted(name, join.before, join.before.swapped(difference), join.site.width)
   header = join.site.statement
   Fix { span: header, replacement: "{name} = {swapped}; {@source.quote(header)}", is_shared: true }
@@ -359,8 +362,8 @@ fn Advisor.swap_before_branch(self, legs: [Leg], difference: Order) -> Fix? {
 
 // Gives the value that enters a flow another order. Returns none if no edit there would do that.
 fn Advisor.insert(self, leg: Leg, wanted: Order) -> Fix? {
-  if leg.is_repeated { return none }
   site = leg.site
+  if leg.is_repeated or site.field is not none { return none }
   operand = @source.quote(site.from)
   replacement = match site.role {
     :join(_) | :outside_argument(_) | :result(_) => return none

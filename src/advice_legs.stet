@@ -4,7 +4,15 @@ part of advice
 // A flow that brings a value to the failed match, with its order on the way in and out. If the
 // chain runs its code again, an edit there could undo itself. If it's shared, the value is needed
 // in several orders from there on.
-data Leg { link: Link, site: Site, before: Order, after: Order, is_repeated: Bool, is_shared: Bool }
+data Leg {
+  id: LinkId,
+  link: Link,
+  site: Site,
+  before: Order,
+  after: Order,
+  is_repeated: Bool,
+  is_shared: Bool,
+}
 
 // Returns the flows since the side last left a place. An edit to a hop that both sides share would
 // change them both, so those are left out.
@@ -25,6 +33,7 @@ fn Advisor.legs(self, flows: [Hop], repeated: Set<LinkId>) -> List<Leg> {
     id = if site.role is :summary(summary) { summary.entry } else { hop.step.link }
     is_argument = site.role is :argument(_) | :summary(_)
     Leg {
+      id: hop.step.link,
       link,
       site,
       before: hop.order.swapped(link.swap),

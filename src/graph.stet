@@ -4,7 +4,7 @@
 // the orders of all that flows into it. A link is a flow, or a match: two nodes that have to agree.
 import ./order { Order, Swap, Width }
 import ./pairs { Pair, Ways }
-import ./source { Span }
+import ./source { Source, Span }
 import ./ties { Ties }
 
 pub type NodeId = index of Graph.nodes
@@ -73,7 +73,12 @@ pub type Role =
   | ordering
   | equality
   | store
+  | handover(Handover)
   | resize_check
+
+// An `inplace` field of `record` goes to outside code, as an argument or at the end of a routine.
+// The site's `from` is that argument, `return` or brace, and its `to` is the routine's name.
+pub data Handover { record: Span, is_return: Bool }
 
 pub fn Role.is_swap_from_host(self) -> Bool { self is :swap(swap) and swap.input == :host }
 
@@ -100,12 +105,22 @@ fn link_kind(role: Role) -> LinkKind {
     :argument(_) | :outside_argument(_) => :enter
     :result(_) => :leave
     :summary(summary) => if summary.exit.is_forward { :flow } else { :must_match }
-    :arithmetic | :ordering | :equality | :store | :resize_check | :path(_) => :must_match
+    :arithmetic | :ordering | :equality | :store | :handover(_) | :resize_check | :path(_) =>
+      :must_match
   }
 }
 
 // The code behind a link. `from` and `to` are how it names the two ends, and `width` is `from`'s.
-pub data Site { role: Role, statement: Span, from: Span, to: Span, width: Width }
+// If it moves an `inplace` field that the code doesn't spell out, they name records, and `field` is
+// that field's place.
+pub data Site {
+  role: Role,
+  statement: Span,
+  from: Span,
+  to: Span,
+  width: Width,
+  field: NodeId? = none,
+}
 
 pub data Place { declaration: Span, width: Width }
 
@@ -121,7 +136,7 @@ pub type WidthUse = variable | misfit(number: Span, Width)
 
 // Something that the program gives a name.
 pub data Label { node: NodeId, name: Span, width: Width, kind: LabelKind = :variable }
-pub type LabelKind = variable | field(record: Span) | result
+pub type LabelKind = variable | store | field(record: Span) | result
 
 pub type Graph {
   pub readonly nodes: List<Node>,
@@ -135,6 +150,7 @@ pub type Graph {
   // which gets its width from it.
   pub later_values: List<(Span, NodeId)> = [],
   pub labels: List<Label> = [],
+  pub field_names: Map<NodeId, Span> = Map(),  // The keys are the places of `inplace` fields.
   // What the search for summaries found, for the audit to check: the parameters of its own routine
   // that flow to each node, and those that each parameter meets at a match.
   pub parameter_sources: Ties = Ties.empty(),
@@ -231,6 +247,25 @@ pub fn Graph.add_path(edit self, pair: Pair, path: Path) -> LinkId {
 pub fn Graph.split(edit self, link: LinkId) {
   @links[link].is_split = true
   @split_pairs.add(Pair.of(@links[link]))
+}
+
+// Returns what the code calls one end of a link.
+pub fn Graph.name_of(self, source: Source, link: LinkId, is_to: Bool) -> Text {
+  site = @sites[link]
+  if site.role is :summary(summary) and is_to {
+    return @name_of(source, summary.exit.link, summary.exit.is_forward)
+  }
+
+  span = if site.role is :handover(handover) {
+    handover.record
+  } else if is_to {
+    site.to
+  } else {
+    site.from
+  }
+
+  field = site.field else return source.quote(span)
+  "{source.at(span)}.{source.at(@field_names[field])}"
 }
 
 // The steps that a summary or a path stands for.

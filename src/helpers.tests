@@ -73,3 +73,12 @@ pub fn edited(text: Str, suggestion: Str) -> Text? {
   at = try offset_of(text, position.cut(',').0)
   "{text[..at]}{new_code}{try text[at..].strip_prefix(old_code)}"
 }
+
+// Puts statements on line 2, in a routine whose outside caller doesn't mind what it leaves in `p`
+// and `q`, but does mind about `ip`.
+pub fn with_packets(statements: Str) -> Text {
+  record =
+    "record Ip \{ len: inplace be16, off: inplace be16, be: be16, n: host16, u: u16, wide: be32 }"
+  outside = "routine send(ip: Ip) -> u8 routine receive(ip: any Ip) -> u8"
+  "{record} {outside} routine f(ip: Ip, p: any Ip, q: any Ip, c: u8) \{\n{statements}\n}\n"
+}

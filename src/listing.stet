@@ -9,6 +9,7 @@ pub fn write_orders<E>(source: Source, graph: Graph, solution: Solution, add: fn
     spelled = source.at(label.name)
     name = match label.kind {
       :variable => "{spelled}"
+      :store => source.quote(label.name)
       :field(record) => "{source.at(record)}.{spelled}"
       :result => "the result of {spelled}"
     }

@@ -1,10 +1,17 @@
 // Checks a program's names and types, and turns it into a graph. Each assignment makes a new node,
 // so a variable can hold different orders at different times.
-part lower_branches, lower_calls, lower_declarations, lower_expressions, lower_outside, lower_widths
+part lower_branches
+part lower_calls
+part lower_declarations
+part lower_expressions
+part lower_fields
+part lower_outside
+part lower_widths
 
 import graph as graphs
 import ./graph {
-  Arms, CallId, Graph, Label, LabelKind, NodeId, Operand, Place, Role, Site, host_node, zero_node,
+  Arms, CallId, Graph, Handover, Label, LabelKind, NodeId, Operand, Place, Role, Site, host_node,
+  zero_node,
 }
 import ./order { Order, Swap, Width }
 import ./source { InputError, Source, Span }
@@ -16,18 +23,30 @@ type Slot =
   | place(NodeId, Width)
   | plain(NodeId, Width)  // This has the order of whatever was last put in it.
 
+// A variable's name, and that of one of its `inplace` fields, or "" for the variable itself.
+type Name = (Str, Str)
+
+fn name_of(text: Str, variable: Span) -> Name { (spelling(text, variable), "") }
+
+fn field_name(text: Str, variable: Span, field: Span) -> Name {
+  (spelling(text, variable), spelling(text, field))
+}
+
 type Lowering {
   text: Str,
   graph: Graph = Graph(),
   types: Map<Str, Type> = Map(),
   fields: Map<(Size, Str), Slot> = Map(),
+  inplace_fields: List<List<Field>> = [],  // There's a list for each record.
   routines: Map<Str, Signature> = Map(),
+  passings: List<Passing> = [],
   call_count: u32 = 0,
   // The routine that's being lowered, the variables that are in scope and the statement.
   current: Size = 0,
-  variables: Map<Str, Slot> = Map(),
+  variables: Map<Name, Slot> = Map(),
   statement: Span = Span { start: 0, end: 0 },
   returns: List<Return> = [],
+  outgoing: List<Outgoing> = [],
   // These are for the variables that get a width from a swap.
   sizers: Map<Str, Sizer> = Map(),
   cuts: Map<Str, Cut> = Map(),
@@ -40,8 +59,8 @@ pub fn lower(source: Source, program: Program) -> Graph {
   lowering.find_outside_calls(program.routines)
   for index, routine in program.routines { lowering.routine(index, routine) }
   for index in 0..program.routines.size {
-    if lowering.routines.value_at(index).is_called_from_outside {
-      lowering.call_from_outside(index)
+    if lowering.routines.value_at(index).outside_call is some(call) {
+      lowering.call_from_outside(index, call)
     }
   }
 
@@ -51,13 +70,21 @@ pub fn lower(source: Source, program: Program) -> Graph {
 fn Lowering.routine(edit self, index: Size, routine: Routine) {
   @current = index
   @variables = Map()
-  for at, parameter in routine.parameters {
-    @add_variable(parameter.name, @routines.value_at(index).parameters[at].slot)
+  @outgoing.clear()
+  for at in 0..routine.parameters.size {
+    parameter = copy @routines.value_at(index).parameters[at]
+    @add_variable(parameter.declaration.name, parameter.slot)
+    if routine.body is not none { @receive_fields(parameter) }
   }
 
   body = routine.body else return
-  if @block(body) == :continues and routine.result_type is not none {
-    fail InputError { span: routine.header, message: "this routine can end without a result" }
+  if @block(body) == :continues {
+    if routine.result_type is not none {
+      fail InputError { span: routine.header, message: "this routine can end without a result" }
+    }
+
+    @statement = routine.end
+    @hand_back()
   }
 
   @link_returns(routine)
@@ -73,14 +100,13 @@ fn Lowering.block(edit self, statements: [Statement]) -> Ending {
     match statement.action {
       :declare(declaration, initial) => @declare_variable(declaration, initial)
       :assign(name, expression) => @assign(name, @value(expression))
-      :store(access, expression) => {
-        @put(@value(expression), @field(access), access.variable.through(access.field))
-      }
+      :store(access, expression) => @store(access, @value(expression))
       :branch(arms, otherwise) => if @branch(arms, otherwise) == :returns { ending = :returns }
       :repeat(arm) => @repeat(arm)
       :call(name, arguments) => _ = @call(name, arguments, statement.span)
       :leave(result) => {
         if result is some(expression) { @leave(expression) }
+        @hand_back()
         ending = :returns
       }
     }
@@ -100,7 +126,7 @@ fn Lowering.declare_variable(edit self, declaration: Declaration, initial: Expre
 }
 
 fn Lowering.assign(edit self, name: Span, value: Value) {
-  if not @variables.has(spelling(@text, name)) {
+  if not @variables.has(name_of(@text, name)) {
     @declare_like(name, value)
     @note_first_value(name, value)
   } else {
@@ -112,7 +138,7 @@ fn Lowering.assign(edit self, name: Span, value: Value) {
 
   node = if value.node == zero_node { zero_node } else { @graph.add_value() }
   @put(value, :plain(node, width), name)
-  @variables[spelling(@text, name)] = :plain(node, width)
+  @variables[name_of(@text, name)] = :plain(node, width)
   @graph.labels.push(Label { node, name, width })
 }
 
@@ -150,18 +176,27 @@ fn Lowering.link(edit self, value: Value, to: NodeId, name: Span, role: Role) {
 }
 
 fn Lowering.add_variable(edit self, name: Span, slot: Slot) {
-  if @variables.has(spelling(@text, name)) { fail @error(name, "is already declared") }
-  @variables[spelling(@text, name)] = slot
+  if @variables.has(name_of(@text, name)) { fail @error(name, "is already declared") }
+  @variables[name_of(@text, name)] = slot
+  for field in copy @fields_of(slot) {
+    @variables[field_name(@text, name, field.name)] = :plain(zero_node, field.width)
+  }
+
   @sizers.swap_remove(spelling(@text, name))
   @cuts.swap_remove(spelling(@text, name))
 }
 
 fn Lowering.variable(self, name: Span) -> Slot {
-  @variables.get(spelling(@text, name)) else fail @error(name, "isn't declared here")
+  @variables.get(name_of(@text, name)) else fail @error(name, "isn't declared here")
 }
 
 fn Lowering.field(self, access: Access) -> Slot {
   :record(record) = @variable(access.variable) else fail @error(access.variable, "isn't a record")
+  if not @inplace_fields[record].is_empty()
+      and @variables.get(field_name(@text, access.variable, access.field)) is some(slot) {
+    return slot
+  }
+
   @fields.get((record, spelling(@text, access.field)))
     else fail @error(access.field, "isn't a field of `{spelling(@text, access.variable)}`")
 }

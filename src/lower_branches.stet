@@ -93,30 +93,28 @@ fn Lowering.try_path(edit self, block: [Statement]) -> List<Binding>? {
   if ending == :continues { after } else { none }
 }
 
-// Returns the current bindings of the unmarked variables that a block assigns.
+// Returns the current bindings of the unmarked variables and the fields that a block changes.
 fn Lowering.bindings_changed_by(self, block: [Statement]) -> List<Binding> {
   var positions = List<Size>()
-  @find_assigned(block, edit positions)
+  syntax.each_statement(block, statement => @find_assigned(statement, edit positions))
   positions.sort()
   positions.dedup()
   positions.map(position => Binding { position, node: @node_at(position) })
 }
 
-fn Lowering.find_assigned(self, block: [Statement], edit positions: List<Size>) {
-  for statement in block {
-    match statement.action {
-      :assign(name, _) => {
-        position = @variables.position(spelling(@text, name)) else continue
-        if @variables.value_at(position) is :plain(_, _) { positions.push(position) }
-      }
-      :branch(arms, otherwise) => {
-        for arm in arms { @find_assigned(arm.body, edit positions) }
-        @find_assigned(otherwise, edit positions)
-      }
-      :repeat(arm) => @find_assigned(arm.body, edit positions)
-      :declare(_, _) | :store(_, _) | :call(_, _) | :leave(_) => {}
-    }
+fn Lowering.find_assigned(self, statement: Statement, edit positions: List<Size>) {
+  if not @graph.field_names.is_empty() {
+    statement.each_call((name, arguments) => @find_stored(name, arguments, edit positions))
   }
+
+  target = match statement.action {
+    :assign(name, _) => name_of(@text, name)
+    :store(access, _) => field_name(@text, access.variable, access.field)
+    else => return
+  }
+
+  position = @variables.position(target) else return
+  if @variables.value_at(position) is :plain(_, _) { positions.push(position) }
 }
 
 fn Lowering.plain_at(self, position: Size) -> (NodeId, Width) {

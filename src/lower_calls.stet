@@ -1,13 +1,15 @@
 // Routines' signatures, and calls to them.
 part of lower
 
-data Parameter { declaration: Declaration, slot: Slot }
+// If it's a record and its routine has a body, its fields' passings begin at `passings`.
+data Parameter { declaration: Declaration, slot: Slot, passings: Size }
 
 data Signature {
   name: Span,
   parameters: List<Parameter>,
   result: Slot?,
-  is_called_from_outside: Bool = false,
+  has_body: Bool,
+  outside_call: CallId? = none,
 }
 
 // A routine with no body can't pass an order on, so its unmarked numbers are places, like fields.
@@ -18,9 +20,17 @@ fn Lowering.declare_routine(edit self, routine: Routine) {
   }
 
   is_place = routine.body is none
-  var signature = Signature { name: routine.name, parameters: [], result: none }
+  var signature = Signature {
+    name: routine.name,
+    parameters: [],
+    result: none,
+    has_body: not is_place,
+  }
+
   for declaration in routine.parameters {
-    signature.parameters.push(Parameter { declaration, slot: @declare(declaration, is_place) })
+    slot = @declare(declaration, is_place)
+    passings = if is_place { 0 } else { @add_passings(slot) }
+    signature.parameters.push(Parameter { declaration, slot, passings })
   }
 
   if routine.result_type is some(type_name) {
@@ -39,7 +49,7 @@ fn Lowering.leave(edit self, expression: Expression) {
   value = @value(expression)
   slot =
     @routines.value_at(@current).result else panic("the parser only reads a result that's declared")
-  if @routines.value_at(@current).is_called_from_outside and slot is :plain(_, width) {
+  if @routines.value_at(@current).outside_call is not none and slot is :plain(_, width) {
     @returns.push(Return { statement: @statement, value: @fit(value, width) })
   } else {
     @put(value, slot, @routines.value_at(@current).name, :returned)
@@ -65,6 +75,7 @@ fn Lowering.call(edit self, name: Span, arguments: [Expression], span: Span) -> 
     @pass(argument, @routines.value_at(callee).parameters[at], call)
   }
 
+  @pass_records(arguments, callee)
   slot = try @routines.value_at(callee).result
   result = @read(slot, span)
   if slot is :place(_, _) { return result }
@@ -80,6 +91,27 @@ fn Lowering.pass(edit self, argument: Expression, parameter: Parameter, call: Ca
   if argument.form is not :variable or @variable(argument.span) != parameter.slot {
     type_name = spelling(@text, parameter.declaration.type_name)
     fail InputError { span: argument.span, message: "expected a variable of type `{type_name}`" }
+  }
+}
+
+fn Lowering.is_record_for(self, argument: Expression, parameter: Parameter) -> Bool {
+  parameter.slot is :record(_)
+    and argument.form is :variable
+    and @variables.get(name_of(@text, argument.span)) == parameter.slot
+}
+
+// A record isn't copied, so the routine sees it as it is after all the arguments.
+fn Lowering.pass_records(edit self, arguments: [Expression], callee: Size) {
+  if @graph.field_names.is_empty() { return }
+  var passed = Set<Size>()
+  for at, argument in arguments {
+    parameter = copy @routines.value_at(callee).parameters[at]
+    if @fields_of(parameter.slot).is_empty() { continue }
+    if not passed.add(@first_field_of(argument.span)) {
+      fail @error(argument.span, "has an `inplace` field, so one call can't pass it twice")
+    }
+
+    if not @routines.value_at(callee).has_body { @lend(argument.span, parameter, callee) }
   }
 }
 

@@ -36,15 +36,18 @@ fn Lowering.declare_records(edit self, records: [syntax.Record]) {
   }
 
   for index, record in records {
+    @inplace_fields.push([])
     for field in record.fields {
       key = (index, spelling(@text, field.name))
       if @fields.has(key) { fail @error(field.name, "is already declared") }
       slot = @declare(field, is_place: true, kind: :field(record.name))
-      if slot is :record(_) {
-        fail @error(field.type_name, "is a record, but a field is a number")
-      }
-
+      :place(place, width) =
+        slot else fail @error(field.type_name, "is a record, but a field is a number")
       @fields[key] = slot
+      if field.modifier == :inplace {
+        @inplace_fields[index].push(Field { name: field.name, place, width })
+        @graph.field_names[place] = field.name
+      }
     }
   }
 }

@@ -8,11 +8,10 @@ data Return { statement: Span, value: Value }
 // other count as one group, and if nothing else calls the group, any of them may be the way in.
 fn Lowering.find_outside_calls(edit self, routines: [Routine]) {
   calls = graphs.Graph.filled_by(routines.size, (edges, caller) => {
-    var names = List<Span>()
-    if routines[caller].body is some(body) { find_calls(body, edit names) }
-    for name in names {
+    body = routines[caller].body else return
+    syntax.each_statement(body, statement => statement.each_call((name, _) => {
       if @routines.position(spelling(@text, name)) is some(callee) { edges.add(callee) }
-    }
+    }))
   })
 
   groups = calls.strongly_connected_components()
@@ -26,47 +25,9 @@ fn Lowering.find_outside_calls(edit self, routines: [Routine]) {
 
   for index, group in groups.labels {
     if is_called[group] { continue }
-    @routines.value_at(index).is_called_from_outside = true
+    call = @new_call()
+    @routines.value_at(index).outside_call = call
     if is_recursive[group] { @give_result_one_order(index, routines[index]) }
-  }
-}
-
-// Finds the name in each call or swap.
-fn find_calls(block: [Statement], edit names: List<Span>) {
-  for statement in block {
-    match statement.action {
-      :declare(_, none) | :leave(none) => {}
-      :declare(_, some(value)) | :assign(_, value) | :store(_, value) | :leave(some(value)) =>
-        find_calls_in(value, edit names)
-      :call(name, arguments) => {
-        names.push(name)
-        for argument in arguments { find_calls_in(argument, edit names) }
-      }
-      :branch(arms, otherwise) => {
-        for arm in arms { find_calls_in_arm(arm, edit names) }
-        find_calls(otherwise, edit names)
-      }
-      :repeat(arm) => find_calls_in_arm(arm, edit names)
-    }
-  }
-}
-
-fn find_calls_in_arm(arm: Arm, edit names: List<Span>) {
-  find_calls_in(arm.condition, edit names)
-  find_calls(arm.body, edit names)
-}
-
-fn find_calls_in(expression: Expression, edit names: List<Span>) {
-  if expression.form is :call(name, _) { names.push(name) }
-  match expression.form {
-    :number(_) | :all_ones | :variable | :load(_) => {}
-    :call(_, operands) | :arithmetic(operands) | :logic(operands) => for operand in operands {
-      find_calls_in(operand, edit names)
-    }
-    :equality(left, right) | :ordering(left, right) => {
-      find_calls_in(left, edit names)
-      find_calls_in(right, edit names)
-    }
   }
 }
 
@@ -95,13 +56,19 @@ fn Lowering.link_returns(edit self, routine: Routine) {
   }
 }
 
-// Each argument is an unmarked place, whose order is inferred from what the routine does with it.
-fn Lowering.call_from_outside(edit self, routine: Size) {
-  call = @new_call()
+// Each number is an unmarked place, whose order is inferred from what the routine does with it. A
+// record has its declared orders.
+fn Lowering.call_from_outside(edit self, routine: Size, call: CallId) {
+  if not @routines.value_at(routine).has_body { return }
   for parameter in copy @routines.value_at(routine).parameters {
-    :plain(node, width) = parameter.slot else continue
     @statement = parameter.declaration.span()
     name = parameter.declaration.name
+    for at, field in copy @fields_of(parameter.slot) {
+      site = @site_of(field, :outside_argument(call), name, name)
+      @graph.connect(field.place, @passings[parameter.passings + at].entry, site)
+    }
+
+    :plain(node, width) = parameter.slot else continue
     argument = Value { node: @graph.add_place(none, @statement, width), span: name, width }
     @link(argument, node, name, :outside_argument(call))
   }

@@ -431,3 +431,22 @@ test "where one path makes two sides differ, the chain takes both from that path
     """
   expect_report("", input, report)
 }
+
+test "a record that has such a field can't be passed twice" with scenarios {
+  input = """
+    record Ip \{
+      len: inplace be16
+    }
+    routine grow(a: Ip, b: Ip) \{
+      a.len = ntohs(a.len)
+      a.len = htons(a.len + ntohs(b.len))
+    }
+    routine double(ip: Ip) \{
+      grow(ip, ip)
+    }
+    """
+  stderr = "stdin:9:12: error: `ip` has an `inplace` field, so one call can't pass it twice\n"
+  with_tool(() => {
+    expect run_command("", input: input) == CommandResult { exit_code: 2, stderr }
+  })
+}

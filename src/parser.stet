@@ -63,7 +63,7 @@ fn Parser.routine(edit self) -> Routine {
   header = start.through(@previous)
   @returns_value = result_type is not none
   body: List<Statement>? = if @token.kind == :open_brace { @block() } else { none }
-  Routine { name, header, parameters, result_type, body }
+  Routine { name, header, parameters, result_type, body, end: @previous }
 }
 
 fn Parser.declaration(edit self, allowed: Modifier) -> Declaration {

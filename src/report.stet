@@ -127,10 +127,12 @@ fn Reporter.headline(self, evidence: Evidence) -> Text {
     :resize_check => "changing its width to {site.width} bits needs it {needed}"
     :equality => "it's compared with `{@source.quote(site.to)}`, which is {needed}"
     :store => "`{@source.quote(site.to)}` needs it {needed}"
+    :handover(handover) => "{if handover.is_return { "the caller of " } else { "" }}`{@source.at(site.to)}` needs it {needed}"
     else => panic("only a match can fail")
   }
 
-  "`{@source.quote(site.from)}` is {evidence.left.order().description}, but {complaint}"
+  name = @graph.name_of(@source, evidence.link, is_to: false)
+  "`{name}` is {evidence.left.order().description}, but {complaint}"
 }
 
 fn Reporter.rows(self, evidence: Evidence) -> List<Row> {
@@ -178,7 +180,7 @@ fn Reporter.hop_note(self, hop: Hop) -> Text {
     return "the result is {hop.order.description}"
   }
 
-  name = @source.quote(if hop.step.is_forward { site.to } else { site.from })
+  name = @graph.name_of(@source, hop.step.link, hop.step.is_forward)
   is_need = @graph.links[hop.step.link].kind == :must_match or not hop.step.is_forward
   "`{name}` {if is_need { "has to be" } else { "is" }} {hop.order.description}"
 }

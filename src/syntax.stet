@@ -25,6 +25,7 @@ pub data Routine {
   parameters: List<Declaration>,
   result_type: Span?,
   body: List<Statement>?,  // This is none for a routine that's defined elsewhere.
+  end: Span,               // This is the closing brace of its body.
 }
 
 pub data Statement { span: Span, action: Action }
@@ -58,3 +59,47 @@ pub type Form =
   | equality(Expression, Expression)
   | ordering(Expression, Expression)
   | logic(List<Expression>)
+
+// Visits each statement of a block, and of the blocks inside it.
+pub fn each_statement(block: [Statement], visit: fn(Statement)) {
+  for statement in block {
+    visit(statement)
+    match statement.action {
+      :branch(arms, otherwise) => {
+        for arm in arms { each_statement(arm.body, visit) }
+        each_statement(otherwise, visit)
+      }
+      :repeat(arm) => each_statement(arm.body, visit)
+      :declare(_, _) | :assign(_, _) | :store(_, _) | :call(_, _) | :leave(_) => {}
+    }
+  }
+}
+
+// Visits the name and the arguments of each call or swap, apart from those in blocks.
+pub fn Statement.each_call(self, visit: fn(Span, [Expression])) {
+  match @action {
+    :declare(_, none) | :leave(none) => {}
+    :declare(_, some(value)) | :assign(_, value) | :store(_, value) | :leave(some(value)) =>
+      value.each_call(visit)
+    :call(name, arguments) => {
+      visit(name, arguments)
+      for argument in arguments { argument.each_call(visit) }
+    }
+    :branch(arms, _) => for arm in arms { arm.condition.each_call(visit) }
+    :repeat(arm) => arm.condition.each_call(visit)
+  }
+}
+
+pub fn Expression.each_call(self, visit: fn(Span, [Expression])) {
+  if @form is :call(name, arguments) { visit(name, arguments) }
+  match @form {
+    :number(_) | :all_ones | :variable | :load(_) => {}
+    :call(_, operands) | :arithmetic(operands) | :logic(operands) => for operand in operands {
+      operand.each_call(visit)
+    }
+    :equality(left, right) | :ordering(left, right) => {
+      left.each_call(visit)
+      right.each_call(visit)
+    }
+  }
+}

@@ -1,0 +1,64 @@
+// Which orders the fields that are converted in place have, and where those are wrong.
+import ./helpers { complaints, lines_with, orders_in, report_of, with_packets }
+
+const routines = """
+  """
+
+// The first line of each finding, without its position and its name.
+fn wrong_in(statements: Str) -> Text {
+  complaints(with_packets(statements) + routines).map(line => line.replace("`", "")).join("; ")
+}
+
+fn is_right(statements: Str) -> Bool { wrong_in(statements) == "" }
+
+const in_arithmetic = "p.len is big-endian, but arithmetic needs it in host order"
+const at_send = "p.len is in host order, but send needs it big-endian"
+
+test "a field has the order of the last value stored in it, in its own record" {
+  expect is_right("p.len = ntohs(p.len); x = p.len + 1; p.len = htons(x); p.be = p.len")
+  expect wrong_in(each("q.len = ntohs(q.len)", "p.off = ntohs(p.off)") + "; x = p.len + 1")
+    == in_arithmetic
+  expect wrong_in(each("if", "while") + " c \{ p.len = 1 } x = p.len + 1") == in_arithmetic
+  expect is_right("if c \{ p.len = 1 } else \{ p.len = ntohs(p.len) } x = p.len + 1")
+  expect is_right("if c \{ p.len = ntohs(p.len); q.len = ntohs(q.len) } x = p.len == q.len")
+}
+
+test "it keeps its width" {
+  expect wrong_in("p.len = p.wide")
+    == "p.wide is big-endian, but changing its width to 16 bits needs it in host order"
+}
+
+test "zero suits every order, and a routine's own record starts with it" {
+  expect is_right(
+    each("r: Ip", "r: Ip; r.len = 1; r.len = 0") + "; x = r.len + 1; y = r.len < p.be; send(r)"
+  )
+  expect is_right("while c \{ r: Ip; send(r); r.len = 1 }")
+}
+
+test "a routine with no body needs the declared orders, unless it takes any" {
+  expect wrong_in("p.len = 1; send(p)") == at_send
+  expect wrong_in("while c \{ send(p); p.len = 1 }") == at_send
+  expect wrong_in("p.off = 1; p.len = 1; send(p)") == "{at_send}; {at_send.replace("len", "off")}"
+  expect is_right("p.len = 1; receive(p)")
+}
+
+test "a record comes back from one with its declared orders" {
+  expect wrong_in(
+    "p.len = 0; {each("send(p)", "receive(p)", "if c \{ receive(p) }")}; x = p.len + 1"
+  ) == in_arithmetic
+  expect is_right("ip.len = 1; receive(ip)")
+}
+
+test "an outside caller needs them at each return and at the closing brace" {
+  report = report_of(with_packets("ip.len = 1; if c \{ return } if c \{ return }"))
+  headline = "missing swap: `ip.len` is in host order, but the caller of `f` needs it big-endian"
+  expect lines_with(report, "in:") == ["2:20: {headline}", "2:36: {headline}", "3:1: {headline}"]
+  expect is_right("return; ip.len = 1")
+}
+
+test "what goes to outside code gives an unmarked field its order" {
+  expect orders_in(with_packets("ip . len = p.u")).contains("Ip.u is big-endian (inferred)")
+  expect orders_in(with_packets("ip . len = p.u")).contains("in:2:1: ip . len is big-endian")
+  expect report_of(with_packets("ip.len = p.u; x = p.u + 1"))
+    .contains("# `ip.len` has to be big-endian")
+}
