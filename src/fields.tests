@@ -62,3 +62,34 @@ test "what goes to outside code gives an unmarked field its order" {
   expect report_of(with_packets("ip.len = p.u; x = p.u + 1"))
     .contains("# `ip.len` has to be big-endian")
 }
+
+test "a loop's condition runs before each lap, and on the way out" {
+  expect is_right("ip.len = 1; while receive(ip) \{ p.be = ip.len; ip.len = 1 }")
+  expect wrong_in("p.len = 1; while p.len < receive(p) \{}")
+    == "p.len is big-endian, but comparing sizes needs it in host order"
+}
+
+test "a later condition doesn't run on the earlier paths" {
+  expect is_right("ip.len = 1; if receive(ip) \{} else if c \{}")
+  expect is_right(
+    "p.len = 1; if c \{} else if receive(p) \{ return } else \{ return } x = p.len + 1"
+  )
+  expect is_right(
+    "p.len = 1; q.len = 1; if c \{} else if receive(p) + receive(q) \{} x = p.len == q.len"
+  )
+  expect wrong_in("p.len = 1; if c \{} else if receive(p) \{} send(p)") == at_send
+  expect wrong_in("p.len = 1; if c \{} else if receive(p) \{} x = p.len + 1") == in_arithmetic
+}
+
+test "the right side of && or || may or may not run" {
+  operator = each("&&", "||")
+  expect is_right("p.len = 1; x = receive(p) {operator} c; send(p)")
+  expect wrong_in("p.len = 1; x = c {operator} receive(p); send(p)") == at_send
+  expect wrong_in("p.len = 1; x = c {operator} receive(p); y = p.len + 1") == in_arithmetic
+}
+
+test "operands are evaluated from left to right" {
+  expect is_right("p.len = 1; x = p.len + receive(p)")
+  expect wrong_in("p.len = 1; x = receive(p) + p.len") == in_arithmetic
+  expect is_right("p.len = receive(p); x = p.len + 1")
+}

@@ -5,18 +5,40 @@ part of lower
 // The node that the variable at this position in `variables` has at some point.
 data Binding { position: Size, node: NodeId }
 
-// What a variable holds at the end of a path that assigns it.
-data Arrival { path: u32, node: NodeId }
+// What a variable holds at the end of some paths.
+data Arrival { arms: Arms, node: NodeId }
+
+// The paths before `next_path`, split into those that assign a variable and those that don't.
+data Arrivals { assigned: List<Arrival> = [], kept: List<Arrival> = [], next_path: u32 = 0 }
+
+// The paths from `next_path` up to `end` leave `node` in the variable.
+fn Arrivals.keep(edit self, node: NodeId, end: u32) {
+  if @next_path >= end { return }
+  @kept.push(Arrival { arms: Arms { first: @next_path, last: end - 1 }, node })
+  @next_path = end
+}
 
 fn Lowering.branch(edit self, arms: [Arm], otherwise: [Statement]) -> Ending {
-  var arrivals = Map<Size, List<Arrival>>(), path_count: u32 = 0
+  var arrivals = Map<Size, Arrivals>(), path_count: u32 = 0
   for index in 0..=arms.size {
-    if index < arms.size { @condition(arms[index]) }
+    if index < arms.size {
+      // The earlier paths don't run this condition.
+      if path_count > 0 {
+        for before in @bindings_changed_in(arms[index].condition) {
+          arrivals.get_or_insert(before.position, Arrivals {}).keep(before.node, path_count)
+        }
+      }
+
+      @condition(arms[index])
+    }
+
     bindings =
       @try_path(if index < arms.size { arms[index].body[..] } else { otherwise }) else continue
-    for binding in bindings {
-      arrivals.get_or_insert(binding.position, [])
-        .push(Arrival { path: path_count, node: binding.node })
+    for Binding { position, node } in bindings {
+      edit paths = arrivals.get_or_insert(position, Arrivals {})
+      paths.keep(@node_at(position), path_count)
+      paths.assigned.push(Arrival { arms: Arms { first: path_count, last: path_count }, node })
+      paths.next_path = path_count + 1
     }
 
     path_count += 1
@@ -24,51 +46,62 @@ fn Lowering.branch(edit self, arms: [Arm], otherwise: [Statement]) -> Ending {
 
   @statement = arms[0].header
   point = @graph.now()
-  for position, assigned in arrivals {
+  for position, edit paths in arrivals {
+    paths.keep(@node_at(position), path_count)
     joined = @graph.add_join(point)
-    for Arrival { path, node } in assigned {
-      @join(node, joined, position, Arms { first: path, last: path })
-    }
-
-    for others in other_paths(assigned, path_count) {
-      @join(@node_at(position), joined, position, others)
-    }
-
+    for arrival in paths.assigned { @join(arrival.node, joined, position, arrival.arms) }
+    for arrival in paths.kept { @join(arrival.node, joined, position, arrival.arms) }
     @bind(Binding { position, node: joined })
   }
 
   if path_count == 0 { :returns } else { :continues }
 }
 
-// Returns each run of paths that leave the variable as it was.
-fn other_paths(assigned: [Arrival], path_count: u32) -> List<Arms> {
-  var runs = List<Arms>(), first: u32 = 0
-  for Arrival { path, .. } in assigned {
-    if first < path { runs.push(Arms { first, last: path - 1 }) }
-    first = path + 1
-  }
-
-  if first < path_count { runs.push(Arms { first, last: path_count - 1 }) }
-  runs
-}
-
 const way_in = Arms { first: 0, last: 0 }
 const way_back = Arms { first: 1, last: 1 }
 
+// The condition runs on each lap, and once more on the way out.
 fn Lowering.repeat(edit self, arm: Arm) {
   @statement = arm.header
   point = @graph.now()
-  for before in @bindings_changed_by(arm.body) {
+  changed = @bindings_changed_in(arm.condition) + @bindings_changed_by(arm.body)
+  var heads = @bindings_at(changed.map(binding => binding.position))
+  for edit head in heads {
     joined = @graph.add_join(point)
-    @join(before.node, joined, before.position, way_in)
-    @bind(Binding { ..before, node: joined })
+    @join(head.node, joined, head.position, way_in)
+    head.node = joined
+    @bind(head)
   }
 
   @condition(arm)
   bindings = @try_path(arm.body) else return
   @statement = arm.header
-  for after in bindings {
-    @join(after.node, @node_at(after.position), after.position, way_back)
+  var at: Size = 0
+  for Binding { position, node } in heads {
+    is_assigned = bindings.get(at)?.position == position
+    @join(
+      if is_assigned { bindings[at].node } else { @node_at(position) },
+      node,
+      position,
+      way_back,
+    )
+    if is_assigned { at += 1 }
+  }
+}
+
+const skipped = Arms { first: 0, last: 0 }
+const taken = Arms { first: 1, last: 1 }
+
+// Lowers the right side of `&&` or `||`, which may or may not run.
+fn Lowering.optional_operand(edit self, operand: Expression) {
+  before = @bindings_changed_in(operand)
+  _ = @value(operand)
+  point = @graph.now()
+  for Binding { position, node } in before {
+    joined = @graph.add_join(point)
+    @join(node, joined, position, skipped)
+    @join(@node_at(position), joined, position, taken)
+    @bind(Binding { position, node: joined })
   }
 }
 
@@ -97,6 +130,18 @@ fn Lowering.try_path(edit self, block: [Statement]) -> List<Binding>? {
 fn Lowering.bindings_changed_by(self, block: [Statement]) -> List<Binding> {
   var positions = List<Size>()
   syntax.each_statement(block, statement => @find_assigned(statement, edit positions))
+  @bindings_at(positions)
+}
+
+// Only a call can change anything in an expression, and then only a field.
+fn Lowering.bindings_changed_in(self, expression: Expression) -> List<Binding> {
+  if @graph.field_names.is_empty() { return [] }
+  var positions = List<Size>()
+  expression.each_call((name, arguments) => @find_stored(name, arguments, edit positions))
+  @bindings_at(positions)
+}
+
+fn Lowering.bindings_at(self, take positions: List<Size>) -> List<Binding> {
   positions.sort()
   positions.dedup()
   positions.map(position => Binding { position, node: @node_at(position) })

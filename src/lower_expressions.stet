@@ -55,7 +55,8 @@ fn Lowering.value(edit self, expression: Expression) -> Value {
     }
     :logic(operands) => {
       // Each operand is only compared with zero.
-      for operand in operands { _ = @value(operand) }
+      _ = @value(operands[0])
+      for operand in operands[1..] { @optional_operand(operand) }
       truth_value(span)
     }
   }

@@ -450,3 +450,34 @@ test "a record that has such a field can't be passed twice" with scenarios {
     expect run_command("", input: input) == CommandResult { exit_code: 2, stderr }
   })
 }
+
+test "--orders lists each store to a field that's converted in place" with scenarios {
+  input = """
+    record Ip \{
+      len: inplace be16
+    }
+    routine receive(ip: any Ip) -> u8
+    routine count() -> u32 \{
+      ip: Ip
+      total: u32 = 0
+      while receive(ip) \{
+        ip.len = ntohs(ip.len)
+        total = total + ip.len
+      }
+      return total
+    }
+    """
+  stdout = """
+    stdin:2:3: Ip.len is big-endian (declared)
+    stdin:4:9: the result of receive is a single byte
+    stdin:5:9: the result of count is in host order
+    stdin:7:3: total is zero, which suits every order
+    stdin:9:5: ip.len is in host order
+    stdin:10:5: total is in host order
+    no contradictions
+
+    """
+  with_tool(() => {
+    expect run_command("--orders", input: input) == CommandResult { stdout }
+  })
+}
