@@ -2,6 +2,10 @@
 import ./helpers { complaints, lines_with, orders_in, report_of, with_packets }
 
 const routines = """
+  routine to_host(r: any Ip) -> u8 \{ r.len = ntohs(r.len); return 0 }
+  routine to_wire(r: any Ip) \{ r.len = htons(r.len) }
+  routine relay(r: any Ip) \{ to_host(r) }
+  routine look(r: Ip, n: u8) -> u16 \{ return r.len }
   """
 
 // The first line of each finding, without its position and its name.
@@ -92,4 +96,52 @@ test "operands are evaluated from left to right" {
   expect is_right("p.len = 1; x = p.len + receive(p)")
   expect wrong_in("p.len = 1; x = receive(p) + p.len") == in_arithmetic
   expect is_right("p.len = receive(p); x = p.len + 1")
+}
+
+test "a routine sees its caller's orders, and the caller sees those that it leaves" {
+  call = each("to_host", "relay")
+  expect is_right("{call}(ip); x = ip.len + look(ip, 0); ip.be = ip.off; to_wire(ip)")
+  expect wrong_in("{call}(p); send(p)") == at_send
+}
+
+test "that goes for one call and one record alone" {
+  expect is_right("q.len = 1; to_host(p); to_host(q); x = p.len + 1; send(q)")
+  expect wrong_in("to_host(q); x = p.len + 1") == in_arithmetic
+}
+
+test "a routine sees a record as it is after all the arguments" {
+  expect is_right("x = look(p, to_host(p)) + 1")
+}
+
+test "only a field that a call stores to counts as coming back from it" {
+  template = "if c \{ p.FIELD = 1; q.FIELD = 1 } to_host(p); to_host(q); x = p.FIELD == q.FIELD"
+  expect is_right(template.replace("FIELD", "off"))
+  expect not is_right(template.replace("FIELD", "len"))
+}
+
+test "two fields that go together can be tested in another routine" {
+  template =
+    "if c \{ p.len = 1; q.FIELD = 1 } same(p, q) } routine same(a: Ip, b: Ip) \{ x = a.len == b.len"
+  expect is_right(template.replace("FIELD", "len"))
+  expect not is_right(template.replace("FIELD", "off"))
+}
+
+test "a recursive routine only needs the declared orders when it returns to outside code" {
+  template = "if c \{ ip.len = ntohs(ip.len); f(ip, p, q, c); BACK }"
+  expect is_right(template.replace("BACK", "ip.len = htons(ip.len)"))
+  expect wrong_in(template.replace("BACK", ""))
+    == "ip.len is in host order, but the caller of f needs it big-endian"
+}
+
+test "a chain shows the return by which a field comes back" {
+  text = with_packets("g(p, c); send(p)")
+    + "routine g(r: Ip, c: u8) \{\nr.len = 1\nif c \{ return }\nto_wire(r) }"
+  rows = lines_with(report_of(text + routines), "  in:").map(row => row.words().list().join(" "))
+  expect rows == [
+    "1: len: inplace be16 # declared big-endian",
+    "5: r.len = 1 # `r.len` is in host order",
+    "6: return # `r.len` is in host order",
+    "2: g(p, c) # `p.len` is in host order",
+    "2: send(p) # wrong on little-endian machines",
+  ]
 }

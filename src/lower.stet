@@ -57,6 +57,7 @@ pub fn lower(source: Source, program: Program) -> Graph {
   lowering.declare_records(program.records)
   for routine in program.routines { lowering.declare_routine(routine) }
   lowering.find_outside_calls(program.routines)
+  lowering.find_exits(program.routines)
   for index, routine in program.routines { lowering.routine(index, routine) }
   for index in 0..program.routines.size {
     if lowering.routines.value_at(index).outside_call is some(call) {
@@ -83,8 +84,9 @@ fn Lowering.routine(edit self, index: Size, routine: Routine) {
       fail InputError { span: routine.header, message: "this routine can end without a result" }
     }
 
+    // The brace isn't a statement, so it's left out of a chain that only passes it.
     @statement = routine.end
-    @hand_back()
+    @hand_back(:join(Arms { first: 0, last: 0 }))
   }
 
   @link_returns(routine)
@@ -106,7 +108,7 @@ fn Lowering.block(edit self, statements: [Statement]) -> Ending {
       :call(name, arguments) => _ = @call(name, arguments, statement.span)
       :leave(result) => {
         if result is some(expression) { @leave(expression) }
-        @hand_back()
+        @hand_back(:returned)
         ending = :returns
       }
     }

@@ -10,6 +10,7 @@ data Signature {
   result: Slot?,
   has_body: Bool,
   outside_call: CallId? = none,
+  is_recursive: Bool = false,  // This is only worked out if there's an outside call.
 }
 
 // A routine with no body can't pass an order on, so its unmarked numbers are places, like fields.
@@ -75,7 +76,7 @@ fn Lowering.call(edit self, name: Span, arguments: [Expression], span: Span) -> 
     @pass(argument, @routines.value_at(callee).parameters[at], call)
   }
 
-  @pass_records(arguments, callee)
+  @pass_records(arguments, callee, call)
   slot = try @routines.value_at(callee).result
   result = @read(slot, span)
   if slot is :place(_, _) { return result }
@@ -101,7 +102,7 @@ fn Lowering.is_record_for(self, argument: Expression, parameter: Parameter) -> B
 }
 
 // A record isn't copied, so the routine sees it as it is after all the arguments.
-fn Lowering.pass_records(edit self, arguments: [Expression], callee: Size) {
+fn Lowering.pass_records(edit self, arguments: [Expression], callee: Size, call: CallId) {
   if @graph.field_names.is_empty() { return }
   var passed = Set<Size>()
   for at, argument in arguments {
@@ -111,7 +112,11 @@ fn Lowering.pass_records(edit self, arguments: [Expression], callee: Size) {
       fail @error(argument.span, "has an `inplace` field, so one call can't pass it twice")
     }
 
-    if not @routines.value_at(callee).has_body { @lend(argument.span, parameter, callee) }
+    if @routines.value_at(callee).has_body {
+      @pass_fields(argument.span, parameter, call)
+    } else {
+      @lend(argument.span, parameter, callee)
+    }
   }
 }
 

@@ -4,10 +4,11 @@ part of lower
 
 data Field { name: Span, place: NodeId, width: Width }
 
-// A field of a parameter of a routine that has a body.
-data Passing { entry: NodeId }
+// A field of a parameter of a routine that has a body. It goes in as an argument does. If the
+// routine can store to it, it comes back as a result does, and otherwise the caller keeps its own.
+data Passing { entry: NodeId, exit: NodeId? = none }
 
-// A field of one of the current routine's parameters, which its caller gets back.
+// A field of one of the current routine's parameters, which has an exit.
 data Outgoing { position: Size, record: Span, field: Field, passing: Passing, is_checked: Bool }
 
 // Returns the `inplace` fields of what's in a slot.
@@ -22,6 +23,65 @@ fn Lowering.add_passings(edit self, slot: Slot) -> Size {
   first
 }
 
+// Gives an exit to each field that a routine stores to, by itself or by the calls that it makes.
+fn Lowering.find_exits(edit self, routines: [Routine]) {
+  if @passings.is_empty() { return }
+
+  // For each passing, these are those of the callers that hand their own field on to it.
+  var relays = List.filled(@passings.size, List<Size>()), stored = List<Size>()
+  for index, routine in routines {
+    if routine.body is some(body) { @find_stores(index, body, edit relays, edit stored) }
+  }
+
+  while stored.pop() is some(at) {
+    if @passings[at].exit is not none { continue }
+    @passings[at].exit = @graph.add_value()
+    stored.extend(relays[at])
+  }
+}
+
+// What's wrong with the code is passed over here, and refused later.
+fn Lowering.find_stores(
+  self,
+  routine: Size,
+  body: [Statement],
+  edit relays: List<List<Size>>,
+  edit stored: List<Size>,
+) {
+  var records = Map<Str, Parameter>()
+  for parameter in @routines.value_at(routine).parameters {
+    if @fields_of(parameter.slot).is_empty() { continue }
+    records[spelling(@text, parameter.declaration.name)] = parameter
+  }
+
+  if records.is_empty() { return }
+  syntax.each_statement(body, statement => {
+    if statement.action is :store(access, _)
+        and records.get(spelling(@text, access.variable)) is some(own) {
+      name = spelling(@text, access.field)
+      at = @fields_of(own.slot).find_where(field => spelling(@text, field.name) == name)
+      if at is some(offset) { stored.push(own.passings + offset) }
+    }
+
+    statement.each_call((name, arguments) => {
+      callee = @routines.get(spelling(@text, name)) else return
+      if arguments.size != callee.parameters.size { return }
+      for at, parameter in callee.parameters {
+        if arguments[at].form is not :variable { continue }
+        own = records.get(spelling(@text, arguments[at].span)) else continue
+        if own.slot != parameter.slot { continue }
+        for offset in 0..@fields_of(own.slot).size {
+          if callee.has_body {
+            relays[parameter.passings + offset].push(own.passings + offset)
+          } else {
+            stored.push(own.passings + offset)
+          }
+        }
+      }
+    })
+  })
+}
+
 // The parameter is the newest variable, and its fields are still zero.
 fn Lowering.receive_fields(edit self, parameter: Parameter) {
   fields = copy @fields_of(parameter.slot)
@@ -30,6 +90,7 @@ fn Lowering.receive_fields(edit self, parameter: Parameter) {
   for at, field in fields {
     (position, passing) = (@variables.size - fields.size + at, @passings[parameter.passings + at])
     @bind(Binding { position, node: passing.entry })
+    if passing.exit is none { continue }
     @outgoing.push(Outgoing {
       position,
       record: parameter.declaration.name,
@@ -50,15 +111,48 @@ fn Lowering.store(edit self, access: Access, value: Value) {
   @graph.labels.push(Label { node, name, width, kind: :store })
 }
 
-// The routine ends at `@statement`, which is a `return` or its closing brace.
-fn Lowering.hand_back(edit self) {
+// The routine ends at `@statement`, which is a `return` or its closing brace. `role` is that of the
+// flows to the fields' exits.
+fn Lowering.hand_back(edit self, role: Role) {
+  Signature { outside_call, is_recursive, .. } = @routines.value_at(@current)
   for at in 0..@outgoing.size {
     Outgoing { position, record, field, passing, is_checked } = copy @outgoing[at]
-    node = @node_at(position)
-    if is_checked and node != passing.entry {
-      @hand_over(node, field, @statement, @current, Handover { record, is_return: true })
+    var node = @node_at(position)
+    if passing.exit is some(exit) and (outside_call is none or is_recursive) {
+      @graph.connect(node, exit, @site_of(field, role, record, record))
+    }
+
+    if not is_checked or node == passing.entry { continue }
+
+    // Only what leaves by the outside caller's own call needs the declared order.
+    if is_recursive and outside_call is some(call) { node = @bring_back(node, field, record, call) }
+    @hand_over(node, field, @statement, @current, Handover { record, is_return: true })
+  }
+}
+
+// Takes a record's fields into a routine that has a body, and back out of it.
+fn Lowering.pass_fields(edit self, record: Span, parameter: Parameter, call: CallId) {
+  first = @first_field_of(record)
+  for at, field in copy @fields_of(parameter.slot) {
+    (position, passing) = (first + at, copy @passings[parameter.passings + at])
+    site = @site_of(field, :argument(call), record, parameter.declaration.name)
+    @graph.connect(@node_at(position), passing.entry, site)
+    if passing.exit is some(exit) {
+      @bind(Binding { position, node: @bring_back(exit, field, record, call) })
     }
   }
+}
+
+fn Lowering.bring_back(
+  edit self,
+  exit: NodeId,
+  field: Field,
+  record: Span,
+  call: CallId,
+) -> NodeId {
+  node = @graph.add_value(has_many_sources: true)
+  @graph.connect(exit, node, @site_of(field, :result(call), record, record))
+  node
 }
 
 // A routine with no body needs the declared orders, and leaves them.
@@ -99,10 +193,11 @@ fn Lowering.first_field_of(self, record: Span) -> Size {
 // Finds the fields that a call gives new values. What's wrong with the call is refused later.
 fn Lowering.find_stored(self, name: Span, arguments: [Expression], edit positions: List<Size>) {
   signature = @routines.get(spelling(@text, name)) else return
-  if signature.has_body or arguments.size != signature.parameters.size { return }
+  if arguments.size != signature.parameters.size { return }
   for at, parameter in signature.parameters {
     if not @is_record_for(arguments[at], parameter) { continue }
     for offset in 0..@fields_of(parameter.slot).size {
+      if signature.has_body and @passings[parameter.passings + offset].exit is none { continue }
       positions.push(@first_field_of(arguments[at].span) + offset)
     }
   }

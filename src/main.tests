@@ -481,3 +481,59 @@ test "--orders lists each store to a field that's converted in place" with scena
     expect run_command("--orders", input: input) == CommandResult { stdout }
   })
 }
+
+test "a routine that converts a header in place and back passes" with scenarios {
+  input = """
+    record Ip \{
+      len: inplace be16
+      off: inplace be16
+      src: be32
+    }
+    routine send(ip: Ip)
+    routine discard(ip: any Ip)
+    routine to_host(ip: Ip) \{
+      ip.len = ntohs(ip.len)
+      ip.off = ntohs(ip.off)
+    }
+    routine to_wire(ip: Ip) \{
+      ip.len = htons(ip.len)
+      ip.off = htons(ip.off)
+    }
+    routine forward(ip: Ip, last: Ip, mtu: u16) -> u8 \{
+      if ip.len == last.len && ip.src == last.src \{ return 0 }
+      to_host(ip)
+      if ip.len < 20 \{ to_wire(ip); return 0 }
+      if ip.off & 0x4000 != 0 && ip.len > mtu \{ discard(ip); return 0 }
+      ip.len = ip.len - 4
+      to_wire(ip)
+      send(ip)
+      return 1
+    }
+    """
+  expect_pass(input)
+}
+
+test "converting one record leaves another as it was" with scenarios {
+  input = """
+    record Ip \{
+      len: inplace be16
+    }
+    routine to_host(ip: Ip) \{
+      ip.len = ntohs(ip.len)
+    }
+    routine total(a: any Ip, b: any Ip) -> u16 \{
+      to_host(a)
+      return a.len + b.len
+    }
+    """
+  report = """
+    stdin:9:18: missing swap: `b.len` is big-endian, but arithmetic needs it in host order
+      stdin:2: len: inplace be16     # declared big-endian
+      stdin:9: return a.len + b.len  # wrong on little-endian machines
+      fix: at stdin:9:18, replace `b.len` with `be16toh(b.len)`
+
+    1 contradiction
+
+    """
+  expect_report("", input, report)
+}

@@ -176,7 +176,7 @@ fn Reporter.side_rows(self, side: Side, last: Span) -> List<Row> {
 
 fn Reporter.hop_note(self, hop: Hop) -> Text {
   site = @graph.sites[hop.step.link]
-  if site.role == :returned and hop.step.is_forward {
+  if site.role == :returned and site.field is none and hop.step.is_forward {
     return "the result is {hop.order.description}"
   }
 
