@@ -145,3 +145,37 @@ test "a chain shows the return by which a field comes back" {
     "2: send(p) # wrong on little-endian machines",
   ]
 }
+
+test "a stored number whose bytes read the same both ways suits every order" {
+  store = "p.len = {each("0xffff", "~0", "-1", "0x0101")}; {each("", "to_host(p);", "if c \{ p.len = 0 }")}"
+  expect is_right(
+    "{store} x = p.len + 1; p.be = p.len; p.n = look(p, 0); y = p.len == p.be; send(p)"
+  )
+  expect wrong_in("{store} x = p.len < p.be")
+    == "p.be is big-endian, but comparing sizes needs it in host order"
+  expect wrong_in("p.len = 0xff; send(p)") == at_send
+}
+
+test "such a number is in host order once it's widened" {
+  store = "p.len = 0xffff; {each("", "to_host(p);", "if c \{ p.len = 0 }")}"
+  expect is_right("{store} x: u32 = p.len; y = x + 1; p.wide = htonl(p.len); send(p)")
+  expect wrong_in("{store} p.wide = p.len")
+    == "p.len is in host order, but p.wide needs it big-endian"
+  expect not is_right("{store} x = p.wide == look(p, 0)")
+  expect is_right("{store} q.len = 0; x: u32 = look(p, 0); p.wide = look(q, 0)")
+  expect report_of(with_packets("{store} p.wide = p.len") + routines)
+    .contains("in:2: p.len = 0xffff")
+}
+
+test "--orders doesn't call such a number zero" {
+  listed = orders_in(
+    with_packets("")
+      + "routine g(r: Ip, c: u8) -> u16 \{ r.len = ~0; if c \{ r.len = 0 } return r.len }"
+  )
+  expect lines_with(listed, "in:4:") == [
+    "9: the result of g is a number that suits every order",
+    "18: c is a single byte",
+    "34: r.len is a number that suits every order",
+    "53: r.len is zero, which suits every order",
+  ]
+}

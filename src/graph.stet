@@ -151,6 +151,8 @@ pub type Graph {
   pub later_values: List<(Span, NodeId)> = [],
   pub labels: List<Label> = [],
   pub field_names: Map<NodeId, Span> = Map(),  // The keys are the places of `inplace` fields.
+  // The values that may be a number such as 0xffff, from a store to an `inplace` field.
+  pub number_holders: Set<NodeId> = Set(),
   // What the search for summaries found, for the audit to check: the parameters of its own routine
   // that flow to each node, and those that each parameter meets at a match.
   pub parameter_sources: Ties = Ties.empty(),
@@ -173,6 +175,13 @@ pub fn Graph.now(self) -> Point { Point(@nodes.size) }
 
 pub fn Graph.add_join(edit self, point: Point) -> NodeId {
   @nodes.push(Node { kind: :value, point, has_many_sources: true })
+  NodeId(@nodes.size - 1)
+}
+
+// Adds a value that stands at the same point in the code as this one.
+pub fn Graph.add_shadow(edit self, node: NodeId) -> NodeId {
+  Node { point, has_many_sources, .. } = @nodes[node]
+  @nodes.push(Node { kind: :value, point, has_many_sources })
   NodeId(@nodes.size - 1)
 }
 
@@ -340,6 +349,28 @@ pub fn Graph.each_step(self, node: NodeId, visit: fn(Step)) {
     visit(Step { link, is_forward: false })
     next = @links[link].previous_in
   }
+}
+
+// Returns these nodes and all that they flow to, or from, by any calls. Asks about each flow once.
+pub fn Graph.reach(
+  self,
+  starts: [NodeId],
+  is_forward: Bool,
+  may_take: fn(LinkId) -> Bool,
+) -> Set<NodeId> {
+  var reached = Set.of(starts), done = 0
+  while done < reached.size {
+    @each_step(copy reached.key_at(done), step => {
+      link = @links[step.link]
+      if step.is_forward == is_forward and link.kind != :must_match and may_take(step.link) {
+        reached.add(link.end(is_forward))
+      }
+    })
+
+    done += 1
+  }
+
+  reached
 }
 
 fn Graph.find_step(self, node: NodeId, is_wanted: fn(Step, Role) -> Bool) -> Step? {

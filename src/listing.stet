@@ -1,5 +1,5 @@
 // Lists the byte order of every field, parameter and assignment.
-import ./graph { Graph, Label }
+import ./graph { Graph, Label, NodeId }
 import ./order { Order }
 import ./solver { Solution }
 import ./source { Source }
@@ -25,7 +25,13 @@ fn describe(graph: Graph, solution: Solution, label: Label) -> Text {
   is_unset = node.is_outside_result
     and solution.first_held(label.node) is some(fact)
     and solution.facts[fact].cause is none
-  if held.is_empty() or is_unset { return "zero, which suits every order" }
+  if held.is_empty() or is_unset {
+    return if may_be_number(graph, label.node) {
+      "a number that suits every order"
+    } else {
+      "zero, which suits every order"
+    }
+  }
 
   var orders: List<Str> = []
   for order in Order.all {
@@ -40,4 +46,17 @@ fn describe(graph: Graph, solution: Solution, label: Label) -> Text {
       "{described} (inferred)"
     :unmarked_place | :value => described
   }
+}
+
+// A result for outside callers is matched with its returns, so nothing flows to it.
+fn may_be_number(graph: Graph, node: NodeId) -> Bool {
+  var is_found = graph.number_holders.has(node)
+  graph.each_step(node, step => {
+    if graph.is_outside_return(step.link)
+        and graph.number_holders.has(graph.links[step.link].from) {
+      is_found = true
+    }
+  })
+
+  is_found
 }

@@ -5,13 +5,14 @@ part lower_calls
 part lower_declarations
 part lower_expressions
 part lower_fields
+part lower_numbers
 part lower_outside
 part lower_widths
 
 import graph as graphs
 import ./graph {
-  Arms, CallId, Graph, Handover, Label, LabelKind, NodeId, Operand, Place, Role, Site, host_node,
-  zero_node,
+  Arms, CallId, Graph, Handover, Label, LabelKind, LinkId, NodeId, Operand, Place, Role, Site,
+  host_node, zero_node,
 }
 import ./order { Order, Swap, Width }
 import ./source { InputError, Source, Span }
@@ -47,6 +48,7 @@ type Lowering {
   statement: Span = Span { start: 0, end: 0 },
   returns: List<Return> = [],
   outgoing: List<Outgoing> = [],
+  numbers: List<(NodeId, Site)> = [],  // These are the stores of a number that suits every order.
   // These are for the variables that get a width from a swap.
   sizers: Map<Str, Sizer> = Map(),
   cuts: Map<Str, Cut> = Map(),
@@ -65,6 +67,7 @@ pub fn lower(source: Source, program: Program) -> Graph {
     }
   }
 
+  lowering.shadow_numbers()
   take lowering.graph
 }
 

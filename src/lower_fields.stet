@@ -106,7 +106,14 @@ fn Lowering.store(edit self, access: Access, value: Value) {
   :plain(_, width) = slot else return @put(value, slot, name)
 
   node = if value.node == zero_node { zero_node } else { @graph.add_value() }
-  @put(value, :plain(node, width), name)
+  fitted = @fit(value, width)
+  site = Site { role: :assignment, statement: @statement, from: value.span, to: name, width }
+  if node != zero_node and fitted.suits_every_order() {
+    @numbers.push((node, site))
+  } else {
+    @graph.connect(fitted.node, node, site)
+  }
+
   @variables[field_name(@text, access.variable, access.field)] = :plain(node, width)
   @graph.labels.push(Label { node, name, width, kind: :store })
 }
