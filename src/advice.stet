@@ -2,10 +2,10 @@
 //
 // Any swap along a chain would mend that chain. To choose one, this looks at what else each value
 // holds and needs: an edit is safe where only the wrong order arrives, and only one is needed.
-part advice_legs
+part advice_calls, advice_legs
 
 import ./evidence { Evidence, Hop, Side }
-import ./graph { BodyId, Graph, Link, LinkId, NodeId, Site }
+import ./graph { BodyId, Call, Graph, Link, LinkId, NodeId, Site }
 import ./lexer { word_bytes }
 import ./order { Order, Width, swap_name }
 import ./solver { FactId, Solution }
@@ -24,10 +24,19 @@ pub table Mistake | title: Str {
 pub data Fix { span: Span, replacement: Text, is_shared: Bool = false }
 
 // Why no one edit would mend a contradiction.
-pub type Obstacle = several_orders | misfit(number: Span, Width) | in_loop(code: Span)
+pub type Obstacle =
+  | several_orders
+  | misfit(number: Span, Width)
+  | in_loop(code: Span)
+  | second_call(Span)
 
 // `obstacle` only matters if there's no fix.
 pub data Advice { mistake: Mistake, fix: Fix?, obstacle: Obstacle = :several_orders }
+
+// The code that has to change, if the advice names any.
+pub fn Advice.culprit(self) -> Span? {
+  if @obstacle is :second_call(call) { call } else { @fix?.span }
+}
 
 pub type Advisor {
   source: read Source,
@@ -120,6 +129,11 @@ fn Advisor.choose(self, evidence: Evidence) -> Advice {
   repeated = @repeated_links(left_flows, right_flows)
   (left, right) = (@legs(left_flows, repeated), @legs(right_flows, repeated))
   if site.role == :resize_check and @mend_resize(left) is some(advice) { return advice }
+  if site.role != :resize_check
+      and (@mend_calls(left, difference) else @mend_calls(right, difference)) is some(advice) {
+    return advice
+  }
+
   if (@mend_swap(left, difference) else @mend_swap(right, difference)) is some(advice) {
     return if evidence.is_one_of_many { advice } else { @warn_of_twin(advice) }
   }
@@ -196,7 +210,8 @@ fn Advisor.mend_resize(self, legs: [Leg]) -> Advice? {
   resize = try legs.last()
   :resize(width) = resize.site.role else return none
   if @narrow_other_side(resize) is some(advice) { return advice }
-  if not @holds_one(resize.link.from) { return none }
+  doubled = @mend_calls_before(resize, legs)
+  if not @holds_one(resize.link.from) { return doubled }
 
   // It's on its way into a swap of another width.
   if @graph.swap_that_takes(resize.link.to) is some(id) {
@@ -218,6 +233,7 @@ fn Advisor.mend_resize(self, legs: [Leg]) -> Advice? {
     return @rewrite(:wrong_size, swap.site, :host, wanted, width)
   }
 
+  if doubled is not none { return doubled }
   has_swap = legs.any(leg => leg.site.role is :swap(_))
   is_wrong_size = has_swap or @meets_kept_swap(resize)
   Advice {

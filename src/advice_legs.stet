@@ -8,6 +8,7 @@ data Leg {
   id: LinkId,
   link: Link,
   site: Site,
+  call: Call?,  // This is the one that it goes into, out of or through.
   before: Order,
   after: Order,
   is_repeated: Bool,
@@ -36,6 +37,7 @@ fn Advisor.legs(self, flows: [Hop], repeated: Set<LinkId>) -> List<Leg> {
       id: hop.step.link,
       link,
       site,
+      call: if is_argument or link.kind != :flow { @graph.calls[@graph.call_of(id)] } else { none },
       before: hop.order.swapped(link.swap),
       after: hop.order,
       is_repeated: repeated.has(id),
@@ -143,7 +145,7 @@ fn first_lap(legs: [Leg]) -> (Int, Int)? {
 fn calls_around(legs: [Leg]) -> List<Span?> {
   var calls: List<Span?> = List.filled(legs.size, none), open = List<Span>()
   for at, leg in reverse legs {
-    if leg.site.role is :result(_) { open.push(leg.site.to) }
+    if leg.site.role is :result(_) and leg.call is some(call) { open.push(call.span) }
     if leg.site.role is :argument(_) { _ = open.pop() }
     calls[at] = open.first()
   }

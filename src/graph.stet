@@ -10,9 +10,10 @@ import ./ties { Ties }
 pub type NodeId = index of Graph.nodes
 pub type LinkId = index of Graph.links
 pub type BodyId = index of Graph.bodies
+pub type CallId = index of Graph.calls
 
-// Tells one call in the source from another.
-pub type CallId = distinct u32
+// A call in the source, or one from outside, whose span is its routine's name.
+pub data Call { routine: Size, span: Span }
 
 // Every nonzero number and every computed value.
 pub const host_node = NodeId(0)
@@ -142,6 +143,7 @@ pub type Graph {
   pub readonly nodes: List<Node>,
   pub readonly links: List<Link> = [],
   pub readonly sites: SideTable<LinkId, Site> = SideTable.new(),
+  pub readonly calls: List<Call> = [],
   pub readonly places: Map<NodeId, Place> = Map(),
   pub readonly uneven_swaps: Map<NodeId, UnevenSwap> = Map(),  // The key is the swap's result.
   pub readonly bodies: List<List<Step>> = [],
@@ -234,6 +236,11 @@ fn Graph.add_link(edit self, from: NodeId, to: NodeId, swap: Order, site: Site) 
   @links.push(Link { kind, from, to, swap, previous_out, previous_in })
   @sites.push(site)
   id
+}
+
+pub fn Graph.add_call(edit self, call: Call) -> CallId {
+  @calls.push(call)
+  CallId(@calls.size - 1)
 }
 
 pub fn Graph.add_body(edit self, take steps: List<Step>) -> BodyId {

@@ -82,3 +82,11 @@ pub fn with_packets(statements: Str) -> Text {
   outside = "routine send(ip: Ip) -> u8 routine receive(ip: any Ip) -> u8"
   "{record} {outside} routine f(ip: Ip, p: any Ip, q: any Ip, c: u8) \{\n{statements}\n}\n"
 }
+
+// Each finding's name and advice.
+pub fn advice_in(text: Str) -> List<Text> {
+  report = report_of(text)
+  names = lines_with(report, "in:").map(line => "{line.cut(' ').1?.cut(':').0 else ""}")
+  fixes = lines_with(report, "  fix: ")
+  List.filled_by(names.size, at => "{names[at]}: {fixes[at]}")
+}

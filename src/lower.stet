@@ -11,7 +11,7 @@ part lower_widths
 
 import graph as graphs
 import ./graph {
-  Arms, CallId, Graph, Handover, Label, LabelKind, LinkId, NodeId, Operand, Place, Role, Site,
+  Arms, Call, CallId, Graph, Handover, Label, LabelKind, LinkId, NodeId, Operand, Place, Role, Site,
   host_node, zero_node,
 }
 import ./order { Order, Swap, Width }
@@ -41,7 +41,6 @@ type Lowering {
   inplace_fields: List<List<Field>> = [],  // There's a list for each record.
   routines: Map<Str, Signature> = Map(),
   passings: List<Passing> = [],
-  call_count: u32 = 0,
   // The routine that's being lowered, the variables that are in scope and the statement.
   current: Size = 0,
   variables: Map<Name, Slot> = Map(),

@@ -71,7 +71,7 @@ fn Lowering.call(edit self, name: Span, arguments: [Expression], span: Span) -> 
     fail @error(name, "takes {count.with_noun("argument", "arguments")}")
   }
 
-  call = @new_call()
+  call = @graph.add_call(Call { routine: callee, span })
   for at, argument in arguments {
     @pass(argument, @routines.value_at(callee).parameters[at], call)
   }
@@ -118,9 +118,4 @@ fn Lowering.pass_records(edit self, arguments: [Expression], callee: Size, call:
       @lend(argument.span, parameter, callee)
     }
   }
-}
-
-fn Lowering.new_call(edit self) -> CallId {
-  @call_count += 1
-  CallId(@call_count)
 }

@@ -25,7 +25,7 @@ fn Lowering.find_outside_calls(edit self, routines: [Routine]) {
 
   for index, group in groups.labels {
     if is_called[group] { continue }
-    call = @new_call()
+    call = @graph.add_call(Call { routine: index, span: routines[index].name })
     @routines.value_at(index).outside_call = call
     @routines.value_at(index).is_recursive = is_recursive[group]
     if is_recursive[group] { @give_result_one_order(index, routines[index]) }

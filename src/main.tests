@@ -537,3 +537,33 @@ test "converting one record leaves another as it was" with scenarios {
     """
   expect_report("", input, report)
 }
+
+test "a field that two calls each convert is a doubled swap" with scenarios {
+  input = """
+    record Ip \{
+      len: inplace be16
+    }
+    routine to_host(ip: Ip) \{
+      ip.len = ntohs(ip.len)
+    }
+    routine payload(ip: any Ip) -> u16 \{
+      to_host(ip)
+      to_host(ip)
+      return ip.len - 20
+    }
+    """
+  report = """
+    stdin:10:10: doubled swap: `ip.len` is big-endian, but arithmetic needs it in host order
+      stdin:2: len: inplace be16       # declared big-endian
+      stdin:8: to_host(ip)             # `ip.len` is big-endian
+      stdin:5: ip.len = ntohs(ip.len)  # `ip.len` is in host order
+      stdin:8: to_host(ip)             # `ip.len` is in host order
+      stdin:9: to_host(ip)             # `ip.len` is big-endian
+      stdin:10: return ip.len - 20     # wrong on little-endian machines
+      fix: no one swap will do, so drop the second conversion, at stdin:9:3
+
+    1 contradiction
+
+    """
+  expect_report("", input, report)
+}

@@ -43,8 +43,8 @@ pub fn write_findings<E>(
   reporter = Reporter { source, graph }
   advisor = Advisor(source, graph, solution)
 
-  // Two chains to one match are the same mistake if they have the same fix. So are the changes of
-  // width that one wrongly sized swap causes.
+  // Two chains to one match are the same mistake if they have the same culprit. So are the changes
+  // of width that one wrongly sized swap causes.
   var reported = Set<(LinkId, Span?)>(), size_fixes = Set<Fix>(), count = 0
   clashes = findings.find_clashes(graph, solution)
   for at, clash in clashes {
@@ -57,7 +57,7 @@ pub fn write_findings<E>(
     evidence = Evidence.of(graph, found)
     advice = advisor.advise(evidence)
     prove evidence.link == clash.link or is_dealt_with(graph, clash.link)
-    if not reported.add((evidence.link, advice.fix?.span)) { continue }
+    if not reported.add((evidence.link, advice.culprit())) { continue }
     if advice is Advice { mistake: :wrong_size, fix: some(fix), .. } and not size_fixes.add(fix) {
       continue
     }
@@ -115,6 +115,7 @@ fn Reporter.explanation(self, obstacle: Obstacle) -> Text {
     :several_orders => "so give the value the same order on every path"
     :misfit(number, width) => "since `{@source.quote(number)}` doesn't fit in {width} bits"
     :in_loop(code) => "so move `{@source.quote(code)}` out of the loop"
+    :second_call(call) => "so drop the second conversion, at {@source.position_label(call)}"
   }
 }
 
