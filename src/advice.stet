@@ -2,10 +2,10 @@
 //
 // Any swap along a chain would mend that chain. To choose one, this looks at what else each value
 // holds and needs: an edit is safe where only the wrong order arrives, and only one is needed.
-part advice_calls, advice_legs
+part advice_calls, advice_fields, advice_legs
 
 import ./evidence { Evidence, Hop, Side }
-import ./graph { BodyId, Call, Graph, Link, LinkId, NodeId, Site }
+import ./graph { BodyId, Call, Graph, Handover, Link, LinkId, NodeId, Role, Site, Step }
 import ./lexer { word_bytes }
 import ./order { Order, Width, swap_name }
 import ./solver { FactId, Solution }
@@ -20,7 +20,7 @@ pub table Mistake | title: Str {
 }
 
 // `is_shared` says that the edit changes a variable that's also needed in its present order, or
-// at its present width.
+// at its present width. If `span` is empty, the edit inserts a statement.
 pub data Fix { span: Span, replacement: Text, is_shared: Bool = false }
 
 // Why no one edit would mend a contradiction.
@@ -30,12 +30,18 @@ pub type Obstacle =
   | in_loop(code: Span)
   | second_call(Span)
 
-// `obstacle` only matters if there's no fix.
-pub data Advice { mistake: Mistake, fix: Fix?, obstacle: Obstacle = :several_orders }
+// `obstacle` only matters if there's no fix. So does `caller`, a record that brings the wrong order
+// into a routine.
+pub data Advice {
+  mistake: Mistake,
+  fix: Fix?,
+  obstacle: Obstacle = :several_orders,
+  caller: Span? = none,
+}
 
 // The code that has to change, if the advice names any.
 pub fn Advice.culprit(self) -> Span? {
-  if @obstacle is :second_call(call) { call } else { @fix?.span }
+  if @obstacle is :second_call(call) { call } else { @fix?.span else @caller }
 }
 
 pub type Advisor {
@@ -47,6 +53,9 @@ pub type Advisor {
   shared_swaps: Set<Span>,
   shared_arguments: Set<LinkId>,
   twin_swaps: Set<Span>,
+  statement_needs: Set<StatementNeed>,
+  // The values that recursion may bring back, after a routine has converted them for outside code.
+  recycled: Set<NodeId>,
 }
 
 pub fn Advisor.new(source: Source, graph: Graph, solution: Solution) -> Advisor {
@@ -65,6 +74,8 @@ pub fn Advisor.new(source: Source, graph: Graph, solution: Solution) -> Advisor 
     shared_swaps,
     shared_arguments: find_shared_arguments(graph, solution),
     twin_swaps: find_twin_swaps(graph, solution),
+    statement_needs: find_statement_needs(graph, solution),
+    recycled: graph.reach(graph.shared_exits, is_forward: true, _ => true),
   }
 }
 
@@ -86,7 +97,9 @@ fn find_twin_swaps(graph: Graph, solution: Solution) -> Set<Span> {
 }
 
 pub fn Advisor.advise(self, evidence: Evidence) -> Advice {
-  claim if result.mistake == :wrong_size { @graph.sites.get(evidence.link)?.role == :resize_check }
+  claim if result.mistake == :wrong_size {
+    @graph.sites.get(evidence.link)?.role is some(:resize_check | :handover(_))
+  }
 
   advice = @choose(evidence)
   Advice { ..advice, fix: advice.fix.map(fix => @kept_apart(fix)) }
@@ -104,13 +117,12 @@ fn blank_between(first: Str, second: Str) -> Str {
 }
 
 fn Advisor.choose(self, evidence: Evidence) -> Advice {
-  claim if result.mistake == :wrong_size { @graph.sites.get(evidence.link)?.role == :resize_check }
+  claim if result.mistake == :wrong_size {
+    @graph.sites.get(evidence.link)?.role is some(:resize_check | :handover(_))
+  }
 
   link = @graph.links[evidence.link]
   difference = evidence.difference()
-  if @graph.sites[evidence.link].role is :handover(_) {
-    return Advice { mistake: :missing, fix: none }
-  }
 
   // A result for outside callers is mended as if it were marked, so no edit can change its order.
   // If that's host order, a value is mended at its own width.
@@ -128,6 +140,7 @@ fn Advisor.choose(self, evidence: Evidence) -> Advice {
   right_flows = @last_flows(evidence.right, shared_hops)
   repeated = @repeated_links(left_flows, right_flows)
   (left, right) = (@legs(left_flows, repeated), @legs(right_flows, repeated))
+  if site.role is :handover(handover) { return @mend_handover(evidence, handover, left) }
   if site.role == :resize_check and @mend_resize(left) is some(advice) { return advice }
   if site.role != :resize_check
       and (@mend_calls(left, difference) else @mend_calls(right, difference)) is some(advice) {
@@ -202,7 +215,11 @@ fn Advisor.add_swap(self, site: Site, side: Suspect, legs: [Leg], difference: Or
     else at_use
     else @swap_before_join(legs[..size], difference)
     else @swap_before_branch(legs, difference)
-  Advice { mistake: if swaps_twice(legs, difference) { :doubled } else { :missing }, fix }
+  Advice {
+    mistake: if swaps_twice(legs, difference) { :doubled } else { :missing },
+    fix,
+    caller: if fix is none { @wrong_caller(legs) } else { none },
+  }
 }
 
 // The last leg changes the width of a foreign value.

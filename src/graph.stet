@@ -79,7 +79,8 @@ pub type Role =
 
 // An `inplace` field of `record` goes to outside code, as an argument or at the end of a routine.
 // The site's `from` is that argument, `return` or brace, and its `to` is the routine's name.
-pub data Handover { record: Span, is_return: Bool }
+// `can_insert` says that a statement could go before this one, and would see the field's `value`.
+pub data Handover { record: Span, value: NodeId, is_return: Bool, can_insert: Bool }
 
 pub fn Role.is_swap_from_host(self) -> Bool { self is :swap(swap) and swap.input == :host }
 
@@ -153,6 +154,8 @@ pub type Graph {
   pub later_values: List<(Span, NodeId)> = [],
   pub labels: List<Label> = [],
   pub field_names: Map<NodeId, Span> = Map(),  // The keys are the places of `inplace` fields.
+  // Where fields come back from the routines that both outside code and the input call.
+  pub shared_exits: List<NodeId> = [],
   // The values that may be a number such as 0xffff, from a store to an `inplace` field.
   pub number_holders: Set<NodeId> = Set(),
   // What the search for summaries found, for the audit to check: the parameters of its own routine

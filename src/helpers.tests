@@ -67,8 +67,13 @@ pub fn offset_of(text: Str, position: Str) -> Int? {
     - 1
 }
 
-// Makes an edit as the report words it: "1:2, replace `old` with `new`".
+// Makes an edit as the report words it: "1:2, replace `old` with `new`" or "1:2, insert `new`".
 pub fn edited(text: Str, suggestion: Str) -> Text? {
+  if suggestion.split('`').list() is [position, code, _] {
+    start = try offset_of(text, position.cut(',').0)
+    return "{text[..start]}{code}{text[start..]}"
+  }
+
   [position, old_code, _, new_code, _] = suggestion.split('`').list() else return none
   at = try offset_of(text, position.cut(',').0)
   "{text[..at]}{new_code}{try text[at..].strip_prefix(old_code)}"

@@ -11,8 +11,8 @@ part lower_widths
 
 import graph as graphs
 import ./graph {
-  Arms, Call, CallId, Graph, Handover, Label, LabelKind, LinkId, NodeId, Operand, Place, Role, Site,
-  host_node, zero_node,
+  Arms, Call, CallId, Graph, Handover, Label, LabelKind, LinkId, NodeId, Operand, Place, Point,
+  Role, Site, host_node, zero_node,
 }
 import ./order { Order, Swap, Width }
 import ./source { InputError, Source, Span }
@@ -45,6 +45,9 @@ type Lowering {
   current: Size = 0,
   variables: Map<Name, Slot> = Map(),
   statement: Span = Span { start: 0, end: 0 },
+  // This is the statement too, but for an `else if` it's the first `if`, where code could be added.
+  lead: Span = Span { start: 0, end: 0 },
+  statement_start: Point = Point(0),
   returns: List<Return> = [],
   outgoing: List<Outgoing> = [],
   numbers: List<(NodeId, Site)> = [],  // These are the stores of a number that suits every order.
@@ -87,11 +90,17 @@ fn Lowering.routine(edit self, index: Size, routine: Routine) {
     }
 
     // The brace isn't a statement, so it's left out of a chain that only passes it.
-    @statement = routine.end
+    @begin(routine.end, routine.end)
     @hand_back(:join(Arms { first: 0, last: 0 }))
   }
 
   @link_returns(routine)
+}
+
+fn Lowering.begin(edit self, statement: Span, lead: Span) {
+  @statement = statement
+  @lead = lead
+  @statement_start = @graph.now()
 }
 
 // Whether any path reaches the end of a block.
@@ -100,7 +109,7 @@ type Ending = continues | returns
 fn Lowering.block(edit self, statements: [Statement]) -> Ending {
   var ending = Ending.continues
   for statement in statements {
-    @statement = statement.span
+    @begin(statement.span, statement.span)
     match statement.action {
       :declare(declaration, initial) => @declare_variable(declaration, initial)
       :assign(name, expression) => @assign(name, @value(expression))

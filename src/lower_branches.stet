@@ -29,7 +29,7 @@ fn Lowering.branch(edit self, arms: [Arm], otherwise: [Statement]) -> Ending {
         }
       }
 
-      @condition(arms[index])
+      @condition(arms[index], arms[0].header)
     }
 
     bindings =
@@ -73,7 +73,7 @@ fn Lowering.repeat(edit self, arm: Arm) {
     @bind(head)
   }
 
-  @condition(arm)
+  @condition(arm, arm.header)
   bindings = @try_path(arm.body) else return
   @statement = arm.header
   var at: Size = 0
@@ -96,18 +96,20 @@ const taken = Arms { first: 1, last: 1 }
 fn Lowering.optional_operand(edit self, operand: Expression) {
   before = @bindings_changed_in(operand)
   _ = @value(operand)
-  point = @graph.now()
+  (point, statement) = (@graph.now(), replace(edit @statement, @lead))
   for Binding { position, node } in before {
     joined = @graph.add_join(point)
     @join(node, joined, position, skipped)
     @join(@node_at(position), joined, position, taken)
     @bind(Binding { position, node: joined })
   }
+
+  @statement = statement
 }
 
 // A condition is only compared with zero.
-fn Lowering.condition(edit self, arm: Arm) {
-  @statement = arm.header
+fn Lowering.condition(edit self, arm: Arm, lead: Span) {
+  @begin(arm.header, lead)
   _ = @value(arm.condition)
 }
 

@@ -90,7 +90,8 @@ fn Lowering.receive_fields(edit self, parameter: Parameter) {
   for at, field in fields {
     (position, passing) = (@variables.size - fields.size + at, @passings[parameter.passings + at])
     @bind(Binding { position, node: passing.entry })
-    if passing.exit is none { continue }
+    exit = passing.exit else continue
+    if @routines.value_at(@current).is_recursive { @graph.shared_exits.push(exit) }
     @outgoing.push(Outgoing {
       position,
       record: parameter.declaration.name,
@@ -124,16 +125,22 @@ fn Lowering.hand_back(edit self, role: Role) {
   Signature { outside_call, is_recursive, .. } = @routines.value_at(@current)
   for at in 0..@outgoing.size {
     Outgoing { position, record, field, passing, is_checked } = copy @outgoing[at]
-    var node = @node_at(position)
+    value = @node_at(position)
     if passing.exit is some(exit) and (outside_call is none or is_recursive) {
-      @graph.connect(node, exit, @site_of(field, role, record, record))
+      @graph.connect(value, exit, @site_of(field, role, record, record))
     }
 
-    if not is_checked or node == passing.entry { continue }
+    if not is_checked or value == passing.entry { continue }
 
     // Only what leaves by the outside caller's own call needs the declared order.
-    if is_recursive and outside_call is some(call) { node = @bring_back(node, field, record, call) }
-    @hand_over(node, field, @statement, @current, Handover { record, is_return: true })
+    node = if is_recursive and outside_call is some(call) {
+      @bring_back(value, field, record, call)
+    } else {
+      value
+    }
+
+    handover = Handover { record, value, is_return: true, can_insert: @can_insert(value) }
+    @hand_over(node, field, @statement, @current, handover)
   }
 }
 
@@ -167,13 +174,19 @@ fn Lowering.lend(edit self, record: Span, parameter: Parameter, callee: Size) {
   for at, field in copy @fields_of(parameter.slot) {
     position = @first_field_of(record) + at
     if parameter.declaration.modifier != :any {
-      @hand_over(@node_at(position), field, record, callee, Handover { record, is_return: false })
+      value = @node_at(position)
+      handover = Handover { record, value, is_return: false, can_insert: @can_insert(value) }
+      @hand_over(value, field, record, callee, handover)
     }
 
     node = @graph.add_value()
     @graph.connect(field.place, node, @site_of(field, :assignment, record, record))
     @bind(Binding { position, node })
   }
+}
+
+fn Lowering.can_insert(self, value: NodeId) -> Bool {
+  @statement == @lead and @graph.nodes[value].point < @statement_start
 }
 
 fn Lowering.hand_over(

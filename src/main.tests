@@ -567,3 +567,60 @@ test "a field that two calls each convert is a doubled swap" with scenarios {
     """
   expect_report("", input, report)
 }
+
+test "a field that isn't converted back on one path gets an insertion" with scenarios {
+  input = """
+    record Ip \{
+      len: inplace be16
+    }
+    routine check(ip: Ip) -> u8 \{
+      ip.len = ntohs(ip.len)
+      if ip.len < 20 \{ return 0 }
+      ip.len = htons(ip.len)
+      return 1
+    }
+    """
+  report = """
+    stdin:6:20: missing swap: `ip.len` is in host order, but the caller of `check` needs it big-endian
+      stdin:2: len: inplace be16       # declared big-endian
+      stdin:5: ip.len = ntohs(ip.len)  # `ip.len` is in host order
+      stdin:6: return 0                # wrong on little-endian machines
+      fix: at stdin:6:20, insert `ip.len = htobe16(ip.len)`
+
+    1 contradiction
+
+    """
+  expect_report("", input, report)
+}
+
+test "a routine's own record needs its declared orders when it's sent" with scenarios {
+  input = """
+    record Ip \{
+      len: inplace be16
+      id: inplace be16
+      off: inplace be16
+      sum: inplace be16
+    }
+    routine send(packet: Ip)
+    routine output(size: host16, id: host16) \{
+      ip: Ip
+      ip.len = size + 20
+      ip.id = id
+      ip.sum = 0xffff
+      ip.id = htons(ip.id)
+      ip.off = htons(ip.off)
+      send(ip)
+    }
+    """
+  report = """
+    stdin:15:8: missing swap: `ip.len` is in host order, but `send` needs it big-endian
+      stdin:2: len: inplace be16    # declared big-endian
+      stdin:10: ip.len = size + 20  # `ip.len` is in host order
+      stdin:15: send(ip)            # wrong on little-endian machines
+      fix: at stdin:15:3, insert `ip.len = htobe16(ip.len)`
+
+    1 contradiction
+
+    """
+  expect_report("", input, report)
+}

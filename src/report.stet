@@ -58,7 +58,10 @@ pub fn write_findings<E>(
     advice = advisor.advise(evidence)
     prove evidence.link == clash.link or is_dealt_with(graph, clash.link)
     if not reported.add((evidence.link, advice.culprit())) { continue }
-    if advice is Advice { mistake: :wrong_size, fix: some(fix), .. } and not size_fixes.add(fix) {
+    is_resize = graph.sites[evidence.link].role == :resize_check
+    if is_resize
+        and advice is Advice { mistake: :wrong_size, fix: some(fix), .. }
+        and not size_fixes.add(fix) {
       continue
     }
 
@@ -107,6 +110,7 @@ fn Reporter.suggestion(self, advice: Advice) -> Text {
   fix = advice.fix else return "no one swap will do, {@explanation(advice.obstacle)}"
   warning = if fix.is_shared { ", and check the variable's other uses" } else { "" }
   position = @source.position_label(fix.span)
+  if fix.span.start == fix.span.end { return "at {position}, insert `{fix.replacement}`{warning}" }
   "at {position}, replace `{@source.quote(fix.span)}` with `{fix.replacement}`{warning}"
 }
 
