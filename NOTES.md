@@ -48,7 +48,7 @@
 - A chain is never cut short, so a value that's copied a thousand times has a thousand rows.
 - A routine with a result has to return it on every path. Code after a `return` is still checked, and a `return` there counts toward the result.
 - A value that's wrong because two calls to one routine each swapped it, with no other conversion between them, is a doubled swap. There's no edit, and the advice points to the second call. If a loop makes both calls, it may say to move the call out instead.
-- If a marked field that isn't `inplace` is given its own value through one swap of its width, directly or by way of copies and calls, the edit adds `inplace` to its declaration. The exception is a type of record that some call passes twice, since that input would then be refused.
+- If a marked field that isn't `inplace` is given its own value through one swap of its width, directly or by way of copies with no branch or call, the edit adds `inplace` to its declaration. The exception is a type of record that some call passes twice, since that input would then be refused.
 - A stored `0xffff` or `~0` suits every order wherever it's copied or swapped to, until its width changes. Then it's in host order. It makes no comparison with zero, and `--orders` calls it a number that suits every order.
 - A routine sees a record as it is after all the call's arguments have been evaluated. Each operand of `&&` or `||` but the first may or may not run, whichever of the others did.
 - A call stores to a field if the routine has a store to it anywhere, or passes the record to a routine that stores to it or has no body. A recursive routine only needs the declared orders when it returns to its outside caller.

@@ -102,6 +102,7 @@ pub fn Advisor.advise(self, evidence: Evidence) -> Advice {
   }
 
   advice = @choose(evidence)
+  if @declare_inplace(evidence) is some(fix) { return Advice { mistake: advice.mistake, fix } }
   Advice { ..advice, fix: advice.fix.map(fix => @kept_apart(fix)) }
 }
 

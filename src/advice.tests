@@ -204,7 +204,7 @@ test "it says so when a number wouldn't fit" {
 }
 
 test "an edit doesn't run into the word next to it" {
-  expect mended("h.n = ntohs(h.n)x = h.n") == "needless: h.n = h.n x = h.n"
+  expect mended("h.be2 = ntohs(h.be)x = h.n") == "needless: h.be2 = h.be x = h.n"
   expect mended("} routine g(h: H) -> be16 \{ return(h.n + 1) * 2")
     == "missing: } routine g(h: H) -> be16 \{ return htobe16((h.n + 1) * 2)"
 }

@@ -1,4 +1,4 @@
-// Advice for a field that goes to outside code in a wrong order.
+// Advice for fields that are converted in place.
 part of advice
 
 // A value, a statement, and an order that the statement needs the value in.
@@ -89,6 +89,27 @@ fn Advisor.insert_conversion(self, evidence: Evidence, handover: Handover, legs:
     replacement: "{name} = {converted(name, order, wanted, site.width)}",
     is_shared: @statement_needs.has((handover.value, site.statement, order)),
   }
+}
+
+// Looks for a marked field that's given its own value through one swap of its width. After a
+// branch or a call, the value could be another's.
+fn Advisor.declare_inplace(self, evidence: Evidence) -> Fix? {
+  (place, store) = (@graph.links[evidence.link].to, @graph.sites[evidence.link])
+  if store.role != :store { return none }
+  type_name = try @graph.fixed_fields.get(place)
+  flows = @last_flows(evidence.left, 0)
+  load = (try flows.first()).step.link
+  if @graph.links[load].from != place or not @is_same_code(@graph.sites[load].from, store.to) {
+    return none
+  }
+
+  roles = flows.map(hop => @graph.sites[hop.step.link].role).filter(role => role != :assignment)
+  if roles is not [:swap(_)] { return none }
+  Fix { span: type_name, replacement: "inplace {@source.at(type_name)}" }
+}
+
+fn Advisor.is_same_code(self, first: Span, second: Span) -> Bool {
+  @source.quote(first).replace(" ", "") == @source.quote(second).replace(" ", "")
 }
 
 // No edit goes at a record that's an argument, but each caller that brings a wrong order to where

@@ -55,6 +55,7 @@ fn outcomes_of_edits(text: Str) -> List<Outcome>? {
   var outcomes = List<Outcome>()
   for finding in report_of(text).split_text("\n\n") {
     [suggestion] = lines_with(finding, "  fix: at in:") else continue
+    if suggestion.contains("with `inplace ") { continue }  // The model only knows edits to swaps.
     edit_start = try offset_of(text, suggestion.cut(',').0)
     outcomes.push(Outcome {
       finding,
@@ -93,6 +94,19 @@ test "every edit mends a wrong value, and leaves right callers and branches righ
       if not outcome.is_harmless() {
         panic("{outcome.finding}\nbreaks what was right in:\n{text}")
       }
+    }
+  }
+}
+
+test "declaring a field inplace mends the store that it's suggested for" (seed: u64) {
+  var rng = random.new(seed)
+  for _ in 0..20 {
+    text = scribble(edit rng)
+    for finding in report_of(text).split_text("\n\n") {
+      [suggestion] = lines_with(finding, "  fix: at in:") else continue
+      if not suggestion.contains("with `inplace ") { continue }
+      store = finding.lines()[0]
+      expect not report_of(try edited(text, suggestion)).contains(store)
     }
   }
 }

@@ -154,6 +154,8 @@ pub type Graph {
   pub later_values: List<(Span, NodeId)> = [],
   pub labels: List<Label> = [],
   pub field_names: Map<NodeId, Span> = Map(),  // The keys are the places of `inplace` fields.
+  // The marked fields that could be declared `inplace`, each with the name of its type.
+  pub fixed_fields: Map<NodeId, Span> = Map(),
   // Where fields come back from the routines that both outside code and the input call.
   pub shared_exits: List<NodeId> = [],
   // The values that may be a number such as 0xffff, from a store to an `inplace` field.

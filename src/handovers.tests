@@ -107,3 +107,33 @@ test "a wrongly sized swap only names the finding if another swap in its place w
   expect advice_for("p.len = htole32(p.n); send(p)")
     .ends_with("; wrongly sized: 2:9, replace `htole32(p.n)` with `htobe16(p.n)`")
 }
+
+const add_inplace = "1:55, replace `be16` with `inplace be16`"
+
+test "a marked field that's given its own value through one swap is declared inplace" {
+  expect advice_for(each("p.be = ntohs(p.be)", "p . be = (bswap16((p.be)))"))
+    == "needless: {add_inplace}"
+  expect advice_for("x = ntohs(p.be); p.be = x") == "missing: {add_inplace}"
+}
+
+test "no other store gets that edit" {
+  statements = each(
+    "p.be = ntohs(q.be)",
+    "p.be = ntohs(p.len)",
+    "p.be = ntohl(p.be)",
+    "p.be = ntohs(p.be) + 1",
+    "p.be = bswap16(ntohs(p.be))",
+    "p.u = ntohs(p.u)",
+    "x = p.be; if c \{ x = ntohs(x) } p.be = x",
+    "x = p.be; y: be16 = x; y = ntohs(y)",
+    "g(q, p.be) } routine g(p: Ip, x: u16) \{ p.be = ntohs(x)",
+  )
+  advice = advice_in(with_packets(statements) + routines)
+  expect advice.size > 0 and advice.all(line => not line.contains("inplace"))
+}
+
+test "neither does a record that's passed twice, since the edit would be refused" {
+  template = "record H \{ be: be16 } routine g(a: H, b: H) \{ a.be = ntohs(a.be) } routine f(h: H, k: H) \{ g(h, SECOND) }"
+  expect report_of(template.replace("SECOND", "k")).contains("with `inplace be16`")
+  expect report_of(template.replace("SECOND", "h")).contains("with `a.be`")
+}

@@ -41,6 +41,7 @@ type Lowering {
   inplace_fields: List<List<Field>> = [],  // There's a list for each record.
   routines: Map<Str, Signature> = Map(),
   passings: List<Passing> = [],
+  passed_twice: Set<Size> = Set(),  // These are the types of the records that a call passes twice.
   // The routine that's being lowered, the variables that are in scope and the statement.
   current: Size = 0,
   variables: Map<Name, Slot> = Map(),
@@ -70,6 +71,7 @@ pub fn lower(source: Source, program: Program) -> Graph {
   }
 
   lowering.shadow_numbers()
+  lowering.find_fixed_fields(program.records)
   take lowering.graph
 }
 

@@ -103,12 +103,15 @@ fn Lowering.is_record_for(self, argument: Expression, parameter: Parameter) -> B
 
 // A record isn't copied, so the routine sees it as it is after all the arguments.
 fn Lowering.pass_records(edit self, arguments: [Expression], callee: Size, call: CallId) {
-  if @graph.field_names.is_empty() { return }
-  var passed = Set<Size>()
+  var passed = Set<Str>()
+  has_several = @routines.value_at(callee).parameters.count(it => it.slot is :record(_)) > 1
   for at, argument in arguments {
     parameter = copy @routines.value_at(callee).parameters[at]
-    if @fields_of(parameter.slot).is_empty() { continue }
-    if not passed.add(@first_field_of(argument.span)) {
+    :record(record) = parameter.slot else continue
+    is_repeated = has_several and not passed.add(spelling(@text, argument.span))
+    if is_repeated { @passed_twice.add(record) }
+    if @inplace_fields[record].is_empty() { continue }
+    if is_repeated {
       fail @error(argument.span, "has an `inplace` field, so one call can't pass it twice")
     }
 

@@ -86,3 +86,19 @@ fn suits(modifier: syntax.Modifier, declared: Type) -> Bool {
     :any => declared is :record(_)
   }
 }
+
+// If a record is ever passed twice, the input would be refused with an `inplace` field in it.
+fn Lowering.find_fixed_fields(edit self, records: [syntax.Record]) {
+  for index, record in records {
+    if @passed_twice.has(index) { continue }
+    for field in record.fields {
+      if field.modifier is not none or not suits(:inplace, @type_named(field.type_name)) {
+        continue
+      }
+
+      :place(place, _) =
+        @fields[(index, spelling(@text, field.name))] else panic("a field is a place")
+      @graph.fixed_fields[place] = field.type_name
+    }
+  }
+}

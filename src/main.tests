@@ -624,3 +624,24 @@ test "a routine's own record needs its declared orders when it's sent" with scen
     """
   expect_report("", input, report)
 }
+
+test "a marked field that's given its own value, swapped, is told to be inplace" with scenarios {
+  input = """
+    record Ip \{
+      len: be16
+    }
+    routine to_host(ip: Ip) \{
+      ip.len = ntohs(ip.len)
+    }
+    """
+  report = """
+    stdin:5:12: needless swap: `ntohs(ip.len)` is in host order, but `ip.len` needs it big-endian
+      stdin:2: len: be16               # declared big-endian
+      stdin:5: ip.len = ntohs(ip.len)  # wrong on little-endian machines
+      fix: at stdin:2:8, replace `be16` with `inplace be16`
+
+    1 contradiction
+
+    """
+  expect_report("", input, report)
+}
