@@ -1,0 +1,302 @@
+// Compares the command with a slow model of fields that are converted in place, on the programs of
+// packets.tests. It shares just the parser. It follows each path by itself, and runs each call
+// again for the orders that its records have.
+import arrays
+import random
+import ./helpers { analyze, edited, lines_with, report_of }
+import ./packets { packet_program, routine_count }
+import ./parser
+import ./source { Source, Span }
+import ./syntax { Arm, Expression, Program, Statement }
+
+// This is a layout, as in samples.tests, or else one of these two.
+type Cell = u8
+const zero: Cell = 4
+const ones: Cell = 5
+
+const cell_names: List<Text> = ["a.len", "a.off", "b.len", "b.off", "own.len", "own.off", "x"]
+const declared: [Cell; 2] = [1, 2]
+
+type State = [Cell; 7]
+type Records = [Cell; 4]
+
+// A value that's wrong somewhere. An insertion doesn't change how far that is from the line's end.
+// An equality test has no name.
+data Fault { line: Text, from_end: Int, name: Text }
+
+type Model {
+  source: Source,
+  program: Program,
+  kept_lines: Set<Text>?,  // The statements and conditions on other lines do nothing.
+  exits: Map<(Int, Records), Set<Records>> = Map(),
+  returns: List<(Span, State)> = [],
+  faults: Set<Fault> = Set(),
+}
+
+fn faults_in(text: Str, take kept_lines: Set<Text>? = none) -> Set<Fault> {
+  var input = Source()
+  input.add_file("in", text)
+  var model = Model { program: parser.parse(input), source: input, kept_lines }
+  from_outside: Records = [declared[0], declared[1], declared[0], declared[1]]
+  outer = List.filled_by(routine_count, routine => is_called_from_outside(text, routine))
+  for routine in 0..routine_count {
+    model.exits[(routine, [zero; 4])] = Set()
+    if outer[routine] { model.exits[(routine, from_outside)] = Set() }
+  }
+
+  loop {
+    before = copy model.exits
+    for (routine, records), _ in before {
+      model.run_routine(routine, records, is_outermost: outer[routine] and records == from_outside)
+    }
+
+    if model.exits == before { return take model.faults }
+  }
+}
+
+// Whether it leads back to every routine that leads to it.
+fn is_called_from_outside(text: Str, routine: Int) -> Bool {
+  bodies = text.split_text("own: Ip")[1..].map(code => "{code.cut_text("routine").0}")
+  leads = List.filled_by(routine_count, caller => {
+    var reached = Set.of([caller])
+    for _ in 0..routine_count {
+      for callee in 0..routine_count {
+        if reached.any(known => bodies[known].contains("r{callee}(")) { reached.add(callee) }
+      }
+    }
+
+    reached
+  })
+
+  List
+    .filled_by(routine_count, caller => caller)
+    .all(caller => not leads[caller].has(routine) or leads[routine].has(caller))
+}
+
+fn Model.run_routine(edit self, index: Int, records: Records, is_outermost: Bool) {
+  routine = copy @program.routines[index + 2]
+  start: State = [records[0], records[1], records[2], records[3], zero, zero, zero]
+  for state in @run(routine.body else [], Set.of([start])) { @returns.push((routine.end, state)) }
+  for (span, state) in replace(edit @returns, []) {
+    @exits[(index, records)].add([state[0], state[1], state[2], state[3]])
+    for at, parameter in routine.parameters {
+      if is_outermost and parameter.modifier is none { @hand_over(span, state, 2 * at) }
+    }
+  }
+}
+
+fn Model.hand_over(edit self, span: Span, state: State, first: Int) {
+  for at in 0..2 {
+    @need(span, cell_names[first + at], state[first + at], declared[at])
+  }
+}
+
+fn Model.need(edit self, span: Span, name: Str, cell: Cell, layout: Cell) {
+  if cell >= zero or cell == layout { return }
+  from_end = @source.text[span.start..].find_or_end('\n')
+  @faults.add(Fault { line: @source.line_label(span), from_end, name })
+}
+
+fn Model.is_kept(self, span: Span) -> Bool {
+  @kept_lines is not some(lines) or lines.has(@source.line_label(span))
+}
+
+// Takes the paths that reach the block, and returns those that reach its end.
+fn Model.run(edit self, block: [Statement], start: Set<State>) -> Set<State> {
+  var paths = copy start
+  for statement in block {
+    match statement.action {
+      :declare(_, _) => {}
+      :assign(name, value) => paths = @put(name, value, paths)
+      :store(access, value) => paths = @put(access.variable.through(access.field), value, paths)
+      :call(name, arguments) =>
+        paths = @after(Expression { span: statement.span, form: :call(name, arguments) }, paths)
+      :leave(result) => {
+        if result is some(value) { paths = @after(value, paths) }
+        for state in paths { @returns.push((statement.span, state)) }
+        return Set()
+      }
+      :branch(arms, otherwise) => {
+        var ends = Set<State>()
+        for arm in arms {
+          paths = @after(arm.condition, paths)
+          ends.add_all(@run(arm.body, paths))
+        }
+
+        paths = ends.union(@run(otherwise, paths))
+      }
+      :repeat(arm) => paths = @repeat(arm, paths)
+    }
+  }
+
+  paths
+}
+
+fn Model.repeat(edit self, arm: Arm, start: Set<State>) -> Set<State> {
+  var heads = copy start
+  loop {
+    tested = @after(arm.condition, heads)
+    next = heads.union(@run(arm.body, tested))
+    if next.size == heads.size { return tested }
+    heads = next
+  }
+}
+
+fn Model.after(edit self, expression: Expression, paths: Set<State>) -> Set<State> {
+  if not @is_kept(expression.span) { return paths }
+  var ends = Set<State>()
+  for state in paths {
+    ends.extend(@evaluate(expression, state).map(((end, _)) => end))
+  }
+
+  ends
+}
+
+fn Model.put(edit self, target: Span, value: Expression, paths: Set<State>) -> Set<State> {
+  if not @is_kept(target) { return paths }
+  (name, code) = (@source.quote(target), @source.quote(value.span))
+  var ends = Set<State>()
+  for start in paths {
+    for (state, cell) in @evaluate(value, start) {
+      var end = copy state
+      match name {
+        "a.n" => {}
+        "a.be" => @need(value.span, code, cell, 1)
+        // A foreign value can't be widened, and any other but zero is then in host order.
+        "a.wide" => if cell != zero and value.form is not :all_ones {
+          @need(value.span, code, 0, 1)
+        }
+        "x" => end[6] = if value.form is :number(0xffff) | :all_ones { 0 } else { cell }
+        else => end[cell_names.find(name) else panic("it's a field")] = cell
+      }
+
+      ends.add(end)
+    }
+  }
+
+  ends
+}
+
+// Returns each state that the expression can leave, with its value.
+fn Model.evaluate(edit self, expression: Expression, state: State) -> List<(State, Cell)> {
+  code = @source.quote(expression.span)
+  match expression.form {
+    :number(0) => [(state, zero)]
+    :number(0xffff) | :all_ones => [(state, ones)]
+    :number(_) => [(state, 0)]
+    :variable | :load(_) => [
+      (state, if cell_names.find(code) is some(at) { state[at] } else { Cell(code == "a.be") }),
+    ]
+    :arithmetic(operands) => @in_host_order(operands, state)
+    :ordering(left, right) => @in_host_order([left, right], state)
+    :equality(left, right) => {
+      (first, second) = (@evaluate(left, state)[0].1, @evaluate(right, state)[0].1)
+      if second < zero { @need(left.span, "", first, second) }
+      [(state, 0)]
+    }
+    :logic(operands) => {
+      var paths = @after(operands[0], Set.of([state]))
+      for operand in operands[1..] { paths.add_all(@after(operand, copy paths)) }
+      paths.map(end => (end, Cell(0)))
+    }
+    :call(name, arguments) => @call(@source.quote(name), arguments, state)
+  }
+}
+
+fn Model.in_host_order(edit self, operands: [Expression], start: State) -> List<(State, Cell)> {
+  var paths = Set.of([start])
+  for operand in operands {
+    for state in replace(edit paths, Set()) {
+      for (end, cell) in @evaluate(operand, state) {
+        @need(operand.span, @source.quote(operand.span), cell, 0)
+        paths.add(end)
+      }
+    }
+  }
+
+  paths.map(end => (end, Cell(0)))
+}
+
+fn Model.call(edit self, name: Str, arguments: [Expression], state: State) -> List<(State, Cell)> {
+  firsts = arguments.filter_map(argument => cell_names.find("{@source.at(argument.span)}.len"))
+  if firsts.is_empty() {
+    reverses: Cell = if name == "bswap16" { 3 } else if name.contains("le") { 2 } else { 1 }
+    cell = @evaluate(arguments[0], state)[0].1
+    is_written = arguments[0].form is :number(0xffff) | :all_ones
+    return [
+      (state, if cell < zero { cell ^ reverses } else if is_written { reverses } else { cell }),
+    ]
+  }
+
+  var end = copy state
+  if firsts is [first] {
+    if name == "send" { @hand_over(arguments[0].span, state, first) }
+    for at in 0..2 { end[first + at] = declared[at] }
+    return [(end, 0)]
+  }
+
+  cells = [firsts[0], firsts[0] + 1, firsts[1], firsts[1] + 1]
+  routine = name[1..].to_int() else panic("a routine has a number")
+  var ends = List<(State, Cell)>()
+  for records in @exits.get_or_insert((routine, arrays.map(cells, at => state[at])), Set()) {
+    for at in 0..4 { end[cells[at]] = records[at] }
+    ends.push((end, 0))
+  }
+
+  ends
+}
+
+data Finding { fault: Fault, lines: Set<Text>, suggestion: Text? }
+
+fn findings_in(text: Str) -> List<Finding> {
+  report_of(text).split_text("\n\n").filter(finding => not finding.is_empty()).map(finding => {
+    headline = finding.lines()[0]
+    name = if headline.contains("compared with") { "" } else { headline.split('`').list()[1] }
+    [line, column, ..] =
+      headline.split(':').filter_map(part => part.to_int()) else panic("no position")
+    Finding {
+      fault: Fault { line: "in:{line}", from_end: text.lines()[line - 1].size - column + 1, name },
+      lines: Set.of(lines_with(finding, "  in:").map(row => "in:{row.cut(':').0}")),
+      suggestion: lines_with(finding, "  fix: at in:").first(),
+    }
+  })
+}
+
+// A field that comes back from a call may count as independent of the other side of a test.
+test "the findings are the model's faults, and each chain has its fault by itself" (
+  seed: u64,
+  has_calls: Bool,
+) {
+  var rng = random.new(seed)
+  text = packet_program(edit rng, has_calls)
+  (faults, findings) = (faults_in(text), findings_in(text))
+  for fault in faults {
+    if not findings.any(finding => finding.fault == fault) {
+      panic("{fault} is missed in:\n{text}")
+    }
+  }
+
+  for finding in findings {
+    if has_calls and finding.fault.name == "" { continue }
+    if not faults.has(finding.fault) or not faults_in(text, finding.lines).has(finding.fault) {
+      panic("{finding.fault} isn't forced in:\n{text}")
+    }
+  }
+}
+
+test "an insertion mends every path, and breaks nothing unless it warns" (seed: u64) {
+  var rng = random.new(seed)
+  text = packet_program(edit rng, has_calls: true)
+  faults = faults_in(text)
+  for finding in findings_in(text) {
+    suggestion = finding.suggestion else continue
+    mended = try edited(text, suggestion)
+    _ = analyze(mended)
+    if not suggestion.contains(", insert `") { continue }
+    left = faults_in(mended)
+    is_harmless = suggestion.ends_with("other uses") or faults.has_all(left)
+    if left.has(finding.fault) or not is_harmless {
+      panic("{suggestion} leaves {left.keys()} in:\n{text}")
+    }
+  }
+}
