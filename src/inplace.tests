@@ -15,7 +15,7 @@ const zero: Cell = 4
 const ones: Cell = 5
 
 const cell_names: List<Text> = ["a.len", "a.off", "b.len", "b.off", "own.len", "own.off", "x"]
-const declared: [Cell; 2] = [1, 2]
+const declared: [Cell; 2] = [1, 0]
 
 type State = [Cell; 7]
 type Records = [Cell; 4]
@@ -179,14 +179,14 @@ fn Model.put(edit self, target: Span, value: Expression, paths: Set<State>) -> S
 
 // Returns each state that the expression can leave, with its value.
 fn Model.evaluate(edit self, expression: Expression, state: State) -> List<(State, Cell)> {
-  code = @source.quote(expression.span)
   match expression.form {
     :number(0) => [(state, zero)]
     :number(0xffff) | :all_ones => [(state, ones)]
     :number(_) => [(state, 0)]
-    :variable | :load(_) => [
-      (state, if cell_names.find(code) is some(at) { state[at] } else { Cell(code == "a.be") }),
-    ]
+    :variable | :load(_) => {
+      code = @source.at(expression.span)
+      [(state, if cell_names.find(code) is some(at) { state[at] } else { Cell(code == "a.be") })]
+    }
     :arithmetic(operands) => @in_host_order(operands, state)
     :ordering(left, right) => @in_host_order([left, right], state)
     :equality(left, right) => {
@@ -284,9 +284,12 @@ test "the findings are the model's faults, and each chain has its fault by itsel
   }
 }
 
-test "an insertion mends every path, and breaks nothing unless it warns" (seed: u64) {
+test "an insertion mends every path, and breaks nothing unless it warns" (
+  seed: u64,
+  has_calls: Bool,
+) {
   var rng = random.new(seed)
-  text = packet_program(edit rng, has_calls: true)
+  text = packet_program(edit rng, has_calls)
   faults = faults_in(text)
   for finding in findings_in(text) {
     suggestion = finding.suggestion else continue

@@ -2,7 +2,7 @@
 import random
 
 const prelude = """
-  record Ip \{ len: inplace be16, off: inplace le16, be: be16, n: host16, wide: be32 }
+  record Ip \{ len: inplace be16, off: inplace host16, be: be16, n: host16, wide: be32 }
   routine send(a: Ip) -> u8
   routine receive(a: any Ip) -> u8
 
@@ -50,7 +50,10 @@ fn Writer.block(edit self, depth: Int, may_recurse: Bool) -> Text {
     text.add(match @rng.below(if depth > 0 { 13 } else { 10 }) {
       0..=2 => {
         field = @field()
-        "{field} = {@pick(["ntohs", "ntohs", "htons", "le16toh"])}({field})\n"
+
+        // With all four orders, recursion can give the model millions of cases.
+        swap = @pick(["ntohs", "ntohs", "htons", if @has_calls { "htons" } else { "le16toh" }])
+        "{field} = {swap}({field})\n"
       }
       3 | 4 => "{@field()} = {@value()}\n"
       5 => "{@pick(["x", "x", "a.be", "a.wide"])} = {@value()}\n"
