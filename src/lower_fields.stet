@@ -16,6 +16,14 @@ fn Lowering.fields_of(self, slot: Slot) -> [Field] {
   if slot is :record(record) { @inplace_fields[record][..] } else { [] }
 }
 
+// Returns where a field is among those, which are in the order of their places.
+fn Lowering.offset_of(self, slot: Slot, name: Span) -> Size? {
+  :record(record) = slot else return none
+  some(:place(place, _)) = @fields.get((record, spelling(@text, name))) else return none
+  offset = @inplace_fields[record].partition_point(field => field.place < place)
+  if @inplace_fields[record].get(offset)?.place == place { offset } else { none }
+}
+
 // Returns the position of the first of the parameter's passings.
 fn Lowering.add_passings(edit self, slot: Slot) -> Size {
   first = @passings.size
@@ -58,9 +66,7 @@ fn Lowering.find_stores(
   syntax.each_statement(body, statement => {
     if statement.action is :store(access, _)
         and records.get(spelling(@text, access.variable)) is some(own) {
-      name = spelling(@text, access.field)
-      at = @fields_of(own.slot).find_where(field => spelling(@text, field.name) == name)
-      if at is some(offset) { stored.push(own.passings + offset) }
+      if @offset_of(own.slot, access.field) is some(offset) { stored.push(own.passings + offset) }
     }
 
     statement.each_call((name, arguments) => {

@@ -1,6 +1,7 @@
 // These tests run the real main on a simulated machine.
 import random
 import server/scenarios { CommandResult, run_command }
+import ./packets { packet_program }
 import ./scribbles { scribble }
 
 const example: [u8] = embed "../examples/packet.swap"
@@ -71,7 +72,9 @@ test "bad input exits with 2" with scenarios {
 test "a program with a word out of place is checked, or refused with a position" (seed: u64)
     with scenarios {
   var rng = random.new(seed)
-  words = scribble(edit rng).words().map(word => "{word}")
+  words = each(scribble(edit rng), packet_program(edit rng, has_calls: true))
+    .words()
+    .map(word => "{word}")
   with_tool(
     () => for _ in 0..5 {
       var damaged = copy words

@@ -40,13 +40,15 @@ pub fn write_findings<E>(
     }
   }
 
+  clashes = findings.find_clashes(graph, solution)
+  if clashes.is_empty() { return 0 }
+
   reporter = Reporter { source, graph }
   advisor = Advisor(source, graph, solution)
 
   // Two chains to one match are the same mistake if they have the same culprit. So are the changes
   // of width that one wrongly sized swap causes.
   var reported = Set<(LinkId, Span?)>(), size_fixes = Set<Fix>(), count = 0
-  clashes = findings.find_clashes(graph, solution)
   for at, clash in clashes {
     invariant count >= 0 and (count == 0) == (at == 0)
     invariant if count == 0 { reported.is_empty() and size_fixes.is_empty() }

@@ -16,6 +16,7 @@ pub fn suspect_checks(graph: Graph) -> List<LinkId> {
     if role.is_swap_from_host() { swapped.push(link.to) }
   }
 
+  if checks.is_empty() { return checks }
   results = follow_copies(graph, swapped, is_forward: true)
   var on_results = List<LinkId>(), misfits = List<NodeId>()
   for check in checks {

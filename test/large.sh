@@ -101,6 +101,48 @@ for (i = 0; i < 100000; i++) print "if h.n { return h.be }"
 print "return h.n }"'
 expect_verdict 'many wrong returns to an outside caller' '100,000 contradictions'
 
+# Writes the file `in`: a record that's converted in place, its helpers and what the awk code prints.
+generate_in_place() {
+  generate 'print "record Ip { len: inplace be16, off: inplace be16, sum: inplace be32 }"
+  print "routine send(ip: Ip) -> u8 routine drop(ip: any Ip) -> u8"
+  print "routine to_host(ip: any Ip) { ip.len = ntohs(ip.len); ip.off = ntohs(ip.off); ip.sum = ntohl(ip.sum) }"
+  print "routine to_wire(ip: any Ip) { ip.len = htons(ip.len); ip.off = htons(ip.off); ip.sum = htonl(ip.sum) }"
+  '"$1"
+}
+
+generate_in_place 'for (i = 0; i < 100000; i++) {
+  print "routine f" i "(ip: Ip, last: Ip, mtu: u16) -> u8 {\n if ip.len == last.len { return 0 }"
+  print " to_host(ip)\n if ip.len < 20 { " (i % 1000 ? "to_wire(ip)" : "") " return 0 }"
+  print " if ip.off & 1 != 0 && ip.len > mtu { drop(ip); return 0 }\n ip.len = ip.len - 4"
+  print " to_wire(ip)\n send(ip)\n return 1\n}"
+}'
+expect_verdict 'a million lines that convert fields in place' '300 contradictions'
+
+generate_in_place 'for (i = 0; i < 100000; i++) print "routine g" i "(ip: Ip) { g" i + 1 "(ip) }"
+print "routine g100000(ip: Ip) { to_host(ip) } routine f(ip: any Ip) { g0(ip); g0(ip); x = ip.len + 1 }"'
+expect_verdict 'deep calls that convert a field twice' '1 contradiction'
+
+generate_in_place 'print "routine f(ip: Ip, c: u8) { ip.len = 1"
+for (i = 0; i < 200000; i++) print "if c { return }"
+print "}"'
+expect_verdict 'many returns of a field in a wrong order' '200,001 contradictions'
+
+generate_in_place 'print "routine emit(ip: Ip) { send(ip) } routine f(ip: Ip) { emit(ip) }"
+for (i = 0; i < 100000; i++) print "routine f" i "(ip: Ip) { ip.len = 1; emit(ip) }"'
+expect_verdict 'many callers that send a field in a wrong order' '100,000 contradictions'
+
+generate_in_place 'print "routine f(ip: Ip) {"
+for (i = 0; i < 100000; i++) print "if drop(ip) && drop(ip) { ip.len = ~0; x: u32 = ip.len } else"
+print "{} }"'
+expect_verdict 'many conditions that change a field' 'no contradictions'
+
+generate 'print "record Wide {"
+for (i = 0; i < 50000; i++) print "f" i ": inplace be16"
+print "} routine g(w: Wide) {"
+for (i = 0; i < 50000; i++) print "w.f" i " = ntohs(w.f" i ")"
+print "} routine f(w: Wide) { g(w); g(w) }"'
+expect_verdict 'a record with many fields that are converted in place' 'no contradictions'
+
 # Writes a routine with this line for each parameter but the first.
 many_parameters() {
   generate 'print "routine g("
