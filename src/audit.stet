@@ -25,8 +25,8 @@ spec fn inferred_order(solution: Solution, at: Int) -> Order {
   Order.all.first_where(order => solution.holds(NodeId(at), order, false)) else :host
 }
 
-// Whether a wrong order can reach arithmetic, a comparison of sizes, a change of width or a store.
-// Each of those is a match with a place, since `host_node` is one.
+// Whether a wrong order can reach arithmetic, a comparison of sizes, a change of width, a store or
+// outside code. Each of those is a match with a place, since `host_node` is one.
 pub spec fn is_misused(graph: Graph, solution: Solution, id: LinkId) -> Bool {
   world = inferred_world(graph, solution)
   is_kept(graph, world, id)
