@@ -1,7 +1,6 @@
 // Compares the command with a slow model of fields that are converted in place, on the programs of
 // packets.tests. It shares just the parser. It follows each path by itself, and runs each call
 // again for the orders that its records have.
-import arrays
 import random
 import ./helpers { analyze, edited, lines_with, report_of }
 import ./packets { packet_program, routine_count }
@@ -237,8 +236,9 @@ fn Model.call(edit self, name: Str, arguments: [Expression], state: State) -> Li
 
   cells = [firsts[0], firsts[0] + 1, firsts[1], firsts[1] + 1]
   routine = name[1..].to_int() else panic("a routine has a number")
+  given: Records = [state[cells[0]], state[cells[1]], state[cells[2]], state[cells[3]]]
   var ends = List<(State, Cell)>()
-  for records in @exits.get_or_insert((routine, arrays.map(cells, at => state[at])), Set()) {
+  for records in @exits.get_or_insert((routine, given), Set()) {
     for at in 0..4 { end[cells[at]] = records[at] }
     ends.push((end, 0))
   }
