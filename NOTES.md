@@ -1,16 +1,16 @@
 # Notes
 
 ## Open questions
-- A field that's never converted back after `ip.len = ntohl(ip.len)` gets two findings. Is the second one wrongly sized too, since its chain shows that swap? Narrowing the swap wouldn't mend it, so for now it's a missing swap.
+None.
 
 ## Rules that must always hold
-1. Arithmetic on a value in a foreign byte order is always flagged, whichever variables, branches, loops and calls brought it there.
-2. Copies, comparisons with zero and equality tests between values of the same order are never flagged. A test's sides only need the same order on each path, in its routine or in a caller that passes them both. The exceptions:
+1. Arithmetic on a value in a foreign byte order is always flagged, whichever variables, branches, loops, calls and masks brought it there. A mask is `&`, `|` or `^`. It only counts as arithmetic if an operand is a plain number that doesn't suit every order, or is worked out from plain numbers alone.
+2. Copies, `~`, comparisons with zero, and equality tests and masks between values of the same order are never flagged. The two sides only need the same order on each path, in its routine or in a caller that passes them both. The exceptions:
    - A change of width needs host order. A field that isn't `inplace`, anything else that's marked and a result for outside callers each need their one order. An `inplace` field needs its declared order when it goes to outside code.
    - A zero that has passed a call or a branch makes no comparison with zero, so `above(h.be, 0)` is flagged if `above` returns `a > b`.
    - Conditions aren't evaluated, and code after a `return` counts as able to run.
    - A value that comes back from a call may count as independent of the other side. So may a field that a call stores to.
-3. Every reported chain consists of real statements that together force the contradiction, and takes both sides of each equality test from one path that the code has. The exceptions: conditions aren't evaluated, code after a `return` counts as able to run, and a value that comes back from a call may have come by another path than the other side.
+3. Every reported chain consists of real statements that together force the contradiction, and takes both sides of each equality test or mask from one path that the code has. The exceptions: conditions aren't evaluated, code after a `return` counts as able to run, and a value that comes back from a call may have come by another path than the other side.
 4. Code that passes takes the same branches, stores the same numbers and returns the same numbers to outside callers on a little-endian machine as on a big-endian one. That's provided that unmarked fields, outside callers and routines with no body keep to the orders that were inferred or declared for them, that outside callers pass separate records, and that outside code doesn't look at the `inplace` fields that it gets as `any`.
 5. A suggested edit is accepted as input, unless it passes the limit on nesting. A suggested swap gives the value the order that it needs. It goes where the wrong order hasn't yet met a right one, so that callers and branches that were right stay right, unless it warns of a variable's other uses. It may still uncover another finding.
 6. Input that can't be understood is refused with its position. It never passes, and never crashes the command.
@@ -18,15 +18,20 @@
    - If the swap's result is kept in a variable and used twice at another width, each use gets a finding and an edit.
    - If it goes straight into another swap, as in `ntohs(htonl(n))`, the edit changes the outer one, and may uncover another finding.
    - If its operand is a number that wouldn't fit, as in `a.port = htonl(0x12345)`, there's no edit.
-   - In an equality test, it's called a missing swap if narrowing it could cut its operand short.
+   - In an equality test or a mask, it's called a missing swap if narrowing it could cut its operand short.
    - The program passes if some choice of orders for what's unmarked makes it right.
 8. The verdict doesn't depend on the order of the routines, on comments or on the kind of line break.
 9. If a record can reach outside code with an `inplace` field in a wrong order, by any path or calls, there's a finding, unless the parameter is `any`.
+10. If the operands of a mask can differ in order on some path, there's a finding.
+11. Input that would pass if every mask and `~` were arithmetic passes.
 
 ## Other rules
 - A comparison with zero is one with `0`, or with an unmarked variable that holds 0 with no call, and no branch or loop that assigns it, in between. Any zero may be stored, passed or tested for equality at the same width.
 - Any other number is in host order. One whose bytes read the same both ways, such as `0xffff`, suits every order when it's written directly in a store or an equality test. So do `~0` and `-1`, which mean all ones at the width where they're used. Other arithmetic on numbers is in host order.
 - Arithmetic is widened as in C, and doesn't wrap at its operands' width. So the edit for `x = ntohl(h.be); h.n32 = x << 16` leaves `x` 16 bits wide.
+- What these notes say of an equality test holds for a mask too, unless it counts as arithmetic. But a number needn't fit in the other operand's width, and a mask with a zero variable that's wider than the other operand is a change of width.
+- A mask or `~` can turn a zero into a number such as `0xffff`. That suits every order until its width changes, as a stored one does.
+- If a mask's result is in a wrong order, the edit goes around the mask or after it, since changing one operand would break the mask. If it has several orders there, each wrong caller gets a finding with no edit.
 - A single byte counts as being in host order.
 - If an unmarked field is used both in a foreign order and in host order, it's taken to be foreign, and the uses in host order are reported.
 - An unmarked field or parameter that goes through a wrongly sized swap from host order is in host order, unless something other than that change of width makes it foreign, as the arithmetic in `htonl(port) + 1` does.
@@ -52,6 +57,7 @@
 - A stored `0xffff` or `~0` suits every order wherever it's copied or swapped to, until its width changes. Then it's in host order. It makes no comparison with zero, and `--orders` calls it a number that suits every order.
 - A routine sees a record as it is after all the call's arguments have been evaluated. Each operand of `&&` or `||` but the first may or may not run, whichever of the others did.
 - A call stores to a field if the routine has a store to it anywhere, or passes the record to a routine that stores to it or has no body. A recursive routine only needs the declared orders when it returns to its outside caller.
+- A field that's never converted back after `ip.len = ntohl(ip.len)` gets two findings, and the second is a missing swap.
 - Each field that goes to outside code in a wrong order gets a finding, at the argument, the `return` or the brace. It's a doubled swap if the field is converted the same way twice running, or in a loop. It's wrongly sized if its last swap has both the wrong width and the wrong orders. Otherwise it's a missing swap.
 - The edit for a missing one inserts the conversion before that statement or brace, and warns of other uses if the statement needs the old order. There's no edit if the field has several orders there, if the statement has already changed it, if the call is in an `else if`, or if recursion would bring the converted value back. No edit goes at a record that's an argument.
 - The first error in the input ends the run. Nesting is limited to 256 levels, and the input to 4 GiB.
