@@ -187,6 +187,7 @@ fn Model.evaluate(edit self, expression: Expression, state: State) -> List<(Stat
       [(state, if cell_names.find(code) is some(at) { state[at] } else { Cell(code == "a.be") })]
     }
     :arithmetic(operands) => @in_host_order(operands, state)
+    :mask(_, _) | :complement(_) => panic("these programs have no masks")
     :ordering(left, right) => @in_host_order([left, right], state)
     :equality(left, right) => {
       (first, second) = (@evaluate(left, state)[0].1, @evaluate(right, state)[0].1)

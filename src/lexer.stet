@@ -1,7 +1,7 @@
 // Splits a file into tokens, one at a time. Line breaks are just blanks.
 import ./source { InputError, Span }
 
-// Operators share a kind when they ask the same of their operands' byte order.
+// Operators share a kind when they ask the same of their operands' byte order, and bind alike.
 pub table Kind | description: Str {
   identifier   | "a name"
   number       | "a number"
@@ -24,6 +24,9 @@ pub table Kind | description: Str {
   equality     | "a comparison"
   ordering     | "a comparison"
   arithmetic   | "an operator"
+  bit_and      | "`&`"
+  bit_xor      | "`^`"
+  bit_or       | "`|`"
   minus        | "`-`"
   tilde        | "`~`"
   logical      | "an operator"
@@ -86,26 +89,29 @@ table word_kind(word: [u8]) -> Kind {
 
 // Returns the kind and size of the symbol that starts with these bytes.
 table symbol(first: u8, second: u8) -> (Kind, u8)? {
-  '('        | _                                    => (:open_paren, 1)
-  ')'        | _                                    => (:close_paren, 1)
-  '{'        | _                                    => (:open_brace, 1)
-  '}'        | _                                    => (:close_brace, 1)
-  ','        | _                                    => (:comma, 1)
-  ';'        | _                                    => (:semicolon, 1)
-  ':'        | _                                    => (:colon, 1)
-  '.'        | _                                    => (:dot, 1)
-  '~'        | _                                    => (:tilde, 1)
-  '-'        | '>'                                  => (:arrow, 2)
-  '-'        | _                                    => (:minus, 1)
-  '=' or '!' | '='                                  => (:equality, 2)
-  '='        | _                                    => (:assign, 1)
-  '!'        | _                                    => (:logical_not, 1)
-  '<'        | '<'                                  => (:arithmetic, 2)
-  '>'        | '>'                                  => (:arithmetic, 2)
-  '<' or '>' | '='                                  => (:ordering, 2)
-  '<' or '>' | _                                    => (:ordering, 1)
-  '&'        | '&'                                  => (:logical, 2)
-  '|'        | '|'                                  => (:logical, 2)
-  '+' or '*' or '/' or '%' or '&' or '|' or '^' | _ => (:arithmetic, 1)
-  _          | _                                    => none
+  '('                      | _   => (:open_paren, 1)
+  ')'                      | _   => (:close_paren, 1)
+  '{'                      | _   => (:open_brace, 1)
+  '}'                      | _   => (:close_brace, 1)
+  ','                      | _   => (:comma, 1)
+  ';'                      | _   => (:semicolon, 1)
+  ':'                      | _   => (:colon, 1)
+  '.'                      | _   => (:dot, 1)
+  '~'                      | _   => (:tilde, 1)
+  '-'                      | '>' => (:arrow, 2)
+  '-'                      | _   => (:minus, 1)
+  '=' or '!'               | '=' => (:equality, 2)
+  '='                      | _   => (:assign, 1)
+  '!'                      | _   => (:logical_not, 1)
+  '<'                      | '<' => (:arithmetic, 2)
+  '>'                      | '>' => (:arithmetic, 2)
+  '<' or '>'               | '=' => (:ordering, 2)
+  '<' or '>'               | _   => (:ordering, 1)
+  '&'                      | '&' => (:logical, 2)
+  '|'                      | '|' => (:logical, 2)
+  '&'                      | _   => (:bit_and, 1)
+  '^'                      | _   => (:bit_xor, 1)
+  '|'                      | _   => (:bit_or, 1)
+  '+' or '*' or '/' or '%' | _   => (:arithmetic, 1)
+  _                        | _   => none
 }

@@ -17,7 +17,7 @@ test kinds {
   "a # é\n/ b // c" => [:identifier, :arithmetic, :identifier]
   "->-===!=!"       => [:arrow, :minus, :equality, :assign, :equality, :logical_not]
   "<<<=>>>"         => [:arithmetic, :ordering, :arithmetic, :ordering]
-  "&&&|||"          => [:logical, :arithmetic, :logical, :arithmetic]
+  "&&&|||^"         => [:logical, :bit_and, :logical, :bit_or, :bit_xor]
 }
 
 test "a stray character is refused" {

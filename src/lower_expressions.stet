@@ -45,6 +45,12 @@ fn Lowering.value(edit self, expression: Expression) -> Value {
     :load(access) => @read(@field(access), span)
     :call(name, arguments) => @call(name, arguments, span) else fail @error(name, "has no result")
     :arithmetic(operands) => @arithmetic(operands, span)
+    :mask(first, rest) => {
+      var value = @value(first)
+      for masking in rest { value = @mask(value, @value(masking.operand), masking.span) }
+      value
+    }
+    :complement(operand) => @arithmetic([copy operand], span)
     :equality(left, right) => {
       @equality(@value(left), @value(right))
       truth_value(span)
@@ -102,12 +108,26 @@ fn Lowering.arithmetic(edit self, operands: [Expression], span: Span) -> Value {
   for operand in operands {
     value = @value(operand)
     @link(value, host_node, span, :arithmetic)
-    total.sizer = sizer_of_arithmetic(total, value)
-    total.cut = deeper_cut(total.cut, value.cut)
-    total.width = wider(total.width, value.width)
+    total = computed(total, value, span)
   }
 
   total
+}
+
+// What arithmetic makes of two values.
+fn computed(left: Value, right: Value, span: Span) -> Value {
+  Value {
+    node: host_node,
+    span,
+    width: wider(left.width, right.width),
+    sizer: sizer_of_arithmetic(left, right),
+    cut: deeper_cut(left.cut, right.cut),
+  }
+}
+
+fn Lowering.mask(edit self, left: Value, right: Value, span: Span) -> Value {
+  for operand in [left, right] { @link(operand, host_node, span, :arithmetic) }
+  computed(left, right, span)
 }
 
 fn Lowering.equality(edit self, left: Value, right: Value) {

@@ -2,7 +2,8 @@
 import ./lexer { Kind, Lexer, Token }
 import ./source { InputError, Source, Span }
 import ./syntax {
-  Access, Action, Arm, Declaration, Expression, Modifier, Program, Record, Routine, Statement,
+  Access, Action, Arm, Declaration, Expression, Masking, Modifier, Program, Record, Routine,
+  Statement,
 }
 
 // The parser and the passes after it recurse, so this keeps them within the stack.
@@ -158,15 +159,38 @@ fn Parser.expression(edit self) -> Expression {
 
 fn Parser.comparison(edit self) -> Expression {
   start = @token.span
-  left = @arithmetic()
+  left = @mask()
   kind = @token.kind
   if kind is not :equality | :ordering { return left }
   _ = @advance()
-  right = @arithmetic()
+  right = @mask()
   Expression {
     span: start.through(@previous),
     form: if kind == :equality { :equality(left, right) } else { :ordering(left, right) },
   }
+}
+
+// Masks bind as they do in C, so that an edit can go around a part of a run.
+table tightness(operator: Kind) -> Int? {
+  :bit_or  => 1
+  :bit_xor => 2
+  :bit_and => 3
+  else     => none
+}
+
+// Reads the masks that bind more tightly than `outer`.
+fn Parser.mask(edit self, outer: Int = 0) -> Expression {
+  start = @token.span
+  first = @arithmetic()
+  var rest = List<Masking>()
+  while tightness(@token.kind) is some(own) and own > outer {
+    _ = @advance()
+    operand = @mask(own)
+    rest.push(Masking { operand, span: start.through(@previous) })
+  }
+
+  if rest.is_empty() { return first }
+  Expression { span: start.through(@previous), form: :mask(first, rest) }
 }
 
 fn Parser.arithmetic(edit self) -> Expression {
@@ -198,8 +222,8 @@ fn Parser.operand_form(edit self) -> syntax.Form {
   operator = @token.kind
   if @eat(:minus) or @eat(:tilde) {
     operand = @operand()
-    is_all_ones = (operator, operand.form) is (:minus, :number(1)) | (:tilde, :number(0))
-    return if is_all_ones { :all_ones } else { :arithmetic([operand]) }
+    if (operator, operand.form) is (:minus, :number(1)) | (:tilde, :number(0)) { return :all_ones }
+    return if operator == :tilde { :complement(operand) } else { :arithmetic([operand]) }
   }
 
   if @eat(:logical_not) { return :logic([@operand()]) }

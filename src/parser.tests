@@ -18,6 +18,8 @@ fn outline(input: Source, expression: Expression) -> Text {
     :variable | :load(_) => input.quote(expression.span)
     :call(name, operands) => outline_of(input, input.at(name), operands)
     :arithmetic(operands) => outline_of(input, "sum", operands)
+    :mask(first, rest) => outline_of(input, "mask", [copy first] + rest.map(it => it.operand))
+    :complement(operand) => "not({outline(input, operand)})"
     :logic(operands) => outline_of(input, "logic", operands)
     :equality(left, right) => "equal({outline(input, left)} {outline(input, right)})"
     :ordering(left, right) => "less({outline(input, left)} {outline(input, right)})"
@@ -37,8 +39,11 @@ fn parsed(expression: Str) -> Text {
 
 test parsed {
   "a + h.b * 0x1F - -c"         => "sum(a h.b 31 sum(c))"
-  "a & 1 == b && !c || (d < 2)" => "logic(equal(sum(a 1) b) logic(c) less(d 2))"
-  "g(~0, -1, -0, ~1, a -1)"     => "g(ones ones sum(0) sum(1) sum(a 1))"
+  "a & 1 == b && !c || (d < 2)" => "logic(equal(mask(a 1) b) logic(c) less(d 2))"
+  "g(~0, -1, -0, ~1, a -1)"     => "g(ones ones sum(0) not(1) sum(a 1))"
+  "a & b | c & ~d ^ e"          => "mask(a b mask(c not(d) e))"
+  "a | b ^ c & d << 1 | e"      => "mask(a mask(b mask(c sum(d 1))) e)"
+  "a + 1 & b & (c | d)"         => "mask(sum(a 1) b mask(c d))"
   "g(a, (b), k(),)"             => "g(a b k())"
   "0xffffffffffffffff"          => "18446744073709551615"
 }
@@ -85,6 +90,7 @@ test "a number has to fit in 64 bits" {
 test "deep nesting is refused, and long runs aren't" {
   deep = each("x = {"(".repeat(300)}", "x = {"-".repeat(300)}", "if x \{".repeat(300))
   expect error_in("routine f() \{ {deep}").ends_with("nested more than 256 deep")
-  long = each("x = 1{" + 1".repeat(300)}", "{"if x \{} else ".repeat(300)}\{}")
+  long =
+    each("x = 1{each(" + 1", " | 1 ^ 1 & 1").repeat(300)}", "{"if x \{} else ".repeat(300)}\{}")
   expect error_in("routine f() \{ {long} }") == "none"
 }

@@ -47,8 +47,11 @@ pub data Access { variable: Span, field: Span }
 
 pub data Expression { span: Span, form: Form }
 
-// Byte order doesn't depend on which operator is used or how tightly it binds, so a run of
-// arithmetic or of logic is just the list of its operands.
+// An operand that `&`, `|` or `^` combines with all that's before it. `span` covers them both.
+pub data Masking { operand: Expression, span: Span }
+
+// Byte order doesn't depend on which operator of a kind is used, so a run of arithmetic, of masks
+// or of logic is just the list of its operands.
 pub type Form =
   | number(u64)
   | all_ones  // This is `~0` or `-1`, at whatever width it's used.
@@ -56,6 +59,8 @@ pub type Form =
   | load(Access)
   | call(name: Span, arguments: List<Expression>)
   | arithmetic(List<Expression>)
+  | mask(Expression, List<Masking>)
+  | complement(Expression)
   | equality(Expression, Expression)
   | ordering(Expression, Expression)
   | logic(List<Expression>)
@@ -97,6 +102,11 @@ pub fn Expression.each_call(self, visit: fn(Span, [Expression])) {
     :call(_, operands) | :arithmetic(operands) | :logic(operands) => for operand in operands {
       operand.each_call(visit)
     }
+    :mask(first, rest) => {
+      first.each_call(visit)
+      for masking in rest { masking.operand.each_call(visit) }
+    }
+    :complement(operand) => operand.each_call(visit)
     :equality(left, right) | :ordering(left, right) => {
       left.each_call(visit)
       right.each_call(visit)
