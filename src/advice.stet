@@ -152,12 +152,13 @@ fn Advisor.choose(self, evidence: Evidence) -> Advice {
     return if evidence.is_one_of_many { advice } else { @warn_of_twin(advice) }
   }
 
-  // In an equality test, change the side that has several orders, or else a foreign one. If both
-  // have several, the routines on the way may be right for other callers, so stay out of those.
-  is_mixed = site.role == :equality and not @holds_one(link.from) and not @holds_one(link.to)
+  // In an equality test or a mask, change the side that has several orders, or else a foreign one.
+  // If both have several, the routines on the way may be right for other callers, so stay out of
+  // those.
+  is_mixed = site.role.has_two_sides() and not @holds_one(link.from) and not @holds_one(link.to)
   left_size = if is_mixed { @count_unshared(left_flows, evidence.right) } else { left.size }
   right_size = if is_mixed { @count_unshared(right_flows, evidence.left) } else { right.size }
-  is_right_at_fault = site.role == :equality
+  is_right_at_fault = site.role.has_two_sides()
     and if is_mixed {
       left_size == 0
     } else {

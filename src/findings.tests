@@ -10,7 +10,14 @@ test "every operator is flagged on every foreign order, on either side" {
   foreign = each("h.be", "h.le", "bswap16(h.n)")
   expression = each("{foreign} {operator} h.n", "1 {operator} {foreign}")
   [complaint] = complaints_in("x = {expression}") else panic("expected one finding")
-  expect complaint.starts_with("`{foreign}` is") and complaint.ends_with("needs it in host order")
+  is_mask = operator is "&" | "|" | "^" and expression.ends_with(" h.n")
+  ending = if is_mask {
+    "combined with `h.n`, which is in host order"
+  } else {
+    "needs it in host order"
+  }
+
+  expect complaint.starts_with("`{foreign}` is") and complaint.ends_with(ending)
 }
 
 test "each use of a foreign value is flagged" {

@@ -35,6 +35,8 @@ pub type Node {
   pub readonly has_many_sources: Bool = false,
   // It's the unmarked place that a routine's results are stored in for its outside callers.
   pub readonly is_outside_result: Bool = false,
+  // Zero would flow to it, but for having no links.
+  pub readonly is_given_zero: Bool = false,
   last_out: LinkId? = none,
   last_in: LinkId? = none,
 }
@@ -63,7 +65,8 @@ pub type Role =
   | assignment
   | swap(Swap)
   | resize(to: Width)
-  | join(Arms)  // This is where the paths of an `if` or a `while` meet.
+  | join(Arms)                 // This is where the paths of an `if` or a `while` meet.
+  | masked(has_partner: Bool)  // This leads to a mask's result. A partner is matched with it.
   | returned
   | argument(CallId)
   | outside_argument(CallId)  // This comes from a caller that isn't in the input.
@@ -73,9 +76,13 @@ pub type Role =
   | arithmetic
   | ordering
   | equality
+  | mask(Mask)
   | store
   | handover(Handover)
   | resize_check
+
+// What `&`, `|` or `^` makes of the two operands that it matches.
+pub data Mask { result: NodeId, span: Span }
 
 // An `inplace` field of `record` goes to outside code, as an argument or at the end of a routine.
 // The site's `from` is that argument, `return` or brace, and its `to` is the routine's name.
@@ -83,6 +90,9 @@ pub type Role =
 pub data Handover { record: Span, value: NodeId, is_return: Bool, can_insert: Bool }
 
 pub fn Role.is_swap_from_host(self) -> Bool { self is :swap(swap) and swap.input == :host }
+
+// Whether it's a match that any order will do for, if both sides have it.
+pub fn Role.has_two_sides(self) -> Bool { self is :equality | :mask(_) }
 
 // The steps behind a link that isn't in the code.
 pub fn Role.body(self) -> BodyId? {
@@ -103,12 +113,12 @@ pub data Summary { entry: LinkId, body: BodyId, exit: Step }
 
 fn link_kind(role: Role) -> LinkKind {
   match role {
-    :assignment | :swap(_) | :resize(_) | :join(_) | :returned => :flow
+    :assignment | :swap(_) | :resize(_) | :join(_) | :masked(_) | :returned => :flow
     :argument(_) | :outside_argument(_) => :enter
     :result(_) => :leave
     :summary(summary) => if summary.exit.is_forward { :flow } else { :must_match }
-    :arithmetic | :ordering | :equality | :store | :handover(_) | :resize_check | :path(_) =>
-      :must_match
+    :arithmetic | :ordering | :store | :handover(_) | :resize_check => :must_match
+    :equality | :mask(_) | :path(_) => :must_match
   }
 }
 
@@ -147,6 +157,7 @@ pub type Graph {
   pub readonly calls: List<Call> = [],
   pub readonly places: Map<NodeId, Place> = Map(),
   pub readonly uneven_swaps: Map<NodeId, UnevenSwap> = Map(),  // The key is the swap's result.
+  pub readonly masks: List<LinkId> = [],                       // These are their matches.
   pub readonly bodies: List<List<Step>> = [],
   pub width_uses: Map<Span, WidthUse> = Map(),  // The key is the swap's code.
   // Swaps that are narrower than their operands, each with a value that's later put in a variable
@@ -230,6 +241,7 @@ pub fn Graph.add_swap(edit self, from: NodeId, operand: Operand, site: Site) -> 
 // Leaves out a link that would say nothing.
 fn Graph.add_link(edit self, from: NodeId, to: NodeId, swap: Order, site: Site) -> LinkId? {
   kind = link_kind(site.role)
+  if from == zero_node and kind != :must_match { @nodes[to].is_given_zero = true }
   if from == zero_node or to == zero_node { return none }
   if kind == :must_match and from == to and swap == :host { return none }
 
@@ -240,6 +252,7 @@ fn Graph.add_link(edit self, from: NodeId, to: NodeId, swap: Order, site: Site) 
   previous_in = replace(edit @nodes[to].last_in, id)
   @links.push(Link { kind, from, to, swap, previous_out, previous_in })
   @sites.push(site)
+  if site.role is :mask(_) { @masks.push(id) }
   id
 }
 
@@ -402,8 +415,8 @@ pub fn Graph.outside_return_of(self, node: NodeId) -> LinkId? {
   @find_step(node, (step, _) => step.is_forward and @is_outside_return(step.link))?.link
 }
 
-// Returns the other side of an equality test that the node is in.
+// Returns the other side of an equality test or a mask that the node is in.
 pub fn Graph.compared_with(self, node: NodeId) -> NodeId? {
-  step = try @find_step(node, (_, role) => role == :equality)
+  step = try @find_step(node, (_, role) => role.has_two_sides())
   @links[step.link].end(step.is_forward)
 }

@@ -5,14 +5,15 @@ part lower_calls
 part lower_declarations
 part lower_expressions
 part lower_fields
+part lower_masks
 part lower_numbers
 part lower_outside
 part lower_widths
 
 import graph as graphs
 import ./graph {
-  Arms, Call, CallId, Graph, Handover, Label, LabelKind, LinkId, NodeId, Operand, Place, Point,
-  Role, Site, host_node, zero_node,
+  Arms, Call, CallId, Graph, Handover, Label, LabelKind, LinkId, Mask, NodeId, Operand, Place,
+  Point, Role, Site, host_node, zero_node,
 }
 import ./order { Order, Swap, Width }
 import ./source { InputError, Source, Span }
@@ -70,6 +71,7 @@ pub fn lower(source: Source, program: Program) -> Graph {
     }
   }
 
+  lowering.finish_masks()
   lowering.shadow_numbers()
   lowering.find_fixed_fields(program.records)
   take lowering.graph

@@ -93,9 +93,9 @@ const skipped = Arms { first: 0, last: 0 }
 const taken = Arms { first: 1, last: 1 }
 
 // Lowers the right side of `&&` or `||`, which may or may not run.
-fn Lowering.optional_operand(edit self, operand: Expression) {
+fn Lowering.optional_operand(edit self, operand: Expression) -> Value {
   before = @bindings_changed_in(operand)
-  _ = @value(operand)
+  value = @value(operand)
   (point, statement) = (@graph.now(), replace(edit @statement, @lead))
   for Binding { position, node } in before {
     joined = @graph.add_join(point)
@@ -105,6 +105,7 @@ fn Lowering.optional_operand(edit self, operand: Expression) {
   }
 
   @statement = statement
+  value
 }
 
 // A condition is only compared with zero.

@@ -8,6 +8,7 @@ data Value {
   width: Width?,
   literal: u64? = none,
   is_all_ones: Bool = false,
+  is_plain: Bool = false,  // It's a plain number, or is worked out from those alone.
   sizer: Sizer? = none,
   cut: Cut? = none,
 }
@@ -35,9 +36,10 @@ fn Lowering.value(edit self, expression: Expression) -> Value {
         span,
         width: none,
         literal: number,
+        is_plain: true,
       }
     }
-    :all_ones => Value { node: host_node, span, width: none, is_all_ones: true }
+    :all_ones => Value { node: host_node, span, width: none, is_all_ones: true, is_plain: true }
     :variable => {
       name = spelling(@text, span)
       Value { ..@read(@variable(span), span), sizer: @sizers.get(name), cut: @cuts.get(name) }
@@ -51,24 +53,31 @@ fn Lowering.value(edit self, expression: Expression) -> Value {
       value
     }
     :complement(operand) => @arithmetic([copy operand], span)
-    :equality(left, right) => {
-      @equality(@value(left), @value(right))
-      truth_value(span)
-    }
-    :ordering(left, right) => {
-      @ordering(@value(left), @value(right), span)
-      truth_value(span)
+    :equality(left, right) | :ordering(left, right) => {
+      (first, second) = (@value(left), @value(right))
+      if expression.form is :equality(_, _) {
+        @equality(first, second)
+      } else {
+        @ordering(first, second, span)
+      }
+
+      truth_value(span, first.is_plain and second.is_plain)
     }
     :logic(operands) => {
       // Each operand is only compared with zero.
-      _ = @value(operands[0])
-      for operand in operands[1..] { @optional_operand(operand) }
-      truth_value(span)
+      var is_plain = @value(operands[0]).is_plain
+      for operand in operands[1..] {
+        if not @optional_operand(operand).is_plain { is_plain = false }
+      }
+
+      truth_value(span, is_plain)
     }
   }
 }
 
-fn truth_value(span: Span) -> Value { Value { node: host_node, span, width: 8 } }
+fn truth_value(span: Span, is_plain: Bool) -> Value {
+  Value { node: host_node, span, width: 8, is_plain }
+}
 
 fn Lowering.read(self, slot: Slot, span: Span) -> Value {
   match slot {
@@ -104,7 +113,7 @@ fn Lowering.swap(edit self, swap: Swap, argument: Expression, span: Span) -> Val
 }
 
 fn Lowering.arithmetic(edit self, operands: [Expression], span: Span) -> Value {
-  var total = Value { node: host_node, span, width: none }
+  var total = Value { node: host_node, span, width: none, is_plain: true }
   for operand in operands {
     value = @value(operand)
     @link(value, host_node, span, :arithmetic)
@@ -120,27 +129,28 @@ fn computed(left: Value, right: Value, span: Span) -> Value {
     node: host_node,
     span,
     width: wider(left.width, right.width),
+    is_plain: left.is_plain and right.is_plain,
     sizer: sizer_of_arithmetic(left, right),
     cut: deeper_cut(left.cut, right.cut),
   }
 }
 
-fn Lowering.mask(edit self, left: Value, right: Value, span: Span) -> Value {
-  for operand in [left, right] { @link(operand, host_node, span, :arithmetic) }
-  computed(left, right, span)
-}
-
 fn Lowering.equality(edit self, left: Value, right: Value) {
   if left.node == zero_node or right.node == zero_node { return }
   width = wider(left.width, right.width) else return
+  (first, second) = @fit_sides(left, right, width)
+  if first.suits_every_order() or second.suits_every_order() { return }
+  @link(first, second.node, second.span, :equality)
+}
+
+// Gives the two sides of an equality test or a mask the width of the wider one.
+fn Lowering.fit_sides(edit self, left: Value, right: Value, width: Width) -> (Value, Value) {
   for (side, other) in [(left, right), (right, left)] {
     if other.literal is not none { @note_room_for(side.sizer, other) }
     @note_destination(side, other.width)
   }
 
-  (first, second) = (@fit(left, width), @fit(right, width))
-  if first.suits_every_order() or second.suits_every_order() { return }
-  @link(first, second.node, second.span, :equality)
+  (@fit(left, width), @fit(right, width))
 }
 
 // Numbers are unsigned, so even `<` with zero only asks whether the other side is zero.

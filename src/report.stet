@@ -133,6 +133,7 @@ fn Reporter.headline(self, evidence: Evidence) -> Text {
     :ordering => "comparing sizes needs it {needed}"
     :resize_check => "changing its width to {site.width} bits needs it {needed}"
     :equality => "it's compared with `{@source.quote(site.to)}`, which is {needed}"
+    :mask(_) => "it's combined with `{@source.quote(site.to)}`, which is {needed}"
     :store => "`{@source.quote(site.to)}` needs it {needed}"
     :handover(handover) => "{if handover.is_return { "the caller of " } else { "" }}`{@source.at(site.to)}` needs it {needed}"
     else => panic("only a match can fail")

@@ -39,7 +39,7 @@ pub type Search {
 pub fn summarize_calls(edit graph: Graph) -> Search {
   var search = Search { last_route: SideTable.filled(graph.nodes, none) }
   for at in 0..graph.links.size {
-    if graph.sites[LinkId(at)].role == :equality {
+    if graph.sites[LinkId(at)].role.has_two_sides() {
       _ = search.splitter.split(edit graph, LinkId(at))
     }
   }

@@ -1,0 +1,85 @@
+// Masks: `&`, `|` and `^`. They work on each byte by itself, so their operands only have to agree.
+//
+// The result gets its order from the left operand. But zero has no order to give, so where the left
+// one may be zero, the right one flows to the result as well.
+part of lower
+
+fn Lowering.mask(edit self, left: Value, right: Value, span: Span) -> Value {
+  result = computed(left, right, span)
+
+  // A single byte is in host order anyway.
+  if result.width is not some(width) or width == 8 or left.is_plain or right.is_plain {
+    for operand in [left, right] { @link(operand, host_node, span, :arithmetic) }
+    return result
+  }
+
+  (first, second) = @fit_sides(left, right, width)
+  if first.node == zero_node {
+    return @keep_order(second, result, :masked(has_partner: false))
+  }
+
+  has_partner = second.node != zero_node and second.node != first.node
+  has_many_sources = @graph.nodes[second.node].has_many_sources
+  masked = @keep_order(first, result, :masked(has_partner), has_many_sources)
+  @link(first, second.node, second.span, :mask(Mask { result: masked.node, span }))
+  masked
+}
+
+// Gives a result the order of this operand.
+fn Lowering.keep_order(
+  edit self,
+  operand: Value,
+  result: Value,
+  role: Role,
+  has_many_sources: Bool = false,
+) -> Value {
+  if operand.node == host_node { return result }
+  node = @graph.add_value(has_many_sources)
+  @link(operand, node, result.span, role)
+  Value { ..result, node }
+}
+
+// Only the whole graph shows which operands may be zero.
+fn Lowering.finish_masks(edit self) {
+  if @graph.masks.is_empty() { return }
+  may_lack_order = find_orderless(@graph)
+  for id in copy @graph.masks {
+    (link, site) = (copy @graph.links[id], copy @graph.sites[id])
+    :mask(mask) = site.role else panic("only masks are listed")
+    if not may_lack_order[Int(link.from)] { continue }
+    flow = Site { ..site, role: :masked(has_partner: true), from: site.to, to: mask.span }
+    @graph.connect(link.to, mask.result, flow)
+  }
+}
+
+// Says of each node whether it can be zero or a number that suits every order, in any call.
+fn find_orderless(graph: Graph) -> List<Bool> {
+  has_order = spread(graph, graph.nodes.map(node => node.kind != :value), needs_both: false)
+  starts =
+    List.filled_by(graph.nodes.size, at => graph.nodes[at].is_given_zero or not has_order[at])
+  spread(graph, starts, needs_both: true)
+}
+
+// Marks all that the marked nodes flow to. A mask's result needs one marked operand, or both.
+fn spread(graph: Graph, take is_marked: List<Bool>, needs_both: Bool) -> List<Bool> {
+  var pending = List<NodeId>()
+  for id: NodeId, _ in graph.nodes {
+    if is_marked[Int(id)] { pending.push(id) }
+  }
+
+  while pending.pop() is some(node) {
+    graph.each_step(node, step => {
+      link = graph.links[step.link]
+      end = link.end(step.is_forward)
+      next = match graph.sites[step.link].role {
+        :mask(mask) if is_marked[Int(end)] or not needs_both => mask.result
+        :masked(true) => return
+        else => if step.is_forward and link.kind != :must_match { end } else { return }
+      }
+
+      if not replace(edit is_marked[Int(next)], true) { pending.push(next) }
+    })
+  }
+
+  is_marked
+}

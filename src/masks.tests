@@ -1,0 +1,104 @@
+// Masks and `~` on values in any order.
+import ./helpers { complaints, in_routine, orders_in, report_of, with_packets }
+
+fn complaints_in(statements: Str) -> List<Text> { complaints(in_routine(statements)) }
+
+fn order_of_r(statements: Str) -> Text {
+  orders_in(in_routine(statements))
+    .lines()
+    .filter_map(line => line.cut_text(": r is ").1)
+    .join("; ")
+}
+
+test "operands of one order are accepted, and the result has it" {
+  (field, swap, order) = each(
+    ("h.be", "htons", "big-endian"),
+    ("h.le", "htole16", "little-endian"),
+    ("bswap16(h.n)", "bswap16", "byte-reversed"),
+  )
+
+  statements = "r = {field} {each("&", "|", "^")} {swap}(5) {each("", "| {field} & {swap}(h.n)")}"
+  expect complaints_in(statements) == []
+  expect order_of_r(statements) == order
+  expect complaints_in("{statements}; y = r + 1")
+    == ["`r` is {order}, but arithmetic needs it in host order"]
+}
+
+test "an unmarked field gets its order from the other operand, or from the result's use" {
+  statements = each("x = h.u & h.be", "x = h.be ^ h.u", "h.be = h.u | h.v", "h.be = h.v | h.u")
+  expect orders_in(in_routine(statements)).contains("H.u is big-endian (inferred)")
+}
+
+test "an operand that may be zero leaves the order to the other one" {
+  start = each(
+    "z: u16",
+    "z: u16; if h.n \{ z = 0 }",
+    "z = same(0)",
+    "z = same(0) & same(0)",
+    "z = forever()",
+    "p.len = 0xffff; z = p.len",
+  )
+
+  mask = each("z | p.be", "p.be | z", "z ^ z ^ p.be", "either(z, p.be)", "either(p.be, z)")
+  text = with_packets("{start.replace("h.", "p.")}; x = {mask}; y = x + 1") + """
+    routine same(a: u16) -> u16 \{ return a }
+    routine forever() -> u16 \{ return forever() }
+    routine either(a: u16, b: u16) -> u16 \{ return a | b }
+    routine g() \{ x = same(0) | either(0, forever()) }
+    """
+  expect complaints(text) == ["`x` is big-endian, but arithmetic needs it in host order"]
+}
+
+test "flags that are gathered from zero have the order of each" {
+  gather = "m: u16; if h.n \{ m = m | htons(1) } while h.n \{ m = m | FLAG }"
+  expect complaints_in("{gather.replace("FLAG", "h.be")} h.be2 = m") == []
+  expect complaints_in("m: u16; while h.n \{ m = m | h.be } h.le = m").size == 1
+  expect complaints_in(gather.replace("FLAG", "h.le"))
+    == ["`m` is big-endian, but it's combined with `h.le`, which is little-endian"]
+}
+
+test "operands that disagree leave the left one's order, or both if that may be zero" {
+  expect order_of_r("r = h.be & h.le") == "big-endian"
+  expect order_of_r("r = h.n & h.le") == "in host order"
+  expect order_of_r("x: u16; if h.n \{ x = h.be } r = x & h.le") == "big-endian or little-endian"
+  expect order_of_r("x: u16; if h.n \{ x = h.be } r = (x | h.be) & h.le") == "big-endian"
+}
+
+test complaints_in {
+  "x = h.be & h.n + 1"                 => ["`h.be` is big-endian, but it's combined with `h.n + 1`, which is in host order"]
+  "x = h.be & h.byte"                  => ["`h.be` is big-endian, but it's combined with `h.byte`, which is in host order"]
+  "x = (h.be) & (h.be2) | h.le"        => ["`(h.be) & (h.be2)` is big-endian, but it's combined with `h.le`, which is little-endian"]
+  "x = h.be | h.be2 & 1 << 14"         => ["`h.be` is big-endian, but it's combined with `h.be2 & 1 << 14`, which is in host order", "`h.be2` is big-endian, but arithmetic needs it in host order"]
+  "x = h.be & h.wide"                  => ["`h.be` is big-endian, but changing its width to 32 bits needs it in host order"]
+  "z: u32; x = h.be | z"               => ["`h.be` is big-endian, but changing its width to 32 bits needs it in host order"]
+  "h.wide = h.be & h.be2"              => ["`h.be & h.be2` is big-endian, but changing its width to 32 bits needs it in host order"]
+  "x = h.n & 0x12345 | h.n32 ^ h.byte" => []
+}
+
+test "a plain number, or what's worked out from some, makes a mask arithmetic" {
+  number = each(
+    "0x4000",
+    "0x1ffff",
+    "~1",
+    "~0xffff",
+    "~~0",
+    "1 << 14",
+    "(0 | 0)",
+    "!0",
+    "(1 < 2)",
+    "(!0 | 1 == 1)",
+  )
+  code = each("x = h.be OP ({number})", "x = h.be; y = ({number}) OP x", "h.be = h.n OP ({number})")
+  operator = each("&", "|", "^")
+  report = report_of(in_routine(code.replace("OP", "*")))
+  expect report != ""
+  expect report_of(in_routine(code.replace("OP", operator))) == report.replace("*", operator)
+}
+
+test "operands may change order together, but not by separate branches" {
+  use = each("r = x & y", "r = (x | y) == y", "r = has(x, y)")
+  helper = "} routine has(a: u16, b: u16) -> u8 \{ return (a & b) == b"
+  expect complaints_in("x = h.n; y = h.n; if h.n \{ x = h.be; y = h.be } {use} {helper}") == []
+  apart = "x = h.n; y = h.n; if h.n \{ x = h.be } if h.n \{ y = h.be } {use} {helper}"
+  expect complaints_in(apart).any(complaint => complaint.contains("combined with"))
+}
