@@ -21,7 +21,7 @@ test "every operator is flagged on every foreign order, on either side" {
 }
 
 test "each use of a foreign value is flagged" {
-  expect complaints_in("x = h.be; a = x + 0; b = -x; c = ~x; d = x * x").size == 5
+  expect complaints_in("x = h.be; a = x + 0; b = -x; c = ~x + 1; d = x * x").size == 5
 }
 
 test "copies, comparisons with zero and equality in the same order are accepted" {

@@ -67,6 +67,7 @@ pub type Role =
   | resize(to: Width)
   | join(Arms)                 // This is where the paths of an `if` or a `while` meet.
   | masked(has_partner: Bool)  // This leads to a mask's result. A partner is matched with it.
+  | complement
   | returned
   | argument(CallId)
   | outside_argument(CallId)  // This comes from a caller that isn't in the input.
@@ -113,7 +114,7 @@ pub data Summary { entry: LinkId, body: BodyId, exit: Step }
 
 fn link_kind(role: Role) -> LinkKind {
   match role {
-    :assignment | :swap(_) | :resize(_) | :join(_) | :masked(_) | :returned => :flow
+    :assignment | :swap(_) | :resize(_) | :join(_) | :masked(_) | :complement | :returned => :flow
     :argument(_) | :outside_argument(_) => :enter
     :result(_) => :leave
     :summary(summary) => if summary.exit.is_forward { :flow } else { :must_match }
@@ -169,7 +170,8 @@ pub type Graph {
   pub fixed_fields: Map<NodeId, Span> = Map(),
   // Where fields come back from the routines that both outside code and the input call.
   pub shared_exits: List<NodeId> = [],
-  // The values that may be a number such as 0xffff, from a store to an `inplace` field.
+  // The values that may be a number such as 0xffff, from a store to an `inplace` field or from a
+  // zero.
   pub number_holders: Set<NodeId> = Set(),
   // What the search for summaries found, for the audit to check: the parameters of its own routine
   // that flow to each node, and those that each parameter meets at a match.

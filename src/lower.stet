@@ -52,7 +52,9 @@ type Lowering {
   statement_start: Point = Point(0),
   returns: List<Return> = [],
   outgoing: List<Outgoing> = [],
-  numbers: List<(NodeId, Site)> = [],  // These are the stores of a number that suits every order.
+  // Where a number that suits every order is stored or made, and where one would be made of zero.
+  numbers: List<(NodeId, Site)> = [],
+  flips: List<(NodeId, Site)> = [],
   // These are for the variables that get a width from a swap.
   sizers: Map<Str, Sizer> = Map(),
   cuts: Map<Str, Cut> = Map(),
@@ -71,8 +73,8 @@ pub fn lower(source: Source, program: Program) -> Graph {
     }
   }
 
-  lowering.finish_masks()
-  lowering.shadow_numbers()
+  ordered = lowering.finish_masks()
+  lowering.shadow_numbers(ordered)
   lowering.find_fixed_fields(program.records)
   take lowering.graph
 }

@@ -52,7 +52,7 @@ fn Lowering.value(edit self, expression: Expression) -> Value {
       for masking in rest { value = @mask(value, @value(masking.operand), masking.span) }
       value
     }
-    :complement(operand) => @arithmetic([copy operand], span)
+    :complement(operand) => @complement(@value(operand), span)
     :equality(left, right) | :ordering(left, right) => {
       (first, second) = (@value(left), @value(right))
       if expression.form is :equality(_, _) {

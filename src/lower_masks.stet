@@ -1,19 +1,27 @@
-// Masks: `&`, `|` and `^`. They work on each byte by itself, so their operands only have to agree.
+// `~` and the masks `&`, `|` and `^`. They work on each byte by itself, so any order will do for
+// them, if a mask's operands agree.
 //
-// The result gets its order from the left operand. But zero has no order to give, so where the left
-// one may be zero, the right one flows to the result as well.
+// A mask's result gets its order from the left operand. But zero has no order to give, so where the
+// left one may be zero, the right one flows to the result as well.
 part of lower
 
 fn Lowering.mask(edit self, left: Value, right: Value, span: Span) -> Value {
   result = computed(left, right, span)
-
-  // A single byte is in host order anyway.
-  if result.width is not some(width) or width == 8 or left.is_plain or right.is_plain {
+  if result.width is not some(width)
+      or result.is_only_host()
+      or left.is_host_number(width)
+      or right.is_host_number(width) {
     for operand in [left, right] { @link(operand, host_node, span, :arithmetic) }
     return result
   }
 
   (first, second) = @fit_sides(left, right, width)
+  for (number, other) in [(first, second), (second, first)] {
+    if number.is_plain and number.node != zero_node {
+      return @flip(other, result, :masked(has_partner: false))
+    }
+  }
+
   if first.node == zero_node {
     return @keep_order(second, result, :masked(has_partner: false))
   }
@@ -23,6 +31,30 @@ fn Lowering.mask(edit self, left: Value, right: Value, span: Span) -> Value {
   masked = @keep_order(first, result, :masked(has_partner), has_many_sources)
   @link(first, second.node, second.span, :mask(Mask { result: masked.node, span }))
   masked
+}
+
+fn Lowering.complement(edit self, operand: Value, span: Span) -> Value {
+  result = computed(operand, Value { node: host_node, span, width: none, is_plain: true }, span)
+  if result.is_only_host() { result } else { @flip(operand, result, :complement) }
+}
+
+// A single byte, and what's worked out from plain numbers alone, can have no other order.
+fn Value.is_only_host(self) -> Bool { @is_plain or @width == 8 }
+
+// Whether it's plain, and doesn't suit every order at this width.
+fn Value.is_host_number(self, width: Width) -> Bool {
+  does_fit = @literal is not some(number) or number.bit_width() <= width
+  @is_plain and not (does_fit and Value { ..self, width }.suits_every_order())
+}
+
+// Keeps the operand's order, but may turn zero into a number such as 0xffff.
+fn Lowering.flip(edit self, operand: Value, result: Value, role: Role) -> Value {
+  flipped = @keep_order(operand, result, role)
+  width = result.width else panic("only a plain number has no width")
+  @flips.push(
+    (flipped.node, Site { role, statement: @statement, from: operand.span, to: result.span, width })
+  )
+  flipped
 }
 
 // Gives a result the order of this operand.
@@ -39,17 +71,23 @@ fn Lowering.keep_order(
   Value { ..result, node }
 }
 
-// Only the whole graph shows which operands may be zero.
-fn Lowering.finish_masks(edit self) {
-  if @graph.masks.is_empty() { return }
+// Only the whole graph shows which operands may be zero. Returns the masks' results that always
+// have an order.
+fn Lowering.finish_masks(edit self) -> Set<NodeId> {
+  var ordered = Set<NodeId>()
+  if @graph.masks.is_empty() and @flips.is_empty() { return ordered }
   may_lack_order = find_orderless(@graph)
+  @numbers.extend(@flips.filter(((node, _)) => may_lack_order[Int(node)]))
   for id in copy @graph.masks {
     (link, site) = (copy @graph.links[id], copy @graph.sites[id])
     :mask(mask) = site.role else panic("only masks are listed")
+    if not may_lack_order[Int(mask.result)] { ordered.add(mask.result) }
     if not may_lack_order[Int(link.from)] { continue }
     flow = Site { ..site, role: :masked(has_partner: true), from: site.to, to: mask.span }
     @graph.connect(link.to, mask.result, flow)
   }
+
+  ordered
 }
 
 // Says of each node whether it can be zero or a number that suits every order, in any call.

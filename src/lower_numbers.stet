@@ -1,13 +1,17 @@
-// Numbers such as 0xffff that are stored in an `inplace` field. They suit every order, so their
-// nodes have none. But 0x0000ffff doesn't, so a change of width puts one in host order.
+// Numbers such as 0xffff that are stored in an `inplace` field, or that `~` or a mask makes of
+// zero. They suit every order, so their nodes have none. But 0x0000ffff doesn't, so a change of
+// width puts one in host order.
 part of lower
 
 // Gives each way from such a number to a change of width a shadow, which starts in host order and
-// which no swap changes. Only the change of width sees it.
-fn Lowering.shadow_numbers(edit self) {
+// which no swap changes. Only the change of width sees it. `ordered` are masks' results that are
+// never such a number.
+fn Lowering.shadow_numbers(edit self, ordered: Set<NodeId>) {
   stores = @numbers.map(((node, _)) => node)
-  holders =
-    @graph.reach(stores, is_forward: true, link => @graph.sites[link].role is not :resize(_))
+  holders = @graph.reach(stores, is_forward: true, link => {
+    @graph.sites[link].role is not :resize(_) and not ordered.has(@graph.links[link].to)
+  })
+
   var resizes = List<LinkId>()
   for node in holders {
     @graph.each_step(node, step => {

@@ -648,3 +648,158 @@ test "a marked field that's given its own value, swapped, is told to be inplace"
     """
   expect_report("", input, report)
 }
+
+test "masks in wire order are accepted" with scenarios {
+  input = """
+    record Ip \{ off: be16  dst: be32 }
+    record Net \{ addr: be32  mask: be32 }
+    routine classify(ip: Ip, net: Net) -> u16 \{
+      if (ip.off & htons(0x3fff)) != 0 \{ return ntohs(ip.off & htons(0x1fff)) }
+      if ip.dst == (net.addr | ~net.mask) \{ return 1 }
+      if (ip.dst & net.mask) == (net.addr & net.mask) \{ return 2 }
+      if ((ip.dst ^ net.addr) & net.mask) == 0 \{ return 3 }
+      ip.off = ip.off | htons(0x4000)
+      ip.off = ip.off & ~htons(0x2000)
+      return 4
+    }
+    """
+  expect_pass(input)
+}
+
+test "an unmarked field gets its order from a mask" with scenarios {
+  input = """
+    record Ip \{ dst: be32  flags: u16 }
+    record Net \{ mask: u32 }
+    routine route(ip: Ip, net: Net) \{
+      prefix = ip.dst & net.mask
+      rest = ~net.mask
+      bit = ip.flags & htole16(1)
+    }
+    """
+  listing = """
+    stdin:1:13: Ip.dst is big-endian (declared)
+    stdin:1:24: Ip.flags is little-endian (inferred)
+    stdin:2:14: Net.mask is big-endian (inferred)
+    stdin:4:3: prefix is big-endian
+    stdin:5:3: rest is big-endian
+    stdin:6:3: bit is little-endian
+    no contradictions
+
+    """
+  with_tool(() => {
+    expect run_command("--orders", input: input) == CommandResult { stdout: listing }
+  })
+}
+
+test "masks work in helpers, with numbers that suit every order and path by path" with scenarios {
+  input = """
+    record H \{ flags: be16  mode: le16  state: host16 }
+    routine has(value: u16, bits: u16) -> u8 \{ return (value & bits) == bits }
+    routine toggle(h: H, c: u8) \{
+      if has(h.flags, htons(2)) \{ h.flags = h.flags ^ 0xffff }
+      if has(h.mode, htole16(2)) \{ h.mode = ~0 ^ h.mode }
+      if has(h.state, 2) \{ h.state = h.state & 0x00ff }
+      x = h.state
+      m: u16 = 4
+      if c \{ x = h.flags; m = htons(4) }
+      if (x & m) != 0 \{ h.mode = h.mode | 0 }
+    }
+    """
+  expect_pass(input)
+}
+
+test "an inplace field can be masked in either order" with scenarios {
+  input = """
+    record Ip \{ off: inplace be16 }
+    routine send(ip: Ip)
+    routine forward(ip: Ip) \{
+      ip.off = ip.off & ~htons(0x8000)
+      ip.off = ntohs(ip.off)
+      ip.off = ip.off | 0x2000
+      ip.off = htons(ip.off) | htons(0x4000)
+      send(ip)
+    }
+    """
+  expect_pass(input)
+}
+
+test "a mask with a plain number is still arithmetic" with scenarios {
+  input = """
+    record Ip \{ off: be16 }
+    routine may_split(ip: Ip) -> u8 \{
+      return (ip.off & 0x4000) == 0
+    }
+    """
+  report = """
+    stdin:3:11: missing swap: `ip.off` is big-endian, but arithmetic needs it in host order
+      stdin:1: off: be16                      # declared big-endian
+      stdin:3: return (ip.off & 0x4000) == 0  # wrong on little-endian machines
+      fix: at stdin:3:11, replace `ip.off` with `be16toh(ip.off)`
+
+    1 contradiction
+
+    """
+  expect_report("", input, report)
+}
+
+test "a mask in host order is a missing swap" with scenarios {
+  input = """
+    record Ip \{ dst: be32 }
+    record Net \{ mask: host32 }
+    routine matches(ip: Ip, net: Net) -> u8 \{
+      return (ip.dst & net.mask) != 0
+    }
+    """
+  report = """
+    stdin:4:11: missing swap: `ip.dst` is big-endian, but it's combined with `net.mask`, which is in host order
+      stdin:2: mask: host32                     # declared in host order
+      stdin:1: dst: be32                        # declared big-endian
+      stdin:4: return (ip.dst & net.mask) != 0  # wrong on little-endian machines
+      fix: at stdin:4:11, replace `ip.dst` with `be32toh(ip.dst)`
+
+    1 contradiction
+
+    """
+  expect_report("", input, report)
+}
+
+test "a mask in another foreign order is the wrong kind of swap" with scenarios {
+  input = """
+    record Ip \{ off: be16 }
+    routine is_last(ip: Ip) -> u8 \{
+      return (ip.off & htole16(0x2000)) == 0
+    }
+    """
+  report = """
+    stdin:3:11: wrong kind of swap: `ip.off` is big-endian, but it's combined with `htole16(0x2000)`, which is little-endian
+      stdin:1: off: be16                               # declared big-endian
+      stdin:3: return (ip.off & htole16(0x2000)) == 0  # wrong on every machine
+      fix: at stdin:3:20, replace `htole16(0x2000)` with `htobe16(0x2000)`
+
+    1 contradiction
+
+    """
+  expect_report("", input, report)
+}
+
+test "a mask that's wrong on one path is mended there" with scenarios {
+  input = """
+    record Tcp \{ flags: be16 }
+    routine wanted(t: Tcp, strict: u8) -> u8 \{
+      mask = htons(0x0002)
+      if strict \{ mask = 0x0012 }
+      return (t.flags & mask) != 0
+    }
+    """
+  report = """
+    stdin:5:11: missing swap: `t.flags` is big-endian, but it's combined with `mask`, which is in host order
+      stdin:4: mask = 0x0012                 # `mask` is in host order
+      stdin:1: flags: be16                   # declared big-endian
+      stdin:5: return (t.flags & mask) != 0  # wrong on little-endian machines
+      fix: at stdin:4:22, replace `0x0012` with `htobe16(0x0012)`
+
+    1 contradiction
+
+    """
+  expect_report("", input, report)
+}

@@ -102,3 +102,35 @@ test "operands may change order together, but not by separate branches" {
   apart = "x = h.n; y = h.n; if h.n \{ x = h.be } if h.n \{ y = h.be } {use} {helper}"
   expect complaints_in(apart).any(complaint => complaint.contains("combined with"))
 }
+
+test "`~`, and a mask with a number that suits every order, keep the order" {
+  (field, order) = each(("h.be", "big-endian"), ("h.le", "little-endian"), ("h.n", "in host order"))
+  code = each("~X", "~~X", "X | 0", "0 ^ X", "X & 0xffff", "0x0f0f & X", "X ^ ~0", "-1 & X & X")
+  statements = "r = {code.replace("X", field)}"
+  expect complaints_in(statements) == []
+  expect order_of_r(statements) == order
+}
+
+test "a number only suits every order at its own width, and where it's written" {
+  expect complaints_in("x = h.wide & 0xffffffff | h.wide & 0xff0000ff") == []
+  expect complaints_in("x = h.wide & 0xffff")
+    == ["`h.wide` is big-endian, but arithmetic needs it in host order"]
+  expect complaints_in("m: u16 = 0xffff; x = h.be & m")
+    == ["`h.be` is big-endian, but it's combined with `m`, which is in host order"]
+}
+
+test "a zero that's turned into ones suits every order, but isn't zero and can't be widened" {
+  start = each("z: u16", "z: u16; if h.n \{ z = 0 }", "z = htons(0)")
+  flip = "{start}; r = {each("~z", "z ^ 0xffff", "~0 | z", "z | ~z", "~z | z", "ntohs(~z)")}"
+  expect order_of_r(flip) == "a number that suits every order"
+  expect complaints_in("{flip}; h.be = r; h.le = r & h.le; h.n32 = r") == []
+  expect complaints_in("{flip}; h.wide = r")
+    == ["`r` is in host order, but `h.wide` needs it big-endian"]
+  expect complaints_in("{flip}; x = r < h.be").size == 1
+}
+
+test "widening what always has an order is just one finding" {
+  value = each("~h.be", "h.be ^ 0xffff", "~z & h.be", "h.be & ~z", "~(z | h.be)")
+  expect complaints_in("z: u16; h.wide = {value}")
+    == ["`{value}` is big-endian, but changing its width to 32 bits needs it in host order"]
+}
