@@ -30,8 +30,8 @@ pub type Obstacle =
   | in_loop(code: Span)
   | second_call(Span)
 
-// `obstacle` only matters if there's no fix. So does `caller`, a record that brings the wrong order
-// into a routine.
+// `obstacle` only matters if there's no fix. So does `caller`, an argument that brings the wrong
+// order into a routine.
 pub data Advice {
   mistake: Mistake,
   fix: Fix?,
@@ -315,13 +315,16 @@ fn Advisor.mend_swap(self, legs: [Leg], difference: Order) -> Advice? {
   if @mend_loop(legs, difference) is some(advice) { return advice }
 
   is_doubled = swaps_twice(legs, difference)
+  last = legs.find_last_where(leg => leg.site.role is not :complement | :masked(_))
   for at, leg in reverse legs {
     :swap(swap) = leg.site.role else continue
-    if leg.is_repeated or not @holds_one(leg.link.from) or not @needs_one(leg.link.to) { continue }
+    if not leg.can_be_edited() or not @holds_one(leg.link.from) or not @needs_one(leg.link.to) {
+      continue
+    }
 
     // A swap that turns its own kind of order into host order is seldom the mistake.
     is_suspect = leg.before == :host or swap.input != leg.before
-    if swap.effect == difference and (is_suspect or is_doubled or at == legs.size - 1) {
+    if swap.effect == difference and (is_suspect or is_doubled or at == last) {
       return @remove(if is_doubled { :doubled } else { :needless }, leg.site)
     }
 
@@ -347,7 +350,7 @@ fn Advisor.mend_loop(self, legs: [Leg], difference: Order) -> Advice? {
   lap = legs[start..end]
   at = try lap.find_last_where(leg => is_swap_by(leg, difference))
   call = calls_around(lap)[at]
-  if call is none and not lap[at].is_repeated { return @remove(:doubled, lap[at].site) }
+  if call is none and lap[at].can_be_edited() { return @remove(:doubled, lap[at].site) }
   Advice { mistake: :doubled, fix: none, obstacle: :in_loop(call else lap[at].site.to) }
 }
 
@@ -387,7 +390,7 @@ fn Advisor.swap_before_branch(self, legs: [Leg], difference: Order) -> Fix? {
     return none
   }
 
-  if not @holds_one(join.link.from) { return none }
+  if join.is_before_mask or not @holds_one(join.link.from) { return none }
 
   name = @graph.name_of(@source, argument.id, is_to: false)
   swapped = converted(name, join.before, join.before.swapped(difference), join.site.width)
@@ -398,7 +401,7 @@ fn Advisor.swap_before_branch(self, legs: [Leg], difference: Order) -> Fix? {
 // Gives the value that enters a flow another order. Returns none if no edit there would do that.
 fn Advisor.insert(self, leg: Leg, wanted: Order) -> Fix? {
   site = leg.site
-  if leg.is_repeated or site.field is not none { return none }
+  if not leg.can_be_edited() or site.field is not none { return none }
   operand = @source.quote(site.from)
   replacement = match site.role {
     :join(_) | :outside_argument(_) | :result(_) => return none

@@ -31,7 +31,7 @@ fn Advisor.mend_handover(self, evidence: Evidence, handover: Handover, all_legs:
 
 // Whether the swap only gets one order, and its result is only needed in one after `last`.
 fn Advisor.can_change(self, swap: Leg, last: Leg) -> Bool {
-  not swap.is_repeated and @holds_one(swap.link.from) and @needs_one(last.link.to)
+  swap.can_be_edited() and @holds_one(swap.link.from) and @needs_one(last.link.to)
 }
 
 // Finds a swap that goes the same way as the one before it. A field that's converted, converted
@@ -112,14 +112,13 @@ fn Advisor.is_same_code(self, first: Span, second: Span) -> Bool {
   @source.quote(first).replace(" ", "") == @source.quote(second).replace(" ", "")
 }
 
-// No edit goes at a record that's an argument, but each caller that brings a wrong order to where
-// there are several has to be mended by itself.
+// No edit goes at a record that's an argument, or before a mask, but each caller that brings a
+// wrong order to where there are several has to be mended by itself.
 fn Advisor.wrong_caller(self, legs: [Leg]) -> Span? {
   calls = calls_around(legs)
   for at, leg in reverse legs {
-    if leg.site.field is none or leg.site.role is not :argument(_) or calls[at] is not none {
-      continue
-    }
+    if leg.site.role is not :argument(_) or calls[at] is not none { continue }
+    if leg.site.field is none and not leg.is_before_mask { continue }
 
     if @holds_one(leg.link.from) and not @holds_one(leg.link.to) { return leg.site.from }
   }

@@ -2,7 +2,8 @@
 part of advice
 
 // A flow that brings a value to the failed match, with its order on the way in and out. If the
-// chain runs its code again, an edit there could undo itself. If it's shared, the value is needed
+// chain runs its code again, an edit there could undo itself. If it's before a mask, an edit there
+// would part it from the other operand. If it's shared, the value is needed
 // in several orders from there on.
 data Leg {
   id: LinkId,
@@ -12,8 +13,11 @@ data Leg {
   before: Order,
   after: Order,
   is_repeated: Bool,
+  is_before_mask: Bool,
   is_shared: Bool,
 }
+
+fn Leg.can_be_edited(self) -> Bool { not @is_repeated and not @is_before_mask }
 
 // Returns the flows since the side last left a place. An edit to a hop that both sides share would
 // change them both, so those are left out.
@@ -29,7 +33,9 @@ fn Advisor.last_flows(self, side: Side, shared_hops: Int) -> [Hop] {
 }
 
 fn Advisor.legs(self, flows: [Hop], repeated: Set<LinkId>) -> List<Leg> {
-  flows.map(hop => {
+  last_mask = flows.find_last_where(hop => @graph.passes_mask(hop.step.link)) else -1
+  List.filled_by(flows.size, at => {
+    hop = flows[at]
     (link, site) = (@graph.links[hop.step.link], @graph.sites[hop.step.link])
     id = if site.role is :summary(summary) { summary.entry } else { hop.step.link }
     is_argument = site.role is :argument(_) | :summary(_)
@@ -41,6 +47,7 @@ fn Advisor.legs(self, flows: [Hop], repeated: Set<LinkId>) -> List<Leg> {
       before: hop.order.swapped(link.swap),
       after: hop.order,
       is_repeated: repeated.has(id),
+      is_before_mask: at <= last_mask,
       is_shared: if is_argument { @shared_arguments.has(id) } else { not @needs_one(link.to) },
     }
   })

@@ -160,6 +160,7 @@ pub type Graph {
   pub readonly uneven_swaps: Map<NodeId, UnevenSwap> = Map(),  // The key is the swap's result.
   pub readonly masks: List<LinkId> = [],                       // These are their matches.
   pub readonly bodies: List<List<Step>> = [],
+  masked_bodies: Set<BodyId> = Set(),
   pub width_uses: Map<Span, WidthUse> = Map(),  // The key is the swap's code.
   // Swaps that are narrower than their operands, each with a value that's later put in a variable
   // which gets its width from it.
@@ -264,8 +265,19 @@ pub fn Graph.add_call(edit self, call: Call) -> CallId {
 }
 
 pub fn Graph.add_body(edit self, take steps: List<Step>) -> BodyId {
+  id = BodyId(@bodies.size)
+  if not @masks.is_empty() and steps.any(step => @passes_mask(step.link)) { @masked_bodies.add(id) }
   @bodies.push(steps)
-  BodyId(@bodies.size - 1)
+  id
+}
+
+// Whether it takes a value through a mask that matches it with another, here or inside a call.
+pub fn Graph.passes_mask(self, link: LinkId) -> Bool {
+  match @sites[link].role {
+    :masked(has_partner) => has_partner
+    :summary(summary) => summary.exit.is_forward and @masked_bodies.has(summary.body)
+    else => false
+  }
 }
 
 pub fn Graph.add_summary(edit self, summary: Summary, swap: Order) -> LinkId? {

@@ -1,5 +1,5 @@
 // Masks and `~` on values in any order.
-import ./helpers { complaints, in_routine, orders_in, report_of, with_packets }
+import ./helpers { advice_in, complaints, in_routine, orders_in, report_of, with_packets }
 
 fn complaints_in(statements: Str) -> List<Text> { complaints(in_routine(statements)) }
 
@@ -133,4 +133,28 @@ test "widening what always has an order is just one finding" {
   value = each("~h.be", "h.be ^ 0xffff", "~z & h.be", "h.be & ~z", "~(z | h.be)")
   expect complaints_in("z: u16; h.wide = {value}")
     == ["`{value}` is big-endian, but changing its width to 32 bits needs it in host order"]
+}
+
+const callees = """
+  routine both(a: u16, b: u16) -> u16 \{ return a & b }
+  routine next(a: u16, b: u16) \{ x = (a & b) + 1 }
+  """
+
+fn advice_for(statements: Str) -> List<Text> { advice_in(in_routine(statements) + callees) }
+
+test advice_for {
+  "x = (h.be & htons(3)) * 8"                           => ["missing swap: at in:2:6, replace `h.be & htons(3)` with `be16toh(h.be & htons(3))`"]
+  "x = (htons(3) & h.be) * 8"                           => ["missing swap: at in:2:6, replace `htons(3) & h.be` with `be16toh(htons(3) & h.be)`"]
+  "h.be = ntohs(h.be) | h.n"                            => ["missing swap: at in:2:8, replace `ntohs(h.be) | h.n` with `htobe16(ntohs(h.be) | h.n)`"]
+  "h.be = ~ntohs(h.be2)"                                => ["needless swap: at in:2:9, replace `ntohs(h.be2)` with `h.be2`"]
+  "x = h.be | h.be2 & h.le"                             => ["missing swap: at in:2:12, replace `h.be2` with `bswap16(h.be2)`"]
+  "h.le = both(htole16(ntohs(both(h.be, h.be))), h.le)" => []
+  "h.le = both(htons(ntohs(both(h.be, h.be))), h.be)"   => ["missing swap: at in:2:8, replace `both(htons(ntohs(both(h.be, h.be))), h.be)` with `bswap16(both(htons(ntohs(both(h.be, h.be))), h.be))`"]
+}
+
+test "each caller that gives a mask's result a wrong order gets a finding, and no edit" {
+  expect advice_for("next(h.n, h.n); next(h.be, h.be2); next(h.be2, h.be)") == List.filled(
+    2,
+    "missing swap: no one swap will do, so give the value the same order on every path",
+  )
 }
