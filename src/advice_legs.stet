@@ -68,6 +68,7 @@ fn find_shared_arguments(graph: Graph, solution: Solution) -> Set<LinkId> {
 
     for (argument, is_forward) in ends {
       solution.each_fact(link.end(not is_forward), (_, belief) => {
+        if not solution.believes(link.end(not is_forward), belief) { return }
         need = solver.carry(belief, link, is_forward) else return
         if last_needs.put(argument, need.order) is some(other) and other != need.order {
           shared.add(argument)

@@ -1,7 +1,7 @@
 // Finds the matches whose two sides disagree, and traces each back to its causes.
 import ./audit
 import ./chain { Chain, Trail }
-import ./graph { Graph, Link, LinkId, Step }
+import ./graph { Graph, Link, LinkId, NodeId, Step }
 import ./meaning
 import ./order { Order }
 import ./pairs
@@ -63,6 +63,31 @@ pub fn failed_summaries(graph: Graph, solution: Solution) -> List<LinkId> {
   }
 
   failed
+}
+
+// Returns the flows from operands that disagree to their masks' results. `failed` are the summaries
+// whose arguments disagree.
+pub fn flows_of_failed_masks(graph: Graph, solution: Solution, failed: [LinkId]) -> Set<LinkId> {
+  var flows = Set<LinkId>(), operands = Set<NodeId>()
+  if graph.masks.is_empty() { return flows }
+
+  var matches = Set.of(graph.masks.filter(id => clash_at_match(graph, solution, id) is not none))
+  for summary in failed {
+    if graph.sites[graph.innermost_match(summary)].role is not :mask(_) { continue }
+    var id = summary
+    while matches.add(id) and graph.sites[id].role.body() is not none {
+      (_, id, _) = graph.open_match(id)
+    }
+  }
+
+  for id in matches { operands.extend([graph.links[id].from, graph.links[id].to]) }
+  for node in operands {
+    graph.each_step(node, step => if step.is_forward and graph.passes_mask(step.link) {
+      flows.add(step.link)
+    })
+  }
+
+  flows
 }
 
 // Returns the paths whose two sides disagree, those with the shortest trails first.

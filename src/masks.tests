@@ -1,5 +1,7 @@
 // Masks and `~` on values in any order.
-import ./helpers { advice_in, complaints, in_routine, orders_in, report_of, with_packets }
+import ./helpers {
+  advice_in, complaints, in_routine, lines_with, orders_in, report_of, with_packets,
+}
 
 fn complaints_in(statements: Str) -> List<Text> { complaints(in_routine(statements)) }
 
@@ -157,4 +159,28 @@ test "each caller that gives a mask's result a wrong order gets a finding, and n
     2,
     "missing swap: no one swap will do, so give the value the same order on every path",
   )
+}
+
+test "operands that disagree get an equality test's finding and edit, wherever the result goes" {
+  operands = ["h.be", "h.n", "htons(5)", "htole16(h.n)", "ntohs(h.le)", "loaded", "forked"]
+  (left, right) = (each(operands), each(operands))
+  use = each(
+    "r = LEFT OP RIGHT; PLACE = r",
+    "r = mix(LEFT, RIGHT); PLACE = r } routine mix(a: u16, b: u16) -> u16 \{ return a OP b",
+    "put(h, LEFT, RIGHT) } routine put(h: H, a: u16, b: u16) \{ r = a OP b; PLACE = r",
+  )
+
+  text = in_routine("loaded = h.be; forked = htons(1); if h.n \{ forked = 1 } {use}")
+    .replace("LEFT", left)
+    .replace("RIGHT", right)
+    .replace("PLACE", each("h.be", "h.n"))
+  expect findings_with(text.replace("OP", "& "), "combined")
+    == findings_with(text.replace("OP", "=="), "compared")
+}
+
+// The name, the position and the edit of each finding that has this word.
+fn findings_with(text: Str, word: Str) -> List<Text> {
+  report_of(text).split_text("\n\n").filter(finding => finding.contains(word)).map(finding => {
+    "{finding.lines()[0].replace(word, "")} {lines_with(finding, "  fix: ")}"
+  })
 }

@@ -197,6 +197,33 @@ fn Solution.note_split_needs(edit self, graph: Graph) {
   }
 }
 
+// Works out the needs again without those that come back along these flows. That matters only to an
+// edit, so the facts stay.
+pub fn Solution.drop_needs_along(edit self, graph: Graph, flows: Set<LinkId>) {
+  if flows.is_empty() { return }
+  for id: NodeId, _ in graph.nodes { @by_node[id].bits &= 0xffff }
+  var pending = @facts.filter(fact => not fact.belief.is_need).map(fact => (fact.node, fact.belief))
+  while pending.pop() is some((node, belief)) {
+    graph.each_step(node, step => {
+      link = graph.links[step.link]
+      need = carry(belief, link, step.is_forward) else return
+      end = link.end(step.is_forward)
+      if not need.is_need or link.is_split or flows.has(step.link) or @believes(end, need) {
+        return
+      }
+
+      @by_node[end].bits |= need.bit()
+      if graph.nodes[end].kind == :value { pending.push((end, need)) }
+    })
+  }
+
+  @note_split_needs(graph)
+}
+
+pub fn Solution.believes(self, node: NodeId, belief: Belief) -> Bool {
+  (@by_node[node].bits & belief.bit()) != 0
+}
+
 // Visits a node's facts, the newest first.
 pub fn Solution.each_fact(self, node: NodeId, visit: fn(FactId, Belief)) {
   var next = @by_node[node].last
