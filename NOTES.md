@@ -19,6 +19,7 @@ None.
    - If it goes straight into another swap, as in `ntohs(htonl(n))`, the edit changes the outer one, and may uncover another finding.
    - If its operand is a number that wouldn't fit, as in `a.port = htonl(0x12345)`, there's no edit.
    - In an equality test or a mask, it's called a missing swap if narrowing it could cut its operand short.
+   - If it's too wide for a mask, and is kept in a variable first or can't be narrowed, the edit widens the other operand. The mask's result may then get a finding too.
    - The program passes if some choice of orders for what's unmarked makes it right.
 8. The verdict doesn't depend on the order of the routines, on comments or on the kind of line break.
 9. If a record can reach outside code with an `inplace` field in a wrong order, by any path or calls, there's a finding, unless the parameter is `any`.
@@ -37,6 +38,7 @@ None.
 - An unmarked field or parameter that goes through a wrongly sized swap from host order is in host order, unless something other than that change of width makes it foreign, as the arithmetic in `htonl(port) + 1` does.
 - A swap that's written in an equality test and is wider than the other side is wrongly sized, and the edit narrows it, if its operand is no wider than that side or is a number that fits. For a swap to host order, only a number counts. Arithmetic on plain numbers isn't worked out, so it never counts as fitting. If the other side is a swap that's too narrow for its own operand, that one is blamed instead.
 - If such a swap from host order is kept in a variable first, as in `x = htonl(port); a.port == x`, it's wrongly sized too, whatever `port` is, but the edit widens the other side. A swap to host order that's kept in this way gives a missing swap.
+- If a mask's operands are swaps of two widths, and its result is used at the wider one, the narrower swap is blamed. That's unlike an equality test, and keeps rule 7.
 - If dropping or narrowing a swap would leave a number that doesn't fit, as in `a.port = htonl(0x12345)`, no edit is suggested, and the finding names the number.
 - If a variable gets its width from such a swap and needs that width, the edit declares it, so `x = htons(80)` becomes `x: u16 = 80`.
 - If an edit widens a variable that's later given a foreign value, it warns of the variable's other uses. Where several swaps would each widen it, the one with the widest operand gets the warning.

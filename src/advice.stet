@@ -228,7 +228,7 @@ fn Advisor.add_swap(self, site: Site, side: Suspect, legs: [Leg], difference: Or
 fn Advisor.mend_resize(self, legs: [Leg]) -> Advice? {
   resize = try legs.last()
   :resize(width) = resize.site.role else return none
-  if @narrow_other_side(resize) is some(advice) { return advice }
+  if @narrow_swap(resize, min(width, resize.site.width), legs) is some(advice) { return advice }
   doubled = @mend_calls_before(resize, legs)
   if not @holds_one(resize.link.from) { return doubled }
 
@@ -245,11 +245,8 @@ fn Advisor.mend_resize(self, legs: [Leg]) -> Advice? {
     Order.host
   }
 
-  if legs is [.., swap, _]
-      and swap.site.role is :swap(_)
-      and swap.site.to == resize.site.from
-      and swap.before == :host {
-    return @rewrite(:wrong_size, swap.site, :host, wanted, width)
+  if swap_before_resize(legs) is some(swap) {
+    return @rewrite(:wrong_size, swap, :host, wanted, width)
   }
 
   if doubled is not none { return doubled }
@@ -259,6 +256,15 @@ fn Advisor.mend_resize(self, legs: [Leg]) -> Advice? {
     mistake: if is_wrong_size { :wrong_size } else { :missing },
     fix: @insert(resize, wanted),
   }
+}
+
+// Returns the swap from host order that the last leg's value comes straight out of, but for any
+// `~`.
+fn swap_before_resize(legs: [Leg]) -> Site? {
+  at = try legs[..legs.size - 1].find_last_where(leg => leg.site.role != :complement)
+  (swap, next) = (legs[at], legs[at + 1])
+  is_found = swap.site.role is :swap(_) and swap.site.to == next.site.from and swap.before == :host
+  if is_found { swap.site } else { none }
 }
 
 // Whether a value is widened to be tested against a variable that holds too wide a swap's result.
@@ -281,7 +287,7 @@ fn find_kept_swaps(graph: Graph, solution: Solution) -> Map<FactId, Width> {
     role = graph.sites[cause.step.link].role
     if role.is_swap_from_host() {
       if graph.uneven_swaps.get(fact.node) is some(swap) { kept[id] = swap.operand.width }
-    } else if role is :assignment | :join(_) and kept.get(cause.fact) is some(width) {
+    } else if role is :assignment | :join(_) | :complement and kept.get(cause.fact) is some(width) {
       kept[id] = width
     }
   }
@@ -289,12 +295,26 @@ fn find_kept_swaps(graph: Graph, solution: Solution) -> Map<FactId, Width> {
   kept
 }
 
-// If a value is only widened to be tested against too wide a swap, narrows that swap.
-fn Advisor.narrow_other_side(self, resize: Leg) -> Advice? {
-  width = resize.site.width
-  other = try @graph.uneven_swaps.get(try @graph.compared_with(resize.link.to))
+// Returns the swap that has widened a mask or a `~`, if narrowing it would undo this change of
+// width and harm no other use.
+fn Advisor.widening_swap(self, resized: NodeId) -> NodeId? {
+  result = try @graph.widening_swaps.get(resized)
+  code = @graph.sites[(try @graph.uneven_swaps.get(result)).link].to
+  if @graph.swaps_used_wide.has(result) or @graph.width_uses.has(code) { none } else { result }
+}
+
+// If a value is only widened to meet too wide a swap, or only narrowed since one is among its
+// operands, narrows that swap to `width`.
+fn Advisor.narrow_swap(self, resize: Leg, width: Width, legs: [Leg]) -> Advice? {
+  is_widened = resize.site.width == width
+  result = try (@widening_swap(resize.link.to)
+    else if is_widened { @graph.compared_with(resize.link.to) } else { none })
+  other = try @graph.uneven_swaps.get(result)
   site = @graph.sites[other.link]
   if other.operand.width > width { return none }
+
+  // If both operands of a mask are swaps, the use of its result shows which has the wrong size.
+  if @graph.swaps_used_wide.has(result) and swap_before_resize(legs) is not none { return none }
 
   // A swap to host order says that its operand is foreign, which a number can't be.
   if site.role is :swap(swap) and swap.is_to_host() and not other.operand.is_number { return none }

@@ -162,6 +162,11 @@ pub type Graph {
   pub readonly bodies: List<List<Step>> = [],
   masked_bodies: Set<BodyId> = Set(),
   pub width_uses: Map<Span, WidthUse> = Map(),  // The key is the swap's code.
+  // Changes of width that only happen since a swap has widened a mask or a `~`. Both nodes are
+  // results.
+  pub widening_swaps: Map<NodeId, NodeId> = Map(),
+  // The results of such swaps, where what they've widened is used at that width.
+  pub swaps_used_wide: Set<NodeId> = Set(),
   // Swaps that are narrower than their operands, each with a value that's later put in a variable
   // which gets its width from it.
   pub later_values: List<(Span, NodeId)> = [],

@@ -144,10 +144,12 @@ fn Lowering.declare_variable(edit self, declaration: Declaration, initial: Expre
   if value is some(given) { @assign(declaration.name, given) }
 }
 
-fn Lowering.assign(edit self, name: Span, value: Value) {
+fn Lowering.assign(edit self, name: Span, given: Value) {
+  var value = given
   if not @variables.has(name_of(@text, name)) {
     @declare_like(name, value)
     @note_first_value(name, value)
+    value.sizer = none  // The variable would follow any change to the swap's width.
   } else {
     @note_later_value(name, value)
   }

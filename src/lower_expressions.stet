@@ -107,7 +107,7 @@ fn Lowering.swap(edit self, swap: Swap, argument: Expression, span: Span) -> Val
     node,
     span,
     width: swap.width,
-    sizer: Sizer.of_swap(span, swap.width, operand),
+    sizer: Sizer.of_swap(span, node, swap.width, operand),
     cut: Cut.of_swap(span, swap.width, operand),
   }
 }
@@ -150,7 +150,10 @@ fn Lowering.fit_sides(edit self, left: Value, right: Value, width: Width) -> (Va
     @note_destination(side, other.width)
   }
 
-  (@fit(left, width), @fit(right, width))
+  (first, second) = (@resize(left, width), @resize(right, width))
+  @note_masked_swap(left, right.width, second.node)
+  @note_masked_swap(right, left.width, first.node)
+  (first, second)
 }
 
 // Numbers are unsigned, so even `<` with zero only asks whether the other side is zero.
@@ -160,14 +163,21 @@ fn Lowering.ordering(edit self, left: Value, right: Value, span: Span) {
   @link(right, host_node, span, :ordering)
 }
 
+// Gives a value the width of what it's put in.
+fn Lowering.fit(edit self, value: Value, width: Width) -> Value {
+  @note_destination(value, width)
+  fitted = @resize(value, width)
+  @note_masked_swap(value, width, fitted.node)
+  fitted
+}
+
 // Widening or narrowing a value keeps its low bytes, so it's only right in host order. The result
 // keeps the order that the value really has, so that a wrongly sized swap is reported just once.
-fn Lowering.fit(edit self, value: Value, width: Width) -> Value {
+fn Lowering.resize(edit self, value: Value, width: Width) -> Value {
   if value.literal is some(number) and number.bit_width() > width {
     fail @error(value.span, "doesn't fit in {width} bits")
   }
 
-  @note_destination(value, width)
   if value.width == width or value.node == host_node or value.node == zero_node {
     return Value { ..value, width }
   }

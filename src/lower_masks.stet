@@ -68,7 +68,8 @@ fn Lowering.keep_order(
   if operand.node == host_node { return result }
   node = @graph.add_value(has_many_sources)
   @link(operand, node, result.span, role)
-  Value { ..result, node }
+  sizer = result.sizer.map(it => Sizer { ..it, is_masked: it.is_masked or not it.is_in_variable })
+  Value { ..result, node, sizer }
 }
 
 // Only the whole graph shows which operands may be zero. Returns the masks' results that always

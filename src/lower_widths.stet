@@ -6,15 +6,18 @@ part of lower
 // The swap that gives a value its width, and what the value would be without it.
 data Sizer {
   swap: Span,
+  result: NodeId,
   width_without: Width?,
   number: (u64, Span)? = none,  // This is set if only a plain number would be left.
   is_in_variable: Bool = false,
+  is_masked: Bool = false,  // The swap's result went straight into a mask or a `~`.
 }
 
-fn Sizer.of_swap(swap: Span, width: Width, operand: Value) -> Sizer? {
+fn Sizer.of_swap(swap: Span, result: NodeId, width: Width, operand: Value) -> Sizer? {
   if operand.width is some(own) and own >= width { return none }
   Sizer {
     swap,
+    result,
     width_without: operand.width,
     number: operand.literal.map(number => (number, operand.span)),
   }
@@ -73,6 +76,17 @@ fn Lowering.note_destination(edit self, value: Value, width: Width?) {
   some(Sizer { swap, number: some((number, span)), .. }) = value.sizer else return
   if width is some(bits) and number.bit_width() > bits {
     @graph.width_uses[swap] = :misfit(span, bits)
+  }
+}
+
+// `value` meets something of this width, and `resized` is whichever of the two had to change.
+fn Lowering.note_masked_swap(edit self, value: Value, width: Width?, resized: NodeId) {
+  (some(sizer), some(own), some(other)) = (value.sizer, value.width, width) else return
+  if not sizer.is_masked or value.node == host_node { return }
+  if other >= own {
+    @graph.swaps_used_wide.add(sizer.result)
+  } else if (sizer.width_without else other) <= other {
+    @graph.widening_swaps[resized] = sizer.result
   }
 }
 

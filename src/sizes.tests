@@ -73,6 +73,10 @@ fn draw(edit rng: random.Rng) -> Slip {
 fn Slip.text(self, operand_type: Str) -> Text {
   slip = "{@route.code}; {@use.code}"
   body = if @are_others_first { "{@others.code}; {slip}" } else { "{slip}; {@others.code}" }
+  @around(body, operand_type)
+}
+
+fn Slip.around(self, body: Str, operand_type: Str) -> Text {
   template = """
     record H \{ n: HOST, wire: WIRE, other: OTHER, flag: u8 }
     routine fetch() -> HOST
@@ -179,4 +183,45 @@ test "too wide a swap of a number is wrongly sized in a test if it is in a store
   [suggestion] = lines_with(report_of(text), "  fix: at in:") else panic("expected one edit")
   expect suggestion.ends_with("with `hto{endian}{wire_bits}({number})`")
   expect report_of(try edited(text, suggestion)) == ""
+}
+
+// An operand of a mask, all of them right.
+const mask_operands: List<Text> = ["h.wire", "SWAP(2)", "~SWAP(2)", "SWAP(h.n)", "~SWAP(h.n)"]
+
+test "one wrongly sized swap among a mask's operands is one finding, whose edit mends it" (
+  seed: u64,
+) {
+  var rng = random.new(seed)
+  for _ in 0..20 {
+    var slip = draw(edit rng)
+    slip.operand_bits = min(slip.wire_bits, slip.swap_bits)
+    right = "hto{slip.endian}{slip.wire_bits}"
+    var operands =
+      List.filled_by(rng.below(4), _ => pick(edit rng, mask_operands).replace("SWAP", right))
+    wrong = pick(
+      edit rng,
+      if operands.is_empty() { ["~SLIP(1)", "~SLIP(h.n)"] } else { ["SLIP(1)", "~SLIP(h.n)"] },
+    )
+    operands.insert(rng.below(operands.size + 1), wrong)
+    mask = operands[0] + operands[1..].map(it => " {pick(edit rng, ["&", "|", "^"])} {it}").join("")
+
+    // With no mask between two swaps, it's the outer one that's edited.
+    converted = "count = {slip.endian}{slip.wire_bits}toh(RESULT) + 1"
+    use = if operands.size > 1 and rng.chance(0.2) { converted } else { slip.use.code }
+    statements = if operands.size > 1 and rng.chance(0.3) {
+      "x = {mask}; {use.replace("RESULT", "x")}"
+    } else {
+      use.replace("RESULT", mask)
+    }
+
+    template =
+      Slip { ..slip, is_wire_marked: true }.around(statements, pick(edit rng, ["u", "host"]))
+    text = template.replace("SLIP", "hto{slip.endian}{slip.swap_bits}")
+    report = report_of(text)
+    if lines_with(report, "in:").map(line => line.contains(": wrongly sized swap: ")) != [true] {
+      panic("{report}\nisn't one wrongly sized swap in:\n{text}")
+    }
+
+    expect edited(text, lines_with(report, "  fix: at in:")[0]) == template.replace("SLIP", right)
+  }
 }
