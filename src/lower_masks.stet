@@ -77,7 +77,7 @@ fn Lowering.keep_order(
 fn Lowering.finish_masks(edit self) -> Set<NodeId> {
   var ordered = Set<NodeId>()
   if @graph.masks.is_empty() and @flips.is_empty() { return ordered }
-  may_lack_order = find_orderless(@graph)
+  may_lack_order = @find_orderless()
   @numbers.extend(@flips.filter(((node, _)) => may_lack_order[Int(node)]))
   for id in copy @graph.masks {
     (link, site) = (copy @graph.links[id], copy @graph.sites[id])
@@ -91,16 +91,19 @@ fn Lowering.finish_masks(edit self) -> Set<NodeId> {
   ordered
 }
 
-// Says of each node whether it can be zero or a number that suits every order, in any call.
-fn find_orderless(graph: Graph) -> List<Bool> {
-  has_order = spread(graph, graph.nodes.map(node => node.kind != :value), needs_both: false)
-  starts =
-    List.filled_by(graph.nodes.size, at => graph.nodes[at].is_given_zero or not has_order[at])
-  spread(graph, starts, needs_both: true)
+// Says of each node whether it can be zero or a number that suits every order, in any call. What
+// gets no value at all, like the result of a call that never returns, has no order either.
+fn Lowering.find_orderless(self) -> List<Bool> {
+  var is_number = @graph.nodes.map(node => node.is_given_zero)
+  for (node, _) in @numbers { is_number[Int(node)] = true }
+  count = is_number.size
+  has_value =
+    spread(@graph, List.filled_by(count, at => is_number[at] or @graph.nodes[at].kind != :value))
+  spread(@graph, List.filled_by(count, at => is_number[at] or not has_value[at]))
 }
 
-// Marks all that the marked nodes flow to. A mask's result needs one marked operand, or both.
-fn spread(graph: Graph, take is_marked: List<Bool>, needs_both: Bool) -> List<Bool> {
+// Marks all that the marked nodes flow to. A mask's result needs both its operands to be marked.
+fn spread(graph: Graph, take is_marked: List<Bool>) -> List<Bool> {
   var pending = List<NodeId>()
   for id: NodeId, _ in graph.nodes {
     if is_marked[Int(id)] { pending.push(id) }
@@ -111,7 +114,7 @@ fn spread(graph: Graph, take is_marked: List<Bool>, needs_both: Bool) -> List<Bo
       link = graph.links[step.link]
       end = link.end(step.is_forward)
       next = match graph.sites[step.link].role {
-        :mask(mask) if is_marked[Int(end)] or not needs_both => mask.result
+        :mask(mask) if is_marked[Int(end)] => mask.result
         :masked(true) => return
         else => if step.is_forward and link.kind != :must_match { end } else { return }
       }

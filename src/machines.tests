@@ -86,6 +86,20 @@ fn Computer.evaluate(edit self, term: Term, variables: [Number; 3]) -> Number {
       width = max(first.width, second.width)
       truth(resized(first, width) == resized(second, width))
     }
+    :mask(operator, left, right) => {
+      (first, second) = (@evaluate(left, variables), @evaluate(right, variables))
+      bits = match operator {
+        :both => first.bits & second.bits
+        :either => first.bits | second.bits
+        :differ => first.bits ^ second.bits
+      }
+
+      resized(Number { bits, width: 32 }, max(first.width, second.width))
+    }
+    :flipped(operand) => {
+      number = @evaluate(operand, variables)
+      resized(Number { ..number, bits: ~number.bits }, number.width)
+    }
     :call(routine, a, b) => @call(routine, @evaluate(a, variables), @evaluate(b, variables))
   }
 }

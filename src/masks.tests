@@ -184,3 +184,10 @@ fn findings_with(text: Str, word: Str) -> List<Text> {
     "{finding.lines()[0].replace(word, "")} {lines_with(finding, "  fix: ")}"
   })
 }
+
+test "a mask gets no order from its own result" {
+  text = in_routine("x = endless(h.be) + 1")
+    + "routine endless(a: u16) -> u16 \{ return endless(a) & a }"
+  expect complaints(text)
+    == ["`endless(h.be)` is big-endian, but arithmetic needs it in host order"]
+}

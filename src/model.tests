@@ -1,13 +1,16 @@
 // Compares the command with a slow model that shares no code with it. The model tries every order
 // for the unmarked fields and the outside argument. It follows each path by itself, and runs each
 // call again for its own arguments.
-import ./helpers { report_of }
+import ./helpers { lines_with, report_of }
 import ./samples { Field, Layout, Line, Sample, Term, generate, generate_twins, routine_count }
 
 // Bit n is set if the value can have layout n. Zero has no bits.
 type Layouts = Int
 
 const only_host: Layouts = 1
+
+// This bit is for a number such as 0xffff that was made of zero. It has no layout at its own width.
+const any_layout: Layouts = 16
 
 data Value { layouts: Layouts, width: Int }
 
@@ -46,7 +49,9 @@ fn can_be_right(sample: Sample, is_lenient: Bool) -> Bool {
         _ = model.run(sample.routines[routine], Set.of([[a, b, 0]]))
 
         // An outside caller needs one order.
-        if routine == 0 and model.results[model.running].count_ones() > 1 { model.is_wrong = true }
+        if routine == 0 and (model.results[model.running] & ~any_layout).count_ones() > 1 {
+          model.is_wrong = true
+        }
       }
 
       if (model.results, model.results_on_any_path) == before and not model.is_wrong { return true }
@@ -58,7 +63,7 @@ fn can_be_right(sample: Sample, is_lenient: Bool) -> Bool {
 
 // Each layout that a value can have, by itself.
 fn each_layout(layouts: Layouts) -> List<Layouts> {
-  if layouts == 0 { [0] } else { [1, 2, 4, 8].filter(bit => (layouts & bit) != 0) }
+  if layouts == 0 { [0] } else { [1, 2, 4, 8, any_layout].filter(bit => (layouts & bit) != 0) }
 }
 
 // Takes the paths that reach the block, and returns those that reach its end.
@@ -124,7 +129,7 @@ fn Model.evaluate(edit self, term: Term, variables: Variables) -> Value {
     :field(field) => Value { layouts: @layouts_of(field), width: field.width }
     :swap(function, operand) => {
       before = @resize(@evaluate(operand, variables), function.width)
-      var layouts = 0
+      var layouts = before & any_layout
       for layout in 0..4 {
         layouts |= ((before >> layout) & 1) << (layout ^ function.reverses)
       }
@@ -149,11 +154,51 @@ fn Model.evaluate(edit self, term: Term, variables: Variables) -> Value {
       if left != :ones and right != :ones { @compare(first, second) }
       truth
     }
+    :mask(_, left, right) => @mask(left, right, variables)
+    :flipped(operand) => if is_plain(operand) {
+      truth
+    } else {
+      flipped(@evaluate(operand, variables))
+    }
     :call(routine, a, b) => {
       (first, second) = (@evaluate(a, variables), @evaluate(b, variables))
       Value { layouts: @call(routine, @resize(first, 16), @resize(second, 16)), width: 16 }
     }
   }
+}
+
+fn is_plain(term: Term) -> Bool {
+  match term {
+    :zero | :five | :ones => true
+    :variable(_) | :field(_) | :swap(_, _) | :call(_, _, _) => false
+    :plus_one(operand) | :below_five(operand) | :above_zero(operand) | :flipped(operand) =>
+      is_plain(operand)
+    :equal(left, right) | :mask(_, left, right) => is_plain(left) and is_plain(right)
+  }
+}
+
+fn flipped(value: Value) -> Value {
+  if value.layouts == 0 { Value { ..value, layouts: any_layout } } else { value }
+}
+
+fn Model.mask(edit self, left: Term, right: Term, variables: Variables) -> Value {
+  (first, second) = (@evaluate(left, variables), @evaluate(right, variables))
+  width = max(first.width, second.width)
+  for (number, other, value) in [(left, right, second), (right, left, first)] {
+    if not is_plain(number) { continue }
+    if number == :zero and not is_plain(other) { return value }
+    if number == :ones and not is_plain(other) { return flipped(value) }
+    @require_only(value.layouts, only_host)
+    return Value { layouts: only_host, width }
+  }
+
+  layouts = [@resize(first, width), @resize(second, width)]
+  @require_alike(layouts[0], layouts[1])
+
+  // If one operand always has a layout, so has the result.
+  is_ordered = layouts.any(it => it != 0 and (it & any_layout) == 0)
+  all = layouts[0] | layouts[1]
+  Value { layouts: if is_ordered { all & ~any_layout } else { all }, width }
 }
 
 fn Model.call(edit self, routine: Size, first: Layouts, second: Layouts) -> Layouts {
@@ -174,17 +219,23 @@ fn Model.compare(edit self, left: Value, right: Value) {
   has_zero = left.layouts == 0 or right.layouts == 0
   if has_zero and @is_lenient { return }
   (first, second) = (@resize(left, width), @resize(right, width))
-  if has_zero { return }
+  @require_alike(first, second)
+}
+
+fn Model.require_alike(edit self, left: Layouts, right: Layouts) {
+  (first, second) = (left & ~any_layout, right & ~any_layout)
+  if first == 0 or second == 0 { return }
   if first != second or not first.is_power_of_two() { @is_wrong = true }
 }
 
 fn Model.resize(edit self, value: Value, width: Int) -> Layouts {
-  if value.width != width { @require_only(value.layouts, only_host) }
-  value.layouts
+  if value.width == width { return value.layouts }
+  @require_only(value.layouts, only_host)
+  if value.layouts == 0 { 0 } else { only_host }
 }
 
 fn Model.require_only(edit self, layouts: Layouts, allowed: Layouts) {
-  if (layouts & ~allowed) != 0 { @is_wrong = true }
+  if (layouts & ~allowed & ~any_layout) != 0 { @is_wrong = true }
 }
 
 fn Model.layouts_of(self, field: Field) -> Layouts {
@@ -229,4 +280,25 @@ test "the verdict is the model's, and each chain is a contradiction by itself" (
 
 test "so they are for values that change order together, with each chain on one path" (seed: u64) {
   compare_with_model(generate_twins(seed))
+}
+
+// Arithmetic asks what masks and `~` once did. Each sample is cut down until that passes.
+test "a program that passes with arithmetic for its masks passes with the masks" (
+  seed: u64,
+  are_twins: Bool,
+) {
+  var sample = if are_twins { generate_twins(seed) } else { generate(seed) }
+  loop {
+    sums = sample.text()
+      .replace("~0", "-1")
+      .replace("~", "-")
+      .replace("&", "+")
+      .replace("|", "+")
+      .replace("^", "+")
+    [headline, ..] = lines_with(report_of(sums), "in:") else break
+    line = try headline.cut(':').0.to_int()
+    expect sample.kept.swap_remove(try sample.listing()[line - 1].1)
+  }
+
+  expect report_of(sample.text()) == ""
 }

@@ -25,6 +25,12 @@ pub table Function | width: Int | reverses: Layout {
 
 pub type Variable = a | b | c
 
+pub table Operator | symbol: Str {
+  both             | "&"
+  either           | "|"
+  differ           | "^"
+}
+
 pub type Term =
   | zero
   | five
@@ -36,6 +42,8 @@ pub type Term =
   | below_five(Term)
   | above_zero(Term)
   | equal(Term, Term)
+  | mask(Operator, Term, Term)
+  | flipped(Term)
   | call(routine: Size, Term, Term)
 
 pub type Kind =
@@ -101,7 +109,7 @@ fn Generator.line_with(edit self, take kind: Kind, take term: Term) -> Line {
 }
 
 fn Generator.term(edit self, depth: Int) -> Term {
-  match @rng.below(if depth > 0 { 24 } else { 12 }) {
+  match @rng.below(if depth > 0 { 29 } else { 12 }) {
     0 => @pick([Term.zero, :five, :ones])
     1..=7 => :variable(@pick(Variable.all))
     8..=11 => :field(@pick(Field.all))
@@ -113,8 +121,17 @@ fn Generator.term(edit self, depth: Int) -> Term {
       :above_zero(@term(depth - 1))
     }
     18 | 19 => :equal(@term(depth - 1), @term(depth - 1))
+    20..=22 => :mask(@pick(Operator.all), @operand(depth - 1), @operand(depth - 1))
+    23 | 24 => {
+      operand = @term(depth - 1)
+      if operand == :zero { :ones } else { :flipped(operand) }
+    }
     else => :call(1 + @rng.below(routine_count - 1), @term(depth - 1), @term(depth - 1))
   }
+}
+
+fn Generator.operand(edit self, depth: Int) -> Term {
+  if @rng.chance(0.15) { @pick([Term.zero, :five, :ones]) } else { @term(depth) }
 }
 
 // In these programs `a` and `b` are mostly treated alike, and are often tested against each other.
@@ -169,13 +186,16 @@ fn twin_of(term: Term) -> Term {
     :variable(:a) => :variable(:b)
     :field(:u) => :field(:v)
     :swap(function, operand) => :swap(function, twin_of(operand))
+    :flipped(operand) => :flipped(twin_of(operand))
     else => term
   }
 }
 
 fn Generator.source(edit self) -> Term {
-  match @rng.below(10) {
+  match @rng.below(12) {
     0 => :zero
+    10 => :flipped(:variable(:a))
+    11 => :mask(@pick(Operator.all), :variable(@pick(Variable.all)), :variable(:b))
     1..=4 => :field(@pick([Field.be, :le, :n, :u]))
     5 | 6 => :variable(@pick(Variable.all))
     else => :swap(@pick([Function.ntohs, :le16toh, :bswap16]), :variable(:a))
@@ -189,7 +209,14 @@ fn Generator.twin_test(edit self, routine: Size) -> Term {
     else => (:variable(:a), :variable(:b))
   }
 
-  if routine == routine_count - 1 or @rng.chance(0.5) { return :equal(left, right) }
+  if routine == routine_count - 1 or @rng.chance(0.5) {
+    return if @rng.chance(0.3) {
+      :mask(@pick(Operator.all), left, right)
+    } else {
+      :equal(left, right)
+    }
+  }
+
   :call(1 + @rng.below(routine_count - 1), left, right)
 }
 
@@ -253,6 +280,8 @@ fn spell(term: Term) -> Text {
     :below_five(operand) => "({spell(operand)} < 5)"
     :above_zero(operand) => "({spell(operand)} > 0)"
     :equal(left, right) => "({spell(left)} == {spell(right)})"
+    :mask(operator, left, right) => "({spell(left)} {operator.symbol} {spell(right)})"
+    :flipped(operand) => "~{spell(operand)}"
     :call(routine, a, b) => "r{routine}(h, {spell(a)}, {spell(b)})"
   }
 }
