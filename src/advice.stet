@@ -326,7 +326,16 @@ fn Advisor.narrow_swap(self, resize: Leg, width: Width, legs: [Leg]) -> Advice? 
 
   link = @graph.links[other.link]
   from = Order.all.first_where(order => @solution.held(link.from).has(order)) else Order.host
-  to = if @holds_one(resize.link.from) { resize.before } else { from.swapped(link.swap) }
+
+  // A swap that's inside a mask has to go on agreeing with the other operand.
+  is_free = not @graph.widening_swaps.has(resize.link.to)
+    or (@needs_one(result) and @solution.needed(result).has(resize.before))
+  to = if is_free and @holds_one(resize.link.from) {
+    resize.before
+  } else {
+    from.swapped(link.swap)
+  }
+
   @rewrite(:wrong_size, site, from, to, width)
 }
 

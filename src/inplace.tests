@@ -20,26 +20,34 @@ type State = [Cell; 7]
 type Records = [Cell; 4]
 
 // A value that's wrong somewhere. An insertion doesn't change how far that is from the line's end.
-// An equality test has no name.
+// An equality test or a mask has no name.
 data Fault { line: Text, from_end: Int, name: Text }
 
 type Model {
   source: Source,
   program: Program,
   kept_lines: Set<Text>?,  // The statements and conditions on other lines do nothing.
+  // If a mask's operands disagree, its result has the left one's order. It may have the right one's
+  // too, so the command has to fall between the answers with and without this.
+  takes_both: Bool,
   exits: Map<(Int, Records), Set<Records>> = Map(),
   returns: List<(Span, State)> = [],
   faults: Set<Fault> = Set(),
 }
 
-fn faults_in(text: Str, take kept_lines: Set<Text>? = none) -> Set<Fault> {
+fn faults_in(
+  text: Str,
+  takes_both: Bool = false,
+  take kept_lines: Set<Text>? = none,
+) -> Set<Fault> {
   var input = Source()
   input.add_file("in", text)
-  var model = Model { program: parser.parse(input), source: input, kept_lines }
+  var model = Model { program: parser.parse(input), source: input, kept_lines, takes_both }
   from_outside: Records = [declared[0], declared[1], declared[0], declared[1]]
   outer = List.filled_by(routine_count, routine => is_called_from_outside(text, routine))
   for routine in 0..routine_count {
-    model.exits[(routine, [zero; 4])] = Set()
+    // A chain needn't show the calls that lead to its routine.
+    if model.kept_lines is not none { model.exits[(routine, [zero; 4])] = Set() }
     if outer[routine] { model.exits[(routine, from_outside)] = Set() }
   }
 
@@ -187,7 +195,20 @@ fn Model.evaluate(edit self, expression: Expression, state: State) -> List<(Stat
       [(state, if cell_names.find(code) is some(at) { state[at] } else { Cell(code == "a.be") })]
     }
     :arithmetic(operands) => @in_host_order(operands, state)
-    :mask(_, _) | :complement(_) => panic("these programs have no masks")
+    :complement(operand) => {
+      cell = @evaluate(operand, state)[0].1
+      [(state, if cell == zero { ones } else { cell })]
+    }
+    :mask(left, rest) => {
+      (first, second) = (@evaluate(left, state)[0].1, @evaluate(rest[0].operand, state)[0].1)
+      if second >= zero {
+        return [(state, if first < zero { first } else { max(first, second) })]
+      }
+
+      @need(left.span, "", first, second)
+      if first >= zero { return [(state, second)] }
+      if @takes_both { [(state, first), (state, second)] } else { [(state, first)] }
+    }
     :ordering(left, right) => @in_host_order([left, right], state)
     :equality(left, right) => {
       (first, second) = (@evaluate(left, state)[0].1, @evaluate(right, state)[0].1)
@@ -252,7 +273,7 @@ data Finding { fault: Fault, lines: Set<Text>, suggestion: Text? }
 fn findings_in(text: Str) -> List<Finding> {
   report_of(text).split_text("\n\n").filter(finding => not finding.is_empty()).map(finding => {
     headline = finding.lines()[0]
-    name = if headline.contains("compared with") { "" } else { headline.split('`').list()[1] }
+    name = if headline.contains(", but it's ") { "" } else { headline.split('`').list()[1] }
     [line, column, ..] =
       headline.split(':').filter_map(part => part.to_int()) else panic("no position")
     Finding {
@@ -277,9 +298,11 @@ test "the findings are the model's faults, and each chain has its fault by itsel
     }
   }
 
+  allowed = faults_in(text, takes_both: true)
   for finding in findings {
     if has_calls and finding.fault.name == "" { continue }
-    if not faults.has(finding.fault) or not faults_in(text, finding.lines).has(finding.fault) {
+    if not allowed.has(finding.fault)
+        or not faults_in(text, takes_both: true, kept_lines: finding.lines).has(finding.fault) {
       panic("{finding.fault} isn't forced in:\n{text}")
     }
   }

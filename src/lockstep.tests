@@ -173,6 +173,12 @@ data Operand { core: Value, layers: [List<Layer>; 2] }
 
 fn Operand.width(self, side: Int) -> Int? { @layers[side].last()?.width else none }
 
+fn Operand.widths(self) -> [Int?; 2] { [@width(0), @width(1)] }
+
+fn wider(left: Operand, right: Operand, side: Int) -> Int? {
+  [left.width(side), right.width(side)].filter_map(width => width).max()
+}
+
 fn Lockstep.peel(self, side: Int, expression: Expression) -> (Expression, List<Layer>) {
   :call(name, [inner]) = expression.form else return (expression, [])
   swap = @code(side, name)
@@ -261,22 +267,29 @@ fn Lockstep.evaluate(
     }
     (:arithmetic([old_code, _]), :arithmetic([new_code, _])) => {
       operand = @operand(old_code, new_code, variables)
-      widths = [operand.width(0), operand.width(1)]
-      @need(old_code, @fit(operand, widths), 0)
-      fresh(origin, 0, widths)
+      @need(old_code, @fit(operand, operand.widths()), 0)
+      fresh(origin, 0, operand.widths())
     }
     (:equality(old_left, old_right), :equality(new_left, new_right)) => {
       left = @operand(old_left, new_left, variables)
-      right = @operand(old_right, new_right, variables)
-      widths: [Int?; 2] = [
-        max(left.width(0) else 0, right.width(0) else 0),
-        max(left.width(1) else 0, right.width(1) else 0),
-      ]
-      (first, second) = (@fit(left, widths), @fit(right, widths))
-      are_linked = @code(0, left.layers[0][0].span) == @code(0, right.layers[0][0].span)
-      for track in first.tracks { @meet(old_left, second, track, are_linked) }
-      for track in second.tracks { @meet(old_left, first, track, are_linked) }
+      _ = @match_sides(old_left, left, @operand(old_right, new_right, variables))
       fresh(origin, 0, [8, 8])
+    }
+    (:mask(old_left, [old_right]), :mask(new_left, [new_right])) => {
+      left = @operand(old_left, new_left, variables)
+      right = @operand(old_right.operand, new_right.operand, variables)
+      if left.width(0) is none or right.width(0) is none {
+        widths = [wider(left, right, 0), wider(left, right, 1)]
+        @need(old_left, @fit(left, left.widths()), 0)
+        @need(old_right.operand, @fit(right, right.widths()), 0)
+        return fresh(origin, 0, widths)
+      }
+
+      @match_sides(old_left, left, right)
+    }
+    (:complement(old_code), :complement(new_code)) => {
+      operand = @operand(old_code, new_code, variables)
+      @fit(operand, operand.widths())
     }
     (:call(name, [_, old_a, old_b]), :call(_, [_, new_a, new_b])) => {
       a = @fit(@operand(old_a, new_a, variables), [16, 16])
@@ -288,6 +301,16 @@ fn Lockstep.evaluate(
     }
     else => panic("an edit changed more than swaps")
   }
+}
+
+// Returns the left side, at the width of the wider one.
+fn Lockstep.match_sides(edit self, code: Expression, left: Operand, right: Operand) -> Value {
+  widths = [wider(left, right, 0), wider(left, right, 1)]
+  (first, second) = (@fit(left, widths), @fit(right, widths))
+  are_linked = @code(0, left.layers[0][0].span) == @code(0, right.layers[0][0].span)
+  for track in first.tracks { @meet(code, second, track, are_linked) }
+  for track in second.tracks { @meet(code, first, track, are_linked) }
+  first
 }
 
 // What's needed here comes from no other value, so it has no origin.

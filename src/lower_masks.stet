@@ -34,7 +34,7 @@ fn Lowering.mask(edit self, left: Value, right: Value, span: Span) -> Value {
 }
 
 fn Lowering.complement(edit self, operand: Value, span: Span) -> Value {
-  result = computed(operand, Value { node: host_node, span, width: none, is_plain: true }, span)
+  result = Value { ..operand, node: host_node, span, literal: none, is_all_ones: false }
   if result.is_only_host() { result } else { @flip(operand, result, :complement) }
 }
 

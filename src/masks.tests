@@ -191,3 +191,13 @@ test "a mask gets no order from its own result" {
   expect complaints(text)
     == ["`endless(h.be)` is big-endian, but arithmetic needs it in host order"]
 }
+
+test "a swap that's narrowed inside a mask keeps the order of the other operand" {
+  expect advice_for("x = h.le == (h.be & htonl(5))").filter(it => it.starts_with("wrongly sized"))
+    == ["wrongly sized swap: at in:2:21, replace `htonl(5)` with `htobe16(5)`"]
+}
+
+test "a swap under `~` isn't narrowed if its number wouldn't fit" {
+  expect advice_for("h.be = ~htonl(0x12345)")
+    == ["wrongly sized swap: no one swap will do, since `0x12345` doesn't fit in 16 bits"]
+}

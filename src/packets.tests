@@ -81,8 +81,14 @@ fn Writer.branch(edit self, depth: Int, may_recurse: Bool) -> Text {
 }
 
 fn Writer.value(edit self) -> Text {
-  match @rng.below(4) {
+  match @rng.below(5) {
     0 => @pick(["0", "0xffff", "~0", "5"])
+    4 => @pick([
+      "~{@field()}",
+      "{@field()} ^ 0xffff",
+      "{@field()} | {@field()}",
+      "{@field()} | a.be",
+    ])
     1 => @pick(["x", "x", "a.be", "a.n"])
     2 => @field()
     else => "{@pick(["ntohs", "htons"])}({@field()})"

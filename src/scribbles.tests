@@ -72,7 +72,7 @@ fn Scribbler.term(edit self, letters: Str) -> Text {
 }
 
 fn Scribbler.operand(edit self, letters: Str, depth: Int) -> Text {
-  match @rng.below(if depth > 0 { 21 } else { 14 }) {
+  match @rng.below(if depth > 0 { 24 } else { 14 }) {
     0..=6 => @variable(letters)
     7..=11 => "h.{@pick(fields, 6)}"
     12 | 13 => @pick(numbers, 3)
@@ -80,6 +80,8 @@ fn Scribbler.operand(edit self, letters: Str, depth: Int) -> Text {
       callee = last_routine - @rng.below(last_routine - @routine)
       "r{callee}(h, {@operand(letters, depth - 1)}, {@operand(letters, depth - 1)})"
     }
+    21 | 22 => "({@operand(letters, depth - 1)} & {@operand(letters, depth - 1)})"
+    23 => "~{@operand(letters, depth - 1)}"
     else => "{@pick(swaps, 4)}({@operand(letters, depth - 1)})"
   }
 }
