@@ -101,6 +101,28 @@ for (i = 0; i < 100000; i++) print "if h.n { return h.be }"
 print "return h.n }"'
 expect_verdict 'many wrong returns to an outside caller' '100,000 contradictions'
 
+generate 'for (i = 0; i < 125000; i++) {
+  print "routine f" i "(h: H, bits: u16) -> u16 {\n flags: u16\n if h.be & htons(0x3fff) { flags = flags | bits }"
+  print " if (h.be & bits) == bits { flags = flags | ~h.be }\n h.be = h.be & ~htons(0x2000) | flags"
+  print " h.be = h.be | " (i % 1000 ? "htons(1)" : "h.n") "\n return ntohs(h.be ^ 0xffff)\n}"
+}'
+expect_verdict 'a million lines of masks' '125 contradictions'
+
+generate 'print "routine f(h: H) { x = h.be"
+for (i = 0; i < 300000; i++) print "| h.be & ~htons(1)"
+print "y = x + 1 }"'
+expect_verdict 'a long run of masks' '1 contradiction'
+
+generate 'print "routine f(h: H) { x: u16; y: u16"
+for (i = 0; i < 100000; i++) print "if h.n { x = h.be; y = h.be } else if h.n { x = h.n; y = h.n } x = ~x & y"
+print "}"'
+expect_verdict 'many masks of two values that change together' 'no contradictions'
+
+generate 'print "routine both(a: u16, b: u16) -> u16 { return a & b } routine f(h: H) {"
+for (i = 0; i < 100000; i++) print "h.be = both(h.be, h.n)"
+print "}"'
+expect_verdict 'many wrong callers of a mask' '100,000 contradictions'
+
 # Writes the file `in`: a record that's converted in place, its helpers and what the awk code prints.
 generate_in_place() {
   generate 'print "record Ip { len: inplace be16, off: inplace be16, sum: inplace be32 }"
@@ -160,7 +182,8 @@ for line in \
   '"if p0 == p" i " || p" i " == p0 {}"' \
   '"if p" i - 1 " == p" i " {}"' \
   '"x" i " = p" i " if ntohs(p0) == x" i " {}"' \
-  '"x" i " = p0 + p" i'
+  '"x" i " = p0 + p" i' \
+  '"x" i " = p0 | p" i'
 do
   many_parameters "$line"
   expect_verdict "many parameters, with $line" 'no contradictions'
@@ -176,3 +199,10 @@ print "x"
 for (i = 0; i < 254; i++) print ")"
 print "+ 1 }"'
 expect_verdict 'the deepest nesting' '1 contradiction'
+
+generate 'print "routine f(h: H) { x ="
+for (i = 0; i < 254; i++) print "h.be | h.be ^ h.be & ("
+print "h.n"
+for (i = 0; i < 254; i++) print ")"
+print "}"'
+expect_verdict 'the deepest nesting of masks' '1 contradiction'
