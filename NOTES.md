@@ -32,7 +32,7 @@ None.
 - Arithmetic is widened as in C, and doesn't wrap at its operands' width. So the edit for `x = ntohl(h.be); h.n32 = x << 16` leaves `x` 16 bits wide.
 - What these notes say of an equality test holds for a mask too, unless it counts as arithmetic. But a number needn't fit in the other operand's width, and a mask with a zero variable that's wider than the other operand is a change of width.
 - A mask or `~` can turn a zero into a number such as `0xffff`. That suits every order until its width changes, as a stored one does.
-- If a mask's result is in a wrong order, the edit goes around the mask or after it, since changing one operand would break the mask. If it has several orders there, each wrong caller gets a finding with no edit.
+- If a mask's result is in a wrong order, the edit goes around the mask or after it, since changing one operand would break the mask. If it has several orders there, each wrong caller gets a finding with no edit. An edit can go inside a `~`, or a mask with a number that suits every order.
 - A single byte counts as being in host order.
 - If an unmarked field is used both in a foreign order and in host order, it's taken to be foreign, and the uses in host order are reported.
 - An unmarked field or parameter that goes through a wrongly sized swap from host order is in host order, unless something other than that change of width makes it foreign, as the arithmetic in `htonl(port) + 1` does.

@@ -36,7 +36,7 @@ Several files form one program, and with none it reads standard input. It exits 
 
 - **Types.** `u8`, `u16`, `u32` and `u64` are unmarked. `be16`, `le16` and `host16`, and the same with 32 or 64, are marked. Fields, parameters, results and variables can all be marked. A parameter or a variable can also be a record. A marked field can be `inplace`, and a record parameter can be `any`, as described below. Both words can still be used as names.
 - **Swaps** mean what they do in C: `ntohs`, `ntohl`, `htons`, `htonl`, and `be16toh`, `htobe16`, `le16toh`, `htole16` and `bswap16`, or the same with 32 or 64.
-- **Operators,** loosest first, are `&& ||`, then `== != < <= > >=`, then `+ - * / % & | ^ << >>`, then unary `- ~ !`. Numbers are unsigned, in decimal or `0x` hex. `~0` and `-1` mean all ones at the width where they're used.
+- **Operators,** loosest first, are `&& ||`, then `== != < <= > >=`, then `|`, `^` and `&` in turn, then `+ - * / % << >>`, then unary `- ~ !`. Numbers are unsigned, in decimal or `0x` hex. `~0` and `-1` mean all ones at the width where they're used.
 - A variable lasts until the end of its block, and `x: u16` alone starts at zero. Comments start with `#` or `//`, and end with the line, at LF, CR LF or CR. Line breaks and `;` between statements are optional.
 
 ## What's checked
@@ -47,15 +47,26 @@ Code has to be right on both kinds of machine, so host order is neither big-endi
 |-|-|
 | Arithmetic, `<` and the like, or a change of width | host order |
 | `==` and `!=` | the same order on both sides, on each path |
+| The masks `&`, `\|` and `^` | the same, or host order if one side is a number such as `0x4000` |
 | Storing in a field, or in anything that's marked, unless it's `inplace` | that place's order |
 | Giving a record to outside code | the declared order in each `inplace` field |
-| A copy, or a comparison with zero | nothing |
+| A copy, `~`, or a comparison with zero | nothing |
 
 A field has one order everywhere, unless it's `inplace`. An unmarked variable can change its order, and a routine that only copies, swaps or tests its unmarked parameters for equality can be called with any orders that fit together. Conditions aren't evaluated, so every path counts as possible.
 
 The sides of an equality test may change order together, through any copies, swaps, branches and loops, and may be passed to a routine that tests them. So `x == y` is accepted after `x = a.n; y = b.n; if c { x = a.be; y = b.be }`. There are two limits. Two separate `if c` count as independent. And a value that comes back from a call may count as independent of the other side, so `same(x) == y` is flagged there, even if `same` only returns its argument.
 
 A routine that the input never calls counts as called from outside, and so does each routine of a recursive group that nothing else calls. Its unmarked result must have one order, and is checked as if it were marked with it. If any return is in host order, that wins. Otherwise the order is chosen as for an unmarked field. To overrule this, mark the result, as in `-> be16`. `0`, `0xffff`, `~0` and `-1` suit any order there. Other routines may return several orders.
+
+## Masks
+
+    if ip.off & htons(0x3fff) != 0 { return 0 }
+    if ip.dst == (net.addr | ~net.mask) { return 1 }
+    ip.off = ip.off | htons(0x4000)
+
+The operands of `&`, `|` and `^` only need the same order, as the sides of an equality test do and with the same limits. The result has that order, and `~` keeps the order that it's given. A number that suits every order, such as `0`, `~0` or `0xffff` at 16 bits, leaves the result with the other operand's order. Any other plain number is in host order, and so is anything that's worked out from plain numbers alone, such as `1 << 14` or `~0x4000`. A mask with one of those counts as arithmetic.
+
+Other operands that disagree get the finding and the edit that an equality test would. **The result then has the left operand's order.** It has the right one's as well if the left one can be zero, or a number that suits every order, on any path or in any call.
 
 ## Fields that are converted in place
 
@@ -88,22 +99,23 @@ Proved:
 
 Checked on every run, by checks that are proved to be enough. If one failed, the command would stop with a panic, and it's only tested that none does.
 - If a wrong order can reach arithmetic, a comparison of sizes or a store, there's a finding for that operand. An `inplace` field that goes to outside code counts as being stored in its declared order. A return to an outside caller counts as a store, unless it's the routine's only value. If it can reach a change of width, the program doesn't pass. Unmarked fields and outside callers count as having the orders that were inferred for them.
-- If a program passes, those orders satisfy its equality tests too, on every path and in every call.
-- The statements and declarations in a finding's rows force a contradiction by themselves, given the branches and loops that they're in and the calls from outside. That holds whatever orders the other fields have, and though each call is free to have orders of its own. It's a contradiction in the strict sense below. That the two sides of an equality test came by one path is only tested.
-- So a program that's right for some choice of orders gets no finding. "Right" is strict here: at an equality test, every order that one side can have in a call has to match every order that the other can have in it. That sides which only agree path by path are accepted is only tested.
+- If a program passes, those orders satisfy its equality tests and its masks too, on every path and in every call. So if a mask's operands can differ, there's a finding.
+- The statements and declarations in a finding's rows force a contradiction by themselves, given the branches and loops that they're in and the calls from outside. That holds whatever orders the other fields have, and though each call is free to have orders of its own. It's a contradiction in the strict sense below. That the two sides of an equality test or a mask came by one path is only tested.
+- So a program that's right for some choice of orders gets no finding. "Right" is strict here: at an equality test or a mask, every order that one side can have in a call has to match every order that the other can have in it. That sides which only agree path by path are accepted is only tested.
 
 Only tested:
 - Parsing, and building the graph. That includes which code asks nothing of an order, as a comparison with zero does, and which arms of a branch each value comes by. Verdicts on random programs are compared with one slow model, which follows each path by itself, and the positions of findings with another. Which routines are called from outside is tested on random graphs of calls, and the order of their results on random mixes of returns.
 - Turning `inplace` fields into flows, which includes finding where a record goes to outside code and which fields a call stores to. On random programs with recursion, the findings are compared with a third model, which also confirms each chain. Those fields are 16 bits wide, and aren't run with real bytes.
-- That each wrong equality test gets a finding of its own, and so does each wrong caller or branch.
+- Turning masks into flows and matches: which of them count as arithmetic, and which operands a result gets its order from. The random programs of all three models have masks and `~`. Random programs that pass with arithmetic in place of those have to pass as they are, and a wrong mask's edit is compared with an equality test's.
+- That each wrong equality test or mask gets a finding of its own, and so does each wrong caller or branch.
 - Turning rows into text, the orders that their notes and `--orders` name, and the exit code. The first model confirms that a chain's printed statements are real, and a contradiction by themselves on one path.
 - That code which passes does the same on both kinds of machine. Random programs of 16- and 32-bit values are run with real bytes on each, and have to take the same branches, store the same numbers and return the same number to their outside caller.
 - That bad input is refused with its position, and never crashes the command.
 - The suggested edits. On random programs with no recursion, each edit has to be accepted as input, and to make a wrong value right where its finding points. It mustn't break a value that was right everywhere, apart from the other uses of a variable that it warns of. Smaller families of programs test edits that change a variable's width, edits to a value that's swapped on only some paths, recursion included, and edits to two sides that go together. An inserted conversion has to mend its field on every path, and to break nothing unless it warns. Other edits to programs with `inplace` fields only have to be accepted as input. An edit may still uncover another contradiction, most often if it changes a width, and on rare programs two edits undo each other.
 - The names of mistakes. Programs that are right except for the size of one swap from host order are drawn at random, to test that each gets one finding, and that its edit leaves nothing to report.
 - Speed, on the large inputs of test/large.sh. These kinds of input still take more than linear time:
-  - A finding costs a step for each branch on its value's way, though those aren't printed, so 20,000 findings that each pass 20,000 branches take 10 seconds. If both sides of a test pass them, it's nearly three times as long.
-  - A routine is followed once for each of its unmarked parameters, and once for each pair of them that can meet at an equality test. If both sides of a test can be any of 800 parameters, that takes 20 seconds and 3 GB.
-  - Two sides that have a branch or a value in common are followed back in pairs, unless the marks in their routine show that they agree. Tests share those pairs, but a variable that's assigned in 1,000 branches, each with another variable that it's later tested against, takes a third of a second and 300 MB. That grows with the square of the count.
+  - A finding costs a step for each branch on its value's way, though those aren't printed, so 20,000 findings that each pass 20,000 branches take 10 seconds. If both sides of a test pass them, it's nearly three times as long. A chain also shows each mask on the way, so 5,000 wrong masks that each take the last one's result take 3 seconds.
+  - A routine is followed once for each of its unmarked parameters, and once for each pair of them that can meet at an equality test. If both sides of a test can be any of 800 parameters, that takes 20 seconds and 3 GB. A mask counts as a test, and each pair keeps its whole way there, so combining 10,000 parameters one after another takes half a second and 700 MB.
+  - Two sides that have a branch or a value in common are followed back in pairs, unless the marks in their routine show that they agree. Tests share those pairs, but a variable that's assigned in 1,000 branches, each with another variable that it's later tested against, takes a third of a second and 300 MB. That grows with the square of the count. So does combining 1,000 variables that one branch assigns, which takes about as much.
   - Each call, `return` or declaration of a record costs a step for each of its `inplace` fields, whether or not they're used.
   - Each finding quotes its statements whole, so a very long one is read again, comments included, for every finding that it's in.
