@@ -60,11 +60,13 @@ A routine that the input never calls counts as called from outside, and so does 
 
 ## Masks
 
-    if ip.off & htons(0x3fff) != 0 { return 0 }
+    if (ip.off & htons(0x3fff)) != 0 { return 0 }
     if ip.dst == (net.addr | ~net.mask) { return 1 }
     ip.off = ip.off | htons(0x4000)
 
 The operands of `&`, `|` and `^` only need the same order, as the sides of an equality test do and with the same limits. The result has that order, and `~` keeps the order that it's given. A number that suits every order, such as `0`, `~0` or `0xffff` at 16 bits, leaves the result with the other operand's order. Any other plain number is in host order, and so is anything that's worked out from plain numbers alone, such as `1 << 14` or `~0x4000`. A mask with one of those counts as arithmetic.
+
+A mask's result is as wide as its wider operand, even if that's a zero. So `ip.off | z` is a change of width if `z` is a `u32` that holds 0, though `ip.off == z` is accepted.
 
 Other operands that disagree get the finding and the edit that an equality test would. **The result then has the left operand's order.** It has the right one's as well if the left one can be zero, or a number that suits every order, on any path or in any call.
 

@@ -77,6 +77,15 @@ test complaints_in {
   "x = h.n & 0x12345 | h.n32 ^ h.byte" => []
 }
 
+test "a wider zero widens a mask's other operand, but not an equality test's" {
+  (left, right) = each(("h.be", "ZERO"), ("ZERO", "h.be"))
+  statements =
+    "z: u32; n: u16; x = {left} OP {right}".replace("ZERO", each("z", "htonl(0)", "ntohl(n)"))
+  expect complaints_in(statements.replace("OP", "==")) == []
+  expect complaints_in(statements.replace("OP", each("&", "|", "^")))
+    == ["`h.be` is big-endian, but changing its width to 32 bits needs it in host order"]
+}
+
 test "a plain number, or what's worked out from some, makes a mask arithmetic" {
   number = each(
     "0x4000",
