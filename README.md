@@ -94,23 +94,28 @@ Outside code is an outside caller or a routine with no body. A record that comes
 
 ## What's proved, and what's only tested
 
-The statements are first turned into a graph of flows and matches, and the proofs start from that graph. [src/meaning.stet](src/meaning.stet) says what it means: a value can take any path, and leaves a routine only by the call that it came in by. [src/meaning_paths.stet](src/meaning_paths.stet) says when two values are on one path. The summaries that stand for calls, and the matches that stand for the paths to a test, aren't trusted.
+The command first turns your statements into a graph, which says where each value can go and which values have to agree. **Everything that's proved about findings starts from that graph, and building it is only tested.** So a statement that's misread can hide a mistake, and no proof or check would notice. [src/meaning.stet](src/meaning.stet) and [src/meaning_paths.stet](src/meaning_paths.stet) give the terms of the proofs.
 
 Proved:
-- The rules for combining orders agree with what swaps do to real 16-, 32- and 64-bit numbers on both kinds of machine. Which swap or order each name stands for is only tested. At each of those widths, the test for a number such as `0xffff` accepts exactly the numbers that every order leaves unchanged.
+- The order that's worked out for a swapped value agrees with what the swap does to real 16-, 32- and 64-bit numbers, on both kinds of machine. Which swap or order each name stands for is only tested, and so is the rule that masks and `~` keep an order.
+- At those widths, the test for a number such as `0xffff` accepts exactly the numbers that every order leaves unchanged.
 
 Checked on every run, by checks that are proved to be enough. If one failed, the command would stop with a panic, and it's only tested that none does.
-- If a wrong order can reach arithmetic, a comparison of sizes or a store, there's a finding for that operand. An `inplace` field that goes to outside code counts as being stored in its declared order. A return to an outside caller counts as a store, unless it's the routine's only value. If it can reach a change of width, the program doesn't pass. Unmarked fields and outside callers count as having the orders that were inferred for them.
-- If a program passes, those orders satisfy its equality tests and its masks too, on every path and in every call. So if a mask's operands can differ, there's a finding.
-- The statements and declarations in a finding's rows force a contradiction by themselves, given the branches and loops that they're in and the calls from outside. That holds whatever orders the other fields have, and though each call is free to have orders of its own. It's a contradiction in the strict sense below. That the two sides of an equality test or a mask came by one path is only tested.
-- So a program that's right for some choice of orders gets no finding. "Right" is strict here: at an equality test or a mask, every order that one side can have in a call has to match every order that the other can have in it. That sides which only agree path by path are accepted is only tested.
+- **No wrong use is missed.** If a wrong order can reach arithmetic, a comparison of sizes or a store, that operand gets a finding. The same goes for an `inplace` field that's given to outside code, and for a return to an outside caller, unless it's the routine's only value. If a wrong order can reach a change of width, the program doesn't pass.
+- **No mismatch passes.** If the two sides of an equality test or a mask can differ in order, on any path or in any call, the program doesn't pass. That the finding is at that test or mask is only tested.
+- **Every chain is a contradiction.** The statements and declarations that it shows can't all be strictly right, whatever orders the other fields have. That takes for granted the branches and loops around them, and the calls from outside.
+- **A strictly right program passes,** if it's so for any one choice of orders for what's unmarked.
+
+In the first two, unmarked fields and outside callers count as having the orders that were inferred for them. Whether those are the ones you meant isn't proved.
+
+"Strictly right" takes no account of paths: within one call, every order that one side of an equality test or a mask can have has to match every order that the other can have. So two things are only tested: that sides which change order together are accepted, and that a chain takes both sides from one path.
 
 Only tested:
-- Parsing, and building the graph. That includes which code asks nothing of an order, as a comparison with zero does, and which arms of a branch each value comes by. Verdicts on random programs are compared with one slow model, which follows each path by itself, and the positions of findings with another. Which routines are called from outside is tested on random graphs of calls, and the order of their results on random mixes of returns.
-- Turning `inplace` fields into flows, which includes finding where a record goes to outside code and which fields a call stores to. On random programs with recursion, the findings are compared with a third model, which also confirms each chain. Those fields are 16 bits wide, and aren't run with real bytes.
-- Turning masks into flows and matches: which of them count as arithmetic, and which operands a result gets its order from. The random programs of all three models have masks and `~`. Random programs that pass with arithmetic in place of those have to pass as they are, and a wrong mask's edit is compared with an equality test's.
+- Parsing, and building the graph. That includes which code asks nothing of an order, as a comparison with zero does, and which arms of a branch each value comes by. On random programs, the verdicts are compared with one slow model, which follows each path by itself, and the positions of findings with another. Which routines are called from outside is tested on random graphs of calls, and the order of their results on random mixes of returns.
+- Putting `inplace` fields in the graph, which includes finding where a record goes to outside code and which fields a call stores to. On random programs with recursion, the findings are compared with a third model, which also confirms each chain. Those fields are 16 bits wide, and aren't run with real bytes.
+- Putting masks in the graph: which of them count as arithmetic, and which operands a result gets its order from. The random programs of all three models have masks and `~`. Random programs that pass with arithmetic in place of those have to pass as they are, and a wrong mask's edit is compared with an equality test's.
 - That each wrong equality test or mask gets a finding of its own, and so does each wrong caller or branch.
-- Turning rows into text, the orders that their notes and `--orders` name, and the exit code. The first model confirms that a chain's printed statements are real, and a contradiction by themselves on one path.
+- Printing the findings, the orders that they and `--orders` name, and the exit code. The first model confirms that a chain's printed statements are real, and a contradiction by themselves on one path.
 - That code which passes does the same on both kinds of machine. Random programs of 16- and 32-bit values are run with real bytes on each, and have to take the same branches, store the same numbers and return the same number to their outside caller.
 - That bad input is refused with its position, and never crashes the command.
 - The suggested edits. On random programs with no recursion, each edit has to be accepted as input, and to make a wrong value right where its finding points. It mustn't break a value that was right everywhere, apart from the other uses of a variable that it warns of. Smaller families of programs test edits that change a variable's width, edits to a value that's swapped on only some paths, recursion included, and edits to two sides that go together. An inserted conversion has to mend its field on every path, and to break nothing unless it warns. Other edits to programs with `inplace` fields only have to be accepted as input. An edit may still uncover another contradiction, most often if it changes a width, and on rare programs two edits undo each other.
