@@ -63,3 +63,56 @@ README.md or NOTES.md allows each of these, but they could hurt a user.
 - **One call in the input turns off a routine's checks for outside callers.** A `get` that returns `ip.len` on one path and `ntohs(ip.len)` on another passes once any routine has `x = get(ip, 1)`. So adding a file of test drivers can hide findings. Should there be a way to say that a routine is also called from outside?
 - **A wrongly sized swap of an unmarked value can pass.** `routine f(n: u32) -> u16 { return htonl(n) }` does, by taking `n` to be big-endian. Only `--orders` shows that.
 - **Masks have made some large inputs much slower.** Combining 4,000 variables that one branch assigns takes 13 s and 2.5 GB, and took 0.01 s and 13 MB before masks. A loop of 5,000 masks over 500 variables, with a third of them under an `if`, takes 4 s and 550 MB, and took 0.01 s.
+
+## 2027-01-09, a second review, at 8af7e24
+
+The code is the same as above, and those bugs are still open. I read the passes and looked elsewhere: at the widths of arithmetic, which callers get findings, edits with `inplace` fields and recursion, `--orders` and programs in several files. I tried about 110 cases by hand, and also ran:
+
+- 160,000 programs that were right by construction, which all passed. I spoiled one swap in each and followed the edits. For 100,000 of them, over half drawn with `inplace` fields, I compared the mended program's numbers with the original's. The failures that I read were kinds of bugs 2 and 3 above, or cases that NOTES.md allows.
+- 100,000 programs against the build from before masks. All that passed then still pass, and masks with a plain number such as `0x4000` get the same report.
+- 50,000 programs with no `&`, `|` or `^`, many of them recursive. No edit was refused, and none went round in a circle.
+- Timings of 20 new shapes of large input. Three took quadratic time, but only with thousands of wrong branches or routines. One of those has a single finding, and takes 4 s for 16,000 lines of `if c { x = y }` with `y` in a wrong order.
+
+### Bugs, worst first
+
+**1. Dropping a needless swap shrinks a variable, so the edit throws away half of a value.**
+
+    record Hdr { hi: u8  lo: u8 }
+    routine payload(h: Hdr) -> u16 {
+      len = ntohs(h.hi << 8 | h.lo)
+      return len - 8
+    }
+
+Right answer: the edit `len: u16 = h.hi << 8 | h.lo`, which passes. NOTES.md says that if a variable gets its width from a swap and needs that width, the edit declares it. Swapping a number that was put together from bytes is a common slip.
+
+It said to write `len = (h.hi << 8 | h.lo)`, with no warning. That passes, but `--orders` now says that `len` is a single byte, so a length of 1500 becomes 220. The same happens to `seq = ntohl(ntohs(h.hi) << 16 | ntohs(h.lo))` on `be16` fields, and to `ms = htonl(h.secs * 1000)` on a `host16`, even if `ms > 100000` follows.
+
+**2. Right code is refused if it tests arithmetic against a number that's wider than the operands.**
+
+    record Eth { hi: u8  lo: u8 }
+    routine is_ip(e: Eth) -> u8 { return (e.hi << 8 | e.lo) == 0x0800 }
+
+Right answer: `no contradictions`, as with `>=` in place of `==`. NOTES.md says that arithmetic is widened as in C, and doesn't wrap at its operands' width. This is the usual portable way to read a field.
+
+It printed ``error: `0x0800` doesn't fit in 8 bits`` and exited with 2, so nothing else in the input is checked. `(ntohs(h.hi) << 16 | ntohs(h.lo)) == 0xa1b2c3d4` is refused too. With a needless `ntohs` around the two bytes, the finding has no edit, and gives the same false reason.
+
+**3. If every caller or branch is wrong, only one is reported, though its edit mends no other.**
+
+    record H { len: be16  off: be16 }
+    routine body(n: u16) -> u16 { return n - 8 }
+    routine a(h: H) -> u16 { return body(h.len) }
+    routine b(h: H) -> u16 { return body(h.off) }
+
+Right answer: a finding for each caller, as there is once a right call such as `body(20)` is added, or else one edit that mends both. NOTES.md promises one more finding for each further caller or branch that needs a fix of its own.
+
+It printed `1 contradiction`, with an edit in `a`, and nothing about `b` until that edit was made. `x = h.len; if c { x = h.off }; return x - 8` does the same. So do two wrong callers of a wrapper around `body`, even if `body` has a right caller. The exit code is right.
+
+### Known gaps, for the owner to decide
+
+README.md or NOTES.md allows each of these, but they could hurt a user.
+
+- **The wrong kind of swap passes on an unmarked value.** With `a.port` a `be16`, `routine set_port(a: A, port: u16) { a.port = htole16(port) }` passes, by taking `port` to be byte-reversed on every machine. `htons(htons(port))` passes too. Should an order that's inferred against a swap's name get a warning?
+- **A forgotten `htons` on a parameter from outside is blamed on the line that's right.** For `if port < 1024 { return }; a.port = port`, the edit is `be16toh(port) < 1024`. That passes, and if callers pass host order, both lines are now wrong. NOTES.md gives this choice only for fields. Should arithmetic on a parameter win?
+- **An edit can change what outside callers get, with no warning.** For `x = htons(h.n); if x > 1023 { return 0 }; return x`, it drops the `htons`, so the result goes from big-endian to host order.
+- **The edit for `ntohl(htons(n))` loses data if `n` has 32 bits.** It's `be16toh(htons(n))`, which passes. Rule 7 says that the outer swap is changed, but not that half of `n` can go.
+- **A number with a leading zero is read as decimal.** So `i.mode = 0771` passes on an `le16` field, since 771 is 0x0303, though C's octal 0771 needs a swap. Should such numbers be refused?
