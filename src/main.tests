@@ -803,3 +803,45 @@ test "a mask that's wrong on one path is mended there" with scenarios {
     """
   expect_report("", input, report)
 }
+
+test "a call that's returned converts the record" with scenarios {
+  input = """
+    record Ip \{ len: inplace be16 }
+    routine to_host(ip: Ip) \{ ip.len = ntohs(ip.len) }
+    routine f(ip: Ip) \{ return to_host(ip) }
+    """
+  report = """
+    stdin:3:21: missing swap: `ip.len` is in host order, but the caller of `f` needs it big-endian
+      stdin:1: len: inplace be16       # declared big-endian
+      stdin:3: return to_host(ip)      # `ip.len` is big-endian
+      stdin:2: ip.len = ntohs(ip.len)  # `ip.len` is in host order
+      stdin:3: return to_host(ip)      # wrong on little-endian machines
+      fix: no one swap will do, so give the value the same order on every path
+
+    1 contradiction
+
+    """
+  expect_report("", input, report)
+}
+
+test "a call that's returned can convert the record back, with or without a line break"
+    with scenarios {
+  input = """
+    record Ip \{ len: inplace be16 }
+    routine send(ip: Ip)
+    routine log(ip: any Ip) \{}
+    routine to_wire(ip: Ip) \{ ip.len = htons(ip.len) }
+    routine output(ip: Ip) \{
+      to_wire(ip)
+      return send(ip)
+    }
+    routine forward(ip: Ip) \{
+      ip.len = ntohs(ip.len)
+      log(ip)
+      if ip.len < 20 \{ return to_wire(ip) }
+      return
+        output(ip)
+    }
+    """
+  expect_pass(input)
+}
