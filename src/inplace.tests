@@ -2,7 +2,7 @@
 // packets.tests. It shares just the parser. It follows each path by itself, and runs each call
 // again for the orders that its records have.
 import random
-import ./helpers { analyze, edited, lines_with, report_of }
+import ./helpers { analyze, complaints, edited, lines_with, report_of }
 import ./packets { packet_program, routine_count }
 import ./parser
 import ./source { Source, Span }
@@ -325,5 +325,30 @@ test "an insertion mends every path, and breaks nothing unless it warns" (
     if left.has(finding.fault) or not is_harmless {
       panic("{suggestion} leaves {left.keys()} in:\n{text}")
     }
+  }
+}
+
+// Writes each returned call as `write` does, given the call and a `return` that could follow it.
+fn with_returned_calls(text: Str, write: fn(Str, Str) -> Text) -> Text {
+  var written = ""
+  for line in text.lines() {
+    call = line.strip_prefix("return ") else ""
+    bare = if written.contains("routine r1") { "return 0" } else { "return" }
+    written.add(if call.ends_with(")") and call.count("(") == 1 { write(call, bare) } else { line })
+    written.push('\n')
+  }
+
+  written
+}
+
+// The model can't be relied on for this, since it shares the parser.
+test "what a call does to a record counts, whether or not the call is returned" (seed: u64) {
+  var rng = random.new(seed)
+  for _ in 0..10 {
+    text = packet_program(edit rng, has_calls: true)
+    blank = [" ", "\n", " # and then\n"][rng.below(3)]
+    returned = with_returned_calls(text, (call, _) => "return{blank}{call}")
+    called_first = with_returned_calls(text, (call, bare) => "{call}; {bare}")
+    expect complaints(returned).sorted() == complaints(called_first).sorted()
   }
 }

@@ -69,15 +69,18 @@ fn Writer.block(edit self, depth: Int, may_recurse: Bool) -> Text {
 
 fn Writer.branch(edit self, depth: Int, may_recurse: Bool) -> Text {
   var text = "if {@condition(may_recurse)} \{\n{@block(depth - 1, may_recurse: true)}"
-  if @rng.chance(0.3) {
-    text.add(if @routine == 0 { "return\n" } else { "return {@condition(true)}\n" })
-  }
+  if @rng.chance(0.3) { text.add("return{@returned()}\n") }
 
   text + match @rng.below(3) {
     0 => "}\n"
     1 => "} else \{\n{@block(depth - 1, may_recurse)}}\n"
     else => "} else {@branch(depth, may_recurse)}"
   }
+}
+
+fn Writer.returned(edit self) -> Text {
+  if @routine > 0 { return " {@condition(true)}" }
+  if @rng.chance(0.5) { " {@call(may_recurse: true, needs_result: false)}" } else { "" }
 }
 
 fn Writer.value(edit self) -> Text {
