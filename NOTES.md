@@ -25,6 +25,7 @@ None.
 9. If a record can reach outside code with an `inplace` field in a wrong order, by any path or calls, there's a finding, unless the parameter is `any`.
 10. If the operands of a mask can differ in order on some path, there's a finding.
 11. Input that would pass if every mask and `~` were arithmetic passes.
+12. What a call does to a record counts, whether or not the call is returned.
 
 ## Other rules
 - A comparison with zero is one with `0`, or with an unmarked variable that holds 0 with no call, and no branch or loop that assigns it, in between. Any zero may be stored, passed or tested for equality at the same width.
@@ -53,6 +54,7 @@ None.
 - Edits are chosen as if a result for outside callers were marked. But if the routine isn't recursive and returns just one value, which no branch or call has a part in, an edit may change that value's order. `0` and numbers such as `0xffff` don't count as further values.
 - Findings are in the order of the source. There's one for each failing operand, and one more for each further caller or branch that needs a fix of its own. If several tests compare the same two values, only one of them lists the further callers and branches. Two changes of width that one edit to a swap would mend are one finding.
 - A chain is never cut short, so a value that's copied a thousand times has a thousand rows.
+- A routine with no result can only return a bare call, so `return (send(ip))` and `return send(ip) + 1` are refused there.
 - A routine with a result has to return it on every path. Code after a `return` is still checked, and a `return` there counts toward the result.
 - A value that's wrong because two calls to one routine each swapped it, with no other conversion between them, is a doubled swap. There's no edit, and the advice points to the second call. If a loop makes both calls, it may say to move the call out instead.
 - If a marked field that isn't `inplace` is given its own value through one swap of its width, directly or by way of copies with no branch or call, the edit adds `inplace` to its declaration. The exception is a type of record that some call passes twice, since that input would then be refused.

@@ -38,6 +38,7 @@ Several files form one program, and with none it reads standard input. It exits 
 - **Swaps** mean what they do in C: `ntohs`, `ntohl`, `htons`, `htonl`, and `be16toh`, `htobe16`, `le16toh`, `htole16` and `bswap16`, or the same with 32 or 64.
 - **Operators,** loosest first, are `&& ||`, then `== != < <= > >=`, then `|`, `^` and `&` in turn, then `+ - * / % << >>`, then unary `- ~ !`. Numbers are unsigned, in decimal or `0x` hex. `~0` and `-1` mean all ones at the width where they're used.
 - A variable lasts until the end of its block, and `x: u16` alone starts at zero. Comments start with `#` or `//`, and end with the line, at LF, CR LF or CR. Line breaks and `;` between statements are optional.
+- In a routine with no result, `return send(ip)` makes the call and then returns, as in C, even with a line break after `return`. In `return; send(ip)`, the call comes after the `return`.
 
 ## What's checked
 
@@ -92,6 +93,8 @@ Records are taken to be separate, which sets two limits. Passing a record with s
 
 Outside code is an outside caller or a routine with no body. A record that comes from it, or back from it, has its declared orders. One that goes to it must have them, at the call, or at each `return` and at the closing brace, unless the parameter is `any`. Each field that doesn't gets a finding, whose edit inserts the conversion there if that mends every path.
 
+So a routine with no body counts as converting a record back, even if it takes `any`. To declare one that leaves a record alone, give it an empty body, as in `routine log(ip: any Ip) {}`.
+
 ## What's proved, and what's only tested
 
 The command first turns your statements into a graph, which says where each value can go and which values have to agree. **Everything that's proved about findings starts from that graph, and building it is only tested.** So a statement that's misread can hide a mistake, and no proof or check would notice. [src/meaning.stet](src/meaning.stet) and [src/meaning_paths.stet](src/meaning_paths.stet) give the terms of the proofs.
@@ -112,7 +115,7 @@ In the first two, unmarked fields and outside callers count as having the orders
 
 Only tested:
 - Parsing, and building the graph. That includes which code asks nothing of an order, as a comparison with zero does, and which arms of a branch each value comes by. On random programs, the verdicts are compared with one slow model, which follows each path by itself, and the positions of findings with another. Which routines are called from outside is tested on random graphs of calls, and the order of their results on random mixes of returns.
-- Putting `inplace` fields in the graph, which includes finding where a record goes to outside code and which fields a call stores to. On random programs with recursion, the findings are compared with a third model, which also confirms each chain. Those fields are 16 bits wide, and aren't run with real bytes.
+- Putting `inplace` fields in the graph, which includes finding where a record goes to outside code and which fields a call stores to. On random programs with recursion, the findings are compared with a third model, which also confirms each chain. A returned call has to get the findings of one that's made just before the `return`. Those fields are 16 bits wide, and aren't run with real bytes.
 - Putting masks in the graph: which of them count as arithmetic, and which operands a result gets its order from. The random programs of all three models have masks and `~`. Random programs that pass with arithmetic in place of those have to pass as they are, and a wrong mask's edit is compared with an equality test's.
 - That each wrong equality test or mask gets a finding of its own, and so does each wrong caller or branch.
 - Printing the findings, the orders that they and `--orders` name, and the exit code. The first model confirms that a chain's printed statements are real, and a contradiction by themselves on one path.

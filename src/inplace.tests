@@ -2,7 +2,7 @@
 // packets.tests. It shares just the parser. It follows each path by itself, and runs each call
 // again for the orders that its records have.
 import random
-import ./helpers { analyze, complaints, edited, lines_with, report_of }
+import ./helpers { analyze, complaints, edited, lines_with, report_of, with_packets }
 import ./packets { packet_program, routine_count }
 import ./parser
 import ./source { Source, Span }
@@ -351,4 +351,13 @@ test "what a call does to a record counts, whether or not the call is returned" 
     called_first = with_returned_calls(text, (call, bare) => "{call}; {bare}")
     expect complaints(returned).sorted() == complaints(called_first).sorted()
   }
+}
+
+test "only a call runs before a `return` with no result, and only with no `;` between them" {
+  after =
+    each("; to_host(ip)", " ip.len = 1", " x = send(ip); to_host(ip)", " if c \{ to_host(ip) }")
+  text =
+    with_packets("return{after} return") + "routine to_host(ip: Ip) \{ ip.len = ntohs(ip.len) }"
+  expect report_of(text).contains("caller of `f`")
+  expect not report_of(text).contains("in:2:1: ")
 }

@@ -47,9 +47,13 @@ fn Lowering.declare_routine(edit self, routine: Routine) {
 }
 
 fn Lowering.leave(edit self, expression: Expression) {
+  slot = copy @routines.value_at(@current).result else {
+    :call(name, arguments) = expression.form else panic("with no result, only a call is returned")
+    _ = @call(name, arguments, expression.span)
+    return
+  }
+
   value = @value(expression)
-  slot =
-    @routines.value_at(@current).result else panic("the parser only reads a result that's declared")
   if @routines.value_at(@current).outside_call is not none and slot is :plain(_, width) {
     @returns.push(Return { statement: @statement, value: @fit(value, width) })
   } else {

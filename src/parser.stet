@@ -112,10 +112,17 @@ fn Parser.action(edit self) -> Action {
     :while_word => :repeat(@arm())
     :return_word => {
       _ = @advance()
-      :leave(if @returns_value { @expression() } else { none })
+      :leave(@returned())
     }
     else => fail @expected("a statement or `}`")
   }
+}
+
+// As in C, a routine with no result can return a call. Anything else there is the next statement.
+fn Parser.returned(edit self) -> Expression? {
+  if @returns_value { return @expression() }
+  var ahead = copy @lexer
+  if @token.kind == :identifier and ahead.next().kind == :open_paren { @operand() } else { none }
 }
 
 fn Parser.action_on(edit self, name: Span) -> Action {

@@ -35,7 +35,7 @@ pub type Action =
   | assign(variable: Span, Expression)
   | store(Access, Expression)
   | call(name: Span, arguments: List<Expression>)
-  | leave(Expression?)
+  | leave(Expression?)  // In a routine with no result, this can only hold a call.
   | branch(arms: List<Arm>, otherwise: List<Statement>)
   | repeat(Arm)
 
