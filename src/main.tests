@@ -845,3 +845,25 @@ test "a call that's returned can convert the record back, with or without a line
     """
   expect_pass(input)
 }
+
+test "a swap that's too narrow for its operand is widened, though it's kept in a variable"
+    with scenarios {
+  input = """
+    record Ip \{ dst: be32 }
+    routine f(ip: Ip, fallback: host32) \{
+      addr = htons(fallback)
+      ip.dst = addr
+    }
+    """
+  report = """
+    stdin:4:12: wrongly sized swap: `addr` is big-endian, but changing its width to 32 bits needs it in host order
+      stdin:2: fallback: host32        # declared in host order
+      stdin:3: addr = htons(fallback)  # `addr` is big-endian
+      stdin:4: ip.dst = addr           # wrong on little-endian machines
+      fix: at stdin:3:10, replace `htons(fallback)` with `htobe32(fallback)`
+
+    1 contradiction
+
+    """
+  expect_report("", input, report)
+}

@@ -1,7 +1,7 @@
 // Programs that are right except for the size of one swap from host order. However the value gets
 // to the swap, and wherever it goes from there, the report has to be about just that.
 import random
-import ./helpers { edited, lines_with, orders_in, report_of }
+import ./helpers { advice_in, edited, lines_with, orders_in, report_of }
 
 // How the swap gets its operand, and the name under which that's listed.
 table Operand | code: Str   | label: Str {
@@ -224,4 +224,15 @@ test "one wrongly sized swap among a mask's operands is one finding, whose edit 
 
     expect edited(text, lines_with(report, "  fix: at in:")[0]) == template.replace("SLIP", right)
   }
+}
+
+test "a swap that leaves its variable too narrow for another value is one finding" {
+  text = """
+    record Ip \{ src: be32  dst: be32 }
+    routine f(ip: Ip, fallback: host32, c: u8) \{
+      addr = htons(fallback); if c \{ addr = ip.src }; ip.dst = addr
+    }
+    """
+  expect advice_in(text)
+    == ["wrongly sized swap: at in:3:10, replace `htons(fallback)` with `htobe32(fallback)`"]
 }
