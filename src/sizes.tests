@@ -236,3 +236,60 @@ test "a swap that leaves its variable too narrow for another value is one findin
   expect advice_in(text)
     == ["wrongly sized swap: at in:3:10, replace `htons(fallback)` with `htobe32(fallback)`"]
 }
+
+// Ways to take a swap's result to `x`. In the last few, it shares a variable with OTHER.
+const keepings: List<Text> = [
+  "x = SWAP",
+  "y = SWAP; x = y",
+  "x = ~SWAP",
+  "y = SWAP & ~0; x = ~y",
+  "x = SWAP; if h.flag \{ x = 0 }",
+  "x = SWAP; if h.flag \{ x = OTHER }",
+  "x = SWAP; x = OTHER",
+  "x = SWAP; while h.flag \{ y = x; y = OTHER; x = y }",
+  "x = SWAP; if h.flag \{ x = x | OTHER }",
+]
+
+const other_values: List<Text> = ["h.wire", "RIGHT(h.n)", "~RIGHT(1)", "h.wire & h.other"]
+
+// Converting the variable where it meets a wider value would pass too, with half of that value
+// lost.
+test "if a swap's width cuts a variable's values short, the edit restores the program" (seed: u64) {
+  var rng = random.new(seed)
+  for _ in 0..20 {
+    (swap_bits, wire_bits) = pick(edit rng, [(16, 32), (16, 64), (32, 64)])
+    slip = Slip {
+      ..draw(edit rng),
+      operand_bits: wire_bits,
+      swap_bits,
+      wire_bits,
+      is_wire_marked: true,
+    }
+
+    keeping = pick(edit rng, keepings)
+    operands = [slip.operand.code, "h.flag << {swap_bits}", "0", "1", "h.flag"]
+    operand = pick(edit rng, operands[..if keeping.contains("OTHER") { 5 } else { 2 }])
+    uses = List.filled_by(1 + rng.below(2), _ => {
+      if rng.chance(0.2) {
+        pick(edit rng, ["h.n = {slip.endian}{wire_bits}toh(x)", "h.wire = h.other ^ x"])
+      } else {
+        "if h.flag \{ {pick(edit rng, Use.all).code.replace("RESULT", "x")} }"
+      }
+    })
+
+    statements = "{keeping}; {uses.join("; ")}"
+      .replace("SWAP", "SLIP({operand})")
+      .replace("OTHER", pick(edit rng, other_values))
+    template = slip.around(statements, pick(edit rng, ["u", "host"]))
+    right = template.replace("SLIP", "hto{slip.endian}{wire_bits}")
+    expect report_of(right) == ""
+
+    text = template.replace("SLIP", "hto{slip.endian}{swap_bits}")
+    report = report_of(text)
+    if lines_with(report, "in:").map(line => line.contains(": wrongly sized swap: ")) != [true] {
+      panic("{report}\nisn't one wrongly sized swap in:\n{text}")
+    }
+
+    expect edited(text, lines_with(report, "  fix: at in:")[0]) == right
+  }
+}
