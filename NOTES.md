@@ -15,7 +15,7 @@ None.
 5. A suggested edit is accepted as input, unless it passes the limit on nesting. A suggested swap gives the value the order that it needs. It goes where the wrong order hasn't yet met a right one, so that callers and branches that were right stay right, unless it warns of a variable's other uses. It may still uncover another finding.
 6. Input that can't be understood is refused with its position. It never passes, and never crashes the command.
 7. A program that's right except for the size of one swap from host order, on a value in host order, gets one finding. It's called a wrongly sized swap, and its edit leaves nothing to report. The exceptions:
-   - If the swap's result is kept in a variable and used twice at another width, each use gets a finding and an edit.
+   - If the swap's result is kept in a variable and meets another width twice, each place gets a finding and an edit, unless the swap is too narrow for its operand or for another of the variable's values.
    - If it goes straight into another swap, as in `ntohs(htonl(n))`, the edit changes the outer one, and may uncover another finding.
    - If its operand is a number that wouldn't fit, as in `a.port = htonl(0x12345)`, there's no edit.
    - In an equality test or a mask, it's called a missing swap if narrowing it could cut its operand short.
@@ -42,6 +42,7 @@ None.
 - If a mask's operands are swaps of two widths, and its result is used at the wider one, the narrower swap is blamed. That's unlike an equality test, and keeps rule 7.
 - If dropping or narrowing a swap would leave a number that doesn't fit, as in `a.port = htonl(0x12345)`, no edit is suggested, and the finding names the number.
 - If a variable gets its width from such a swap and needs that width, the edit declares it, so `x = htons(80)` becomes `x: u16 = 80`.
+- If a swap of a value in host order gives a variable or a mask its width, and that width cuts a value short, the edit widens the swap. That's so if its operand is wider or is arithmetic, or if the variable is given a wider value. If a foreign value also relies on the present width, the edit warns of it, and is only suggested if a wider value goes in and a wider use comes out.
 - If an edit widens a variable that's later given a foreign value, it warns of the variable's other uses. Where several swaps would each widen it, the one with the widest operand gets the warning.
 - An edit to an assignment or an argument warns of the variable's other uses if the value is needed in several orders. If that statement already swaps the value, there's no edit, since the next one would only undo it.
 - No edit is suggested in code that its chain runs twice, since it could undo itself. If that's a swap in a loop, as in `while x { x = ntohs(x); h.n = x }`, the finding says to move it out.

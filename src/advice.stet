@@ -2,10 +2,12 @@
 //
 // Any swap along a chain would mend that chain. To choose one, this looks at what else each value
 // holds and needs: an edit is safe where only the wrong order arrives, and only one is needed.
-part advice_calls, advice_fields, advice_legs
+part advice_calls, advice_fields, advice_legs, advice_widths
 
 import ./evidence { Evidence, Hop, Side }
-import ./graph { BodyId, Call, Graph, Handover, Link, LinkId, NodeId, Role, Site, Step }
+import ./graph {
+  BodyId, Call, Graph, Handover, Link, LinkId, NodeId, Role, Site, Step, SwapCall, SwapId,
+}
 import ./lexer { word_bytes }
 import ./order { Order, Width, swap_name }
 import ./solver { FactId, Solution }
@@ -51,6 +53,9 @@ pub type Advisor {
   kept_swaps: Map<FactId, Width>,
   // The swaps that give a variable the width that a foreign value in it relies on.
   shared_swaps: Set<Span>,
+  narrow_swaps: Map<NodeId, NarrowSwap>,  // The key is the result of a change of width.
+  // The results of the swaps that have widened a mask or a `~`, which is then narrowed again.
+  wide_swaps: Set<NodeId>,
   shared_arguments: Set<LinkId>,
   twin_swaps: Set<Span>,
   statement_needs: Set<StatementNeed>,
@@ -61,9 +66,7 @@ pub type Advisor {
 pub fn Advisor.new(source: Source, graph: Graph, solution: Solution) -> Advisor {
   var shared_swaps = Set<Span>()
   for (swap, value) in graph.later_values {
-    if Order.all.any(order => order != :host and solution.held(value).has(order)) {
-      shared_swaps.add(swap)
-    }
+    if solution.held(value).has_foreign() { shared_swaps.add(swap) }
   }
 
   Advisor {
@@ -72,6 +75,8 @@ pub fn Advisor.new(source: Source, graph: Graph, solution: Solution) -> Advisor 
     solution,
     kept_swaps: find_kept_swaps(graph, solution),
     shared_swaps,
+    narrow_swaps: find_narrow_swaps(graph, solution),
+    wide_swaps: Set.of(graph.widening_swaps.values()),
     shared_arguments: find_shared_arguments(graph, solution),
     twin_swaps: find_twin_swaps(graph, solution),
     statement_needs: find_statement_needs(graph, solution),
@@ -229,6 +234,7 @@ fn Advisor.mend_resize(self, legs: [Leg]) -> Advice? {
   resize = try legs.last()
   :resize(width) = resize.site.role else return none
   if @narrow_swap(resize, min(width, resize.site.width), legs) is some(advice) { return advice }
+  if @widen_swap(resize, width, legs) is some(advice) { return advice }
   doubled = @mend_calls_before(resize, legs)
   if not @holds_one(resize.link.from) { return doubled }
 
@@ -315,6 +321,14 @@ fn Advisor.narrow_swap(self, resize: Leg, width: Width, legs: [Leg]) -> Advice? 
 
   // If both operands of a mask are swaps, the use of its result shows which has the wrong size.
   if @graph.swaps_used_wide.has(result) and swap_before_resize(legs) is not none { return none }
+
+  // A swap that's too narrow is blamed first, unless this one has only widened a mask.
+  if @narrow_swaps.get(resize.link.to) is some(narrow)
+      and (narrow.is_wide_both_ways
+        or @graph.swaps_used_wide.has(result)
+        or not @wide_swaps.has(result)) {
+    return none
+  }
 
   // A swap to host order says that its operand is foreign, which a number can't be.
   if site.role is :swap(swap) and swap.is_to_host() and not other.operand.is_number { return none }

@@ -102,6 +102,34 @@ test "an edit that widens a variable says so if it's later given a foreign value
     == ["at in:2:5, replace `ntohs(h.wide)` with `be32toh(h.wide)`"]
 }
 
+test "a swap that cuts a value short is widened, with a warning if its width is relied on" {
+  statements = each(
+    "x = htons(h.n32); h.be = x; h.wide = x",
+    "x = htons(h.n32); if x \{ x = h.be } h.wide = x",
+    "x = htons(h.n32); y = x == 0xffff; h.wide = x",
+  )
+
+  expect fixes_with("", statements) == [
+    "at in:2:5, replace `htons(h.n32)` with `htobe32(h.n32)`, and check the variable's other uses",
+  ]
+}
+
+test "a swap isn't widened if its variable is only used at its present width" {
+  expect fixes_with("", "x = htons(h.n); if x \{ x = h.wide } h.be = x")
+    == ["at in:2:28, replace `h.wide` with `htobe16(be32toh(h.wide))`"]
+}
+
+test "of two swaps of different widths, the one that cuts its operand short is blamed" {
+  expect mended("h.wide = htonl(1) | (htons(h.n32) & ~0)")
+    == "wrong_size: h.wide = htonl(1) | (htobe32(h.n32) & ~0)"
+  expect mended("x = htons(h.n32); y = x == htonl(5)")
+    == "wrong_size: x = htobe32(h.n32); y = x == htonl(5)"
+
+  // Here the store shows that it's meant to.
+  expect mended("x = htons(h.n32); h.be = x | htonl(5)")
+    == "wrong_size: x = htons(h.n32); h.be = x | htobe16(5)"
+}
+
 test "a parameter from outside is swapped before the branch" {
   text = in_routine("") + "routine g(h: H, x: u16) \{ h.be = x; if h.n \{ x = 1 } y = x + 1 }"
   fixed = with_fix(text, try (try first_advice(text)).fix)

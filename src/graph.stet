@@ -11,6 +11,7 @@ pub type NodeId = index of Graph.nodes
 pub type LinkId = index of Graph.links
 pub type BodyId = index of Graph.bodies
 pub type CallId = index of Graph.calls
+pub type SwapId = index of Graph.swaps
 
 // A call in the source, or one from outside, whose span is its routine's name.
 pub data Call { routine: Size, span: Span }
@@ -147,6 +148,18 @@ pub data Operand { width: Width, is_number: Bool }
 // wouldn't fit in the width that's left.
 pub type WidthUse = variable | misfit(number: Span, Width)
 
+// A swap in the source, even one of zero, which has no link. `may_cut` says that its operand may
+// need more bits than it has, and `is_kept` that a variable gets its width from it.
+pub data SwapCall { site: Site, operand: NodeId, may_cut: Bool, is_kept: Bool = false }
+
+// What happens to a variable or an expression that gets its width from a swap. A change of width
+// gives its result.
+pub type WidthEvent =
+  | cut               // It has the result of a swap that's narrower than its operand.
+  | narrowed(NodeId)  // It's given a wider value.
+  | widened(NodeId)
+  | relied_on(NodeId)  // This value goes between it and something else of the same width.
+
 // Something that the program gives a name.
 pub data Label { node: NodeId, name: Span, width: Width, kind: LabelKind = :variable }
 pub type LabelKind = variable | store | field(record: Span) | result
@@ -170,6 +183,8 @@ pub type Graph {
   // Swaps that are narrower than their operands, each with a value that's later put in a variable
   // which gets its width from it.
   pub later_values: List<(Span, NodeId)> = [],
+  pub swaps: List<SwapCall> = [],
+  pub width_events: List<(SwapId, WidthEvent)> = [],
   pub labels: List<Label> = [],
   pub field_names: Map<NodeId, Span> = Map(),  // The keys are the places of `inplace` fields.
   // The marked fields that could be declared `inplace`, each with the name of its type.

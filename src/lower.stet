@@ -3,6 +3,7 @@
 part lower_branches
 part lower_calls
 part lower_declarations
+part lower_events
 part lower_expressions
 part lower_fields
 part lower_masks
@@ -13,7 +14,7 @@ part lower_widths
 import graph as graphs
 import ./graph {
   Arms, Call, CallId, Graph, Handover, Label, LabelKind, LinkId, Mask, NodeId, Operand, Place,
-  Point, Role, Site, host_node, zero_node,
+  Point, Role, Site, SwapCall, SwapId, WidthEvent, host_node, zero_node,
 }
 import ./order { Order, Swap, Width }
 import ./source { InputError, Source, Span }
@@ -58,6 +59,7 @@ type Lowering {
   // These are for the variables that get a width from a swap.
   sizers: Map<Str, Sizer> = Map(),
   cuts: Map<Str, Cut> = Map(),
+  width_swaps: Map<Str, SwapId> = Map(),
 }
 
 pub fn lower(source: Source, program: Program) -> Graph {
@@ -158,7 +160,7 @@ fn Lowering.assign(edit self, name: Span, given: Value) {
   :plain(_, width) = slot else return @put(value, slot, name)
 
   node = if value.node == zero_node { zero_node } else { @graph.add_value() }
-  @put(value, :plain(node, width), name)
+  @link(@fit_variable(name, value, width), node, name, :assignment)
   @variables[name_of(@text, name)] = :plain(node, width)
   @graph.labels.push(Label { node, name, width })
 }
@@ -205,6 +207,7 @@ fn Lowering.add_variable(edit self, name: Span, slot: Slot) {
 
   @sizers.swap_remove(spelling(@text, name))
   @cuts.swap_remove(spelling(@text, name))
+  @width_swaps.swap_remove(spelling(@text, name))
 }
 
 fn Lowering.variable(self, name: Span) -> Slot {

@@ -9,8 +9,11 @@ data Value {
   literal: u64? = none,
   is_all_ones: Bool = false,
   is_plain: Bool = false,  // It's a plain number, or is worked out from those alone.
+  // The width that its numbers and operators may need, however narrow its other operands are.
+  reach: Width = 8,
   sizer: Sizer? = none,
   cut: Cut? = none,
+  width_swap: SwapId? = none,  // Widening this swap would widen the value.
 }
 
 // Whether this is a number such as 0 or 0xffff, whose bytes read the same both ways.
@@ -22,9 +25,12 @@ fn Value.suits_every_order(self) -> Bool {
 
 // The narrowest width that's sure to hold the value. Arithmetic on plain numbers isn't worked out.
 fn Value.least_width(self) -> Width? {
-  number = @literal else return @width
-  widths: [Width; 4] = [8, 16, 32, 64]
-  widths.first_where(width => number.bit_width() <= width)
+  if @literal is some(number) { width_of(number) } else { @width }
+}
+
+fn width_of(number: u64) -> Width {
+  widths: [Width; 3] = [8, 16, 32]
+  widths.first_where(width => number.bit_width() <= width) else 64
 }
 
 fn Lowering.value(edit self, expression: Expression) -> Value {
@@ -37,12 +43,18 @@ fn Lowering.value(edit self, expression: Expression) -> Value {
         width: none,
         literal: number,
         is_plain: true,
+        reach: width_of(number),
       }
     }
     :all_ones => Value { node: host_node, span, width: none, is_all_ones: true, is_plain: true }
     :variable => {
       name = spelling(@text, span)
-      Value { ..@read(@variable(span), span), sizer: @sizers.get(name), cut: @cuts.get(name) }
+      Value {
+        ..@read(@variable(span), span),
+        sizer: @sizers.get(name),
+        cut: @cuts.get(name),
+        width_swap: @width_swaps.get(name),
+      }
     }
     :load(access) => @read(@field(access), span)
     :call(name, arguments) => @call(name, arguments, span) else fail @error(name, "has no result")
@@ -103,17 +115,19 @@ fn Lowering.swap(edit self, swap: Swap, argument: Expression, span: Span) -> Val
   }
 
   node = @graph.add_swap(fitted.node, shape, site)
+  @graph.swaps.push(SwapCall { site, operand: fitted.node, may_cut: operand.reach > swap.width })
   Value {
     node,
     span,
     width: swap.width,
     sizer: Sizer.of_swap(span, node, swap.width, operand),
     cut: Cut.of_swap(span, swap.width, operand),
+    width_swap: SwapId(@graph.swaps.size - 1),
   }
 }
 
 fn Lowering.arithmetic(edit self, operands: [Expression], span: Span) -> Value {
-  var total = Value { node: host_node, span, width: none, is_plain: true }
+  var total = Value { node: host_node, span, width: none, is_plain: true, reach: 64 }
   for operand in operands {
     value = @value(operand)
     @link(value, host_node, span, :arithmetic)
@@ -130,8 +144,10 @@ fn computed(left: Value, right: Value, span: Span) -> Value {
     span,
     width: wider(left.width, right.width),
     is_plain: left.is_plain and right.is_plain,
+    reach: max(left.reach, right.reach),
     sizer: sizer_of_arithmetic(left, right),
     cut: deeper_cut(left.cut, right.cut),
+    width_swap: width_swap_of(left, right),
   }
 }
 
@@ -148,6 +164,7 @@ fn Lowering.fit_sides(edit self, left: Value, right: Value, width: Width) -> (Va
   for (side, other) in [(left, right), (right, left)] {
     if other.literal is not none { @note_room_for(side.sizer, other) }
     @note_destination(side, other.width)
+    @note_partner(side, other)
   }
 
   (first, second) = (@resize(left, width), @resize(right, width))
@@ -166,6 +183,7 @@ fn Lowering.ordering(edit self, left: Value, right: Value, span: Span) {
 // Gives a value the width of what it's put in.
 fn Lowering.fit(edit self, value: Value, width: Width) -> Value {
   @note_destination(value, width)
+  @note_reliance(value, width)
   fitted = @resize(value, width)
   @note_masked_swap(value, width, fitted.node)
   fitted
@@ -185,6 +203,7 @@ fn Lowering.resize(edit self, value: Value, width: Width) -> Value {
   resized = Value { node: @graph.add_value(), span: value.span, width }
   @link(value, resized.node, value.span, :resize(width))
   @link(resized, host_node, value.span, :resize_check)
+  @note_resize(value, resized)
   resized
 }
 

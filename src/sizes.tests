@@ -250,7 +250,7 @@ const keepings: List<Text> = [
   "x = SWAP; if h.flag \{ x = x | OTHER }",
 ]
 
-const other_values: List<Text> = ["h.wire", "RIGHT(h.n)", "~RIGHT(1)", "h.wire & h.other"]
+const other_values: List<Text> = ["h.wire", "RIGHT(h.n + 1)", "~RIGHT(1)", "h.wire & h.other"]
 
 // Converting the variable where it meets a wider value would pass too, with half of that value
 // lost.

@@ -258,6 +258,8 @@ pub fn Orders.is_single(self) -> Bool { @bits.count_ones() == 1 }
 
 pub fn Orders.has(self, order: Order) -> Bool { ((@bits >> Int(order)) & 0x11) != 0 }
 
+pub fn Orders.has_foreign(self) -> Bool { (@bits & 0xee) != 0 }
+
 pub fn Orders.has_known(self, order: Order) -> Bool { ((@bits >> Int(order)) & 1) == 1 }
 
 pub fn Orders.has_supposed(self) -> Bool { @bits >= 16 }

@@ -1,6 +1,7 @@
 // An edit to a swap can change the width of each variable that has no declaration and gets its
 // width from that swap, by any run of copies and arithmetic. These programs are made of such runs.
 import random
+import ./findings
 import ./helpers { analyze, edited, in_routine, lines_with, report_of }
 import ./source { InputError }
 
@@ -66,10 +67,12 @@ test "an edit leaves room for every number, however a variable gets its width" (
   }
 }
 
-// The lines that have a finding.
+// The lines that have a contradiction, even if it shares its finding with another line's.
 fn wrong_lines(text: Str) -> List<Int> {
-  lines_with(report_of(text), "in:")
-    .map(line => line.cut(':').0.to_int() else panic("a finding starts with its line"))
+  helpers.Analysis { source, graph, solution } = analyze(text)
+  findings.find_clashes(graph, solution).map(clash => {
+    source.line_label(graph.sites[clash.link].from)["in:".size..].to_int() else panic("it's a line")
+  })
 }
 
 test "an edit that changes a width leaves the right lines right, or gives a warning" (seed: u64) {
