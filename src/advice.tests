@@ -48,6 +48,7 @@ test mended {
   "x = h.n; while x < 9 \{ x = htons(x) }"        => "doubled: x = h.n; while x < 9 \{ x = x }"
   "x = ntohs(h.byte) + 1"                         => "needless: x = h.byte + 1"
   "x = htons(80); y = x + 1"                      => "needless: x: u16 = 80; y = x + 1"
+  "x = htonl(h.n * 1000); y = x > 100000"         => "needless: x: u32 = (h.n * 1000); y = x > 100000"
   "x = 2 * (htons(80) + 1)"                       => "needless: x: u16 = 2 * (80 + 1)"
   "x = htons(80) + h.n"                           => "needless: x = 80 + h.n"
   "x = htonl(h.n); if x \{ x = h.n32 } y = x + 1" => "needless: x: u32 = h.n; if x \{ x = h.n32 } y = x + 1"

@@ -867,3 +867,23 @@ test "a swap that's too narrow for its operand is widened, though it's kept in a
     """
   expect_report("", input, report)
 }
+
+test "a variable keeps its width if a needless swap of arithmetic is dropped" with scenarios {
+  input = """
+    record Hdr \{ hi: u8  lo: u8 }
+    routine payload(h: Hdr) -> u16 \{
+      len = ntohs(h.hi << 8 | h.lo)
+      return len - 8
+    }
+    """
+  report = """
+    stdin:4:10: needless swap: `len` is big-endian, but arithmetic needs it in host order
+      stdin:3: len = ntohs(h.hi << 8 | h.lo)  # `len` is big-endian
+      stdin:4: return len - 8                 # wrong on little-endian machines
+      fix: at stdin:3:3, replace `len = ntohs(h.hi << 8 | h.lo)` with `len: u16 = (h.hi << 8 | h.lo)`
+
+    1 contradiction
+
+    """
+  expect_report("", input, report)
+}
