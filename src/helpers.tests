@@ -95,3 +95,14 @@ pub fn advice_in(text: Str) -> List<Text> {
   fixes = lines_with(report, "  fix: ")
   List.filled_by(names.size, at => "{names[at]}: {fixes[at]}")
 }
+
+// Makes the first edit of each report until there's none. Returns none if that goes on too long.
+pub fn fully_edited(start: Str) -> Text? {
+  var text = "{start}"
+  for _ in 0..30 {
+    [first, ..] = lines_with(report_of(text), "  fix: at in:") else return text
+    text = try edited(text, first)
+  }
+
+  none
+}
