@@ -26,6 +26,7 @@ None.
 10. If the operands of a mask can differ in order on some path, there's a finding.
 11. Input that would pass if every mask and `~` were arithmetic passes.
 12. What a call does to a record counts, whether or not the call is returned.
+13. An edit that drops a swap never leaves a variable too narrow for its value.
 
 ## Other rules
 - A comparison with zero is one with `0`, or with an unmarked variable that holds 0 with no call, and no branch or loop that assigns it, in between. Any zero may be stored, passed or tested for equality at the same width.
@@ -41,8 +42,8 @@ None.
 - If such a swap from host order is kept in a variable first, as in `x = htonl(port); a.port == x`, it's wrongly sized too, whatever `port` is, but the edit widens the other side. A swap to host order that's kept in this way gives a missing swap.
 - If a mask's operands are swaps of two widths, and its result is used at the wider one, the narrower swap is blamed. That's unlike an equality test, and keeps rule 7.
 - If dropping or narrowing a swap would leave a number that doesn't fit, as in `a.port = htonl(0x12345)`, no edit is suggested, and the finding names the number.
-- If a variable gets its width from such a swap and needs that width, the edit declares it, so `x = htons(80)` becomes `x: u16 = 80`.
-- If a swap of a value in host order gives a variable or a mask its width, and that width cuts a value short, the edit widens the swap. That's so if its operand is wider or is arithmetic, or if the variable is given a wider value. If a foreign value also relies on the present width, the edit warns of it, and is only suggested if a wider value goes in and a wider use comes out.
+- If a variable gets its width from such a swap and needs that width, the edit declares it, so `x = htons(80)` becomes `x: u16 = 80`. Values aren't worked out, so any `*`, `<<`, `+`, `-` or `~` that goes into the variable counts as needing it. If the edit only narrows the swap, as in `x = ntohl(h.be) + 1`, the last three don't.
+- If a swap of a value in host order gives a variable or a mask its width, and that width cuts a value short, the edit widens the swap. That's so if its operand is wider or has a `*` or a `<<`, or if the variable is given a wider value. If a foreign value also relies on the present width, the edit warns of it, and is only suggested if a wider value goes in and a wider use comes out.
 - If an edit widens a variable that's later given a foreign value, it warns of the variable's other uses. Where several swaps would each widen it, the one with the widest operand gets the warning.
 - An edit to an assignment or an argument warns of the variable's other uses if the value is needed in several orders. If that statement already swaps the value, there's no edit, since the next one would only undo it.
 - No edit is suggested in code that its chain runs twice, since it could undo itself. If that's a swap in a loop, as in `while x { x = ntohs(x); h.n = x }`, the finding says to move it out.

@@ -53,6 +53,7 @@ pub type Advisor {
   kept_swaps: Map<FactId, Width>,
   // The swaps that give a variable the width that a foreign value in it relies on.
   shared_swaps: Set<Span>,
+  needed_swaps: Map<Span, SwapCall>,      // These are the ones whose width a variable needs.
   narrow_swaps: Map<NodeId, NarrowSwap>,  // The key is the result of a change of width.
   // The results of the swaps that have widened a mask or a `~`, which is then narrowed again.
   wide_swaps: Set<NodeId>,
@@ -75,6 +76,10 @@ pub fn Advisor.new(source: Source, graph: Graph, solution: Solution) -> Advisor 
     solution,
     kept_swaps: find_kept_swaps(graph, solution),
     shared_swaps,
+    needed_swaps: Map.of(
+      graph.swaps.filter(call => call.is_needed_for_value or call.is_needed_for_carry),
+      call => (call.site.to, call),
+    ),
     narrow_swaps: find_narrow_swaps(graph, solution),
     wide_swaps: Set.of(graph.widening_swaps.values()),
     shared_arguments: find_shared_arguments(graph, solution),
@@ -475,6 +480,7 @@ fn Advisor.rewrite(
   fix = Fix { span: swap.to, replacement }
   if from != to and width == swap.width { return Advice { mistake, fix } }
   match @graph.width_uses.get(swap.to) {
+    none if @needs_room(swap, from, to) => Advice { mistake, fix: @with_declaration(swap, fix) }
     none => Advice { mistake, fix: Fix { ..fix, is_shared: @shared_swaps.has(swap.to) } }
     some(:variable) => Advice { mistake, fix: @with_declaration(swap, fix) }
     some(:misfit(number, room)) => Advice { mistake, fix: none, obstacle: :misfit(number, room) }

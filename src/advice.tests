@@ -46,7 +46,13 @@ test mended {
   "h.be = htons(htons(h.n + 1))"                  => "doubled: h.be = htons(h.n + 1)"
   "h.n = decode(h.be); h.n = decode(ntohs(h.be))" => "doubled: h.n = decode(h.be); h.n = decode(h.be)"
   "x = h.n; while x < 9 \{ x = htons(x) }"        => "doubled: x = h.n; while x < 9 \{ x = x }"
-  "x = ntohs(h.byte) + 1"                         => "needless: x = h.byte + 1"
+  "x = ntohs(h.byte) + 1"                         => "needless: x: u16 = h.byte + 1"
+  "x = ntohs(h.byte >> 4 | h.byte & 15); h.n = x" => "needless: x = (h.byte >> 4 | h.byte & 15); h.n = x"
+  "x = htons(h.byte); h.n = x; x = ~0"            => "needless: x: u16 = h.byte; h.n = x; x = ~0"
+  "x = htons(h.byte); y = ~x; h.n = y"            => "needless: x: u16 = h.byte; y = ~x; h.n = y"
+  "x = htons(htons(0x300)); h.be = x"             => "doubled: x = htons(0x300); h.be = x"
+  "x = ntohl(h.be) << 16"                         => "wrong_size: x: u32 = be16toh(h.be) << 16"
+  "x = ntohl(h.be); h.n32 = x << 16"              => "wrong_size: x = be16toh(h.be); h.n32 = x << 16"
   "x = htons(80); y = x + 1"                      => "needless: x: u16 = 80; y = x + 1"
   "x = htonl(h.n * 1000); y = x > 100000"         => "needless: x: u32 = (h.n * 1000); y = x > 100000"
   "x = 2 * (htons(80) + 1)"                       => "needless: x: u16 = 2 * (80 + 1)"

@@ -1,5 +1,6 @@
-// Finds the swaps that are too narrow for the values that share their width. Converting those
-// values where they meet wider ones would mend their order, but throw away half of their bits.
+// Keeps edits from throwing bits away. If a swap is too narrow for the values that share its width,
+// converting those where they meet wider ones would do that. So would dropping a swap whose width
+// they need.
 part of advice
 
 // `is_wide_both_ways` says that wider values go into its variable, and come out of it.
@@ -63,4 +64,12 @@ fn Advisor.widen_swap(self, resize: Leg, width: Width, legs: [Leg]) -> Advice? {
   replacement =
     converted(@source.quote(call.site.from), :host, swap.effect, max(width, resize.site.width))
   Advice { mistake: :wrong_size, fix: Fix { span: call.site.to, replacement, is_shared } }
+}
+
+// Whether a variable would be too narrow for a value in host order, if the swap were dropped or
+// were narrowed to lead between these orders. A swap that's narrowed was meant to have that width,
+// and so was a sum with it.
+fn Advisor.needs_room(self, swap: Site, from: Order, to: Order) -> Bool {
+  call = @needed_swaps.get(swap.to) else return false
+  to == :host and (call.is_needed_for_value or from == to)
 }

@@ -148,9 +148,16 @@ pub data Operand { width: Width, is_number: Bool }
 // wouldn't fit in the width that's left.
 pub type WidthUse = variable | misfit(number: Span, Width)
 
-// A swap in the source, even one of zero, which has no link. `may_cut` says that its operand may
-// need more bits than it has, and `is_kept` that a variable gets its width from it.
-pub data SwapCall { site: Site, operand: NodeId, may_cut: Bool, is_kept: Bool = false }
+// A swap in the source, even one of zero, which has no link.
+pub data SwapCall {
+  site: Site,
+  operand: NodeId,
+  may_cut: Bool,          // Its operand may need more bits than it has.
+  is_kept: Bool = false,  // A variable gets its width from it.
+  // Such a variable needs that width for some value, or at least for a carry.
+  is_needed_for_value: Bool = false,
+  is_needed_for_carry: Bool = false,
+}
 
 // What happens to a variable or an expression that gets its width from a swap. A change of width
 // gives its result.

@@ -194,7 +194,7 @@ fn Model.evaluate(edit self, expression: Expression, state: State) -> List<(Stat
       code = @source.at(expression.span)
       [(state, if cell_names.find(code) is some(at) { state[at] } else { Cell(code == "a.be") })]
     }
-    :arithmetic(operands) => @in_host_order(operands, state)
+    :arithmetic(operands, _) => @in_host_order(operands, state)
     :complement(operand) => {
       cell = @evaluate(operand, state)[0].1
       [(state, if cell == zero { ones } else { cell })]

@@ -1,7 +1,8 @@
 // Splits a file into tokens, one at a time. Line breaks are just blanks.
 import ./source { InputError, Span }
 
-// Operators share a kind when they ask the same of their operands' byte order, and bind alike.
+// Operators share a kind when they ask the same of their operands' byte order, bind alike and can
+// make a result outgrow its operands by as much.
 pub table Kind | description: Str {
   identifier   | "a name"
   number       | "a number"
@@ -23,7 +24,9 @@ pub table Kind | description: Str {
   assign       | "`=`"
   equality     | "a comparison"
   ordering     | "a comparison"
-  arithmetic   | "an operator"
+  shrinking    | "an operator"
+  plus         | "an operator"
+  scaling      | "an operator"
   bit_and      | "`&`"
   bit_xor      | "`^`"
   bit_or       | "`|`"
@@ -89,29 +92,31 @@ table word_kind(word: [u8]) -> Kind {
 
 // Returns the kind and size of the symbol that starts with these bytes.
 table symbol(first: u8, second: u8) -> (Kind, u8)? {
-  '('                      | _   => (:open_paren, 1)
-  ')'                      | _   => (:close_paren, 1)
-  '{'                      | _   => (:open_brace, 1)
-  '}'                      | _   => (:close_brace, 1)
-  ','                      | _   => (:comma, 1)
-  ';'                      | _   => (:semicolon, 1)
-  ':'                      | _   => (:colon, 1)
-  '.'                      | _   => (:dot, 1)
-  '~'                      | _   => (:tilde, 1)
-  '-'                      | '>' => (:arrow, 2)
-  '-'                      | _   => (:minus, 1)
-  '=' or '!'               | '=' => (:equality, 2)
-  '='                      | _   => (:assign, 1)
-  '!'                      | _   => (:logical_not, 1)
-  '<'                      | '<' => (:arithmetic, 2)
-  '>'                      | '>' => (:arithmetic, 2)
-  '<' or '>'               | '=' => (:ordering, 2)
-  '<' or '>'               | _   => (:ordering, 1)
-  '&'                      | '&' => (:logical, 2)
-  '|'                      | '|' => (:logical, 2)
-  '&'                      | _   => (:bit_and, 1)
-  '^'                      | _   => (:bit_xor, 1)
-  '|'                      | _   => (:bit_or, 1)
-  '+' or '*' or '/' or '%' | _   => (:arithmetic, 1)
-  _                        | _   => none
+  '('        | _   => (:open_paren, 1)
+  ')'        | _   => (:close_paren, 1)
+  '{'        | _   => (:open_brace, 1)
+  '}'        | _   => (:close_brace, 1)
+  ','        | _   => (:comma, 1)
+  ';'        | _   => (:semicolon, 1)
+  ':'        | _   => (:colon, 1)
+  '.'        | _   => (:dot, 1)
+  '~'        | _   => (:tilde, 1)
+  '-'        | '>' => (:arrow, 2)
+  '-'        | _   => (:minus, 1)
+  '=' or '!' | '=' => (:equality, 2)
+  '='        | _   => (:assign, 1)
+  '!'        | _   => (:logical_not, 1)
+  '<'        | '<' => (:scaling, 2)
+  '>'        | '>' => (:shrinking, 2)
+  '<' or '>' | '=' => (:ordering, 2)
+  '<' or '>' | _   => (:ordering, 1)
+  '&'        | '&' => (:logical, 2)
+  '|'        | '|' => (:logical, 2)
+  '&'        | _   => (:bit_and, 1)
+  '^'        | _   => (:bit_xor, 1)
+  '|'        | _   => (:bit_or, 1)
+  '+'        | _   => (:plus, 1)
+  '*'        | _   => (:scaling, 1)
+  '/' or '%' | _   => (:shrinking, 1)
+  _          | _   => none
 }

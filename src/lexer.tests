@@ -14,9 +14,9 @@ fn kinds(text: Str) -> List<Kind> {
 test kinds {
   ""                => []
   "if iffy 0x1f"    => [:if_word, :identifier, :number]
-  "a # é\n/ b // c" => [:identifier, :arithmetic, :identifier]
+  "a # é\n/ b // c" => [:identifier, :shrinking, :identifier]
   "->-===!=!"       => [:arrow, :minus, :equality, :assign, :equality, :logical_not]
-  "<<<=>>>"         => [:arithmetic, :ordering, :arithmetic, :ordering]
+  "<<<=>>>"         => [:scaling, :ordering, :shrinking, :ordering]
   "&&&|||^"         => [:logical, :bit_and, :logical, :bit_or, :bit_xor]
 }
 

@@ -265,7 +265,7 @@ fn Lockstep.evaluate(
       field = @places[@code(0, access.field)]
       fresh(origin, field.tracks.keys()[0].layouts[0], field.widths)
     }
-    (:arithmetic([old_code, _]), :arithmetic([new_code, _])) => {
+    (:arithmetic([old_code, _], _), :arithmetic([new_code, _], _)) => {
       operand = @operand(old_code, new_code, variables)
       @need(old_code, @fit(operand, operand.widths()), 0)
       fresh(origin, 0, operand.widths())

@@ -18,7 +18,7 @@ import ./graph {
 }
 import ./order { Order, Swap, Width }
 import ./source { InputError, Source, Span }
-import ./syntax { Access, Arm, Declaration, Expression, Program, Routine, Statement }
+import ./syntax { Access, Arm, Declaration, Expression, Growth, Program, Routine, Statement }
 
 // What a field, a parameter or a variable stands for.
 type Slot =
@@ -59,7 +59,7 @@ type Lowering {
   // These are for the variables that get a width from a swap.
   sizers: Map<Str, Sizer> = Map(),
   cuts: Map<Str, Cut> = Map(),
-  width_swaps: Map<Str, SwapId> = Map(),
+  borrowed_widths: Map<Str, BorrowedWidth> = Map(),
 }
 
 pub fn lower(source: Source, program: Program) -> Graph {
@@ -151,6 +151,7 @@ fn Lowering.assign(edit self, name: Span, given: Value) {
   if not @variables.has(name_of(@text, name)) {
     @declare_like(name, value)
     @note_first_value(name, value)
+    @borrow_width(name, value)
     value.sizer = none  // The variable would follow any change to the swap's width.
   } else {
     @note_later_value(name, value)
@@ -207,7 +208,7 @@ fn Lowering.add_variable(edit self, name: Span, slot: Slot) {
 
   @sizers.swap_remove(spelling(@text, name))
   @cuts.swap_remove(spelling(@text, name))
-  @width_swaps.swap_remove(spelling(@text, name))
+  @borrowed_widths.swap_remove(spelling(@text, name))
 }
 
 fn Lowering.variable(self, name: Span) -> Slot {

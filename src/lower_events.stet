@@ -1,6 +1,27 @@
 // Notes what happens to the variables and expressions that get their width from a swap, so that the
-// advice can tell when that swap is too narrow.
+// advice can tell when that swap is too narrow, and when it's all that gives a variable room.
 part of lower
+
+// A variable has the width of this swap. `bare_width` is the least that edits could leave it.
+data BorrowedWidth { swap: SwapId, bare_width: Width }
+
+// A variable with no declaration takes its width from `value`.
+fn Lowering.borrow_width(edit self, name: Span, value: Value) {
+  swap = value.width_swap else return
+  @graph.swaps[swap].is_kept = true
+  width = @graph.swaps[swap].site.width
+  if value.bare_width is none { @graph.swaps[swap].is_needed_for_carry = true }
+  @borrowed_widths[spelling(@text, name)] = BorrowedWidth {
+    swap,
+    bare_width: value.bare_width else width,
+  }
+}
+
+// Returns the bare width of a swap's operand. Of two swaps in a row, only one is edited at a time.
+fn Lowering.bare_width_of(self, operand: Value) -> Width? {
+  is_swap = operand.width_swap is some(swap) and @graph.swaps[swap].site.to == operand.span
+  if is_swap { operand.width } else { operand.bare_width }
+}
 
 // A result is as wide as its wider operand.
 fn width_swap_of(left: Value, right: Value) -> SwapId? {
@@ -10,7 +31,14 @@ fn width_swap_of(left: Value, right: Value) -> SwapId? {
 
 // Gives a value the width of the unmarked variable that it's put in.
 fn Lowering.fit_variable(edit self, name: Span, value: Value, width: Width) -> Value {
-  swap = @width_swaps.get(spelling(@text, name)) else return @fit(value, width)
+  BorrowedWidth { swap, bare_width } =
+    @borrowed_widths.get(spelling(@text, name)) else return @fit(value, width)
+  if bare_width < width {
+    edit call = @graph.swaps[swap]
+    if max(value.reach, value.bare_width else 8) > bare_width { call.is_needed_for_value = true }
+    if value.can_carry { call.is_needed_for_carry = true }
+  }
+
   if value.cut is not none { @note_event(swap, :cut) }
   if value.width_swap == swap { return @fit(Value { ..value, width_swap: none }, width) }
 

@@ -9,8 +9,12 @@ data Value {
   literal: u64? = none,
   is_all_ones: Bool = false,
   is_plain: Bool = false,  // It's a plain number, or is worked out from those alone.
-  // The width that its numbers and operators may need, however narrow its other operands are.
+  // The width that its numbers, products and shifts may need, however narrow its other operands
+  // are.
   reach: Width = 8,
+  can_carry: Bool = false,  // A sum, a difference or a `~` may set bits above its operands' width.
+  // The width that's left if edits drop or narrow every swap that widens a part of it.
+  bare_width: Width? = none,
   sizer: Sizer? = none,
   cut: Cut? = none,
   width_swap: SwapId? = none,  // Widening this swap would widen the value.
@@ -46,19 +50,28 @@ fn Lowering.value(edit self, expression: Expression) -> Value {
         reach: width_of(number),
       }
     }
-    :all_ones => Value { node: host_node, span, width: none, is_all_ones: true, is_plain: true }
+    :all_ones => Value {
+      node: host_node,
+      span,
+      width: none,
+      is_all_ones: true,
+      is_plain: true,
+      can_carry: true,
+    }
     :variable => {
       name = spelling(@text, span)
+      (value, borrowed) = (@read(@variable(span), span), @borrowed_widths.get(name))
       Value {
-        ..@read(@variable(span), span),
+        ..value,
+        bare_width: borrowed?.bare_width else value.width,
         sizer: @sizers.get(name),
         cut: @cuts.get(name),
-        width_swap: @width_swaps.get(name),
+        width_swap: borrowed?.swap,
       }
     }
     :load(access) => @read(@field(access), span)
     :call(name, arguments) => @call(name, arguments, span) else fail @error(name, "has no result")
-    :arithmetic(operands) => @arithmetic(operands, span)
+    :arithmetic(operands, growth) => @arithmetic(operands, growth, span)
     :mask(first, rest) => {
       var value = @value(first)
       for masking in rest { value = @mask(value, @value(masking.operand), masking.span) }
@@ -88,13 +101,13 @@ fn Lowering.value(edit self, expression: Expression) -> Value {
 }
 
 fn truth_value(span: Span, is_plain: Bool) -> Value {
-  Value { node: host_node, span, width: 8, is_plain }
+  Value { node: host_node, span, width: 8, is_plain, bare_width: 8 }
 }
 
 fn Lowering.read(self, slot: Slot, span: Span) -> Value {
   match slot {
     :record(_) => fail @error(span, "is a record, but a number is needed here")
-    :place(node, width) | :plain(node, width) => Value { node, span, width }
+    :place(node, width) | :plain(node, width) => Value { node, span, width, bare_width: width }
   }
 }
 
@@ -120,14 +133,25 @@ fn Lowering.swap(edit self, swap: Swap, argument: Expression, span: Span) -> Val
     node,
     span,
     width: swap.width,
+    reach: min(operand.reach, swap.width),
+    can_carry: operand.can_carry,
+    bare_width: @bare_width_of(operand).map(width => min(width, swap.width)),
     sizer: Sizer.of_swap(span, node, swap.width, operand),
     cut: Cut.of_swap(span, swap.width, operand),
     width_swap: SwapId(@graph.swaps.size - 1),
   }
 }
 
-fn Lowering.arithmetic(edit self, operands: [Expression], span: Span) -> Value {
-  var total = Value { node: host_node, span, width: none, is_plain: true, reach: 64 }
+fn Lowering.arithmetic(edit self, operands: [Expression], growth: Growth, span: Span) -> Value {
+  var total = Value {
+    node: host_node,
+    span,
+    width: none,
+    is_plain: true,
+    reach: if growth == :scales { 64 } else { 8 },
+    can_carry: growth == :carries,
+  }
+
   for operand in operands {
     value = @value(operand)
     @link(value, host_node, span, :arithmetic)
@@ -145,6 +169,8 @@ fn computed(left: Value, right: Value, span: Span) -> Value {
     width: wider(left.width, right.width),
     is_plain: left.is_plain and right.is_plain,
     reach: max(left.reach, right.reach),
+    can_carry: left.can_carry or right.can_carry,
+    bare_width: wider(left.bare_width, right.bare_width),
     sizer: sizer_of_arithmetic(left, right),
     cut: deeper_cut(left.cut, right.cut),
     width_swap: width_swap_of(left, right),

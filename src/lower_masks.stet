@@ -34,7 +34,15 @@ fn Lowering.mask(edit self, left: Value, right: Value, span: Span) -> Value {
 }
 
 fn Lowering.complement(edit self, operand: Value, span: Span) -> Value {
-  result = Value { ..operand, node: host_node, span, literal: none, is_all_ones: false }
+  result = Value {
+    ..operand,
+    node: host_node,
+    span,
+    literal: none,
+    is_all_ones: false,
+    can_carry: true,
+  }
+
   if result.is_only_host() { result } else { @flip(operand, result, :complement) }
 }
 

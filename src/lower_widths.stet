@@ -43,11 +43,6 @@ fn sizer_of_arithmetic(first: Value, second: Value) -> Sizer? {
 
 // A variable with no declaration takes its width from `value`.
 fn Lowering.note_first_value(edit self, name: Span, value: Value) {
-  if value.width_swap is some(swap) {
-    @width_swaps[spelling(@text, name)] = swap
-    @graph.swaps[swap].is_kept = true
-  }
-
   if value.cut is some(cut) and value.width is some(width) and width < cut.operand_width {
     @cuts[spelling(@text, name)] = cut
   }

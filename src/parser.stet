@@ -2,7 +2,7 @@
 import ./lexer { Kind, Lexer, Token }
 import ./source { InputError, Source, Span }
 import ./syntax {
-  Access, Action, Arm, Declaration, Expression, Masking, Modifier, Program, Record, Routine,
+  Access, Action, Arm, Declaration, Expression, Growth, Masking, Modifier, Program, Record, Routine,
   Statement,
 }
 
@@ -200,13 +200,25 @@ fn Parser.mask(edit self, outer: Int = 0) -> Expression {
   Expression { span: start.through(@previous), form: :mask(first, rest) }
 }
 
+table growth_of(operator: Kind) -> Growth? {
+  :shrinking      => :shrinks
+  :plus or :minus => :carries
+  :scaling        => :scales
+  else            => none
+}
+
 fn Parser.arithmetic(edit self) -> Expression {
   start = @token.span
   first = @operand()
-  if @token.kind is not :arithmetic | :minus { return first }
+  var most = growth_of(@token.kind) else return first
   var operands: List<Expression> = [first]
-  while @eat(:arithmetic) or @eat(:minus) { operands.push(@operand()) }
-  Expression { span: start.through(@previous), form: :arithmetic(operands) }
+  while growth_of(@token.kind) is some(growth) {
+    if Int(growth) > Int(most) { most = growth }
+    _ = @advance()
+    operands.push(@operand())
+  }
+
+  Expression { span: start.through(@previous), form: :arithmetic(operands, most) }
 }
 
 fn Parser.operand(edit self) -> Expression {
@@ -230,7 +242,7 @@ fn Parser.operand_form(edit self) -> syntax.Form {
   if @eat(:minus) or @eat(:tilde) {
     operand = @operand()
     if (operator, operand.form) is (:minus, :number(1)) | (:tilde, :number(0)) { return :all_ones }
-    return if operator == :tilde { :complement(operand) } else { :arithmetic([operand]) }
+    return if operator == :tilde { :complement(operand) } else { :arithmetic([operand], :carries) }
   }
 
   if @eat(:logical_not) { return :logic([@operand()]) }

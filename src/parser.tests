@@ -17,7 +17,7 @@ fn outline(input: Source, expression: Expression) -> Text {
     :all_ones => "ones"
     :variable | :load(_) => input.quote(expression.span)
     :call(name, operands) => outline_of(input, input.at(name), operands)
-    :arithmetic(operands) => outline_of(input, "sum", operands)
+    :arithmetic(operands, _) => outline_of(input, "sum", operands)
     :mask(first, rest) => outline_of(input, "mask", [copy first] + rest.map(it => it.operand))
     :complement(operand) => "not({outline(input, operand)})"
     :logic(operands) => outline_of(input, "logic", operands)

@@ -76,8 +76,16 @@ fn draw(edit rng: random.Rng) -> Sample {
     }
 
     sample = Sample { text: in_routine(statements), values }
-    if not writer.is_cut and (sample.has_room(sample.text) catch _ { false }) { return sample }
+    if writer.is_cut or not (sample.has_room(sample.text) catch _ { false }) { continue }
+    if not is_meant_to_be_narrower(sample.text) { return sample }
   }
+}
+
+// An edit that narrows a swap restores the width that was meant, for a mask or for a sum.
+fn is_meant_to_be_narrower(text: Str) -> Bool {
+  (text.contains("(h.be)") and text.contains("+"))
+    or lines_with(report_of(text), "in:")
+      .any(line => line.contains("changing its width") and not line.contains("`h.be`"))
 }
 
 fn Sample.has_room(self, text: Str) -> Bool {

@@ -50,6 +50,9 @@ pub data Expression { span: Span, form: Form }
 // An operand that `&`, `|` or `^` combines with all that's before it. `span` covers them both.
 pub data Masking { operand: Expression, span: Span }
 
+// How far the result of some arithmetic can outgrow its operands, from the least up.
+pub type Growth = shrinks | carries | scales
+
 // Byte order doesn't depend on which operator of a kind is used, so a run of arithmetic, of masks
 // or of logic is just the list of its operands.
 pub type Form =
@@ -58,7 +61,7 @@ pub type Form =
   | variable
   | load(Access)
   | call(name: Span, arguments: List<Expression>)
-  | arithmetic(List<Expression>)
+  | arithmetic(List<Expression>, Growth)
   | mask(Expression, List<Masking>)
   | complement(Expression)
   | equality(Expression, Expression)
@@ -99,7 +102,7 @@ pub fn Expression.each_call(self, visit: fn(Span, [Expression])) {
   if @form is :call(name, arguments) { visit(name, arguments) }
   match @form {
     :number(_) | :all_ones | :variable | :load(_) => {}
-    :call(_, operands) | :arithmetic(operands) | :logic(operands) => for operand in operands {
+    :call(_, operands) | :arithmetic(operands, _) | :logic(operands) => for operand in operands {
       operand.each_call(visit)
     }
     :mask(first, rest) => {
