@@ -36,8 +36,9 @@ None.
 - A mask or `~` can turn a zero into a number such as `0xffff`. That suits every order until its width changes, as a stored one does.
 - If a mask's result is in a wrong order, the edit goes around the mask or after it, since changing one operand would break the mask. If it has several orders there, each wrong caller gets a finding with no edit. An edit can go inside a `~`, or a mask with a number that suits every order.
 - A single byte counts as being in host order.
-- If an unmarked field is used both in a foreign order and in host order, it's taken to be foreign, and the uses in host order are reported.
+- If an unmarked field is used both in a foreign order and in host order, it's taken to be foreign, and the uses in host order are reported. The next two rules are exceptions.
 - An unmarked field or parameter that goes through a wrongly sized swap from host order is in host order, unless something other than that change of width makes it foreign, as the arithmetic in `htonl(port) + 1` does.
+- An unmarked field or parameter is taken to be in host order if only swaps from host order make it foreign, and what one of them gives leads to a finding anyway. That's followed through copies, masks, and one statement's arithmetic. Edits then swap the value once, to the order that's needed, and may take two runs to do so. If no use at all needs it in host order, as in `ip.len = htons(len) + 20`, the finding and `--orders` still name the foreign order, since only that makes the chain a contradiction.
 - A swap that's written in an equality test and is wider than the other side is wrongly sized, and the edit narrows it, if its operand is no wider than that side or is a number that fits. For a swap to host order, only a number counts. Arithmetic on plain numbers isn't worked out, so it never counts as fitting. If the other side is a swap that's too narrow for its own operand, that one is blamed instead.
 - If such a swap from host order is kept in a variable first, as in `x = htonl(port); a.port == x`, it's wrongly sized too, whatever `port` is, but the edit widens the other side. A swap to host order that's kept in this way gives a missing swap.
 - If a mask's operands are swaps of two widths, and its result is used at the wider one, the narrower swap is blamed. That's unlike an equality test, and keeps rule 7.

@@ -2,8 +2,9 @@
 //
 // Any swap along a chain would mend that chain. To choose one, this looks at what else each value
 // holds and needs: an edit is safe where only the wrong order arrives, and only one is needed.
-part advice_calls, advice_fields, advice_legs, advice_widths
+part advice_calls, advice_fields, advice_legs, advice_names, advice_widths
 
+import ./doubts
 import ./evidence { Evidence, Hop, Side }
 import ./graph {
   BodyId, Call, Graph, Handover, Link, LinkId, NodeId, Role, Site, Step, SwapCall, SwapId,
@@ -59,6 +60,7 @@ pub type Advisor {
   wide_swaps: Set<NodeId>,
   shared_arguments: Set<LinkId>,
   twin_swaps: Set<Span>,
+  remedies: List<(u32, Remedy)>,
   statement_needs: Set<StatementNeed>,
   // The values that recursion may bring back, after a routine has converted them for outside code.
   recycled: Set<NodeId>,
@@ -84,6 +86,7 @@ pub fn Advisor.new(source: Source, graph: Graph, solution: Solution) -> Advisor 
     wide_swaps: Set.of(graph.widening_swaps.values()),
     shared_arguments: find_shared_arguments(graph, solution),
     twin_swaps: find_twin_swaps(graph, solution),
+    remedies: find_remedies(graph, solution),
     statement_needs: find_statement_needs(graph, solution),
     recycled: graph.reach(graph.shared_exits, is_forward: true, _ => true),
   }
@@ -151,11 +154,20 @@ fn Advisor.choose(self, evidence: Evidence) -> Advice {
   right_flows = @last_flows(evidence.right, shared_hops)
   repeated = @repeated_links(left_flows, right_flows)
   (left, right) = (@legs(left_flows, repeated), @legs(right_flows, repeated))
+  if @mend_name(site, left, right) is some(advice) { return advice }
   if site.role is :handover(handover) { return @mend_handover(evidence, handover, left) }
   if site.role == :resize_check and @mend_resize(left) is some(advice) { return advice }
   if site.role != :resize_check
       and (@mend_calls(left, difference) else @mend_calls(right, difference)) is some(advice) {
     return advice
+  }
+
+  if @is_trusted(site, left, evidence.right) {
+    return @mend_operand(site, link.to, site.to, right, difference)
+  }
+
+  if @is_trusted(site, right, evidence.left) {
+    return @mend_operand(site, link.from, site.from, left, difference)
   }
 
   if (@mend_swap(left, difference) else @mend_swap(right, difference)) is some(advice) {
@@ -470,11 +482,10 @@ fn Advisor.rewrite(
   to: Order,
   width: Width,
 ) -> Advice {
-  operand = @source.quote(swap.from)
-  replacement = if from == to and needs_parentheses(operand) {
-    "({operand})"
+  replacement = if from == to {
+    @bare_operand(swap)
   } else {
-    converted(operand, from, to, width)
+    converted(@source.quote(swap.from), from, to, width)
   }
 
   fix = Fix { span: swap.to, replacement }
@@ -498,6 +509,12 @@ fn Advisor.with_declaration(self, swap: Site, fix: Fix) -> Fix {
   (name, some(rest)) = code.trim_suffix(@source.quote(fix.span)).cut('=')
     else panic("only an assignment gives a variable its width")
   Fix { span, replacement: "{name.trim()}: u{swap.width} ={rest}{fix.replacement}" }
+}
+
+// The code that can take a swap's place if it's dropped.
+fn Advisor.bare_operand(self, swap: Site) -> Text {
+  operand = @source.quote(swap.from)
+  if needs_parentheses(operand) { "({operand})" } else { operand }
 }
 
 const operator_bytes = ascii_set("+-*/%&|^<>=")

@@ -49,7 +49,25 @@ test "an edit has the same effect however tightly the code is written" (seed: u6
 }
 
 // `at` is where the finding points, and `routine_start` is that of the routine that's edited.
-data Outcome { finding: Text, at: Int, routine_start: Int, uses: Set<lockstep.Use> }
+// `is_for_name` says that the edit is to a swap whose unmarked operand is taken to be in host
+// order, by the swap's name. That comes first, and may leave the finding for the next edit.
+data Outcome {
+  finding: Text,
+  at: Int,
+  routine_start: Int,
+  is_for_name: Bool,
+  uses: Set<lockstep.Use>,
+}
+
+// Says of each such swap in the code that an edit replaces whether its operand is still inferred to
+// be foreign.
+fn doubted_operands(text: Str, start: Int, suggestion: Str) -> List<Bool> {
+  helpers.Analysis { graph, solution, .. } = analyze(text)
+  end = start + suggestion.split('`').list()[1].size
+  graph.doubts.swaps
+    .filter(swap => start <= graph.sites[swap].to.start < end)
+    .map(swap => solution.held(graph.links[swap].from).has_foreign())
+}
 
 fn outcomes_of_edits(text: Str) -> List<Outcome>? {
   var outcomes = List<Outcome>()
@@ -57,10 +75,15 @@ fn outcomes_of_edits(text: Str) -> List<Outcome>? {
     [suggestion] = lines_with(finding, "  fix: at in:") else continue
     if suggestion.contains("with `inplace ") { continue }  // The model only knows edits to swaps.
     edit_start = try offset_of(text, suggestion.cut(',').0)
+
+    // The model goes by the inferred orders. unmarked.tests judges the edits that overrule those.
+    doubted = doubted_operands(text, edit_start, suggestion)
+    if doubted.has(true) { continue }
     outcomes.push(Outcome {
       finding,
       at: try offset_of(text, finding["in:".size..].cut_text(": ").0),
       routine_start: try text[..edit_start].find_last('>'),  // Only a header has an arrow.
+      is_for_name: not doubted.is_empty(),
       uses: lockstep.uses_across_edit(text, try edited(text, suggestion)),
     })
   }
@@ -69,7 +92,7 @@ fn outcomes_of_edits(text: Str) -> List<Outcome>? {
 }
 
 fn Outcome.is_mended(self) -> Bool {
-  @uses.any(use => use.at == @at and not use.was_right and use.is_right)
+  @is_for_name or @uses.any(use => use.at == @at and not use.was_right and use.is_right)
 }
 
 // An edit may change a value that was wrong somewhere, and so uncover another finding. One that

@@ -54,6 +54,17 @@ pub fn find_clashes(graph: Graph, solution: Solution) -> List<Clash> {
   all
 }
 
+// Returns the matches whose sides disagree. The paths of a split match stand in for it.
+pub fn failed_matches(graph: Graph, solution: Solution) -> List<LinkId> {
+  var failed = List<LinkId>()
+  for id: LinkId, link in graph.links {
+    if link.kind != :must_match or link.is_split { continue }
+    if clash_between(solution, id, link) is not none { failed.push(id) }
+  }
+
+  failed
+}
+
 // Returns the summaries whose two arguments disagree.
 pub fn failed_summaries(graph: Graph, solution: Solution) -> List<LinkId> {
   var failed = List<LinkId>()

@@ -2,6 +2,7 @@
 //
 // A node is a value, or a place such as a field. A place has one order everywhere, but a value has
 // the orders of all that flows into it. A link is a flow, or a match: two nodes that have to agree.
+import ./doubts { Doubts }
 import ./order { Order, Swap, Width }
 import ./pairs { Pair, Ways }
 import ./source { Source, Span }
@@ -208,6 +209,7 @@ pub type Graph {
   pub readonly split_pairs: Set<Pair> = Set(),
   // The way from each split match that fails to a path on which it does.
   pub wrong_paths: Ways = Ways(),
+  pub doubts: Doubts = Doubts {},
 }
 
 pub fn Graph.new() -> Graph {
@@ -450,6 +452,15 @@ fn Graph.find_step(self, node: NodeId, is_wanted: fn(Step, Role) -> Bool) -> Ste
 
 pub fn Graph.swap_that_takes(self, node: NodeId) -> LinkId? {
   @find_step(node, (step, role) => step.is_forward and role is :swap(_))?.link
+}
+
+// Returns the flow from an operand to the result of a mask or a `~`.
+pub fn Graph.mask_that_takes(self, node: NodeId) -> LinkId? {
+  @find_step(node, (step, role) => step.is_forward and role is :masked(_) | :complement)?.link
+}
+
+pub fn Graph.swap_that_gives(self, node: NodeId) -> LinkId? {
+  @find_step(node, (step, role) => not step.is_forward and role is :swap(_))?.link
 }
 
 pub fn Graph.outside_return_of(self, node: NodeId) -> LinkId? {

@@ -1,4 +1,5 @@
 // The passes that come between a program's graph and its report.
+import ./doubts
 import ./findings
 import ./graph { Graph }
 import ./pairs { Ways }
@@ -9,6 +10,8 @@ import ./summaries
 pub fn infer_orders(edit graph: Graph) -> Solution {
   search = summaries.summarize_calls(edit graph)
   var solution = solver.solve(graph)
+  graph.doubts = doubts.find_doubts(graph, solution)
+  if not graph.doubts.places.is_empty() { solution = solver.solve(graph) }
   var wrong_paths = Ways()
   _ = search.splitter.trace(graph, findings.failed_paths(graph, solution), edit wrong_paths)
   graph.wrong_paths = wrong_paths

@@ -106,13 +106,14 @@ pub fn solve(graph: Graph) -> Solution {
 
 // Infers the places' orders from the rest of the program, and lets the suspect checks decide only
 // what that leaves open. This is a run of its own so that the real one still finds the shortest
-// trails, which may begin at those checks.
+// trails, which may begin at those checks. A doubted place gets host order here, or is left open.
 fn choose_orders(graph: Graph, checks: [LinkId]) -> Map<NodeId, Orders> {
   var chosen = Map<NodeId, Orders>()
-  if checks.is_empty() { return chosen }
+  if checks.is_empty() and graph.doubts.places.is_empty() { return chosen }
 
   var solver = Solver(graph)
   solver.skipped = Set.of(checks)
+  for place in graph.doubts.places { solver.chosen[place] = only_host }
   solver.infer(graph)
   for check in checks {
     solver.solution.add(graph.links[check].from, Belief { order: :host, is_need: true }, none)
@@ -251,6 +252,8 @@ fn Solution.holds_any(self, node: NodeId) -> Bool { not @held(node).is_empty() }
 
 // A set of orders. A supposed order counts as different from the same order when it's known.
 pub type Orders { bits: u8 }
+
+const only_host = Orders { bits: 1 }
 
 pub fn Orders.is_empty(self) -> Bool { @bits == 0 }
 

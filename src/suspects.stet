@@ -39,7 +39,7 @@ pub fn suspect_checks(graph: Graph) -> List<LinkId> {
 }
 
 // Returns the nodes that these flow to, or from, with no swap on the way.
-fn follow_copies(graph: Graph, starts: [NodeId], is_forward: Bool) -> Set<NodeId> {
+pub fn follow_copies(graph: Graph, starts: [NodeId], is_forward: Bool) -> Set<NodeId> {
   var pending = starts.map(node => (node, Belief { order: :host, is_need: not is_forward }))
   var seen = Set<(NodeId, Bool)>(), reached = Set<NodeId>()
   while pending.pop() is some((node, belief)) {

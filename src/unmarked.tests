@@ -11,8 +11,16 @@ fn program(statements: Str) -> Text {
 fn after_edits(statements: Str) -> Text? { (try fully_edited(program(statements))).lines()[1] }
 
 test after_edits {
-  "h.be = htons(p) | h.n" => "h.be = htons(p) | htobe16(h.n)"
-  "h.le = htonl(p)"       => "h.le = htole16(p)"
+  "h.be = htons(p) | h.n"              => "h.be = htobe16(p | h.n)"
+  "h.be = h.n | htons(p)"              => "h.be = htobe16(h.n | p)"
+  "h.be = htons(p) + 20"               => "h.be = htobe16(p + 20)"
+  "h.le32 = ~htons(p + 1) & h.n"       => "h.le32 = htole32(~(p + 1) & h.n)"
+  "h.be = (h.n * 8) ^ htons(p) | h.be" => "h.be = htobe16((h.n * 8) ^ p | be16toh(h.be))"
+  "h.be = (htons(p)) | (h.n) | h.be"   => "h.be = htobe16((p) | (h.n)) | h.be"
+  "h.n = htons(p) | h.be"              => "h.n = be16toh(htons(p) | h.be)"
+  "x = htons(p); h.be = x | h.n"       => "x = htons(p); h.be = x | htobe16(h.n)"
+  "h.le32 = htons(p)"                  => "h.le32 = htole32(p)"
+  "h.le = htonl(p)"                    => "h.le = htole16(p)"
 }
 
 test "a parameter is in host order if its swap fails either way" {
@@ -64,4 +72,21 @@ test "following the edits gives a program that's right for a value in host order
     mended = try fully_edited(text)
     if report_of(with_marks(mended)) != "" { panic("{mended}\nis wrong, after editing:\n{text}") }
   }
+}
+
+test "it stays foreign if it's used as foreign elsewhere, or if its swap leads to no finding" {
+  statements = each(
+    "h.be = p; h.be = htons(p) | h.n",
+    "x = ntohs(p); h.be = htons(p) | h.n",
+    "x = htons(p) + 1; y = p + 1",
+    "x = htons(p) + h.be",
+  )
+
+  expect orders_in(program(statements)).contains(": p is big-endian")
+}
+
+test "a mask's other operand isn't changed to suit such a swap if another caller is right" {
+  text = program("h.be = g(h, htons(p)); h.n = g(h, h.n)")
+    + "routine g(h: H, a: u16) -> u16 \{ return a & h.n }"
+  expect not report_of(text).contains("replace `h.n`")
 }
