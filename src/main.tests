@@ -887,3 +887,30 @@ test "a variable keeps its width if a needless swap of arithmetic is dropped" wi
     """
   expect_report("", input, report)
 }
+
+test "arithmetic can be tested against a number that's wider than its operands" with scenarios {
+  input = """
+    record Eth \{ hi: u8  lo: u8 }
+    record File \{ hi: be16  lo: be16 }
+    routine is_ip(e: Eth) -> u8 \{ return (e.hi << 8 | e.lo) == 0x0800 }
+    routine not_arp(e: Eth) -> u8 \{ return 0x0806 != e.hi * 256 + e.lo }
+    routine is_capture(f: File) -> u8 \{ return (ntohs(f.hi) << 16 | ntohs(f.lo)) == 0xa1b2c3d4 }
+    """
+  expect_pass(input)
+}
+
+test "a needless swap of such arithmetic is dropped" with scenarios {
+  input = """
+    record Eth \{ hi: u8  lo: u8 }
+    routine is_ip(e: Eth) -> u8 \{ return ntohs(e.hi << 8 | e.lo) == 0x0800 }
+    """
+  report = """
+    stdin:2:38: needless swap: `ntohs(e.hi << 8 | e.lo)` is big-endian, but it's compared with `0x0800`, which is in host order
+      stdin:2: return ntohs(e.hi << 8 | e.lo) == 0x0800  # wrong on little-endian machines
+      fix: at stdin:2:38, replace `ntohs(e.hi << 8 | e.lo)` with `(e.hi << 8 | e.lo)`
+
+    1 contradiction
+
+    """
+  expect_report("", input, report)
+}
