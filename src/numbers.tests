@@ -1,0 +1,59 @@
+// Equality tests with numbers that are wider than what they're tested against.
+import random
+import ./helpers { edited, in_routine, lines_with, report_of }
+import ./source { InputError }
+
+const operands: List<Text> = ["h.byte", "h.byte", "h.n", "h.u", "h.be", "x", "3", "0xff", "~0"]
+const numbers: List<Text> = ["0x0800", "0xffff", "0x12345", "0x123456789"]
+const masks: List<Text> = ["&", "|", "^"]
+const arithmetic: List<Text> = ["+", "-", "*", "/", "%", "<<", ">>"]
+
+fn pick(edit rng: random.Rng, choices: [Text]) -> Text { choices[rng.below(choices.size)] }
+
+fn operand(edit rng: random.Rng, depth: Int) -> Text {
+  match rng.below(if depth > 0 { 4 } else { 2 }) {
+    0 | 1 => pick(edit rng, operands)
+    2 => "{pick(edit rng, ["ntohs", "htonl"])}({operand(edit rng, depth - 1)})"
+    else => computed(edit rng, depth - 1)
+  }
+}
+
+// Returns arithmetic, a mask or a `~`.
+fn computed(edit rng: random.Rng, depth: Int) -> Text {
+  if rng.chance(0.1) { return "~{operand(edit rng, depth)}" }
+  operator = pick(edit rng, if rng.chance(0.5) { masks[..] } else { arithmetic[..] })
+  "({operand(edit rng, depth)} {operator} {operand(edit rng, depth)})"
+}
+
+// A program whose test has COMPARED in place of its operator.
+fn draw(edit rng: random.Rng) -> Text {
+  (code, number) = (computed(edit rng, 2), pick(edit rng, numbers))
+  test_code = if rng.chance(0.5) { "{code} COMPARED {number}" } else { "{number} COMPARED {code}" }
+  in_routine("x = {pick(edit rng, ["h.n", "h.be", "ntohl(h.be)"])}; if {test_code} \{}")
+}
+
+fn report_if_accepted(text: Str) -> Text? {
+  report_of(text) catch InputError(_) { return none }
+}
+
+test "what's computed can be tested for equality with any number that its size can" (seed: u64) {
+  var rng = random.new(seed)
+  for _ in 0..50 {
+    text = draw(edit rng)
+    if report_if_accepted(text.replace("COMPARED", ">=")) != "" { continue }
+    expect report_if_accepted(text.replace("COMPARED", pick(edit rng, ["==", "!="]))) == ""
+  }
+}
+
+test "an edit to such a test is accepted as input" (seed: u64) {
+  var rng = random.new(seed)
+  for _ in 0..50 {
+    text = draw(edit rng).replace("COMPARED", "==")
+    report = report_if_accepted(text) else continue
+    for suggestion in lines_with(report, "  fix: at in:") {
+      if report_if_accepted(try edited(text, suggestion)) is none {
+        panic("{suggestion}\nis refused in:\n{text}")
+      }
+    }
+  }
+}
