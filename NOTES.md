@@ -32,6 +32,7 @@ None.
 - A comparison with zero is one with `0`, or with an unmarked variable that holds 0 with no call, and no branch or loop that assigns it, in between. Any zero may be stored, passed or tested for equality at the same width.
 - Any other number is in host order. One whose bytes read the same both ways, such as `0xffff`, suits every order when it's written directly in a store or an equality test. So do `~0` and `-1`, which mean all ones at the width where they're used. Other arithmetic on numbers is in host order.
 - Arithmetic is widened as in C, and doesn't wrap at its operands' width. So the edit for `x = ntohl(h.be); h.n32 = x << 16` leaves `x` 16 bits wide.
+- A number needn't fit the operands of the arithmetic that it's tested against, even if that's inside a mask or a `~`. By rule 11, nor need it fit any other mask or `~`, which then needs host order and gets no edits. But one is still refused if all its operands are marked as foreign or are swaps of numbers or arithmetic, as in `(ip.off & htons(3)) == 0x12345`.
 - What these notes say of an equality test holds for a mask too, unless it counts as arithmetic. But a number needn't fit in the other operand's width, and a mask with a zero that's wider than the other operand, such as a `u32` variable or `htonl(0)`, is a change of width.
 - A mask or `~` can turn a zero into a number such as `0xffff`. That suits every order until its width changes, as a stored one does.
 - If a mask's result is in a wrong order, the edit goes around the mask or after it, since changing one operand would break the mask. If it has several orders there, each wrong caller gets a finding with no edit. An edit can go inside a `~`, or a mask with a number that suits every order.

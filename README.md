@@ -36,7 +36,7 @@ Several files form one program, and with none it reads standard input. It exits 
 
 - **Types.** `u8`, `u16`, `u32` and `u64` are unmarked. `be16`, `le16` and `host16`, and the same with 32 or 64, are marked. Fields, parameters, results and variables can all be marked. A parameter or a variable can also be a record. A marked field can be `inplace`, and a record parameter can be `any`, as described below. Both words can still be used as names.
 - **Swaps** mean what they do in C: `ntohs`, `ntohl`, `htons`, `htonl`, and `be16toh`, `htobe16`, `le16toh`, `htole16` and `bswap16`, or the same with 32 or 64.
-- **Operators,** loosest first, are `&& ||`, then `== != < <= > >=`, then `|`, `^` and `&` in turn, then `+ - * / % << >>`, then unary `- ~ !`. Numbers are unsigned, in decimal or `0x` hex. `~0` and `-1` mean all ones at the width where they're used.
+- **Operators,** loosest first, are `&& ||`, then `== != < <= > >=`, then `|`, `^` and `&` in turn, then `+ - * / % << >>`, then unary `- ~ !`. Numbers are unsigned, in decimal or `0x` hex. `~0` and `-1` mean all ones at the width where they're used. A number has to fit what it's stored in or tested for equality with, but arithmetic is widened as in C, so `(e.hi << 8 | e.lo) == 0x0800` is accepted on two bytes.
 - A variable lasts until the end of its block, and `x: u16` alone starts at zero. Comments start with `#` or `//`, and end with the line, at LF, CR LF or CR. Line breaks and `;` between statements are optional.
 - In a routine with no result, `return send(ip)` makes the call and then returns, as in C, even with a line break after `return`. In `return; send(ip)`, the call comes after the `return`.
 
@@ -120,7 +120,7 @@ Only tested:
 - That each wrong equality test or mask gets a finding of its own, and so does each wrong caller or branch.
 - Printing the findings, the orders that they and `--orders` name, and the exit code. The first model confirms that a chain's printed statements are real, and a contradiction by themselves on one path.
 - That code which passes does the same on both kinds of machine. Random programs of 16- and 32-bit values are run with real bytes on each, and have to take the same branches, store the same numbers and return the same number to their outside caller.
-- That bad input is refused with its position, and never crashes the command.
+- That bad input is refused with its position, and never crashes the command. Random arithmetic and masks that pass when they're compared with a number by `>=` have to pass with `==`.
 - The suggested edits. On random programs with no recursion, each edit has to be accepted as input, and to make a wrong value right where its finding points. It mustn't break a value that was right everywhere, apart from the other uses of a variable that it warns of. Edits that go by a swap's name to give an unmarked value host order are judged by where they end instead: the program has to pass with that value marked. Smaller families of programs test edits that change a variable's width, edits to a value that's swapped on only some paths, recursion included, and edits to two sides that go together. On random arithmetic with needless swaps, each variable has to keep room for its values, whether the edits are made one at a time or all at once. An inserted conversion has to mend its field on every path, and to break nothing unless it warns. Other edits to programs with `inplace` fields only have to be accepted as input. An edit may still uncover another contradiction, most often if it changes a width, and on rare programs two edits undo each other.
 - The names of mistakes. Programs that are right except for the size of one swap from host order are drawn at random, to test that each gets one finding, and that its edit leaves nothing to report. If the swap leaves a variable too narrow for its values, the edit has to give back the right program.
 - Speed, on the large inputs of test/large.sh. These kinds of input still take more than linear time:

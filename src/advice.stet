@@ -7,7 +7,7 @@ part advice_calls, advice_fields, advice_legs, advice_names, advice_widths
 import ./doubts
 import ./evidence { Evidence, Hop, Side }
 import ./graph {
-  BodyId, Call, Graph, Handover, Link, LinkId, NodeId, Role, Site, Step, SwapCall, SwapId,
+  BodyId, Call, Graph, Handover, Link, LinkId, Misfit, NodeId, Role, Site, Step, SwapCall, SwapId,
 }
 import ./lexer { word_bytes }
 import ./order { Order, Width, swap_name }
@@ -116,7 +116,18 @@ pub fn Advisor.advise(self, evidence: Evidence) -> Advice {
 
   advice = @choose(evidence)
   if @declare_inplace(evidence) is some(fix) { return Advice { mistake: advice.mistake, fix } }
+  if advice.fix is some(fix) and @misfit_around(fix.span) is some(misfit) {
+    return Advice { ..advice, fix: none, obstacle: :misfit(misfit.number, misfit.width) }
+  }
+
   Advice { ..advice, fix: advice.fix.map(fix => @kept_apart(fix)) }
+}
+
+// Such a mask is only accepted since it may be in host order, so an edit there could have it
+// refused.
+fn Advisor.misfit_around(self, code: Span) -> Misfit? {
+  misfit = try @graph.misfits.get(@graph.misfits.partition_point(it => it.mask.end < code.end))
+  if misfit.mask.start < code.end { misfit } else { none }
 }
 
 // Adds a blank where the edit would run into the word next to it, as in `return(n + 1) * 2`.
@@ -491,10 +502,14 @@ fn Advisor.rewrite(
   fix = Fix { span: swap.to, replacement }
   if from != to and width == swap.width { return Advice { mistake, fix } }
   match @graph.width_uses.get(swap.to) {
-    none if @needs_room(swap, from, to) => Advice { mistake, fix: @with_declaration(swap, fix) }
-    none => Advice { mistake, fix: Fix { ..fix, is_shared: @shared_swaps.has(swap.to) } }
     some(:variable) => Advice { mistake, fix: @with_declaration(swap, fix) }
-    some(:misfit(number, room)) => Advice { mistake, fix: none, obstacle: :misfit(number, room) }
+    some(:misfit(number, room, can_drop)) if not (can_drop and from == to) => Advice {
+      mistake,
+      fix: none,
+      obstacle: :misfit(number, room),
+    }
+    _ if @needs_room(swap, from, to) => Advice { mistake, fix: @with_declaration(swap, fix) }
+    else => Advice { mistake, fix: Fix { ..fix, is_shared: @shared_swaps.has(swap.to) } }
   }
 }
 

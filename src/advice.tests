@@ -61,6 +61,8 @@ test mended {
   "x = ntohl(h.be); y = x; z = y == 0x12345"      => "wrong_size: x: u32 = be16toh(h.be); y = x; z = y == 0x12345"
   "x = ntohl(h.be) + h.n32 == 0x12345"            => "wrong_size: x = be16toh(h.be) + h.n32 == 0x12345"
   "x = ntohl(h.be); y = x * x == 100000"          => "wrong_size: x: u32 = be16toh(h.be); y = x * x == 100000"
+  "x = 0x12345 == ntohl(h.be) + 1"                => "wrong_size: x = 0x12345 == be16toh(h.be) + 1"
+  "x = (h.be | ntohs(h.be2) << 16) == 0x12345"    => "missing: x = (be16toh(h.be) | ntohs(h.be2) << 16) == 0x12345"
   "h.be = htonl(0xffff)"                          => "wrong_size: h.be = htobe16(0xffff)"
   "x = ntohs(h.n + 1) * 2"                        => "needless: x = (h.n + 1) * 2"
   "h.be2 = ntohs(h.be)"                           => "needless: h.be2 = h.be"
@@ -231,7 +233,7 @@ test "it says so when a number wouldn't fit" {
     "h.n = htonl(0x12345)",
     "x = h.n == htonl(0x12345)",
     "x = htonl(h.n) == 0x12345",
-    "x = 0x12345 == ntohl(h.be) + 1",
+    "x = (ntohl(h.be) & h.n) == 0x12345",
   )
 
   expect lines_with(report_of(in_routine(statement)), "  fix: ")

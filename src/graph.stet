@@ -146,8 +146,11 @@ pub data UnevenSwap { link: LinkId, operand: Operand }
 pub data Operand { width: Width, is_number: Bool }
 
 // Why a swap's width can't simply be dropped: a variable gets its width from it, or a number
-// wouldn't fit in the width that's left.
-pub type WidthUse = variable | misfit(number: Span, Width)
+// wouldn't fit in the width that's left. `can_drop` says that it only wouldn't fit a narrower swap.
+pub type WidthUse = variable | misfit(number: Span, Width, can_drop: Bool)
+
+// A mask or a `~` that's tested against a number that doesn't fit its width.
+pub data Misfit { mask: Span, number: Span, width: Width }
 
 // A swap in the source, even one of zero, which has no link.
 pub data SwapCall {
@@ -191,6 +194,8 @@ pub type Graph {
   // Swaps that are narrower than their operands, each with a value that's later put in a variable
   // which gets its width from it.
   pub later_values: List<(Span, NodeId)> = [],
+  // These are in the order of the source, and none is inside another.
+  pub readonly misfits: List<Misfit> = [],
   pub swaps: List<SwapCall> = [],
   pub width_events: List<(SwapId, WidthEvent)> = [],
   pub labels: List<Label> = [],
@@ -286,6 +291,14 @@ fn Graph.add_link(edit self, from: NodeId, to: NodeId, swap: Order, site: Site) 
   @sites.push(site)
   if site.role is :mask(_) { @masks.push(id) }
   id
+}
+
+pub fn Graph.add_misfit(edit self, misfit: Misfit) {
+  while @misfits.last() is some(inner) and inner.mask.start >= misfit.mask.start {
+    _ = @misfits.pop()
+  }
+
+  @misfits.push(misfit)
 }
 
 pub fn Graph.add_call(edit self, call: Call) -> CallId {

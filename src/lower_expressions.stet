@@ -1,6 +1,13 @@
 // What each kind of expression asks of its operands.
 part of lower
 
+// How a value comes about, which decides whether a number that it's tested against has to fit it.
+type Making =
+  | single
+  | foreign     // It's sure to be foreign, or to be a mask or a `~` of values that are.
+  | mask        // It's any other mask or `~` with no arithmetic in it.
+  | arithmetic  // This includes a mask or a `~` of arithmetic.
+
 // An expression's result. A plain number has no width until it's put somewhere.
 data Value {
   node: NodeId,
@@ -8,6 +15,7 @@ data Value {
   width: Width?,
   literal: u64? = none,
   is_all_ones: Bool = false,
+  making: Making = :single,
   is_plain: Bool = false,  // It's a plain number, or is worked out from those alone.
   // The width that its numbers, products and shifts may need, however narrow its other operands
   // are.
@@ -107,7 +115,16 @@ fn truth_value(span: Span, is_plain: Bool) -> Value {
 fn Lowering.read(self, slot: Slot, span: Span) -> Value {
   match slot {
     :record(_) => fail @error(span, "is a record, but a number is needed here")
-    :place(node, width) | :plain(node, width) => Value { node, span, width, bare_width: width }
+    :place(node, width) | :plain(node, width) => {
+      is_foreign = @graph.nodes[node].kind is :marked_place(order) and order != :host
+      Value {
+        node,
+        span,
+        width,
+        bare_width: width,
+        making: if is_foreign { :foreign } else { :single },
+      }
+    }
   }
 }
 
@@ -133,6 +150,7 @@ fn Lowering.swap(edit self, swap: Swap, argument: Expression, span: Span) -> Val
     node,
     span,
     width: swap.width,
+    making: if operand.node == host_node { :foreign } else { :single },
     reach: min(operand.reach, swap.width),
     can_carry: operand.can_carry,
     bare_width: @bare_width_of(operand).map(width => min(width, swap.width)),
@@ -167,6 +185,7 @@ fn computed(left: Value, right: Value, span: Span) -> Value {
     node: host_node,
     span,
     width: wider(left.width, right.width),
+    making: :arithmetic,
     is_plain: left.is_plain and right.is_plain,
     reach: max(left.reach, right.reach),
     can_carry: left.can_carry or right.can_carry,
@@ -180,6 +199,21 @@ fn computed(left: Value, right: Value, span: Span) -> Value {
 fn Lowering.equality(edit self, left: Value, right: Value) {
   if left.node == zero_node or right.node == zero_node { return }
   width = wider(left.width, right.width) else return
+  for (side, other) in [(left, right), (right, left)] {
+    if side.making is not :mask | :arithmetic or wider(other.least_width(), width) == width {
+      continue
+    }
+
+    @note_number(side, other)
+
+    // Arithmetic is widened as in C. A mask with it is in host order too, or else gets a finding.
+    if side.making == :arithmetic { return }
+
+    // Any other mask has to pass if it would as arithmetic, which is when it's in host order.
+    @graph.add_misfit(Misfit { mask: side.span, number: other.span, width })
+    return @link(Value { ..left, width }, right.node, right.span, :equality)
+  }
+
   (first, second) = @fit_sides(left, right, width)
   if first.suits_every_order() or second.suits_every_order() { return }
   @link(first, second.node, second.span, :equality)
@@ -188,7 +222,7 @@ fn Lowering.equality(edit self, left: Value, right: Value) {
 // Gives the two sides of an equality test or a mask the width of the wider one.
 fn Lowering.fit_sides(edit self, left: Value, right: Value, width: Width) -> (Value, Value) {
   for (side, other) in [(left, right), (right, left)] {
-    if other.literal is not none { @note_room_for(side.sizer, other) }
+    if other.literal is not none { @note_number(side, other) }
     @note_destination(side, other.width)
     @note_partner(side, other)
   }

@@ -6,11 +6,11 @@
 part of lower
 
 fn Lowering.mask(edit self, left: Value, right: Value, span: Span) -> Value {
-  result = computed(left, right, span)
-  if result.width is not some(width)
-      or result.is_only_host()
-      or left.is_host_number(width)
-      or right.is_host_number(width) {
+  var result = computed(left, right, span)
+  width = result.width else return result
+  has_number = result.is_plain or left.is_host_number(width) or right.is_host_number(width)
+  if not has_number { result.making = making_of_mask(left, right) }
+  if has_number or result.is_only_host() {
     for operand in [left, right] { @link(operand, host_node, span, :arithmetic) }
     return result
   }
@@ -33,6 +33,15 @@ fn Lowering.mask(edit self, left: Value, right: Value, span: Span) -> Value {
   masked
 }
 
+fn making_of_mask(left: Value, right: Value) -> Making {
+  if left.making == :arithmetic or right.making == :arithmetic { return :arithmetic }
+  if (left.is_plain or left.making == :foreign) and (right.is_plain or right.making == :foreign) {
+    :foreign
+  } else {
+    :mask
+  }
+}
+
 fn Lowering.complement(edit self, operand: Value, span: Span) -> Value {
   result = Value {
     ..operand,
@@ -41,6 +50,7 @@ fn Lowering.complement(edit self, operand: Value, span: Span) -> Value {
     literal: none,
     is_all_ones: false,
     can_carry: true,
+    making: making_of_mask(operand, operand),
   }
 
   if result.is_only_host() { result } else { @flip(operand, result, :complement) }

@@ -8,7 +8,8 @@ data Sizer {
   swap: Span,
   result: NodeId,
   width_without: Width?,
-  number: (u64, Span)? = none,  // This is set if only a plain number would be left.
+  number: (u64, Span)? = none,   // This is set if only a plain number would be left.
+  has_arithmetic: Bool = false,  // What would be left is arithmetic, which any number fits.
   is_in_variable: Bool = false,
   is_masked: Bool = false,  // The swap's result went straight into a mask or a `~`.
 }
@@ -20,6 +21,7 @@ fn Sizer.of_swap(swap: Span, result: NodeId, width: Width, operand: Value) -> Si
     result,
     width_without: operand.width,
     number: operand.literal.map(number => (number, operand.span)),
+    has_arithmetic: operand.making == :arithmetic,
   }
 }
 
@@ -60,14 +62,21 @@ fn Lowering.note_later_value(edit self, name: Span, value: Value) {
   }
 }
 
+// `side` is tested against a number, or masked with one.
+fn Lowering.note_number(edit self, side: Value, number: Value) {
+  if side.making == :arithmetic and side.sizer?.is_in_variable != true { return }
+  @note_room_for(side.sizer, number)
+}
+
 // Something that gets its width from `sizer` has to have room for `value`.
 fn Lowering.note_room_for(edit self, sizer: Sizer?, value: Value) {
-  some(Sizer { swap, width_without: some(width), is_in_variable, .. }) = sizer else return
+  some(Sizer { swap, width_without: some(width), is_in_variable, has_arithmetic, .. }) =
+    sizer else return
   if (value.least_width() else width) <= width { return }
   if is_in_variable {
     @graph.width_uses[swap] = :variable
   } else {
-    @graph.width_uses[swap] = :misfit(value.span, width)
+    @graph.width_uses[swap] = :misfit(value.span, width, has_arithmetic)
   }
 }
 
@@ -75,7 +84,7 @@ fn Lowering.note_room_for(edit self, sizer: Sizer?, value: Value) {
 fn Lowering.note_destination(edit self, value: Value, width: Width?) {
   some(Sizer { swap, number: some((number, span)), .. }) = value.sizer else return
   if width is some(bits) and number.bit_width() > bits {
-    @graph.width_uses[swap] = :misfit(span, bits)
+    @graph.width_uses[swap] = :misfit(span, bits, false)
   }
 }
 

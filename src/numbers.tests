@@ -57,3 +57,22 @@ test "an edit to such a test is accepted as input" (seed: u64) {
     }
   }
 }
+
+test "a number still has to fit a single value, or a mask that's sure to be foreign" {
+  code = each(
+    "h.byte",
+    "h.n",
+    "y",
+    "(h.n < 5)",
+    "ntohs(h.n + 1)",
+    "~h.be",
+    "(h.be & h.be2)",
+    "(h.be & htons(3) ^ 0xffff)",
+  )
+  expect report_of(in_routine("y = h.byte << 8; if {code} == 0x12345 \{}")) fails InputError { .. }
+}
+
+test "any other mask that's foreign gets a finding, which names the number" {
+  expect lines_with(report_of(in_routine("y = h.be; if (y & h.be2) == 0x12345 \{}")), "  fix: ")
+    == ["no one swap will do, since `0x12345` doesn't fit in 16 bits"]
+}
