@@ -914,3 +914,20 @@ test "a needless swap of such arithmetic is dropped" with scenarios {
     """
   expect_report("", input, report)
 }
+
+test "the edit goes around a mask of the same field of two records" with scenarios {
+  input = """
+    record Ip \{ src: be32 }
+    routine bucket(a: Ip, b: Ip) -> u32 \{ return (a.src ^ b.src) % 256 }
+    """
+  report = """
+    stdin:2:47: missing swap: `a.src ^ b.src` is big-endian, but arithmetic needs it in host order
+      stdin:1: src: be32                     # declared big-endian
+      stdin:2: return (a.src ^ b.src) % 256  # wrong on little-endian machines
+      fix: at stdin:2:47, replace `a.src ^ b.src` with `be32toh(a.src ^ b.src)`
+
+    1 contradiction
+
+    """
+  expect_report("", input, report)
+}
