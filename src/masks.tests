@@ -1,6 +1,6 @@
 // Masks and `~` on values in any order.
 import ./helpers {
-  advice_in, complaints, in_routine, lines_with, orders_in, report_of, with_packets,
+  advice_in, complaints, fully_edited, in_routine, lines_with, orders_in, report_of, with_packets,
 }
 
 fn complaints_in(statements: Str) -> List<Text> { complaints(in_routine(statements)) }
@@ -209,4 +209,36 @@ test "a swap that's narrowed inside a mask keeps the order of the other operand"
 test "a swap under `~` isn't narrowed if its number wouldn't fit" {
   expect advice_for("h.be = ~htonl(0x12345)")
     == ["wrongly sized swap: no one swap will do, since `0x12345` doesn't fit in 16 bits"]
+}
+
+test "a mask gets the same edits whether or not its operands have the same source" {
+  (left, same, other) = each(
+    ("a.be", "b.be", "b.b2"),
+    ("a.be", "a.be", "a.b2"),
+    ("a.ip", "a.ip", "b.ip"),
+    ("m", "m", "n"),
+    ("x", "x", "y"),
+    ("a.u1", "b.u1", "b.u2"),
+  )
+
+  use = each(
+    "r = (LEFT OP RIGHT) % 256",
+    "r = LEFT OP RIGHT; a.le = ~r",
+    "r = LEFT OP RIGHT; if c \{ r = 1 } a.n = r",
+    "r = next(LEFT OP RIGHT)",
+    "r = mix(LEFT, RIGHT) + mix(LEFT, RIGHT) } routine mix(v: u16, w: u16) -> u16 \{ return v OP w",
+  )
+
+  template = """
+    record R \{ be: be16, b2: be16, le: le16, n: host16, ip: inplace be16, u1: u16, u2: u16 }
+    routine next(v: u16) -> u16 \{ return v + 1 }
+    routine f(a: R, b: R, m: be16, n: be16, c: u8) \{ x = a.be; y = a.be; a.u1 = m; a.u2 = m
+    {use.replace("OP", each("&", "|", "^")).replace("LEFT", left)} }
+    """
+  mended = try fully_edited(template.replace("RIGHT", same))
+  expect report_of(mended) == ""
+  expect mended.lines()[..3] == template.lines()[..3]
+
+  by_other = try fully_edited(template.replace("RIGHT", other))
+  expect mended.lines()[3] == by_other.lines()[3].replace(" {other}", " {same}")
 }
