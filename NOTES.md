@@ -35,7 +35,7 @@ None.
 - A number needn't fit the operands of the arithmetic that it's tested against, even if that's inside a mask or a `~`. By rule 11, nor need it fit any other mask or `~`, which then needs host order and gets no edits. But one is still refused if all its operands are marked as foreign or are swaps of numbers or arithmetic, as in `(ip.off & htons(3)) == 0x12345`.
 - What these notes say of an equality test holds for a mask too, unless it counts as arithmetic. But a number needn't fit in the other operand's width, and a mask with a zero that's wider than the other operand, such as a `u32` variable or `htonl(0)`, is a change of width.
 - A mask or `~` can turn a zero into a number such as `0xffff`. That suits every order until its width changes, as a stored one does.
-- If a mask's result is in a wrong order, the edit goes around the mask or after it, since changing one operand would break the mask. If it has several orders there, each wrong caller gets a finding with no edit. An edit can go inside a `~`, or a mask with a number that suits every order.
+- If a mask's result is in a wrong order, the edit goes around the mask or after it, since changing one operand would break the mask. That's so even if both are the same field or variable. If it has several orders there, each wrong caller gets a finding with no edit. An edit can go inside a `~`, or a mask with a number that suits every order.
 - A single byte counts as being in host order.
 - If an unmarked field is used both in a foreign order and in host order, it's taken to be foreign, and the uses in host order are reported. The next two rules are exceptions.
 - An unmarked field or parameter that goes through a wrongly sized swap from host order is in host order, unless something other than that change of width makes it foreign, as the arithmetic in `htonl(port) + 1` does.

@@ -62,13 +62,16 @@ pub type Link {
 // back.
 pub data Arms { first: u32, last: u32 } where first <= last
 
+// A mask's other operand. Only a separate one has a match, since a node always agrees with itself.
+pub type Partner = number | same_node | separate
+
 // Why a link exists.
 pub type Role =
   | assignment
   | swap(Swap)
   | resize(to: Width)
-  | join(Arms)                 // This is where the paths of an `if` or a `while` meet.
-  | masked(has_partner: Bool)  // This leads to a mask's result. A partner is matched with it.
+  | join(Arms)       // This is where the paths of an `if` or a `while` meet.
+  | masked(Partner)  // This leads to a mask's result.
   | complement
   | returned
   | argument(CallId)
@@ -184,6 +187,7 @@ pub type Graph {
   pub readonly uneven_swaps: Map<NodeId, UnevenSwap> = Map(),  // The key is the swap's result.
   pub readonly masks: List<LinkId> = [],                       // These are their matches.
   pub readonly bodies: List<List<Step>> = [],
+  has_partners: Bool = false,  // Some link passes a mask.
   masked_bodies: Set<BodyId> = Set(),
   pub width_uses: Map<Span, WidthUse> = Map(),  // The key is the swap's code.
   // Changes of width that only happen since a swap has widened a mask or a `~`. Both nodes are
@@ -290,6 +294,7 @@ fn Graph.add_link(edit self, from: NodeId, to: NodeId, swap: Order, site: Site) 
   @links.push(Link { kind, from, to, swap, previous_out, previous_in })
   @sites.push(site)
   if site.role is :mask(_) { @masks.push(id) }
+  if site.role is :masked(:same_node | :separate) { @has_partners = true }
   id
 }
 
@@ -308,15 +313,16 @@ pub fn Graph.add_call(edit self, call: Call) -> CallId {
 
 pub fn Graph.add_body(edit self, take steps: List<Step>) -> BodyId {
   id = BodyId(@bodies.size)
-  if not @masks.is_empty() and steps.any(step => @passes_mask(step.link)) { @masked_bodies.add(id) }
+  if @has_partners and steps.any(step => @passes_mask(step.link)) { @masked_bodies.add(id) }
   @bodies.push(steps)
   id
 }
 
-// Whether it takes a value through a mask that matches it with another, here or inside a call.
+// Whether it takes a value through a mask whose other operand has an order too, here or inside a
+// call.
 pub fn Graph.passes_mask(self, link: LinkId) -> Bool {
   match @sites[link].role {
-    :masked(has_partner) => has_partner
+    :masked(partner) => partner != :number
     :summary(summary) => summary.exit.is_forward and @masked_bodies.has(summary.body)
     else => false
   }

@@ -18,17 +18,22 @@ fn Lowering.mask(edit self, left: Value, right: Value, span: Span) -> Value {
   (first, second) = @fit_sides(left, right, width)
   for (number, other) in [(first, second), (second, first)] {
     if number.is_plain and number.node != zero_node {
-      return @flip(other, result, :masked(has_partner: false))
+      return @flip(other, result, :masked(:number))
     }
   }
 
-  if first.node == zero_node {
-    return @keep_order(second, result, :masked(has_partner: false))
+  if first.node == zero_node { return @keep_order(second, result, :masked(:number)) }
+
+  partner: Partner = if second.node == zero_node {
+    :number
+  } else if second.node == first.node {
+    :same_node
+  } else {
+    :separate
   }
 
-  has_partner = second.node != zero_node and second.node != first.node
   has_many_sources = @graph.nodes[second.node].has_many_sources
-  masked = @keep_order(first, result, :masked(has_partner), has_many_sources)
+  masked = @keep_order(first, result, :masked(partner), has_many_sources)
   @link(first, second.node, second.span, :mask(Mask { result: masked.node, span }))
   masked
 }
@@ -102,7 +107,7 @@ fn Lowering.finish_masks(edit self) -> Set<NodeId> {
     :mask(mask) = site.role else panic("only masks are listed")
     if not may_lack_order[Int(mask.result)] { ordered.add(mask.result) }
     if not may_lack_order[Int(link.from)] { continue }
-    flow = Site { ..site, role: :masked(has_partner: true), from: site.to, to: mask.span }
+    flow = Site { ..site, role: :masked(:separate), from: site.to, to: mask.span }
     @graph.connect(link.to, mask.result, flow)
   }
 
@@ -133,7 +138,7 @@ fn spread(graph: Graph, take is_marked: List<Bool>) -> List<Bool> {
       end = link.end(step.is_forward)
       next = match graph.sites[step.link].role {
         :mask(mask) if is_marked[Int(end)] => mask.result
-        :masked(true) => return
+        :masked(:separate) => return
         else => if step.is_forward and link.kind != :must_match { end } else { return }
       }
 

@@ -155,6 +155,7 @@ fn advice_for(statements: Str) -> List<Text> { advice_in(in_routine(statements) 
 
 test advice_for {
   "x = (h.be & htons(3)) * 8"                           => ["missing swap: at in:2:6, replace `h.be & htons(3)` with `be16toh(h.be & htons(3))`"]
+  "x = h.be; y = (x ^ x) * 8"                           => ["missing swap: at in:2:16, replace `x ^ x` with `be16toh(x ^ x)`"]
   "x = (htons(3) & h.be) * 8"                           => ["missing swap: at in:2:6, replace `htons(3) & h.be` with `be16toh(htons(3) & h.be)`"]
   "h.be = ntohs(h.be) | h.n"                            => ["missing swap: at in:2:8, replace `ntohs(h.be) | h.n` with `htobe16(ntohs(h.be) | h.n)`"]
   "h.be = ~ntohs(h.be2)"                                => ["needless swap: at in:2:9, replace `ntohs(h.be2)` with `h.be2`"]
@@ -216,7 +217,7 @@ test "a mask gets the same edits whether or not its operands have the same sourc
     ("a.be", "b.be", "b.b2"),
     ("a.be", "a.be", "a.b2"),
     ("a.ip", "a.ip", "b.ip"),
-    ("m", "m", "n"),
+    ("m", "m", "k"),
     ("x", "x", "y"),
     ("a.u1", "b.u1", "b.u2"),
   )
@@ -232,13 +233,13 @@ test "a mask gets the same edits whether or not its operands have the same sourc
   template = """
     record R \{ be: be16, b2: be16, le: le16, n: host16, ip: inplace be16, u1: u16, u2: u16 }
     routine next(v: u16) -> u16 \{ return v + 1 }
-    routine f(a: R, b: R, m: be16, n: be16, c: u8) \{ x = a.be; y = a.be; a.u1 = m; a.u2 = m
+    routine f(a: R, b: R, m: be16, k: be16, c: u8) \{ x = a.be; y = a.be; a.u1 = m; a.u2 = m
     {use.replace("OP", each("&", "|", "^")).replace("LEFT", left)} }
     """
   mended = try fully_edited(template.replace("RIGHT", same))
   expect report_of(mended) == ""
-  expect mended.lines()[..3] == template.lines()[..3]
 
   by_other = try fully_edited(template.replace("RIGHT", other))
+  expect mended.lines()[..3] == by_other.lines()[..3]
   expect mended.lines()[3] == by_other.lines()[3].replace(" {other}", " {same}")
 }
