@@ -931,3 +931,25 @@ test "the edit goes around a mask of the same field of two records" with scenari
     """
   expect_report("", input, report)
 }
+
+test "a value that was rightly swapped to host order is swapped back where it's stored"
+    with scenarios {
+  input = """
+    record Udp \{ port: be16 }
+    routine copy(p: Udp, q: Udp) \{
+      x = ntohs(q.port)
+      p.port = x
+    }
+    """
+  report = """
+    stdin:4:12: missing swap: `x` is in host order, but `p.port` needs it big-endian
+      stdin:1: port: be16         # declared big-endian
+      stdin:3: x = ntohs(q.port)  # `x` is in host order
+      stdin:4: p.port = x         # wrong on little-endian machines
+      fix: at stdin:4:12, replace `x` with `htobe16(x)`
+
+    1 contradiction
+
+    """
+  expect_report("", input, report)
+}
