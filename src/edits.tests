@@ -1,6 +1,9 @@
 // Makes each edit that a report suggests, as the report words it, and looks at the outcome.
 import random
-import ./helpers { analyze, complaints, edited, in_routine, lines_with, offset_of, report_of }
+import ./graph { LinkId }
+import ./helpers {
+  analyze, complaints, edited, fully_edited, in_routine, lines_with, offset_of, report_of,
+}
 import ./lockstep
 import ./scribbles { scribble }
 import ./source { InputError }
@@ -248,5 +251,38 @@ test "each branch that makes two sides differ gets an edit, and the right ones a
   expect report_of(text) == ""
   for at, line in text.lines() {
     expect (line != before[at]) == (branches.get(at - 2) is some((x, y)) and x != y)
+  }
+}
+
+// Ways for a field's value to get to `x` through the right swap to host order.
+const conversions: List<Text> = [
+  "x = SWAP(FIELD)",
+  "y = FIELD; x = SWAP(y)",
+  "y = SWAP(FIELD); x = ~y",
+  "x = SWAP(FIELD); if h.byte \{ x = 0 }",
+  "x = SWAP(FIELD); if h.byte \{ x = FIELD }",
+  "x = same(SWAP(FIELD))",
+  "x = decode(FIELD)",
+  "x = decode(FIELD); h.n = decode(FIELD)",
+]
+
+test "edits never give a swap to host order a value that's already in it" {
+  (field, swap) = each(("h.be", "ntohs"), ("h.be", "be16toh"), ("h.le", "le16toh"))
+  use = each("h.be2 = x", "h.le = x", "h.wide = x", "send(x)", "if x == h.be2 \{}", "y2 = h.le & x")
+  text = (
+    in_routine("{each(conversions)}; {use}") + """
+      routine send(port: be16)
+      routine same(v: u16) -> u16 \{ return v }
+      routine decode(v: u16) -> u16 \{ return SWAP(v) }
+      """
+  )
+    .replace("FIELD", field)
+    .replace("SWAP", swap)
+
+  helpers.Analysis { graph, solution, .. } = analyze(try fully_edited(text))
+  for id: LinkId, link in graph.links {
+    if graph.sites[id].role is :swap(function) and function.is_to_host() {
+      expect not solution.held(link.from).has_known(:host)
+    }
   }
 }
