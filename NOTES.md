@@ -47,6 +47,7 @@ None.
 - If a variable gets its width from such a swap and needs that width, the edit declares it, so `x = htons(80)` becomes `x: u16 = 80`. Values aren't worked out, so any `*`, `<<`, `+`, `-` or `~` that goes into the variable counts as needing it. If the edit only narrows the swap, as in `x = ntohl(h.be) + 1`, the last three don't.
 - If a swap of a value in host order gives a variable or a mask its width, and that width cuts a value short, the edit widens the swap. That's so if its operand is wider or has a `*` or a `<<`, or if the variable is given a wider value. If a foreign value also relies on the present width, the edit warns of it, and is only suggested if a wider value goes in and a wider use comes out.
 - If an edit widens a variable that's later given a foreign value, it warns of the variable's other uses. Where several swaps would each widen it, the one with the widest operand gets the warning.
+- A value that's rightly swapped to host order, and then needed in a foreign one, is swapped back after that. The swap is only dropped if its result goes straight to that use.
 - An edit to an assignment or an argument warns of the variable's other uses if the value is needed in several orders. If that statement already swaps the value, there's no edit, since the next one would only undo it.
 - No edit is suggested in code that its chain runs twice, since it could undo itself. If that's a swap in a loop, as in `while x { x = ntohs(x); h.n = x }`, the finding says to move it out.
 - A routine that a wrong value comes out of is only edited where the value is needed in just one order. Otherwise the edit goes in the caller, or there's none. If a loop repeats a swap by calling a routine, the finding says to move that call out.

@@ -430,6 +430,13 @@ fn Advisor.swap_at_load(self, legs: [Leg], difference: Order) -> Fix? {
   load = try legs.first()
   is_load = @graph.nodes[load.link.from].kind != :value and load.site.role is not :summary(_)
   if not is_load or load.before != difference or not @needs_one(load.link.to) { return none }
+
+  // If it's already swapped to host order, another swap here would only undo that one.
+  if legs.first_where(leg => leg.link.swap != :host) is some(first)
+      and first.is_right_swap_to_host() {
+    return none
+  }
+
   @insert(load, :host)
 }
 

@@ -19,6 +19,10 @@ data Leg {
 
 fn Leg.can_be_edited(self) -> Bool { not @is_repeated and not @is_before_mask }
 
+fn Leg.is_right_swap_to_host(self) -> Bool {
+  @site.role is :swap(swap) and swap.is_to_host() and @after == :host
+}
+
 // Returns the flows since the side last left a place. An edit to a hop that both sides share would
 // change them both, so those are left out.
 fn Advisor.last_flows(self, side: Side, shared_hops: Int) -> [Hop] {
