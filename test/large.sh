@@ -123,6 +123,21 @@ for (i = 0; i < 100000; i++) print "h.be = both(h.be, h.n)"
 print "}"'
 expect_verdict 'many wrong callers of a mask' '100,000 contradictions'
 
+generate 'for (i = 0; i < 100000; i++) {
+  print "routine f" i "(h: H, a: u16, b: u16) {\n h.be = htons(a) | h.n\n h.be = htons(b) + 20\n}"
+}'
+expect_verdict 'many swaps of unmarked parameters that fail either way' '200,000 contradictions'
+
+generate 'print "routine f(h: H, p: u16) {"
+for (i = 0; i < 200000; i++) print "h.be = htons(p) | h.n"
+print "}"'
+expect_verdict 'many such swaps of one parameter' '200,000 contradictions'
+
+generate 'print "routine f(h: H, n: host32, wide: be32) { x = htons(n)"
+for (i = 0; i < 200000; i++) print "x = wide wide = x"
+print "}"'
+expect_verdict 'many wide values in a variable that a swap leaves too narrow' '1 contradiction'
+
 # Writes the file `in`: a record that's converted in place, its helpers and what the awk code prints.
 generate_in_place() {
   generate 'print "record Ip { len: inplace be16, off: inplace be16, sum: inplace be32 }"
