@@ -36,8 +36,9 @@ None.
 - What these notes say of an equality test holds for a mask too, unless it counts as arithmetic. But a number needn't fit in the other operand's width, and a mask with a zero that's wider than the other operand, such as a `u32` variable or `htonl(0)`, is a change of width.
 - A mask or `~` can turn a zero into a number such as `0xffff`. That suits every order until its width changes, as a stored one does.
 - If a mask's result is in a wrong order, the edit goes around the mask or after it, since changing one operand would break the mask. That's so even if both are the same field or variable. If it has several orders there, each wrong caller gets a finding with no edit. An edit can go inside a `~`, or a mask with a number that suits every order.
+- A number with a leading zero is decimal.
 - A single byte counts as being in host order.
-- If an unmarked field is used both in a foreign order and in host order, it's taken to be foreign, and the uses in host order are reported. The next two rules are exceptions.
+- If an unmarked field or parameter is used both in a foreign order and in host order, it's taken to be foreign, and the uses in host order are reported. The next two rules are exceptions.
 - An unmarked field or parameter that goes through a wrongly sized swap from host order is in host order, unless something other than that change of width makes it foreign, as the arithmetic in `htonl(port) + 1` does.
 - An unmarked field or parameter is taken to be in host order if only swaps from host order make it foreign, and what one of them gives leads to a finding anyway. That's followed through copies, masks, and one statement's arithmetic. Edits then swap the value once, to the order that's needed, and may take two runs to do so. If no use at all needs it in host order, as in `ip.len = htons(len) + 20`, the finding and `--orders` still name the foreign order, since only that makes the chain a contradiction.
 - A swap that's written in an equality test and is wider than the other side is wrongly sized, and the edit narrows it, if its operand is no wider than that side or is a number that fits. For a swap to host order, only a number counts. Arithmetic on plain numbers isn't worked out, so it never counts as fitting. If the other side is a swap that's too narrow for its own operand, that one is blamed instead.
@@ -46,6 +47,7 @@ None.
 - If dropping or narrowing a swap would leave a number that doesn't fit, as in `a.port = htonl(0x12345)`, no edit is suggested, and the finding names the number.
 - If a variable gets its width from such a swap and needs that width, the edit declares it, so `x = htons(80)` becomes `x: u16 = 80`. Values aren't worked out, so any `*`, `<<`, `+`, `-` or `~` that goes into the variable counts as needing it. If the edit only narrows the swap, as in `x = ntohl(h.be) + 1`, the last three don't.
 - If a swap of a value in host order gives a variable or a mask its width, and that width cuts a value short, the edit widens the swap. That's so if its operand is wider or has a `*` or a `<<`, or if the variable is given a wider value. If a foreign value also relies on the present width, the edit warns of it, and is only suggested if a wider value goes in and a wider use comes out.
+- A width that's declared, or that a variable gets from a field or a call, is taken to be meant. So the edits for `x: u16 = htons(n); ip.dst = x` keep only 16 bits of `n`.
 - If an edit widens a variable that's later given a foreign value, it warns of the variable's other uses. Where several swaps would each widen it, the one with the widest operand gets the warning.
 - A value that's rightly swapped to host order, and then needed in a foreign one, is swapped back after that. The swap is only dropped if its result goes straight to that use.
 - An edit to an assignment or an argument warns of the variable's other uses if the value is needed in several orders. If that statement already swaps the value, there's no edit, since the next one would only undo it.

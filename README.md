@@ -121,7 +121,7 @@ Only tested:
 - Printing the findings, the orders that they and `--orders` name, and the exit code. The first model confirms that a chain's printed statements are real, and a contradiction by themselves on one path.
 - That code which passes does the same on both kinds of machine. Random programs of 16- and 32-bit values are run with real bytes on each, and have to take the same branches, store the same numbers and return the same number to their outside caller.
 - That bad input is refused with its position, and never crashes the command. Random arithmetic and masks that pass when they're compared with a number by `>=` have to pass with `==`.
-- The suggested edits. On random programs with no recursion, each edit has to be accepted as input, and to make a wrong value right where its finding points. It mustn't break a value that was right everywhere, apart from the other uses of a variable that it warns of. Edits that go by a swap's name to give an unmarked value host order are judged by where they end instead: the program has to pass with that value marked. Smaller families of programs test edits that change a variable's width, edits to a value that's swapped on only some paths, recursion included, and edits to two sides that go together. On random arithmetic with needless swaps, each variable has to keep room for its values, whether the edits are made one at a time or all at once. An inserted conversion has to mend its field on every path, and to break nothing unless it warns. Other edits to programs with `inplace` fields only have to be accepted as input. An edit may still uncover another contradiction, most often if it changes a width, and on rare programs two edits undo each other.
+- The suggested edits. On random programs with no recursion, each edit has to be accepted as input, and to make a wrong value right where its finding points. It mustn't break a value that was right everywhere, apart from the other uses of a variable that it warns of. Edits that go by a swap's name to give an unmarked value host order are judged by where they end instead: the program has to pass with that value marked. Smaller families of programs test edits that change a variable's width, edits to a value that's swapped on only some paths, recursion included, and edits to two sides that go together. On random arithmetic with needless swaps, each variable has to keep room for its values, whether the edits are made one at a time or all at once. An inserted conversion has to mend its field on every path, and to break nothing unless it warns. Other edits to programs with `inplace` fields only have to be accepted as input. An edit may still uncover another contradiction, most often if it changes a width, and on rare programs two edits undo each other. That's mostly where a mask has an unmarked operand and two foreign orders meet, and marking that operand ends it.
 - The names of mistakes. Programs that are right except for the size of one swap from host order are drawn at random, to test that each gets one finding, and that its edit leaves nothing to report. If the swap leaves a variable too narrow for its values, the edit has to give back the right program.
 - Speed, on the large inputs of test/large.sh. These kinds of input still take more than linear time:
   - A finding costs a step for each branch on its value's way, though those aren't printed, so 20,000 findings that each pass 20,000 branches take 10 seconds. If both sides of a test pass them, it's nearly three times as long. A chain also shows each mask on the way, so 5,000 wrong masks that each take the last one's result take 3 seconds.
