@@ -29,46 +29,50 @@ None.
 13. An edit that drops a swap never leaves a variable too narrow for its value.
 
 ## Other rules
-- A comparison with zero is one with `0`, or with an unmarked variable that holds 0 with no call, and no branch or loop that assigns it, in between. Any zero may be stored, passed or tested for equality at the same width.
-- Any other number is in host order. One whose bytes read the same both ways, such as `0xffff`, suits every order when it's written directly in a store or an equality test. So do `~0` and `-1`, which mean all ones at the width where they're used. Other arithmetic on numbers is in host order.
-- Arithmetic is widened as in C, and doesn't wrap at its operands' width. So the edit for `x = ntohl(h.be); h.n32 = x << 16` leaves `x` 16 bits wide.
-- A number needn't fit the operands of the arithmetic that it's tested against, even if that's inside a mask or a `~`. By rule 11, nor need it fit any other mask or `~`, which then needs host order and gets no edits. But one is still refused if all its operands are marked as foreign or are swaps of numbers or arithmetic, as in `(ip.off & htons(3)) == 0x12345`.
-- What these notes say of an equality test holds for a mask too, unless it counts as arithmetic. But a number needn't fit in the other operand's width, and a mask with a zero that's wider than the other operand, such as a `u32` variable or `htonl(0)`, is a change of width.
-- A mask or `~` can turn a zero into a number such as `0xffff`. That suits every order until its width changes, as a stored one does.
-- If a mask's result is in a wrong order, the edit goes around the mask or after it, since changing one operand would break the mask. That's so even if both are the same field or variable. If it has several orders there, each wrong caller gets a finding with no edit. An edit can go inside a `~`, or a mask with a number that suits every order.
+
+### Input
 - A number with a leading zero is decimal.
-- A single byte counts as being in host order.
-- If an unmarked field or parameter is used both in a foreign order and in host order, it's taken to be foreign, and the uses in host order are reported. The next two rules are exceptions.
-- An unmarked field or parameter that goes through a wrongly sized swap from host order is in host order, unless something other than that change of width makes it foreign, as the arithmetic in `htonl(port) + 1` does.
-- An unmarked field or parameter is taken to be in host order if only swaps from host order make it foreign, and what one of them gives leads to a finding anyway. That's followed through copies, masks, and one statement's arithmetic. Edits then swap the value once, to the order that's needed, and may take two runs to do so. If no use at all needs it in host order, as in `ip.len = htons(len) + 20`, the finding and `--orders` still name the foreign order, since only that makes the chain a contradiction.
-- A swap that's written in an equality test and is wider than the other side is wrongly sized, and the edit narrows it, if its operand is no wider than that side or is a number that fits. For a swap to host order, only a number counts. Arithmetic on plain numbers isn't worked out, so it never counts as fitting. If the other side is a swap that's too narrow for its own operand, that one is blamed instead.
-- If such a swap from host order is kept in a variable first, as in `x = htonl(port); a.port == x`, it's wrongly sized too, whatever `port` is, but the edit widens the other side. A swap to host order that's kept in this way gives a missing swap.
-- If a mask's operands are swaps of two widths, and its result is used at the wider one, the narrower swap is blamed. That's unlike an equality test, and keeps rule 7.
-- If dropping or narrowing a swap would leave a number that doesn't fit, as in `a.port = htonl(0x12345)`, no edit is suggested, and the finding names the number.
-- If a variable gets its width from such a swap and needs that width, the edit declares it, so `x = htons(80)` becomes `x: u16 = 80`. Values aren't worked out, so any `*`, `<<`, `+`, `-` or `~` that goes into the variable counts as needing it. If the edit only narrows the swap, as in `x = ntohl(h.be) + 1`, the last three don't.
-- If a swap of a value in host order gives a variable or a mask its width, and that width cuts a value short, the edit widens the swap. That's so if its operand is wider or has a `*` or a `<<`, or if the variable is given a wider value. If a foreign value also relies on the present width, the edit warns of it, and is only suggested if a wider value goes in and a wider use comes out.
-- A width that's declared, or that a variable gets from a field or a call, is taken to be meant. So the edits for `x: u16 = htons(n); ip.dst = x` keep only 16 bits of `n`.
-- If an edit widens a variable that's later given a foreign value, it warns of the variable's other uses. Where several swaps would each widen it, the one with the widest operand gets the warning.
-- A value that's rightly swapped to host order, and then needed in a foreign one, is swapped back after that. The swap is only dropped if its result goes straight to that use.
-- An edit to an assignment or an argument warns of the variable's other uses if the value is needed in several orders. If that statement already swaps the value, there's no edit, since the next one would only undo it.
-- No edit is suggested in code that its chain runs twice, since it could undo itself. If that's a swap in a loop, as in `while x { x = ntohs(x); h.n = x }`, the finding says to move it out.
-- A routine that a wrong value comes out of is only edited where the value is needed in just one order. Otherwise the edit goes in the caller, or there's none. If a loop repeats a swap by calling a routine, the finding says to move that call out.
-- If both sides of an equality test can have several orders, the edit goes no further in than the outermost caller that supplies one of them.
-- A program passes if any choice of orders makes it right. So returning `htonl(n)` as a `u16` passes, with `n` big-endian, if `n` is a `u32` and nothing else gives either of them an order.
-- If the sides of a test go together and each has one order, it gets one finding, however many paths there are. If both have several, the edit goes to the left side, unless only the right one can be edited with no warning. Dropping a swap from a loop gives a warning if a test relies on it to keep two values in step.
-- A routine that counts as called from outside is checked with one unknown order for each unmarked parameter. A routine with no body has one order for each parameter and for its result.
+- A routine with a result has to return it on every path, and a `return` in code that can't run counts toward that result. A routine with no result can only return a bare call, so `return (send(ip))` and `return send(ip) + 1` are refused there.
+- The first error in the input ends the run. Nesting is limited to 256 levels, and the input to 4 GiB.
+
+### Numbers
+- A comparison with zero is one with `0`, or with an unmarked variable that holds 0 with no call, and no branch or loop that assigns it, in between. Any zero may be stored, passed or tested for equality at the same width.
+- A single byte, any other number and arithmetic on numbers are in host order. But `~0`, `-1` and a number whose bytes read the same both ways, such as `0xffff`, suit every order where they're written directly in a store or an equality test. Once one is stored in an `inplace` field, or a mask or `~` makes one of a zero, it suits every order wherever it's copied or swapped to, until its width changes. It makes no comparison with zero, and `--orders` calls it a number that suits every order.
+- Arithmetic doesn't wrap at its operands' width, so a number needn't fit the operands of the arithmetic that it's tested against, even inside a mask or a `~`. By rule 11, nor need it fit any other mask or `~`, which then needs host order and gets no edits. It's only refused if all that mask's operands are marked as foreign or are swaps of numbers or arithmetic, as in `(ip.off & htons(3)) == 0x12345`.
+
+### Masks
+- What these notes say of an equality test holds for a mask too, unless it counts as arithmetic. But a number needn't fit in the other operand's width, and a mask with a zero that's wider than the other operand, such as a `u32` variable or `htonl(0)`, is a change of width.
+- If a mask's result is in a wrong order, the edit goes around the mask or after it, even if both operands are the same field or variable. If it has several orders there, each wrong caller gets a finding with no edit. An edit can go inside a `~`, or a mask with a number that suits every order.
+
+### Unmarked values
+- A program passes if any choice of orders for what's unmarked makes it right. A routine that's called from outside has one unknown order for each unmarked parameter, and one with no body has one order for each parameter and for its result.
+- If no choice does, an unmarked field or parameter that's used both in a foreign order and in host order is taken to be foreign, and its uses in host order are reported. The name of a swap from host order overrules that in two cases:
+  - The swap is wrongly sized, and nothing but that change of width makes the value foreign. In `htonl(port) + 1`, the arithmetic does.
+  - Only such swaps make the value foreign, and what one of them gives leads to a finding anyway, through copies, masks or one statement's arithmetic. Edits then swap the value once, to the order that's needed, and may take two runs to do so. If no use at all needs it in host order, as in `ip.len = htons(len) + 20`, the finding and `--orders` name the foreign order, since only that makes the chain a contradiction.
 - A return to an outside caller is in host order if the rest of the program makes it so, as `n < 5` does for `return n`. An order that a return only gets from the result doesn't count. If the returns disagree whatever order a field or parameter has, that's supposed to be in host order.
-- Edits are chosen as if a result for outside callers were marked. But if the routine isn't recursive and returns just one value, which no branch or call has a part in, an edit may change that value's order. `0` and numbers such as `0xffff` don't count as further values.
-- Findings are in the order of the source. There's one for each failing operand, and one more for each further caller or branch that needs a fix of its own. If several tests compare the same two values, only one of them lists the further callers and branches. Two changes of width that one edit to a swap would mend are one finding.
-- A chain is never cut short, so a value that's copied a thousand times has a thousand rows.
-- A routine with no result can only return a bare call, so `return (send(ip))` and `return send(ip) + 1` are refused there.
-- A routine with a result has to return it on every path. Code after a `return` is still checked, and a `return` there counts toward the result.
-- A value that's wrong because two calls to one routine each swapped it, with no other conversion between them, is a doubled swap. There's no edit, and the advice points to the second call. If a loop makes both calls, it may say to move the call out instead.
-- If a marked field that isn't `inplace` is given its own value through one swap of its width, directly or by way of copies with no branch or call, the edit adds `inplace` to its declaration. The exception is a type of record that some call passes twice, since that input would then be refused.
-- A stored `0xffff` or `~0` suits every order wherever it's copied or swapped to, until its width changes. Then it's in host order. It makes no comparison with zero, and `--orders` calls it a number that suits every order.
+
+### Fields that are converted in place
 - A routine sees a record as it is after all the call's arguments have been evaluated. Each operand of `&&` or `||` but the first may or may not run, whichever of the others did.
 - A call stores to a field if the routine has a store to it anywhere, or passes the record to a routine that stores to it or has no body. A recursive routine only needs the declared orders when it returns to its outside caller.
-- A field that's never converted back after `ip.len = ntohl(ip.len)` gets two findings, and the second is a missing swap.
-- Each field that goes to outside code in a wrong order gets a finding, at the argument, the `return` or the brace. It's a doubled swap if the field is converted the same way twice running, or in a loop. It's wrongly sized if its last swap has both the wrong width and the wrong orders. Otherwise it's a missing swap.
-- The edit for a missing one inserts the conversion before that statement or brace, and warns of other uses if the statement needs the old order. There's no edit if the field has several orders there, if the statement has already changed it, if the call is in an `else if`, or if recursion would bring the converted value back. No edit goes at a record that's an argument.
-- The first error in the input ends the run. Nesting is limited to 256 levels, and the input to 4 GiB.
+- Each field that goes to outside code in a wrong order gets a finding, at the argument, the `return` or the brace. It's a doubled swap if the field is converted the same way twice running, or in a loop. It's wrongly sized if its last swap has both the wrong width and the wrong orders. Otherwise it's a missing swap, so a field that's never converted back after `ip.len = ntohl(ip.len)` gets one of those as a second finding.
+- The edit for a missing swap there inserts the conversion before that statement or brace, and warns of other uses if the statement needs the old order. There's no edit if the field has several orders there, if the statement has already changed it, if the call is in an `else if`, or if recursion would bring the converted value back. No edit goes at a record that's an argument.
+- If a marked field that isn't `inplace` is given its own value through one swap of its width, directly or by way of copies with no branch or call, the edit adds `inplace` to its declaration, unless some call passes a record of that type twice.
+
+### Findings
+- Findings are in the order of the source, and each failing operand gets one. Where right and wrong orders meet, each further caller or branch that needs a fix of its own gets one more. If every caller or branch is wrong, only one may be reported until its edit is made.
+- Some mistakes share a finding. If several tests compare the same two values, only one of them lists the further callers and branches. A test whose sides go together, with one order each, gets one finding however many paths there are. So do two changes of width that one edit to a swap would mend.
+- A chain is never cut short, so a value that's copied a thousand times has a thousand rows.
+
+### Where an edit goes
+- A value that's rightly swapped to host order, and then needed in a foreign one, is swapped back after that. The swap is only dropped if its result goes straight to that use.
+- An edit to an assignment or an argument warns of the variable's other uses if the value is needed in several orders. If that statement already swaps the value, there's no edit. A routine that a wrong value comes out of is only edited where the value is needed in just one order. Otherwise the edit goes in the caller, or there's none.
+- No edit is suggested in code that its chain runs twice, since it could undo itself. If a loop repeats a swap, as in `while x { x = ntohs(x); h.n = x }`, the finding says to move the swap out, or the call that makes it. If two calls to one routine each swap a value, with no other conversion between them, that's a doubled swap, and the finding points to the second call, or may say to move it out if a loop makes both.
+- If both sides of an equality test can have several orders, the edit goes no further in than the outermost caller that supplies one of them. It goes to the left side, unless the sides go together and only the right one can be edited with no warning. Dropping a swap from a loop gives a warning if a test relies on it to keep two values in step.
+- Edits are chosen as if a result for outside callers were marked. But if the routine isn't recursive and returns just one value, which no branch or call has a part in, an edit may change that value's order. `0` and numbers such as `0xffff` don't count as further values.
+
+### Edits that change a width
+- **A swap that's too wide** for the other side of the equality test that it's written in is wrongly sized, and is narrowed, if its operand is no wider than that side or is a number that fits. For a swap to host order only a number counts, and arithmetic on plain numbers never does. If the swap is kept in a variable first, as in `x = htonl(port); a.port == x`, the edit widens the other side, and only a swap from host order is called wrongly sized, whatever `port` is.
+- **A swap that's too narrow** is widened, if its operand is in host order and it gives a variable or a mask a width that cuts a value short. That's so if the operand is wider or has a `*` or a `<<`, or if the variable is given a wider value. A width that's declared, or comes from a field or a call, is taken to be meant.
+- **Of two swaps of different widths,** a test blames the one that's too narrow for its own operand. A mask also blames the narrower one if its result is used at the wider width, which keeps rule 7.
+- **Dropping or narrowing a swap** has to leave room. If a number wouldn't fit, there's no edit, and the finding names the number. If a variable needs the swap's width, the edit declares it, so `x = htons(80)` becomes `x: u16 = 80`. Values aren't worked out, so any `*` or `<<` that goes into the variable counts as needing it, and so does any `+`, `-` or `~` if the swap is dropped. Later arithmetic doesn't count, so the edit for `x = ntohl(h.be); h.n32 = x << 16` leaves `x` 16 bits wide.
+- **Widening a variable** gives a warning of its other uses if it's later given a foreign value. Where several swaps would each widen it, the one with the widest operand gets the warning. If a foreign value relies on the width of a swap that's too narrow, the edit warns of that too, and is only suggested if a wider value goes in and a wider use comes out.
