@@ -953,3 +953,172 @@ test "a value that was rightly swapped to host order is swapped back where it's 
     """
   expect_report("", input, report)
 }
+
+test "a finding names the file of each statement, and only the wrong caller" with scenarios {
+  udp = """
+    record Udp \{
+      len: be16
+      sum: be16
+    }
+    """
+  body = """
+    routine body(n: u16) -> u16 \{
+      return n - 8
+    }
+    """
+  input = """
+    routine right(u: Udp) -> u16 \{ return body(ntohs(u.len)) }
+    routine wrong(u: Udp) -> u16 \{ return body(u.len) }
+    """
+  report = """
+    body.swap:2:10: missing swap: `n` is big-endian, but arithmetic needs it in host order
+      udp.swap:2: len: be16        # declared big-endian
+      stdin:2: return body(u.len)  # `n` is big-endian
+      body.swap:2: return n - 8    # wrong on little-endian machines
+      fix: at stdin:2:44, replace `u.len` with `be16toh(u.len)`
+
+    1 contradiction
+
+    """
+  scenarios.run(main, autostart: false, files: [("udp.swap", udp), ("body.swap", body)], () => {
+    expect run_command("udp.swap body.swap -", input: input)
+      == CommandResult { exit_code: 1, stdout: report }
+  })
+}
+
+test "a number has to fit the single value that it's tested against" with scenarios {
+  input = """
+    record Eth \{ hi: u8 }
+    routine is_ip(e: Eth) -> u8 \{
+      return e.hi == 0x0800
+    }
+    """
+  stderr = "stdin:3:18: error: `0x0800` doesn't fit in 8 bits\n"
+  with_tool(() => {
+    expect run_command("", input: input) == CommandResult { exit_code: 2, stderr }
+  })
+}
+
+test "a value that's swapped to host order twice is a doubled swap" with scenarios {
+  input = """
+    record H \{ len: be16 }
+    routine f(h: H) -> u16 \{
+      n = ntohs(h.len)
+      return ntohs(n) - 8
+    }
+    """
+  report = """
+    stdin:4:10: doubled swap: `ntohs(n)` is big-endian, but arithmetic needs it in host order
+      stdin:1: len: be16            # declared big-endian
+      stdin:3: n = ntohs(h.len)     # `n` is in host order
+      stdin:4: return ntohs(n) - 8  # wrong on little-endian machines
+      fix: at stdin:4:10, replace `ntohs(n)` with `n`
+
+    1 contradiction
+
+    """
+  expect_report("", input, report)
+}
+
+test "a swap isn't narrowed if its number wouldn't fit" with scenarios {
+  input = """
+    record A \{ port: be16 }
+    routine f(a: A) \{
+      a.port = htonl(0x12345)
+    }
+    """
+  report = """
+    stdin:3:12: wrongly sized swap: `htonl(0x12345)` is big-endian, but changing its width to 16 bits needs it in host order
+      stdin:3: a.port = htonl(0x12345)  # wrong on little-endian machines
+      fix: no one swap will do, since `0x12345` doesn't fit in 16 bits
+
+    1 contradiction
+
+    """
+  expect_report("", input, report)
+}
+
+test "a swap that's too narrow for another value of its variable is widened" with scenarios {
+  input = """
+    record Ip \{ src: be32  dst: be32 }
+    routine f(ip: Ip, fallback: host32, c: u8) \{
+      addr = htons(fallback)
+      if c \{ addr = ip.src }
+      ip.dst = addr
+    }
+    """
+  report = """
+    stdin:4:17: wrongly sized swap: `ip.src` is big-endian, but changing its width to 16 bits needs it in host order
+      stdin:1: src: be32      # declared big-endian
+      stdin:4: addr = ip.src  # wrong on little-endian machines
+      fix: at stdin:3:10, replace `htons(fallback)` with `htobe32(fallback)`
+
+    1 contradiction
+
+    """
+  expect_report("", input, report)
+}
+
+test "an edit that widens a variable warns of the foreign value that it's later given"
+    with scenarios {
+  input = """
+    record H \{ size: be32  len: be16 }
+    routine f(h: H) \{
+      x = ntohs(h.size)
+      x = htons(x + 1)
+      h.len = x
+    }
+    """
+  report = """
+    stdin:3:13: wrongly sized swap: `h.size` is big-endian, but changing its width to 16 bits needs it in host order
+      stdin:1: size: be32         # declared big-endian
+      stdin:3: x = ntohs(h.size)  # wrong on little-endian machines
+      fix: at stdin:3:7, replace `ntohs(h.size)` with `be32toh(h.size)`, and check the variable's other uses
+
+    1 contradiction
+
+    """
+  expect_report("", input, report)
+}
+
+test "a swap of an unmarked parameter is moved around its mask" with scenarios {
+  input = """
+    record Ip \{ off: be16 }
+    routine f(ip: Ip, offset: u16, flags: host16) \{
+      ip.off = htons(offset) | flags
+    }
+    """
+  report = """
+    stdin:1:13: Ip.off is big-endian (declared)
+    stdin:2:19: offset is in host order
+    stdin:2:32: flags is in host order (declared)
+    stdin:3:12: missing swap: `htons(offset)` is big-endian, but it's combined with `flags`, which is in host order
+      stdin:2: flags: host16                   # declared in host order
+      stdin:1: off: be16                       # declared big-endian
+      stdin:3: ip.off = htons(offset) | flags  # wrong on little-endian machines
+      fix: at stdin:3:12, replace `htons(offset) | flags` with `htobe16(offset | flags)`
+
+    1 contradiction
+
+    """
+  expect_report("--orders", input, report)
+}
+
+test "a variable is declared if a needless swap of a number gave it its width" with scenarios {
+  input = """
+    routine next_port() -> u16 \{
+      port = htons(80)
+      return port + 1
+    }
+    """
+  report = """
+    stdin:3:10: needless swap: `port` is big-endian, but arithmetic needs it in host order
+      stdin:2: port = htons(80)  # `port` is big-endian
+      stdin:3: return port + 1   # wrong on little-endian machines
+      fix: at stdin:2:3, replace `port = htons(80)` with `port: u16 = 80`
+
+    1 contradiction
+
+    """
+  expect_report("", input, report)
+}
