@@ -7,7 +7,7 @@ part advice_calls, advice_fields, advice_legs, advice_names, advice_widths
 import ./doubts
 import ./evidence { Evidence, Hop, Side }
 import ./graph {
-  BodyId, Call, Graph, Handover, Link, LinkId, Misfit, NodeId, Role, Site, Step, SwapCall, SwapId,
+  BodyId, Call, Graph, Handover, Link, LinkId, Misfit, NodeId, Requirement, Site, Step, SwapId,
 }
 import ./lexer { word_bytes }
 import ./order { Order, Width, swap_name }
@@ -51,13 +51,7 @@ pub type Advisor {
   source: read Source,
   graph: read Graph,
   solution: read Solution,
-  kept_swaps: Map<FactId, Width>,
-  // The swaps that give a variable the width that a foreign value in it relies on.
-  shared_swaps: Set<Span>,
-  needed_swaps: Map<Span, SwapCall>,      // These are the ones whose width a variable needs.
-  narrow_swaps: Map<NodeId, NarrowSwap>,  // The key is the result of a change of width.
-  // The results of the swaps that have widened a mask or a `~`, which is then narrowed again.
-  wide_swaps: Set<NodeId>,
+  widths: Widths,
   shared_arguments: Set<LinkId>,
   twin_swaps: Set<Span>,
   remedies: List<(u32, Remedy)>,
@@ -67,23 +61,11 @@ pub type Advisor {
 }
 
 pub fn Advisor.new(source: Source, graph: Graph, solution: Solution) -> Advisor {
-  var shared_swaps = Set<Span>()
-  for (swap, value) in graph.later_values {
-    if solution.held(value).has_foreign() { shared_swaps.add(swap) }
-  }
-
   Advisor {
     source,
     graph,
     solution,
-    kept_swaps: find_kept_swaps(graph, solution),
-    shared_swaps,
-    needed_swaps: Map.of(
-      graph.swaps.filter(call => call.is_needed_for_value or call.is_needed_for_carry),
-      call => (call.site.to, call),
-    ),
-    narrow_swaps: find_narrow_swaps(graph, solution),
-    wide_swaps: Set.of(graph.widening_swaps.values()),
+    widths: Widths(graph, solution),
     shared_arguments: find_shared_arguments(graph, solution),
     twin_swaps: find_twin_swaps(graph, solution),
     remedies: find_remedies(graph, solution),
@@ -99,7 +81,7 @@ fn find_twin_swaps(graph: Graph, solution: Solution) -> Set<Span> {
 
   for pair in graph.split_pairs { twins.extend([pair.left, pair.right]) }
   for id: LinkId, link in graph.links {
-    if graph.sites[id].role is :swap(_)
+    if graph.sites[id].role is :swap(_, _)
         and twins.has(link.to)
         and not solution.held(link.to).is_single() {
       swaps.add(graph.sites[id].to)
@@ -264,7 +246,7 @@ fn Advisor.mend_swap(self, legs: [Leg], difference: Order) -> Advice? {
   is_doubled = swaps_twice(legs, difference)
   last = legs.find_last_where(leg => leg.site.role is not :complement | :masked(_))
   for at, leg in reverse legs {
-    :swap(swap) = leg.site.role else continue
+    :swap(swap, _) = leg.site.role else continue
     if not leg.can_be_edited() or not @holds_one(leg.link.from) or not @needs_one(leg.link.to) {
       continue
     }
@@ -284,7 +266,7 @@ fn Advisor.mend_swap(self, legs: [Leg], difference: Order) -> Advice? {
 }
 
 fn is_swap_by(leg: Leg, effect: Order) -> Bool {
-  leg.site.role is :swap(swap) and swap.effect == effect
+  leg.site.role is :swap(swap, _) and swap.effect == effect
 }
 
 fn swaps_twice(legs: [Leg], difference: Order) -> Bool {
@@ -334,7 +316,7 @@ fn Advisor.swap_before_join(self, legs: [Leg], difference: Order) -> Fix? {
 
 fn is_swapped_in_last_statement(legs: [Leg]) -> Bool {
   statement = legs[legs.size - 1].site.statement
-  legs.any(leg => leg.site.role is :swap(_) and leg.site.statement == statement)
+  legs.any(leg => leg.site.role is :swap(_, _) and leg.site.statement == statement)
 }
 
 // A parameter from outside can reach a join with no expression on the way, so it takes a statement.
@@ -384,16 +366,7 @@ fn Advisor.rewrite(
 
   fix = Fix { span: swap.to, replacement }
   if from != to and width == swap.width { return Advice { mistake, fix } }
-  match @graph.width_uses.get(swap.to) {
-    some(:variable) => Advice { mistake, fix: @with_declaration(swap, fix) }
-    some(:misfit(number, room, can_drop)) if not (can_drop and from == to) => Advice {
-      mistake,
-      fix: none,
-      obstacle: :misfit(number, room),
-    }
-    _ if @needs_room(swap, from, to) => Advice { mistake, fix: @with_declaration(swap, fix) }
-    else => Advice { mistake, fix: Fix { ..fix, is_shared: @shared_swaps.has(swap.to) } }
-  }
+  @keep_room(mistake, swap, fix, from, to)
 }
 
 fn Advisor.remove(self, mistake: Mistake, swap: Site) -> Advice {

@@ -37,17 +37,17 @@ fn Advisor.can_change(self, swap: Leg, last: Leg) -> Bool {
 // Finds a swap that goes the same way as the one before it. A field that's converted, converted
 // back and converted again has none.
 fn repeated_swap(legs: [Leg], difference: Order) -> Int? {
-  var previous: Role? = none
+  var previous: Site? = none
   for at, leg in legs {
     if leg.link.swap == :host { continue }
-    if previous is some(role)
-        and leg.site.role is :swap(swap)
+    if previous is some(site)
+        and leg.site.role is :swap(swap, _)
         and swap.effect == difference
-        and (swap.input != leg.before or role == leg.site.role) {
+        and (swap.input != leg.before or (site.role is :swap(earlier, _) and earlier == swap)) {
       return at
     }
 
-    previous = if leg.link.swap == difference { leg.site.role } else { none }
+    previous = if leg.link.swap == difference { leg.site } else { none }
   }
 
   none
@@ -56,7 +56,7 @@ fn repeated_swap(legs: [Leg], difference: Order) -> Int? {
 // Whether a swap of another width would still be the wrong one at the right width. A swap that
 // turns its own kind of order into host order is only missing the one back.
 fn is_wrong_twice_over(swap: Leg, resize: Leg) -> Bool {
-  :swap(function) = swap.site.role else return false
+  :swap(function, _) = swap.site.role else return false
   resize.site.role is :resize(_) and (swap.before == :host or function.input != swap.before)
 }
 
@@ -104,7 +104,7 @@ fn Advisor.declare_inplace(self, evidence: Evidence) -> Fix? {
   }
 
   roles = flows.map(hop => @graph.sites[hop.step.link].role).filter(role => role != :assignment)
-  if roles is not [:swap(_)] { return none }
+  if roles is not [:swap(_, _)] { return none }
   Fix { span: type_name, replacement: "inplace {@source.at(type_name)}" }
 }
 

@@ -20,7 +20,7 @@ data Leg {
 fn Leg.can_be_edited(self) -> Bool { not @is_repeated and not @is_before_mask }
 
 fn Leg.is_right_swap_to_host(self) -> Bool {
-  @site.role is :swap(swap) and swap.is_to_host() and @after == :host
+  @site.role is :swap(swap, _) and swap.is_to_host() and @after == :host
 }
 
 // Returns the flows since the side last left a place. An edit to a hop that both sides share would

@@ -72,7 +72,7 @@ fn is_used_as_foreign(graph: Graph, solution: Solution, node: NodeId) -> Bool {
       or if link.kind == :must_match {
         role.body() is none and solution.held(link.end(step.is_forward)).has_foreign()
       } else {
-        step.is_forward and role is :swap(swap) and swap.input != :host
+        step.is_forward and role is :swap(swap, _) and swap.input != :host
       }
   })
 

@@ -281,7 +281,7 @@ test "edits never give a swap to host order a value that's already in it" {
 
   helpers.Analysis { graph, solution, .. } = analyze(try fully_edited(text))
   for id: LinkId, link in graph.links {
-    if graph.sites[id].role is :swap(function) and function.is_to_host() {
+    if graph.sites[id].role is :swap(function, _) and function.is_to_host() {
       expect not solution.held(link.from).has_known(:host)
     }
   }

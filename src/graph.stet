@@ -68,7 +68,7 @@ pub type Partner = number | same_node | separate
 // Why a link exists.
 pub type Role =
   | assignment
-  | swap(Swap)
+  | swap(Swap, SwapId)
   | resize(to: Width)
   | join(Arms)       // This is where the paths of an `if` or a `while` meet.
   | masked(Partner)  // This leads to a mask's result.
@@ -95,7 +95,7 @@ pub data Mask { result: NodeId, span: Span }
 // `can_insert` says that a statement could go before this one, and would see the field's `value`.
 pub data Handover { record: Span, value: NodeId, is_return: Bool, can_insert: Bool }
 
-pub fn Role.is_swap_from_host(self) -> Bool { self is :swap(swap) and swap.input == :host }
+pub fn Role.is_swap_from_host(self) -> Bool { self is :swap(swap, _) and swap.input == :host }
 
 // Whether it's a match that any order will do for, if both sides have it.
 pub fn Role.has_two_sides(self) -> Bool { self is :equality | :mask(_) }
@@ -119,7 +119,8 @@ pub data Summary { entry: LinkId, body: BodyId, exit: Step }
 
 fn link_kind(role: Role) -> LinkKind {
   match role {
-    :assignment | :swap(_) | :resize(_) | :join(_) | :masked(_) | :complement | :returned => :flow
+    :assignment | :swap(_, _) | :resize(_) | :join(_) | :masked(_) | :complement | :returned =>
+      :flow
     :argument(_) | :outside_argument(_) => :enter
     :result(_) => :leave
     :summary(summary) => if summary.exit.is_forward { :flow } else { :must_match }
@@ -142,37 +143,54 @@ pub data Site {
 
 pub data Place { declaration: Span, width: Width }
 
-// A swap whose operand is narrower or wider than it is.
-pub data UnevenSwap { link: LinkId, operand: Operand }
-
-// A number's width is the least that holds it.
-pub data Operand { width: Width, is_number: Bool }
-
-// Why a swap's width can't simply be dropped: a variable gets its width from it, or a number
-// wouldn't fit in the width that's left. `can_drop` says that it only wouldn't fit a narrower swap.
-pub type WidthUse = variable | misfit(number: Span, Width, can_drop: Bool)
-
 // A mask or a `~` that's tested against a number that doesn't fit its width.
 pub data Misfit { mask: Span, number: Span, width: Width }
 
-// A swap in the source, even one of zero, which has no link.
+// A swap in the source, even one of zero, which has no link. A number's width is the least that
+// holds it.
 pub data SwapCall {
+  function: Swap,
   site: Site,
   operand: NodeId,
-  may_cut: Bool,          // Its operand may need more bits than it has.
-  is_kept: Bool = false,  // A variable gets its width from it.
-  // Such a variable needs that width for some value, or at least for a carry.
-  is_needed_for_value: Bool = false,
-  is_needed_for_carry: Bool = false,
+  result: NodeId,
+  operand_width: Width,
+  is_of_number: Bool,
+  may_cut: Bool,  // Its operand may need more bits than it has.
 }
 
-// What happens to a variable or an expression that gets its width from a swap. A change of width
-// gives its result.
+// Whether it changes the width of its operand. That never matters for zero.
+pub fn SwapCall.is_uneven(self) -> Bool {
+  @result != zero_node and @operand_width != @function.width
+}
+
+// Returns the swap that a site stands for.
+pub fn Site.swap_id(self) -> SwapId {
+  :swap(_, id) = @role else panic("only a swap's site has one")
+  id
+}
+
+// Something that happens to a variable or an expression whose width depends on a swap.
 pub type WidthEvent =
+  // These show whether the swap is too narrow. A change of width gives its result.
   | cut               // It has the result of a swap that's narrower than its operand.
   | narrowed(NodeId)  // It's given a wider value.
   | widened(NodeId)
+  // These show whether the swap is too wide, for a mask or a `~` that it has widened.
+  | narrowed_back(NodeId)
+  | used_wide
+  // These show what widening the swap, or dropping one that cuts its operand, would disturb.
+  | kept               // A variable gets its width from the swap.
   | relied_on(NodeId)  // This value goes between it and something else of the same width.
+  | given(NodeId)      // This value is put in a variable that the swap has made narrower.
+  // These show what dropping or narrowing the swap would leave no room for.
+  | needed_for_value
+  | needed_for_carry
+  | required(Requirement)
+
+// Why the input would be refused, or would lose bits for sure, without a swap's width: a variable
+// has to have it, or a number wouldn't fit in the width that's left. `can_drop` says that it only
+// wouldn't fit a narrower swap.
+pub type Requirement = variable | misfit(number: Span, Width, can_drop: Bool)
 
 // Something that the program gives a name.
 pub data Label { node: NodeId, name: Span, width: Width, kind: LabelKind = :variable }
@@ -184,23 +202,14 @@ pub type Graph {
   pub readonly sites: SideTable<LinkId, Site> = SideTable.new(),
   pub readonly calls: List<Call> = [],
   pub readonly places: Map<NodeId, Place> = Map(),
-  pub readonly uneven_swaps: Map<NodeId, UnevenSwap> = Map(),  // The key is the swap's result.
-  pub readonly masks: List<LinkId> = [],                       // These are their matches.
+  pub readonly swaps: List<SwapCall> = [],
+  pub readonly uneven_swaps: Map<NodeId, SwapId> = Map(),  // The key is the swap's result.
+  pub readonly masks: List<LinkId> = [],                   // These are their matches.
   pub readonly bodies: List<List<Step>> = [],
   has_partners: Bool = false,  // Some link passes a mask.
   masked_bodies: Set<BodyId> = Set(),
-  pub width_uses: Map<Span, WidthUse> = Map(),  // The key is the swap's code.
-  // Changes of width that only happen since a swap has widened a mask or a `~`. Both nodes are
-  // results.
-  pub widening_swaps: Map<NodeId, NodeId> = Map(),
-  // The results of such swaps, where what they've widened is used at that width.
-  pub swaps_used_wide: Set<NodeId> = Set(),
-  // Swaps that are narrower than their operands, each with a value that's later put in a variable
-  // which gets its width from it.
-  pub later_values: List<(Span, NodeId)> = [],
   // These are in the order of the source, and none is inside another.
   pub readonly misfits: List<Misfit> = [],
-  pub swaps: List<SwapCall> = [],
   pub width_events: List<(SwapId, WidthEvent)> = [],
   pub labels: List<Label> = [],
   pub field_names: Map<NodeId, Span> = Map(),  // The keys are the places of `inplace` fields.
@@ -268,15 +277,13 @@ pub fn Graph.connect(edit self, from: NodeId, to: NodeId, site: Site) {
   _ = @add_link(from, to, :host, site)
 }
 
-// Returns the node of the swap's result.
-pub fn Graph.add_swap(edit self, from: NodeId, operand: Operand, site: Site) -> NodeId {
-  :swap(swap) = site.role else panic("a swap's site says which swap it is")
-  node = if from == zero_node { zero_node } else { @add_value() }
-  if @add_link(from, node, swap.effect, site) is some(link) and operand.width != swap.width {
-    @uneven_swaps[node] = UnevenSwap { link, operand }
-  }
+// The call's site has to give it the next id.
+pub fn Graph.add_swap(edit self, call: SwapCall) {
+  require Int(call.site.swap_id()) == @swaps.size
 
-  node
+  _ = @add_link(call.operand, call.result, call.function.effect, call.site)
+  if call.is_uneven() { @uneven_swaps[call.result] = call.site.swap_id() }
+  @swaps.push(call)
 }
 
 // Leaves out a link that would say nothing.
@@ -470,7 +477,7 @@ fn Graph.find_step(self, node: NodeId, is_wanted: fn(Step, Role) -> Bool) -> Ste
 }
 
 pub fn Graph.swap_that_takes(self, node: NodeId) -> LinkId? {
-  @find_step(node, (step, role) => step.is_forward and role is :swap(_))?.link
+  @find_step(node, (step, role) => step.is_forward and role is :swap(_, _))?.link
 }
 
 // Returns the flow from an operand to the result of a mask or a `~`.
@@ -479,7 +486,7 @@ pub fn Graph.mask_that_takes(self, node: NodeId) -> LinkId? {
 }
 
 pub fn Graph.swap_that_gives(self, node: NodeId) -> LinkId? {
-  @find_step(node, (step, role) => not step.is_forward and role is :swap(_))?.link
+  @find_step(node, (step, role) => not step.is_forward and role is :swap(_, _))?.link
 }
 
 pub fn Graph.outside_return_of(self, node: NodeId) -> LinkId? {

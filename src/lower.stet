@@ -13,8 +13,8 @@ part lower_widths
 
 import graph as graphs
 import ./graph {
-  Arms, Call, CallId, Graph, Handover, Label, LabelKind, LinkId, Mask, Misfit, NodeId, Operand,
-  Partner, Place, Point, Role, Site, SwapCall, SwapId, WidthEvent, host_node, zero_node,
+  Arms, Call, CallId, Graph, Handover, Label, LabelKind, LinkId, Mask, Misfit, NodeId, Partner,
+  Place, Point, Role, Site, SwapCall, SwapId, WidthEvent, host_node, zero_node,
 }
 import ./order { Order, Swap, Width }
 import ./source { InputError, Source, Span }

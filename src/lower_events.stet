@@ -8,9 +8,9 @@ data BorrowedWidth { swap: SwapId, bare_width: Width }
 // A variable with no declaration takes its width from `value`.
 fn Lowering.borrow_width(edit self, name: Span, value: Value) {
   swap = value.width_swap else return
-  @graph.swaps[swap].is_kept = true
+  @note_event(swap, :kept)
   width = @graph.swaps[swap].site.width
-  if value.bare_width is none { @graph.swaps[swap].is_needed_for_carry = true }
+  if value.bare_width is none { @note_event(swap, :needed_for_carry) }
   @borrowed_widths[spelling(@text, name)] = BorrowedWidth {
     swap,
     bare_width: value.bare_width else width,
@@ -34,9 +34,11 @@ fn Lowering.fit_variable(edit self, name: Span, value: Value, width: Width) -> V
   BorrowedWidth { swap, bare_width } =
     @borrowed_widths.get(spelling(@text, name)) else return @fit(value, width)
   if bare_width < width {
-    edit call = @graph.swaps[swap]
-    if max(value.reach, value.bare_width else 8) > bare_width { call.is_needed_for_value = true }
-    if value.can_carry { call.is_needed_for_carry = true }
+    if max(value.reach, value.bare_width else 8) > bare_width {
+      @note_event(swap, :needed_for_value)
+    }
+
+    if value.can_carry { @note_event(swap, :needed_for_carry) }
   }
 
   if value.cut is not none { @note_event(swap, :cut) }

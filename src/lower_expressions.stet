@@ -131,21 +131,24 @@ fn Lowering.read(self, slot: Slot, span: Span) -> Value {
 fn Lowering.swap(edit self, swap: Swap, argument: Expression, span: Span) -> Value {
   operand = @value(argument)
   fitted = @fit(operand, swap.width)
-  site = Site {
-    role: :swap(swap),
-    statement: @statement,
-    from: operand.span,
-    to: span,
-    width: swap.width,
-  }
+  id = SwapId(@graph.swaps.size)
+  node = if fitted.node == zero_node { zero_node } else { @graph.add_value() }
+  @graph.add_swap(SwapCall {
+    function: swap,
+    site: Site {
+      role: :swap(swap, id),
+      statement: @statement,
+      from: operand.span,
+      to: span,
+      width: swap.width,
+    },
+    operand: fitted.node,
+    result: node,
+    operand_width: operand.least_width() else swap.width,
+    is_of_number: operand.literal is not none,
+    may_cut: operand.reach > swap.width,
+  })
 
-  shape = Operand {
-    width: operand.least_width() else swap.width,
-    is_number: operand.literal is not none,
-  }
-
-  node = @graph.add_swap(fitted.node, shape, site)
-  @graph.swaps.push(SwapCall { site, operand: fitted.node, may_cut: operand.reach > swap.width })
   Value {
     node,
     span,
@@ -154,9 +157,9 @@ fn Lowering.swap(edit self, swap: Swap, argument: Expression, span: Span) -> Val
     reach: min(operand.reach, swap.width),
     can_carry: operand.can_carry,
     bare_width: @bare_width_of(operand).map(width => min(width, swap.width)),
-    sizer: Sizer.of_swap(span, node, swap.width, operand),
-    cut: Cut.of_swap(span, swap.width, operand),
-    width_swap: SwapId(@graph.swaps.size - 1),
+    sizer: Sizer.of_swap(id, swap.width, operand),
+    cut: Cut.of_swap(id, swap.width, operand),
+    width_swap: id,
   }
 }
 

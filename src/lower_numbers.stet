@@ -35,7 +35,7 @@ fn Lowering.shadow_numbers(edit self, ordered: Set<NodeId>) {
   for id in links {
     (link, site) = (copy @graph.links[id], copy @graph.sites[id])
     to = if site.role is :resize(_) { link.to } else { shadows[link.to] }
-    role = if site.role is :swap(_) { Role.assignment } else { site.role }
+    role = if site.role is :swap(_, _) { Role.assignment } else { site.role }
     @graph.connect(shadows[link.from], to, Site { ..site, role })
   }
 

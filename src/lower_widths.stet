@@ -5,8 +5,7 @@ part of lower
 
 // The swap that gives a value its width, and what the value would be without it.
 data Sizer {
-  swap: Span,
-  result: NodeId,
+  swap: SwapId,
   width_without: Width?,
   number: (u64, Span)? = none,   // This is set if only a plain number would be left.
   has_arithmetic: Bool = false,  // What would be left is arithmetic, which any number fits.
@@ -14,11 +13,10 @@ data Sizer {
   is_masked: Bool = false,  // The swap's result went straight into a mask or a `~`.
 }
 
-fn Sizer.of_swap(swap: Span, result: NodeId, width: Width, operand: Value) -> Sizer? {
+fn Sizer.of_swap(swap: SwapId, width: Width, operand: Value) -> Sizer? {
   if operand.width is some(own) and own >= width { return none }
   Sizer {
     swap,
-    result,
     width_without: operand.width,
     number: operand.literal.map(number => (number, operand.span)),
     has_arithmetic: operand.making == :arithmetic,
@@ -50,16 +48,14 @@ fn Lowering.note_first_value(edit self, name: Span, value: Value) {
   }
 
   sizer = value.sizer else return
-  if sizer.width_without is none { @graph.width_uses[sizer.swap] = :variable }
+  if sizer.width_without is none { @note_event(sizer.swap, :required(:variable)) }
   @sizers[spelling(@text, name)] = Sizer { ..sizer, number: none, is_in_variable: true }
 }
 
 // A variable that already has its width is given `value`.
 fn Lowering.note_later_value(edit self, name: Span, value: Value) {
   @note_room_for(@sizers.get(spelling(@text, name)), value)
-  if @cuts.get(spelling(@text, name)) is some(cut) {
-    @graph.later_values.push((cut.swap, value.node))
-  }
+  if @cuts.get(spelling(@text, name)) is some(cut) { @note_event(cut.swap, :given(value.node)) }
 }
 
 // `side` is tested against a number, or masked with one.
@@ -74,9 +70,9 @@ fn Lowering.note_room_for(edit self, sizer: Sizer?, value: Value) {
     sizer else return
   if (value.least_width() else width) <= width { return }
   if is_in_variable {
-    @graph.width_uses[swap] = :variable
+    @note_event(swap, :required(:variable))
   } else {
-    @graph.width_uses[swap] = :misfit(value.span, width, has_arithmetic)
+    @note_event(swap, :required(:misfit(value.span, width, has_arithmetic)))
   }
 }
 
@@ -84,7 +80,7 @@ fn Lowering.note_room_for(edit self, sizer: Sizer?, value: Value) {
 fn Lowering.note_destination(edit self, value: Value, width: Width?) {
   some(Sizer { swap, number: some((number, span)), .. }) = value.sizer else return
   if width is some(bits) and number.bit_width() > bits {
-    @graph.width_uses[swap] = :misfit(span, bits, false)
+    @note_event(swap, :required(:misfit(span, bits, false)))
   }
 }
 
@@ -93,16 +89,16 @@ fn Lowering.note_masked_swap(edit self, value: Value, width: Width?, resized: No
   (some(sizer), some(own), some(other)) = (value.sizer, value.width, width) else return
   if not sizer.is_masked or value.node == host_node { return }
   if other >= own {
-    @graph.swaps_used_wide.add(sizer.result)
+    @note_event(sizer.swap, :used_wide)
   } else if (sizer.width_without else other) <= other {
-    @graph.widening_swaps[resized] = sizer.result
+    @note_event(sizer.swap, :narrowed_back(resized))
   }
 }
 
 // A swap that's narrower than its operand. Without it, a value would be as wide as that operand.
-data Cut { swap: Span, operand_width: Width }
+data Cut { swap: SwapId, operand_width: Width }
 
-fn Cut.of_swap(swap: Span, width: Width, operand: Value) -> Cut? {
+fn Cut.of_swap(swap: SwapId, width: Width, operand: Value) -> Cut? {
   operand_width = try operand.width
   if operand_width > width { Cut { swap, operand_width } } else { none }
 }
