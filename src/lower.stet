@@ -56,10 +56,7 @@ type Lowering {
   // Where a number that suits every order is stored or made, and where one would be made of zero.
   numbers: List<(NodeId, Site)> = [],
   flips: List<(NodeId, Site)> = [],
-  // These are for the variables that get a width from a swap.
-  sizers: Map<Str, Sizer> = Map(),
-  cuts: Map<Str, Cut> = Map(),
-  borrowed_widths: Map<Str, BorrowedWidth> = Map(),
+  sizings: Map<Str, Sizing> = Map(),  // These are for the variables whose width depends on a swap.
 }
 
 pub fn lower(source: Source, program: Program) -> Graph {
@@ -146,22 +143,15 @@ fn Lowering.declare_variable(edit self, declaration: Declaration, initial: Expre
   if value is some(given) { @assign(declaration.name, given) }
 }
 
-fn Lowering.assign(edit self, name: Span, given: Value) {
-  var value = given
-  if not @variables.has(name_of(@text, name)) {
-    @declare_like(name, value)
-    @note_first_value(name, value)
-    @borrow_width(name, value)
-    value.sizer = none  // The variable would follow any change to the swap's width.
-  } else {
-    @note_later_value(name, value)
-  }
-
+fn Lowering.assign(edit self, name: Span, value: Value) {
+  is_new = not @variables.has(name_of(@text, name))
+  if is_new { @declare_like(name, value) }
   slot = @variable(name)
   :plain(_, width) = slot else return @put(value, slot, name)
 
   node = if value.node == zero_node { zero_node } else { @graph.add_value() }
-  @link(@fit_variable(name, value, width), node, name, :assignment)
+  fitted = if is_new { value } else { @fit_variable(name, value, width) }
+  @link(fitted, node, name, :assignment)
   @variables[name_of(@text, name)] = :plain(node, width)
   @graph.labels.push(Label { node, name, width })
 }
@@ -171,7 +161,11 @@ fn Lowering.declare_like(edit self, name: Span, value: Value) {
   width =
     value.width else fail @error(name, "needs a width, as in `{spelling(@text, name)}: u32 = ...`")
 
-  if width > 8 { return @add_variable(name, :plain(zero_node, width)) }
+  if width > 8 {
+    @add_variable(name, :plain(zero_node, width))
+    return @size_variable(name, value, width)
+  }
+
   node = @graph.add_place(:host, @statement, width)
   @graph.labels.push(Label { node, name, width })
   @add_variable(name, :place(node, width))
@@ -206,9 +200,7 @@ fn Lowering.add_variable(edit self, name: Span, slot: Slot) {
     @variables[field_name(@text, name, field.name)] = :plain(zero_node, field.width)
   }
 
-  @sizers.swap_remove(spelling(@text, name))
-  @cuts.swap_remove(spelling(@text, name))
-  @borrowed_widths.swap_remove(spelling(@text, name))
+  @sizings.swap_remove(spelling(@text, name))
 }
 
 fn Lowering.variable(self, name: Span) -> Slot {

@@ -17,15 +17,7 @@ data Value {
   is_all_ones: Bool = false,
   making: Making = :single,
   is_plain: Bool = false,  // It's a plain number, or is worked out from those alone.
-  // The width that its numbers, products and shifts may need, however narrow its other operands
-  // are.
-  reach: Width = 8,
-  can_carry: Bool = false,  // A sum, a difference or a `~` may set bits above its operands' width.
-  // The width that's left if edits drop or narrow every swap that widens a part of it.
-  bare_width: Width? = none,
-  sizer: Sizer? = none,
-  cut: Cut? = none,
-  width_swap: SwapId? = none,  // Widening this swap would widen the value.
+  sizing: Sizing = Sizing {},
 }
 
 // Whether this is a number such as 0 or 0xffff, whose bytes read the same both ways.
@@ -55,7 +47,7 @@ fn Lowering.value(edit self, expression: Expression) -> Value {
         width: none,
         literal: number,
         is_plain: true,
-        reach: width_of(number),
+        sizing: Sizing { reach: width_of(number) },
       }
     }
     :all_ones => Value {
@@ -64,18 +56,11 @@ fn Lowering.value(edit self, expression: Expression) -> Value {
       width: none,
       is_all_ones: true,
       is_plain: true,
-      can_carry: true,
+      sizing: Sizing { can_carry: true },
     }
     :variable => {
-      name = spelling(@text, span)
-      (value, borrowed) = (@read(@variable(span), span), @borrowed_widths.get(name))
-      Value {
-        ..value,
-        bare_width: borrowed?.bare_width else value.width,
-        sizer: @sizers.get(name),
-        cut: @cuts.get(name),
-        width_swap: borrowed?.swap,
-      }
+      value = @read(@variable(span), span)
+      Value { ..value, sizing: @sizings.get(spelling(@text, span)) else value.sizing }
     }
     :load(access) => @read(@field(access), span)
     :call(name, arguments) => @call(name, arguments, span) else fail @error(name, "has no result")
@@ -109,7 +94,7 @@ fn Lowering.value(edit self, expression: Expression) -> Value {
 }
 
 fn truth_value(span: Span, is_plain: Bool) -> Value {
-  Value { node: host_node, span, width: 8, is_plain, bare_width: 8 }
+  Value { node: host_node, span, width: 8, is_plain, sizing: Sizing { bare_width: 8 } }
 }
 
 fn Lowering.read(self, slot: Slot, span: Span) -> Value {
@@ -121,7 +106,7 @@ fn Lowering.read(self, slot: Slot, span: Span) -> Value {
         node,
         span,
         width,
-        bare_width: width,
+        sizing: Sizing { bare_width: width },
         making: if is_foreign { :foreign } else { :single },
       }
     }
@@ -146,7 +131,7 @@ fn Lowering.swap(edit self, swap: Swap, argument: Expression, span: Span) -> Val
     result: node,
     operand_width: operand.least_width() else swap.width,
     is_of_number: operand.literal is not none,
-    may_cut: operand.reach > swap.width,
+    may_cut: operand.sizing.reach > swap.width,
   })
 
   Value {
@@ -154,12 +139,7 @@ fn Lowering.swap(edit self, swap: Swap, argument: Expression, span: Span) -> Val
     span,
     width: swap.width,
     making: if operand.node == host_node { :foreign } else { :single },
-    reach: min(operand.reach, swap.width),
-    can_carry: operand.can_carry,
-    bare_width: @bare_width_of(operand).map(width => min(width, swap.width)),
-    sizer: Sizer.of_swap(id, swap.width, operand),
-    cut: Cut.of_swap(id, swap.width, operand),
-    width_swap: id,
+    sizing: @sizing_of_swap(id, operand),
   }
 }
 
@@ -169,33 +149,27 @@ fn Lowering.arithmetic(edit self, operands: [Expression], growth: Growth, span: 
     span,
     width: none,
     is_plain: true,
-    reach: if growth == :scales { 64 } else { 8 },
-    can_carry: growth == :carries,
+    sizing: Sizing { reach: if growth == :scales { 64 } else { 8 }, can_carry: growth == :carries },
   }
 
   for operand in operands {
     value = @value(operand)
     @link(value, host_node, span, :arithmetic)
-    total = computed(total, value, span)
+    total = @computed(total, value, span)
   }
 
   total
 }
 
 // What arithmetic makes of two values.
-fn computed(left: Value, right: Value, span: Span) -> Value {
+fn Lowering.computed(self, left: Value, right: Value, span: Span) -> Value {
   Value {
     node: host_node,
     span,
     width: wider(left.width, right.width),
     making: :arithmetic,
     is_plain: left.is_plain and right.is_plain,
-    reach: max(left.reach, right.reach),
-    can_carry: left.can_carry or right.can_carry,
-    bare_width: wider(left.bare_width, right.bare_width),
-    sizer: sizer_of_arithmetic(left, right),
-    cut: deeper_cut(left.cut, right.cut),
-    width_swap: width_swap_of(left, right),
+    sizing: @sizing_of_pair(left, right),
   }
 }
 

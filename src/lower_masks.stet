@@ -6,7 +6,7 @@
 part of lower
 
 fn Lowering.mask(edit self, left: Value, right: Value, span: Span) -> Value {
-  var result = computed(left, right, span)
+  var result = @computed(left, right, span)
   width = result.width else return result
   has_number = result.is_plain or left.is_host_number(width) or right.is_host_number(width)
   if not has_number { result.making = making_of_mask(left, right) }
@@ -54,7 +54,7 @@ fn Lowering.complement(edit self, operand: Value, span: Span) -> Value {
     span,
     literal: none,
     is_all_ones: false,
-    can_carry: true,
+    sizing: Sizing { ..operand.sizing, can_carry: true },
     making: making_of_mask(operand, operand),
   }
 
@@ -91,8 +91,7 @@ fn Lowering.keep_order(
   if operand.node == host_node { return result }
   node = @graph.add_value(has_many_sources)
   @link(operand, node, result.span, role)
-  sizer = result.sizer.map(it => Sizer { ..it, is_masked: it.is_masked or not it.is_in_variable })
-  Value { ..result, node, sizer }
+  Value { ..result, node, sizing: result.sizing.masked() }
 }
 
 // Only the whole graph shows which operands may be zero. Returns the masks' results that always
