@@ -2,12 +2,13 @@
 //
 // Any swap along a chain would mend that chain. To choose one, this looks at what else each value
 // holds and needs: an edit is safe where only the wrong order arrives, and only one is needed.
-part advice_calls, advice_fields, advice_legs, advice_names, advice_widths
+part advice_calls, advice_doubts, advice_fields, advice_legs, advice_widths
 
 import ./doubts
 import ./evidence { Evidence, Hop, Side }
 import ./graph {
-  BodyId, Call, Graph, Handover, Link, LinkId, Misfit, NodeId, Requirement, Site, Step, SwapId,
+  BodyId, Call, Graph, Handover, Link, LinkId, Misfit, NodeId, Requirement, Role, Site, Step,
+  SwapId,
 }
 import ./lexer { word_bytes }
 import ./order { Order, Width, swap_name }
@@ -123,87 +124,70 @@ fn blank_between(first: Str, second: Str) -> Str {
   if word_bytes.has(first[first.size - 1]) and word_bytes.has(second[0]) { " " } else { "" }
 }
 
+// Several kinds of edit could often mend one mismatch, so their order here decides which is given.
+// Those that know a particular mistake come first, and a new swap is the last resort.
 fn Advisor.choose(self, evidence: Evidence) -> Advice {
   claim if result.mistake == :wrong_size {
     @graph.sites.get(evidence.link)?.role is some(:resize_check | :handover(_))
   }
 
-  link = @graph.links[evidence.link]
-  difference = evidence.difference()
+  mismatch = @mismatch_of(evidence)
+  Mismatch { site, left, right, difference } = mismatch
 
-  // A result for outside callers is mended as if it were marked, so no edit can change its order.
-  // If that's host order, a value is mended at its own width.
-  is_return = @graph.is_outside_return(evidence.link)
-  shared_hops = if is_return { 0 } else { evidence.shared_hops() }
-  var site = @graph.sites[evidence.link], left_flows = @last_flows(evidence.left, shared_hops)
-  if is_return
-      and evidence.right.order() == :host
-      and left_flows is [.., last]
-      and @graph.sites[last.step.link].role is :resize(_) {
-    site.width = @graph.sites[last.step.link].width
-    left_flows = left_flows[..left_flows.size - 1]
+  // All the others go by the inferred orders, which may be wrong where a doubted swap has a part.
+  if @mend_doubted_swap(mismatch) is some(advice) { return advice }
+
+  // A field that goes to outside code isn't an expression, so no swap can be put around it.
+  if site.role is :handover(handover) { return @mend_handover(evidence, handover, left.legs) }
+
+  // A wrongly sized swap, or a call that's made twice, isn't mended by changing the value's order.
+  special = if site.role == :resize_check {
+    @mend_resize(left.legs)
+  } else {
+    @mend_calls(left.legs, difference) else @mend_calls(right.legs, difference)
   }
 
-  right_flows = @last_flows(evidence.right, shared_hops)
-  repeated = @repeated_links(left_flows, right_flows)
-  (left, right) = (@legs(left_flows, repeated), @legs(right_flows, repeated))
-  if @mend_name(site, left, right) is some(advice) { return advice }
-  if site.role is :handover(handover) { return @mend_handover(evidence, handover, left) }
-  if site.role == :resize_check and @mend_resize(left) is some(advice) { return advice }
-  if site.role != :resize_check
-      and (@mend_calls(left, difference) else @mend_calls(right, difference)) is some(advice) {
-    return advice
+  if special is some(advice) { return advice }
+
+  // The search for a wrong swap would blame a doubted one that's right, so keep it off that side.
+  if @partner_of_doubted_swap(mismatch) is some(side) {
+    return @mend_swap(side.legs, difference) else @add_swap(mismatch, side, side.legs.size)
   }
 
-  if @is_trusted(site, left, evidence.right) {
-    return @mend_operand(site, link.to, site.to, right, difference)
-  }
-
-  if @is_trusted(site, right, evidence.left) {
-    return @mend_operand(site, link.from, site.from, left, difference)
-  }
-
-  if (@mend_swap(left, difference) else @mend_swap(right, difference)) is some(advice) {
+  // Dropping or replacing a swap is better than adding a second one to undo it.
+  if (@mend_swap(left.legs, difference) else @mend_swap(right.legs, difference)) is some(advice) {
     return if evidence.is_one_of_many { advice } else { @warn_of_twin(advice) }
   }
 
-  // In an equality test or a mask, change the side that has several orders, or else a foreign one.
-  // If both have several, the routines on the way may be right for other callers, so stay out of
+  @add_swap_to_either(evidence, mismatch)
+}
+
+// Chooses the side that's missing a swap.
+fn Advisor.add_swap_to_either(self, evidence: Evidence, mismatch: Mismatch) -> Advice {
+  Mismatch { site, left, right, .. } = mismatch
+
+  // Outside an equality test or a mask, the right side only says which order is needed.
+  if not site.role.has_two_sides() { return @add_swap(mismatch, left, left.legs.size) }
+
+  // Change the side that has several orders, or else a foreign one.
+  (left_has_one, right_has_one) = (@holds_one(left.node), @holds_one(right.node))
+  if left_has_one or right_has_one {
+    is_right_at_fault = left_has_one and (not right_has_one or left.order == :host)
+    side = if is_right_at_fault { right } else { left }
+    return @add_swap(mismatch, side, side.legs.size)
+  }
+
+  // Both have several, so the routines on the way may be right for other callers. Stay out of
   // those.
-  is_mixed = site.role.has_two_sides() and not @holds_one(link.from) and not @holds_one(link.to)
-  left_size = if is_mixed { @count_unshared(left_flows, evidence.right) } else { left.size }
-  right_size = if is_mixed { @count_unshared(right_flows, evidence.left) } else { right.size }
-  is_right_at_fault = site.role.has_two_sides()
-    and if is_mixed {
-      left_size == 0
-    } else {
-      @holds_one(link.from) and (not @holds_one(link.to) or evidence.left.order() == :host)
-    }
+  left_count = @count_unshared(left.legs, evidence.right)
+  right_count = @count_unshared(right.legs, evidence.left)
+  if left_count == 0 { return @add_swap(mismatch, right, right_count) }
+  advice = @add_swap(mismatch, left, left_count)
+  if advice.is_safe() or not evidence.is_one_of_many { return advice }
 
-  left_side = Suspect {
-    node: link.from,
-    span: site.from,
-    order: evidence.left.order(),
-    size: left_size,
-  }
-
-  right_side = Suspect {
-    node: link.to,
-    span: site.to,
-    order: evidence.right.order(),
-    size: right_size,
-  }
-
-  if is_right_at_fault { return @add_swap(site, right_side, right, difference) }
-  advice = @add_swap(site, left_side, left, difference)
-
-  // If the sides go together, this one's value may be right on another path, and the other's not.
-  if is_mixed and evidence.is_one_of_many and not advice.is_safe() {
-    other = @add_swap(site, right_side, right, difference)
-    if other.is_safe() { return other }
-  }
-
-  advice
+  // The sides go together, so this one's value may be right on another path, and the other's not.
+  other = @add_swap(mismatch, right, right_count)
+  if other.is_safe() { other } else { advice }
 }
 
 // A swap in a loop can be wrong for one use, and yet keep a value in step with another for a test.
@@ -214,11 +198,11 @@ fn Advisor.warn_of_twin(self, advice: Advice) -> Advice {
 
 fn Advice.is_safe(self) -> Bool { @fix is some(fix) and not fix.is_shared }
 
-// One side of a failed match. An edit before a join has to be in its first `size` legs.
-data Suspect { node: NodeId, span: Span, order: Order, size: Int }
-
-fn Advisor.add_swap(self, site: Site, side: Suspect, legs: [Leg], difference: Order) -> Advice {
-  Suspect { node, span, order, size } = side
+// Finds the best place for a new swap on one side. One that comes before a join has to be in that
+// side's first `leg_count` legs.
+fn Advisor.add_swap(self, mismatch: Mismatch, side: Operand, leg_count: Int) -> Advice {
+  Mismatch { site, difference, .. } = mismatch
+  Operand { node, span, order, legs } = side
   at_use: Fix? = if site.role != :resize_check and @holds_one(node) {
     Fix {
       span,
@@ -230,7 +214,7 @@ fn Advisor.add_swap(self, site: Site, side: Suspect, legs: [Leg], difference: Or
 
   fix = @swap_at_load(legs, difference)
     else at_use
-    else @swap_before_join(legs[..size], difference)
+    else @swap_before_join(legs[..leg_count], difference)
     else @swap_before_branch(legs, difference)
   Advice {
     mistake: if swaps_twice(legs, difference) { :doubled } else { :missing },

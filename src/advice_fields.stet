@@ -112,20 +112,6 @@ fn Advisor.is_same_code(self, first: Span, second: Span) -> Bool {
   @source.quote(first).replace(" ", "") == @source.quote(second).replace(" ", "")
 }
 
-// No edit goes at a record that's an argument, or before a mask, but each caller that brings a
-// wrong order to where there are several has to be mended by itself.
-fn Advisor.wrong_caller(self, legs: [Leg]) -> Span? {
-  calls = calls_around(legs)
-  for at, leg in reverse legs {
-    if leg.site.role is not :argument(_) or calls[at] is not none { continue }
-    if leg.site.field is none and not leg.is_before_mask { continue }
-
-    if @holds_one(leg.link.from) and not @holds_one(leg.link.to) { return leg.site.from }
-  }
-
-  none
-}
-
 // Finds what each statement needs of the values that go to outside code. One value may reach very
 // many returns, so this is done once for all the findings.
 fn find_statement_needs(graph: Graph, solution: Solution) -> Set<StatementNeed> {

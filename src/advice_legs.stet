@@ -23,6 +23,48 @@ fn Leg.is_right_swap_to_host(self) -> Bool {
   @site.role is :swap(swap, _) and swap.is_to_host() and @after == :host
 }
 
+// One side of a failed match: its code, the order that it has there, and the legs that bring it.
+data Operand { node: NodeId, span: Span, order: Order, legs: List<Leg> }
+
+// A failed match. `difference` is the swap that would bring its sides into agreement.
+data Mismatch { site: Site, left: Operand, right: Operand, difference: Order }
+
+fn Advisor.mismatch_of(self, evidence: Evidence) -> Mismatch {
+  // A result for outside callers is mended as if it were marked, so no edit can change its order.
+  is_return = @graph.is_outside_return(evidence.link)
+  shared_hops = if is_return { 0 } else { evidence.shared_hops() }
+  var site = @graph.sites[evidence.link], left_flows = @last_flows(evidence.left, shared_hops)
+
+  // If that's host order, a value is mended at its own width, before it's given the result's.
+  if is_return
+      and evidence.right.order() == :host
+      and left_flows is [.., last]
+      and @graph.sites[last.step.link].role is :resize(_) {
+    site.width = @graph.sites[last.step.link].width
+    left_flows = left_flows[..left_flows.size - 1]
+  }
+
+  link = @graph.links[evidence.link]
+  right_flows = @last_flows(evidence.right, shared_hops)
+  repeated = @repeated_links(left_flows, right_flows)
+  Mismatch {
+    site,
+    left: Operand {
+      node: link.from,
+      span: site.from,
+      order: evidence.left.order(),
+      legs: @legs(left_flows, repeated),
+    },
+    right: Operand {
+      node: link.to,
+      span: site.to,
+      order: evidence.right.order(),
+      legs: @legs(right_flows, repeated),
+    },
+    difference: evidence.difference(),
+  }
+}
+
 // Returns the flows since the side last left a place. An edit to a hop that both sides share would
 // change them both, so those are left out.
 fn Advisor.last_flows(self, side: Side, shared_hops: Int) -> [Hop] {
@@ -116,23 +158,23 @@ fn Advisor.repeated_links(self, left: [Hop], right: [Hop]) -> Set<LinkId> {
   repeated
 }
 
-// Returns the positions of the flows that go into a call and don't come out of it.
-fn Advisor.open_calls(self, flows: [Hop]) -> List<Int> {
+// Given the roles of some flows, returns the positions of those that go into a call and don't come
+// out of it.
+fn open_calls(roles: [Role]) -> List<Int> {
   var open = List<Int>()
-  for at, hop in flows {
-    role = @graph.sites[hop.step.link].role
+  for at, role in roles {
     if role is :argument(_) { open.push(at) } else if role is :result(_) { _ = open.pop() }
   }
 
   open
 }
 
-// Returns how many of these flows come before the calls that the other side came in by, counting
-// the argument of the first such call.
-fn Advisor.count_unshared(self, flows: [Hop], other: Side) -> Int {
-  depth = @open_calls(@last_flows(other, 0)).size
-  if depth == 0 { return flows.size }
-  open = @open_calls(flows)
+// Returns how many of these legs come before the calls that the other side came in by, counting the
+// argument of the first such call.
+fn Advisor.count_unshared(self, legs: [Leg], other: Side) -> Int {
+  depth = open_calls(@last_flows(other, 0).map(hop => @graph.sites[hop.step.link].role)).size
+  if depth == 0 { return legs.size }
+  open = open_calls(legs.map(leg => leg.site.role))
   if open.size < depth { 0 } else { open[open.size - depth] + 1 }
 }
 
@@ -163,4 +205,18 @@ fn calls_around(legs: [Leg]) -> List<Span?> {
   }
 
   calls
+}
+
+// No edit goes at a record that's an argument, or before a mask, but each caller that brings a
+// wrong order to where there are several has to be mended by itself.
+fn Advisor.wrong_caller(self, legs: [Leg]) -> Span? {
+  calls = calls_around(legs)
+  for at, leg in reverse legs {
+    if leg.site.role is not :argument(_) or calls[at] is not none { continue }
+    if leg.site.field is none and not leg.is_before_mask { continue }
+
+    if @holds_one(leg.link.from) and not @holds_one(leg.link.to) { return leg.site.from }
+  }
+
+  none
 }

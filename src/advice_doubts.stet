@@ -1,6 +1,6 @@
-// Advice for the swaps whose unmarked operands are taken to be in host order, as the swaps' names
-// say. An edit mustn't swap such a value a second time. Nor may it just drop a swap whose result is
-// needed in a foreign order, since the operand would then be inferred to have that order.
+// Advice for doubted swaps, whose unmarked operands are taken to be in host order, as the swaps'
+// names say. An edit mustn't swap such a value a second time. Nor may it just drop a swap whose
+// result is needed in a foreign order, since the operand would then be inferred to have that order.
 part of advice
 
 // How to mend such a swap. `code` is the swap's own, or that of the masks that it should go around.
@@ -64,11 +64,12 @@ fn last_host_mask(graph: Graph, solution: Solution, start: NodeId) -> (NodeId, S
   last
 }
 
-// If a swap that has a remedy has a part in either side of a failed match, that comes before all
-// else.
-fn Advisor.mend_name(self, site: Site, left: [Leg], right: [Leg]) -> Advice? {
+// Looks for a swap that has a remedy, and a part in either side.
+fn Advisor.mend_doubted_swap(self, mismatch: Mismatch) -> Advice? {
   if @remedies.is_empty() { return none }
-  spans = doubts.operands_of(site) + (left + right).flat_map(leg => doubts.operands_of(leg.site))
+  Mismatch { site, left, right, .. } = mismatch
+  spans = doubts.operands_of(site)
+    + (left.legs + right.legs).flat_map(leg => doubts.operands_of(leg.site))
   [Remedy { swap, code, wanted, width }, ..] =
     spans.filter_map(span => @remedy_in(span)) else return none
   if wanted == :host { return @remove(:needless, swap) }
@@ -98,26 +99,21 @@ fn Advisor.remedy_in(self, span: Span) -> Remedy? {
   if at < span.end { remedy } else { none }
 }
 
-// Whether one side of a mask is always right by its last swap's name, and the other is in host
-// order.
-fn Advisor.is_trusted(self, mask: Site, legs: [Leg], other: Side) -> Bool {
-  if mask.role is not :mask(_) or other.order() != :host { return false }
+// If a doubted swap gives one operand of a mask the order that's needed, and the other operand is
+// in host order, returns that other one.
+fn Advisor.partner_of_doubted_swap(self, mismatch: Mismatch) -> Operand? {
+  Mismatch { site, left, right, .. } = mismatch
+  if site.role is not :mask(_) { return none }
+  if right.order == :host and @is_right_by_name(left.legs) { return right }
+  if left.order == :host and @is_right_by_name(right.legs) { left } else { none }
+}
+
+// Whether the last swap on these legs is a doubted one, which by its name always gives the order
+// that's needed.
+fn Advisor.is_right_by_name(self, legs: [Leg]) -> Bool {
   leg = legs.last_where(leg => leg.link.swap != :host) else return false
   @graph.doubts.swaps.has(leg.id)
     and @holds_one(legs[legs.size - 1].link.to)
     and leg.before == :host
     and wanted_of(@graph, @solution, leg.id) == leg.after
-}
-
-// Gives a mask's operand in host order the order of the other one.
-fn Advisor.mend_operand(
-  self,
-  mask: Site,
-  node: NodeId,
-  span: Span,
-  legs: [Leg],
-  wanted: Order,
-) -> Advice {
-  @mend_swap(legs, wanted)
-    else @add_swap(mask, Suspect { node, span, order: :host, size: legs.size }, legs, wanted)
 }
