@@ -1,8 +1,9 @@
 // Finds the unmarked places that were inferred to be foreign only by swaps from host order, against
 // those swaps' names. That's accepted where it makes the code right. But if what such a swap gives
 // leads to a contradiction anyway, its name is the better evidence.
-import ./findings
+import ./failures
 import ./graph { Graph, LinkId, NodeId, Site }
+import ./pairs { Ways }
 import ./solver { Solution }
 import ./source { Span }
 import ./suspects { follow_copies }
@@ -115,7 +116,14 @@ fn uses_of(graph: Graph, solution: Solution, swaps: [LinkId]) -> List<Use> {
 // leads from an operand of arithmetic to its result, but the result's code has the operand's in it.
 fn code_behind_failures(graph: Graph, solution: Solution) -> List<Span> {
   var spans = List<Span>(), ends = List<NodeId>()
-  for id in findings.failed_matches(graph, solution) {
+
+  // The paths of a split match stand in for it.
+  for failures.Failure { link: id, .. } in failures.find_failures(
+    graph,
+    solution,
+    Ways(),
+    _ => true,
+  ) {
     spans.extend(operands_of(graph.sites[id]))
     ends.extend([graph.links[id].from, graph.links[id].to])
   }

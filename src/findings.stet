@@ -1,11 +1,11 @@
-// Finds the matches whose two sides disagree, and traces each back to its causes.
+// Decides which contradictions are reported, and traces each back to its causes.
 import ./audit
 import ./chain { Chain, Trail }
-import ./graph { Graph, Link, LinkId, NodeId, Step }
+import ./failures
+import ./graph { Graph, LinkId, Step }
 import ./meaning
-import ./order { Order }
 import ./pairs
-import ./solver { Belief, Cause, FactId, Solution }
+import ./solver { Cause, FactId, Solution }
 
 // How one end of a match gets its order. `onward` takes the fact along one more flow, and then back
 // along the way by which a need came from the match.
@@ -54,68 +54,6 @@ pub fn find_clashes(graph: Graph, solution: Solution) -> List<Clash> {
   all
 }
 
-// Returns the matches whose sides disagree. The paths of a split match stand in for it.
-pub fn failed_matches(graph: Graph, solution: Solution) -> List<LinkId> {
-  var failed = List<LinkId>()
-  for id: LinkId, link in graph.links {
-    if link.kind != :must_match or link.is_split { continue }
-    if clash_between(solution, id, link) is not none { failed.push(id) }
-  }
-
-  failed
-}
-
-// Returns the summaries whose two arguments disagree.
-pub fn failed_summaries(graph: Graph, solution: Solution) -> List<LinkId> {
-  var failed = List<LinkId>()
-  for id: LinkId, link in graph.links {
-    if link.kind != :must_match or graph.sites[id].role is not :summary(_) { continue }
-    if clash_at_match(graph, solution, id) is not none { failed.push(id) }
-  }
-
-  failed
-}
-
-// Returns the flows from operands that disagree to their masks' results. `failed` are the summaries
-// whose arguments disagree.
-pub fn flows_of_failed_masks(graph: Graph, solution: Solution, failed: [LinkId]) -> Set<LinkId> {
-  var flows = Set<LinkId>(), operands = Set<NodeId>()
-  if graph.masks.is_empty() { return flows }
-
-  var matches = Set.of(graph.masks.filter(id => clash_at_match(graph, solution, id) is not none))
-  for summary in failed {
-    if graph.sites[graph.innermost_match(summary)].role is not :mask(_) { continue }
-    var id = summary
-    while matches.add(id) and graph.sites[id].role.body() is not none {
-      (_, id, _) = graph.open_match(id)
-    }
-  }
-
-  for id in matches { operands.extend([graph.links[id].from, graph.links[id].to]) }
-  for node in operands {
-    graph.each_step(node, step => if step.is_forward and graph.passes_mask(step.link) {
-      flows.add(step.link)
-    })
-  }
-
-  flows
-}
-
-// Returns the paths whose two sides disagree, those with the shortest trails first.
-pub fn failed_paths(graph: Graph, solution: Solution) -> List<LinkId> {
-  var failed = List<Clash>()
-  for id: LinkId, link in graph.links {
-    if link.kind != :must_match or link.is_split or graph.sites[id].role is not :path(_) {
-      continue
-    }
-
-    if clash_between(solution, id, link) is some(clash) { failed.push(clash) }
-  }
-
-  failed.sort_by(clash => (clash.left.fact, clash.right.fact))
-  failed.map(clash => clash.link)
-}
-
 // A split match has a clash for one wrong path. The others only count if it has several orders.
 fn is_further_path(graph: Graph, solution: Solution, id: LinkId) -> Bool {
   :path(path) = graph.sites[id].role else return false
@@ -143,23 +81,9 @@ fn in_source_order(graph: Graph, take clashes: List<Clash>, take more: List<Clas
   clashes
 }
 
-// For a split match, the facts are those at the start of a path on which it fails.
 fn clash_at_match(graph: Graph, solution: Solution, id: LinkId) -> Clash? {
-  link = graph.links[id]
-  checked = if link.is_split { graph.links[try graph.wrong_paths.end_of(link)] } else { link }
-  clash_between(solution, id, checked)
-}
-
-// The oldest facts come last, and have the shortest trails.
-fn clash_between(solution: Solution, id: LinkId, link: Link) -> Clash? {
-  var found: Clash? = none
-  solution.each_fact(link.from, (left, first) => solution.each_fact(link.to, (right, second) => {
-    if not first.is_need and not second.is_need and conflict(first, link.swap, second) {
-      found = Clash { left: Origin { fact: left }, link: id, right: Origin { fact: right } }
-    }
-  }))
-
-  found
+  failure = try failures.failure_at(graph, solution, graph.wrong_paths, id)
+  Clash { left: Origin { fact: failure.left }, link: id, right: Origin { fact: failure.right } }
 }
 
 fn clash_at_join(graph: Graph, solution: Solution, id: LinkId) -> Clash? {
@@ -168,7 +92,7 @@ fn clash_at_join(graph: Graph, solution: Solution, id: LinkId) -> Clash? {
   solution.each_fact(link.from, (fact, held) => {
     arriving = solver.carry(held, link, is_forward: true) else return
     solution.each_fact(link.to, (need, needed) => {
-      if needed.is_need and conflict(arriving, :host, needed) { found = (fact, need) }
+      if needed.is_need and arriving.contradicts(needed, :host) { found = (fact, need) }
     })
   })
 
@@ -194,11 +118,6 @@ fn start_of_need(solution: Solution, need: FactId) -> (Cause, List<Step>) {
 // A match between two arguments is reported at the comparison that it stands for.
 fn position_of(graph: Graph, link: LinkId) -> Int {
   graph.sites[graph.innermost_match(link)].from.start
-}
-
-// Two beliefs that each hold in only some calls may never hold together.
-fn conflict(first: Belief, swap: Order, second: Belief) -> Bool {
-  first.order.swapped(swap) != second.order and not (first.is_in_call and second.is_in_call)
 }
 
 // A place in host order already asks for all that a change of width would. A result for outside

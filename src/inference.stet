@@ -1,8 +1,8 @@
 // The passes that come between a program's graph and its report.
 import ./doubts
-import ./findings
+import ./failures
 import ./graph { Graph }
-import ./pairs { Ways }
+import ./pairs { Splitter, Ways }
 import ./solver { Solution }
 import ./summaries
 
@@ -12,13 +12,24 @@ pub fn infer_orders(edit graph: Graph) -> Solution {
   var solution = solver.solve(graph)
   graph.doubts = doubts.find_doubts(graph, solution)
   if not graph.doubts.places.is_empty() { solution = solver.solve(graph) }
-  var wrong_paths = Ways()
-  _ = search.splitter.trace(graph, findings.failed_paths(graph, solution), edit wrong_paths)
-  graph.wrong_paths = wrong_paths
-  failed = findings.failed_summaries(graph, solution)
+  graph.wrong_paths = trace_wrong_paths(graph, solution, search.splitter)
+  failed = failures
+    .find_failures(graph, solution, graph.wrong_paths, role => role is :mask(_) | :summary(_))
+    .map(failure => failure.link)
 
   // Operands that disagree get an equality test's edit, whatever their result is needed for.
-  solution.drop_needs_along(graph, findings.flows_of_failed_masks(graph, solution, failed))
-  search.add_hidden_tests(edit graph, failed)
+  solution.drop_needs_along(graph, failures.flows_of_failed_masks(graph, failed))
+  search.add_hidden_tests(edit graph, failed.filter(id => graph.sites[id].role is :summary(_)))
   solution
+}
+
+// Finds the way from each split match that fails to a path on which it does. It prefers the paths
+// with the shortest trails.
+fn trace_wrong_paths(graph: Graph, solution: Solution, splitter: Splitter) -> Ways {
+  var ways = Ways()
+  paths = failures
+    .find_failures(graph, solution, ways, role => role is :path(_))
+    .sorted_by(failure => (failure.left, failure.right))
+  _ = splitter.trace(graph, paths.map(failure => failure.link), edit ways)
+  ways
 }

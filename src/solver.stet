@@ -24,6 +24,12 @@ fn Belief.bit(self) -> u32 {
   u32(1) << (Int(@order) + 4 * Int(@is_supposed) + 8 * Int(@is_in_call) + 16 * Int(@is_need))
 }
 
+// Whether this belief, after a swap, rules out the other. Two that each hold in only some calls may
+// never hold together.
+pub fn Belief.contradicts(self, other: Belief, swap: Order) -> Bool {
+  @order.swapped(swap) != other.order and not (@is_in_call and other.is_in_call)
+}
+
 pub data Cause { fact: FactId, step: Step }
 
 // `previous` is the node's previous fact.
