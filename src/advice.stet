@@ -4,12 +4,13 @@
 // holds and needs: an edit is safe where only the wrong order arrives, and only one is needed.
 part advice_calls, advice_doubts, advice_fields, advice_legs, advice_widths
 
-import ./doubts
+import ./doubts { Doubts }
 import ./evidence { Evidence, Hop, Side }
 import ./graph {
   BodyId, Call, Graph, Handover, Link, LinkId, Misfit, NodeId, Requirement, Role, Site, Step,
   SwapId,
 }
+import ./inference { Inference }
 import ./lexer { word_bytes }
 import ./order { Order, Width, swap_name }
 import ./solver { FactId, Solution }
@@ -52,6 +53,7 @@ pub type Advisor {
   source: read Source,
   graph: read Graph,
   solution: read Solution,
+  doubts: read Doubts,
   widths: Widths,
   shared_arguments: Set<LinkId>,
   twin_swaps: Set<Span>,
@@ -61,15 +63,17 @@ pub type Advisor {
   recycled: Set<NodeId>,
 }
 
-pub fn Advisor.new(source: Source, graph: Graph, solution: Solution) -> Advisor {
+pub fn Advisor.new(source: Source, graph: Graph, inferred: Inference) -> Advisor {
+  solution = inferred.solution
   Advisor {
     source,
     graph,
     solution,
+    doubts: inferred.doubts,
     widths: Widths(graph, solution),
     shared_arguments: find_shared_arguments(graph, solution),
     twin_swaps: find_twin_swaps(graph, solution),
-    remedies: find_remedies(graph, solution),
+    remedies: find_remedies(graph, solution, inferred.doubts),
     statement_needs: find_statement_needs(graph, solution),
     recycled: graph.reach(graph.shared_exits, is_forward: true, _ => true),
   }

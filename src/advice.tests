@@ -3,10 +3,10 @@ import ./helpers { analyze, complaints, in_routine, lines_with, report_of }
 import ./samples
 
 fn first_advice(text: Str) -> Advice? {
-  helpers.Analysis { source, graph, solution } = analyze(text)
-  clashes = findings.find_clashes(graph, solution)
-  evidence = Evidence.of(graph, (try clashes.first()).chain(graph, solution))
-  Advisor(source, graph, solution).advise(evidence)
+  helpers.Analysis { source, graph, inferred } = analyze(text)
+  clashes = findings.find_clashes(graph, inferred)
+  evidence = Evidence.of(graph, (try clashes.first()).chain(graph, inferred))
+  Advisor(source, graph, inferred).advise(evidence)
 }
 
 fn with_fix(text: Str, fix: Fix) -> Text {

@@ -20,9 +20,9 @@ fn wanted_of(graph: Graph, solution: Solution, swap: LinkId) -> Order {
 
 // Gives a remedy for each use of a swap that has one, with its position, in the order of the
 // source.
-fn find_remedies(graph: Graph, solution: Solution) -> List<(u32, Remedy)> {
-  remedies = Map.of(graph.doubts.swaps.keys(), id => (id, remedy_for(graph, solution, id)))
-  graph.doubts.uses.filter_map(use => remedies[use.swap].map(remedy => (use.at, remedy)))
+fn find_remedies(graph: Graph, solution: Solution, doubted: Doubts) -> List<(u32, Remedy)> {
+  remedies = Map.of(doubted.swaps.keys(), id => (id, remedy_for(graph, solution, id)))
+  doubted.uses.filter_map(use => remedies[use.swap].map(remedy => (use.at, remedy)))
 }
 
 fn remedy_for(graph: Graph, solution: Solution, id: LinkId) -> Remedy? {
@@ -112,7 +112,7 @@ fn Advisor.partner_of_doubted_swap(self, mismatch: Mismatch) -> Operand? {
 // that's needed.
 fn Advisor.is_right_by_name(self, legs: [Leg]) -> Bool {
   leg = legs.last_where(leg => leg.link.swap != :host) else return false
-  @graph.doubts.swaps.has(leg.id)
+  @doubts.swaps.has(leg.id)
     and @holds_one(legs[legs.size - 1].link.to)
     and leg.before == :host
     and wanted_of(@graph, @solution, leg.id) == leg.after

@@ -87,8 +87,8 @@ test "the statements that are shown have to include those inside calls, and the 
     routine g(a: u16) -> u16 \{ return k(k(a)) }
     routine k(b: u16) -> u16 \{ c = b; return c }
     """
-  helpers.Analysis { graph: program, solution, .. } = analyze(text)
-  found = findings.find_clashes(program, solution)[0].chain(program, solution)
+  helpers.Analysis { graph: program, inferred, .. } = analyze(text)
+  found = findings.find_clashes(program, inferred)[0].chain(program, inferred)
   needed = ["be: be16", "x = g(h.be)", "y = x + 1", "return k(k(a))", "c = b", "return c"]
   spans = needed.map(code => {
     start = text.find_bytes(code) else panic("it's in the text")

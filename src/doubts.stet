@@ -1,12 +1,20 @@
-// Finds the unmarked places that were inferred to be foreign only by swaps from host order, against
-// those swaps' names. That's accepted where it makes the code right. But if what such a swap gives
-// leads to a contradiction anyway, its name is the better evidence.
+// A swap from host order says by its name that its operand is in host order. The solver goes by
+// what swaps do, so it may find that an unmarked operand is foreign. This module says when to doubt
+// that:
+//
+// - Before solving, `doubted_checks` finds the changes of width that such a swap would cause if its
+//   size were wrong. The solver lets those decide only what nothing else does.
+// - After solving, `find_doubts` finds the unmarked places that only such swaps made foreign.
+//   That's accepted where it makes the code right. But if what the swap gives leads to a
+//   contradiction anyway, its name is the better evidence, and the program is solved again with
+//   that in mind.
+part doubts_widths
+
 import ./failures
 import ./graph { Graph, LinkId, NodeId, Site }
 import ./pairs { Ways }
-import ./solver { Solution }
+import ./solver { Belief, Solution }
 import ./source { Span }
-import ./suspects { follow_copies }
 
 // Where the code uses a swap's result, or a copy of it.
 pub data Use { at: u32, swap: LinkId }
@@ -145,4 +153,22 @@ pub fn operands_of(site: Site) -> List<Span> {
     :summary(summary) if not summary.exit.is_forward => [site.from, site.to]
     else => if site.field is none { [site.from] } else { [] }
   }
+}
+
+// Returns the nodes that these flow to, or from, with no swap on the way.
+fn follow_copies(graph: Graph, starts: [NodeId], is_forward: Bool) -> Set<NodeId> {
+  var pending = starts.map(node => (node, Belief { order: :host, is_need: not is_forward }))
+  var seen = Set<(NodeId, Bool)>(), reached = Set<NodeId>()
+  while pending.pop() is some((node, belief)) {
+    if not seen.add((node, belief.is_in_call)) { continue }
+    reached.add(node)
+    graph.each_step(node, step => {
+      link = graph.links[step.link]
+      if link.kind == :must_match or link.swap != :host { return }
+      carried = solver.carry(belief, link, step.is_forward) else return
+      pending.push((link.end(step.is_forward), carried))
+    })
+  }
+
+  reached
 }

@@ -65,11 +65,11 @@ data Outcome {
 // Says of each such swap in the code that an edit replaces whether its operand is still inferred to
 // be foreign.
 fn doubted_operands(text: Str, start: Int, suggestion: Str) -> List<Bool> {
-  helpers.Analysis { graph, solution, .. } = analyze(text)
+  helpers.Analysis { graph, inferred, .. } = analyze(text)
   end = start + suggestion.split('`').list()[1].size
-  graph.doubts.swaps
+  inferred.doubts.swaps
     .filter(swap => start <= graph.sites[swap].to.start < end)
-    .map(swap => solution.held(graph.links[swap].from).has_foreign())
+    .map(swap => inferred.solution.held(graph.links[swap].from).has_foreign())
 }
 
 fn outcomes_of_edits(text: Str) -> List<Outcome>? {
@@ -279,10 +279,10 @@ test "edits never give a swap to host order a value that's already in it" {
     .replace("FIELD", field)
     .replace("SWAP", swap)
 
-  helpers.Analysis { graph, solution, .. } = analyze(try fully_edited(text))
+  helpers.Analysis { graph, inferred, .. } = analyze(try fully_edited(text))
   for id: LinkId, link in graph.links {
     if graph.sites[id].role is :swap(function, _) and function.is_to_host() {
-      expect not solution.held(link.from).has_known(:host)
+      expect not inferred.solution.held(link.from).has_known(:host)
     }
   }
 }

@@ -3,6 +3,7 @@ import ./audit
 import ./chain { Chain, Trail }
 import ./failures
 import ./graph { Graph, LinkId, Step }
+import ./inference { Inference }
 import ./meaning
 import ./pairs
 import ./solver { Cause, FactId, Solution }
@@ -16,20 +17,21 @@ pub type Clash { left: Origin, pub readonly link: LinkId, right: Origin }
 
 // Returns a clash for each match that fails, and for each caller or branch that brings a wrong
 // order to where there are several. They're in the order of the source.
-pub fn find_clashes(graph: Graph, solution: Solution) -> List<Clash> {
+pub fn find_clashes(graph: Graph, inferred: Inference) -> List<Clash> {
   claim if result.size > 0 { chain.has_sound_summaries(graph) }
   claim every id: LinkId {
-    if audit.is_misused(graph, solution, id) { result.any(clash => clash.link == id) }
+    if audit.is_misused(graph, inferred.solution, id) { result.any(clash => clash.link == id) }
   }
 
   claim if result.is_empty() {
-    meaning.is_right(graph, audit.inferred_world(graph, solution))
+    meaning.is_right(graph, audit.inferred_world(graph, inferred.solution))
   }
 
+  solution = inferred.solution
   var clashes = List<Clash>(), at_joins = List<Clash>()
   for id: LinkId, link in graph.links {
     if link.kind == :must_match {
-      clash = clash_at_match(graph, solution, id) else continue
+      clash = clash_at_match(graph, inferred, id) else continue
       if graph.sites[id].role is not :path(_) {
         clashes.push(clash)
       } else if is_further_path(graph, solution, id) {
@@ -81,8 +83,8 @@ fn in_source_order(graph: Graph, take clashes: List<Clash>, take more: List<Clas
   clashes
 }
 
-fn clash_at_match(graph: Graph, solution: Solution, id: LinkId) -> Clash? {
-  failure = try failures.failure_at(graph, solution, graph.wrong_paths, id)
+fn clash_at_match(graph: Graph, inferred: Inference, id: LinkId) -> Clash? {
+  failure = try failures.failure_at(graph, inferred.solution, inferred.wrong_paths, id)
   Clash { left: Origin { fact: failure.left }, link: id, right: Origin { fact: failure.right } }
 }
 
@@ -133,14 +135,14 @@ pub fn Clash.as_if_marked(self, graph: Graph, solution: Solution) -> Clash {
 }
 
 // This is the only way from a clash to a report.
-pub fn Clash.chain(self, graph: Graph, solution: Solution) -> Chain {
+pub fn Clash.chain(self, graph: Graph, inferred: Inference) -> Chain {
   claim chain.is_forced(graph, result), result.link == @link
 
-  (left, right) = pairs.sides_of(graph.wrong_paths.moves_to(graph, @link))
+  (left, right) = pairs.sides_of(inferred.wrong_paths.moves_to(graph, @link))
   found = Chain {
-    left: trail_to(solution, @left, left),
+    left: trail_to(inferred.solution, @left, left),
     link: @link,
-    right: trail_to(solution, @right, right),
+    right: trail_to(inferred.solution, @right, right),
   }
 
   if not chain.forces_contradiction(graph, found) {

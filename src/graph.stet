@@ -2,9 +2,8 @@
 //
 // A node is a value, or a place such as a field. A place has one order everywhere, but a value has
 // the orders of all that flows into it. A link is a flow, or a match: two nodes that have to agree.
-import ./doubts { Doubts }
 import ./order { Order, Swap, Width }
-import ./pairs { Pair, Ways }
+import ./pairs { Pair }
 import ./source { Source, Span }
 import ./ties { Ties }
 
@@ -225,9 +224,6 @@ pub type Graph {
   pub parameter_sources: Ties = Ties.empty(),
   pub parameter_matches: Ties = Ties.empty(),
   pub readonly split_pairs: Set<Pair> = Set(),
-  // The way from each split match that fails to a path on which it does.
-  pub wrong_paths: Ways = Ways(),
-  pub doubts: Doubts = Doubts {},
 }
 
 pub fn Graph.new() -> Graph {

@@ -1,21 +1,20 @@
 // What the tests of several modules share.
 import ./graph { Graph }
-import ./inference
+import ./inference { Inference }
 import ./listing
 import ./lower
 import ./parser
 import ./report
-import ./solver { Solution }
 import ./source { Source }
 
-pub data Analysis { source: Source, graph: Graph, solution: Solution }
+pub data Analysis { source: Source, graph: Graph, inferred: Inference }
 
 pub fn analyze(text: Str) -> Analysis {
   var input = Source()
   input.add_file("in", text)
   var lowered = lower.lower(input, parser.parse(input))
-  solution = inference.infer_orders(edit lowered)
-  Analysis { source: input, solution, graph: lowered }
+  inferred = inference.infer_orders(edit lowered)
+  Analysis { source: input, inferred, graph: lowered }
 }
 
 // Puts statements on line 2, in a routine that has a record with every kind of field.
@@ -30,7 +29,7 @@ pub fn report_of(text: Str) -> Text {
   _ = report.write_findings(
     analysis.source,
     analysis.graph,
-    analysis.solution,
+    analysis.inferred,
     piece => written.extend(piece),
   )
   written.utf8_lossy()
@@ -40,7 +39,7 @@ pub fn report_of(text: Str) -> Text {
 pub fn orders_in(text: Str) -> Text {
   analysis = analyze(text)
   var listed = List<u8>()
-  listing.write_orders(analysis.source, analysis.graph, analysis.solution, line => {
+  listing.write_orders(analysis.source, analysis.graph, analysis.inferred.solution, line => {
     listed.extend(line)
   })
 

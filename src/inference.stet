@@ -1,26 +1,35 @@
 // The passes that come between a program's graph and its report.
-import ./doubts
+import ./doubts { Doubts }
 import ./failures
 import ./graph { Graph }
 import ./pairs { Splitter, Ways }
 import ./solver { Solution }
 import ./summaries
 
+// What these passes find out.
+pub data Inference {
+  solution: Solution,
+  doubts: Doubts,
+  wrong_paths: Ways,  // The way from each split match that fails to a path on which it does.
+}
+
 // Adds the summaries of the calls to the graph, and finds the orders of its nodes.
-pub fn infer_orders(edit graph: Graph) -> Solution {
+pub fn infer_orders(edit graph: Graph) -> Inference {
   search = summaries.summarize_calls(edit graph)
-  var solution = solver.solve(graph)
-  graph.doubts = doubts.find_doubts(graph, solution)
-  if not graph.doubts.places.is_empty() { solution = solver.solve(graph) }
-  graph.wrong_paths = trace_wrong_paths(graph, solution, search.splitter)
+  checks = doubts.doubted_checks(graph)
+  var solution = solver.solve(graph, checks, doubted_places: Set())
+  doubted = doubts.find_doubts(graph, solution)
+  if not doubted.places.is_empty() { solution = solver.solve(graph, checks, doubted.places) }
+
+  wrong_paths = trace_wrong_paths(graph, solution, search.splitter)
   failed = failures
-    .find_failures(graph, solution, graph.wrong_paths, role => role is :mask(_) | :summary(_))
+    .find_failures(graph, solution, wrong_paths, role => role is :mask(_) | :summary(_))
     .map(failure => failure.link)
 
   // Operands that disagree get an equality test's edit, whatever their result is needed for.
   solution.drop_needs_along(graph, failures.flows_of_failed_masks(graph, failed))
   search.add_hidden_tests(edit graph, failed.filter(id => graph.sites[id].role is :summary(_)))
-  solution
+  Inference { solution, doubts: doubted, wrong_paths }
 }
 
 // Finds the way from each split match that fails to a path on which it does. It prefers the paths

@@ -4,7 +4,12 @@ import ./helpers { analyze, in_routine }
 fn orders_of(name: Str, statements: Str) -> Text {
   analysis = analyze(in_routine(statements))
   var listed = List<u8>()
-  write_orders(analysis.source, analysis.graph, analysis.solution, line => listed.extend(line))
+  write_orders(
+    analysis.source,
+    analysis.graph,
+    analysis.inferred.solution,
+    line => listed.extend(line),
+  )
   listed.utf8_lossy().lines().filter_map(line => line.cut_text(": {name} is ").1).join("; ")
 }
 

@@ -41,8 +41,8 @@ pub fn uses_across_edit(text: Str, edited: Str) -> Set<Use> {
   var edited_source = Source(), places = Map<Text, Value>()
   edited_source.add_file("in", edited)
   for node, place in analysis.graph.places {
-    fact = analysis.solution.first_held(node) else panic("every place has an order")
-    layout = Layout(Int(analysis.solution.facts[fact].belief.order))
+    fact = analysis.inferred.solution.first_held(node) else panic("every place has an order")
+    layout = Layout(Int(analysis.inferred.solution.facts[fact].belief.order))
     places[analysis.source.at(place.declaration).cut(':').0] =
       fresh([place.declaration.start], layout, [Int(place.width), Int(place.width)])
   }

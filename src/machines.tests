@@ -120,12 +120,12 @@ table layout_of(order: Order) -> Layout {
 
 // Returns the layouts of the fields, the outside argument and the result that goes outside.
 fn inferred_layouts(sample: Sample) -> List<Layout> {
-  helpers.Analysis { graph, solution, .. } = analyze(sample.text())
+  helpers.Analysis { graph, inferred, .. } = analyze(sample.text())
   result = graph.labels.first_where(label => label.kind == :result)?.node
     else panic("the first routine has a result")
   (graph.places.keys().filter(place => place != result) + [result]).map(node => {
-    fact = solution.first_held(node) else return 0  // It's always zero.
-    layout_of(solution.facts[fact].belief.order)
+    fact = inferred.solution.first_held(node) else return 0  // It's always zero.
+    layout_of(inferred.solution.facts[fact].belief.order)
   })
 }
 

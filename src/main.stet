@@ -54,11 +54,11 @@ fn main() -> u8 {
     return 2
   }
 
-  solution = inference.infer_orders(edit graph)
+  inferred = inference.infer_orders(edit graph)
   var count = 0
   io.with_stdout(add => {
-    if options.orders { listing.write_orders(input, graph, solution, add) }
-    count = report.write_findings(input, graph, solution, add)
+    if options.orders { listing.write_orders(input, graph, inferred.solution, add) }
+    count = report.write_findings(input, graph, inferred, add)
     add(
       if count == 0 {
         "no contradictions\n"

@@ -5,8 +5,8 @@ import ./chain { are_contradictory }
 import ./evidence { Evidence, Hop, Side }
 import ./findings
 import ./graph { Graph, LinkId }
+import ./inference { Inference }
 import ./meaning { World, is_right, is_strictly_right }
-import ./solver { Solution }
 import ./source { Source, Span }
 
 // Notes line up after statements that are no longer than this.
@@ -21,7 +21,7 @@ type Reporter { source: read Source, graph: read Graph }
 pub fn write_findings<E>(
   source: Source,
   graph: Graph,
-  solution: Solution,
+  inferred: Inference,
   add: fn([u8]) fails E,
 ) -> Int {
   // A program that's strictly right for some choice of orders gets no finding.
@@ -29,22 +29,22 @@ pub fn write_findings<E>(
     if succeeds and world.dropped.is_empty() and is_strictly_right(graph, world) { result == 0 }
   }
 
-  claim if succeeds and result == 0 { is_right(graph, inferred_world(graph, solution)) }
+  claim if succeeds and result == 0 { is_right(graph, inferred_world(graph, inferred.solution)) }
 
   // Each misuse gets a finding of its own, though changes of width may share one.
   claim every id: LinkId {
-    if succeeds and is_misused(graph, solution, id) {
+    if succeeds and is_misused(graph, inferred.solution, id) {
       result > 0
         and (graph.sites[id].role == :resize_check
           or any Reporter.describe(_, evidence, _, _) returned _ { evidence.link == id })
     }
   }
 
-  clashes = findings.find_clashes(graph, solution)
+  clashes = findings.find_clashes(graph, inferred)
   if clashes.is_empty() { return 0 }
 
   reporter = Reporter { source, graph }
-  advisor = Advisor(source, graph, solution)
+  advisor = Advisor(source, graph, inferred)
 
   // Two chains to one match are the same mistake if they have the same culprit. So are the changes
   // of width that one wrongly sized swap causes.
@@ -55,7 +55,7 @@ pub fn write_findings<E>(
     invariant every (id, _) in reported { is_dealt_with(graph, id) }
     invariant every i in 0..at { is_dealt_with(graph, clashes[i].link) }
 
-    found = clash.as_if_marked(graph, solution).chain(graph, solution)
+    found = clash.as_if_marked(graph, inferred.solution).chain(graph, inferred)
     evidence = Evidence.of(graph, found)
     advice = advisor.advise(evidence)
     prove evidence.link == clash.link or is_dealt_with(graph, clash.link)

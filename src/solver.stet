@@ -6,7 +6,6 @@
 // The list is taken in order, so each fact is reached by as few steps as possible.
 import ./graph { Graph, Link, LinkId, NodeId, Step, host_node }
 import ./order { Order }
-import ./suspects
 
 pub type FactId = index of Solution.facts
 
@@ -88,8 +87,9 @@ fn Solver.new(graph: Graph) -> Solver {
   solver
 }
 
-pub fn solve(graph: Graph) -> Solution {
-  chosen = choose_orders(graph, suspects.suspect_checks(graph))
+// The last two say what's poor evidence of an unmarked place's order, as doubts.stet explains.
+pub fn solve(graph: Graph, doubted_checks: [LinkId], doubted_places: Set<NodeId>) -> Solution {
+  chosen = choose_orders(graph, doubted_checks, doubted_places)
   var solver = Solver(graph)
   solver.chosen = chosen
   solver.infer(graph)
@@ -110,16 +110,16 @@ pub fn solve(graph: Graph) -> Solution {
   take solver.solution
 }
 
-// Infers the places' orders from the rest of the program, and lets the suspect checks decide only
+// Infers the places' orders from the rest of the program, and lets the doubted checks decide only
 // what that leaves open. This is a run of its own so that the real one still finds the shortest
 // trails, which may begin at those checks. A doubted place gets host order here, or is left open.
-fn choose_orders(graph: Graph, checks: [LinkId]) -> Map<NodeId, Orders> {
+fn choose_orders(graph: Graph, checks: [LinkId], places: Set<NodeId>) -> Map<NodeId, Orders> {
   var chosen = Map<NodeId, Orders>()
-  if checks.is_empty() and graph.doubts.places.is_empty() { return chosen }
+  if checks.is_empty() and places.is_empty() { return chosen }
 
   var solver = Solver(graph)
   solver.skipped = Set.of(checks)
-  for place in graph.doubts.places { solver.chosen[place] = only_host }
+  for place in places { solver.chosen[place] = only_host }
   solver.infer(graph)
   for check in checks {
     solver.solution.add(graph.links[check].from, Belief { order: :host, is_need: true }, none)

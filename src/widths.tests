@@ -69,8 +69,8 @@ test "an edit leaves room for every number, however a variable gets its width" (
 
 // The lines that have a contradiction, even if it shares its finding with another line's.
 fn wrong_lines(text: Str) -> List<Int> {
-  helpers.Analysis { source, graph, solution } = analyze(text)
-  findings.find_clashes(graph, solution).map(clash => {
+  helpers.Analysis { source, graph, inferred } = analyze(text)
+  findings.find_clashes(graph, inferred).map(clash => {
     source.line_label(graph.sites[clash.link].from)["in:".size..].to_int() else panic("it's a line")
   })
 }

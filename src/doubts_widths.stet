@@ -3,12 +3,11 @@
 // Like any other, they need host order. But that's poor evidence of what order an unmarked place is
 // meant to have: narrowing `htonl(port)` is only right if `port` is big-endian, though the swap's
 // name says that it's in host order.
-import ./graph { Graph, LinkId, NodeId }
-import ./solver { Belief }
+part of doubts
 
 // Returns the checks of those changes, with the ones on a swap's operand first, since they agree
 // with its name. The rest are on its result, or on what that's tested against.
-pub fn suspect_checks(graph: Graph) -> List<LinkId> {
+pub fn doubted_checks(graph: Graph) -> List<LinkId> {
   var checks = List<LinkId>(), swapped = List<NodeId>()
   for id: LinkId, link in graph.links {
     role = graph.sites[id].role
@@ -36,22 +35,4 @@ pub fn suspect_checks(graph: Graph) -> List<LinkId> {
   })
 
   on_operands + on_results
-}
-
-// Returns the nodes that these flow to, or from, with no swap on the way.
-pub fn follow_copies(graph: Graph, starts: [NodeId], is_forward: Bool) -> Set<NodeId> {
-  var pending = starts.map(node => (node, Belief { order: :host, is_need: not is_forward }))
-  var seen = Set<(NodeId, Bool)>(), reached = Set<NodeId>()
-  while pending.pop() is some((node, belief)) {
-    if not seen.add((node, belief.is_in_call)) { continue }
-    reached.add(node)
-    graph.each_step(node, step => {
-      link = graph.links[step.link]
-      if link.kind == :must_match or link.swap != :host { return }
-      carried = solver.carry(belief, link, step.is_forward) else return
-      pending.push((link.end(step.is_forward), carried))
-    })
-  }
-
-  reached
 }
