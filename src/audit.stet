@@ -10,7 +10,7 @@ import ./meaning {
 import ./order { Order }
 import ./pairs { Pair }
 import ./solver { Solution }
-import ./ties { Tie }
+import ./ties { ParameterTies, Tie }
 
 // The whole program, with the orders that were inferred for its unmarked places.
 pub spec fn inferred_world(graph: Graph, solution: Solution) -> World {
@@ -36,19 +36,24 @@ pub spec fn is_misused(graph: Graph, solution: Solution, id: LinkId) -> Bool {
 }
 
 // `is_flagged` says which links have a finding.
-pub fn flags_every_misuse(graph: Graph, solution: Solution, is_flagged: [Bool]) -> Bool {
+pub fn flags_every_misuse(
+  graph: Graph,
+  solution: Solution,
+  ties: ParameterTies,
+  is_flagged: [Bool],
+) -> Bool {
   require is_flagged.size == graph.links.size
 
-  claim if result { is_closed(graph, solution) }
+  claim if result { is_closed(graph, solution, ties) }
   claim every id: LinkId {
     if result and is_misused(graph, solution, id) { is_flagged[Int(id)] }
   } by {
     if result and is_misused(graph, solution, id) and not is_flagged[Int(id)] {
-      agreement_meets_a_place(graph, solution, id)
+      agreement_meets_a_place(graph, solution, ties, id)
     }
   }
 
-  if not check_closed(graph, solution) { return false }
+  if not check_closed(graph, solution, ties) { return false }
   for at, link in graph.links {
     if link.kind != :must_match or is_flagged[at] { continue }
     if graph.sites[LinkId(at)].role is :path(_) { continue }
@@ -72,15 +77,15 @@ fn agree(solution: Solution, left: NodeId, right: NodeId, swap: Order) -> Bool {
 }
 
 // Whether every order has gone as far as it can, with no help from the summaries.
-pub spec fn is_closed(graph: Graph, solution: Solution) -> Bool {
+pub spec fn is_closed(graph: Graph, solution: Solution, ties: ParameterTies) -> Bool {
   (every id: NodeId {
-    if is_place(graph, id) { has_its_order(graph, solution, id) }
+    if is_place(graph, id) { has_its_order(graph, solution, ties, id) }
   })
-    and (every link in graph.links { follows_link(graph, solution, link) })
+    and (every link in graph.links { follows_link(solution, ties, link) })
     and every entry: LinkId, exit: LinkId {
       if is_crossing(graph, entry, :enter, call_of(graph, exit))
           and is_crossing(graph, exit, :leave, call_of(graph, exit)) {
-        follows_call(graph, solution, graph.links[entry], graph.links[exit])
+        follows_call(solution, ties, graph.links[entry], graph.links[exit])
       }
     }
 }
@@ -89,38 +94,44 @@ spec fn is_crossing(graph: Graph, id: LinkId, kind: LinkKind, call: CallId?) -> 
   Int(id) < graph.links.size and graph.links[id].kind == kind and call_of(graph, id) == call
 }
 
-fn check_closed(graph: Graph, solution: Solution) -> Bool {
-  claim if result { is_closed(graph, solution) }
+fn check_closed(graph: Graph, solution: Solution, ties: ParameterTies) -> Bool {
+  claim if result { is_closed(graph, solution, ties) }
 
   for id: NodeId, node in graph.nodes {
-    if node.kind != :value and not has_its_order(graph, solution, id) { return false }
+    if node.kind != :value and not has_its_order(graph, solution, ties, id) { return false }
   }
 
-  if not graph.links.all(link => follows_link(graph, solution, link)) { return false }
+  if not graph.links.all(link => follows_link(solution, ties, link)) { return false }
   entries = entries_of_calls(graph) else return false
   for at, exit in graph.links {
     if exit.kind != :leave { continue }
-    if not check_exit(graph, solution, entries, LinkId(at)) { return false }
+    if not check_exit(graph, solution, ties, entries, LinkId(at)) { return false }
   }
 
   true
 }
 
 // A call may have many ways in and many ways out, so this only looks at those that are tied.
-fn check_exit(graph: Graph, solution: Solution, entries: Entries, id: LinkId) -> Bool {
+fn check_exit(
+  graph: Graph,
+  solution: Solution,
+  ties: ParameterTies,
+  entries: Entries,
+  id: LinkId,
+) -> Bool {
   require Int(id) < graph.links.size
   proved require has_every_entry(graph, entries)
   claim every entry: LinkId {
     if result and is_crossing(graph, entry, :enter, call_of(graph, id)) {
-      follows_call(graph, solution, graph.links[entry], graph.links[id])
+      follows_call(solution, ties, graph.links[entry], graph.links[id])
     }
   }
 
   (exit, call) = (graph.links[id], graph.call_of(id))
-  graph.parameter_sources.of_node(exit.from).all(tie => {
+  ties.sources.of_node(exit.from).all(tie => {
     found = entries.get((call, tie.node)) else return true
     graph.links.get(Int(found)) is some(entry)
-      and follows_way(graph, solution, entry, tie.swap, exit)
+      and follows_way(solution, ties, entry, tie.swap, exit)
   })
 }
 
@@ -149,17 +160,17 @@ fn entries_of_calls(graph: Graph) -> Entries? {
 }
 
 // A place is the same in every call, so no parameter reaches it.
-fn has_its_order(graph: Graph, solution: Solution, place: NodeId) -> Bool {
-  graph.parameter_sources.of_node(place).is_empty() and match graph.nodes.get(Int(place))?.kind {
+fn has_its_order(graph: Graph, solution: Solution, ties: ParameterTies, place: NodeId) -> Bool {
+  ties.sources.of_node(place).is_empty() and match graph.nodes.get(Int(place))?.kind {
     some(:marked_place(mark)) => solution.holds(place, mark, false)
     else => Order.all.any(order => solution.holds(place, order, false))
   }
 }
 
-fn follows_link(graph: Graph, solution: Solution, link: Link) -> Bool {
+fn follows_link(solution: Solution, ties: ParameterTies, link: Link) -> Bool {
   match link.kind {
-    :flow => follows_flow(graph, solution, link.from, link.to, link.swap)
-    :enter => graph.parameter_sources.has(link.to, Tie { node: link.to, swap: :host })
+    :flow => follows_flow(solution, ties, link.from, link.to, link.swap)
+    :enter => ties.sources.has(link.to, Tie { node: link.to, swap: :host })
       and passes_on(solution, link.from, link.to, link.swap, false, true)
       and passes_on(solution, link.from, link.to, link.swap, true, true)
     :leave => passes_on(solution, link.from, link.to, link.swap, false, false)
@@ -168,23 +179,35 @@ fn follows_link(graph: Graph, solution: Solution, link: Link) -> Bool {
 }
 
 // Each way from a parameter to a result has to act as a flow in the caller.
-spec fn follows_call(graph: Graph, solution: Solution, entry: Link, exit: Link) -> Bool {
+spec fn follows_call(solution: Solution, ties: ParameterTies, entry: Link, exit: Link) -> Bool {
   every swap: Order {
-    if graph.parameter_sources.has(exit.from, Tie { node: entry.to, swap }) {
-      follows_way(graph, solution, entry, swap, exit)
+    if ties.sources.has(exit.from, Tie { node: entry.to, swap }) {
+      follows_way(solution, ties, entry, swap, exit)
     }
   }
 }
 
-fn follows_way(graph: Graph, solution: Solution, entry: Link, swap: Order, exit: Link) -> Bool {
-  follows_flow(graph, solution, entry.from, exit.to, entry.swap.swapped(swap).swapped(exit.swap))
+fn follows_way(
+  solution: Solution,
+  ties: ParameterTies,
+  entry: Link,
+  swap: Order,
+  exit: Link,
+) -> Bool {
+  follows_flow(solution, ties, entry.from, exit.to, entry.swap.swapped(swap).swapped(exit.swap))
 }
 
-fn follows_flow(graph: Graph, solution: Solution, from: NodeId, to: NodeId, swap: Order) -> Bool {
+fn follows_flow(
+  solution: Solution,
+  ties: ParameterTies,
+  from: NodeId,
+  to: NodeId,
+  swap: Order,
+) -> Bool {
   passes_on(solution, from, to, swap, false, false)
     and passes_on(solution, from, to, swap, true, true)
-    and graph.parameter_sources.of_node(from).all(tie => {
-      graph.parameter_sources.has(to, Tie { ..tie, swap: tie.swap.swapped(swap) })
+    and ties.sources.of_node(from).all(tie => {
+      ties.sources.has(to, Tie { ..tie, swap: tie.swap.swapped(swap) })
     })
 }
 

@@ -2,15 +2,15 @@
 // matter to arithmetic, since `equal(h.id, h.length)` may be all that makes `h.id` foreign.
 part of audit
 
-pub fn confirms_pass(graph: Graph, solution: Solution) -> Bool {
-  proved require is_closed(graph, solution)
+pub fn confirms_pass(graph: Graph, solution: Solution, ties: ParameterTies) -> Bool {
+  proved require is_closed(graph, solution, ties)
   claim if result { is_right(graph, inferred_world(graph, solution)) }
 
   is_confirmed = graph.links.all(
-    link => link.kind != :must_match or is_settled(graph, solution, Pair.of(link))
+    link => link.kind != :must_match or is_settled(graph, solution, ties, Pair.of(link))
   )
-    and check_arguments(graph, solution)
-    and check_splits(graph, solution)
+    and check_arguments(graph, solution, ties)
+    and check_splits(graph, solution, ties)
 
   spec world = inferred_world(graph, solution)
   prove every id: LinkId, left: Route, right: Route {
@@ -18,55 +18,65 @@ pub fn confirms_pass(graph: Graph, solution: Solution) -> Bool {
       not differ_on_a_path(graph, world, Pair.of(graph.links[id]), left, right)
     }
   } by {
-    settled_pairs_agree(graph, solution, Pair.of(graph.links[id]), left, right)
+    settled_pairs_agree(graph, solution, ties, Pair.of(graph.links[id]), left, right)
   }
 
   is_confirmed
 }
 
-// Whether a pair agrees, provided that each call's arguments obey `parameter_matches`, and that the
+// Whether a pair agrees, provided that each call's arguments obey `ties.matches`, and that the
 // pairs before each split one agree.
-fn is_settled(graph: Graph, solution: Solution, pair: Pair) -> Bool {
-  pair.always_agrees() or graph.split_pairs.has(pair) or is_settled_whole(graph, solution, pair)
+fn is_settled(graph: Graph, solution: Solution, ties: ParameterTies, pair: Pair) -> Bool {
+  pair.always_agrees() or graph.split_pairs.has(pair) or is_settled_whole(solution, ties, pair)
 }
 
-fn is_settled_whole(graph: Graph, solution: Solution, pair: Pair) -> Bool {
+fn is_settled_whole(solution: Solution, ties: ParameterTies, pair: Pair) -> Bool {
   agree(solution, pair.left, pair.right, pair.swap)
-    and graph.parameter_sources.of_node(pair.left).all(first => {
-      graph.parameter_sources.of_node(pair.right).all(second => {
+    and ties.sources.of_node(pair.left).all(first => {
+      ties.sources.of_node(pair.right).all(second => {
         between = first.swap.swapped(pair.swap).swapped(second.swap)
-        graph.parameter_matches.has(first.node, Tie { node: second.node, swap: between })
+        ties.matches.has(first.node, Tie { node: second.node, swap: between })
       })
     })
 }
 
-spec fn arguments_are_settled(graph: Graph, solution: Solution) -> Bool {
-  every first: LinkId { settles_argument(graph, solution, first) }
+spec fn arguments_are_settled(graph: Graph, solution: Solution, ties: ParameterTies) -> Bool {
+  every first: LinkId { settles_argument(graph, solution, ties, first) }
 }
 
-spec fn settles_argument(graph: Graph, solution: Solution, first: LinkId) -> Bool {
+spec fn settles_argument(
+  graph: Graph,
+  solution: Solution,
+  ties: ParameterTies,
+  first: LinkId,
+) -> Bool {
   call = call_of(graph, first)
   every second: LinkId, swap: Order {
     if is_crossing(graph, first, :enter, call)
         and is_crossing(graph, second, :enter, call)
-        and graph.parameter_matches.of_node(graph.links[first].to)
+        and ties.matches.of_node(graph.links[first].to)
           .has(Tie { node: graph.links[second].to, swap }) {
-      is_settled(graph, solution, pair_of_arguments(graph.links[first], graph.links[second], swap))
+      is_settled(
+        graph,
+        solution,
+        ties,
+        pair_of_arguments(graph.links[first], graph.links[second], swap),
+      )
     }
   }
 }
 
-fn check_arguments(graph: Graph, solution: Solution) -> Bool {
-  claim if result { arguments_are_settled(graph, solution) }
+fn check_arguments(graph: Graph, solution: Solution, ties: ParameterTies) -> Bool {
+  claim if result { arguments_are_settled(graph, solution, ties) }
 
   entries = entries_of_calls(graph) else return false
   for at, first in graph.links {
     if first.kind != :enter { continue }
     call = graph.call_of(LinkId(at))
-    is_obeyed = graph.parameter_matches.of_node(first.to).all(tie => {
+    is_obeyed = ties.matches.of_node(first.to).all(tie => {
       second = entries.get((call, tie.node)) else return true
       graph.links.get(Int(second)) is some(link)
-        and is_settled(graph, solution, pair_of_arguments(first, link, tie.swap))
+        and is_settled(graph, solution, ties, pair_of_arguments(first, link, tie.swap))
     })
 
     if not is_obeyed { return false }
@@ -82,14 +92,15 @@ fn pair_of_arguments(first: Link, second: Link, swap: Order) -> Pair {
 proof fn settled_pairs_agree(
   graph: Graph,
   solution: Solution,
+  ties: ParameterTies,
   pair: Pair,
   left: Route,
   right: Route,
 ) {
-  require is_closed(graph, solution),
-    arguments_are_settled(graph, solution),
-    splits_are_settled(graph, solution)
-  require is_settled(graph, solution, pair)
+  require is_closed(graph, solution, ties),
+    arguments_are_settled(graph, solution, ties),
+    splits_are_settled(graph, solution, ties)
+  require is_settled(graph, solution, ties, pair)
   decreases length(left) + length(right)
   claim not differ_on_a_path(graph, inferred_world(graph, solution), pair, left, right)
 
@@ -100,21 +111,22 @@ proof fn settled_pairs_agree(
     // The two sides differed before their last move too.
     meaning.a_difference_goes_back(graph, world, pair, left, right)
     (:onward(left_before, left_link), :onward(right_before, right_link)) = (left, right) else return
-    prove settles_links(graph, solution, pair, left_link, right_link)
+    prove settles_links(graph, solution, ties, pair, left_link, right_link)
     :by(move) = last_move(graph, pair.left, pair.right, left_link, right_link) else return
     settled_pairs_agree(
       graph,
       solution,
+      ties,
       pair.before(graph, move),
       if move.left is none { left } else { left_before },
       if move.right is none { right } else { right_before },
     )
   } else {
     // They both came in by the innermost call, and its arguments differed.
-    a_difference_comes_from_the_caller(graph, solution, pair, left, right)
+    a_difference_comes_from_the_caller(graph, solution, ties, pair, left, right)
     (some(first), some(second)) = (entry_of(graph, left), entry_of(graph, right)) else return
     arguments = pair_in_caller(graph, world, pair, left, right) else return
-    settled_pairs_agree(graph, solution, arguments, first.argument, second.argument)
+    settled_pairs_agree(graph, solution, ties, arguments, first.argument, second.argument)
   }
 }
 
@@ -134,32 +146,33 @@ spec fn pair_in_caller(graph: Graph, world: World, pair: Pair, left: Route, righ
 proof fn a_difference_comes_from_the_caller(
   graph: Graph,
   solution: Solution,
+  ties: ParameterTies,
   pair: Pair,
   left: Route,
   right: Route,
 ) {
-  require is_closed(graph, solution), arguments_are_settled(graph, solution)
-  require is_settled_whole(graph, solution, pair)
+  require is_closed(graph, solution, ties), arguments_are_settled(graph, solution, ties)
+  require is_settled_whole(solution, ties, pair)
   require differ_on_a_path(graph, inferred_world(graph, solution), pair, left, right)
 
   spec world = inferred_world(graph, solution)
   claim entry_of(graph, left) is some(first)
     and entry_of(graph, right) is some(second)
     and pair_in_caller(graph, world, pair, left, right) is some(arguments)
-    and is_settled(graph, solution, arguments)
+    and is_settled(graph, solution, ties, arguments)
     and differ_on_a_path(graph, world, arguments, first.argument, second.argument)
 
-  every_route_is_known(graph, solution, left)
-  every_route_is_known(graph, solution, right)
+  every_route_is_known(graph, solution, ties, left)
+  every_route_is_known(graph, solution, ties, right)
   prove entry_of(graph, left) is not none and entry_of(graph, right) is not none
   if entry_of(graph, left) is some(first)
       and entry_of(graph, right) is some(second)
       and pair_in_caller(graph, world, pair, left, right) is some(arguments) {
     spec (one, other) = (graph.links[first.link], graph.links[second.link])
     spec inner = one.swap.swapped(arguments.swap).swapped(other.swap)
-    prove graph.parameter_matches.has(one.to, Tie { node: other.to, swap: inner })
-    prove settles_argument(graph, solution, first.link)
-    prove is_settled(graph, solution, pair_of_arguments(one, other, inner))
+    prove ties.matches.has(one.to, Tie { node: other.to, swap: inner })
+    prove settles_argument(graph, solution, ties, first.link)
+    prove is_settled(graph, solution, ties, pair_of_arguments(one, other, inner))
     prove pair_of_arguments(one, other, inner) == arguments
   }
 }

@@ -27,7 +27,7 @@ pub fn find_clashes(graph: Graph, inferred: Inference) -> List<Clash> {
     meaning.is_right(graph, audit.inferred_world(graph, inferred.solution))
   }
 
-  solution = inferred.solution
+  Inference { solution, ties, .. } = inferred
   var clashes = List<Clash>(), at_joins = List<Clash>()
   for id: LinkId, link in graph.links {
     if link.kind == :must_match {
@@ -42,13 +42,13 @@ pub fn find_clashes(graph: Graph, inferred: Inference) -> List<Clash> {
     }
   }
 
-  if not audit.flags_every_misuse(graph, solution, flagged_links(graph, clashes)) {
+  if not audit.flags_every_misuse(graph, solution, ties, flagged_links(graph, clashes)) {
     panic("the work list missed something")
   }
 
   all = in_source_order(graph, clashes, at_joins)
   if all.is_empty() {
-    if not audit.confirms_pass(graph, solution) { panic("an equality test was missed") }
+    if not audit.confirms_pass(graph, solution, ties) { panic("an equality test was missed") }
   } else if not chain.check_summaries(graph) {
     panic("a summary says too much")
   }

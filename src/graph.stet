@@ -5,7 +5,6 @@
 import ./order { Order, Swap, Width }
 import ./pairs { Pair }
 import ./source { Source, Span }
-import ./ties { Ties }
 
 pub type NodeId = index of Graph.nodes
 pub type LinkId = index of Graph.links
@@ -219,10 +218,6 @@ pub type Graph {
   // The values that may be a number such as 0xffff, from a store to an `inplace` field or from a
   // zero.
   pub number_holders: Set<NodeId> = Set(),
-  // What the search for summaries found, for the audit to check: the parameters of its own routine
-  // that flow to each node, and those that each parameter meets at a match.
-  pub parameter_sources: Ties = Ties.empty(),
-  pub parameter_matches: Ties = Ties.empty(),
   pub readonly split_pairs: Set<Pair> = Set(),
 }
 

@@ -5,10 +5,12 @@ import ./graph { Graph }
 import ./pairs { Splitter, Ways }
 import ./solver { Solution }
 import ./summaries
+import ./ties { ParameterTies }
 
 // What these passes find out.
 pub data Inference {
   solution: Solution,
+  ties: ParameterTies,
   doubts: Doubts,
   wrong_paths: Ways,  // The way from each split match that fails to a path on which it does.
 }
@@ -16,6 +18,7 @@ pub data Inference {
 // Adds the summaries of the calls to the graph, and finds the orders of its nodes.
 pub fn infer_orders(edit graph: Graph) -> Inference {
   search = summaries.summarize_calls(edit graph)
+  ties = search.ties()
   checks = doubts.doubted_checks(graph)
   var solution = solver.solve(graph, checks, doubted_places: Set())
   doubted = doubts.find_doubts(graph, solution)
@@ -29,7 +32,7 @@ pub fn infer_orders(edit graph: Graph) -> Inference {
   // Operands that disagree get an equality test's edit, whatever their result is needed for.
   solution.drop_needs_along(graph, failures.flows_of_failed_masks(graph, failed))
   search.add_hidden_tests(edit graph, failed.filter(id => graph.sites[id].role is :summary(_)))
-  Inference { solution, doubts: doubted, wrong_paths }
+  Inference { solution, ties, doubts: doubted, wrong_paths }
 }
 
 // Finds the way from each split match that fails to a path on which it does. It prefers the paths

@@ -10,7 +10,7 @@ part summaries_hidden
 import ./graph { BodyId, CallId, Graph, LinkId, NodeId, Step, Summary, backward }
 import ./order { Order }
 import ./pairs { Move, Splitter, Ways }
-import ./ties { Tie, Ties }
+import ./ties { ParameterTies, Tie, Ties }
 
 type RouteId = index of Search.routes
 
@@ -53,13 +53,13 @@ pub fn summarize_calls(edit graph: Graph) -> Search {
   }
 
   while search.work.pop_front() is some((id, step)) { search.advance(edit graph, id, step) }
-  graph.parameter_sources = Ties(
-    search.known_routes.map(((parameter, node, swap)) => (node, Tie { node: parameter, swap }))
-  )
-
-  graph.parameter_matches =
-    Ties(search.meetings.map(((first, second, swap), _) => (first, Tie { node: second, swap })))
   search
+}
+
+pub fn Search.ties(self) -> ParameterTies {
+  sources = @known_routes.map(((parameter, node, swap)) => (node, Tie { node: parameter, swap }))
+  matches = @meetings.map(((first, second, swap), _) => (first, Tie { node: second, swap }))
+  ParameterTies { sources: Ties(sources), matches: Ties(matches) }
 }
 
 fn Search.add_route(

@@ -10,7 +10,11 @@ fn Tie.key(self) -> Int { Int(@node) * 4 + Int(@swap) }
 // A node's ties end where the next one's start.
 pub type Ties { starts: List<u32> = [], items: List<Tie> = [] }
 
-pub fn Ties.empty() -> Ties { Ties {} }
+// What the search for summaries found, for the audit to check.
+pub data ParameterTies {
+  sources: Ties,  // These are the parameters of its own routine that flow to each node.
+  matches: Ties,  // These are the parameters that each parameter meets at a match.
+}
 
 pub fn Ties.new(take pairs: List<(NodeId, Tie)>) -> Ties {
   pairs.sort_by_int(((_, tie)) => tie.key())
