@@ -6,10 +6,8 @@ part advice_calls, advice_doubts, advice_fields, advice_legs, advice_widths
 
 import ./doubts { Doubts }
 import ./evidence { Evidence, Hop, Side }
-import ./graph {
-  BodyId, Call, Graph, Handover, Link, LinkId, Misfit, NodeId, Requirement, Role, Site, Step,
-  SwapId,
-}
+import ./graph { BodyId, Call, Graph, Handover, Link, LinkId, NodeId, Role, Site, Step, SwapId }
+import ./hints { Hints, Misfit, Requirement }
 import ./inference { Inference }
 import ./lexer { word_bytes }
 import ./order { Order, Width, swap_name }
@@ -52,6 +50,7 @@ pub fn Advice.culprit(self) -> Span? {
 pub type Advisor {
   source: read Source,
   graph: read Graph,
+  hints: read Hints,
   solution: read Solution,
   doubts: read Doubts,
   widths: Widths,
@@ -63,19 +62,20 @@ pub type Advisor {
   recycled: Set<NodeId>,
 }
 
-pub fn Advisor.new(source: Source, graph: Graph, inferred: Inference) -> Advisor {
+pub fn Advisor.new(source: Source, graph: Graph, hints: Hints, inferred: Inference) -> Advisor {
   solution = inferred.solution
   Advisor {
     source,
     graph,
+    hints,
     solution,
     doubts: inferred.doubts,
-    widths: Widths(graph, solution),
+    widths: Widths(graph, hints, solution),
     shared_arguments: find_shared_arguments(graph, solution),
     twin_swaps: find_twin_swaps(graph, solution),
     remedies: find_remedies(graph, solution, inferred.doubts),
     statement_needs: find_statement_needs(graph, solution),
-    recycled: graph.reach(graph.shared_exits, is_forward: true, _ => true),
+    recycled: graph.reach(hints.shared_exits, is_forward: true, _ => true),
   }
 }
 
@@ -113,7 +113,7 @@ pub fn Advisor.advise(self, evidence: Evidence) -> Advice {
 // Such a mask is only accepted since it may be in host order, so an edit there could have it
 // refused.
 fn Advisor.misfit_around(self, code: Span) -> Misfit? {
-  misfit = try @graph.misfits.get(@graph.misfits.partition_point(it => it.mask.end < code.end))
+  misfit = try @hints.misfits.get(@hints.misfits.partition_point(it => it.mask.end < code.end))
   if misfit.mask.start < code.end { misfit } else { none }
 }
 

@@ -3,10 +3,10 @@ import ./helpers { analyze, complaints, in_routine, lines_with, report_of }
 import ./samples
 
 fn first_advice(text: Str) -> Advice? {
-  helpers.Analysis { source, graph, inferred } = analyze(text)
+  helpers.Analysis { source, graph, hints, inferred } = analyze(text)
   clashes = findings.find_clashes(graph, inferred)
   evidence = Evidence.of(graph, (try clashes.first()).chain(graph, inferred))
-  Advisor(source, graph, inferred).advise(evidence)
+  Advisor(source, graph, hints, inferred).advise(evidence)
 }
 
 fn with_fix(text: Str, fix: Fix) -> Text {

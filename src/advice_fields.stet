@@ -96,7 +96,7 @@ fn Advisor.insert_conversion(self, evidence: Evidence, handover: Handover, legs:
 fn Advisor.declare_inplace(self, evidence: Evidence) -> Fix? {
   (place, store) = (@graph.links[evidence.link].to, @graph.sites[evidence.link])
   if store.role != :store { return none }
-  type_name = try @graph.fixed_fields.get(place)
+  type_name = try @hints.fixed_fields.get(place)
   flows = @last_flows(evidence.left, 0)
   load = (try flows.first()).step.link
   if @graph.links[load].from != place or not @is_same_code(@graph.sites[load].from, store.to) {

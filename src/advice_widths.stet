@@ -35,13 +35,13 @@ type Widths {
   copied_results: Map<FactId, SwapId>,
 }
 
-fn Widths.new(graph: Graph, solution: Solution) -> Widths {
+fn Widths.new(graph: Graph, hints: Hints, solution: Solution) -> Widths {
   var widths = Widths {
     histories: SideTable.filled(graph.swaps, WidthHistory {}),
     copied_results: find_copied_results(graph, solution),
   }
 
-  for (swap, event) in graph.width_events {
+  for (swap, event) in hints.width_events {
     edit history = widths.histories[swap]
     match event {
       :cut => history.is_cut = true
@@ -59,7 +59,7 @@ fn Widths.new(graph: Graph, solution: Solution) -> Widths {
   }
 
   for _, swap in widths.too_wide { widths.histories[swap].is_narrowed_back = true }
-  for (swap, event) in graph.width_events {
+  for (swap, event) in hints.width_events {
     :narrowed(resized) | :widened(resized) = event else continue
     call = graph.swaps[swap]
 

@@ -2,6 +2,9 @@
 //
 // A node is a value, or a place such as a field. A place has one order everywhere, but a value has
 // the orders of all that flows into it. A link is a flow, or a match: two nodes that have to agree.
+//
+// lower.stet builds it, and summaries.stet adds links that only restate what it says. What the
+// later passes find out is kept in an `Inference`, and what only the advice needs is in `Hints`.
 import ./order { Order, Swap, Width }
 import ./pairs { Pair }
 import ./source { Source, Span }
@@ -141,9 +144,6 @@ pub data Site {
 
 pub data Place { declaration: Span, width: Width }
 
-// A mask or a `~` that's tested against a number that doesn't fit its width.
-pub data Misfit { mask: Span, number: Span, width: Width }
-
 // A swap in the source, even one of zero, which has no link. A number's width is the least that
 // holds it.
 pub data SwapCall {
@@ -167,29 +167,6 @@ pub fn Site.swap_id(self) -> SwapId {
   id
 }
 
-// Something that happens to a variable or an expression whose width depends on a swap.
-pub type WidthEvent =
-  // These show whether the swap is too narrow. A change of width gives its result.
-  | cut               // It has the result of a swap that's narrower than its operand.
-  | narrowed(NodeId)  // It's given a wider value.
-  | widened(NodeId)
-  // These show whether the swap is too wide, for a mask or a `~` that it has widened.
-  | narrowed_back(NodeId)
-  | used_wide
-  // These show what widening the swap, or dropping one that cuts its operand, would disturb.
-  | kept               // A variable gets its width from the swap.
-  | relied_on(NodeId)  // This value goes between it and something else of the same width.
-  | given(NodeId)      // This value is put in a variable that the swap has made narrower.
-  // These show what dropping or narrowing the swap would leave no room for.
-  | needed_for_value
-  | needed_for_carry
-  | required(Requirement)
-
-// Why the input would be refused, or would lose bits for sure, without a swap's width: a variable
-// has to have it, or a number wouldn't fit in the width that's left. `can_drop` says that it only
-// wouldn't fit a narrower swap.
-pub type Requirement = variable | misfit(number: Span, Width, can_drop: Bool)
-
 // Something that the program gives a name.
 pub data Label { node: NodeId, name: Span, width: Width, kind: LabelKind = :variable }
 pub type LabelKind = variable | store | field(record: Span) | result
@@ -203,21 +180,15 @@ pub type Graph {
   pub readonly swaps: List<SwapCall> = [],
   pub readonly uneven_swaps: Map<NodeId, SwapId> = Map(),  // The key is the swap's result.
   pub readonly masks: List<LinkId> = [],                   // These are their matches.
-  pub readonly bodies: List<List<Step>> = [],
-  has_partners: Bool = false,  // Some link passes a mask.
-  masked_bodies: Set<BodyId> = Set(),
-  // These are in the order of the source, and none is inside another.
-  pub readonly misfits: List<Misfit> = [],
-  pub width_events: List<(SwapId, WidthEvent)> = [],
+  has_partners: Bool = false,                              // Some link passes a mask.
   pub labels: List<Label> = [],
   pub field_names: Map<NodeId, Span> = Map(),  // The keys are the places of `inplace` fields.
-  // The marked fields that could be declared `inplace`, each with the name of its type.
-  pub fixed_fields: Map<NodeId, Span> = Map(),
-  // Where fields come back from the routines that both outside code and the input call.
-  pub shared_exits: List<NodeId> = [],
   // The values that may be a number such as 0xffff, from a store to an `inplace` field or from a
   // zero.
   pub number_holders: Set<NodeId> = Set(),
+  // The rest belong to the summaries and paths, which are links that stand for runs of others.
+  pub readonly bodies: List<List<Step>> = [],
+  masked_bodies: Set<BodyId> = Set(),
   pub readonly split_pairs: Set<Pair> = Set(),
 }
 
@@ -294,14 +265,6 @@ fn Graph.add_link(edit self, from: NodeId, to: NodeId, swap: Order, site: Site) 
   if site.role is :mask(_) { @masks.push(id) }
   if site.role is :masked(:same_node | :separate) { @has_partners = true }
   id
-}
-
-pub fn Graph.add_misfit(edit self, misfit: Misfit) {
-  while @misfits.last() is some(inner) and inner.mask.start >= misfit.mask.start {
-    _ = @misfits.pop()
-  }
-
-  @misfits.push(misfit)
 }
 
 pub fn Graph.add_call(edit self, call: Call) -> CallId {

@@ -1,5 +1,6 @@
 // What the tests of several modules share.
 import ./graph { Graph }
+import ./hints { Hints }
 import ./inference { Inference }
 import ./listing
 import ./lower
@@ -7,14 +8,14 @@ import ./parser
 import ./report
 import ./source { Source }
 
-pub data Analysis { source: Source, graph: Graph, inferred: Inference }
+pub data Analysis { source: Source, graph: Graph, hints: Hints, inferred: Inference }
 
 pub fn analyze(text: Str) -> Analysis {
   var input = Source()
   input.add_file("in", text)
-  var lowered = lower.lower(input, parser.parse(input))
+  var (lowered, hints) = lower.lower(input, parser.parse(input))
   inferred = inference.infer_orders(edit lowered)
-  Analysis { source: input, inferred, graph: lowered }
+  Analysis { source: input, hints, inferred, graph: lowered }
 }
 
 // Puts statements on line 2, in a routine that has a record with every kind of field.
@@ -29,6 +30,7 @@ pub fn report_of(text: Str) -> Text {
   _ = report.write_findings(
     analysis.source,
     analysis.graph,
+    analysis.hints,
     analysis.inferred,
     piece => written.extend(piece),
   )

@@ -13,9 +13,10 @@ part lower_widths
 
 import graph as graphs
 import ./graph {
-  Arms, Call, CallId, Graph, Handover, Label, LabelKind, LinkId, Mask, Misfit, NodeId, Partner,
-  Place, Point, Role, Site, SwapCall, SwapId, WidthEvent, host_node, zero_node,
+  Arms, Call, CallId, Graph, Handover, Label, LabelKind, LinkId, Mask, NodeId, Partner, Place,
+  Point, Role, Site, SwapCall, SwapId, host_node, zero_node,
 }
+import ./hints { Hints, Misfit, WidthEvent }
 import ./order { Order, Swap, Width }
 import ./source { InputError, Source, Span }
 import ./syntax { Access, Arm, Declaration, Expression, Growth, Program, Routine, Statement }
@@ -38,6 +39,7 @@ fn field_name(text: Str, variable: Span, field: Span) -> Name {
 type Lowering {
   text: Str,
   graph: Graph = Graph(),
+  hints: Hints = Hints(),
   types: Map<Str, Type> = Map(),
   fields: Map<(Size, Str), Slot> = Map(),
   inplace_fields: List<List<Field>> = [],  // There's a list for each record.
@@ -59,7 +61,7 @@ type Lowering {
   sizings: Map<Str, Sizing> = Map(),  // These are for the variables whose width depends on a swap.
 }
 
-pub fn lower(source: Source, program: Program) -> Graph {
+pub fn lower(source: Source, program: Program) -> (Graph, Hints) {
   var lowering = Lowering { text: source.text }
   lowering.declare_records(program.records)
   for routine in program.routines { lowering.declare_routine(routine) }
@@ -75,7 +77,7 @@ pub fn lower(source: Source, program: Program) -> Graph {
   ordered = lowering.finish_masks()
   lowering.shadow_numbers(ordered)
   lowering.find_fixed_fields(program.records)
-  take lowering.graph
+  (take lowering.graph, take lowering.hints)
 }
 
 fn Lowering.routine(edit self, index: Size, routine: Routine) {

@@ -5,7 +5,7 @@ import ./parser
 fn links_of(text: Str) -> Text {
   var input = Source()
   input.add_file("in", text)
-  lowered = lower(input, parser.parse(input)) catch e { return e.message }
+  (lowered, _) = lower(input, parser.parse(input)) catch e { return e.message }
   var lines = List<Text>()
   for id: graph.LinkId, link in lowered.links {
     site = lowered.sites[id]

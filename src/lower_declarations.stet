@@ -98,7 +98,7 @@ fn Lowering.find_fixed_fields(edit self, records: [syntax.Record]) {
 
       :place(place, _) =
         @fields[(index, spelling(@text, field.name))] else panic("a field is a place")
-      @graph.fixed_fields[place] = field.type_name
+      @hints.fixed_fields[place] = field.type_name
     }
   }
 }

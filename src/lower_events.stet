@@ -106,5 +106,5 @@ fn Lowering.note_partner(edit self, value: Value, other: Value) {
 }
 
 fn Lowering.note_event(edit self, swap: SwapId, event: WidthEvent) {
-  @graph.width_events.push((swap, event))
+  @hints.width_events.push((swap, event))
 }

@@ -187,7 +187,7 @@ fn Lowering.equality(edit self, left: Value, right: Value) {
     if side.making == :arithmetic { return }
 
     // Any other mask has to pass if it would as arithmetic, which is when it's in host order.
-    @graph.add_misfit(Misfit { mask: side.span, number: other.span, width })
+    @hints.add_misfit(Misfit { mask: side.span, number: other.span, width })
     return @link(Value { ..left, width }, right.node, right.span, :equality)
   }
 

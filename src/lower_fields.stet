@@ -97,7 +97,7 @@ fn Lowering.receive_fields(edit self, parameter: Parameter) {
     (position, passing) = (@variables.size - fields.size + at, @passings[parameter.passings + at])
     @bind(Binding { position, node: passing.entry })
     exit = passing.exit else continue
-    if @routines.value_at(@current).is_recursive { @graph.shared_exits.push(exit) }
+    if @routines.value_at(@current).is_recursive { @hints.shared_exits.push(exit) }
     @outgoing.push(Outgoing {
       position,
       record: parameter.declaration.name,

@@ -49,7 +49,7 @@ fn main() -> u8 {
     }
   }
 
-  var graph = lower.lower(input, parser.parse(input)) catch e {
+  var (graph, hints) = lower.lower(input, parser.parse(input)) catch e {
     io.print_error("{input.position_label(e.span)}: error: {e.message}")
     return 2
   }
@@ -58,7 +58,7 @@ fn main() -> u8 {
   var count = 0
   io.with_stdout(add => {
     if options.orders { listing.write_orders(input, graph, inferred.solution, add) }
-    count = report.write_findings(input, graph, inferred, add)
+    count = report.write_findings(input, graph, hints, inferred, add)
     add(
       if count == 0 {
         "no contradictions\n"

@@ -5,6 +5,7 @@ import ./chain { are_contradictory }
 import ./evidence { Evidence, Hop, Side }
 import ./findings
 import ./graph { Graph, LinkId }
+import ./hints { Hints }
 import ./inference { Inference }
 import ./meaning { World, is_right, is_strictly_right }
 import ./source { Source, Span }
@@ -21,6 +22,7 @@ type Reporter { source: read Source, graph: read Graph }
 pub fn write_findings<E>(
   source: Source,
   graph: Graph,
+  hints: Hints,
   inferred: Inference,
   add: fn([u8]) fails E,
 ) -> Int {
@@ -44,7 +46,7 @@ pub fn write_findings<E>(
   if clashes.is_empty() { return 0 }
 
   reporter = Reporter { source, graph }
-  advisor = Advisor(source, graph, inferred)
+  advisor = Advisor(source, graph, hints, inferred)
 
   // Two chains to one match are the same mistake if they have the same culprit. So are the changes
   // of width that one wrongly sized swap causes.

@@ -69,7 +69,7 @@ test "an edit leaves room for every number, however a variable gets its width" (
 
 // The lines that have a contradiction, even if it shares its finding with another line's.
 fn wrong_lines(text: Str) -> List<Int> {
-  helpers.Analysis { source, graph, inferred } = analyze(text)
+  helpers.Analysis { source, graph, inferred, .. } = analyze(text)
   findings.find_clashes(graph, inferred).map(clash => {
     source.line_label(graph.sites[clash.link].from)["in:".size..].to_int() else panic("it's a line")
   })

@@ -1,0 +1,50 @@
+// What the lowering notes for the advice. No verdict depends on any of it.
+import ./graph { NodeId, SwapId }
+import ./order { Width }
+import ./source { Span }
+
+pub type Hints {
+  pub width_events: List<(SwapId, WidthEvent)> = [],
+  // These are in the order of the source, and none is inside another.
+  pub readonly misfits: List<Misfit> = [],
+  // The marked fields that could be declared `inplace`, each with the name of its type.
+  pub fixed_fields: Map<NodeId, Span> = Map(),
+  // Where fields come back from the routines that both outside code and the input call.
+  pub shared_exits: List<NodeId> = [],
+}
+
+pub fn Hints.new() -> Hints { Hints {} }
+
+// Something that happens to a variable or an expression whose width depends on a swap.
+pub type WidthEvent =
+  // These show whether the swap is too narrow. A change of width gives its result.
+  | cut               // It has the result of a swap that's narrower than its operand.
+  | narrowed(NodeId)  // It's given a wider value.
+  | widened(NodeId)
+  // These show whether the swap is too wide, for a mask or a `~` that it has widened.
+  | narrowed_back(NodeId)
+  | used_wide
+  // These show what widening the swap, or dropping one that cuts its operand, would disturb.
+  | kept               // A variable gets its width from the swap.
+  | relied_on(NodeId)  // This value goes between it and something else of the same width.
+  | given(NodeId)      // This value is put in a variable that the swap has made narrower.
+  // These show what dropping or narrowing the swap would leave no room for.
+  | needed_for_value
+  | needed_for_carry
+  | required(Requirement)
+
+// Why the input would be refused, or would lose bits for sure, without a swap's width: a variable
+// has to have it, or a number wouldn't fit in the width that's left. `can_drop` says that it only
+// wouldn't fit a narrower swap.
+pub type Requirement = variable | misfit(number: Span, Width, can_drop: Bool)
+
+// A mask or a `~` that's tested against a number that doesn't fit its width.
+pub data Misfit { mask: Span, number: Span, width: Width }
+
+pub fn Hints.add_misfit(edit self, misfit: Misfit) {
+  while @misfits.last() is some(inner) and inner.mask.start >= misfit.mask.start {
+    _ = @misfits.pop()
+  }
+
+  @misfits.push(misfit)
+}
