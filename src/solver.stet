@@ -19,9 +19,15 @@ pub data Belief {
   is_supposed: Bool = false,
 }
 
+// A node's beliefs are kept as a bit each, in four bytes. From the lowest up, those are for what it
+// holds, what it holds in a call, what it needs, and what it needs in a call. Each byte is laid out
+// as `Orders` is.
 fn Belief.bit(self) -> u32 {
-  u32(1) << (Int(@order) + 4 * Int(@is_supposed) + 8 * Int(@is_in_call) + 16 * Int(@is_need))
+  byte = Int(@is_in_call) + 2 * Int(@is_need)
+  u32(order_bit(@order, @is_supposed)) << (8 * byte)
 }
+
+const held_bits: u32 = 0x0000_ffff
 
 // Whether this belief, after a swap, rules out the other. Two that each hold in only some calls may
 // never hold together.
@@ -208,7 +214,7 @@ fn Solution.note_split_needs(edit self, graph: Graph) {
 // edit, so the facts stay.
 pub fn Solution.drop_needs_along(edit self, graph: Graph, flows: Set<LinkId>) {
   if flows.is_empty() { return }
-  for id: NodeId, _ in graph.nodes { @by_node[id].bits &= 0xffff }
+  for id: NodeId, _ in graph.nodes { @by_node[id].bits &= held_bits }
   var pending = @facts.filter(fact => not fact.belief.is_need).map(fact => (fact.node, fact.belief))
   while pending.pop() is some((node, belief)) {
     graph.each_step(node, step => {
@@ -256,24 +262,31 @@ pub fn Solution.holds(self, node: NodeId, order: Order, is_in_call: Bool) -> Boo
 
 fn Solution.holds_any(self, node: NodeId) -> Bool { not @held(node).is_empty() }
 
-// A set of orders. A supposed order counts as different from the same order when it's known.
+// A set of orders. A supposed order counts as different from the same order when it's known, so the
+// low four bits are for the known ones, and the high four for the supposed ones.
 pub type Orders { bits: u8 }
 
-const only_host = Orders { bits: 1 }
+fn order_bit(order: Order, is_supposed: Bool) -> u8 { u8(1) << (Int(order) + 4 * Int(is_supposed)) }
+
+// The bits of an order, whether it's known or supposed.
+fn order_bits(order: Order) -> u8 { order_bit(order, false) | order_bit(order, true) }
+
+const supposed_bits: u8 = 0b1111_0000
+const only_host = Orders { bits: order_bit(:host, false) }
 
 pub fn Orders.is_empty(self) -> Bool { @bits == 0 }
 
 pub fn Orders.is_single(self) -> Bool { @bits.count_ones() == 1 }
 
-pub fn Orders.has(self, order: Order) -> Bool { ((@bits >> Int(order)) & 0x11) != 0 }
+pub fn Orders.has(self, order: Order) -> Bool { (@bits & order_bits(order)) != 0 }
 
-pub fn Orders.has_foreign(self) -> Bool { (@bits & 0xee) != 0 }
+pub fn Orders.has_foreign(self) -> Bool { (@bits & ~order_bits(:host)) != 0 }
 
-pub fn Orders.has_known(self, order: Order) -> Bool { ((@bits >> Int(order)) & 1) == 1 }
+pub fn Orders.has_known(self, order: Order) -> Bool { (@bits & order_bit(order, false)) != 0 }
 
-pub fn Orders.has_supposed(self) -> Bool { @bits >= 16 }
+pub fn Orders.has_supposed(self) -> Bool { (@bits & supposed_bits) != 0 }
 
-// Takes the part of a node's bits that's about what it holds, or about what it needs.
+// Merges the two bytes of a node's bits that are about what it holds, or about what it needs.
 fn Orders.of(bits: u16) -> Orders { Orders { bits: u8.wrap(bits) | u8(bits >> 8) } }
 
 pub fn Solution.held(self, node: NodeId) -> Orders { Orders.of(u16.wrap(@by_node[node].bits)) }
