@@ -1,6 +1,6 @@
 import ./findings
 import ./helpers { analyze, complaints, in_routine, lines_with, report_of }
-import ./samples
+import ./random_samples
 
 fn first_advice(text: Str) -> Advice? {
   helpers.Analysis { source, graph, hints, inferred } = analyze(text)
@@ -247,7 +247,7 @@ test "an edit doesn't run into the word next to it" {
 }
 
 test "every suggestion is valid code" (seed: u64) {
-  var text = samples.generate(seed).text()
+  var text = random_samples.generate(seed).text()
   for _ in 0..20 {
     some(Advice { fix: some(fix), .. }) = first_advice(text) else break
     expect fix.replacement != text[fix.span.start..fix.span.end]

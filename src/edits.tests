@@ -5,7 +5,7 @@ import ./helpers {
   analyze, complaints, edited, fully_edited, in_routine, lines_with, offset_of, report_of,
 }
 import ./lockstep
-import ./scribbles { scribble }
+import ./random_scribbles { scribble }
 import ./source { InputError }
 
 test "every edit is accepted as input" (seed: u64) {

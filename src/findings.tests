@@ -1,7 +1,7 @@
 import random
 import ./helpers { complaints, in_routine, lines_with, offset_of, report_of }
 import ./lockstep
-import ./scribbles { scribble }
+import ./random_scribbles { scribble }
 
 fn complaints_in(statements: Str) -> List<Text> { complaints(in_routine(statements)) }
 

@@ -1,14 +1,14 @@
 // Compares the command with a slow model of fields that are converted in place, on the programs of
-// packets.tests. It shares just the parser. It follows each path by itself, and runs each call
-// again for the orders that its records have.
+// random_packets.tests. It shares just the parser. It follows each path by itself, and runs each
+// call again for the orders that its records have.
 import random
 import ./helpers { analyze, complaints, edited, lines_with, report_of, with_packets }
-import ./packets { packet_program, routine_count }
+import ./random_packets { packet_program, routine_count }
 import ./parser
 import ./source { Source, Span }
 import ./syntax { Arm, Expression, Program, Statement }
 
-// This is a layout, as in samples.tests, or else one of these two.
+// This is a layout, as in random_samples.tests, or else one of these two.
 type Cell = u8
 const zero: Cell = 4
 const ones: Cell = 5

@@ -1,9 +1,10 @@
-// A model that runs a program of scribbles.tests side by side with an edited copy, so that it knows
-// what order each value had at each use, and what order it has now. The two differ only in swaps.
-// It shares just the parser with the command, and takes the unmarked places' orders as given.
+// A model that runs a program of random_scribbles.tests side by side with an edited copy, so that
+// it knows what order each value had at each use, and what order it has now. The two differ only in
+// swaps. It shares just the parser with the command, and takes the unmarked places' orders as
+// given.
 import ./helpers { analyze }
 import ./parser
-import ./samples { Layout }
+import ./random_samples { Layout }
 import ./source { Source, Span }
 import ./syntax { Expression, Program, Statement }
 

@@ -3,7 +3,7 @@ import random
 import ./helpers { analyze }
 import ./model { reported_chains }
 import ./order { Order }
-import ./samples { Field, Layout, Line, Sample, Term, generate, generate_twins }
+import ./random_samples { Field, Layout, Line, Sample, Term, generate, generate_twins }
 
 data Number { bits: u32, width: Int }
 

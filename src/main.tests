@@ -1,8 +1,8 @@
 // These tests run the real main on a simulated machine.
 import random
 import server/scenarios { CommandResult, run_command }
-import ./packets { packet_program }
-import ./scribbles { scribble }
+import ./random_packets { packet_program }
+import ./random_scribbles { scribble }
 
 const example: [u8] = embed "../examples/packet.swap"
 const records = "record Header \{\n  length: be16\n  id: u16\n}\n"

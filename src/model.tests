@@ -2,7 +2,9 @@
 // for the unmarked fields and the outside argument. It follows each path by itself, and runs each
 // call again for its own arguments.
 import ./helpers { lines_with, report_of }
-import ./samples { Field, Layout, Line, Sample, Term, generate, generate_twins, routine_count }
+import ./random_samples {
+  Field, Layout, Line, Sample, Term, generate, generate_twins, routine_count,
+}
 
 // Bit n is set if the value can have layout n. Zero has no bits.
 type Layouts = Int

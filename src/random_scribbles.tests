@@ -1,5 +1,6 @@
-// Short random programs, as text, for the tests of suggested edits. Unlike those of samples.tests,
-// they have variables with no declared width, and numbers that don't fit everywhere.
+// Short random programs, as text, for the tests of suggested edits. Unlike those of
+// random_samples.tests, they have variables with no declared width, and numbers that don't fit
+// everywhere.
 import random
 import ./helpers { analyze }
 
