@@ -1,9 +1,9 @@
 import ./findings
-import ./helpers { analyze, complaints, in_routine, lines_with, report_of }
+import ./helpers { Analysis, analyze, complaints, in_routine, lines_with, report_of }
 import ./random_samples
 
 fn first_advice(text: Str) -> Advice? {
-  helpers.Analysis { source, graph, hints, inferred } = analyze(text)
+  Analysis { source, graph, hints, inferred } = analyze(text)
   clashes = findings.find_clashes(graph, inferred)
   evidence = Evidence.of(graph, (try clashes.first()).chain(graph, inferred))
   Advisor(source, graph, hints, inferred).advise(evidence)

@@ -1,5 +1,5 @@
 import ./findings
-import ./helpers { analyze, in_routine }
+import ./helpers { Analysis, analyze, in_routine }
 import ./pairs { Pair }
 
 fn step_of(step: (Int, Bool)) -> Step { Step { link: LinkId(step.0), is_forward: step.1 } }
@@ -87,7 +87,7 @@ test "the statements that are shown have to include those inside calls, and the 
     routine g(a: u16) -> u16 \{ return k(k(a)) }
     routine k(b: u16) -> u16 \{ c = b; return c }
     """
-  helpers.Analysis { graph: program, inferred, .. } = analyze(text)
+  Analysis { graph: program, inferred, .. } = analyze(text)
   found = findings.find_clashes(program, inferred)[0].chain(program, inferred)
   needed = ["be: be16", "x = g(h.be)", "y = x + 1", "return k(k(a))", "c = b", "return c"]
   spans = needed.map(code => {

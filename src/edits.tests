@@ -2,7 +2,7 @@
 import random
 import ./graph { LinkId }
 import ./helpers {
-  analyze, complaints, edited, fully_edited, in_routine, lines_with, offset_of, report_of,
+  Analysis, analyze, complaints, edited, fully_edited, in_routine, lines_with, offset_of, report_of,
 }
 import ./lockstep
 import ./random_scribbles { scribble }
@@ -65,7 +65,7 @@ data Outcome {
 // Says of each such swap in the code that an edit replaces whether its operand is still inferred to
 // be foreign.
 fn doubted_operands(text: Str, start: Int, suggestion: Str) -> List<Bool> {
-  helpers.Analysis { graph, inferred, .. } = analyze(text)
+  Analysis { graph, inferred, .. } = analyze(text)
   end = start + suggestion.split('`').list()[1].size
   inferred.doubts.swaps
     .filter(swap => start <= graph.sites[swap].to.start < end)
@@ -279,7 +279,7 @@ test "edits never give a swap to host order a value that's already in it" {
     .replace("FIELD", field)
     .replace("SWAP", swap)
 
-  helpers.Analysis { graph, inferred, .. } = analyze(try fully_edited(text))
+  Analysis { graph, inferred, .. } = analyze(try fully_edited(text))
   for id: LinkId, link in graph.links {
     if graph.sites[id].role is :swap(function, _) and function.is_to_host() {
       expect not inferred.solution.held(link.from).has_known(:host)

@@ -2,7 +2,7 @@
 // width from that swap, by any run of copies and arithmetic. These programs are made of such runs.
 import random
 import ./findings
-import ./helpers { analyze, edited, in_routine, lines_with, report_of }
+import ./helpers { Analysis, analyze, edited, in_routine, lines_with, pick, report_of }
 import ./source { InputError }
 
 // Each of these is too wide, too narrow or needless.
@@ -17,12 +17,10 @@ const foreign_fields: List<Text> = ["h.be", "h.le", "h.wide"]
 // The variables so far are x0 up to the one before `count`.
 type Writer { rng: random.Rng, count: Int = 1 }
 
-fn Writer.pick(edit self, choices: [Text]) -> Text { choices[@rng.below(choices.size)] }
-
 fn Writer.variable(edit self) -> Text { "x{@rng.below(@count)}" }
 
 fn Writer.operand(edit self) -> Text {
-  if @rng.chance(0.6) { @variable() } else { @pick(operands) }
+  if @rng.chance(0.6) { @variable() } else { pick(edit @rng, operands) }
 }
 
 fn Writer.term(edit self) -> Text {
@@ -37,7 +35,7 @@ fn Writer.statement(edit self) -> Text {
       "x{@count - 1} = {value}"
     }
     2 => "{@variable()} = {@term()}"
-    3 => "{@variable()} = {@pick(foreign_fields)}"
+    3 => "{@variable()} = {pick(edit @rng, foreign_fields)}"
     else => "if {@term()} == {@term()} \{}"
   }
 }
@@ -46,8 +44,8 @@ fn Writer.statement(edit self) -> Text {
 fn draw(edit rng: random.Rng) -> Text {
   loop {
     var writer = Writer { rng: random.new(u64(rng.below(1 << 48))) }
-    var statements = "x0 = {writer.pick(slips)}"
-    if rng.chance(0.3) { statements.add(" + {writer.pick(operands)}") }
+    var statements = "x0 = {pick(edit writer.rng, slips)}"
+    if rng.chance(0.3) { statements.add(" + {pick(edit writer.rng, operands)}") }
     for _ in 0..=rng.below(4) { statements.add("\n{writer.statement()}") }
     text = in_routine(statements)
     _ = analyze(text) catch _ { continue }
@@ -69,7 +67,7 @@ test "an edit leaves room for every number, however a variable gets its width" (
 
 // The lines that have a contradiction, even if it shares its finding with another line's.
 fn wrong_lines(text: Str) -> List<Int> {
-  helpers.Analysis { source, graph, inferred, .. } = analyze(text)
+  Analysis { source, graph, inferred, .. } = analyze(text)
   findings.find_clashes(graph, inferred).map(clash => {
     source.line_label(graph.sites[clash.link].from)["in:".size..].to_int() else panic("it's a line")
   })

@@ -1,7 +1,9 @@
 // Random programs with needless and too wide swaps, whose values are known. A variable that had
 // room for its value has to have room after the edits too.
 import random
-import ./helpers { analyze, edited, fully_edited, in_routine, lines_with, report_of }
+import ./helpers {
+  Analysis, analyze, edited, fully_edited, in_routine, lines_with, offset_of, pick, report_of,
+}
 
 // An expression, and its value with every field at its largest, on a machine that swaps nothing.
 data Term { code: Text, value: i128 }
@@ -31,13 +33,13 @@ fn Writer.term(edit self, depth: Int) -> Term {
   }
 
   if choice < 2 {
-    (code, value) = leaves[@rng.below(leaves.size)]
+    (code, value) = pick(edit @rng, leaves)
     return Term { code, value }
   }
 
   left = @term(depth - 1)
   if choice < 4 {
-    (swap, bits) = swaps[@rng.below(swaps.size)]
+    (swap, bits) = pick(edit @rng, swaps)
     if left.value >> bits != 0 { @is_cut = true }
     return Term { ..left, code: "{swap}({left.code})" }
   }
@@ -89,7 +91,7 @@ fn is_meant_to_be_narrower(text: Str) -> Bool {
 }
 
 fn Sample.has_room(self, text: Str) -> Bool {
-  helpers.Analysis { source, graph, .. } = analyze(text)
+  Analysis { source, graph, .. } = analyze(text)
   var labels = graph.labels.filter(label => source.at(label.name).starts_with("x"))
   labels.sort_by(label => label.name.start)
 
@@ -119,7 +121,7 @@ test "so do all the edits of one report" (seed: u64) {
     var mended = copy text
     suggestions = lines_with(report_of(text), "  fix: at in:")
     for suggestion in suggestions
-        .sorted_by(it => helpers.offset_of(text, it.cut(',').0) else panic("it has a position"))
+        .sorted_by(it => offset_of(text, it.cut(',').0) else panic("it has a position"))
         .reversed() {
       mended = edited(mended, suggestion) else mended
     }

@@ -1,5 +1,5 @@
 import random
-import ./helpers { complaints, in_routine, lines_with, offset_of, report_of }
+import ./helpers { complaints, in_routine, lines_with, offset_of, pick, report_of }
 import ./lockstep
 import ./random_scribbles { scribble }
 
@@ -252,8 +252,8 @@ test "comments and the kind of line break make no difference to a report" (seed:
   var rng = random.new(seed), annotated = ""
   text = scribble(edit rng)
   for line in text.lines() {
-    comment = ["", " # x = y", "// }"][rng.below(3)]
-    annotated.add("{line}{comment}{["\n", "\r\n", "\r"][rng.below(3)]}")
+    comment = pick(edit rng, ["", " # x = y", "// }"])
+    annotated.add("{line}{comment}{pick(edit rng, ["\n", "\r\n", "\r"])}")
   }
 
   expect report_of(annotated) == report_of(text)

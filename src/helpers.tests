@@ -1,4 +1,5 @@
 // What the tests of several modules share.
+import random
 import ./graph { Graph }
 import ./hints { Hints }
 import ./inference { Inference }
@@ -10,9 +11,14 @@ import ./source { Source }
 
 pub data Analysis { source: Source, graph: Graph, hints: Hints, inferred: Inference }
 
-pub fn analyze(text: Str) -> Analysis {
+pub fn source_of(text: Str) -> Source {
   var input = Source()
   input.add_file("in", text)
+  input
+}
+
+pub fn analyze(text: Str) -> Analysis {
+  input = source_of(text)
   var (lowered, hints) = lower.lower(input, parser.parse(input))
   inferred = inference.infer_orders(edit lowered)
   Analysis { source: input, hints, inferred, graph: lowered }
@@ -46,6 +52,11 @@ pub fn orders_in(text: Str) -> Text {
   })
 
   listed.utf8_lossy()
+}
+
+// The orders that it lists for one name, from first to last.
+pub fn listed_orders(name: Str, text: Str) -> Text {
+  orders_in(text).lines().filter_map(line => line.cut_text(": {name} is ").1).join("; ")
 }
 
 // What the first line of each finding says of the orders.
@@ -107,3 +118,5 @@ pub fn fully_edited(start: Str) -> Text? {
 
   none
 }
+
+pub fn pick<T: Copy>(edit rng: random.Rng, choices: [T]) -> T { choices[rng.below(choices.size)] }

@@ -2,7 +2,9 @@
 // random_packets.tests. It shares just the parser. It follows each path by itself, and runs each
 // call again for the orders that its records have.
 import random
-import ./helpers { analyze, complaints, edited, lines_with, report_of, with_packets }
+import ./helpers {
+  analyze, complaints, edited, lines_with, pick, report_of, source_of, with_packets,
+}
 import ./random_packets { packet_program, routine_count }
 import ./parser
 import ./source { Source, Span }
@@ -40,8 +42,7 @@ fn faults_in(
   takes_both: Bool = false,
   take kept_lines: Set<Text>? = none,
 ) -> Set<Fault> {
-  var input = Source()
-  input.add_file("in", text)
+  input = source_of(text)
   var model = Model { program: parser.parse(input), source: input, kept_lines, takes_both }
   from_outside: Records = [declared[0], declared[1], declared[0], declared[1]]
   outer = List.filled_by(routine_count, routine => is_called_from_outside(text, routine))
@@ -346,7 +347,7 @@ test "what a call does to a record counts, whether or not the call is returned" 
   var rng = random.new(seed)
   for _ in 0..10 {
     text = packet_program(edit rng, has_calls: true)
-    blank = [" ", "\n", " # and then\n"][rng.below(3)]
+    blank = pick(edit rng, [" ", "\n", " # and then\n"])
     returned = with_returned_calls(text, (call, _) => "return{blank}{call}")
     called_first = with_returned_calls(text, (call, bare) => "{call}; {bare}")
     expect complaints(returned).sorted() == complaints(called_first).sorted()

@@ -1,9 +1,8 @@
-import ./source { Source }
+import ./helpers { source_of }
 
 fn kinds(text: Str) -> List<Kind> {
-  var input = Source(), found = List<Kind>()
-  input.add_file("in", text)
-  var lexer = Lexer(input.text, input.files[0].span)
+  input = source_of(text)
+  var lexer = Lexer(input.text, input.files[0].span), found = List<Kind>()
   loop {
     token = lexer.next()
     if token.kind == :end { return found }

@@ -1,17 +1,6 @@
-import ./helpers { analyze, in_routine }
+import ./helpers { in_routine, listed_orders }
 
-// The orders that are listed for a name, from first to last.
-fn orders_of(name: Str, statements: Str) -> Text {
-  analysis = analyze(in_routine(statements))
-  var listed = List<u8>()
-  write_orders(
-    analysis.source,
-    analysis.graph,
-    analysis.inferred.solution,
-    line => listed.extend(line),
-  )
-  listed.utf8_lossy().lines().filter_map(line => line.cut_text(": {name} is ").1).join("; ")
-}
+fn orders_of(name: Str, statements: Str) -> Text { listed_orders(name, in_routine(statements)) }
 
 test "orders follow copies and swaps" {
   expect orders_of("x", "x = h.be; x = ntohs(x); x = htole16(x); x = ntohs(x)")

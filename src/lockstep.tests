@@ -2,7 +2,7 @@
 // it knows what order each value had at each use, and what order it has now. The two differ only in
 // swaps. It shares just the parser with the command, and takes the unmarked places' orders as
 // given.
-import ./helpers { analyze }
+import ./helpers { analyze, source_of }
 import ./parser
 import ./random_samples { Layout }
 import ./source { Source, Span }
@@ -39,8 +39,8 @@ type Lockstep {
 
 pub fn uses_across_edit(text: Str, edited: Str) -> Set<Use> {
   analysis = analyze(text)
-  var edited_source = Source(), places = Map<Text, Value>()
-  edited_source.add_file("in", edited)
+  edited_source = source_of(edited)
+  var places = Map<Text, Value>()
   for node, place in analysis.graph.places {
     fact = analysis.inferred.solution.first_held(node) else panic("every place has an order")
     layout = Layout(Int(analysis.inferred.solution.facts[fact].belief.order))

@@ -1,10 +1,9 @@
-import ./helpers { analyze, in_routine }
+import ./helpers { analyze, in_routine, source_of }
 import ./parser
 
 // Lists a program's links as its code names them, or gives its error.
 fn links_of(text: Str) -> Text {
-  var input = Source()
-  input.add_file("in", text)
+  input = source_of(text)
   (lowered, _) = lower(input, parser.parse(input)) catch e { return e.message }
   var lines = List<Text>()
   for id: graph.LinkId, link in lowered.links {

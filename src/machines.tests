@@ -1,6 +1,6 @@
 // Runs the programs that pass, with real bytes, on a little-endian machine and a big-endian one.
 import random
-import ./helpers { analyze }
+import ./helpers { Analysis, analyze, pick }
 import ./model { reported_chains }
 import ./order { Order }
 import ./random_samples { Field, Layout, Line, Sample, Term, generate, generate_twins }
@@ -120,7 +120,7 @@ table layout_of(order: Order) -> Layout {
 
 // Returns the layouts of the fields, the outside argument and the result that goes outside.
 fn inferred_layouts(sample: Sample) -> List<Layout> {
-  helpers.Analysis { graph, inferred, .. } = analyze(sample.text())
+  Analysis { graph, inferred, .. } = analyze(sample.text())
   result = graph.labels.first_where(label => label.kind == :result)?.node
     else panic("the first routine has a result")
   (graph.places.keys().filter(place => place != result) + [result]).map(node => {
@@ -138,7 +138,7 @@ fn compare_machines(take original: Sample, seed: u64) {
   for _ in 0..8 {
     // Few numbers, so that some are equal, and each is another one back to front.
     numbers =
-      List.filled_by(layouts.size, _ => [u32(0), 4, 5, 0x0400, 0x0500, 0xffff][rng.below(6)])
+      List.filled_by(layouts.size, _ => pick(edit rng, [u32(0), 4, 5, 0x0400, 0x0500, 0xffff]))
     outcomes = [false, true].map(is_big_endian => {
       var computer = Computer { sample, is_big_endian, layouts, fields: numbers }
       argument = computer.turn(Number { bits: numbers[6], width: 16 }, layouts[6])

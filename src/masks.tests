@@ -1,16 +1,12 @@
 // Masks and `~` on values in any order.
 import ./helpers {
-  advice_in, complaints, fully_edited, in_routine, lines_with, orders_in, report_of, with_packets,
+  advice_in, complaints, fully_edited, in_routine, lines_with, listed_orders, orders_in, report_of,
+  with_packets,
 }
 
 fn complaints_in(statements: Str) -> List<Text> { complaints(in_routine(statements)) }
 
-fn order_of_r(statements: Str) -> Text {
-  orders_in(in_routine(statements))
-    .lines()
-    .filter_map(line => line.cut_text(": r is ").1)
-    .join("; ")
-}
+fn order_of_r(statements: Str) -> Text { listed_orders("r", in_routine(statements)) }
 
 test "operands of one order are accepted, and the result has it" {
   (field, swap, order) = each(

@@ -1,8 +1,4 @@
-fn source_of(text: Str) -> Source {
-  var input = Source()
-  input.add_file("in", text)
-  input
-}
+import ./helpers { source_of }
 
 fn error_in(text: Str) -> Text {
   input = source_of(text)

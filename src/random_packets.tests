@@ -1,5 +1,6 @@
 // Random programs that convert fields in place, as text, with one statement or header on each line.
 import random
+import ./helpers { pick }
 
 const prelude = """
   record Ip \{ len: inplace be16, off: inplace host16, be: be16, n: host16, wide: be32 }
@@ -29,7 +30,7 @@ fn Writer.program(edit self) -> Text {
   var text = "{prelude}"
   for routine in 0..routine_count {
     @routine = routine
-    (a, b) = (@pick(["Ip", "any Ip"]), @pick(["Ip", "any Ip"]))
+    (a, b) = (pick(edit @rng, ["Ip", "any Ip"]), pick(edit @rng, ["Ip", "any Ip"]))
     text.add("routine r{routine}(a: {a}, b: {b}){if routine == 0 { "" } else { " -> u8" }} \{\n")
     text.add("own: Ip; x: u16\n{@block(2, may_recurse: false)}")
     text.add(if routine == 0 { "}\n" } else { "return 0\n}\n" })
@@ -38,11 +39,11 @@ fn Writer.program(edit self) -> Text {
   text
 }
 
-fn Writer.pick(edit self, choices: [Text]) -> Text { choices[@rng.below(choices.size)] }
+fn Writer.record(edit self) -> Text { pick(edit @rng, ["a", "a", "a", "b", "own"]) }
 
-fn Writer.record(edit self) -> Text { @pick(["a", "a", "a", "b", "own"]) }
-
-fn Writer.field(edit self) -> Text { "{@record()}.{@pick(["len", "len", "len", "off"])}" }
+fn Writer.field(edit self) -> Text {
+  "{@record()}.{pick(edit @rng, ["len", "len", "len", "off"])}"
+}
 
 fn Writer.block(edit self, depth: Int, may_recurse: Bool) -> Text {
   var text = ""
@@ -52,11 +53,12 @@ fn Writer.block(edit self, depth: Int, may_recurse: Bool) -> Text {
         field = @field()
 
         // With all four orders, recursion can give the model millions of cases.
-        swap = @pick(["ntohs", "ntohs", "htons", if @has_calls { "htons" } else { "le16toh" }])
+        swap =
+          pick(edit @rng, ["ntohs", "ntohs", "htons", if @has_calls { "htons" } else { "le16toh" }])
         "{field} = {swap}({field})\n"
       }
       3 | 4 => "{@field()} = {@value()}\n"
-      5 => "{@pick(["x", "x", "a.be", "a.wide"])} = {@value()}\n"
+      5 => "{pick(edit @rng, ["x", "x", "a.be", "a.wide"])} = {@value()}\n"
       6 => "a.n = {@condition(may_recurse)}\n"
       7..=9 => "{@call(may_recurse, needs_result: false)}\n"
       10 => "while {@condition(may_recurse)} \{\n{@block(depth - 1, may_recurse: true)}}\n"
@@ -85,16 +87,16 @@ fn Writer.returned(edit self) -> Text {
 
 fn Writer.value(edit self) -> Text {
   match @rng.below(5) {
-    0 => @pick(["0", "0xffff", "~0", "5"])
-    4 => @pick([
+    0 => pick(edit @rng, ["0", "0xffff", "~0", "5"])
+    4 => pick(edit @rng, [
       "~{@field()}",
       "{@field()} ^ 0xffff",
       "{@field()} | {@field()}",
       "{@field()} | a.be",
     ])
-    1 => @pick(["x", "x", "a.be", "a.n"])
+    1 => pick(edit @rng, ["x", "x", "a.be", "a.n"])
     2 => @field()
-    else => "{@pick(["ntohs", "htons"])}({@field()})"
+    else => "{pick(edit @rng, ["ntohs", "htons"])}({@field()})"
   }
 }
 
@@ -105,16 +107,16 @@ fn Writer.condition(edit self, may_recurse: Bool) -> Text {
     5 => "{@field()} == {@field()}"
     6 | 7 => @call(may_recurse, needs_result: true)
     8 => "{@call(may_recurse, needs_result: true)} < {@field()} + 1"
-    else => "({@condition(may_recurse)}) {@pick(["&&", "||"])} ({@condition(true)})"
+    else => "({@condition(may_recurse)}) {pick(edit @rng, ["&&", "||"])} ({@condition(true)})"
   }
 }
 
 fn Writer.call(edit self, may_recurse: Bool, needs_result: Bool) -> Text {
   first = if may_recurse and @rng.chance(0.3) { Int(needs_result) } else { @routine + 1 }
   if not @has_calls or first == routine_count or @rng.chance(0.3) {
-    return "{@pick(["send", "send", "receive"])}({@record()})"
+    return "{pick(edit @rng, ["send", "send", "receive"])}({@record()})"
   }
 
-  records = @pick(["a, b", "a, b", "b, a", "a, own", "own, b"])
+  records = pick(edit @rng, ["a, b", "a, b", "b, a", "a, own", "own, b"])
   "r{first + @rng.below(routine_count - first)}({records})"
 }

@@ -1,5 +1,6 @@
 // Random programs, in a form of their own, for the tests that compare the command with a model.
 import random
+import ./helpers { pick }
 
 // On which kinds of machine a value's bytes are back to front: bit 0 is for little-endian machines,
 // and bit 1 for big-endian ones.
@@ -79,14 +80,12 @@ pub fn generate(seed: u64) -> Sample {
   Sample { routines, kept: Set.of(List.filled_by(generator.line_count, id => Size(id))) }
 }
 
-fn Generator.pick<T: Copy>(edit self, choices: [T]) -> T { choices[@rng.below(choices.size)] }
-
 fn Generator.block(edit self, depth: Int) -> List<Line> {
   var lines = List<Line>()
   for _ in 0..=@rng.below(depth + 2) {
     kind: Kind = match @rng.below(if depth > 0 { 9 } else { 7 }) {
-      0..=4 => :assign(@pick(Variable.all))
-      5 | 6 => :store(@pick(Field.all))
+      0..=4 => :assign(pick(edit @rng, Variable.all))
+      5 | 6 => :store(pick(edit @rng, Field.all))
       7 => :repeat(@block(depth - 1))
       else => {
         var taken = @block(depth - 1)
@@ -110,10 +109,10 @@ fn Generator.line_with(edit self, take kind: Kind, take term: Term) -> Line {
 
 fn Generator.term(edit self, depth: Int) -> Term {
   match @rng.below(if depth > 0 { 29 } else { 12 }) {
-    0 => @pick([Term.zero, :five, :ones])
-    1..=7 => :variable(@pick(Variable.all))
-    8..=11 => :field(@pick(Field.all))
-    12..=15 => :swap(@pick(Function.all), @term(depth - 1))
+    0 => pick(edit @rng, [Term.zero, :five, :ones])
+    1..=7 => :variable(pick(edit @rng, Variable.all))
+    8..=11 => :field(pick(edit @rng, Field.all))
+    12..=15 => :swap(pick(edit @rng, Function.all), @term(depth - 1))
     16 => :plus_one(@term(depth - 1))
     17 => if @rng.chance(0.5) {
       :below_five(@term(depth - 1))
@@ -121,7 +120,7 @@ fn Generator.term(edit self, depth: Int) -> Term {
       :above_zero(@term(depth - 1))
     }
     18 | 19 => :equal(@term(depth - 1), @term(depth - 1))
-    20..=22 => :mask(@pick(Operator.all), @operand(depth - 1), @operand(depth - 1))
+    20..=22 => :mask(pick(edit @rng, Operator.all), @operand(depth - 1), @operand(depth - 1))
     23 | 24 => {
       operand = @term(depth - 1)
       if operand == :zero { :ones } else { :flipped(operand) }
@@ -131,7 +130,7 @@ fn Generator.term(edit self, depth: Int) -> Term {
 }
 
 fn Generator.operand(edit self, depth: Int) -> Term {
-  if @rng.chance(0.15) { @pick([Term.zero, :five, :ones]) } else { @term(depth) }
+  if @rng.chance(0.15) { pick(edit @rng, [Term.zero, :five, :ones]) } else { @term(depth) }
 }
 
 // In these programs `a` and `b` are mostly treated alike, and are often tested against each other.
@@ -153,9 +152,11 @@ fn Generator.twin_block(edit self, routine: Size, depth: Int) -> List<Line> {
   for _ in 0..=@rng.below(depth + 1) {
     lines.append(match @rng.below(if depth > 0 { 16 } else { 9 }) {
       0..=5 => @twins()
-      6 => [@line_with(:assign(@pick(Variable.all)), @source())]
-      7 => [@line_with(:assign(@pick(Variable.all)), @twin_test(routine))]
-      8 => [@line_with(:store(@pick([Field.u, :v])), :field(@pick([Field.be, :n])))]
+      6 => [@line_with(:assign(pick(edit @rng, Variable.all)), @source())]
+      7 => [@line_with(:assign(pick(edit @rng, Variable.all)), @twin_test(routine))]
+      8 => [
+        @line_with(:store(pick(edit @rng, [Field.u, :v])), :field(pick(edit @rng, [Field.be, :n]))),
+      ]
       9 | 10 => [@line_with(:repeat(@twin_block(routine, depth - 1)), :zero)]
       else => [@twin_branch(routine, depth)]
     })
@@ -195,10 +196,14 @@ fn Generator.source(edit self) -> Term {
   match @rng.below(12) {
     0 => :zero
     10 => :flipped(:variable(:a))
-    11 => :mask(@pick(Operator.all), :variable(@pick(Variable.all)), :variable(:b))
-    1..=4 => :field(@pick([Field.be, :le, :n, :u]))
-    5 | 6 => :variable(@pick(Variable.all))
-    else => :swap(@pick([Function.ntohs, :le16toh, :bswap16]), :variable(:a))
+    11 => :mask(
+      pick(edit @rng, Operator.all),
+      :variable(pick(edit @rng, Variable.all)),
+      :variable(:b),
+    )
+    1..=4 => :field(pick(edit @rng, [Field.be, :le, :n, :u]))
+    5 | 6 => :variable(pick(edit @rng, Variable.all))
+    else => :swap(pick(edit @rng, [Function.ntohs, :le16toh, :bswap16]), :variable(:a))
   }
 }
 
@@ -211,7 +216,7 @@ fn Generator.twin_test(edit self, routine: Size) -> Term {
 
   if routine == routine_count - 1 or @rng.chance(0.5) {
     return if @rng.chance(0.3) {
-      :mask(@pick(Operator.all), left, right)
+      :mask(pick(edit @rng, Operator.all), left, right)
     } else {
       :equal(left, right)
     }

@@ -2,7 +2,7 @@
 // random_samples.tests, they have variables with no declared width, and numbers that don't fit
 // everywhere.
 import random
-import ./helpers { analyze }
+import ./helpers { analyze, pick }
 
 const record = "record H \{ be: be16, le: le16, n: host16, u: u16, byte: u8, wide: be32, n32: host32, w: u32, huge: le64 }"
 
@@ -41,12 +41,13 @@ fn Scribbler.program(edit self) -> Text {
   text
 }
 
-fn Scribbler.pick(edit self, choices: [Text], narrow_count: Int) -> Text {
-  choices[@rng.below(if @has_many_widths { choices.size } else { narrow_count })]
+// If the program has only one width, this keeps to the first `narrow_count` choices.
+fn Scribbler.sized(edit self, choices: [Text], narrow_count: Int) -> Text {
+  pick(edit @rng, choices[..if @has_many_widths { choices.size } else { narrow_count }])
 }
 
 fn Scribbler.variable(edit self, letters: Str) -> Text {
-  "{Char(letters[@rng.below(letters.size)])}{@routine}"
+  "{Char(pick(edit @rng, letters.bytes))}{@routine}"
 }
 
 fn Scribbler.block(edit self, depth: Int) -> Text {
@@ -54,7 +55,7 @@ fn Scribbler.block(edit self, depth: Int) -> Text {
   for _ in 0..=@rng.below(depth + 1) {
     text.add(match @rng.below(if depth > 0 { 8 } else { 6 }) {
       0..=3 => "{@variable("abc")} = {@term("abc")}\n"
-      4 | 5 => "h.{@pick(fields, 6)} = {@term("abc")}\n"
+      4 | 5 => "h.{@sized(fields, 6)} = {@term("abc")}\n"
       6 => "while h.byte \{\n{@block(depth - 1)}}\n"
       else => "if h.byte \{\n{@block(depth - 1)}}\n"
     })
@@ -75,14 +76,14 @@ fn Scribbler.term(edit self, letters: Str) -> Text {
 fn Scribbler.operand(edit self, letters: Str, depth: Int) -> Text {
   match @rng.below(if depth > 0 { 24 } else { 14 }) {
     0..=6 => @variable(letters)
-    7..=11 => "h.{@pick(fields, 6)}"
-    12 | 13 => @pick(numbers, 3)
+    7..=11 => "h.{@sized(fields, 6)}"
+    12 | 13 => @sized(numbers, 3)
     14 | 15 if @routine < last_routine => {
       callee = last_routine - @rng.below(last_routine - @routine)
       "r{callee}(h, {@operand(letters, depth - 1)}, {@operand(letters, depth - 1)})"
     }
     21 | 22 => "({@operand(letters, depth - 1)} & {@operand(letters, depth - 1)})"
     23 => "~{@operand(letters, depth - 1)}"
-    else => "{@pick(swaps, 4)}({@operand(letters, depth - 1)})"
+    else => "{@sized(swaps, 4)}({@operand(letters, depth - 1)})"
   }
 }

@@ -1,5 +1,5 @@
 // The unmarked result of a routine that's called from outside is checked as if it were marked.
-import ./helpers { complaints, in_routine, lines_with, orders_in, report_of }
+import ./helpers { complaints, in_routine, lines_with, listed_orders, orders_in, report_of }
 
 // Statements that end in a return, and whether they can return a value in host order.
 table Exit       | code: Str                                     | is_host: Bool {
@@ -89,7 +89,7 @@ test "an edit can change the order of the only value that's returned" {
 
 fn listed_result(body: Str) -> Text {
   text = in_routine("") + "routine g(h: H) -> u16 \{ {body} } routine zero() -> u16 \{ return 0 }"
-  orders_in(text).lines().filter_map(line => line.cut_text("the result of g is ").1).join("; ")
+  listed_orders("the result of g", text)
 }
 
 test listed_result {

@@ -1,6 +1,6 @@
 // Lines that swap an unmarked value from host order, and fail whatever order it has.
 import random
-import ./helpers { fully_edited, orders_in, report_of }
+import ./helpers { fully_edited, orders_in, pick, report_of }
 
 const record = "record H \{ be: be16, le: le16, n: host16, be32: be32, le32: le32, u: u16 }"
 
@@ -61,10 +61,10 @@ fn with_marks(text: Str) -> Text {
 test "following the edits gives a program that's right for a value in host order" (seed: u64) {
   var rng = random.new(seed)
   for _ in 0..20 {
-    (arrival, value) = try rng.choice(arrivals)
-    swap = try rng.choice(["htons", "htonl", "htole16", "htole32"])
-    code = (try rng.choice(stores))
-      .replace("FIELD", try rng.choice(["h.be", "h.le", "h.be32", "h.le32"]))
+    (arrival, value) = pick(edit rng, arrivals)
+    swap = pick(edit rng, ["htons", "htonl", "htole16", "htole32"])
+    code = pick(edit rng, stores)
+      .replace("FIELD", pick(edit rng, ["h.be", "h.le", "h.be32", "h.le32"]))
       .replace("SWAPPED", "{swap}({value})")
     text = program(arrival.replace("CODE", code))
     if report_of(text).is_empty() { continue }

@@ -1,14 +1,12 @@
 // Equality tests with numbers that are wider than what they're tested against.
 import random
-import ./helpers { edited, in_routine, lines_with, report_of }
+import ./helpers { edited, in_routine, lines_with, pick, report_of }
 import ./source { InputError }
 
 const operands: List<Text> = ["h.byte", "h.byte", "h.n", "h.u", "h.be", "x", "3", "0xff", "~0"]
 const numbers: List<Text> = ["0x0800", "0xffff", "0x12345", "0x123456789"]
 const masks: List<Text> = ["&", "|", "^"]
 const arithmetic: List<Text> = ["+", "-", "*", "/", "%", "<<", ">>"]
-
-fn pick(edit rng: random.Rng, choices: [Text]) -> Text { choices[rng.below(choices.size)] }
 
 fn operand(edit rng: random.Rng, depth: Int) -> Text {
   match rng.below(if depth > 0 { 4 } else { 2 }) {

@@ -1,7 +1,7 @@
 // Programs that are right except for the size of one swap from host order. However the value gets
 // to the swap, and wherever it goes from there, the report has to be about just that.
 import random
-import ./helpers { advice_in, edited, lines_with, orders_in, report_of }
+import ./helpers { advice_in, edited, lines_with, orders_in, pick, report_of }
 
 // How the swap gets its operand, and the name under which that's listed.
 table Operand | code: Str   | label: Str {
@@ -49,8 +49,6 @@ data Slip {
   wire_bits: Int,
   is_wire_marked: Bool,
 }
-
-fn pick<T: Copy>(edit rng: random.Rng, choices: [T]) -> T { choices[rng.below(choices.size)] }
 
 fn draw(edit rng: random.Rng) -> Slip {
   widths = [16, 32, 64]
