@@ -1,5 +1,6 @@
 import ./findings
-import ./helpers { Analysis, analyze, complaints, in_routine, lines_with, report_of }
+import ./helpers { Analysis, analyze, in_routine, report_of }
+import ./helpers_reports { complaints, fixes_in }
 import ./random_samples
 
 fn first_advice(text: Str) -> Advice? {
@@ -151,10 +152,8 @@ test "it says so when no one swap will do" {
 }
 
 test "a swap that has to leave a loop isn't just dropped" {
-  expect lines_with(
-    report_of(in_routine("x = h.be; while x \{ x = ntohs(x); h.n = x }")),
-    "  fix: ",
-  ) == ["no one swap will do, so move `ntohs(x)` out of the loop"]
+  expect fixes_in(in_routine("x = h.be; while x \{ x = ntohs(x); h.n = x }"))
+    == ["no one swap will do, so move `ntohs(x)` out of the loop"]
 }
 
 test "an edit isn't made in a routine that both sides of a test go through" {
@@ -163,7 +162,7 @@ test "an edit isn't made in a routine that both sides of a test go through" {
 }
 
 fn fixes_with(callees: Str, statements: Str) -> List<Text> {
-  lines_with(report_of(in_routine(statements) + callees), "  fix: ")
+  fixes_in(in_routine(statements) + callees)
 }
 
 test "a routine isn't edited for one caller if another needs its result as it is" {
@@ -236,7 +235,7 @@ test "it says so when a number wouldn't fit" {
     "x = (ntohl(h.be) & h.n) == 0x12345",
   )
 
-  expect lines_with(report_of(in_routine(statement)), "  fix: ")
+  expect fixes_in(in_routine(statement))
     == ["no one swap will do, since `0x12345` doesn't fit in 16 bits"]
 }
 

@@ -1,5 +1,6 @@
 // Values that two calls to one routine each swap.
-import ./helpers { advice_in, in_routine, with_packets }
+import ./helpers { in_routine, with_packets }
+import ./helpers_reports { advice_in }
 
 const routines = """
   routine decode(x: u16) -> u16 \{ return ntohs(x) }

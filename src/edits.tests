@@ -2,8 +2,9 @@
 import random
 import ./graph { LinkId }
 import ./helpers {
-  Analysis, analyze, complaints, edited, fully_edited, in_routine, lines_with, offset_of, report_of,
+  Analysis, analyze, edited, fully_edited, in_routine, lines_with, offset_of, report_of,
 }
+import ./helpers_reports { complaints }
 import ./lockstep
 import ./random_scribbles { scribble }
 import ./source { InputError }

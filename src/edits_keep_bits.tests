@@ -4,6 +4,7 @@ import random
 import ./helpers {
   Analysis, analyze, edited, fully_edited, in_routine, lines_with, offset_of, pick, report_of,
 }
+import ./helpers_reports { complaints }
 
 // An expression, and its value with every field at its largest, on a machine that swaps nothing.
 data Term { code: Text, value: i128 }
@@ -86,8 +87,7 @@ fn draw(edit rng: random.Rng) -> Sample {
 // An edit that narrows a swap restores the width that was meant, for a mask or for a sum.
 fn is_meant_to_be_narrower(text: Str) -> Bool {
   (text.contains("(h.be)") and text.contains("+"))
-    or lines_with(report_of(text), "in:")
-      .any(line => line.contains("changing its width") and not line.contains("`h.be`"))
+    or complaints(text).any(it => it.contains("changing its width") and not it.contains("`h.be`"))
 }
 
 fn Sample.has_room(self, text: Str) -> Bool {

@@ -1,5 +1,6 @@
 // Which orders the fields that are converted in place have, and where those are wrong.
-import ./helpers { complaints, lines_with, orders_in, report_of, with_packets }
+import ./helpers { orders_in, report_of, with_packets }
+import ./helpers_reports { chain_of, complaints, findings_in }
 
 const routines = """
   routine to_host(r: any Ip) -> u8 \{ r.len = ntohs(r.len); return 0 }
@@ -54,9 +55,10 @@ test "a record comes back from one with its declared orders" {
 }
 
 test "an outside caller needs them at each return and at the closing brace" {
-  report = report_of(with_packets("ip.len = 1; if c \{ return } if c \{ return }"))
+  findings = findings_in(with_packets("ip.len = 1; if c \{ return } if c \{ return }"))
   headline = "missing swap: `ip.len` is in host order, but the caller of `f` needs it big-endian"
-  expect lines_with(report, "in:") == ["2:20: {headline}", "2:36: {headline}", "3:1: {headline}"]
+  expect findings.map(it => it.headline())
+    == ["2:20: {headline}", "2:36: {headline}", "3:1: {headline}"]
   expect is_right("return; ip.len = 1")
 }
 
@@ -136,13 +138,12 @@ test "a recursive routine only needs the declared orders when it returns to outs
 test "a chain shows the return by which a field comes back" {
   text = with_packets("g(p, c); send(p)")
     + "routine g(r: Ip, c: u8) \{\nr.len = 1\nif c \{ return }\nto_wire(r) }"
-  rows = lines_with(report_of(text + routines), "  in:").map(row => row.words().list().join(" "))
-  expect rows == [
-    "1: len: inplace be16 # declared big-endian",
-    "5: r.len = 1 # `r.len` is in host order",
-    "6: return # `r.len` is in host order",
-    "2: g(p, c) # `p.len` is in host order",
-    "2: send(p) # wrong on little-endian machines",
+  expect chain_of(text + routines) == [
+    "in:1: len: inplace be16 # declared big-endian",
+    "in:5: r.len = 1 # `r.len` is in host order",
+    "in:6: return # `r.len` is in host order",
+    "in:2: g(p, c) # `p.len` is in host order",
+    "in:2: send(p) # wrong on little-endian machines",
   ]
 }
 
@@ -172,7 +173,7 @@ test "--orders doesn't call such a number zero" {
     with_packets("")
       + "routine g(r: Ip, c: u8) -> u16 \{ r.len = ~0; if c \{ r.len = 0 } return r.len }"
   )
-  expect lines_with(listed, "in:4:") == [
+  expect listed.lines().filter_map(line => line.strip_prefix("in:4:")) == [
     "9: the result of g is a number that suits every order",
     "18: c is a single byte",
     "34: r.len is a number that suits every order",

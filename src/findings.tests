@@ -1,5 +1,6 @@
 import random
-import ./helpers { complaints, in_routine, lines_with, offset_of, pick, report_of }
+import ./helpers { in_routine, pick, report_of }
+import ./helpers_reports { complaints, findings_in }
 import ./lockstep
 import ./random_scribbles { scribble }
 
@@ -222,10 +223,7 @@ test "each wrong operand of arithmetic or a store is reported, and nothing that'
   var rng = random.new(seed)
   for _ in 0..20 {
     text = scribble(edit rng)
-    reported = lines_with(report_of(text), "in:").map(
-      line => offset_of(text, line.cut_text(": ").0)
-        else panic("a finding starts with its position")
-    )
+    reported = findings_in(text).map(it => it.position.offset_in(text))
     wrong = lockstep.uses_across_edit(text, text).filter(use => not use.was_right)
     expect wrong.all(use => not use.is_strict or reported.has(use.at))
     expect reported.all(at => wrong.any(use => use.at == at))

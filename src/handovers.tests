@@ -1,5 +1,6 @@
 // The names and the edits for fields that go to outside code in a wrong order.
-import ./helpers { advice_in, edited, lines_with, report_of, with_packets }
+import ./helpers { edited, lines_with, report_of, with_packets }
+import ./helpers_reports { advice_in }
 
 const routines = """
   routine to_host(r: any Ip) -> u8 \{ r.len = ntohs(r.len); return 0 }

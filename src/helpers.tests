@@ -59,14 +59,6 @@ pub fn listed_orders(name: Str, text: Str) -> Text {
   orders_in(text).lines().filter_map(line => line.cut_text(": {name} is ").1).join("; ")
 }
 
-// What the first line of each finding says of the orders.
-pub fn complaints(text: Str) -> List<Text> {
-  report_of(text)
-    .lines()
-    .filter(line => line.starts_with("in:"))
-    .map(line => "`{line.cut('`').1 else ""}")
-}
-
 pub fn lines_with(report: Str, prefix: Str) -> List<Text> {
   report.lines().filter_map(line => line.strip_prefix(prefix).map(rest => "{rest}"))
 }
@@ -98,14 +90,6 @@ pub fn with_packets(statements: Str) -> Text {
     "record Ip \{ len: inplace be16, off: inplace be16, be: be16, n: host16, u: u16, wide: be32 }"
   outside = "routine send(ip: Ip) -> u8 routine receive(ip: any Ip) -> u8"
   "{record} {outside} routine f(ip: Ip, p: any Ip, q: any Ip, c: u8) \{\n{statements}\n}\n"
-}
-
-// Each finding's name and advice.
-pub fn advice_in(text: Str) -> List<Text> {
-  report = report_of(text)
-  names = lines_with(report, "in:").map(line => "{line.cut(' ').1?.cut(':').0 else ""}")
-  fixes = lines_with(report, "  fix: ")
-  List.filled_by(names.size, at => "{names[at]}: {fixes[at]}")
 }
 
 // Makes the first edit of each report until there's none. Returns none if that goes on too long.

@@ -2,9 +2,8 @@
 // random_packets.tests. It shares just the parser. It follows each path by itself, and runs each
 // call again for the orders that its records have.
 import random
-import ./helpers {
-  analyze, complaints, edited, lines_with, pick, report_of, source_of, with_packets,
-}
+import ./helpers { analyze, edited, pick, report_of, source_of, with_packets }
+import ./helpers_reports { Finding, Position, complaints, findings_in }
 import ./random_packets { packet_program, routine_count }
 import ./parser
 import ./source { Source, Span }
@@ -269,20 +268,14 @@ fn Model.call(edit self, name: Str, arguments: [Expression], state: State) -> Li
   ends
 }
 
-data Finding { fault: Fault, lines: Set<Text>, suggestion: Text? }
-
-fn findings_in(text: Str) -> List<Finding> {
-  report_of(text).split_text("\n\n").filter(finding => not finding.is_empty()).map(finding => {
-    headline = finding.lines()[0]
-    name = if headline.contains(", but it's ") { "" } else { headline.split('`').list()[1] }
-    [line, column, ..] =
-      headline.split(':').filter_map(part => part.to_int()) else panic("no position")
-    Finding {
-      fault: Fault { line: "in:{line}", from_end: text.lines()[line - 1].size - column + 1, name },
-      lines: Set.of(lines_with(finding, "  in:").map(row => "in:{row.cut(':').0}")),
-      suggestion: lines_with(finding, "  fix: at in:").first(),
-    }
-  })
+fn fault_of(finding: Finding, text: Str) -> Fault {
+  Position { line, column } = finding.position
+  has_two_sides = finding.complaint.contains(", but it's ")
+  Fault {
+    line: "in:{line}",
+    from_end: text.lines()[line - 1].size - column + 1,
+    name: if has_two_sides { "" } else { finding.complaint.split('`').list()[1] },
+  }
 }
 
 // A field that comes back from a call may count as independent of the other side of a test.
@@ -294,17 +287,19 @@ test "the findings are the model's faults, and each chain has its fault by itsel
   text = packet_program(edit rng, has_calls)
   (faults, findings) = (faults_in(text), findings_in(text))
   for fault in faults {
-    if not findings.any(finding => finding.fault == fault) {
+    if not findings.any(finding => fault_of(finding, text) == fault) {
       panic("{fault} is missed in:\n{text}")
     }
   }
 
   allowed = faults_in(text, takes_both: true)
   for finding in findings {
-    if has_calls and finding.fault.name == "" { continue }
-    if not allowed.has(finding.fault)
-        or not faults_in(text, takes_both: true, kept_lines: finding.lines).has(finding.fault) {
-      panic("{finding.fault} isn't forced in:\n{text}")
+    fault = fault_of(finding, text)
+    lines = Set.of(finding.rows.map(row => "in:{row.line}"))
+    if has_calls and fault.name == "" { continue }
+    if not allowed.has(fault)
+        or not faults_in(text, takes_both: true, kept_lines: lines).has(fault) {
+      panic("{fault} isn't forced in:\n{text}")
     }
   }
 }
@@ -317,13 +312,13 @@ test "an insertion mends every path, and breaks nothing unless it warns" (
   text = packet_program(edit rng, has_calls)
   faults = faults_in(text)
   for finding in findings_in(text) {
-    suggestion = finding.suggestion else continue
+    suggestion = finding.fix.strip_prefix("at in:") else continue
     mended = try edited(text, suggestion)
     _ = analyze(mended)
     if not suggestion.contains(", insert `") { continue }
     left = faults_in(mended)
     is_harmless = suggestion.ends_with("other uses") or faults.has_all(left)
-    if left.has(finding.fault) or not is_harmless {
+    if left.has(fault_of(finding, text)) or not is_harmless {
       panic("{suggestion} leaves {left.keys()} in:\n{text}")
     }
   }

@@ -1,8 +1,6 @@
 // Masks and `~` on values in any order.
-import ./helpers {
-  advice_in, complaints, fully_edited, in_routine, lines_with, listed_orders, orders_in, report_of,
-  with_packets,
-}
+import ./helpers { fully_edited, in_routine, listed_orders, orders_in, report_of, with_packets }
+import ./helpers_reports { advice_in, complaints, findings_in }
 
 fn complaints_in(statements: Str) -> List<Text> { complaints(in_routine(statements)) }
 
@@ -186,9 +184,9 @@ test "operands that disagree get an equality test's finding and edit, wherever t
 
 // The name, the position and the edit of each finding that has this word.
 fn findings_with(text: Str, word: Str) -> List<Text> {
-  report_of(text).split_text("\n\n").filter(finding => finding.contains(word)).map(finding => {
-    "{finding.lines()[0].replace(word, "")} {lines_with(finding, "  fix: ")}"
-  })
+  findings_in(text)
+    .filter(finding => finding.text.contains(word))
+    .map(finding => { "{finding.headline().replace(word, "")} {finding.fix}" })
 }
 
 test "a mask gets no order from its own result" {

@@ -1,7 +1,8 @@
 // Compares the command with a slow model that shares no code with it. The model tries every order
 // for the unmarked fields and the outside argument. It follows each path by itself, and runs each
 // call again for its own arguments.
-import ./helpers { lines_with, report_of }
+import ./helpers { report_of }
+import ./helpers_reports { findings_in }
 import ./random_samples {
   Field, Layout, Line, Sample, Term, generate, generate_twins, routine_count,
 }
@@ -247,16 +248,11 @@ fn Model.layouts_of(self, field: Field) -> Layouts {
 // Returns the ids of each reported chain's lines, and checks that it quotes them truly.
 pub fn reported_chains(sample: Sample) -> List<List<Size>> {
   listing = sample.listing()
-  var chains = List<List<Size>>()
-  for line in report_of(sample.text()).lines() {
-    if line.starts_with("in:") { chains.push([]) }
-    (number, some(rest)) = (line.strip_prefix("  in:") else continue).cut(':') else continue
-    (text, id) = listing[(number.to_int() else panic("a row starts with its line")) - 1]
-    if not text.contains(rest.cut('#').0.trim()) { panic("a row quotes its line") }
-    if id is some(known) { chains[chains.size - 1].push(known) }
-  }
-
-  chains
+  findings_in(sample.text()).map(finding => finding.rows.filter_map(row => {
+    (text, id) = listing[row.line - 1]
+    if not text.contains(row.code) { panic("a row quotes its line") }
+    id
+  }))
 }
 
 // Most random programs are wrong, so this drops one faulty line at a time until the rest passes.
@@ -297,9 +293,8 @@ test "a program that passes with arithmetic for its masks passes with the masks"
       .replace("&", "+")
       .replace("|", "+")
       .replace("^", "+")
-    [headline, ..] = lines_with(report_of(sums), "in:") else break
-    line = try headline.cut(':').0.to_int()
-    expect sample.kept.swap_remove(try sample.listing()[line - 1].1)
+    [first, ..] = findings_in(sums) else break
+    expect sample.kept.swap_remove(try sample.listing()[first.position.line - 1].1)
   }
 
   expect report_of(sample.text()) == ""

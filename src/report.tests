@@ -1,12 +1,5 @@
-import ./helpers { in_routine, report_of }
-
-// The rows of the only finding's chain, without their padding.
-fn chain_of(text: Str) -> List<Text> {
-  report_of(text)
-    .lines()
-    .filter(line => line.starts_with("  in:"))
-    .map(line => line.words().list().join(" "))
-}
+import ./helpers { in_routine }
+import ./helpers_reports { chain_of, fixes_in }
 
 test "a chain leaves out the statements that don't matter" {
   expect chain_of(in_routine("a = h.be\nb = a\nc = ntohs(a)\nh.be2 = b\nd = a + c")) == [
@@ -81,20 +74,18 @@ test "a chain shows the statements inside a call" {
 }
 
 fn fixes_for(statements: Str) -> List<Text> {
-  report_of(in_routine(statements) + "routine next(x: u16) -> u16 \{ return x + 1 }")
-    .lines()
-    .filter_map(line => line.strip_prefix("  fix: at ").map(fix => "{fix}"))
+  fixes_in(in_routine(statements) + "routine next(x: u16) -> u16 \{ return x + 1 }")
 }
 
 test "each caller or branch that brings a wrong order is reported" {
   expect fixes_for("next(h.be)\nnext(h.n)\nnext(h.be2)\nnext(h.le)").sorted() == [
-    "in:2:6, replace `h.be` with `be16toh(h.be)`",
-    "in:4:6, replace `h.be2` with `be16toh(h.be2)`",
-    "in:5:6, replace `h.le` with `le16toh(h.le)`",
+    "at in:2:6, replace `h.be` with `be16toh(h.be)`",
+    "at in:4:6, replace `h.be2` with `be16toh(h.be2)`",
+    "at in:5:6, replace `h.le` with `le16toh(h.le)`",
   ]
 
   expect fixes_for("x = h.n\nif x \{ x = h.be }\nif x \{ x = h.be2 }\ny = h.n == x").sorted() == [
-    "in:3:12, replace `h.be` with `be16toh(h.be)`",
-    "in:4:12, replace `h.be2` with `be16toh(h.be2)`",
+    "at in:3:12, replace `h.be` with `be16toh(h.be)`",
+    "at in:4:12, replace `h.be2` with `be16toh(h.be2)`",
   ]
 }

@@ -1,5 +1,6 @@
 // The unmarked result of a routine that's called from outside is checked as if it were marked.
-import ./helpers { complaints, in_routine, lines_with, listed_orders, orders_in, report_of }
+import ./helpers { in_routine, listed_orders, orders_in, report_of }
+import ./helpers_reports { complaints, findings_in }
 
 // Statements that end in a return, and whether they can return a value in host order.
 table Exit       | code: Str                                     | is_host: Bool {
@@ -31,8 +32,8 @@ fn routine_with(exits: [Exit], result_type: Str, ending: Str = "return") -> Text
 }
 
 // The findings without their chains.
-fn findings_in(text: Str) -> List<Text> {
-  lines_with(report_of(text), "in:") + lines_with(report_of(text), "  fix: ")
+fn outline_of(text: Str) -> List<(Text, Text)> {
+  findings_in(text).map(it => (it.headline(), it.fix))
 }
 
 test "a result gets the findings that its mark would, and host order wins" (exits: Exits) {
@@ -45,7 +46,7 @@ test "a result gets the findings that its mark would, and host order wins" (exit
     "be16"
   }
 
-  expect findings_in(routine_with(exits, "u16")) == findings_in(routine_with(exits, mark))
+  expect outline_of(routine_with(exits, "u16")) == outline_of(routine_with(exits, mark))
 }
 
 fn complaints_of(routine: Str) -> List<Text> { complaints(in_routine("") + routine) }

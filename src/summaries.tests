@@ -1,4 +1,5 @@
-import ./helpers { complaints, in_routine, lines_with, report_of }
+import ./helpers { in_routine, report_of }
+import ./helpers_reports { complaints, findings_in }
 
 const routines = """
   routine same(x: u16) -> u16 \{ y = x; return y }
@@ -90,13 +91,13 @@ test "every equality test that's wrong gets a finding, however deep it is in cal
   is_recursive: Bool,
 ) {
   arguments = are_big.map(is_big => if is_big { "h.be" } else { "h.n" })
-  var text = in_routine("g0({arguments.join(", ")})"), wrong_lines = List<Text>()
+  var text = in_routine("g0({arguments.join(", ")})"), wrong_lines = List<Int>()
   for level in 0..3 {
     text.add("routine g{level}(a: u16, b: u16, c: u16) \{\n")
     for Comparison { left, right, is_swapped, .. } in comparisons.filter(it => it.level == level) {
       text.add("if {left.name} == {if is_swapped { "ntohs" } else { "" }}({right.name}) \{}\n")
       if (are_big[Int(left)] != are_big[Int(right)]) != is_swapped {
-        wrong_lines.push("{text.lines().size}")
+        wrong_lines.push(text.lines().size)
       }
     }
 
@@ -104,7 +105,7 @@ test "every equality test that's wrong gets a finding, however deep it is in cal
     text.add("}\n")
   }
 
-  expect lines_with(report_of(text), "in:").map(line => "{line.cut(':').0}") == wrong_lines
+  expect findings_in(text).map(it => it.position.line) == wrong_lines
 }
 
 // What a branch does to two variables.

@@ -1,6 +1,7 @@
 // Equality tests with numbers that are wider than what they're tested against.
 import random
 import ./helpers { edited, in_routine, lines_with, pick, report_of }
+import ./helpers_reports { fixes_in }
 import ./source { InputError }
 
 const operands: List<Text> = ["h.byte", "h.byte", "h.n", "h.u", "h.be", "x", "3", "0xff", "~0"]
@@ -71,6 +72,6 @@ test "a number still has to fit a single value, or a mask that's sure to be fore
 }
 
 test "any other mask that's foreign gets a finding, which names the number" {
-  expect lines_with(report_of(in_routine("y = h.be; if (y & h.be2) == 0x12345 \{}")), "  fix: ")
+  expect fixes_in(in_routine("y = h.be; if (y & h.be2) == 0x12345 \{}"))
     == ["no one swap will do, since `0x12345` doesn't fit in 16 bits"]
 }

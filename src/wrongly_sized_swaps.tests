@@ -1,7 +1,8 @@
 // Programs that are right except for the size of one swap from host order. However the value gets
 // to the swap, and wherever it goes from there, the report has to be about just that.
 import random
-import ./helpers { advice_in, edited, lines_with, orders_in, pick, report_of }
+import ./helpers { edited, lines_with, orders_in, pick, report_of }
+import ./helpers_reports { advice_in, findings_in, mistakes_in }
 
 // How the swap gets its operand, and the name under which that's listed.
 table Operand | code: Str   | label: Str {
@@ -121,9 +122,7 @@ test "one wrongly sized swap is one finding, with the same name and edit if it's
 
     mistake = if slip.needs_its_width() { "missing swap" } else { "wrongly sized swap" }
     marked_report = report_of(slip.text("host"))
-    for either in [report, marked_report] {
-      expect lines_with(either, "in:").map(line => line.contains(": {mistake}: ")) == [true]
-    }
+    for either in [text, slip.text("host")] { expect mistakes_in(either) == [mistake] }
 
     expect orders_in(text).contains(": {slip.operand.label} is in host order")
     fixes = lines_with(report, "  fix: at in:")
@@ -156,7 +155,8 @@ test "a swap that's too wide for an equality test is narrowed if its operand fit
   text = template.replace("SWAP", "hto{endian}{swap_bits}({operand})")
   report = report_of(text)
   mistake = if fits { "wrongly sized swap" } else { "missing swap" }
-  expect lines_with(report, "in:").map(line => line.contains(": {mistake}: `wire` is ")) == [true]
+  [finding] = findings_in(text) else panic("expected one finding")
+  expect finding.mistake == mistake and finding.complaint.starts_with("`wire` is ")
 
   mended = try edited(text, lines_with(report, "  fix: at in:")[0])
   expect (mended == template.replace("SWAP", "hto{endian}{wire_bits}({operand})")) == fits
@@ -173,10 +173,7 @@ test "too wide a swap of a number is wrongly sized in a test if it is in a store
   use = each("wire = SWAP", "if wire == SWAP \{}", "if SWAP != wire \{}")
   text = template.replace("USE", use.replace("SWAP", "{each(from_host, to_host)}({number})"))
   kept = template.replace("USE", "x = {from_host}({number}); {use.replace("SWAP", "x")}")
-  for program in [text, kept] {
-    [headline] = lines_with(report_of(program), "in:") else panic("expected one finding")
-    expect headline.contains(": wrongly sized swap: ")
-  }
+  for program in [text, kept] { expect mistakes_in(program) == ["wrongly sized swap"] }
 
   [suggestion] = lines_with(report_of(text), "  fix: at in:") else panic("expected one edit")
   expect suggestion.ends_with("with `hto{endian}{wire_bits}({number})`")
@@ -216,7 +213,7 @@ test "one wrongly sized swap among a mask's operands is one finding, whose edit 
       Slip { ..slip, is_wire_marked: true }.around(statements, pick(edit rng, ["u", "host"]))
     text = template.replace("SLIP", "hto{slip.endian}{slip.swap_bits}")
     report = report_of(text)
-    if lines_with(report, "in:").map(line => line.contains(": wrongly sized swap: ")) != [true] {
+    if mistakes_in(text) != ["wrongly sized swap"] {
       panic("{report}\nisn't one wrongly sized swap in:\n{text}")
     }
 
@@ -284,7 +281,7 @@ test "if a swap's width cuts a variable's values short, the edit restores the pr
 
     text = template.replace("SLIP", "hto{slip.endian}{swap_bits}")
     report = report_of(text)
-    if lines_with(report, "in:").map(line => line.contains(": wrongly sized swap: ")) != [true] {
+    if mistakes_in(text) != ["wrongly sized swap"] {
       panic("{report}\nisn't one wrongly sized swap in:\n{text}")
     }
 
