@@ -1,10 +1,8 @@
 // Makes each edit that a report suggests, as the report words it, and looks at the outcome.
 import random
 import ./graph { LinkId }
-import ./helpers {
-  Analysis, analyze, edited, fully_edited, in_routine, lines_with, offset_of, report_of,
-}
-import ./helpers_reports { complaints }
+import ./helpers { Analysis, analyze, in_routine, report_of }
+import ./helpers_reports { Edit, complaints, edited, edits_in, findings_in, fully_edited }
 import ./lockstep
 import ./random_scribbles { scribble }
 import ./source { InputError }
@@ -13,11 +11,11 @@ test "every edit is accepted as input" (seed: u64) {
   var rng = random.new(seed)
   for _ in 0..20 {
     text = scribble(edit rng)
-    for suggestion in lines_with(report_of(text), "  fix: at in:") {
+    for suggestion in edits_in(text) {
       mended = try edited(text, suggestion)
       expect mended != text
       _ = analyze(mended) catch InputError(e) {
-        panic("{e.message}, after {suggestion} in:\n{text}")
+        panic("{e.message}, after {suggestion.text} in:\n{text}")
       }
     }
   }
@@ -40,8 +38,7 @@ fn squeezed(text: Str) -> Text {
 }
 
 fn squeezed_after_each_edit(text: Str) -> List<Text?> {
-  lines_with(report_of(text), "  fix: at in:")
-    .map(suggestion => { edited(text, suggestion).map(mended => squeezed(mended)) })
+  edits_in(text).map(suggestion => edited(text, suggestion).map(mended => squeezed(mended)))
 }
 
 test "an edit has the same effect however tightly the code is written" (seed: u64) {
@@ -65,9 +62,9 @@ data Outcome {
 
 // Says of each such swap in the code that an edit replaces whether its operand is still inferred to
 // be foreign.
-fn doubted_operands(text: Str, start: Int, suggestion: Str) -> List<Bool> {
+fn doubted_operands(text: Str, start: Int, suggestion: Edit) -> List<Bool> {
   Analysis { graph, inferred, .. } = analyze(text)
-  end = start + suggestion.split('`').list()[1].size
+  end = start + suggestion.old_code.size
   inferred.doubts.swaps
     .filter(swap => start <= graph.sites[swap].to.start < end)
     .map(swap => inferred.solution.held(graph.links[swap].from).has_foreign())
@@ -75,17 +72,19 @@ fn doubted_operands(text: Str, start: Int, suggestion: Str) -> List<Bool> {
 
 fn outcomes_of_edits(text: Str) -> List<Outcome>? {
   var outcomes = List<Outcome>()
-  for finding in report_of(text).split_text("\n\n") {
-    [suggestion] = lines_with(finding, "  fix: at in:") else continue
-    if suggestion.contains("with `inplace ") { continue }  // The model only knows edits to swaps.
-    edit_start = try offset_of(text, suggestion.cut(',').0)
+  for finding in findings_in(text) {
+    suggestion = finding.suggestion() else continue
+
+    // The model only knows edits to swaps.
+    if suggestion.new_code.starts_with("inplace ") { continue }
+    edit_start = suggestion.position.offset_in(text)
 
     // The model goes by the inferred orders. unmarked.tests judges the edits that overrule those.
     doubted = doubted_operands(text, edit_start, suggestion)
     if doubted.has(true) { continue }
     outcomes.push(Outcome {
-      finding,
-      at: try offset_of(text, finding["in:".size..].cut_text(": ").0),
+      finding: finding.text,
+      at: finding.position.offset_in(text),
       routine_start: try text[..edit_start].find_last('>'),  // Only a header has an arrow.
       is_for_name: not doubted.is_empty(),
       uses: lockstep.uses_across_edit(text, try edited(text, suggestion)),
@@ -129,10 +128,10 @@ test "declaring a field inplace mends the store that it's suggested for" (seed: 
   var rng = random.new(seed)
   for _ in 0..20 {
     text = scribble(edit rng)
-    for finding in report_of(text).split_text("\n\n") {
-      [suggestion] = lines_with(finding, "  fix: at in:") else continue
-      if not suggestion.contains("with `inplace ") { continue }
-      store = finding.lines()[0]
+    for finding in findings_in(text) {
+      suggestion = finding.suggestion() else continue
+      if not suggestion.new_code.starts_with("inplace ") { continue }
+      store = finding.headline()
       expect not report_of(try edited(text, suggestion)).contains(store)
     }
   }
@@ -165,7 +164,7 @@ test "each wrong caller or branch gets an edit, and the right ones are left alon
     """
 
   before = text.lines().map(line => "{line}")
-  suggestions = lines_with(report_of(text), "  fix: at in:")
+  suggestions = edits_in(text)
   expect suggestions.size == sources.count(source => source != needed)
   for suggestion in suggestions { text = try edited(text, suggestion) }
   expect report_of(text) == ""
@@ -198,9 +197,8 @@ test "an edit that only moves a finding to another path gives a warning" {
   (value, place) = (each("h.be", "h.le", "h.n", "h.u"), each("h.be2", "h.le", "h.n"))
   text = each(Fork.all).text("u16", value, each("ntohs", "htole16", "bswap16"), place)
   count = complaints(text).size
-  for suggestion in lines_with(report_of(text), "  fix: at in:") {
-    expect suggestion.ends_with("check the variable's other uses")
-      or complaints(try edited(text, suggestion)).size < count
+  for suggestion in edits_in(text) {
+    expect suggestion.is_warned or complaints(try edited(text, suggestion)).size < count
   }
 }
 
@@ -214,14 +212,8 @@ test "making one edit after another comes to an end" {
     ("u32", "h.w"),
   )
   swap = each("ntohs", "bswap16", "htonl", "htole64")
-  var text = each(Fork.all).text(type_name, value, swap, each("h.be2", "h.n", "h.wide"))
-  for _ in 0..10 {
-    if lines_with(report_of(text), "  fix: at in:") is [first, ..] {
-      text = try edited(text, first)
-    }
-  }
-
-  expect lines_with(report_of(text), "  fix: at in:") == []
+  text = each(Fork.all).text(type_name, value, swap, each("h.be2", "h.n", "h.wide"))
+  expect fully_edited(text, max_edits: 10) is not none
 }
 
 // The fields that one branch gives to the two sides of a test.
@@ -242,10 +234,10 @@ test "each branch that makes two sides differ gets an edit, and the right ones a
   ) + "routine equal(a: u16, b: u16) \{ if a == b \{} }"
 
   before = text.lines().map(line => "{line}")
-  suggestions = lines_with(report_of(text), "  fix: at in:")
+  suggestions = edits_in(text)
   expect suggestions.size == branches.count(((x, y)) => x != y)
   for suggestion in suggestions {
-    expect not suggestion.ends_with("other uses")
+    expect not suggestion.is_warned
     text = try edited(text, suggestion)
   }
 

@@ -2,7 +2,8 @@
 // width from that swap, by any run of copies and arithmetic. These programs are made of such runs.
 import random
 import ./findings
-import ./helpers { Analysis, analyze, edited, in_routine, lines_with, pick, report_of }
+import ./helpers { Analysis, analyze, in_routine, pick }
+import ./helpers_reports { edited, edits_in }
 import ./source { InputError }
 
 // Each of these is too wide, too narrow or needless.
@@ -57,9 +58,9 @@ test "an edit leaves room for every number, however a variable gets its width" (
   var rng = random.new(seed)
   for _ in 0..50 {
     text = draw(edit rng)
-    for suggestion in lines_with(report_of(text), "  fix: at in:") {
+    for suggestion in edits_in(text) {
       _ = analyze(try edited(text, suggestion)) catch InputError(e) {
-        panic("{e.message}, after {suggestion} in:\n{text}")
+        panic("{e.message}, after {suggestion.text} in:\n{text}")
       }
     }
   }
@@ -85,10 +86,10 @@ test "an edit that changes a width leaves the right lines right, or gives a warn
     })
 
     if is_misloaded { continue }
-    for suggestion in lines_with(report_of(text), "  fix: at in:2:") {
-      if suggestion.ends_with("check the variable's other uses") { continue }
-      if not wrong_lines(try edited(text, "2:{suggestion}")).all(line => were_wrong.has(line)) {
-        panic("{suggestion}\nbreaks what was right in:\n{text}")
+    for suggestion in edits_in(text) {
+      if suggestion.position.line != 2 or suggestion.is_warned { continue }
+      if not wrong_lines(try edited(text, suggestion)).all(line => were_wrong.has(line)) {
+        panic("{suggestion.text}\nbreaks what was right in:\n{text}")
       }
     }
   }

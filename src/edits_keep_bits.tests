@@ -1,10 +1,8 @@
 // Random programs with needless and too wide swaps, whose values are known. A variable that had
 // room for its value has to have room after the edits too.
 import random
-import ./helpers {
-  Analysis, analyze, edited, fully_edited, in_routine, lines_with, offset_of, pick, report_of,
-}
-import ./helpers_reports { complaints }
+import ./helpers { Analysis, analyze, in_routine, pick }
+import ./helpers_reports { complaints, edited, edits_in, fully_edited }
 
 // An expression, and its value with every field at its largest, on a machine that swaps nothing.
 data Term { code: Text, value: i128 }
@@ -119,10 +117,8 @@ test "so do all the edits of one report" (seed: u64) {
     sample = draw(edit rng)
     text = sample.text
     var mended = copy text
-    suggestions = lines_with(report_of(text), "  fix: at in:")
-    for suggestion in suggestions
-        .sorted_by(it => offset_of(text, it.cut(',').0) else panic("it has a position"))
-        .reversed() {
+    suggestions = edits_in(text)
+    for suggestion in suggestions.sorted_by(it => it.position.offset_in(text)).reversed() {
       mended = edited(mended, suggestion) else mended
     }
 

@@ -1,6 +1,6 @@
 // The names and the edits for fields that go to outside code in a wrong order.
-import ./helpers { edited, lines_with, report_of, with_packets }
-import ./helpers_reports { advice_in }
+import ./helpers { report_of, with_packets }
+import ./helpers_reports { advice_in, edited, findings_in }
 
 const routines = """
   routine to_host(r: any Ip) -> u8 \{ r.len = ntohs(r.len); return 0 }
@@ -14,10 +14,9 @@ const routines = """
 // Returns the findings' advice in short. An only edit that gives no warning has to mend everything.
 fn advice_for(statements: Str) -> Text {
   text = with_packets(statements) + routines
-  report = report_of(text)
-  if lines_with(report, "  fix: ") is [only]
-      and only.strip_prefix("at in:") is some(suggestion)
-      and suggestion.ends_with("`") {
+  if findings_in(text) is [only]
+      and only.suggestion() is some(suggestion)
+      and not suggestion.is_warned {
     mended = edited(text, suggestion) else return "no such code"
     if report_of(mended) != "" { return "still wrong" }
   }

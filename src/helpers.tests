@@ -59,30 +59,6 @@ pub fn listed_orders(name: Str, text: Str) -> Text {
   orders_in(text).lines().filter_map(line => line.cut_text(": {name} is ").1).join("; ")
 }
 
-pub fn lines_with(report: Str, prefix: Str) -> List<Text> {
-  report.lines().filter_map(line => line.strip_prefix(prefix).map(rest => "{rest}"))
-}
-
-// Returns where "line:column" is in the text.
-pub fn offset_of(text: Str, position: Str) -> Int? {
-  (line, some(column)) = position.cut(':') else return none
-  text.lines()[..(try line.to_int()) - 1].sum(earlier => earlier.size + 1)
-    + (try column.to_int())
-    - 1
-}
-
-// Makes an edit as the report words it: "1:2, replace `old` with `new`" or "1:2, insert `new`".
-pub fn edited(text: Str, suggestion: Str) -> Text? {
-  if suggestion.split('`').list() is [position, code, _] {
-    start = try offset_of(text, position.cut(',').0)
-    return "{text[..start]}{code}{text[start..]}"
-  }
-
-  [position, old_code, _, new_code, _] = suggestion.split('`').list() else return none
-  at = try offset_of(text, position.cut(',').0)
-  "{text[..at]}{new_code}{try text[at..].strip_prefix(old_code)}"
-}
-
 // Puts statements on line 2, in a routine whose outside caller doesn't mind what it leaves in `p`
 // and `q`, but does mind about `ip`.
 pub fn with_packets(statements: Str) -> Text {
@@ -90,17 +66,6 @@ pub fn with_packets(statements: Str) -> Text {
     "record Ip \{ len: inplace be16, off: inplace be16, be: be16, n: host16, u: u16, wide: be32 }"
   outside = "routine send(ip: Ip) -> u8 routine receive(ip: any Ip) -> u8"
   "{record} {outside} routine f(ip: Ip, p: any Ip, q: any Ip, c: u8) \{\n{statements}\n}\n"
-}
-
-// Makes the first edit of each report until there's none. Returns none if that goes on too long.
-pub fn fully_edited(start: Str) -> Text? {
-  var text = "{start}"
-  for _ in 0..30 {
-    [first, ..] = lines_with(report_of(text), "  fix: at in:") else return text
-    text = try edited(text, first)
-  }
-
-  none
 }
 
 pub fn pick<T: Copy>(edit rng: random.Rng, choices: [T]) -> T { choices[rng.below(choices.size)] }

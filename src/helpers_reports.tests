@@ -69,3 +69,46 @@ pub fn chain_of(program: Str) -> List<Text> {
   [finding] = findings_in(program) else panic("expected one finding")
   finding.rows.map(row => "in:{row.line}: {row.code} # {row.note}")
 }
+
+// `old_code` is empty for an insertion. `is_warned` says that the fix warns of a variable's other
+// uses, and `text` is the whole fix.
+pub data Edit { position: Position, old_code: Text, new_code: Text, is_warned: Bool, text: Text }
+
+// Returns none if the finding says that no one swap will do.
+pub fn Finding.suggestion(self) -> Edit? {
+  if @fix.starts_with("no one swap will do, ") { return none }
+  read_edit(@fix) else panic("this isn't an edit: {@fix}")
+}
+
+fn read_edit(text: Str) -> Edit? {
+  code = text.trim_suffix(", and check the variable's other uses")
+  (position, some(action)) = (try code.strip_prefix("at ")).cut_text(", ") else return none
+  (old_code, new_code): (Str, Str) = match action.split('`').list() {
+    ["insert ", added, ""] => ("", added)
+    ["replace ", removed, " with ", added, ""] => (removed, added)
+    else => return none
+  }
+
+  Edit { position: try read_position(position), old_code, new_code, is_warned: code != text, text }
+}
+
+pub fn edits_in(program: Str) -> List<Edit> {
+  findings_in(program).filter_map(it => it.suggestion())
+}
+
+// Returns none if the program doesn't have the code that the edit replaces.
+pub fn edited(program: Str, suggestion: Edit) -> Text? {
+  at = suggestion.position.offset_in(program)
+  "{program[..at]}{suggestion.new_code}{try program[at..].strip_prefix(suggestion.old_code)}"
+}
+
+// Makes the first edit of each report until there's none. Returns none if that takes too many.
+pub fn fully_edited(start: Str, max_edits: Int = 25) -> Text? {
+  var program = "{start}"
+  for _ in 0..=max_edits {
+    [first, ..] = edits_in(program) else return program
+    program = try edited(program, first)
+  }
+
+  none
+}

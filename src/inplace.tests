@@ -2,8 +2,8 @@
 // random_packets.tests. It shares just the parser. It follows each path by itself, and runs each
 // call again for the orders that its records have.
 import random
-import ./helpers { analyze, edited, pick, report_of, source_of, with_packets }
-import ./helpers_reports { Finding, Position, complaints, findings_in }
+import ./helpers { analyze, pick, report_of, source_of, with_packets }
+import ./helpers_reports { Finding, Position, complaints, edited, findings_in }
 import ./random_packets { packet_program, routine_count }
 import ./parser
 import ./source { Source, Span }
@@ -312,14 +312,14 @@ test "an insertion mends every path, and breaks nothing unless it warns" (
   text = packet_program(edit rng, has_calls)
   faults = faults_in(text)
   for finding in findings_in(text) {
-    suggestion = finding.fix.strip_prefix("at in:") else continue
+    suggestion = finding.suggestion() else continue
     mended = try edited(text, suggestion)
     _ = analyze(mended)
-    if not suggestion.contains(", insert `") { continue }
+    if not suggestion.old_code.is_empty() { continue }
     left = faults_in(mended)
-    is_harmless = suggestion.ends_with("other uses") or faults.has_all(left)
+    is_harmless = suggestion.is_warned or faults.has_all(left)
     if left.has(fault_of(finding, text)) or not is_harmless {
-      panic("{suggestion} leaves {left.keys()} in:\n{text}")
+      panic("{suggestion.text} leaves {left.keys()} in:\n{text}")
     }
   }
 }

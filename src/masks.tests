@@ -1,6 +1,6 @@
 // Masks and `~` on values in any order.
-import ./helpers { fully_edited, in_routine, listed_orders, orders_in, report_of, with_packets }
-import ./helpers_reports { advice_in, complaints, findings_in }
+import ./helpers { in_routine, listed_orders, orders_in, report_of, with_packets }
+import ./helpers_reports { advice_in, complaints, findings_in, fully_edited }
 
 fn complaints_in(statements: Str) -> List<Text> { complaints(in_routine(statements)) }
 

@@ -1,6 +1,7 @@
 // Lines that swap an unmarked value from host order, and fail whatever order it has.
 import random
-import ./helpers { fully_edited, orders_in, pick, report_of }
+import ./helpers { orders_in, pick, report_of }
+import ./helpers_reports { fully_edited }
 
 const record = "record H \{ be: be16, le: le16, n: host16, be32: be32, le32: le32, u: u16 }"
 

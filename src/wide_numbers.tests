@@ -1,7 +1,7 @@
 // Equality tests with numbers that are wider than what they're tested against.
 import random
-import ./helpers { edited, in_routine, lines_with, pick, report_of }
-import ./helpers_reports { fixes_in }
+import ./helpers { in_routine, pick, report_of }
+import ./helpers_reports { edited, edits_in, fixes_in }
 import ./source { InputError }
 
 const operands: List<Text> = ["h.byte", "h.byte", "h.n", "h.u", "h.be", "x", "3", "0xff", "~0"]
@@ -48,10 +48,10 @@ test "an edit to such a test is accepted as input" (seed: u64) {
   var rng = random.new(seed)
   for _ in 0..50 {
     text = draw(edit rng).replace("COMPARED", "==")
-    report = report_if_accepted(text) else continue
-    for suggestion in lines_with(report, "  fix: at in:") {
+    if report_if_accepted(text) is none { continue }
+    for suggestion in edits_in(text) {
       if report_if_accepted(try edited(text, suggestion)) is none {
-        panic("{suggestion}\nis refused in:\n{text}")
+        panic("{suggestion.text}\nis refused in:\n{text}")
       }
     }
   }

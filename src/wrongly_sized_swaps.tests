@@ -1,8 +1,8 @@
 // Programs that are right except for the size of one swap from host order. However the value gets
 // to the swap, and wherever it goes from there, the report has to be about just that.
 import random
-import ./helpers { edited, lines_with, orders_in, pick, report_of }
-import ./helpers_reports { advice_in, findings_in, mistakes_in }
+import ./helpers { orders_in, pick, report_of }
+import ./helpers_reports { advice_in, edited, edits_in, findings_in, mistakes_in }
 
 // How the swap gets its operand, and the name under which that's listed.
 table Operand | code: Str   | label: Str {
@@ -116,17 +116,16 @@ test "one wrongly sized swap is one finding, with the same name and edit if it's
   for _ in 0..20 {
     slip = draw(edit rng)
     text = slip.text("u")
-    report = report_of(text)
-    expect report.is_empty() == slip.can_be_right()
+    expect report_of(text).is_empty() == slip.can_be_right()
     if slip.can_be_right() { continue }
 
     mistake = if slip.needs_its_width() { "missing swap" } else { "wrongly sized swap" }
-    marked_report = report_of(slip.text("host"))
-    for either in [text, slip.text("host")] { expect mistakes_in(either) == [mistake] }
+    marked = slip.text("host")
+    for either in [text, marked] { expect mistakes_in(either) == [mistake] }
 
     expect orders_in(text).contains(": {slip.operand.label} is in host order")
-    fixes = lines_with(report, "  fix: at in:")
-    expect fixes == lines_with(marked_report, "  fix: at in:")
+    fixes = edits_in(text)
+    expect fixes == edits_in(marked)
     expect report_of(try edited(text, fixes[0])) == ""
   }
 }
@@ -153,12 +152,11 @@ test "a swap that's too wide for an equality test is narrowed if its operand fit
     if {comparison} \{} }
     """
   text = template.replace("SWAP", "hto{endian}{swap_bits}({operand})")
-  report = report_of(text)
   mistake = if fits { "wrongly sized swap" } else { "missing swap" }
   [finding] = findings_in(text) else panic("expected one finding")
   expect finding.mistake == mistake and finding.complaint.starts_with("`wire` is ")
 
-  mended = try edited(text, lines_with(report, "  fix: at in:")[0])
+  mended = try edited(text, edits_in(text)[0])
   expect (mended == template.replace("SWAP", "hto{endian}{wire_bits}({operand})")) == fits
   expect report_of(mended) == ""
 }
@@ -175,8 +173,8 @@ test "too wide a swap of a number is wrongly sized in a test if it is in a store
   kept = template.replace("USE", "x = {from_host}({number}); {use.replace("SWAP", "x")}")
   for program in [text, kept] { expect mistakes_in(program) == ["wrongly sized swap"] }
 
-  [suggestion] = lines_with(report_of(text), "  fix: at in:") else panic("expected one edit")
-  expect suggestion.ends_with("with `hto{endian}{wire_bits}({number})`")
+  [suggestion] = edits_in(text) else panic("expected one edit")
+  expect suggestion.new_code == "hto{endian}{wire_bits}({number})" and not suggestion.is_warned
   expect report_of(try edited(text, suggestion)) == ""
 }
 
@@ -212,12 +210,11 @@ test "one wrongly sized swap among a mask's operands is one finding, whose edit 
     template =
       Slip { ..slip, is_wire_marked: true }.around(statements, pick(edit rng, ["u", "host"]))
     text = template.replace("SLIP", "hto{slip.endian}{slip.swap_bits}")
-    report = report_of(text)
     if mistakes_in(text) != ["wrongly sized swap"] {
-      panic("{report}\nisn't one wrongly sized swap in:\n{text}")
+      panic("{report_of(text)}\nisn't one wrongly sized swap in:\n{text}")
     }
 
-    expect edited(text, lines_with(report, "  fix: at in:")[0]) == template.replace("SLIP", right)
+    expect edited(text, edits_in(text)[0]) == template.replace("SLIP", right)
   }
 }
 
@@ -280,11 +277,10 @@ test "if a swap's width cuts a variable's values short, the edit restores the pr
     expect report_of(right) == ""
 
     text = template.replace("SLIP", "hto{slip.endian}{swap_bits}")
-    report = report_of(text)
     if mistakes_in(text) != ["wrongly sized swap"] {
-      panic("{report}\nisn't one wrongly sized swap in:\n{text}")
+      panic("{report_of(text)}\nisn't one wrongly sized swap in:\n{text}")
     }
 
-    expect edited(text, lines_with(report, "  fix: at in:")[0]) == right
+    expect edited(text, edits_in(text)[0]) == right
   }
 }
