@@ -2,8 +2,7 @@
 import random
 import ./graph { LinkId }
 import ./helpers { Analysis, analyze, in_routine, report_of }
-import ./helpers_reports { Edit, complaints, edited, edits_in, findings_in, fully_edited }
-import ./lockstep
+import ./helpers_reports { complaints, edited, edits_in, fully_edited }
 import ./random_scribbles { scribble }
 import ./source { InputError }
 
@@ -46,94 +45,6 @@ test "an edit has the same effect however tightly the code is written" (seed: u6
   for _ in 0..10 {
     text = scribble(edit rng)
     expect squeezed_after_each_edit(squeezed(text)) == squeezed_after_each_edit(text)
-  }
-}
-
-// `at` is where the finding points, and `routine_start` is that of the routine that's edited.
-// `is_for_name` says that the edit is to a swap whose unmarked operand is taken to be in host
-// order, by the swap's name. That comes first, and may leave the finding for the next edit.
-data Outcome {
-  finding: Text,
-  at: Int,
-  routine_start: Int,
-  is_for_name: Bool,
-  uses: Set<lockstep.Use>,
-}
-
-// Says of each such swap in the code that an edit replaces whether its operand is still inferred to
-// be foreign.
-fn doubted_operands(text: Str, start: Int, suggestion: Edit) -> List<Bool> {
-  Analysis { graph, inferred, .. } = analyze(text)
-  end = start + suggestion.old_code.size
-  inferred.doubts.swaps
-    .filter(swap => start <= graph.sites[swap].to.start < end)
-    .map(swap => inferred.solution.held(graph.links[swap].from).has_foreign())
-}
-
-fn outcomes_of_edits(text: Str) -> List<Outcome>? {
-  var outcomes = List<Outcome>()
-  for finding in findings_in(text) {
-    suggestion = finding.suggestion() else continue
-
-    // The model only knows edits to swaps.
-    if suggestion.new_code.starts_with("inplace ") { continue }
-    edit_start = suggestion.position.offset_in(text)
-
-    // The model goes by the inferred orders. unmarked.tests judges the edits that overrule those.
-    doubted = doubted_operands(text, edit_start, suggestion)
-    if doubted.has(true) { continue }
-    outcomes.push(Outcome {
-      finding: finding.text,
-      at: finding.position.offset_in(text),
-      routine_start: try text[..edit_start].find_last('>'),  // Only a header has an arrow.
-      is_for_name: not doubted.is_empty(),
-      uses: lockstep.uses_across_edit(text, try edited(text, suggestion)),
-    })
-  }
-
-  outcomes
-}
-
-fn Outcome.is_mended(self) -> Bool {
-  @is_for_name or @uses.any(use => use.at == @at and not use.was_right and use.is_right)
-}
-
-// An edit may change a value that was wrong somewhere, and so uncover another finding. One that
-// warns of a variable's other uses may also break those, but never a use in a caller.
-fn Outcome.is_harmless(self) -> Bool {
-  wrong = Set.of(@uses.filter(use => not use.was_right).map(use => use.origin))
-  is_warned = @finding.ends_with("check the variable's other uses")
-  @uses.all(use => {
-    use.is_right
-      or not use.is_changed
-      or wrong.has(use.origin)
-      or (is_warned and use.at >= @routine_start and use.at != @at)
-  })
-}
-
-test "every edit mends a wrong value, and leaves right callers and branches right" (seed: u64) {
-  var rng = random.new(seed)
-  for _ in 0..20 {
-    text = scribble(edit rng)
-    for outcome in try outcomes_of_edits(text) {
-      if not outcome.is_mended() { panic("{outcome.finding}\nmends nothing in:\n{text}") }
-      if not outcome.is_harmless() {
-        panic("{outcome.finding}\nbreaks what was right in:\n{text}")
-      }
-    }
-  }
-}
-
-test "declaring a field inplace mends the store that it's suggested for" (seed: u64) {
-  var rng = random.new(seed)
-  for _ in 0..20 {
-    text = scribble(edit rng)
-    for finding in findings_in(text) {
-      suggestion = finding.suggestion() else continue
-      if not suggestion.new_code.starts_with("inplace ") { continue }
-      store = finding.headline()
-      expect not report_of(try edited(text, suggestion)).contains(store)
-    }
   }
 }
 

@@ -37,13 +37,17 @@ type Lockstep {
   uses: Set<Use> = Set(),
 }
 
-pub fn uses_across_edit(text: Str, edited: Str) -> Set<Use> {
+// If `goes_by_names`, each place that only a swap from host order makes foreign is taken to be in
+// host order, as that swap's name says.
+pub fn uses_across_edit(text: Str, edited: Str, goes_by_names: Bool = false) -> Set<Use> {
   analysis = analyze(text)
   edited_source = source_of(edited)
   var places = Map<Text, Value>()
   for node, place in analysis.graph.places {
     fact = analysis.inferred.solution.first_held(node) else panic("every place has an order")
-    layout = Layout(Int(analysis.inferred.solution.facts[fact].belief.order))
+    is_overruled = goes_by_names and analysis.inferred.doubts.places.has(node)
+    order = analysis.inferred.solution.facts[fact].belief.order
+    layout = Layout(if is_overruled { 0 } else { Int(order) })
     places[analysis.source.at(place.declaration).cut(':').0] =
       fresh([place.declaration.start], layout, [Int(place.width), Int(place.width)])
   }

@@ -4,7 +4,7 @@
 import random
 import ./helpers { analyze, pick }
 
-const record = "record H \{ be: be16, le: le16, n: host16, u: u16, byte: u8, wide: be32, n32: host32, w: u32, huge: le64 }"
+pub const record = "record H \{ be: be16, le: le16, n: host16, u: u16, byte: u8, wide: be32, n32: host32, w: u32, huge: le64 }"
 
 // The first few of each are 16 bits wide.
 const fields: List<Text> = ["be", "be", "le", "n", "n", "u", "byte", "wide", "n32", "w", "huge"]
