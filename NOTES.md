@@ -12,7 +12,7 @@ None.
    - A value that comes back from a call may count as independent of the other side. So may a field that a call stores to.
 3. Every reported chain consists of real statements that together force the contradiction, and takes both sides of each equality test or mask from one path that the code has. The exceptions: conditions aren't evaluated, code after a `return` counts as able to run, and a value that comes back from a call may have come by another path than the other side.
 4. Code that passes takes the same branches, stores the same numbers and returns the same numbers to outside callers on a little-endian machine as on a big-endian one. That's provided that unmarked fields, outside callers and routines with no body keep to the orders that were inferred or declared for them, that outside callers pass separate records, and that outside code doesn't look at the `inplace` fields that it gets as `any`.
-5. A suggested edit is accepted as input, unless it passes the limit on nesting. A suggested swap gives the value the order that it needs. It goes where the wrong order hasn't yet met a right one, so that callers and branches that were right stay right, unless it warns of a variable's other uses. It may still uncover another finding.
+5. A suggested edit is accepted as input, unless it passes the limit on nesting. A suggested swap gives the value the order that it needs. It goes where the wrong order hasn't yet met a right one, so that callers and branches that were right stay right, unless it warns of a variable's other uses. It may still uncover another finding. README.md's limits give the edits that fall short of this.
 6. Input that can't be understood is refused with its position. It never passes, and never crashes the command.
 7. A program that's right except for the size of one swap from host order, on a value in host order, gets one finding. It's called a wrongly sized swap, and its edit leaves nothing to report. The exceptions:
    - If the swap's result is kept in a variable and meets another width twice, each place gets a finding and an edit, unless the swap is too narrow for its operand or for another of the variable's values.
@@ -31,35 +31,38 @@ None.
 ## Other rules
 
 ### Input
-- A number with a leading zero is decimal.
-- A routine with a result has to return it on every path, and a `return` in code that can't run counts toward that result. A routine with no result can only return a bare call, so `return (send(ip))` and `return send(ip) + 1` are refused there.
-- The first error in the input ends the run. Nesting is limited to 256 levels, and the input to 4 GiB.
+- `inplace` and `any` can also be used as names. A comment ends with its line, at LF, CR LF or CR.
+- A routine with a result has to return it on every path, and a `return` in code that can't run counts toward that result.
+- In a routine with no result, `return send(ip)` makes the call and then returns, even with a line break after `return`. In `return; send(ip)`, the call comes after the `return`. Only a bare call can be returned there, so `return (send(ip))` and `return send(ip) + 1` are refused.
+- The first error in the input ends the run.
 
 ### Numbers
 - A comparison with zero is one with `0`, or with an unmarked variable that holds 0 with no call, and no branch or loop that assigns it, in between. Any zero may be stored, passed or tested for equality at the same width.
-- A single byte, any other number and arithmetic on numbers are in host order. But `~0`, `-1` and a number whose bytes read the same both ways, such as `0xffff`, suit every order where they're written directly in a store or an equality test. Once one is stored in an `inplace` field, or a mask or `~` makes one of a zero, it suits every order wherever it's copied or swapped to, until its width changes. It makes no comparison with zero, and `--orders` calls it a number that suits every order.
+- A single byte, any other number and arithmetic on numbers are in host order. But `~0`, `-1` and a number whose bytes read the same both ways, such as `0xffff`, suit every order where they're written directly in a store, an equality test, a mask or a return to an outside caller. Once one is stored in an `inplace` field, or a mask or `~` makes one of a zero, it suits every order wherever it's copied or swapped to, until its width changes. It makes no comparison with zero, and `--orders` calls it a number that suits every order.
 - Arithmetic doesn't wrap at its operands' width, so a number needn't fit the operands of the arithmetic that it's tested against, even inside a mask or a `~`. By rule 11, nor need it fit any other mask or `~`, which then needs host order and gets no edits. It's only refused if all that mask's operands are marked as foreign or are swaps of numbers or arithmetic, as in `(ip.off & htons(3)) == 0x12345`.
 
 ### Masks
-- What these notes say of an equality test holds for a mask too, unless it counts as arithmetic. But a number needn't fit in the other operand's width, and a mask with a zero that's wider than the other operand, such as a `u32` variable or `htonl(0)`, is a change of width.
+- What these notes say of an equality test holds for a mask too, unless it counts as arithmetic. But a number needn't fit in the other operand's width, and the result is as wide as the wider operand. So a mask with a wider zero, such as a `u32` variable or `htonl(0)`, is a change of width.
+- Operands that disagree get an equality test's finding and edit, unless one swaps an unmarked value and the result is needed in a foreign order. Then the swap is moved around the mask. The result of such a mask has the left operand's order, and the right one's as well if the left one can be zero, or a number that suits every order, on any path or in any call.
 - If a mask's result is in a wrong order, the edit goes around the mask or after it, even if both operands are the same field or variable. If it has several orders there, each wrong caller gets a finding with no edit. An edit can go inside a `~`, or a mask with a number that suits every order.
 
 ### Unmarked values
-- A program passes if any choice of orders for what's unmarked makes it right. A routine that's called from outside has one unknown order for each unmarked parameter, and one with no body has one order for each parameter and for its result.
-- If no choice does, an unmarked field or parameter that's used both in a foreign order and in host order is taken to be foreign, and its uses in host order are reported. The name of a swap from host order overrules that in two cases:
+- Each routine of a recursive group that nothing else calls counts as called from outside. A routine that's called from outside has one unknown order for each unmarked parameter, and one with no body has one order for each parameter and for its result. Other routines may return several orders.
+- If no choice of orders makes a program right, an unmarked field or parameter that's used both in a foreign order and in host order is taken to be foreign, and its uses in host order are reported. The name of a swap from host order overrules that in two cases:
   - The swap is wrongly sized, and nothing but that change of width makes the value foreign. In `htonl(port) + 1`, the arithmetic does.
   - Only such swaps make the value foreign, and what one of them gives leads to a finding anyway, through copies, masks or one statement's arithmetic. Edits then swap the value once, to the order that's needed, and may take two runs to do so. If no use at all needs it in host order, as in `ip.len = htons(len) + 20`, the finding and `--orders` name the foreign order, since only that makes the chain a contradiction.
-- A return to an outside caller is in host order if the rest of the program makes it so, as `n < 5` does for `return n`. An order that a return only gets from the result doesn't count. If the returns disagree whatever order a field or parameter has, that's supposed to be in host order.
+- An unmarked result for outside callers is checked as if it were marked. It's in host order if any return is, and otherwise its order is chosen as a field's is. A return is in host order if the rest of the program makes it so, as `n < 5` does for `return n`. An order that a return only gets from the result doesn't count. If the returns disagree whatever order a field or parameter has, that's supposed to be in host order.
 
 ### Fields that are converted in place
-- A routine sees a record as it is after all the call's arguments have been evaluated. Each operand of `&&` or `||` but the first may or may not run, whichever of the others did.
+- Each record has its own orders, on each path, and one that's declared inside a routine starts at zero. `--orders` lists each store to such a field.
+- A routine sees its caller's record as it is after all the call's arguments, and the caller sees the orders that it leaves, for that call and that record alone. Operands and arguments are evaluated from left to right. Each operand of `&&` or `||` but the first may or may not run, whichever of the others did.
 - A call stores to a field if the routine has a store to it anywhere, or passes the record to a routine that stores to it or has no body. A recursive routine only needs the declared orders when it returns to its outside caller.
 - Each field that goes to outside code in a wrong order gets a finding, at the argument, the `return` or the brace. It's a doubled swap if the field is converted the same way twice running, or in a loop. It's wrongly sized if its last swap has both the wrong width and the wrong orders. Otherwise it's a missing swap, so a field that's never converted back after `ip.len = ntohl(ip.len)` gets one of those as a second finding.
 - The edit for a missing swap there inserts the conversion before that statement or brace, and warns of other uses if the statement needs the old order. There's no edit if the field has several orders there, if the statement has already changed it, if the call is in an `else if`, or if recursion would bring the converted value back. No edit goes at a record that's an argument.
 - If a marked field that isn't `inplace` is given its own value through one swap of its width, directly or by way of copies with no branch or call, the edit adds `inplace` to its declaration, unless some call passes a record of that type twice.
 
 ### Findings
-- Findings are in the order of the source, and each failing operand gets one. Where right and wrong orders meet, each further caller or branch that needs a fix of its own gets one more. If every caller or branch is wrong, only one may be reported until its edit is made.
+- Findings are in the order of the source, and each failing operand gets one. Where a right caller or branch meets wrong ones, each of those that needs a fix of its own gets a finding too.
 - Some mistakes share a finding. If several tests compare the same two values, only one of them lists the further callers and branches. A test whose sides go together, with one order each, gets one finding however many paths there are. So do two changes of width that one edit to a swap would mend.
 - A chain is never cut short, so a value that's copied a thousand times has a thousand rows.
 

@@ -5,6 +5,8 @@ import ./random_packets { packet_program }
 import ./random_scribbles { scribble }
 
 const example: [u8] = embed "../examples/packet.swap"
+const first_example: [u8] = embed "../examples/length.swap"
+const readme: [u8] = embed "../README.md"
 const records = "record Header \{\n  length: be16\n  id: u16\n}\n"
 const clean = "routine next(h: Header) \{\n  id = ntohs(h.id) + 1\n}\n"
 
@@ -55,6 +57,22 @@ test "the example has its three mistakes" with scenarios {
     expect result.stdout.contains("stdin:23:35: wrongly sized swap")
     expect result.stdout.contains("stdin:25:6: doubled swap")
     expect result.stdout.ends_with("\n3 contradictions\n")
+  })
+}
+
+fn is_shown_in_readme(text: Str) -> Bool {
+  block = text.lines().map(line => if line.is_empty() { "" } else { "    {line}" }).join("\n")
+  readme.contains("\n\n{block}\n\n")
+}
+
+test "README.md's first example runs as shown" with scenarios {
+  (path, program) = ("examples/length.swap", first_example.utf8_lossy())
+  expect is_shown_in_readme(program)
+  scenarios.run(main, autostart: false, files: [(path, program)], () => {
+    result = run_command(path)
+    expect result.exit_code == 1 and is_shown_in_readme(result.stdout)
+    expect run_command("", input: program.replace("udp.length", "be16toh(udp.length)"))
+      == CommandResult { stdout: "no contradictions\n" }
   })
 }
 
