@@ -7,7 +7,7 @@
 // - After solving, `find_doubts` finds the unmarked places that only such swaps made foreign.
 //   That's accepted where it makes the code right. But if what the swap gives leads to a
 //   contradiction anyway, its name is the better evidence, and the program is solved again with
-//   that in mind.
+//   that in mind. The advice calls such a swap doubted.
 part doubts_widths
 
 import ./failures

@@ -17,20 +17,20 @@ pub fn Hints.new() -> Hints { Hints {} }
 
 // Something that happens to a variable or an expression whose width depends on a swap.
 pub type WidthEvent =
-  // These show whether the swap is too narrow. A change of width gives its result.
-  | cut               // It has the result of a swap that's narrower than its operand.
-  | narrowed(NodeId)  // It's given a wider value.
-  | widened(NodeId)
+  // These show whether the swap is too narrow.
+  | cut  // It holds the result of a swap that's narrower than its operand.
+  | narrowed(resized: NodeId)  // A wider value is narrowed to go in it.
+  | widened(resized: NodeId)  // It's widened for some use.
   // These show whether the swap is too wide, for a mask or a `~` that it has widened.
-  | narrowed_back(NodeId)
-  | used_wide
+  | narrowed_back(resized: NodeId)  // It meets something that it would fit without the swap.
+  | used_wide  // It's used at the swap's width, or a wider one.
   // These show what widening the swap, or dropping one that cuts its operand, would disturb.
-  | kept               // A variable gets its width from the swap.
+  | kept  // A variable gets its width from the swap.
   | relied_on(NodeId)  // This value goes between it and something else of the same width.
-  | given(NodeId)      // This value is put in a variable that the swap has made narrower.
+  | given(NodeId)  // This value is put in a variable that the swap has made narrower.
   // These show what dropping or narrowing the swap would leave no room for.
-  | needed_for_value
-  | needed_for_carry
+  | needed_for_value  // A variable's value may need the swap's width.
+  | needed_for_carry  // A carry may, or the variable has only numbers to get a width from.
   | required(Requirement)
 
 // Why the input would be refused, or would lose bits for sure, without a swap's width: a variable

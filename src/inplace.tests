@@ -4,8 +4,8 @@
 import random
 import ./helpers { analyze, pick, report_of, source_of, with_packets }
 import ./helpers_reports { Finding, Position, complaints, edited, findings_in }
-import ./random_packets { packet_program, routine_count }
 import ./parser
+import ./random_packets { packet_program, routine_count }
 import ./source { Source, Span }
 import ./syntax { Arm, Expression, Program, Statement }
 

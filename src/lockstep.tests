@@ -1,7 +1,7 @@
 // A model that runs a program of random_scribbles.tests side by side with an edited copy, so that
 // it knows what order each value had at each use, and what order it has now. The two differ only in
-// swaps. It shares just the parser with the command, and takes the unmarked places' orders as
-// given.
+// swaps. It shares just the parser with the command, and takes the unmarked places' orders, and
+// which of them are doubted, as given.
 import ./helpers { analyze, source_of }
 import ./parser
 import ./random_samples { Layout }
